@@ -1,0 +1,51 @@
+// A grid is a list of rows, which may differ in length. All that lies outside it is empty.
+
+import ./bounds { Position }
+import ./cell { Cell }
+
+pub fn is_filled(grid: [List<Cell>], row: Int, column: Int) -> Bool {
+  0 <= row < grid.size and 0 <= column < grid[row].size and not grid[row][column].is_empty()
+}
+
+pub fn cell_at(grid: [List<Cell>], row: Int, column: Int) -> Cell {
+  if is_filled(grid, row, column) { grid[row][column] } else { :empty }
+}
+
+// Returns the first row and the first column that hold anything, or none if the grid is empty.
+pub fn origin(grid: [List<Cell>]) -> Position? {
+  var corner: Position? = none
+  for row, cells in grid {
+    column = cells.find_where(cell => not cell.is_empty()) else continue
+    so_far = corner else Position { row, column }
+    corner = Position { row: so_far.row, column: min(so_far.column, column) }
+  }
+
+  corner
+}
+
+// Returns the grid from `corner` on, with no empty cells at the end of a row and no empty rows at
+// the end. Grids that differ only in their margins are identical once cropped at their origins.
+pub fn cropped(grid: [List<Cell>], corner: Position) -> List<List<Cell>> {
+  last = grid.find_last_where(cells => used_width(cells) > 0) else return []
+  List.filled_by(last + 1 - corner.row, row => cropped_row(grid, corner.row + row, corner.column))
+}
+
+fn cropped_row(grid: [List<Cell>], row: Int, left: Int) -> List<Cell> {
+  width = max(used_width(grid[row]) - left, 0)
+  List.filled_by(width, column => cell_at(grid, row, left + column))
+}
+
+fn used_width(cells: [Cell]) -> Size {
+  last = cells.find_last_where(cell => not cell.is_empty()) else return 0
+  last + 1
+}
+
+test "cropping drops the margins and keeps the gaps" {
+  one = Cell.number(1.0)
+  grid: List<List<Cell>> = [[], [:empty, :text(" "), one, :empty], [:empty], [:empty, one], []]
+  corner = try origin(grid)
+  expect corner == Position { row: 1, column: 1 }
+  expect cropped(grid, corner) == [[:empty, one], [], [one]]
+}
+
+expect origin([[], [:empty, :text("")]]) is none
