@@ -1,0 +1,54 @@
+// What a caller insists on, whatever the sheet looks like.
+
+import ./bounds { Bounds, Orientation, Position }
+
+// Makes `bounds` a table. Whatever is left as none is worked out from its cells.
+pub data Pin {
+  bounds: Bounds,
+  orientation: Orientation? = none,
+  // How many of its first lines are the heading, not counting blank ones. 0 means that it has none.
+  heading_depth: Size? = none,
+  // Lets it be one piece of a longer table, with other regions that have the same heading.
+  may_join: Bool = false,
+}
+
+// Each number is a position in the list of pins.
+pub type PinError = invalid_bounds(Int) | overlapping(Int, Int)
+
+pub PinError is Shown {
+  fn text(self) -> Text {
+    match self {
+      :invalid_bounds(pin) => "pin {pin} covers no cells, or starts at a negative row or column"
+      :overlapping(first, second) => "pins {first} and {second} overlap"
+    }
+  }
+}
+
+pub fn Pin.moved(self, offset: Position) -> Pin { Pin { ..self, bounds: @bounds.moved(offset) } }
+
+pub spec fn are_apart(pins: [Pin]) -> Bool {
+  every second in 0..pins.size {
+    every first in 0..second { not pins[first].bounds.overlaps(pins[second].bounds) }
+  }
+}
+
+// A pin may reach past the grid's last row or column, or else a margin could make it valid.
+pub spec fn can_be_honored(pins: [Pin]) -> Bool {
+  are_apart(pins) and every pin in pins {
+    0 <= pin.bounds.top < pin.bounds.bottom and 0 <= pin.bounds.left < pin.bounds.right
+  }
+}
+
+pub fn check_pins(pins: [Pin]) {
+  claim succeeds == can_be_honored(pins)
+
+  for at, pin in pins {
+    invariant can_be_honored(pins[..at])
+
+    bounds = pin.bounds
+    if bounds.is_empty() or bounds.top < 0 or bounds.left < 0 { fail PinError.invalid_bounds(at) }
+    if pins[..at].find_where(earlier => earlier.bounds.overlaps(bounds)) is some(first) {
+      fail PinError.overlapping(first, at)
+    }
+  }
+}
