@@ -4,8 +4,38 @@ pub module
 
 import ./core/bounds
 import ./core/cell
+import ./core/grid { cropped, origin }
+import ./core/pin { check_pins }
+import ./core/reading { read_layout }
+import ./core/table
+import ./search/search { search }
 
 pub type Cell = cell.Cell
 pub type Position = bounds.Position
 pub type Bounds = bounds.Bounds
 pub type Orientation = bounds.Orientation
+pub type Pin = pin.Pin
+pub type PinError = pin.PinError
+pub type Reading = reading.Reading
+pub type Leftover = reading.Leftover
+pub type Table = table.Table
+pub type Piece = table.Piece
+
+// Finds the tables in `grid`, which is a list of rows. The rows may differ in length.
+pub fn find(grid: [List<Cell>]) -> Reading { read_grid(grid, []) }
+
+// Makes a table of each pin, and finds the tables in the rest of the grid. Fails if a pin covers no
+// cells, starts at a negative row or column, or overlaps another.
+pub fn find_with_pins(grid: [List<Cell>], pins: [Pin]) -> Reading fails PinError {
+  check_pins(pins)
+  read_grid(grid, pins)
+}
+
+// The search is only shown the cropped grid, so that margins can't sway it.
+fn read_grid(grid: [List<Cell>], pins: [Pin]) -> Reading {
+  corner = origin(grid) else Position { row: 0, column: 0 }
+  used = cropped(grid, corner)
+  inward = Position { row: -corner.row, column: -corner.column }
+  layout = search(used, pins.map(each => each.moved(inward)))
+  read_layout(used, layout).moved(corner)
+}

@@ -1,0 +1,122 @@
+// A table, and how its cells are copied out of the grid.
+
+import ./bounds { Bounds, Orientation, Position }
+import ./cell { Cell }
+import ./grid { cell_at }
+import ./layout { Region }
+
+// Whichever way a table runs in the sheet, `heading` and `body` are lists of lines that have a
+// cell for each field.
+pub data Table {
+  // There's more than one if the table resumes under the same heading after a break.
+  pieces: List<Piece>,
+  orientation: Orientation,
+  // The first piece's heading, outermost line first. It has no lines if the table has no heading.
+  heading: List<List<Cell>>,
+  // The records of all the pieces, in order.
+  body: List<List<Cell>>,
+}
+
+// One rectangle of a table. Its lines are the sheet's rows and its fields are the sheet's columns,
+// or the reverse if the table runs across. Rows and columns that are wholly blank aren't listed.
+pub data Piece {
+  bounds: Bounds,
+  heading_lines: List<Int>,
+  record_lines: List<Int>,
+  fields: List<Int>,
+  // How much it looks like a table, from 0 to 100.
+  score: Int,
+}
+
+pub fn Table.bounds(self) -> List<Bounds> { @pieces.map(piece => piece.bounds) }
+
+// Returns where in the sheet `body[record][field]` came from.
+pub fn Table.position(self, record: Size, field: Size) -> Position? {
+  var rest = record
+  for piece in @pieces {
+    if piece.record_lines.get(rest) is some(line) {
+      return position_of(@orientation, line, try piece.fields.get(field))
+    }
+
+    rest -= piece.record_lines.size
+  }
+
+  none
+}
+
+pub fn Table.moved(take self, offset: Position) -> Table {
+  pieces = @pieces.map(piece => piece.moved(offset, @orientation))
+  Table { ..self, pieces }
+}
+
+fn Piece.moved(self, offset: Position, orientation: Orientation) -> Piece {
+  (line_offset, field_offset) = match orientation {
+    :down => (offset.row, offset.column)
+    :across => (offset.column, offset.row)
+  }
+
+  Piece {
+    bounds: @bounds.moved(offset),
+    heading_lines: @heading_lines.map(line => line + line_offset),
+    record_lines: @record_lines.map(line => line + line_offset),
+    fields: @fields.map(field => field + field_offset),
+    score: @score,
+  }
+}
+
+// Makes one table of regions that run the same way and have the same heading.
+pub fn extract_table(grid: [List<Cell>], regions: [Region]) -> Table {
+  require not regions.is_empty()
+
+  orientation = regions[0].orientation
+  pieces = regions.map(region => piece_of(grid, region))
+  heading = cells_of(grid, orientation, pieces[0].heading_lines, pieces[0].fields)
+  body = pieces.flat_map(piece => cells_of(grid, orientation, piece.record_lines, piece.fields))
+  Table { pieces, orientation, heading, body }
+}
+
+fn piece_of(grid: [List<Cell>], region: Region) -> Piece {
+  (rows, columns) = filled_lines(grid, region.bounds)
+  (lines, fields) = if region.orientation is :down { (rows, columns) } else { (columns, rows) }
+  depth = min(region.heading_depth, lines.size)  // A pin may ask for more lines than it has.
+  Piece {
+    bounds: region.bounds,
+    heading_lines: lines[..depth],
+    record_lines: lines[depth..],
+    fields,
+    score: region.score,
+  }
+}
+
+// Returns the rows and the columns that hold something inside `bounds`.
+fn filled_lines(grid: [List<Cell>], bounds: Bounds) -> (List<Int>, List<Int>) {
+  var rows = List<Int>(), columns = Set<Int>()
+  for row in max(bounds.top, 0)..min(bounds.bottom, grid.size) {
+    for column in max(bounds.left, 0)..min(bounds.right, grid[row].size) {
+      if grid[row][column].is_empty() { continue }
+      if rows.last() != row { rows.push(row) }
+      columns.add(column)
+    }
+  }
+
+  (rows, columns.keys().sorted())
+}
+
+fn cells_of(
+  grid: [List<Cell>],
+  orientation: Orientation,
+  lines: [Int],
+  fields: [Int],
+) -> List<List<Cell>> {
+  lines.map(line => fields.map(field => {
+    at = position_of(orientation, line, field)
+    cell_at(grid, at.row, at.column)
+  }))
+}
+
+fn position_of(orientation: Orientation, line: Int, field: Int) -> Position {
+  match orientation {
+    :down => Position { row: line, column: field }
+    :across => Position { row: field, column: line }
+  }
+}
