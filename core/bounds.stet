@@ -22,6 +22,8 @@ pub fn Bounds.moved(self, offset: Position) -> Bounds {
   }
 }
 
+pub fn Bounds.height(self) -> Int { @bottom - @top }
+pub fn Bounds.width(self) -> Int { @right - @left }
 pub fn Bounds.is_empty(self) -> Bool { @bottom <= @top or @right <= @left }
 
 pub fn Bounds.has(self, at: Position) -> Bool {
@@ -34,6 +36,16 @@ pub fn Bounds.intersection(self, other: Bounds) -> Bounds {
     left: max(@left, other.left),
     bottom: min(@bottom, other.bottom),
     right: min(@right, other.right),
+  }
+}
+
+// Returns the smallest rectangle that holds both.
+pub fn Bounds.hull(self, other: Bounds) -> Bounds {
+  Bounds {
+    top: min(@top, other.top),
+    left: min(@left, other.left),
+    bottom: max(@bottom, other.bottom),
+    right: max(@right, other.right),
   }
 }
 

@@ -1,0 +1,123 @@
+// Finds the blocks of a sheet. A block is a rectangle around a cluster of cells, grown until it
+// neither overlaps another nor shares part of an edge with one. Corners may meet.
+
+import ../core/bounds { Bounds, Position }
+import ../core/layout { Layout }
+import ./sheet { Sheet }
+
+// Returns the blocks inside `within`. None of them overlaps a region of `pinned`.
+pub fn find_blocks(sheet: Sheet, within: Bounds, pinned: Layout) -> List<Bounds> {
+  var blocks = List<Bounds>(), areas: List<Bounds> = [within]
+  while areas.pop() is some(area) {
+    for block in merged(free_runs(sheet, area, pinned)) {
+      if pinned.obstacle(block) is some(pin) {
+        areas.extend(around(block, pin))
+      } else {
+        blocks.push(block)
+      }
+    }
+  }
+
+  blocks
+}
+
+// Returns each unbroken run of cells in a row, leaving out those that are pinned.
+fn free_runs(sheet: Sheet, area: Bounds, pinned: Layout) -> List<Bounds> {
+  var runs = List<Bounds>()
+  for line in sheet.lines(area, :down) {
+    for mark in line.marks {
+      if pinned.covers(Position { row: line.at, column: mark.at }) { continue }
+      if runs.last() is some(last) and last.top == line.at and last.right == mark.at {
+        runs[runs.size - 1].right += 1
+      } else {
+        runs.push(Bounds { top: line.at, left: mark.at, bottom: line.at + 1, right: mark.at + 1 })
+      }
+    }
+  }
+
+  runs
+}
+
+// Returns the parts of `block` that are above, below and beside `pin`.
+fn around(block: Bounds, pin: Bounds) -> List<Bounds> {
+  hole = block.intersection(pin)
+  sides = [
+    Bounds { ..block, bottom: hole.top },
+    Bounds { ..block, top: hole.bottom },
+    Bounds { ..hole, left: block.left, right: hole.left },
+    Bounds { ..hole, left: hole.right, right: block.right },
+  ]
+  sides.filter(side => not side.is_empty())
+}
+
+// A box that grows may reach one that the sweep has passed, so this sweeps until nothing merges.
+fn merged(take runs: List<Bounds>) -> List<Bounds> {
+  var boxes = runs
+  loop {
+    decreases boxes.size
+
+    fewer = sweep(boxes)
+    if fewer.size >= boxes.size { return fewer }
+    boxes = fewer
+  }
+}
+
+// Merges each box with the latest one in each column that it touches. The boxes come in order of
+// their tops, and leave in that order.
+fn sweep(boxes: [Bounds]) -> List<Bounds> {
+  var clusters = Clusters {}, latest = Map<Int, Size>()
+  for box in boxes {
+    id = clusters.add(box)
+    for column in box.left - 1..=box.right {
+      if latest.get(column) is some(other) { clusters.merge_if_touching(other, id) }
+    }
+
+    for column in box.left..box.right { latest[column] = id }
+  }
+
+  clusters.roots()
+}
+
+// A union-find structure. The root of a cluster is its earliest box, and has the cluster's bounds.
+type Clusters { parents: List<Size> = [], bounds: List<Bounds> = [] }
+
+fn Clusters.add(edit self, box: Bounds) -> Size {
+  id = @parents.size
+  @parents.push(id)
+  @bounds.push(box)
+  id
+}
+
+fn Clusters.root(edit self, id: Size) -> Size {
+  var at = id
+  while @parents[at] < at {
+    decreases at
+
+    parent = @parents[at]
+    @parents[at] = @parents[parent]
+    at = parent
+  }
+
+  at
+}
+
+fn Clusters.merge_if_touching(edit self, one: Size, other: Size) {
+  (a, b) = (@root(one), @root(other))
+  if a == b or not touches(@bounds[a], @bounds[b]) { return }
+  @parents[max(a, b)] = min(a, b)
+  @bounds[min(a, b)] = @bounds[a].hull(@bounds[b])
+}
+
+fn Clusters.roots(self) -> List<Bounds> {
+  var roots = List<Bounds>()
+  for id, parent in @parents {
+    if parent == id { roots.push(@bounds[id]) }
+  }
+
+  roots
+}
+
+fn touches(a: Bounds, b: Bounds) -> Bool {
+  shared = a.intersection(b)
+  shared.height() >= 0 and shared.width() >= 0 and shared.height() + shared.width() > 0
+}

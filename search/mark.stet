@@ -1,0 +1,90 @@
+// What the search knows of a nonempty cell: its type, its wording, and which cells equal it.
+
+import unicode
+import ../core/cell { Cell }
+
+// An error, or a placeholder such as "n/a", is `unknown`, and is at home in a field of any kind.
+pub type Kind = text | number | boolean | date | duration | unknown
+
+// A prompt is text such as "Customer:". A note reads like a sentence or a footnote.
+pub type Wording = plain | prompt | note
+
+pub data Mark {
+  // Its position along its line.
+  at: Int,
+  kind: Kind,
+  // Marks of one kind have the same key if they say the same, apart from case and spacing.
+  key: u64,
+  wording: Wording = :plain,
+}
+
+const placeholders: List<Text> = [
+  "-", "--", "–", "—", "?", "..", "...", "…", "n/a", "na", "n.a.", "null", "tbd",
+]
+
+const note_openings: List<Text> = [
+  "*", "†", "‡", "¹", "²", "³", "(", "[", "note ", "page ", "continued",
+]
+
+const sentence_words = 4
+
+// Gives each different text a number, so that texts are quick to compare.
+pub type Vocabulary { keys: Map<Text, u64> }
+
+pub fn Vocabulary.new() -> Vocabulary { Vocabulary { keys: Map() } }
+
+pub fn Vocabulary.mark(edit self, cell: Cell, at: Int) -> Mark? {
+  match cell {
+    :empty => none
+    :text(_) if cell.is_empty() => none
+    :text(text) => @text_mark(text, at)
+    :number(number) => Mark { at, kind: :number, key: number.bits() }
+    :boolean(value) => Mark { at, kind: :boolean, key: if value { 1 } else { 0 } }
+    :date(date) => Mark { at, kind: :date, key: u64.wrap(date.start_of_day().ms()) }
+    :moment(moment) => Mark { at, kind: :date, key: u64.wrap(moment.ms()) }
+    :duration(duration) => Mark { at, kind: :duration, key: u64.wrap(duration.ms()) }
+    :error(text) => Mark { ..@text_mark(text, at), kind: :unknown }
+  }
+}
+
+fn Vocabulary.text_mark(edit self, text: Str, at: Int) -> Mark {
+  plain = unicode.name_key(text).replace("\u{a0}", " ").words().list().join(" ")
+  kind: Kind = if placeholders.has(plain) { :unknown } else { :text }
+  wording: Wording = if kind is :text { wording_of(plain) } else { :plain }
+  unused = u64(@keys.size)
+  Mark { at, kind, key: @keys.get_or_insert(plain, unused), wording }
+}
+
+fn wording_of(text: Str) -> Wording {
+  if text.ends_with(":") { return :prompt }
+  is_note = text.count(" ") + 1 >= sentence_words
+    or text.contains(": ")
+    or note_openings.any(opening => text.starts_with(opening))
+  if is_note { :note } else { :plain }
+}
+
+pub fn Mark.says_same(self, other: Mark) -> Bool { @kind == other.kind and @key == other.key }
+
+pub fn Mark.number(self) -> F64? {
+  if @kind is :number { F64.from_bits(@key) } else { none }
+}
+
+pub fn Mark.is_year(self) -> Bool {
+  @number() is some(number) and 1900.0 <= number <= 2100.0 and number == number.floor()
+}
+
+pub fn Kind.clashes_with(self, other: Kind) -> Bool {
+  self != other and self is not :unknown and other is not :unknown
+}
+
+test "texts are the same if they differ only in case and spacing" {
+  var words = Vocabulary.new()
+  price = try words.mark(:text("Unit price"), 0)
+  expect price.says_same(try words.mark(:text(each(" UNIT\n price", "unit\u{a0}price")), 1))
+  expect not price.says_same(try words.mark(:text("Unit cost"), 2))
+  expect words.mark(each(Cell.text("N/A"), Cell.error("#REF!")), 3)?.kind == :unknown
+}
+
+expect wording_of(each("* estimated", "source: census", "page 2", "all sums in euros")) == :note
+expect wording_of(each("source", "notes", "acme ltd.", "price (eur)")) == :plain
+expect wording_of("customer:") == :prompt

@@ -1,0 +1,73 @@
+// A grid as the search sees it. It's kept both by rows and by columns, so that one piece of code
+// can read either way. Empty cells aren't stored, so work follows the cells and not the area.
+
+import ../core/bounds { Bounds, Orientation }
+import ../core/cell { Cell }
+import ./mark { Mark, Vocabulary }
+
+pub type Sheet { rows: List<List<Mark>>, columns: List<List<Mark>> }
+
+// The marks that one row or column has within some bounds, in order.
+pub data Line { at: Int, marks: [Mark] }
+
+pub fn Sheet.new(grid: [List<Cell>]) -> Sheet {
+  var words = Vocabulary.new(), rows = List<List<Mark>>(), columns = List<List<Mark>>()
+  for row, cells in grid {
+    var marks = List<Mark>()
+    columns.grow_to(cells.size, [])
+    for column, cell in cells {
+      mark = words.mark(cell, column) else continue
+      marks.push(mark)
+      columns[column].push(Mark { ..mark, at: row })
+    }
+
+    rows.push(marks)
+  }
+
+  Sheet { rows, columns }
+}
+
+pub fn Sheet.bounds(self) -> Bounds {
+  Bounds { top: 0, left: 0, bottom: @rows.size, right: @columns.size }
+}
+
+// Returns the lines of `bounds` that aren't blank: its rows for `down`, or its columns for
+// `across`.
+pub fn Sheet.lines(self, bounds: Bounds, orientation: Orientation) -> List<Line> {
+  from self
+
+  all = if orientation is :down { @rows[..] } else { @columns[..] }
+  frame = turned(bounds, orientation)
+  var lines = List<Line>()
+  for at in max(frame.top, 0)..min(frame.bottom, all.size) {
+    rest = all[at][all[at].partition_point(mark => mark.at < frame.left)..]
+    marks = rest[..rest.partition_point(mark => mark.at < frame.right)]
+    if not marks.is_empty() { lines.push(Line { at, marks }) }
+  }
+
+  lines
+}
+
+pub fn Sheet.cell_count(self, bounds: Bounds) -> Int {
+  @lines(bounds, if bounds.height() <= bounds.width() { :down } else { :across })
+    .sum(line => line.marks.size)
+}
+
+// Swaps rows with columns for `across`, so that `top` and `bottom` always count lines, and `left`
+// and `right` count fields. Turning twice gives the original back.
+pub fn turned(bounds: Bounds, orientation: Orientation) -> Bounds {
+  match orientation {
+    :down => bounds
+    :across => Bounds {
+      top: bounds.left,
+      left: bounds.top,
+      bottom: bounds.right,
+      right: bounds.bottom,
+    }
+  }
+}
+
+pub fn Line.mark_at(self, field: Int) -> Mark? {
+  mark = try @marks.get(@marks.partition_point(each => each.at < field))
+  if mark.at == field { mark } else { none }
+}
