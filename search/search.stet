@@ -3,18 +3,30 @@
 import ../core/cell { Cell }
 import ../core/layout { Layout, Region }
 import ../core/pin { Pin }
+import ./blocks { find_blocks }
+import ./score { best_candidate, candidates }
+import ./sheet { Sheet }
 
 pub fn search(grid: [List<Cell>], pins: [Pin]) -> Layout {
+  sheet = Sheet.new(grid)
   var layout = Layout.new(grid.size)
-  for pin in pins {
-    layout.add(Region {
-      bounds: pin.bounds,
-      orientation: pin.orientation else :down,
-      heading_depth: pin.heading_depth else 1,
-      score: 0,
-      may_join: pin.may_join,
-    })
+  for pin in pins { layout.add(pinned_region(sheet, pin)) }
+
+  for block in find_blocks(sheet, sheet.bounds(), layout) {
+    candidate = best_candidate(sheet, block)
+    if candidate.is_table() { _ = layout.offer(candidate.region) }
   }
 
   layout
+}
+
+fn pinned_region(sheet: Sheet, pin: Pin) -> Region {
+  guess = candidates(sheet, pin.bounds, pin.orientation, pin.heading_depth)[0].region
+  Region {
+    bounds: pin.bounds,
+    orientation: pin.orientation else guess.orientation,
+    heading_depth: pin.heading_depth else guess.heading_depth,
+    score: guess.score,
+    may_join: pin.may_join,
+  }
 }

@@ -1,11 +1,11 @@
 // Lets a test draw a sheet as text, and name its ranges as a spreadsheet does.
 
-import sheet_tables { Bounds, Cell, Position, Reading, Table }
+import sheet_tables { Bounds, Cell, Position, Reading, Table, find }
 import time
 
-// Reads a row from each line, with `|` between its cells.
+// Reads rows that end at a line break or a semicolon, with `|` between their cells.
 pub fn sheet(drawing: Str) -> List<List<Cell>> {
-  drawing.lines().map(line => line.split('|').map(text => typed(text.trim())))
+  drawing.replace(";", "\n").lines().map(line => line.split('|').map(text => typed(text.trim())))
 }
 
 fn typed(text: Str) -> Cell {
@@ -50,3 +50,6 @@ fn describe(table: Table) -> Text {
 pub fn leftovers(reading: Reading) -> List<Text> {
   reading.leftovers.map(leftover => "{leftover.cell}")
 }
+
+// Outlines the tables of a small sheet that's drawn on one line.
+pub fn tables(drawing: Str) -> List<Text> { outline(find(sheet(drawing))) }

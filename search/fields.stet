@@ -1,0 +1,65 @@
+// Counts the kinds of cell that some lines have in each field.
+
+import ./mark { Kind }
+import ./sheet { Line }
+
+// A count for each Kind, in the order of its cases.
+type Counts = [Int; 6]
+
+pub type Fields { first: Int, counts: List<Counts> }
+
+pub fn Fields.new(lines: [Line]) -> Fields {
+  first = lines.filter_map(line => line.marks.first()?.at).min()
+    else return Fields { first: 0, counts: [] }
+  var counts = List<Counts>()
+  for line in lines {
+    for mark in line.marks {
+      counts.grow_to(mark.at - first + 1, [0; 6])
+      counts[mark.at - first][Int(mark.kind)] += 1
+    }
+  }
+
+  Fields { first, counts }
+}
+
+// Returns the fields that hold anything, in order.
+pub fn Fields.filled(self) -> List<Int> {
+  var filled = List<Int>()
+  for offset, counts in @counts {
+    if counts.any(count => count > 0) { filled.push(@first + offset) }
+  }
+
+  filled
+}
+
+// Returns a field's commonest kind, which is only `unknown` if it has no other.
+pub fn Fields.kind_at(self, field: Int) -> Kind {
+  counts = @counts.get(field - @first) else return :unknown
+  commonest(counts)
+}
+
+// Returns the percentage of cells that have their field's commonest kind. A field's first cell
+// agrees with itself and shows nothing, so this is none if no field has a second.
+pub fn Fields.agreement(self) -> Int? {
+  var agreeing = 0, compared = 0
+  for counts in @counts {
+    kind = commonest(counts)
+    if kind is :unknown { continue }
+    agreeing += counts[Int(kind)] - 1
+    compared += counts.sum() - counts[Int(Kind.unknown)] - 1
+  }
+
+  if compared > 0 { 100 * agreeing / compared } else { none }
+}
+
+fn commonest(counts: Counts) -> Kind {
+  var best = Kind.unknown, most = 0
+  for kind in Kind.all {
+    if kind is not :unknown and counts[Int(kind)] > most {
+      best = kind
+      most = counts[Int(kind)]
+    }
+  }
+
+  best
+}

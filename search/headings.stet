@@ -1,0 +1,158 @@
+// Judges whether lines look like a heading. "Below" and "over" mean later and earlier lines, so
+// they're to the right and the left in a table that runs across.
+
+import ./fields { Fields }
+import ./mark { Kind, Mark }
+import ./sheet { Line }
+
+// How convincing each sort of heading is, in percent. Having none beats having a bad one.
+const standing_out = 100
+const text_over_text = 70
+const no_heading = 40
+const like_a_record = 10
+
+// Three numbers are often evenly spaced by chance.
+const shortest_series = 4
+
+// Returns how much the first `depth` lines look like a heading for the rest, in percent.
+// `records` counts the rest, and `fields` lists those that any of the lines fill.
+pub fn heading_quality(lines: [Line], depth: Size, records: Fields, fields: [Int]) -> Int {
+  if lines.is_empty() or is_prompt_and_answer(lines[0]) { return 0 }
+  if depth == 0 {
+    return if lines[0].marks.all(mark => mark.wording is :prompt) { 0 } else { no_heading }
+  }
+
+  heading = lines[..depth]
+  is_axis = depth < lines.size and is_axis_of(lines[depth - 1], lines[depth..], fields)
+  var named = 0, strays = 0, stands_out = is_axis, names = Set<List<u64>>()
+  for field in fields {
+    marks = heading.filter_map(line => line.mark_at(field))
+    kind = records.kind_at(field)
+    if marks.any(mark => mark.wording is :prompt or contrasts(mark, kind)) { stands_out = true }
+    if marks.is_empty() and field != fields[0] { continue }  // The corner may be blank.
+    if marks.last() is some(last) and not (is_axis or is_worded(last) or contrasts(last, kind)) {
+      strays += 1
+    } else {
+      named += 1
+      names.add(marks.map(mark => mark.key))
+    }
+  }
+
+  match (stands_out, strays > 0) {
+    (true, false) => standing_out * (fields.size + named) / (2 * fields.size)
+    (true, true) => standing_out * named / (fields.size + strays)
+    (false, false) => text_over_text * names.size / fields.size
+    (false, true) => like_a_record
+  }
+}
+
+pub fn stands_out(quality: Int) -> Bool { quality > text_over_text }
+
+// Returns how many lines the heading would take, going by their shapes: one, and another for each
+// line of subheadings or of units.
+pub fn natural_depth(lines: [Line]) -> Size {
+  for depth in 1..lines.size - 1 {
+    if not extends_heading(lines[depth - 1], lines[depth], lines[depth + 1]) { return depth }
+  }
+
+  max(lines.size - 1, 1)
+}
+
+pub fn extends_heading(upper: Line, line: Line, below: Line) -> Bool {
+  is_labels(line, below) and (is_grouped_by(line, upper) or is_units(line, below))
+}
+
+// Whether `line` is made of labels, some of which are plainly unlike the cells below them.
+pub fn is_clear_heading(line: Line, below: Line) -> Bool {
+  is_scale(line, below) or (is_labels(line, below) and contrast_count(line, below) > 0)
+}
+
+// A stricter test, for a line where a record is expected. It fails a record that has a word such as
+// "absent" in place of its numbers.
+pub fn is_unmistakable_heading(line: Line, below: Line) -> Bool {
+  line.marks.all(mark => mark.kind is :text)
+    and contrast_count(line, below) >= 2
+    and Set.of(line.marks.map(mark => mark.key)).size == line.marks.size
+}
+
+fn contrast_count(line: Line, other: Line) -> Int {
+  line.marks.count(mark => contrasts_with_line(mark, other))
+}
+
+fn is_labels(line: Line, below: Line) -> Bool {
+  line.marks.all(mark => is_worded(mark) or contrasts_with_line(mark, below))
+    or is_scale(line, below)
+}
+
+fn is_worded(mark: Mark) -> Bool { mark.kind is :text | :unknown }
+
+fn contrasts_with_line(mark: Mark, line: Line) -> Bool {
+  line.mark_at(mark.at) is some(other) and contrasts(mark, other.kind)
+}
+
+// Whether a mark is more likely to name a field of this kind than to be one of its values.
+fn contrasts(mark: Mark, kind: Kind) -> Bool {
+  mark.kind is :text | :date | :duration and mark.kind.clashes_with(kind)
+}
+
+// "Customer:" and then "Acme" is a field of a form, which has to be read the other way.
+fn is_prompt_and_answer(line: Line) -> Bool {
+  line.marks is [first, second, ..] and first.wording is :prompt and second.wording is not :prompt
+}
+
+// Whether `line` is the top edge of a cross table, whose labels may be numbers.
+fn is_axis_of(line: Line, records: [Line], fields: [Int]) -> Bool {
+  has_blank_corner = fields.size >= 3
+    and line.marks.size == fields.size - 1
+    and line.marks.all(mark => mark.at != fields[0] and mark.kind == line.marks[0].kind)
+    and records.all(record => record.marks[0].at == fields[0])
+  has_blank_corner or is_scale(line, records[0])
+}
+
+// Whether a line's numbers are years, or count in even steps, while those below it don't.
+fn is_scale(line: Line, below: Line) -> Bool {
+  numbers = line.marks.filter_map(mark => mark.number())
+  if numbers.all(number => number == numbers[0]) { return false }
+  numbers_below = below.marks.filter_map(mark => mark.number())
+  if year_count(line) == numbers.size { return 2 * year_count(below) <= numbers_below.size }
+  numbers.size >= shortest_series
+    and is_evenly_spaced(numbers)
+    and not is_evenly_spaced(numbers_below)
+}
+
+fn year_count(line: Line) -> Int { line.marks.count(mark => mark.is_year()) }
+
+fn is_evenly_spaced(numbers: [F64]) -> Bool {
+  for at in 2..numbers.size {
+    if numbers[at] - numbers[at - 1] != numbers[1] - numbers[0] { return false }
+  }
+
+  numbers.size >= 3
+}
+
+// Whether `upper` gathers the labels of `line` into groups, as "2026" does "Q1" and "Q2". A group's
+// name may be written once or in each of its cells, since importers treat merged cells both ways.
+fn is_grouped_by(line: Line, upper: Line) -> Bool {
+  if not upper.marks.all(mark => mark.kind is :text | :date or mark.is_year()) { return false }
+  var names = copy upper.marks, groups = 0, singles = 0
+  names.dedup_by(mark => (mark.kind, mark.key))
+  for at, name in names {
+    var labels = line.marks[line.marks.partition_point(mark => mark.at < name.at)..]
+    if names.get(at + 1) is some(next) {
+      labels = labels[..labels.partition_point(mark => mark.at < next.at)]
+    }
+
+    if labels.all(label => label.says_same(name)) { continue }
+    if labels.all(label => label.says_same(labels[0])) { singles += 1 } else { groups += 1 }
+  }
+
+  // A name over just one label suggests a title row, unless it's a year that has only begun.
+  groups > singles or (groups > 0 and year_count(upper) >= groups + singles)
+}
+
+// Units are text over values. They're in brackets, or leave the field of names blank.
+fn is_units(line: Line, below: Line) -> Bool {
+  is_set_apart =
+    line.marks[0].at > below.marks[0].at or line.marks.all(mark => mark.wording is :note)
+  is_set_apart and 2 * contrast_count(line, below) > line.marks.size
+}

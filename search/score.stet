@@ -1,0 +1,157 @@
+// Scores each way of reading a rectangle as a table, from 0 to 100.
+
+import ../core/bounds { Bounds, Orientation }
+import ../core/layout { Region }
+import ./fields { Fields }
+import ./headings { heading_quality, is_unmistakable_heading, natural_depth, stands_out }
+import ./sheet { Line, Sheet }
+
+// A region that scores less is left over.
+pub const passing_score = 50
+
+// Each of these is a percentage.
+data Evidence { types: Int, heading: Int, margins: Int, shape: Int, fill: Int }
+
+fn Evidence.score(self) -> Int {
+  (35 * @types + 20 * @heading + 15 * @margins + 15 * @shape + 5 * @fill) / 100
+}
+
+// What a region would be if its score were good enough.
+pub type Form = table | too_small | not_tabular
+
+pub data Candidate { region: Region, form: Form }
+
+pub fn Candidate.is_table(self) -> Bool { @form is :table and @region.score >= passing_score }
+
+pub fn best_candidate(sheet: Sheet, bounds: Bounds) -> Candidate { candidates(sheet, bounds)[0] }
+
+// Returns the plausible readings of `bounds` that have the orientation and the heading depth, if
+// those are given. There's at least one, and the best is first.
+pub fn candidates(
+  sheet: Sheet,
+  bounds: Bounds,
+  only: Orientation? = none,
+  depth: Size? = none,
+) -> List<Candidate> {
+  margins = blank_margins(sheet, bounds)
+  var found = List<Candidate>()
+  for orientation in Orientation.all {
+    if only is some(wanted) and wanted != orientation { continue }
+    lines = sheet.lines(bounds, orientation)
+    view = View {
+      bounds,
+      orientation,
+      margins,
+      is_prose: is_prose(sheet, bounds),
+      lines,
+      fields: Fields.new(lines).filled(),
+    }
+
+    depths: List<Size> = if depth is some(pinned) {
+      [min(pinned, lines.size)]
+    } else {
+      plausible_depths(lines)
+    }
+
+    for each in depths { found.push(view.candidate(each)) }
+  }
+
+  rank(edit found)
+  found
+}
+
+pub fn rank(edit found: List<Candidate>) {
+  found.sort_by(candidate => (not candidate.is_table(), -candidate.region.score))
+}
+
+fn plausible_depths(lines: [Line]) -> List<Size> {
+  if lines.is_empty() { return [0] }
+  natural = natural_depth(lines)
+  var depths: List<Size> = [natural, 0]
+  depths.push_unique(1)
+  if lines[natural..] is [next, below, ..] and is_unmistakable_heading(next, below) {
+    depths.push(natural + 1)
+  }
+
+  depths
+}
+
+// A rectangle's lines in one orientation.
+data View {
+  bounds: Bounds,
+  orientation: Orientation,
+  margins: Int,
+  is_prose: Bool,
+  lines: [Line],
+  fields: List<Int>,
+}
+
+// With a single record, nothing shows whether types are consistent.
+const untested_types = 60
+
+// The credit for a heading of a depth that its lines' shapes don't suggest.
+const odd_depth = 60
+
+fn View.candidate(self, depth: Size) -> Candidate {
+  region = Region { bounds: @bounds, orientation: @orientation, heading_depth: depth, score: 0 }
+  if @lines.is_empty() { return Candidate { region, form: :not_tabular } }
+
+  records = Fields.new(@lines[depth..])
+  quality = heading_quality(@lines, depth, records, @fields)
+  evidence = Evidence {
+    // Half of the cells would agree by chance.
+    types: records.agreement().map(share => max(2 * share - 100, 0)) else untested_types,
+    heading: if depth == 0 or depth == natural_depth(@lines) {
+      quality
+    } else {
+      quality * odd_depth / 100
+    },
+    margins: @margins,
+    shape: @shape(),
+    fill: 100 * @lines.sum(line => line.marks.size) / @lines.size / @fields.size,
+  }
+
+  Candidate { region: Region { ..region, score: evidence.score() }, form: @form(depth, evidence) }
+}
+
+// Most tables run down, and those that run across seldom have many more fields than records.
+fn View.shape(self) -> Int {
+  if @fields.size == 1 { return 0 }
+  if @orientation is :down { return 100 }
+  usual_fields = 8 + 2 * @lines.size
+  70 * usual_fields / max(@fields.size, usual_fields)
+}
+
+fn View.form(self, depth: Size, evidence: Evidence) -> Form {
+  has_clear_heading = stands_out(evidence.heading)
+  if evidence.fill == 0 or @is_prose { return :not_tabular }
+
+  // One row of text is a stray heading, and a few lines of it are a title or an address.
+  fewest_records = if @fields.size > 1 { 1 } else if has_clear_heading { 2 } else { 4 }
+  is_stray_row = @bounds.height() == 1 and not has_clear_heading
+  if is_stray_row or @lines.size < max(depth, 1) + fewest_records { :too_small } else { :table }
+}
+
+// More rows of sentences than this are taken to be data, such as comments.
+const longest_prose = 20
+
+// Footnotes take one column, or two if their marks have their own.
+fn is_prose(sheet: Sheet, bounds: Bounds) -> Bool {
+  if bounds.width() > 2 or bounds.height() > longest_prose { return false }
+  rows = sheet.lines(bounds, :down)
+  notes = rows.count(row => row.marks.last()?.wording == :note)
+  if bounds.width() == 1 { 2 * notes >= rows.size } else { notes == rows.size }
+}
+
+// Returns how much of the border around `bounds` is blank, counting each side equally.
+fn blank_margins(sheet: Sheet, bounds: Bounds) -> Int {
+  inside = bounds.intersection(sheet.bounds())
+  if inside.is_empty() { return 100 }
+  sides = [
+    Bounds { ..inside, top: inside.top - 1, bottom: inside.top },
+    Bounds { ..inside, top: inside.bottom, bottom: inside.bottom + 1 },
+    Bounds { ..inside, left: inside.left - 1, right: inside.left },
+    Bounds { ..inside, left: inside.right, right: inside.right + 1 },
+  ]
+  100 - sides.sum(side => 25 * sheet.cell_count(side) / (side.height() * side.width()))
+}
