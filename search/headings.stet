@@ -70,8 +70,11 @@ pub fn is_clear_heading(line: Line, below: Line) -> Bool {
 // A stricter test, for a line where a record is expected. It fails a record that has a word such as
 // "absent" in place of its numbers.
 pub fn is_unmistakable_heading(line: Line, below: Line) -> Bool {
+  contrast_count(line, below) >= 2 and is_distinct_text(line)
+}
+
+pub fn is_distinct_text(line: Line) -> Bool {
   line.marks.all(mark => mark.kind is :text)
-    and contrast_count(line, below) >= 2
     and Set.of(line.marks.map(mark => mark.key)).size == line.marks.size
 }
 

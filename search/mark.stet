@@ -6,8 +6,8 @@ import ../core/cell { Cell }
 // An error, or a placeholder such as "n/a", is `unknown`, and is at home in a field of any kind.
 pub type Kind = text | number | boolean | date | duration | unknown
 
-// A prompt is text such as "Customer:". A note reads like a sentence or a footnote.
-pub type Wording = plain | prompt | note
+// A prompt is text such as "Customer:". A note opens as a footnote or an aside does.
+pub type Wording = plain | prompt | note | sentence
 
 pub data Mark {
   // Its position along its line.
@@ -57,10 +57,8 @@ fn Vocabulary.text_mark(edit self, text: Str, at: Int) -> Mark {
 
 fn wording_of(text: Str) -> Wording {
   if text.ends_with(":") { return :prompt }
-  is_note = text.count(" ") + 1 >= sentence_words
-    or text.contains(": ")
-    or note_openings.any(opening => text.starts_with(opening))
-  if is_note { :note } else { :plain }
+  if text.contains(": ") or note_openings.any(opening => text.starts_with(opening)) { return :note }
+  if text.count(" ") + 1 >= sentence_words { :sentence } else { :plain }
 }
 
 pub fn Mark.says_same(self, other: Mark) -> Bool { @kind == other.kind and @key == other.key }
@@ -85,6 +83,7 @@ test "texts are the same if they differ only in case and spacing" {
   expect words.mark(each(Cell.text("N/A"), Cell.error("#REF!")), 3)?.kind == :unknown
 }
 
-expect wording_of(each("* estimated", "source: census", "page 2", "all sums in euros")) == :note
+expect wording_of(each("* estimated", "source: census", "page 2")) == :note
+expect wording_of("all sums in euros") == :sentence
 expect wording_of(each("source", "notes", "acme ltd.", "price (eur)")) == :plain
 expect wording_of("customer:") == :prompt

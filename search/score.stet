@@ -86,9 +86,6 @@ data View {
   fields: List<Int>,
 }
 
-// With a single record, nothing shows whether types are consistent.
-const untested_types = 60
-
 // The credit for a heading of a depth that its lines' shapes don't suggest.
 const odd_depth = 60
 
@@ -100,7 +97,7 @@ fn View.candidate(self, depth: Size) -> Candidate {
   quality = heading_quality(@lines, depth, records, @fields)
   evidence = Evidence {
     // Half of the cells would agree by chance.
-    types: records.agreement().map(share => max(2 * share - 100, 0)) else untested_types,
+    types: records.agreement().map(share => max(2 * share - 100, 0)) else @untested_types(),
     heading: if depth == 0 or depth == natural_depth(@lines) {
       quality
     } else {
@@ -112,6 +109,12 @@ fn View.candidate(self, depth: Size) -> Candidate {
   }
 
   Candidate { region: Region { ..region, score: evidence.score() }, form: @form(depth, evidence) }
+}
+
+// With a single record, nothing shows whether types are consistent. Any list in two columns could
+// be read as one record that runs across, so that reading gets less benefit of the doubt.
+fn View.untested_types(self) -> Int {
+  if @orientation is :across and @fields.size > 2 { 60 } else { 90 }
 }
 
 // Most tables run down, and those that run across seldom have many more fields than records.
@@ -139,7 +142,7 @@ const longest_prose = 20
 fn is_prose(sheet: Sheet, bounds: Bounds) -> Bool {
   if bounds.width() > 2 or bounds.height() > longest_prose { return false }
   rows = sheet.lines(bounds, :down)
-  notes = rows.count(row => row.marks.last()?.wording == :note)
+  notes = rows.count(row => row.marks.last()?.wording is some(:note | :sentence))
   if bounds.width() == 1 { 2 * notes >= rows.size } else { notes == rows.size }
 }
 

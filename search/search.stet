@@ -3,7 +3,7 @@
 import ../core/cell { Cell }
 import ../core/layout { Layout, Region }
 import ../core/pin { Pin }
-import ./blocks { find_blocks }
+import ./carve { find_parts }
 import ./score { best_candidate, candidates }
 import ./sheet { Sheet }
 
@@ -12,8 +12,8 @@ pub fn search(grid: [List<Cell>], pins: [Pin]) -> Layout {
   var layout = Layout.new(grid.size)
   for pin in pins { layout.add(pinned_region(sheet, pin)) }
 
-  for block in find_blocks(sheet, sheet.bounds(), layout) {
-    candidate = best_candidate(sheet, block)
+  for part in find_parts(sheet, layout) {
+    candidate = best_candidate(sheet, part)
     if candidate.is_table() { _ = layout.offer(candidate.region) }
   }
 

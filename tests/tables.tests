@@ -40,6 +40,8 @@ test "a table that reads well both ways runs down" {
   expect tables("Town|2025|2026; Oslo|5|3; Rome|8|1") == ["A1:C3 down [Town|2025|2026] 2"]
   expect tables("Name|Town; Ann|Oslo; Bob|Rome") == ["A1:B3 down [Name|Town] 2"]
   expect tables("Name|Age; Ann|31") == ["A1:B2 down [Name|Age] 1"]
+  expect tables("Name|Q1|Q2; Ann|5|3") == ["A1:C2 down [Name|Q1|Q2] 1"]
+  expect tables("Name|Town; Ann|Oslo") == ["A1:B2 down [Name|Town] 1"]
 }
 
 test "a table may have no heading" {

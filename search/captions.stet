@@ -1,0 +1,106 @@
+// Finds the titles, footnotes and side notes that touch a table. People write those in rows,
+// whichever way the table runs. Each `_cuts` function returns the lines before which to cut.
+
+import ../core/bounds { Bounds }
+import ./fields { Fields }
+import ./headings { extends_heading, is_clear_heading, is_distinct_text, natural_depth }
+import ./sheet { Line, Sheet }
+
+// More sparse rows than this are taken to be data, and not a title.
+const tallest_title = 8
+
+pub fn title_cuts(sheet: Sheet, part: Bounds) -> List<Int> {
+  rows =
+    sheet.lines(Bounds { ..part, bottom: min(part.bottom, part.top + tallest_title + 2) }, :down)
+  titles = title_count(rows, part)
+  var cuts = rows[..titles].map(row => row.at + 1)
+  if heading_after_preamble(rows[titles..]) is some(row) { cuts.push(row) }
+  cuts
+}
+
+// Whether a row says just one thing, in one cell or repeated along a merged one.
+pub fn is_caption(row: Line) -> Bool {
+  row.marks.all(mark => mark.kind is :text | :date and mark.says_same(row.marks[0]))
+}
+
+fn title_count(rows: [Line], part: Bounds) -> Size {
+  count = rows.find_where(row => not is_caption(row) or is_lone_label(row, part)) else return 0
+  if rows[count].marks.size > 1 or is_lone_label(rows[count], part) { count } else { 0 }
+}
+
+// The heading of two columns has just one cell if its corner is blank.
+fn is_lone_label(row: Line, part: Bounds) -> Bool {
+  part.width() == 2 and row.marks[0].at > part.left
+}
+
+// Finds the row where a heading starts, if it's under sparser rows such as "Date:" and a date.
+fn heading_after_preamble(rows: [Line]) -> Int? {
+  for at in natural_depth(rows)..rows.size - 1 {
+    if not ends_preamble(rows[..at], rows[at], rows[at + 1]) { continue }
+    var start = at
+    while start > 1 and extends_heading(rows[start - 1], rows[start], rows[start + 1]) {
+      start -= 1
+    }
+
+    return rows[start].at
+  }
+
+  none
+}
+
+fn ends_preamble(above: [Line], row: Line, below: Line) -> Bool {
+  width = row.marks.size
+  if is_clear_heading(row, below) {
+    above.all(each => is_caption(each) or 3 * each.marks.size <= 2 * width)
+  } else {
+    is_distinct_text(row) and width > 2 and above.all(each => 2 * each.marks.size <= width)
+  }
+}
+
+// A last row with only a name in it may be a record, so a footnote has to give itself away.
+pub fn footnote_cuts(sheet: Sheet, part: Bounds) -> List<Int> {
+  rows = sheet.lines(part, :down)
+  last = rows.find_last_where(row => not is_caption(row) and not is_marked_note(row, rows[0]))
+    else return []
+  (table, tail) = (rows[..last + 1], rows[last + 1..])
+  if tail.is_empty() { return [] }
+
+  records = Fields.new(table[1..])
+  wordy_fields = Set.of(
+    table.flat_map(row => row.marks.filter(mark => mark.wording is :sentence).map(mark => mark.at))
+  )
+  first = tail.find_where(row => is_footnote(row, records, wordy_fields)) else return []
+  tail[first..].map(row => row.at)
+}
+
+// Whether a row is a mark such as "Note:" and then its text, in a table whose rows aren't like
+// that.
+fn is_marked_note(row: Line, first_row: Line) -> Bool {
+  row.marks is [mark, text]
+    and mark.wording is :prompt | :note
+    and text.kind is :text
+    and mark.wording != first_row.marks[0].wording
+}
+
+fn is_footnote(row: Line, records: Fields, wordy_fields: Set<Int>) -> Bool {
+  row.marks.any(
+    mark => mark.kind.clashes_with(records.kind_at(mark.at)) or match mark.wording {
+      :prompt | :note => true
+      :sentence => not wordy_fields.has(mark.at)
+      :plain => false
+    }
+  )
+}
+
+// Side notes are the last columns, if they have no heading and only scattered text.
+pub fn side_note_cuts(sheet: Sheet, part: Bounds) -> List<Int> {
+  rows = sheet.lines(part, :down)
+  heading_end = rows[natural_depth(rows) - 1].at
+  columns = sheet.lines(part, :across)
+  last = columns.find_last_where(column => {
+    2 * column.marks.size > rows.size
+      or column.marks.any(mark => mark.at <= heading_end or mark.kind is not :text)
+  }) else return []
+
+  columns[last + 1..].map(column => column.at)
+}

@@ -1,0 +1,65 @@
+import sheet_tables { find }
+import ./helpers { leftovers, outline, sheet, tables }
+
+test "titles and footnotes that touch a table are left over" {
+  reading = find(sheet("""
+    Stock
+    2026-06-30
+    Item|Count|Price
+    Nuts|40|0.1
+    Bolts|25|0.3|check this
+    * Prices exclude tax
+    Confidential
+    """))
+  expect outline(reading) == ["A3:C5 down [Item|Count|Price] 2"]
+  expect leftovers(reading)
+    == ["Stock", "2026-06-30", "check this", "* Prices exclude tax", "Confidential"]
+}
+
+test "a title may be centered, merged or in two cells" {
+  title =
+    each("|Stock", "Stock|Stock|Stock", "Stock||2026-06-30", "Stock||Draft", "Date:|2026-06-30")
+  expect tables("{title}; Item|Count|Price; Nuts|40|0.1; Bolts|25|0.3")
+    == ["A2:C4 down [Item|Count|Price] 2"]
+}
+
+test "a title is cut from a grouped heading, a single column, text and a table that runs across" {
+  expect tables("Report; Town|Sales|; |Q1|Q2; Oslo|5|3") == ["A2:C4 down [Town|Sales|; |Q1|Q2] 1"]
+  expect tables("Report; Amount; 5; 8; Unaudited") == ["A2:A4 down [Amount] 2"]
+  expect tables("Staff|||Draft; Name|Town|Role|Team; Ann|Oslo|Chef|Red")
+    == ["A2:D3 down [Name|Town|Role|Team] 1"]
+  expect tables("Staff; Name|Ann|Bob; Age|31|25; Town|Oslo|Rome")
+    == ["A2:C4 across [Name|Age|Town] 2"]
+}
+
+test "a merged title doesn't hold two tables together" {
+  expect tables("All|All|All|All|All; Item|Count||Task|Done; Nuts|40||Oil|true; Bolts|25")
+    == ["A2:B4 down [Item|Count] 2", "D2:E3 down [Task|Done] 1"]
+}
+
+test "a heading with a blank corner isn't a title" {
+  expect tables("|Sales; North|5; South|8") == ["A1:B3 down [|Sales] 2"]
+}
+
+test "a footnote gives itself away by its wording or its place" {
+  note = each(
+    "Source: ledger",
+    "Counted by hand in June",
+    "Page 1",
+    "Note:|Rounded",
+    "|Rounded",
+    "Draft|Draft",
+  )
+  expect tables("Item|Count; Nuts|40; Bolts|25; {note}") == ["A1:B3 down [Item|Count] 2"]
+}
+
+test "a last record with only a name stays in its table" {
+  expect tables("Item|Count; Nuts|40; Bolts; * Rounded") == ["A1:B3 down [Item|Count] 2"]
+  expect tables("Task|Hours; Paint the front door|4; Mend the back gate")
+    == ["A1:B3 down [Task|Hours] 2"]
+}
+
+test "a sparse column with a heading isn't a side note" {
+  expect tables("Item|Count|Remark; Nuts|40; Bolts|25; Pins|9; Tacks|3|low")
+    == ["A1:C5 down [Item|Count|Remark] 4"]
+}
