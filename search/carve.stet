@@ -4,16 +4,32 @@ import ../core/bounds { Bounds, Orientation }
 import ../core/layout { Layout }
 import ./blocks { find_blocks }
 import ./captions { footnote_cuts, side_note_cuts, title_cuts }
-import ./sheet { Sheet, turned }
+import ./restarts { cycle_cuts, new_heading_cuts, repeat_cuts }
+import ./sheet { Sheet, strips }
 
 // A cut that runs `down` falls between rows, and one that runs `across` between columns.
-table Cut    | runs: Orientation {
-  titles     | :down
-  footnotes  | :down
-  side_notes | :across
+table Cut          | runs: Orientation {
+  titles           | :down
+  footnotes        | :down
+  side_notes       | :across
+  repeated_rows    | :down
+  repeated_columns | :across
+  cycles           | :across
+  new_headings     | :down
 }
 
-const stages: List<Cut> = [:titles, :footnotes, :side_notes]
+// Captions go first to uncover a block's heading, and again for the tables that were cut from it.
+const stages: List<Cut> = [
+  :titles,
+  :footnotes,
+  :repeated_rows,
+  :repeated_columns,
+  :new_headings,
+  :titles,
+  :footnotes,
+  :side_notes,
+  :cycles,
+]
 
 // Returns rectangles that together hold every cell that isn't pinned.
 pub fn find_parts(sheet: Sheet, pinned: Layout) -> List<Bounds> {
@@ -37,17 +53,8 @@ fn Cut.starts(self, sheet: Sheet, part: Bounds) -> List<Int> {
     :titles => title_cuts(sheet, part)
     :footnotes => footnote_cuts(sheet, part)
     :side_notes => side_note_cuts(sheet, part)
+    :repeated_rows | :repeated_columns => repeat_cuts(sheet, part, @runs)
+    :cycles => cycle_cuts(sheet, part)
+    :new_headings => new_heading_cuts(sheet, part)
   }
-}
-
-// Cuts `bounds` before each of the lines in `starts`.
-pub fn strips(bounds: Bounds, runs: Orientation, starts: [Int]) -> List<Bounds> {
-  var rest = turned(bounds, runs), found = List<Bounds>()
-  for start in starts {
-    found.push(turned(Bounds { ..rest, bottom: start }, runs))
-    rest.top = start
-  }
-
-  found.push(turned(rest, runs))
-  found
 }

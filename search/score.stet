@@ -64,6 +64,12 @@ pub fn rank(edit found: List<Candidate>) {
   found.sort_by(candidate => (not candidate.is_table(), -candidate.region.score))
 }
 
+// Returns the mean score of some regions, weighted by their cells. They can't all be empty.
+pub fn mean_score(sheet: Sheet, regions: [Region]) -> Int {
+  weighted = regions.sum(region => region.score * sheet.cell_count(region.bounds))
+  weighted / regions.sum(region => sheet.cell_count(region.bounds))
+}
+
 fn plausible_depths(lines: [Line]) -> List<Size> {
   if lines.is_empty() { return [0] }
   natural = natural_depth(lines)

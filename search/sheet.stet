@@ -67,6 +67,23 @@ pub fn turned(bounds: Bounds, orientation: Orientation) -> Bounds {
   }
 }
 
+// Cuts `bounds` before each of the lines in `starts`.
+pub fn strips(bounds: Bounds, runs: Orientation, starts: [Int]) -> List<Bounds> {
+  var rest = turned(bounds, runs), found = List<Bounds>()
+  for start in starts {
+    found.push(turned(Bounds { ..rest, bottom: start }, runs))
+    rest.top = start
+  }
+
+  found.push(turned(rest, runs))
+  found
+}
+
+pub fn Line.says_same(self, other: Line) -> Bool {
+  @marks.size == other.marks.size
+    and @marks.all(mark => other.mark_at(mark.at) is some(twin) and twin.says_same(mark))
+}
+
 pub fn Line.mark_at(self, field: Int) -> Mark? {
   mark = try @marks.get(@marks.partition_point(each => each.at < field))
   if mark.at == field { mark } else { none }

@@ -1,0 +1,105 @@
+// Finds where a heading starts again inside a block, with no blank line before it. Each `_cuts`
+// function returns the lines before which to cut.
+
+import ../core/bounds { Bounds, Orientation }
+import ./captions { is_caption }
+import ./headings { is_clear_heading, is_distinct_text, is_unmistakable_heading, natural_depth }
+import ./score { best_candidate, mean_score }
+import ./sheet { Line, Sheet, strips }
+
+// Finds each repeat of a block's first line, as at the top of each page of a report.
+pub fn repeat_cuts(sheet: Sheet, part: Bounds, runs: Orientation) -> List<Int> {
+  lines = sheet.lines(part, runs)
+  [heading, below, ..] = lines else return []
+  if not is_clear_heading(heading, below) and not is_row_of_names(heading) { return [] }
+
+  titles = if runs is :down { captions_above(sheet, part, part.top, 0) } else { 0 }
+  var cuts = List<Int>(), previous = heading.at
+  for line in lines[1..] {
+    // A wide table may repeat its first column at its far edge, just to help the eye.
+    is_far_edge = runs is :across and line.at == part.right - 1
+    if is_far_edge or not line.says_same(heading) { continue }
+
+    // If the first heading has titles, the others' go with them and not with the records above.
+    cuts.push(line.at - captions_above(sheet, part, line.at, max(line.at - titles, previous + 1)))
+    previous = line.at
+  }
+
+  cuts
+}
+
+// Finds where a heading repeats along its own row, as in "Name, Age, Name, Age".
+pub fn cycle_cuts(sheet: Sheet, part: Bounds) -> List<Int> {
+  labels = sheet.lines(Bounds { ..part, bottom: part.top + 1 }, :down)[0].marks
+  if labels.size != part.width() or labels[0].kind is not :text { return [] }
+  between = labels[1..].find_where(label => label.says_same(labels[0])) else return []
+  period = between + 1
+  if period == 1 or labels.size % period != 0 { return [] }
+
+  var cuts = List<Int>()
+  for at in period..labels.size {
+    if not labels[at].says_same(labels[at - period]) { return [] }
+    if at % period == 0 { cuts.push(labels[at].at) }
+  }
+
+  cuts
+}
+
+// A cut has to gain this much, since a row of text may just be a field of a table that runs across.
+const worthwhile_gain = 3
+
+// Finds the rows where a different table starts. A cut is made if the new heading has a title, or
+// if the strips make better tables than the whole does.
+pub fn new_heading_cuts(sheet: Sheet, part: Bounds) -> List<Int> {
+  headings = possible_headings(sheet, part)
+  if headings.is_empty() { return [] }
+
+  apart = strips(part, :down, headings).map(strip => best_candidate(sheet, strip).region)
+  gain = mean_score(sheet, apart) - best_candidate(sheet, part).region.score
+  var cuts = List<Int>(), previous = part.top
+  for row in headings {
+    titles = captions_above(sheet, part, row, previous + 2)
+    if titles > 0 or gain >= worthwhile_gain { cuts.push(row - titles) }
+    previous = row
+  }
+
+  cuts
+}
+
+// Returns the rows of `part`, after its own heading, that could head two or more records.
+pub fn possible_headings(sheet: Sheet, part: Bounds) -> List<Int> {
+  rows = sheet.lines(part, :down)
+  var found = List<Int>(), earliest = natural_depth(rows) + 2
+  for at in 1..rows.size - 2 {
+    if at >= earliest and could_start_table(rows[at - 1], rows[at], rows[at + 1]) {
+      found.push(rows[at].at)
+      earliest = at + 3
+    }
+  }
+
+  found
+}
+
+fn could_start_table(above: Line, row: Line, below: Line) -> Bool {
+  if not is_row_of_names(row) { return false }
+  if row.marks.any(mark => below.mark_at(mark.at) is some(next) and next.says_same(mark)) {
+    return false
+  }
+
+  is_unmistakable_heading(row, below)
+    or above.marks.any(
+      mark => below.mark_at(mark.at) is some(next) and next.kind.clashes_with(mark.kind)
+    )
+}
+
+fn is_row_of_names(line: Line) -> Bool { line.marks.size > 1 and is_distinct_text(line) }
+
+// Counts the captions that are directly above `row`, in the columns of `part`, back to `highest`.
+fn captions_above(sheet: Sheet, part: Bounds, row: Int, highest: Int) -> Int {
+  for top in reverse highest..row {
+    found = sheet.lines(Bounds { ..part, top, bottom: top + 1 }, :down)
+    if not found.any(is_caption) { return row - top - 1 }
+  }
+
+  row - highest
+}

@@ -1,0 +1,38 @@
+import sheet_tables { find }
+import ./helpers { range_name, sheet, tables }
+
+fn pieces(drawing: Str) -> Text {
+  find(sheet(drawing)).tables.flat_map(table => table.bounds()).map(range_name).join(" ")
+}
+
+test "a block is cut where its heading repeats" {
+  expect pieces("Name|Age; Ann|31; Bob|25; NAME|Age; Cy|40") == "A1:B3 A4:B5"
+  expect pieces("Name|Town; Ann|Oslo; Name|Town; Cy|Lima") == "A1:B2 A3:B4"
+  expect pieces("Name|Age|Name|Age; Ann|31|Cy|40; Bob|25") == "A1:B3 C1:D2"
+  expect pieces("Name|Ann|Bob|Name|Cy; Age|31|25|Age|40; Town|Oslo|Rome|Town|Lima") == "A1:C3 D1:E3"
+}
+
+test "each page's title and footer are left out" {
+  expect pieces("Staff; Name|Age; Ann|31; Bob; Staff; Name|Age; Cy|40") == "A2:B4 A6:B7"
+  expect pieces("Name|Age; Ann|31; Page 1; Name|Age; Cy|40; Page 2") == "A1:B2 A4:B5"
+}
+
+test "a first column that's repeated at the far edge stays in its table" {
+  expect pieces("Town|Q1|Q2|Town; Oslo|5|3|Oslo; Rome|8|1|Rome") == "A1:D3"
+}
+
+test "a different table may start with no blank row before it" {
+  expect tables("Item|Count; Nuts|40; Bolts|25; Task|Done; Oil|true; Paint|false")
+    == ["A1:B3 down [Item|Count] 2", "A4:B6 down [Task|Done] 2"]
+  expect tables("Item|In|Out; Nuts|4|1; Bolts|2|2; Weather; Town|Low|High; Oslo|1|9; Rome|8|20")
+    == ["A1:C3 down [Item|In|Out] 2", "A5:C7 down [Town|Low|High] 2"]
+}
+
+test "a row of text isn't a new heading in a table that runs across" {
+  drawing = "Name|Ann|Bob; Age|31|25; Height|170|182; Town|Oslo|Rome; Floor|2|5; Room|14|3"
+  expect tables(drawing) == ["A1:C6 across [Name|Age|Height|Town|Floor|Room] 2"]
+}
+
+test "records with a word in place of a number aren't a new table" {
+  expect pieces("Name|Mark; Ann|7; Bob|9; Cy|absent; Di|absent; Ed|absent") == "A1:B6"
+}
