@@ -95,6 +95,9 @@ fn is_footnote(row: Line, records: Fields, wordy_fields: Set<Int>) -> Bool {
 // Side notes are the last columns, if they have no heading and only scattered text.
 pub fn side_note_cuts(sheet: Sheet, part: Bounds) -> List<Int> {
   rows = sheet.lines(part, :down)
+
+  // Two rows of text may be a grouped heading, with its records beyond a gap.
+  if rows is [_, second] and second.marks.all(mark => mark.kind is :text) { return [] }
   heading_end = rows[natural_depth(rows) - 1].at
   columns = sheet.lines(part, :across)
   last = columns.find_last_where(column => {

@@ -1,9 +1,11 @@
 // Chooses the regions of a sheet.
 
+import ../core/bounds { Orientation }
 import ../core/cell { Cell }
 import ../core/layout { Layout, Region }
 import ../core/pin { Pin }
 import ./carve { find_parts }
+import ./gaps { bridge_gaps }
 import ./score { best_candidate, candidates }
 import ./sheet { Sheet }
 
@@ -12,9 +14,10 @@ pub fn search(grid: [List<Cell>], pins: [Pin]) -> Layout {
   var layout = Layout.new(grid.size)
   for pin in pins { layout.add(pinned_region(sheet, pin)) }
 
-  for part in find_parts(sheet, layout) {
-    candidate = best_candidate(sheet, part)
-    if candidate.is_table() { _ = layout.offer(candidate.region) }
+  var parts = find_parts(sheet, layout).map(part => best_candidate(sheet, part))
+  for way in Orientation.all { parts = bridge_gaps(sheet, parts, layout, way) }
+  for part in parts {
+    if part.is_table() { _ = layout.offer(part.region) }
   }
 
   layout

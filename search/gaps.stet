@@ -1,0 +1,151 @@
+// Puts back together a table that blank lines have broken, where no heading follows the gap.
+//
+// A sweep goes down the sheet or across it. Its bounds are `turned`, so that "below" is always the
+// way that it's going.
+
+import ../core/bounds { Bounds, Orientation }
+import ../core/layout { Layout }
+import ./captions { is_caption }
+import ./fields { Fields }
+import ./headings { is_clear_heading }
+import ./score { Candidate, best_candidate }
+import ./sheet { Line, Sheet, turned }
+
+// This allows for a section's name with a blank line on each side.
+pub const widest_gap = 3
+
+// How many of a table's last lines show the kinds of its fields.
+const sample_lines = 10
+
+// Returns the parts with those that belong together made one.
+pub fn bridge_gaps(
+  sheet: Sheet,
+  parts: [Candidate],
+  pinned: Layout,
+  way: Orientation,
+) -> List<Candidate> {
+  chains = find_chains(sheet, parts, way)
+
+  // A chain's bounds may swallow scraps, such as a section's name, but not a pin or another table.
+  var taken = copy pinned, kept = List<Candidate>()
+  for chain in chains.sorted_by(chain => chain.precedence()) {
+    if chain.parts.size > 1 {
+      whole = best_candidate(sheet, turned(chain.frame, way))
+      if whole.is_table() and taken.offer(whole.region) {
+        kept.push(whole)
+        continue
+      }
+    }
+
+    for part in chain.parts {
+      if taken.offer(part.region) { kept.push(part) }
+    }
+  }
+
+  kept
+}
+
+// Parts that follow one another, and the turned bounds that hold them all.
+type Chain { way: Orientation, frame: Bounds, parts: List<Candidate> }
+
+fn Chain.precedence(self) -> Int {
+  if @parts.size > 1 { 1 } else if @parts[0].is_table() { 0 } else { 2 }
+}
+
+fn find_chains(sheet: Sheet, parts: [Candidate], way: Orientation) -> List<Chain> {
+  var chains = List<Chain>(), latest = Map<Int, Size>()
+  for part in parts.sorted_by(part => turned(part.region.bounds, way).top) {
+    frame = turned(part.region.bounds, way)
+    var id = chains.size
+    if latest.get(frame.right - 1) is some(above) and chains[above].takes(sheet, part) {
+      id = above
+      chains[id].frame = chains[id].frame.hull(frame)
+      chains[id].parts.push(part)
+    } else {
+      chains.push(Chain { way, frame, parts: [part] })
+      if way is :down and is_section_name(sheet, frame) { continue }
+    }
+
+    for field in chains[id].frame.left..chains[id].frame.right { latest[field] = id }
+  }
+
+  chains
+}
+
+fn is_section_name(sheet: Sheet, bounds: Bounds) -> Bool {
+  bounds.height() == 1
+    and sheet.lines(bounds, :down).all(row => is_caption(row) and row.marks[0].wording is not :note)
+}
+
+fn Chain.takes(self, sheet: Sheet, part: Candidate) -> Bool {
+  next = turned(part.region.bounds, @way)
+  if next.top - @frame.bottom > widest_gap or next.right > @frame.right { return false }
+  if @is_past_spacer(part) { return true }
+
+  // A blank cell may have split the next lines into several parts, so this reads their full width.
+  below = @lines(sheet, next.top, min(next.top + 2, next.bottom))
+  [first, ..] = below else return false
+  if @lines(sheet, @frame.top, @frame.top + 1).any(heading => first.says_same(heading)) {
+    return false
+  }
+
+  if below.get(1) is some(second) and is_clear_heading(first, second) { return false }
+  @is_heading_of(sheet, next, below) or @goes_on_in(sheet, next, below)
+}
+
+fn Chain.lines(self, sheet: Sheet, top: Int, bottom: Int) -> List<Line> {
+  from sheet
+
+  sheet.lines(turned(Bounds { ..@frame, top, bottom }, @way), @way)
+}
+
+// Whether the chain is just a heading, perhaps with a blank corner, and `below` starts its records.
+fn Chain.is_heading_of(self, sheet: Sheet, next: Bounds, below: [Line]) -> Bool {
+  @frame.height() <= 2
+    and @frame.width() > 1
+    and next.left >= @frame.left - 1
+    and @runs_this_way()
+    and @lines(sheet, @frame.top, @frame.bottom).all(line => is_clear_heading(line, below[0]))
+    and fits(below, Fields.new(below[..1]))
+}
+
+// Whether `below` is more records like the chain's.
+fn Chain.goes_on_in(self, sheet: Sheet, next: Bounds, below: [Line]) -> Bool {
+  is_one_cell = @frame.width() == 1 and @frame.height() == 1
+  if next.left < @frame.left or is_one_cell or not @runs_this_way() { return false }
+  sample = @lines(sheet, max(@frame.top, @frame.bottom - sample_lines), @frame.bottom)
+  heading_depth = min(@parts[0].region.heading_depth, sample.size - 1)
+  if not fits(below, Fields.new(sample[heading_depth..])) { return false }
+
+  first = below[0]
+  if first.marks.any(mark => mark.kind is not :text | :unknown) { return true }
+
+  // Text could as well be another table's heading, unless one of the two is too short to be a
+  // table.
+  min(@frame.height(), next.height()) == 1
+    and next.width() == @frame.width()
+    and not is_caption(first)
+    and [sample[0], first].all(line => line.marks[0].wording is not :prompt | :note)
+}
+
+fn fits(lines: [Line], records: Fields) -> Bool {
+  lines.all(line => not line.marks.any(mark => mark.kind.clashes_with(records.kind_at(mark.at))))
+}
+
+fn Chain.runs_this_way(self) -> Bool {
+  not @parts[0].is_table() or @parts[0].region.orientation == @way
+}
+
+// A single column belongs with the table that's one blank column away, if they're the same height.
+// The column on the left may start a row lower, under a blank corner.
+fn Chain.is_past_spacer(self, part: Candidate) -> Bool {
+  next = turned(part.region.bounds, @way)
+  @way is :across
+    and next.top == @frame.bottom + 1
+    and min(@frame.height(), next.height()) == 1
+    and @frame.width() > 1
+    and next.right == @frame.right
+    and (next.left == @frame.left or (@frame.height() == 1 and next.left == @frame.left - 1))
+    and part.form is not :not_tabular
+    and @parts[0].form is not :not_tabular
+}

@@ -1,0 +1,51 @@
+import sheet_tables { Pin, find, find_with_pins }
+import ./helpers { drawn, outline, position, range, sheet, tables }
+
+test "records go on after a blank row" {
+  reading = find(sheet("Item|Count; Nuts|40; Bolts|25;; Pins|9; Tacks|3"))
+  expect outline(reading) == ["A1:B6 down [Item|Count] 4"]
+  expect reading.tables[0].position(2, 1) == position("B5")
+}
+
+test "records go on after a blank column in a table that runs across" {
+  expect tables("Name|Ann|Bob||Cy|Di; Age|31|25||40|28; Town|Oslo|Rome||Lima|Bern")
+    == ["A1:F3 across [Name|Age|Town] 4"]
+}
+
+test "a blank row may follow the heading, or every row" {
+  expect tables("Item|Count;; Nuts|40; Bolts|25") == ["A1:B4 down [Item|Count] 2"]
+  expect tables("|Q1|Q2;; Oslo|5|3; Rome|8|1") == ["A1:C4 down [|Q1|Q2] 2"]
+  expect tables("Item|Count;; Nuts|40;; Bolts|25") == ["A1:B5 down [Item|Count] 2"]
+  expect tables("Name|Town;; Ann|Oslo;; Bob|Rome") == ["A1:B5 down [Name|Town] 2"]
+  expect tables("Town|Sales|; |Q1|Q2;; Oslo|5|3; Rome|8|1")
+    == ["A1:C5 down [Town|Sales|; |Q1|Q2] 2"]
+}
+
+test "sections and totals are rows of their table" {
+  reading = find(sheet("Item|Unit|Cost; Fruit; Figs|kg|4;; Nuts; Pecans|kg|9;; Total||13"))
+  expect outline(reading) == ["A1:C8 down [Item|Unit|Cost] 5"]
+  expect drawn(reading.tables[0].body) == "Fruit||; Figs|kg|4; Nuts||; Pecans|kg|9; Total||13"
+}
+
+test "a single column past a spacer is a field" {
+  expect tables("Town||Q1|Q2||Open; Oslo||5|3||true; Rome||8|1||false")
+    == ["A1:F3 down [Town|Q1|Q2|Open] 2"]
+  expect tables("||Q1|Q2; Oslo||5|3; Rome||8|1") == ["A1:D3 down [|Q1|Q2] 2"]
+}
+
+test "tables of the same height stay apart" {
+  expect tables("Town|Sales||Year|Total; Oslo|5||2025|9; Rome|8||2026|13")
+    == ["A1:B3 down [Town|Sales] 2", "D1:E3 down [Year|Total] 2"]
+}
+
+test "a new heading, other types or a wide gap end a table" {
+  rest = each("; Town|Sales; Oslo|5", "; true|2026-01-01; false|2026-01-02", ";;;; Pins|9; Tacks|3")
+  found = tables("Item|Count; Nuts|40; Bolts|25;{rest}")
+  expect found.size == 2 and found[0] == "A1:B3 down [Item|Count] 2"
+}
+
+test "a table doesn't reach over a pin" {
+  grid = sheet("Item|Count; Nuts|40; Bolts|25;; Pins|9; Tacks|3; Caps|7")
+  expect outline(find_with_pins(grid, [Pin { bounds: range("A4") }]))
+    == ["A1:B3 down [Item|Count] 2", "A4:A4 down [] 0", "A5:B7 down [] 3"]
+}
