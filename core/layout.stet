@@ -9,8 +9,12 @@ pub data Region {
   orientation: Orientation,
   heading_depth: Size,
   score: Int,
+  // Regions have the same key if their headings say the same. It's empty if there's no heading.
+  heading_key: List<u64> = [],
   may_join: Bool = true,
 }
+
+pub fn Region.is_joinable(self) -> Bool { @may_join and not @heading_key.is_empty() }
 
 pub spec fn regions_at(regions: [Region], at: Position) -> Int {
   regions.count(region => region.bounds.has(at))

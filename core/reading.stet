@@ -2,6 +2,7 @@
 
 import ./bounds { Position }
 import ./cell { Cell }
+import ./join { join }
 import ./layout { Layout }
 import ./table { Table, extract_table }
 
@@ -23,8 +24,7 @@ pub fn Reading.moved(take self, offset: Position) -> Reading {
 }
 
 pub fn read_layout(grid: [List<Cell>], layout: Layout) -> Reading {
-  regions = layout.regions.sorted_by(region => (region.bounds.top, region.bounds.left))
-  tables = regions.map(region => extract_table(grid, [region]))
+  tables = join(layout.regions).map(pieces => extract_table(grid, pieces))
   Reading { tables, leftovers: leftovers_of(grid, layout) }
 }
 

@@ -12,6 +12,7 @@ pub const passing_score = 50
 // Each of these is a percentage.
 data Evidence { types: Int, heading: Int, margins: Int, shape: Int, fill: Int }
 
+// This gives at most 90 points. The rest are for a heading that repeats (repeats.stet).
 fn Evidence.score(self) -> Int {
   (35 * @types + 20 * @heading + 15 * @margins + 15 * @shape + 5 * @fill) / 100
 }
@@ -114,7 +115,24 @@ fn View.candidate(self, depth: Size) -> Candidate {
     fill: 100 * @lines.sum(line => line.marks.size) / @lines.size / @fields.size,
   }
 
-  Candidate { region: Region { ..region, score: evidence.score() }, form: @form(depth, evidence) }
+  Candidate {
+    region: Region { ..region, score: evidence.score(), heading_key: @heading_key(depth) },
+    form: @form(depth, evidence),
+  }
+}
+
+// Labels are placed by counting filled fields, so a spacer doesn't make two headings differ.
+fn View.heading_key(self, depth: Size) -> List<u64> {
+  var key = List<u64>()
+  for line in @lines[..depth] {
+    key.extend([u64(Int(@orientation)), u64(@fields.size), u64(line.marks.size)])
+    for mark in line.marks {
+      field = @fields.partition_point(each => each < mark.at)
+      key.extend([u64(field), u64(Int(mark.kind)), mark.key])
+    }
+  }
+
+  key
 }
 
 // With a single record, nothing shows whether types are consistent. Any list in two columns could

@@ -1,0 +1,36 @@
+// Gathers regions into tables.
+
+import ./bounds { Orientation }
+import ./layout { Region }
+
+// Returns the pieces of each table. Regions belong together if they run the same way, have the same
+// heading, and aren't pinned apart.
+pub fn join(regions: [Region]) -> List<List<Region>> {
+  var groups = List<List<Region>>(), by_heading = Map<(Orientation, List<u64>), Size>()
+  ordered = regions.sorted_by(region => (region.bounds.top, region.bounds.left))
+  for region in ordered {
+    key = (region.orientation, region.heading_key)
+    if region.is_joinable() and by_heading.get(key) is some(group) {
+      groups[group].push(region)
+    } else {
+      if region.is_joinable() { by_heading[key] = groups.size }
+      groups.push([region])
+    }
+  }
+
+  groups.map(group => in_page_order(group))
+}
+
+// Pieces that lie side by side form a band, which is read from left to right even if a title has
+// pushed the left one down. `pieces` comes in order of their tops.
+fn in_page_order(pieces: [Region]) -> List<Region> {
+  var band_tops = List<Int>(), band_bottom = Int.min_value()
+  for piece in pieces {
+    if piece.bounds.top >= band_bottom { band_tops.push(piece.bounds.top) }
+    band_bottom = max(band_bottom, piece.bounds.bottom)
+  }
+
+  pieces.sorted_by(
+    piece => (band_tops.partition_point(top => top <= piece.bounds.top), piece.bounds.left)
+  )
+}

@@ -1,0 +1,47 @@
+import sheet_tables { Pin, find, find_with_pins }
+import ./helpers { drawn, leftovers, outline, position, range, sheet, tables }
+
+const paged = "Name|Age; Ann|31; Bob|25; Page 1;; Staff (continued); NAME|Age; Cy|40"
+
+test "a table resumes under its heading after a break" {
+  reading = find(sheet(paged))
+  expect outline(reading) == ["A1:B3+A7:B8 down [Name|Age] 3"]
+  expect drawn(reading.tables[0].body) == "Ann|31; Bob|25; Cy|40"
+  expect reading.tables[0].position(2, 1) == position("B8")
+  expect leftovers(reading) == ["Page 1", "Staff (continued)"]
+}
+
+test "two tables side by side each resume" {
+  expect tables("Name|Age||Item|Count; Ann|31||Nuts|4;; Name|Age||Item|Count; Bob|25||Pins|9")
+    == ["A1:B2+A4:B5 down [Name|Age] 2", "D1:E2+D4:E5 down [Item|Count] 2"]
+}
+
+test "pieces side by side are read from the left, even if it starts lower" {
+  expect tables("Staff|||Name|Age; Name|Age||Cy|40; Ann|31||Di|28; Bob|25")
+    == ["A2:B4+D1:E3 down [Name|Age] 4"]
+}
+
+test "a repeated heading shows which way a short piece runs" {
+  expect tables("Name|Di; Town|Bern; Age|n/a") == ["A1:B3 down [Name|Di] 2"]
+  expect tables("Name|Ann|Bob; Town|Oslo|Rome; Age|31|25;; Name|Di; Town|Bern; Age|n/a")
+    == ["A1:C3+A5:B7 across [Name|Town|Age] 3"]
+}
+
+test "a heading of two lines repeats as a whole" {
+  page = "Town|Sales|; |Q1|Q2; Oslo|5|3; Rome|8|1"
+  expect tables("{page}; {page}") == ["A1:C4+A5:C8 down [Town|Sales|; |Q1|Q2] 4"]
+  expect tables("{page};; {page.replace("Q2", "Q3")}").size == 2
+}
+
+test "tables with different headings, or with none, stay apart" {
+  heading = each("Name|Height", "Age|Name", "Name|Age|Town")
+  expect tables("Name|Age; Ann|31; Bob|25;; {heading}; Ann|170; Bob|182").size == 2
+  expect tables("1|5; 9|2;;;;;; 1|5; 9|2").size == 2
+}
+
+test "a pin is only joined if it says that it may be" {
+  bounds = range("A1:B3")
+  expect outline(find_with_pins(sheet(paged), [Pin { bounds }]))
+    == ["A1:B3 down [Name|Age] 2", "A7:B8 down [NAME|Age] 1"]
+  expect find_with_pins(sheet(paged), [Pin { bounds, may_join: true }]) == find(sheet(paged))
+}
