@@ -6,7 +6,7 @@ import ./core/bounds
 import ./core/cell
 import ./core/grid { cropped, origin }
 import ./core/pin { check_pins }
-import ./core/reading { read_layout }
+import ./core/reading
 import ./core/table
 import ./search/search { search }
 
@@ -18,6 +18,8 @@ pub type Pin = pin.Pin
 pub type PinError = pin.PinError
 pub type Reading = reading.Reading
 pub type Leftover = reading.Leftover
+pub type Alternative = reading.Alternative
+pub type Difference = reading.Difference
 pub type Table = table.Table
 pub type Piece = table.Piece
 
@@ -36,6 +38,5 @@ fn read_grid(grid: [List<Cell>], pins: [Pin]) -> Reading {
   corner = origin(grid) else Position { row: 0, column: 0 }
   used = cropped(grid, corner)
   inward = Position { row: -corner.row, column: -corner.column }
-  layout = search(used, pins.map(each => each.moved(inward)))
-  read_layout(used, layout).moved(corner)
+  search(used, pins.map(each => each.moved(inward))).moved(corner)
 }

@@ -1,16 +1,20 @@
-// Chooses the regions of a sheet.
+// Runs the stages of the search, from a grid to its reading.
 
 import ../core/bounds { Orientation }
 import ../core/cell { Cell }
+import ../core/join { join }
 import ../core/layout { Layout, Region }
 import ../core/pin { Pin }
+import ../core/reading { Reading, leftovers_of }
+import ../core/table { extract_table }
+import ./alternatives { Choice }
 import ./carve { find_parts }
 import ./gaps { bridge_gaps }
 import ./repeats { Repeats }
 import ./score { Candidate, best_candidate, candidates }
 import ./sheet { Sheet }
 
-pub fn search(grid: [List<Cell>], pins: [Pin]) -> Layout {
+pub fn search(grid: [List<Cell>], pins: [Pin]) -> Reading {
   sheet = Sheet.new(grid)
 
   // Each region is read by itself first, to learn which headings repeat.
@@ -24,7 +28,13 @@ pub fn search(grid: [List<Cell>], pins: [Pin]) -> Layout {
     _ = layout.offer(repeats.credit(candidates(sheet, table.bounds))[0].region)
   }
 
-  layout
+  groups = join(layout.regions)
+  scraps = parts.filter(part => not part.is_table())
+  Reading {
+    tables: groups.map(pieces => extract_table(grid, pieces)),
+    leftovers: leftovers_of(grid, layout),
+    alternatives: Choice { sheet, pinned, layout, tables: groups, scraps }.alternatives(),
+  }
 }
 
 fn unpinned_parts(sheet: Sheet, pinned: Layout) -> List<Candidate> {

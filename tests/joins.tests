@@ -1,4 +1,4 @@
-import sheet_tables { Pin, find, find_with_pins }
+import sheet_tables { Pin, Reading, find, find_with_pins }
 import ./helpers { drawn, leftovers, outline, position, range, sheet, tables }
 
 const paged = "Name|Age; Ann|31; Bob|25; Page 1;; Staff (continued); NAME|Age; Cy|40"
@@ -43,5 +43,6 @@ test "a pin is only joined if it says that it may be" {
   bounds = range("A1:B3")
   expect outline(find_with_pins(sheet(paged), [Pin { bounds }]))
     == ["A1:B3 down [Name|Age] 2", "A7:B8 down [NAME|Age] 1"]
-  expect find_with_pins(sheet(paged), [Pin { bounds, may_join: true }]) == find(sheet(paged))
+  expect find_with_pins(sheet(paged), [Pin { bounds, may_join: true }])
+    == Reading { ..find(sheet(paged)), alternatives: [] }
 }
