@@ -30,7 +30,9 @@ pub data Alternative {
 pub type Difference =
   | orientation  // The records run the other way.
   | heading      // The heading has more lines, or fewer.
+  | edges        // The table takes in a title, or leaves out its last row.
   | split        // One table is several.
+  | merged       // Two tables are one.
   | extra_table  // Some leftovers are a table.
 
 // Returns the same reading, with `offset` added to all of its coordinates.

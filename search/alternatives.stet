@@ -1,11 +1,14 @@
 // Looks for readings that score nearly as well as the chosen one, or better.
 
+import ../core/bounds { Bounds, Orientation }
 import ../core/layout { Layout, Region }
 import ../core/pin { Pin }
 import ../core/reading { Alternative, Difference }
 import ./captions { is_caption }
-import ./score { Candidate, candidates, mean_score, passing_score }
-import ./sheet { Sheet }
+import ./gaps { widest_gap }
+import ./restarts { possible_headings }
+import ./score { Candidate, best_candidate, candidates, mean_score, passing_score }
+import ./sheet { Sheet, strips, turned }
 
 // How many points a reading may trail by, and still be close.
 const close_margin = 8
@@ -24,8 +27,11 @@ pub fn Choice.alternatives(self) -> List<Alternative> {
   var found = List<Alternative>()
   for table, pieces in @tables {
     if @is_pinned(table) { continue }
-    found.append(@rereadings(table))
-    if pieces.size > 1 {
+    if pieces is [chosen] {
+      found.append(@rereadings(table, chosen))
+      found.append(@other_edges(table, chosen))
+      found.extend(Orientation.all.filter_map(way => @split(table, chosen.bounds, way)))
+    } else {
       // No score can tell a new page from next year's table, so this is always offered.
       pins = pieces.map(pin_for)
       found.push(Alternative {
@@ -37,6 +43,7 @@ pub fn Choice.alternatives(self) -> List<Alternative> {
     }
   }
 
+  for way in Orientation.all { found.append(@merges(way)) }
   found.extend(@scraps.filter_map(scrap => @near_miss(scrap)))
   found.retain(alternative => alternative.shortfall <= close_margin)
   found.sorted_by(alternative => alternative.shortfall)
@@ -46,10 +53,8 @@ fn Choice.is_pinned(self, table: Size) -> Bool {
   @tables[table].any(piece => @pinned.obstacle(piece.bounds) is not none)
 }
 
-// The same bounds, with another orientation or heading. A joined table's repeated heading has
-// already settled both.
-fn Choice.rereadings(self, table: Size) -> List<Alternative> {
-  [chosen] = @tables[table] else return []
+// The same bounds, with another orientation or heading.
+fn Choice.rereadings(self, table: Size, chosen: Region) -> List<Alternative> {
   var found = List<Alternative>()
   for other in candidates(@sheet, chosen.bounds) {
     region = other.region
@@ -68,6 +73,70 @@ fn Choice.rereadings(self, table: Size) -> List<Alternative> {
   }
 
   found
+}
+
+// A title that isn't at the left edge may name a group of fields, and a last row with a lone word
+// may be a footer.
+fn Choice.other_edges(self, table: Size, chosen: Region) -> List<Alternative> {
+  bounds = chosen.bounds
+  var found = List<Candidate>()
+  above = Bounds { ..bounds, top: bounds.top - 1, bottom: bounds.top }
+  is_indented = @sheet.lines(above, :down).any(row => row.marks[0].at > bounds.left)
+  if is_indented and chosen.orientation is :down and @layout.obstacle(above) is none {
+    found.append(candidates(@sheet, bounds.hull(above), :down, chosen.heading_depth + 1))
+  }
+
+  last_row = Bounds { ..bounds, top: bounds.bottom - 1 }
+  if bounds.width() > 1 and @sheet.lines(last_row, :down).any(is_caption) {
+    shorter = Bounds { ..bounds, bottom: last_row.top }
+    found.append(candidates(@sheet, shorter, chosen.orientation, chosen.heading_depth))
+  }
+
+  found.retain(other => other.is_table())
+  found.map(other => @replacing([table], [other.region], :edges))
+}
+
+// Cuts a table at its blank lines, or if it has none, at the rows that might be headings.
+fn Choice.split(self, table: Size, bounds: Bounds, way: Orientation) -> Alternative? {
+  lines = @sheet.lines(bounds, way)
+  var starts = List<Int>()
+  for at in 1..lines.size {
+    if lines[at].at > lines[at - 1].at + 1 { starts.extend([lines[at - 1].at + 1, lines[at].at]) }
+  }
+
+  if starts.is_empty() and way is :down { starts = possible_headings(@sheet, bounds) }
+  if starts.is_empty() { return none }
+
+  filled = strips(bounds, way, starts).filter(strip => @sheet.cell_count(strip) > 0)
+  parts = filled.map(strip => best_candidate(@sheet, strip))
+  if not parts.all(part => part.is_table()) { return none }
+  @replacing([table], parts.map(part => part.region), :split)
+}
+
+// Pairs each table with the next one that lines up with it.
+fn Choice.merges(self, way: Orientation) -> List<Alternative> {
+  var found = List<Alternative>(), latest = Map<(Int, Int), Size>()
+  for table, pieces in @tables {
+    if pieces.size > 1 or @is_pinned(table) { continue }
+    frame = turned(pieces[0].bounds, way)
+    span = (frame.left, frame.right)
+    if latest.get(span) is some(earlier) and @merge(earlier, table, way) is some(merged) {
+      found.push(merged)
+    }
+
+    latest[span] = table
+  }
+
+  found
+}
+
+fn Choice.merge(self, first: Size, second: Size, way: Orientation) -> Alternative? {
+  upper = turned(@tables[first][0].bounds, way)
+  lower = turned(@tables[second][0].bounds, way)
+  gap = Bounds { ..upper, top: upper.bottom, bottom: lower.top }
+  if gap.height() > widest_gap or @layout.obstacle(turned(gap, way)) is not none { return none }
+  whole = best_candidate(@sheet, turned(upper.hull(lower), way))
+  if whole.is_table() { @replacing([first, second], [whole.region], :merged) } else { none }
 }
 
 // Fewer cells than this aren't worth asking anyone about.

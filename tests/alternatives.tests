@@ -40,3 +40,24 @@ test "a pinned table isn't questioned" {
   grid = sheet("|Q1|Q2; Oslo|5|3; Rome|8|1")
   expect find_with_pins(grid, [Pin { bounds: range("A1:C3") }]).alternatives.is_empty()
 }
+
+test "a centered title could be part of the heading, and a last name could be a footer" {
+  expect alternatives("|Sales; Town|Q1|Q2; Oslo|5|3; Rome|8|1")
+    .has("edges [0]: A1:C4 down [|Sales|; Town|Q1|Q2] 2")
+  expect alternatives("Item|Count; Nuts|40; Bolts|25; Draft")
+    == ["edges [0]: A1:B3 down [Item|Count] 2"]
+}
+
+test "a gap or a row of text could start another table" {
+  expect alternatives("Item|Count; Nuts|40; Bolts|25;; Pins|9; Tacks|3")
+    == ["split [0]: A1:B3 down [Item|Count] 2, A5:B6 across [Pins|Tacks] 1"]
+  expect alternatives("Item|In|Out; Nuts|4|1; Bolts|2|2; Town|Low|High; Oslo|1|9; Rome|8|20")
+    .has("split [0]: A1:C3 down [Item|In|Out] 2, A4:C6 down [Town|Low|High] 2")
+}
+
+test "tables that line up could be one" {
+  expect alternatives("Town|Q1||Q2|Q3; Oslo|5||3|4; Rome|8||1|6")
+    == ["merged [0, 1]: A1:E3 down [Town|Q1|Q2|Q3] 2"]
+  expect alternatives("Name|Town; Ann|Oslo;; Bob|Rome; Cy|Lima")
+    .has("merged [0, 1]: A1:B5 down [Name|Town] 3")
+}
