@@ -1,5 +1,6 @@
 // A table, and how its cells are copied out of the grid.
 
+import unicode
 import ./bounds { Bounds, Orientation, Position }
 import ./cell { Cell }
 import ./grid { cell_at }
@@ -29,6 +30,25 @@ pub data Piece {
 }
 
 pub fn Table.bounds(self) -> List<Bounds> { @pieces.map(piece => piece.bounds) }
+
+// Returns a name for each field, such as "2026 / Q1", or "" for one that has no label. A group's
+// name carries on over the blank cells after it.
+pub fn Table.names(self) -> List<Text> {
+  piece = @pieces.first() else return []
+  var names = List<Text>(), labels: List<Text> = List.filled(@heading.size, "")
+  for field in 0..piece.fields.size {
+    outermost = @heading.find_where(line => not line[field].is_empty()) else 0
+    for depth in outermost..@heading.size {
+      labels[depth] = unicode.trim("{@heading[depth][field]}")
+    }
+
+    var path = labels.filter(label => not label.is_empty())
+    path.dedup()
+    names.push(path.join(" / "))
+  }
+
+  names
+}
 
 // Returns where in the sheet `body[record][field]` came from.
 pub fn Table.position(self, record: Size, field: Size) -> Position? {

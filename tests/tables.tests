@@ -85,3 +85,16 @@ test "scraps and prose aren't tables" {
   )
   expect tables(drawing).is_empty()
 }
+
+test "each field has a name, which includes its group's" {
+  (drawing, names) = each(
+    (
+      "Town|2025||2026||Total; |Q1|Q2|Q1|Q2; Oslo|5|3|8|1|17",
+      "Town,2025 / Q1,2025 / Q2,2026 / Q1,2026 / Q2,Total",
+    ),
+    ("Town|Sales|Sales; Town|Q1|Q2; Oslo|5|3", "Town,Sales / Q1,Sales / Q2"),
+    ("Name||Age; Ann|true|31; Bob|false|25", "Name,,Age"),
+    ("1|5; 9|2", ","),
+  )
+  expect find(sheet(drawing)).tables[0].names().join(",") == names
+}
