@@ -10,7 +10,7 @@ pub fn find_blocks(sheet: Sheet, within: Bounds, pinned: Layout) -> List<Bounds>
   var blocks = List<Bounds>(), areas: List<Bounds> = [within]
   while areas.pop() is some(area) {
     for block in merged(free_runs(sheet, area, pinned)) {
-      if pinned.obstacle(block) is some(pin) {
+      if middle_pin(block, pinned) is some(pin) {
         areas.extend(around(block, pin))
       } else {
         blocks.push(block)
@@ -36,6 +36,21 @@ fn free_runs(sheet: Sheet, area: Bounds, pinned: Layout) -> List<Bounds> {
   }
 
   runs
+}
+
+// Returns a pin that overlaps `block`, if any does. Always cutting at the first would scan the rest
+// of the block again for each pin, so this looks from halfway down, and then ever higher.
+fn middle_pin(block: Bounds, pinned: Layout) -> Bounds? {
+  first = try pinned.obstacle(block)
+  var skipped = block.height() / 2
+  while skipped > 0 {
+    decreases skipped
+
+    if pinned.obstacle(Bounds { ..block, top: block.top + skipped }) is some(pin) { return pin }
+    skipped /= 2
+  }
+
+  first
 }
 
 // Returns the parts of `block` that are above, below and beside `pin`.

@@ -1,0 +1,85 @@
+// Reads sheets of up to a million cells, in the shapes that are likeliest to be slow.
+
+import random
+import sheet_tables { Bounds, Cell, Pin, find_with_pins }
+
+fn main() {
+  tall = grid_of(200_000, 5, (row, column) => table_cell(row, column, 0))
+  check("one tall table", tall, tables: 1, records: 199_999)
+  wide = grid_of(60, 16_384, (row, column) => table_cell(column, row, 0))
+  check("one wide table", wide, tables: 1, records: 16_383)
+  paged = grid_of(200_000, 5, (row, column) => table_cell(row % 20, column, 0))
+  check("10,000 pages", paged, tables: 1, records: 190_000)
+  spaced = grid_of(200_000, 5, (row, column) => if row % 2 == 1 {
+    :empty
+  } else {
+    table_cell(row, column, 0)
+  })
+
+  check("double spacing", spaced, tables: 1, records: 99_999)
+  check("50,000 tables", grid_of(1000, 1000, tiled_cell), tables: 50_000, records: 150_000)
+  check("4,096 tables abreast", grid_of(20, 16_384, tiled_cell), tables: 16_384, records: 49_152)
+  checkered =
+    grid_of(1000, 1000, (row, column) => if (row + column) % 2 == 0 { :text("x") } else { :empty })
+  check("a checkerboard", checkered, tables: 0, records: 0)
+
+  // As a table, this would have 17 billion cells.
+  edges = List.filled_by(
+    1_048_576,
+    row => List.filled(if row == 0 { 16_384 } else { 1 }, Cell.number(1.0)),
+  )
+  check("one full row and column", edges, tables: 0, records: 0)
+
+  pins = List.filled_by(5000, page => Pin {
+    bounds: Bounds { top: 40 * page + 5, left: 1, bottom: 40 * page + 7, right: 3 },
+  })
+
+  check("5,000 pins inside one table", tall, pins: pins)
+
+  var rng = random.new(1)
+  for percent in [10, 30, 60] {
+    noise = grid_of(1000, 1000, (_, _) => if rng.below(100) < percent {
+      table_cell(1, rng.below(3), 0)
+    } else {
+      :empty
+    })
+
+    check("noise, {percent}% full", noise)
+  }
+}
+
+fn grid_of(height: Size, width: Size, cell: fn(Int, Int) -> Cell) -> List<List<Cell>> {
+  List.filled_by(height, row => List.filled_by(width, column => cell(row, column)))
+}
+
+fn table_cell(line: Int, field: Int, table: Int) -> Cell {
+  if line == 0 { return :text("Field {table}.{field}") }
+  match field % 3 {
+    0 => :text("Item {line}")
+    1 => :number(F64(line))
+    else => :boolean(line % 3 == 0)
+  }
+}
+
+fn tiled_cell(row: Int, column: Int) -> Cell {
+  if row % 5 == 4 or column % 4 == 3 { return :empty }
+  table_cell(row % 5, column % 4, row / 5 * 10_000 + column / 4)
+}
+
+fn check(
+  name: Str,
+  grid: [List<Cell>],
+  tables: Int? = none,
+  records: Int? = none,
+  pins: [Pin] = [],
+) {
+  start = Clock.monotonic()
+  found = find_with_pins(grid, pins).tables
+  total = found.sum(table => table.body.size)
+  Console.print(
+    "{name}: {found.size} tables and {total} records in {(Clock.monotonic() - start).ms()} ms"
+  )
+  if tables is not none and (tables != found.size or records != total) {
+    panic("the counts are wrong")
+  }
+}
