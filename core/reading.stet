@@ -30,7 +30,7 @@ pub data Alternative {
 pub type Difference =
   | orientation  // The records run the other way.
   | heading      // The heading has more lines, or fewer.
-  | edges        // The table takes in a title, or leaves out its last row.
+  | edges        // The table takes in a title, or leaves out some outer lines.
   | split        // One table is several.
   | merged       // Two tables are one.
   | extra_table  // Some leftovers are a table.

@@ -108,9 +108,9 @@ fn Choice.split(self, table: Size, bounds: Bounds, way: Orientation) -> Alternat
   if starts.is_empty() { return none }
 
   filled = strips(bounds, way, starts).filter(strip => @sheet.cell_count(strip) > 0)
-  parts = filled.map(strip => best_candidate(@sheet, strip))
-  if not parts.all(part => part.is_table()) { return none }
-  @replacing([table], parts.map(part => part.region), :split)
+  parts = filled.map(strip => best_candidate(@sheet, strip)).filter(part => part.is_table())
+  if parts.is_empty() { return none }
+  @replacing([table], parts.map(part => part.region), if parts.size > 1 { :split } else { :edges })
 }
 
 // Pairs each table with the next one that lines up with it.
@@ -131,6 +131,7 @@ fn Choice.merges(self, way: Orientation) -> List<Alternative> {
 }
 
 fn Choice.merge(self, first: Size, second: Size, way: Orientation) -> Alternative? {
+  if @tables[first][0].orientation != @tables[second][0].orientation { return none }
   upper = turned(@tables[first][0].bounds, way)
   lower = turned(@tables[second][0].bounds, way)
   gap = Bounds { ..upper, top: upper.bottom, bottom: lower.top }

@@ -120,9 +120,8 @@ fn Chain.goes_on_in(self, sheet: Sheet, next: Bounds, below: [Line]) -> Bool {
   first = below[0]
   if first.marks.any(mark => mark.kind is not :text | :unknown) { return true }
 
-  // Text could as well be another table's heading, unless one of the two is too short to be a
-  // table.
-  min(@frame.height(), next.height()) == 1
+  // Text could as well be another table's heading, unless the line before it stands alone.
+  turned(@parts[@parts.size - 1].region.bounds, @way).height() == 1
     and next.width() == @frame.width()
     and not is_caption(first)
     and [sample[0], first].all(line => line.marks[0].wording is not :prompt | :note)

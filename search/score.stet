@@ -167,7 +167,9 @@ fn is_prose(sheet: Sheet, bounds: Bounds) -> Bool {
   if bounds.width() > 2 or bounds.height() > longest_prose { return false }
   rows = sheet.lines(bounds, :down)
   notes = rows.count(row => row.marks.last()?.wording is some(:note | :sentence))
-  if bounds.width() == 1 { 2 * notes >= rows.size } else { notes == rows.size }
+  if bounds.width() == 1 { return 2 * notes >= rows.size }
+  notes == rows.size
+    and rows.all(row => row.marks[0].kind is :number or row.marks[0].wording is :prompt | :note)
 }
 
 // Returns how much of the border around `bounds` is blank, counting each side equally.

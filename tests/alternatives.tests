@@ -61,3 +61,12 @@ test "tables that line up could be one" {
   expect alternatives("Name|Town; Ann|Oslo;; Bob|Rome; Cy|Lima")
     .has("merged [0, 1]: A1:B5 down [Name|Town] 3")
 }
+
+test "a line beyond a gap could be left out" {
+  expect alternatives("Item|Count; Nuts|40; Bolts|25;; Total|65")
+    == ["edges [0]: A1:B3 down [Item|Count] 2"]
+}
+
+test "a form isn't offered as part of the table below it" {
+  expect alternatives("Date|2026-01-01; Author|Cy; Version|3;; Name|Age; Ann|31; Bob|25") == []
+}

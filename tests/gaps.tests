@@ -49,3 +49,7 @@ test "a table doesn't reach over a pin" {
   expect outline(find_with_pins(grid, [Pin { bounds: range("A4") }]))
     == ["A1:B3 down [Item|Count] 2", "A4:A4 down [] 0", "A5:B7 down [] 3"]
 }
+
+test "a signature under a table of text isn't a record" {
+  expect tables("Name|Town; Ann|Oslo; Bob|Rome;; Prepared by|Cy") == ["A1:B3 down [Name|Town] 2"]
+}

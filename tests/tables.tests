@@ -98,3 +98,8 @@ test "each field has a name, which includes its group's" {
   )
   expect find(sheet(drawing)).tables[0].names().join(",") == names
 }
+
+test "sentences beside names aren't footnotes" {
+  expect tables("Name|How was your stay?; Ann|It was very good")
+    == ["A1:B2 down [Name|How was your stay?] 1"]
+}
