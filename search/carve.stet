@@ -4,7 +4,7 @@ import ../core/bounds { Bounds, Orientation }
 import ../core/layout { Layout }
 import ./blocks { find_blocks }
 import ./captions { footnote_cuts, side_note_cuts, title_cuts }
-import ./restarts { cycle_cuts, new_heading_cuts, repeat_cuts }
+import ./restarts { cycle_cuts, new_heading_cuts, repeat_cuts, step_cuts }
 import ./sheet { Sheet, strips }
 
 // A cut that runs `down` falls between rows, and one that runs `across` between columns.
@@ -15,6 +15,7 @@ table Cut          | runs: Orientation {
   repeated_rows    | :down
   repeated_columns | :across
   cycles           | :across
+  steps            | :across
   new_headings     | :down
 }
 
@@ -22,6 +23,7 @@ table Cut          | runs: Orientation {
 const stages: List<Cut> = [
   :titles,
   :footnotes,
+  :steps,
   :repeated_rows,
   :repeated_columns,
   :new_headings,
@@ -55,6 +57,7 @@ fn Cut.starts(self, sheet: Sheet, part: Bounds) -> List<Int> {
     :side_notes => side_note_cuts(sheet, part)
     :repeated_rows | :repeated_columns => repeat_cuts(sheet, part, @runs)
     :cycles => cycle_cuts(sheet, part)
+    :steps => step_cuts(sheet, part)
     :new_headings => new_heading_cuts(sheet, part)
   }
 }

@@ -45,6 +45,22 @@ pub fn cycle_cuts(sheet: Sheet, part: Bounds) -> List<Int> {
   cuts
 }
 
+// Finds the steps in a block's top edge, if each has a heading of its own.
+pub fn step_cuts(sheet: Sheet, part: Bounds) -> List<Int> {
+  columns = sheet.lines(part, :across)
+  var cuts = List<Int>()
+  for at in 1..columns.size {
+    if columns[at].marks[0].at != columns[at - 1].marks[0].at { cuts.push(columns[at].at) }
+  }
+
+  are_tables = not cuts.is_empty() and strips(part, :across, cuts).all(strip => {
+    rows = sheet.lines(strip, :down)
+    rows is [heading, below, ..] and is_row_of_names(heading) and is_clear_heading(heading, below)
+  })
+
+  if are_tables { cuts } else { [] }
+}
+
 // A cut has to gain this much, since a row of text may just be a field of a table that runs across.
 const worthwhile_gain = 3
 

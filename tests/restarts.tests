@@ -36,3 +36,8 @@ test "a row of text isn't a new heading in a table that runs across" {
 test "records with a word in place of a number aren't a new table" {
   expect pieces("Name|Mark; Ann|7; Bob|9; Cy|absent; Di|absent; Ed|absent") == "A1:B6"
 }
+
+test "tables that touch side by side are cut if they start on different rows" {
+  expect pieces("Name|Age; Ann|31|Item|Cost; Bob|25|Nuts|4; Cy|40|Pins|5") == "A1:B4 C2:D4"
+  expect pieces("Name|Age; Ann|31|Oslo|7; Bob|25|Rome|4") == "A1:D3"
+}
