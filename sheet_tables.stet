@@ -5,7 +5,7 @@ pub module
 import ./core/bounds
 import ./core/cell
 import ./core/grid { cropped, origin }
-import ./core/pin { check_pins }
+import ./core/pin { are_apart, can_be_honored, check_pins }
 import ./core/reading
 import ./core/table
 import ./search/search { search }
@@ -24,17 +24,35 @@ pub type Table = table.Table
 pub type Piece = table.Piece
 
 // Finds the tables in `grid`, which is a list of rows. The rows may differ in length.
-pub fn find(grid: [List<Cell>]) -> Reading { read_grid(grid, []) }
+pub fn find(grid: [List<Cell>]) -> Reading {
+  claim every at: Position {
+    if at.is_in_sheet() { result.accounts_for(grid, at) }
+  }
+
+  read_grid(grid, [])
+}
 
 // Makes a table of each pin, and finds the tables in the rest of the grid. Fails if a pin covers no
 // cells, starts at a negative row or column, or overlaps another.
 pub fn find_with_pins(grid: [List<Cell>], pins: [Pin]) -> Reading fails PinError {
+  claim succeeds == can_be_honored(pins)
+  claim if succeeds {
+    every at: Position {
+      if at.is_in_sheet() { result.accounts_for(grid, at) }
+    }
+  }
+
   check_pins(pins)
   read_grid(grid, pins)
 }
 
 // The search is only shown the cropped grid, so that margins can't sway it.
 fn read_grid(grid: [List<Cell>], pins: [Pin]) -> Reading {
+  proved require are_apart(pins)
+  claim every at: Position {
+    if at.is_in_sheet() { result.accounts_for(grid, at) }
+  }
+
   corner = origin(grid) else Position { row: 0, column: 0 }
   used = cropped(grid, corner)
   inward = Position { row: -corner.row, column: -corner.column }

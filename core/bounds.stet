@@ -13,6 +13,15 @@ pub fn Position.moved(self, offset: Position) -> Position {
   Position { row: @row + offset.row, column: @column + offset.column }
 }
 
+pub spec fn Position.is_in_sheet(self) -> Bool { @row >= 0 and @column >= 0 }
+
+// The position that `offset` moves to this one.
+pub spec fn Position.before(self, offset: Position) -> Position {
+  require @is_in_sheet(), offset.is_in_sheet()
+
+  Position { row: @row - offset.row, column: @column - offset.column }
+}
+
 pub fn Bounds.moved(self, offset: Position) -> Bounds {
   Bounds {
     top: @top + offset.row,

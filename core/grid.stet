@@ -3,7 +3,13 @@
 import ./bounds { Position }
 import ./cell { Cell }
 
-pub fn is_filled(grid: [List<Cell>], row: Int, column: Int) -> Bool {
+pub spec fn has_value(grid: [List<Cell>], at: Position) -> Bool {
+  0 <= at.row < grid.size
+    and 0 <= at.column < grid[at.row].size
+    and not grid[at.row][at.column].is_empty()
+}
+
+fn is_filled(grid: [List<Cell>], row: Int, column: Int) -> Bool {
   0 <= row < grid.size and 0 <= column < grid[row].size and not grid[row][column].is_empty()
 }
 
@@ -11,10 +17,27 @@ pub fn cell_at(grid: [List<Cell>], row: Int, column: Int) -> Cell {
   if is_filled(grid, row, column) { grid[row][column] } else { :empty }
 }
 
+// Nothing lies above `corner`, or to its left.
+pub spec fn starts_by(grid: [List<Cell>], corner: Position) -> Bool {
+  corner.is_in_sheet() and every row in 0..grid.size {
+    every column in 0..grid[row].size {
+      grid[row][column].is_empty() or (corner.row <= row and corner.column <= column)
+    }
+  }
+}
+
 // Returns the first row and the first column that hold anything, or none if the grid is empty.
 pub fn origin(grid: [List<Cell>]) -> Position? {
+  claim starts_by(grid, result else Position { row: 0, column: 0 })
+
   var corner: Position? = none
   for row, cells in grid {
+    invariant if corner is some(found) {
+      found.row < row and starts_by(grid[..row], found)
+    } else {
+      every earlier in 0..row { grid[earlier].all(cell => cell.is_empty()) }
+    }
+
     column = cells.find_where(cell => not cell.is_empty()) else continue
     so_far = corner else Position { row, column }
     corner = Position { row: so_far.row, column: min(so_far.column, column) }
@@ -26,6 +49,11 @@ pub fn origin(grid: [List<Cell>]) -> Position? {
 // Returns the grid from `corner` on, with no empty cells at the end of a row and no empty rows at
 // the end. Grids that differ only in their margins are identical once cropped at their origins.
 pub fn cropped(grid: [List<Cell>], corner: Position) -> List<List<Cell>> {
+  proved require starts_by(grid, corner)
+  claim every at: Position {
+    if at.is_in_sheet() { has_value(result, at.before(corner)) == has_value(grid, at) }
+  }
+
   last = grid.find_last_where(cells => used_width(cells) > 0) else return []
   List.filled_by(last + 1 - corner.row, row => cropped_row(grid, corner.row + row, corner.column))
 }
@@ -36,6 +64,9 @@ fn cropped_row(grid: [List<Cell>], row: Int, left: Int) -> List<Cell> {
 }
 
 fn used_width(cells: [Cell]) -> Size {
+  claim result <= cells.size and (result == 0 or not cells[result - 1].is_empty())
+  claim every column in result..cells.size { cells[column].is_empty() }
+
   last = cells.find_last_where(cell => not cell.is_empty()) else return 0
   last + 1
 }

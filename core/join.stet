@@ -1,14 +1,22 @@
 // Gathers regions into tables.
 
-import ./bounds { Orientation }
-import ./layout { Region }
+import ./bounds { Orientation, Position }
+import ./layout { Region, regions_at }
 
 // Returns the pieces of each table. Regions belong together if they run the same way, have the same
 // heading, and aren't pinned apart.
 pub fn join(regions: [Region]) -> List<List<Region>> {
+  claim every at: Position {
+    result.sum(group => regions_at(group, at)) == regions_at(regions, at)
+  }
+
   var groups = List<List<Region>>(), by_heading = Map<(Orientation, List<u64>), Size>()
   ordered = regions.sorted_by(region => (region.bounds.top, region.bounds.left))
-  for region in ordered {
+  for done, region in ordered {
+    invariant every at: Position {
+      groups.sum(group => regions_at(group, at)) == regions_at(ordered[..done], at)
+    }
+
     key = (region.orientation, region.heading_key)
     if region.is_joinable() and by_heading.get(key) is some(group) {
       groups[group].push(region)
@@ -24,6 +32,9 @@ pub fn join(regions: [Region]) -> List<List<Region>> {
 // Pieces that lie side by side form a band, which is read from left to right even if a title has
 // pushed the left one down. `pieces` comes in order of their tops.
 fn in_page_order(pieces: [Region]) -> List<Region> {
+  claim is_permutation(result, pieces)
+  claim every at: Position { regions_at(result, at) == regions_at(pieces, at) }
+
   var band_tops = List<Int>(), band_bottom = Int.min_value()
   for piece in pieces {
     if piece.bounds.top >= band_bottom { band_tops.push(piece.bounds.top) }

@@ -2,9 +2,11 @@
 
 import ./bounds { Position }
 import ./cell { Cell }
-import ./layout { Layout }
+import ./grid { has_value }
+import ./join { join }
+import ./layout { Layout, regions_at }
 import ./pin { Pin }
-import ./table { Table }
+import ./table { Table, extract_table }
 
 pub data Reading {
   // In order of where they start: by row, and then by column.
@@ -35,24 +37,82 @@ pub type Difference =
   | merged       // Two tables are one.
   | extra_table  // Some leftovers are a table.
 
+pub spec fn pieces_at(tables: [Table], at: Position) -> Int {
+  tables.sum(table => table.pieces_at(at))
+}
+
+pub spec fn leftovers_at(leftovers: [Leftover], at: Position) -> Int {
+  leftovers.count(leftover => leftover.at == at)
+}
+
+// No cell is in two pieces. A nonempty cell that's in none is listed once as a leftover, and no
+// other cell is listed.
+pub spec fn Reading.accounts_for(self, grid: [List<Cell>], at: Position) -> Bool {
+  pieces = pieces_at(@tables, at)
+  is_left_over = pieces == 0 and has_value(grid, at)
+  pieces <= 1 and leftovers_at(@leftovers, at) == if is_left_over { 1 } else { 0 }
+}
+
 // Returns the same reading, with `offset` added to all of its coordinates.
-pub fn Reading.moved(take self, offset: Position) -> Reading {
-  var tables = List<Table>()
-  for table in take @tables { tables.push(table.moved(offset)) }
+pub fn Reading.moved(self, offset: Position) -> Reading {
+  claim every at: Position {
+    if at.is_in_sheet() and offset.is_in_sheet() {
+      pieces_at(result.tables, at) == pieces_at(@tables, at.before(offset))
+        and leftovers_at(result.leftovers, at) == leftovers_at(@leftovers, at.before(offset))
+    }
+  }
+
+  tables = @tables.map(table => table.moved(offset))
   leftovers = @leftovers.map(leftover => Leftover { ..leftover, at: leftover.at.moved(offset) })
   alternatives =
     @alternatives.map(each => Alternative { ..each, pins: each.pins.map(pin => pin.moved(offset)) })
   Reading { tables, leftovers, alternatives }
 }
 
-pub fn leftovers_of(grid: [List<Cell>], layout: Layout) -> List<Leftover> {
+pub fn read_layout(
+  grid: [List<Cell>],
+  layout: Layout,
+  take alternatives: List<Alternative>,
+) -> Reading {
+  claim every at: Position { result.accounts_for(grid, at) }
+
+  groups = join(layout.regions)
+  tables = groups.map(group => extract_table(grid, group))
+  prove every at: Position {
+    pieces_at(tables, at) == groups.sum(group => regions_at(group, at))
+  }
+
+  Reading { tables, leftovers: leftovers_of(grid, layout), alternatives }
+}
+
+fn leftovers_of(grid: [List<Cell>], layout: Layout) -> List<Leftover> {
+  claim lists_all_before(result, grid, layout, grid.size, 0)
+
   var leftovers = List<Leftover>()
   for row, cells in grid {
+    invariant lists_all_before(leftovers, grid, layout, row, 0)
+
     for column, cell in cells {
+      invariant lists_all_before(leftovers, grid, layout, row, column)
+
       at = Position { row, column }
       if not cell.is_empty() and not layout.covers(at) { leftovers.push(Leftover { at, cell }) }
     }
   }
 
   leftovers
+}
+
+spec fn lists_all_before(
+  leftovers: [Leftover],
+  grid: [List<Cell>],
+  layout: Layout,
+  row: Int,
+  column: Int,
+) -> Bool {
+  every at: Position {
+    is_passed = at.row < row or (at.row == row and at.column < column)
+    is_listed = is_passed and has_value(grid, at) and regions_at(layout.regions, at) == 0
+    leftovers_at(leftovers, at) == if is_listed { 1 } else { 0 }
+  }
 }

@@ -4,7 +4,7 @@ import unicode
 import ./bounds { Bounds, Orientation, Position }
 import ./cell { Cell }
 import ./grid { cell_at }
-import ./layout { Region }
+import ./layout { Region, regions_at }
 
 // Whichever way a table runs in the sheet, `heading` and `body` are lists of lines that have a
 // cell for each field.
@@ -27,6 +27,10 @@ pub data Piece {
   fields: List<Int>,
   // How much it looks like a table, from 0 to 100.
   score: Int,
+}
+
+pub spec fn Table.pieces_at(self, at: Position) -> Int {
+  @pieces.count(piece => piece.bounds.has(at))
 }
 
 pub fn Table.bounds(self) -> List<Bounds> { @pieces.map(piece => piece.bounds) }
@@ -65,6 +69,12 @@ pub fn Table.position(self, record: Size, field: Size) -> Position? {
 }
 
 pub fn Table.moved(take self, offset: Position) -> Table {
+  claim every at: Position {
+    if at.is_in_sheet() and offset.is_in_sheet() {
+      result.pieces_at(at) == (old self).pieces_at(at.before(offset))
+    }
+  }
+
   pieces = @pieces.map(piece => piece.moved(offset, @orientation))
   Table { ..self, pieces }
 }
@@ -87,6 +97,7 @@ fn Piece.moved(self, offset: Position, orientation: Orientation) -> Piece {
 // Makes one table of regions that run the same way and have the same heading.
 pub fn extract_table(grid: [List<Cell>], regions: [Region]) -> Table {
   require not regions.is_empty()
+  claim every at: Position { result.pieces_at(at) == regions_at(regions, at) }
 
   orientation = regions[0].orientation
   pieces = regions.map(region => piece_of(grid, region))

@@ -1,12 +1,11 @@
 // Runs the stages of the search, from a grid to its reading.
 
-import ../core/bounds { Orientation }
+import ../core/bounds { Orientation, Position }
 import ../core/cell { Cell }
 import ../core/join { join }
 import ../core/layout { Layout, Region }
-import ../core/pin { Pin }
-import ../core/reading { Reading, leftovers_of }
-import ../core/table { extract_table }
+import ../core/pin { Pin, are_apart }
+import ../core/reading { Reading, read_layout }
 import ./alternatives { Choice }
 import ./carve { find_parts }
 import ./gaps { bridge_gaps }
@@ -15,6 +14,9 @@ import ./score { Candidate, best_candidate, candidates }
 import ./sheet { Sheet }
 
 pub fn search(grid: [List<Cell>], pins: [Pin]) -> Reading {
+  proved require are_apart(pins)
+  claim every at: Position { result.accounts_for(grid, at) }
+
   sheet = Sheet.new(grid)
 
   // Each region is read by itself first, to learn which headings repeat.
@@ -28,13 +30,10 @@ pub fn search(grid: [List<Cell>], pins: [Pin]) -> Reading {
     _ = layout.offer(repeats.credit(candidates(sheet, table.bounds))[0].region)
   }
 
-  groups = join(layout.regions)
   scraps = parts.filter(part => not part.is_table())
-  Reading {
-    tables: groups.map(pieces => extract_table(grid, pieces)),
-    leftovers: leftovers_of(grid, layout),
-    alternatives: Choice { sheet, pinned, layout, tables: groups, scraps }.alternatives(),
-  }
+  groups = join(layout.regions)
+  alternatives = Choice { sheet, pinned, layout, tables: groups, scraps }.alternatives()
+  read_layout(grid, layout, alternatives)
 }
 
 fn unpinned_parts(sheet: Sheet, pinned: Layout) -> List<Candidate> {
@@ -44,8 +43,13 @@ fn unpinned_parts(sheet: Sheet, pinned: Layout) -> List<Candidate> {
 }
 
 fn place_pins(sheet: Sheet, pins: [Pin], repeats: Repeats) -> Layout {
+  proved require are_apart(pins)
+
   var layout = Layout.new(sheet.bounds().bottom)
-  for pin in pins {
+  for done, pin in pins {
+    invariant layout.regions.size == done
+    invariant every at in 0..done { layout.regions[at].bounds == pins[at].bounds }
+
     readings = repeats.credit(candidates(sheet, pin.bounds, pin.orientation, pin.heading_depth))
     layout.add(pinned_region(pin, readings[0].region))
   }
