@@ -37,6 +37,10 @@ pub fn find(grid: [List<Cell>]) -> Reading {
 pub fn find_with_pins(grid: [List<Cell>], pins: [Pin]) -> Reading fails PinError {
   claim succeeds == can_be_honored(pins)
   claim if succeeds {
+    every pin in pins { result.honors(pin) }
+  }
+
+  claim if succeeds {
     every at: Position {
       if at.is_in_sheet() { result.accounts_for(grid, at) }
     }
@@ -49,6 +53,7 @@ pub fn find_with_pins(grid: [List<Cell>], pins: [Pin]) -> Reading fails PinError
 // The search is only shown the cropped grid, so that margins can't sway it.
 fn read_grid(grid: [List<Cell>], pins: [Pin]) -> Reading {
   proved require are_apart(pins)
+  claim every pin in pins { result.honors(pin) }
   claim every at: Position {
     if at.is_in_sheet() { result.accounts_for(grid, at) }
   }

@@ -3,9 +3,20 @@
 import ./bounds { Orientation, Position }
 import ./layout { Region, regions_at }
 
+pub spec fn could_be_table(group: [Region]) -> Bool {
+  group.size > 0 and every region in group {
+    region.orientation == group[0].orientation and (region.may_join or group.size == 1)
+  }
+}
+
 // Returns the pieces of each table. Regions belong together if they run the same way, have the same
 // heading, and aren't pinned apart.
 pub fn join(regions: [Region]) -> List<List<Region>> {
+  claim every group in result { could_be_table(group) }
+  claim every region in regions {
+    any group in result { group.has(region) }
+  }
+
   claim every at: Position {
     result.sum(group => regions_at(group, at)) == regions_at(regions, at)
   }
@@ -13,6 +24,17 @@ pub fn join(regions: [Region]) -> List<List<Region>> {
   var groups = List<List<Region>>(), by_heading = Map<(Orientation, List<u64>), Size>()
   ordered = regions.sorted_by(region => (region.bounds.top, region.bounds.left))
   for done, region in ordered {
+    invariant every group in groups { could_be_table(group) }
+    invariant every heading, group in by_heading {
+      group < groups.size
+        and groups[group][0].may_join
+        and groups[group][0].orientation == heading.0
+    }
+
+    invariant every earlier in ordered[..done] {
+      any group in groups { group.has(earlier) }
+    }
+
     invariant every at: Position {
       groups.sum(group => regions_at(group, at)) == regions_at(ordered[..done], at)
     }

@@ -2,6 +2,7 @@
 // clear of all the others gets in.
 
 import ./bounds { Bounds, Orientation, Position }
+import ./pin { Pin }
 
 // A rectangle, with the way to read it.
 pub data Region {
@@ -15,6 +16,13 @@ pub data Region {
 }
 
 pub fn Region.is_joinable(self) -> Bool { @may_join and not @heading_key.is_empty() }
+
+pub spec fn Region.follows(self, pin: Pin) -> Bool {
+  @bounds == pin.bounds
+    and @may_join == pin.may_join
+    and (pin.orientation is none or pin.orientation == @orientation)
+    and (pin.heading_depth is none or pin.heading_depth == @heading_depth)
+}
 
 pub spec fn regions_at(regions: [Region], at: Position) -> Int {
   regions.count(region => region.bounds.has(at))

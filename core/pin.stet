@@ -26,6 +26,14 @@ pub PinError is Shown {
 
 pub fn Pin.moved(self, offset: Position) -> Pin { Pin { ..self, bounds: @bounds.moved(offset) } }
 
+pub spec fn Pin.moves_to(self, other: Pin, offset: Position) -> Bool {
+  other == Pin { ..self, bounds: other.bounds }
+    and other.bounds.top == @bounds.top + offset.row
+    and other.bounds.left == @bounds.left + offset.column
+    and other.bounds.bottom == @bounds.bottom + offset.row
+    and other.bounds.right == @bounds.right + offset.column
+}
+
 pub spec fn are_apart(pins: [Pin]) -> Bool {
   every second in 0..pins.size {
     every first in 0..second { not pins[first].bounds.overlaps(pins[second].bounds) }

@@ -53,8 +53,16 @@ pub spec fn Reading.accounts_for(self, grid: [List<Cell>], at: Position) -> Bool
   pieces <= 1 and leftovers_at(@leftovers, at) == if is_left_over { 1 } else { 0 }
 }
 
+pub spec fn Reading.honors(self, pin: Pin) -> Bool {
+  any table in @tables { table.honors(pin) }
+}
+
 // Returns the same reading, with `offset` added to all of its coordinates.
 pub fn Reading.moved(self, offset: Position) -> Reading {
+  claim every pin: Pin, later: Pin {
+    if @honors(pin) and pin.moves_to(later, offset) { result.honors(later) }
+  }
+
   claim every at: Position {
     if at.is_in_sheet() and offset.is_in_sheet() {
       pieces_at(result.tables, at) == pieces_at(@tables, at.before(offset))
@@ -75,6 +83,11 @@ pub fn read_layout(
   take alternatives: List<Alternative>,
 ) -> Reading {
   claim every at: Position { result.accounts_for(grid, at) }
+  claim every pin: Pin {
+    every region in layout.regions {
+      if region.follows(pin) { result.honors(pin) }
+    }
+  }
 
   groups = join(layout.regions)
   tables = groups.map(group => extract_table(grid, group))

@@ -1,6 +1,8 @@
 // A table, and how its cells are copied out of the grid.
 
 import unicode
+import ./join { could_be_table }
+import ./pin { Pin }
 import ./bounds { Bounds, Orientation, Position }
 import ./cell { Cell }
 import ./grid { cell_at }
@@ -31,6 +33,22 @@ pub data Piece {
 
 pub spec fn Table.pieces_at(self, at: Position) -> Int {
   @pieces.count(piece => piece.bounds.has(at))
+}
+
+pub spec fn Table.honors(self, pin: Pin) -> Bool {
+  (pin.may_join or @pieces.size == 1)
+    and (pin.orientation is none or pin.orientation == @orientation)
+    and any piece in @pieces { piece.honors(pin) }
+}
+
+spec fn Piece.honors(self, pin: Pin) -> Bool {
+  lines = @heading_lines.size + @record_lines.size
+  @bounds == pin.bounds
+    and if pin.heading_depth is some(depth) {
+      @heading_lines.size == min(depth, lines)
+    } else {
+      true
+    }
 }
 
 pub fn Table.bounds(self) -> List<Bounds> { @pieces.map(piece => piece.bounds) }
@@ -69,6 +87,10 @@ pub fn Table.position(self, record: Size, field: Size) -> Position? {
 }
 
 pub fn Table.moved(take self, offset: Position) -> Table {
+  claim every pin: Pin, later: Pin {
+    if (old self).honors(pin) and pin.moves_to(later, offset) { result.honors(later) }
+  }
+
   claim every at: Position {
     if at.is_in_sheet() and offset.is_in_sheet() {
       result.pieces_at(at) == (old self).pieces_at(at.before(offset))
@@ -96,7 +118,13 @@ fn Piece.moved(self, offset: Position, orientation: Orientation) -> Piece {
 
 // Makes one table of regions that run the same way and have the same heading.
 pub fn extract_table(grid: [List<Cell>], regions: [Region]) -> Table {
-  require not regions.is_empty()
+  proved require could_be_table(regions)
+  claim every pin: Pin {
+    every region in regions {
+      if region.follows(pin) { result.honors(pin) }
+    }
+  }
+
   claim every at: Position { result.pieces_at(at) == regions_at(regions, at) }
 
   orientation = regions[0].orientation

@@ -16,6 +16,7 @@ import ./sheet { Sheet }
 pub fn search(grid: [List<Cell>], pins: [Pin]) -> Reading {
   proved require are_apart(pins)
   claim every at: Position { result.accounts_for(grid, at) }
+  claim every pin in pins { result.honors(pin) }
 
   sheet = Sheet.new(grid)
 
@@ -27,6 +28,8 @@ pub fn search(grid: [List<Cell>], pins: [Pin]) -> Reading {
 
   var layout = place_pins(sheet, pins, repeats)
   for table in tables {
+    invariant starts_with_pins(layout, pins)
+
     _ = layout.offer(repeats.credit(candidates(sheet, table.bounds))[0].region)
   }
 
@@ -42,13 +45,18 @@ fn unpinned_parts(sheet: Sheet, pinned: Layout) -> List<Candidate> {
   parts
 }
 
+spec fn starts_with_pins(layout: Layout, pins: [Pin]) -> Bool {
+  pins.size <= layout.regions.size and every at, pin in pins { layout.regions[at].follows(pin) }
+}
+
 fn place_pins(sheet: Sheet, pins: [Pin], repeats: Repeats) -> Layout {
   proved require are_apart(pins)
+  claim starts_with_pins(result, pins)
 
   var layout = Layout.new(sheet.bounds().bottom)
   for done, pin in pins {
     invariant layout.regions.size == done
-    invariant every at in 0..done { layout.regions[at].bounds == pins[at].bounds }
+    invariant starts_with_pins(layout, pins[..done])
 
     readings = repeats.credit(candidates(sheet, pin.bounds, pin.orientation, pin.heading_depth))
     layout.add(pinned_region(pin, readings[0].region))
