@@ -2,10 +2,12 @@
 
 pub module
 
+part proved
+
 import ./core/bounds
 import ./core/cell
-import ./core/grid { cropped, origin }
-import ./core/pin { are_apart, can_be_honored, check_pins }
+import ./core/grid { cropped, is_blank, is_origin, is_tight, origin, value_at }
+import ./core/pin { are_apart, can_be_honored, check_pins, pins_move_to, seen_from }
 import ./core/reading
 import ./core/table
 import ./search/search { search }
@@ -25,6 +27,7 @@ pub type Piece = table.Piece
 
 // Finds the tables in `grid`, which is a list of rows. The rows may differ in length.
 pub fn find(grid: [List<Cell>]) -> Reading {
+  claim identical(result, read_grid(grid, []))
   claim every at: Position {
     if at.is_in_sheet() { result.accounts_for(grid, at) }
   }
@@ -36,6 +39,7 @@ pub fn find(grid: [List<Cell>]) -> Reading {
 // cells, starts at a negative row or column, or overlaps another.
 pub fn find_with_pins(grid: [List<Cell>], pins: [Pin]) -> Reading fails PinError {
   claim succeeds == can_be_honored(pins)
+  claim if succeeds { identical(result, read_grid(grid, pins)) }
   claim if succeeds {
     every pin in pins { result.honors(pin) }
   }
@@ -59,7 +63,5 @@ fn read_grid(grid: [List<Cell>], pins: [Pin]) -> Reading {
   }
 
   corner = origin(grid) else Position { row: 0, column: 0 }
-  used = cropped(grid, corner)
-  inward = Position { row: -corner.row, column: -corner.column }
-  search(used, pins.map(each => each.moved(inward))).moved(corner)
+  search(cropped(grid, corner), seen_from(pins, corner)).moved(corner)
 }

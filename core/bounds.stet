@@ -15,6 +15,18 @@ pub fn Position.moved(self, offset: Position) -> Position {
 
 pub spec fn Position.is_in_sheet(self) -> Bool { @row >= 0 and @column >= 0 }
 
+// Each `moves_to` says that `other` is the same, but with `offset` added to its coordinates.
+pub spec fn Position.moves_to(self, other: Position, offset: Position) -> Bool {
+  other.row == @row + offset.row and other.column == @column + offset.column
+}
+
+pub spec fn Bounds.moves_to(self, other: Bounds, offset: Position) -> Bool {
+  other.top == @top + offset.row
+    and other.left == @left + offset.column
+    and other.bottom == @bottom + offset.row
+    and other.right == @right + offset.column
+}
+
 // The position that `offset` moves to this one.
 pub spec fn Position.before(self, offset: Position) -> Position {
   require @is_in_sheet(), offset.is_in_sheet()

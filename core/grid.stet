@@ -9,12 +9,21 @@ pub spec fn has_value(grid: [List<Cell>], at: Position) -> Bool {
     and not grid[at.row][at.column].is_empty()
 }
 
+pub spec fn value_at(grid: [List<Cell>], row: Int, column: Int) -> Cell {
+  is_inside = 0 <= row < grid.size and 0 <= column < grid[row].size
+  if is_inside and not grid[row][column].is_empty() { grid[row][column] } else { :empty }
+}
+
 fn is_filled(grid: [List<Cell>], row: Int, column: Int) -> Bool {
   0 <= row < grid.size and 0 <= column < grid[row].size and not grid[row][column].is_empty()
 }
 
 pub fn cell_at(grid: [List<Cell>], row: Int, column: Int) -> Cell {
   if is_filled(grid, row, column) { grid[row][column] } else { :empty }
+}
+
+pub spec fn is_blank(grid: [List<Cell>]) -> Bool {
+  every row: Size, column: Size { value_at(grid, row, column) is :empty }
 }
 
 // Nothing lies above `corner`, or to its left.
@@ -26,14 +35,32 @@ pub spec fn starts_by(grid: [List<Cell>], corner: Position) -> Bool {
   }
 }
 
+pub spec fn is_origin(grid: [List<Cell>], corner: Position) -> Bool {
+  starts_by(grid, corner)
+    and (any column: Size { value_at(grid, corner.row, column) is not :empty })
+    and (any row: Size { value_at(grid, row, corner.column) is not :empty })
+}
+
+// The grid ends where its values do, and its empty cells are all `:empty`.
+pub spec fn is_tight(grid: [List<Cell>]) -> Bool {
+  (grid.size == 0 or grid[grid.size - 1].size > 0) and every cells in grid {
+    (cells.size == 0 or not cells[cells.size - 1].is_empty())
+      and every cell in cells { cell is :empty or not cell.is_empty() }
+  }
+}
+
 // Returns the first row and the first column that hold anything, or none if the grid is empty.
 pub fn origin(grid: [List<Cell>]) -> Position? {
   claim starts_by(grid, result else Position { row: 0, column: 0 })
+  claim if result is some(corner) { is_origin(grid, corner) } else { is_blank(grid) }
 
   var corner: Position? = none
   for row, cells in grid {
     invariant if corner is some(found) {
-      found.row < row and starts_by(grid[..row], found)
+      found.row < row
+        and starts_by(grid[..row], found)
+        and (any column: Size { value_at(grid, found.row, column) is not :empty })
+        and (any earlier: Size { value_at(grid, earlier, found.column) is not :empty })
     } else {
       every earlier in 0..row { grid[earlier].all(cell => cell.is_empty()) }
     }
@@ -50,6 +77,14 @@ pub fn origin(grid: [List<Cell>]) -> Position? {
 // the end. Grids that differ only in their margins are identical once cropped at their origins.
 pub fn cropped(grid: [List<Cell>], corner: Position) -> List<List<Cell>> {
   proved require starts_by(grid, corner)
+  claim is_tight(result)
+  claim every row: Size, column: Size {
+    identical(
+      value_at(result, row, column),
+      value_at(grid, corner.row + row, corner.column + column),
+    )
+  }
+
   claim every at: Position {
     if at.is_in_sheet() { has_value(result, at.before(corner)) == has_value(grid, at) }
   }

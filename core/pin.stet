@@ -26,12 +26,19 @@ pub PinError is Shown {
 
 pub fn Pin.moved(self, offset: Position) -> Pin { Pin { ..self, bounds: @bounds.moved(offset) } }
 
+// Returns the pins with their coordinates counted from `corner`.
+pub fn seen_from(pins: [Pin], corner: Position) -> List<Pin> {
+  claim pins_move_to(result, pins, corner)
+
+  pins.map(pin => pin.moved(Position { row: -corner.row, column: -corner.column }))
+}
+
 pub spec fn Pin.moves_to(self, other: Pin, offset: Position) -> Bool {
-  other == Pin { ..self, bounds: other.bounds }
-    and other.bounds.top == @bounds.top + offset.row
-    and other.bounds.left == @bounds.left + offset.column
-    and other.bounds.bottom == @bounds.bottom + offset.row
-    and other.bounds.right == @bounds.right + offset.column
+  other == Pin { ..self, bounds: other.bounds } and @bounds.moves_to(other.bounds, offset)
+}
+
+pub spec fn pins_move_to(pins: [Pin], others: [Pin], offset: Position) -> Bool {
+  others.size == pins.size and every at, pin in pins { pin.moves_to(others[at], offset) }
 }
 
 pub spec fn are_apart(pins: [Pin]) -> Bool {

@@ -5,7 +5,7 @@ import ./cell { Cell }
 import ./grid { has_value }
 import ./join { join }
 import ./layout { Layout, regions_at }
-import ./pin { Pin }
+import ./pin { Pin, pins_move_to }
 import ./table { Table, extract_table }
 
 pub data Reading {
@@ -57,8 +57,26 @@ pub spec fn Reading.honors(self, pin: Pin) -> Bool {
   any table in @tables { table.honors(pin) }
 }
 
+pub spec fn Reading.moves_to(self, other: Reading, offset: Position) -> Bool {
+  other.tables.size == @tables.size
+    and other.leftovers.size == @leftovers.size
+    and other.alternatives.size == @alternatives.size
+    and (every at, table in @tables { table.moves_to(other.tables[at], offset) })
+    and (every at, each in @leftovers { each.moves_to(other.leftovers[at], offset) })
+    and (every at, each in @alternatives { each.moves_to(other.alternatives[at], offset) })
+}
+
+spec fn Leftover.moves_to(self, other: Leftover, offset: Position) -> Bool {
+  @at.moves_to(other.at, offset) and identical(other.cell, @cell)
+}
+
+spec fn Alternative.moves_to(self, other: Alternative, offset: Position) -> Bool {
+  other == Alternative { ..self, pins: other.pins } and pins_move_to(@pins, other.pins, offset)
+}
+
 // Returns the same reading, with `offset` added to all of its coordinates.
 pub fn Reading.moved(self, offset: Position) -> Reading {
+  claim @moves_to(result, offset)
   claim every pin: Pin, later: Pin {
     if @honors(pin) and pin.moves_to(later, offset) { result.honors(later) }
   }

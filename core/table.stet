@@ -86,14 +86,35 @@ pub fn Table.position(self, record: Size, field: Size) -> Position? {
   none
 }
 
-pub fn Table.moved(take self, offset: Position) -> Table {
+pub spec fn Table.moves_to(self, other: Table, offset: Position) -> Bool {
+  identical(other, Table { ..self, pieces: other.pieces })
+    and other.pieces.size == @pieces.size
+    and every at, piece in @pieces { piece.moves_to(other.pieces[at], offset, @orientation) }
+}
+
+spec fn Piece.moves_to(self, other: Piece, offset: Position, orientation: Orientation) -> Bool {
+  along = if orientation is :down { offset.row } else { offset.column }
+  aside = if orientation is :down { offset.column } else { offset.row }
+  @bounds.moves_to(other.bounds, offset)
+    and is_shift(@heading_lines, other.heading_lines, along)
+    and is_shift(@record_lines, other.record_lines, along)
+    and is_shift(@fields, other.fields, aside)
+    and other.score == @score
+}
+
+spec fn is_shift(before: [Int], after: [Int], distance: Int) -> Bool {
+  after.size == before.size and every at, place in before { after[at] == place + distance }
+}
+
+pub fn Table.moved(self, offset: Position) -> Table {
+  claim @moves_to(result, offset)
   claim every pin: Pin, later: Pin {
-    if (old self).honors(pin) and pin.moves_to(later, offset) { result.honors(later) }
+    if @honors(pin) and pin.moves_to(later, offset) { result.honors(later) }
   }
 
   claim every at: Position {
     if at.is_in_sheet() and offset.is_in_sheet() {
-      result.pieces_at(at) == (old self).pieces_at(at.before(offset))
+      result.pieces_at(at) == @pieces_at(at.before(offset))
     }
   }
 

@@ -1,0 +1,85 @@
+// This file is only here for its proof that empty margins change nothing but coordinates.
+
+part of sheet_tables
+
+// `padded` has the cells of `grid`, moved by `offset`, and nothing else but empty ones.
+spec fn is_padded(padded: [List<Cell>], grid: [List<Cell>], offset: Position) -> Bool {
+  Size.of(offset.row) is not none
+    and Size.of(offset.column) is not none
+    and every row: Int, column: Int {
+      identical(
+        value_at(padded, row, column),
+        value_at(grid, row - offset.row, column - offset.column),
+      )
+    }
+}
+
+proof fn origin_moves(
+  padded: [List<Cell>],
+  grid: [List<Cell>],
+  offset: Position,
+  outer: Position,
+  inner: Position,
+) {
+  require is_padded(padded, grid, offset), is_origin(padded, outer), is_origin(grid, inner)
+  claim outer.row == inner.row + offset.row and outer.column == inner.column + offset.column
+}
+
+proof fn tight_grids_match(a: [List<Cell>], b: [List<Cell>]) {
+  require is_tight(a), is_tight(b)
+  require every row: Size, column: Size {
+    identical(value_at(a, row, column), value_at(b, row, column))
+  }
+
+  claim identical(a, b)
+}
+
+proof fn padding_keeps_a_value(padded: [List<Cell>], grid: [List<Cell>], offset: Position) {
+  require is_padded(padded, grid, offset), not is_blank(grid)
+  claim not is_blank(padded)
+
+  prove every row: Size, column: Size {
+    identical(
+      value_at(padded, row + offset.row, column + offset.column),
+      value_at(grid, row, column),
+    )
+  }
+}
+
+// Two moves of one reading differ by a move.
+proof fn moves_subtract(
+  base: Reading,
+  near: Reading,
+  far: Reading,
+  inner: Position,
+  outer: Position,
+  offset: Position,
+) {
+  require base.moves_to(near, inner), base.moves_to(far, outer), inner.moves_to(outer, offset)
+  claim near.moves_to(far, offset)
+}
+
+pub proof fn margins_only_move_a_reading(
+  grid: [List<Cell>],
+  pins: [Pin],
+  padded: [List<Cell>],
+  padded_pins: [Pin],
+  offset: Position,
+) {
+  require is_padded(padded, grid, offset), pins_move_to(pins, padded_pins, offset)
+  require can_be_honored(pins), not is_blank(grid)
+  claim if read_grid(grid, pins) returns near and read_grid(padded, padded_pins) returns far {
+    near.moves_to(far, offset)
+  }
+
+  padding_keeps_a_value(padded, grid, offset)
+  if read_grid(grid, pins) returns near and read_grid(padded, padded_pins) returns far {
+    inner = origin(grid) else return
+    outer = origin(padded) else return
+    origin_moves(padded, grid, offset, outer, inner)
+    tight_grids_match(cropped(grid, inner), cropped(padded, outer))
+    prove identical(seen_from(pins, inner), seen_from(padded_pins, outer))
+    base = search(cropped(grid, inner), seen_from(pins, inner))
+    moves_subtract(base, near, far, inner, outer, offset)
+  }
+}
