@@ -38,6 +38,7 @@ proof fn padding_keeps_a_value(padded: [List<Cell>], grid: [List<Cell>], offset:
   require is_padded(padded, grid, offset), not is_blank(grid)
   claim not is_blank(padded)
 
+  // Each value of the grid is found again, further on by the offset.
   prove every row: Size, column: Size {
     identical(
       value_at(padded, row + offset.row, column + offset.column),
@@ -59,6 +60,7 @@ proof fn moves_subtract(
   claim near.moves_to(far, offset)
 }
 
+// Both grids crop to the same one, so the search gives both the same reading before it's moved.
 pub proof fn margins_only_move_a_reading(
   grid: [List<Cell>],
   pins: [Pin],

@@ -64,10 +64,6 @@ pub fn Layout.obstacle(self, bounds: Bounds) -> Bounds? {
   }
 
   for row in bounds.top..bounds.bottom {
-    invariant every at: Position {
-      if bounds.has(at) and at.row < row { regions_at(@regions, at) == 0 }
-    }
-
     if @by_row[row].first_where(other => other.overlaps(bounds)) is some(other) { return other }
   }
 
@@ -91,15 +87,7 @@ pub fn Layout.add(edit self, region: Region) {
   claim @regions == old @regions + [region]
 
   bounds = region.bounds
-  for row in max(bounds.top, 0)..min(bounds.bottom, @by_row.size) {
-    invariant @by_row.size == (old @by_row).size
-    invariant every other in 0..@by_row.size {
-      spec before = (old @by_row)[other]
-      @by_row[other] == if bounds.top <= other < row { before + [bounds] } else { before }
-    }
-
-    @by_row[row].push(bounds)
-  }
+  for row in max(bounds.top, 0)..min(bounds.bottom, @by_row.size) { @by_row[row].push(bounds) }
 
   @regions.push(region)
 }

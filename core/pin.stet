@@ -58,8 +58,6 @@ pub fn check_pins(pins: [Pin]) {
   claim succeeds == can_be_honored(pins)
 
   for at, pin in pins {
-    invariant can_be_honored(pins[..at])
-
     bounds = pin.bounds
     if bounds.is_empty() or bounds.top < 0 or bounds.left < 0 { fail PinError.invalid_bounds(at) }
     if pins[..at].find_where(earlier => earlier.bounds.overlaps(bounds)) is some(first) {

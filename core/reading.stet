@@ -121,8 +121,6 @@ fn leftovers_of(grid: [List<Cell>], layout: Layout) -> List<Leftover> {
 
   var leftovers = List<Leftover>()
   for row, cells in grid {
-    invariant lists_all_before(leftovers, grid, layout, row, 0)
-
     for column, cell in cells {
       invariant lists_all_before(leftovers, grid, layout, row, column)
 

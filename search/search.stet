@@ -28,6 +28,7 @@ pub fn search(grid: [List<Cell>], pins: [Pin]) -> Reading {
 
   var layout = place_pins(sheet, pins, repeats)
   for table in tables {
+    // The pins went in first, and nothing is ever taken out.
     invariant starts_with_pins(layout, pins)
 
     _ = layout.offer(repeats.credit(candidates(sheet, table.bounds))[0].region)
