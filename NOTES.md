@@ -11,3 +11,16 @@
 3. Bounds that I pin come back exactly as I pinned them. Pins are refused only if they can't be honored.
 4. Empty margins around my sheet change nothing but the coordinates.
 5. A table's heading and body are my own cells, from the places that it reports.
+
+## Other rules
+- A table that reads equally well both ways runs down. If it's all text, its first line is taken as the heading.
+- Headings repeat if their labels are the same and in the same order, apart from case and spacing. Such pieces are joined however far apart they are, from the top down, and from left to right where they're side by side.
+- A heading with no records under it is left over, even if it's a repeat.
+- Records go on after a gap of up to three lines with no heading, if their types fit. Totals and the names of sections are records of the body.
+- One column that's a blank column away from a table of the same height is one of its fields. Two or more are another table.
+- Rows and columns that are wholly blank inside a table's bounds, pinned or not, are left out of its heading and body.
+- A last row with just one text is a record, unless it reads like a note or lies in a field that isn't text.
+- A single field is a table if it has a heading of another type and two records, or else four records.
+- Errors, and placeholders such as "n/a" and "-", fit a field of any type.
+- A region with under one cell in a hundred filled is only a table if it's pinned.
+- A pin may reach past the grid's last row or column. One on empty cells gives an empty table.
