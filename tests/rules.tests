@@ -118,6 +118,25 @@ test "the rules hold for a reading and for each of its alternatives" (seed: u64)
   }
 }
 
+test "the rules hold for noise" (seed: u64) {
+  var rng = random.new(seed)
+  all = sheet("||a|b|c|Note:|* x|n/a|1|2|2025|2026|true|2026-01-01")[0]
+  palette = List.filled_by(2 + rng.below(6), _ => all[rng.below(all.size)])
+  width = 1 + rng.below(8)
+  grid = List.filled_by(
+    rng.below(side),
+    _ => List.filled_by(width, _ => palette[rng.below(palette.size)]),
+  )
+  pins = some_pins(edit rng)
+  reading = find_with_pins(grid, pins)
+  expect_rules(grid, pins, reading)
+  for other in reading.alternatives { _ = find_with_pins(grid, pins + other.pins) }
+}
+
+test "any values can be read, and every field has a name" (grid: List<List<Cell>>) {
+  expect find(grid).tables.all(table => table.names().size == table.body[0].size)
+}
+
 type Margin = Int where 0 <= it <= 3
 
 test "margins change only the coordinates" (seed: u64, top: Margin, left: Margin, after: Margin) {
