@@ -1,10 +1,5 @@
 # Notes
 
-## Open questions
-- May a pinned region be joined to others that repeat its heading? Only if the pin says so. Otherwise a pin is one whole table.
-- Is a cell that holds only white space empty? It's taken to be, since nobody can see it.
-- Do blocks with the same heading under different titles, such as "2025" and "2026", continue one another? They're joined, as the spec says, and keeping them apart is offered as an alternative.
-
 ## Rules that must always hold
 1. None of my cells is lost or counted twice: each nonempty cell is in exactly one table, or else in the leftovers.
 2. No two table regions overlap.
@@ -13,6 +8,9 @@
 5. A table's heading and body are my own cells, from the places that it reports.
 
 ## Other rules
+- A cell that holds only white space is empty.
+- A pinned region is joined to others that repeat its heading only if the pin says so. Otherwise a pin is one whole table.
+- Blocks with the same heading under different titles, such as "2025" and "2026", are joined, and keeping them apart is offered as an alternative.
 - A table that reads equally well both ways runs down. If it's all text, its first line is taken as the heading.
 - Headings repeat if their labels are the same and in the same order, apart from case and spacing. Such pieces are joined however far apart they are, from the top down, and from left to right where they're side by side.
 - A heading with no records under it is left over, even if it's a repeat.
