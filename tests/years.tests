@@ -1,0 +1,60 @@
+import sheet_tables { Cell, Pin, find, find_with_pins }
+import ./helpers { drawn, outline, position, range, range_name, sheet }
+
+// Gives each table's ranges, orientation, names and number of records, and then each leftover.
+fn summary(drawing: Str) -> Text {
+  reading = find(sheet(drawing))
+  found = reading.tables.map(table => {
+    ranges = table.bounds().map(range_name).join("+")
+    "{ranges} {table.orientation.name} [{table.names().join("|")}] {table.body.size}"
+  })
+
+  (found + reading.leftovers.map(leftover => "{leftover.cell}")).join(", ")
+}
+
+test "blocks under years are joined, and the years are left over as numbers" {
+  (drawing, pieces, second_year) = each(
+    ("2025; Item|Count; Nuts|4; Pins|9;; 2026; Item|Count; Nuts|5; Pins|7", "A2:B4+A7:B9", "A6"),
+    ("2025; Item|Count; Nuts|4; Pins|9; 2026; Item|Count; Nuts|5; Pins|7", "A2:B4+A6:B8", "A5"),
+    ("2025|||2026; Item|Count||Item|Count; Nuts|4||Nuts|5; Pins|9||Pins|7", "A2:B4+D2:E4", "D1"),
+  )
+  reading = find(sheet(drawing))
+  expect outline(reading) == ["{pieces} down [Item|Count] 4"]
+  expect reading.tables[0].names() == ["Item", "Count"]
+  expect drawn(reading.tables[0].body) == "Nuts|4; Pins|9; Nuts|5; Pins|7"
+  expect reading.leftovers.map(leftover => (leftover.at, leftover.cell))
+    == [(position("A1"), Cell.number(2025.0)), (position(second_year), Cell.number(2026.0))]
+
+  [split] = reading.alternatives else panic("there should be one alternative")
+  expect split.difference == :split
+  expect split.pins.map(pin => range_name(pin.bounds)).join("+") == pieces
+}
+
+test "a year is a title over a table that runs across" {
+  expect summary("2025; Item|Nuts|Pins; Count|4|9; Sold|true|false")
+    == "A2:C4 across [Item|Count|Sold] 2, 2025"
+}
+
+test "a year may be merged, and under another title" {
+  expect summary("Sales report; 2025|2025|2025; Item|Count|Price; Nuts|4|1; Pins|9|2")
+    == "A3:C5 down [Item|Count|Price] 2, Sales report, 2025, 2025, 2025"
+}
+
+test "different years, or one that starts further right, name groups of fields" {
+  expect summary("2025||2026; Q1|Q2|Q1|Q2; 5|3|8|1; 2|2|7|4")
+    == "A1:D4 down [2025 / Q1|2025 / Q2|2026 / Q1|2026 / Q2] 2"
+  expect summary("|2025; Town|Q1|Q2; Oslo|5|3; Rome|8|1")
+    == "A1:C4 down [Town|2025 / Q1|2025 / Q2] 2"
+}
+
+test "years among the records are records" {
+  expect summary("Year|Count; 2023; 2024|5; 2025|7; 2026") == "A1:B5 down [Year|Count] 4"
+}
+
+test "a pin makes a year the name of a group" {
+  pin = Pin { bounds: range("A1:B4"), orientation: :down, heading_depth: 2 }
+  reading = find_with_pins(sheet("2025; Item|Count; Nuts|4; Pins|9"), [pin])
+  expect outline(reading) == ["A1:B4 down [2025|; Item|Count] 2"]
+  expect reading.tables[0].names() == ["2025 / Item", "2025 / Count"]
+  expect reading.leftovers.is_empty()
+}
