@@ -1,11 +1,16 @@
 # Notes
 
+## Open questions
+- Is a year a title if it touches the table above it, and a blank row parts it from the heading below? It's taken to be that table's last record.
+- Is a year a title over a single column of plain text, as in "2025", "Guest", "Ann", "Bob"? Nothing shows that "Guest" is a heading, so the year isn't cut off, and nor is any other title there.
+
 ## Rules that must always hold
 1. None of my cells is lost or counted twice: each nonempty cell is in exactly one table, or else in the leftovers.
 2. No two table regions overlap.
 3. Bounds that I pin come back exactly as I pinned them. Pins are refused only if they can't be honored.
 4. Empty margins around my sheet change nothing but the coordinates.
 5. A table's heading and body are my own cells, from the places that it reports.
+6. A year that's a title gives the same tables, and leftovers in the same places, whether it's a number or text.
 
 ## Other rules
 - A cell that holds only white space is empty.
@@ -17,7 +22,8 @@
 - Records go on after a gap of up to three lines with no heading, if their types fit. Totals and the names of sections are records of the body.
 - One column that's a blank column away from a table of the same height is one of its fields. Two or more are another table.
 - Rows and columns that are wholly blank inside a table's bounds, pinned or not, are left out of its heading and body.
-- A last row with just one text is a record, unless it reads like a note or lies in a field that isn't text.
+- A last row with just one text is a record, unless it reads like a note, lies in a field that isn't text, or is a year that's the next table's title.
+- A year is a title over a pinned table's heading too, and over a repeated heading that has no records yet.
 - A single field is a table if it has a heading of another type and two records, or else four records.
 - Errors, and placeholders such as "n/a" and "-", fit a field of any type.
 - A region with under one cell in a hundred filled is only a table if it's pinned.

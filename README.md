@@ -47,6 +47,8 @@ A `Pin` can also fix the `orientation` and the `heading_depth`. It's a whole tab
 ## How it decides
 It finds the blocks of touching cells, cuts off their titles and notes, cuts them again where a heading restarts, and carries tables over small gaps. Each way of reading a region then gets a score: up to 35 points for consistent types, 20 for its heading, 15 for blank margins, 15 for its shape and 5 for being full. A heading that another region repeats closes three quarters of the gap to 100. A table needs 50, and an alternative trails by at most 8.
 
+A year is a whole number from 1900 to 2100. One that stands above a table's heading is a title, just as the same year in text is, if it's in the table's first column with nothing else in its row over that table, or is repeated over all of the table's columns, as a merged cell gives. It may have other titles above or below it, and it comes back among the leftovers, still a number. Different years in a row, or one that starts further right, name groups of fields, and years among the records are records. Nothing can tell such a title from the name of a group that covers every field. To get that reading, pin the table with the year's row in its bounds and its `heading_depth`.
+
 These are guesses, so let a person see the alternatives where it matters. Tables that touch side by side, with different headings on the same row, are read as one until you pin one of them. The few words that it knows, such as "n/a" and "Page 2", are English.
 
 A million cells take one to three seconds, or about ten if thousands of tables share each row.
@@ -61,6 +63,7 @@ For every call that returns:
 
 ## What's only tested
 - That it finds the tables a person would, by examples and by tables planted in random sheets.
+- That a year over a table is a title, and gives the same reading as a number and as text.
 - That headings, bodies and leftovers hold the sheet's own cells from the places that they report, with none missing but the repeats of a heading.
 - That an alternative's pins are accepted, and that margins don't matter to a wholly empty grid.
 - That a call ends, and doesn't panic. Indexes and arithmetic are checked at run time.

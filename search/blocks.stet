@@ -22,7 +22,7 @@ pub fn find_blocks(sheet: Sheet, within: Bounds, pinned: Layout) -> List<Bounds>
 }
 
 // Returns each unbroken run of cells in a row, leaving out those that are pinned.
-fn free_runs(sheet: Sheet, area: Bounds, pinned: Layout) -> List<Bounds> {
+pub fn free_runs(sheet: Sheet, area: Bounds, pinned: Layout) -> List<Bounds> {
   var runs = List<Bounds>()
   for line in sheet.lines(area, :down) {
     for mark in line.marks {

@@ -12,7 +12,7 @@ const tallest_title = 8
 pub fn title_cuts(sheet: Sheet, part: Bounds) -> List<Int> {
   rows =
     sheet.lines(Bounds { ..part, bottom: min(part.bottom, part.top + tallest_title + 2) }, :down)
-  titles = title_count(rows, part)
+  titles = max(title_count(rows, part), year_title_count(sheet, rows, part))
   var cuts = rows[..titles].map(row => row.at + 1)
   if heading_after_preamble(rows[titles..]) is some(row) { cuts.push(row) }
   cuts
@@ -26,6 +26,19 @@ pub fn is_caption(row: Line) -> Bool {
 fn title_count(rows: [Line], part: Bounds) -> Size {
   count = rows.find_where(row => not is_caption(row) or is_lone_label(row, part)) else return 0
   if rows[count].marks.size > 1 or is_lone_label(rows[count], part) { count } else { 0 }
+}
+
+// A year that's a title needs no wider row to show it, and the captions above it go with it.
+fn year_title_count(sheet: Sheet, rows: [Line], part: Bounds) -> Size {
+  captions = rows[..rows.find_where(row => not is_caption(row)) else rows.size]
+  last = captions.find_last_where(row => row.has_title()) else return 0
+  if part.width() > 1 { return last + 1 }
+
+  // In one column it may be part of a list, unless more fields start below it, past a spacer.
+  beside = Bounds { ..part, left: part.right + 1, right: part.right + 2 }
+  fields = sheet.lines(beside, :down).first() else return 0
+  titles = captions[..captions.partition_point(row => row.at < fields.at)]
+  if titles.any(row => row.has_title()) { titles.size } else { 0 }
 }
 
 // The heading of two columns has just one cell if its corner is blank.
@@ -85,9 +98,9 @@ fn is_marked_note(row: Line, first_row: Line) -> Bool {
 fn is_footnote(row: Line, records: Fields, wordy_fields: Set<Int>) -> Bool {
   row.marks.any(
     mark => mark.kind.clashes_with(records.kind_at(mark.at)) or match mark.wording {
-      :prompt | :note => true
+      :prompt | :note | :title => true
       :sentence => not wordy_fields.has(mark.at)
-      :plain => false
+      :plain | :year => false
     }
   )
 }

@@ -85,9 +85,11 @@ fn Chain.takes(self, sheet: Sheet, part: Candidate) -> Bool {
   // A blank cell may have split the next lines into several parts, so this reads their full width.
   below = @lines(sheet, next.top, min(next.top + 2, next.bottom))
   [first, ..] = below else return false
-  if @lines(sheet, @frame.top, @frame.top + 1).any(heading => first.says_same(heading)) {
-    return false
-  }
+  start = @lines(sheet, @frame.top, @frame.top + 1)
+  if start.any(heading => first.says_same(heading)) { return false }
+
+  // A year that's a title heads no records, and doesn't make a table with the one beside it.
+  if start.any(line => line.has_title()) and (@way is :down or first.has_title()) { return false }
 
   if below.get(1) is some(second) and is_clear_heading(first, second) { return false }
   @is_heading_of(sheet, next, below) or @goes_on_in(sheet, next, below)

@@ -6,8 +6,9 @@ import ../core/cell { Cell }
 // An error, or a placeholder such as "n/a", is `unknown`, and is at home in a field of any kind.
 pub type Kind = text | number | boolean | date | duration | unknown
 
-// A prompt is text such as "Customer:". A note opens as a footnote or an aside does.
-pub type Wording = plain | prompt | note | sentence
+// A prompt is text such as "Customer:". A note opens as a footnote or an aside does. A year is text
+// such as "2026". A title is a year, number or text, that stands over a table (years.stet).
+pub type Wording = plain | prompt | note | sentence | year | title
 
 pub data Mark {
   // Its position along its line.
@@ -56,6 +57,7 @@ fn Vocabulary.text_mark(edit self, text: Str, at: Int) -> Mark {
 }
 
 fn wording_of(text: Str) -> Wording {
+  if text.size == 4 and text.to_int() is some(number) and is_year(F64(number)) { return :year }
   if text.ends_with(":") { return :prompt }
   if text.contains(": ") or note_openings.any(opening => text.starts_with(opening)) { return :note }
   if text.count(" ") + 1 >= sentence_words { :sentence } else { :plain }
@@ -67,9 +69,9 @@ pub fn Mark.number(self) -> F64? {
   if @kind is :number { F64.from_bits(@key) } else { none }
 }
 
-pub fn Mark.is_year(self) -> Bool {
-  @number() is some(number) and 1900.0 <= number <= 2100.0 and number == number.floor()
-}
+pub fn Mark.is_year(self) -> Bool { @number() is some(number) and is_year(number) }
+
+fn is_year(number: F64) -> Bool { 1900.0 <= number <= 2100.0 and number == number.floor() }
 
 pub fn Kind.clashes_with(self, other: Kind) -> Bool {
   self != other and self is not :unknown and other is not :unknown

@@ -85,9 +85,13 @@ pub fn new_heading_cuts(sheet: Sheet, part: Bounds) -> List<Int> {
 // Returns the rows of `part`, after its own heading, that could head two or more records.
 pub fn possible_headings(sheet: Sheet, part: Bounds) -> List<Int> {
   rows = sheet.lines(part, :down)
-  var found = List<Int>(), earliest = natural_depth(rows) + 2
+
+  // A repeat's titles haven't been cut off yet, and its own heading is under those with its year.
+  captions = rows.find_where(row => not is_caption(row)) else 0
+  start = if rows[..captions].any(row => row.has_title()) { captions } else { 0 }
+  var found = List<Int>(), earliest = start + natural_depth(rows[start..]) + 2
   for at in 1..rows.size - 2 {
-    if at >= earliest and could_start_table(rows[at - 1], rows[at], rows[at + 1]) {
+    if at >= earliest and could_start_table(rows[..at], rows[at], rows[at + 1]) {
       found.push(rows[at].at)
       earliest = at + 3
     }
@@ -96,12 +100,17 @@ pub fn possible_headings(sheet: Sheet, part: Bounds) -> List<Int> {
   found
 }
 
-fn could_start_table(above: Line, row: Line, below: Line) -> Bool {
+fn could_start_table(earlier: [Line], row: Line, below: Line) -> Bool {
   if not is_row_of_names(row) { return false }
   if row.marks.any(mark => below.mark_at(mark.at) is some(next) and next.says_same(mark)) {
     return false
   }
 
+  // A year among the captions above speaks for a new heading, and the last record is above those.
+  last_record = earlier.find_last_where(line => not is_caption(line)) else 0
+  is_under_year = earlier[last_record + 1..].any(line => line.has_title())
+  if is_under_year and is_clear_heading(row, below) { return true }
+  above = earlier[if is_under_year { last_record } else { earlier.size - 1 }]
   is_unmistakable_heading(row, below)
     or above.marks.any(
       mark => below.mark_at(mark.at) is some(next) and next.kind.clashes_with(mark.kind)

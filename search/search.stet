@@ -12,6 +12,7 @@ import ./gaps { bridge_gaps }
 import ./repeats { Repeats }
 import ./score { Candidate, best_candidate, candidates }
 import ./sheet { Sheet }
+import ./years { confirmed_titles, possible_titles }
 
 pub fn search(grid: [List<Cell>], pins: [Pin]) -> Reading {
   proved require are_apart(pins)
@@ -19,9 +20,29 @@ pub fn search(grid: [List<Cell>], pins: [Pin]) -> Reading {
   claim every pin in pins { result.honors(pin) }
 
   sheet = Sheet.new(grid)
+  pinned = place_pins(sheet, pins, Repeats.new([]))
+
+  // Only the tables can show which years are titles, so each that may be one is tried as one.
+  years = possible_titles(sheet, pinned)
+  var draft = lay_out(sheet.with_titles(years), pins, pinned)
+  titles = confirmed_titles(draft.sheet, years, draft.layout, draft.scraps)
+  if titles != years {
+    draft = lay_out(Sheet.new(grid).with_titles(titles), pins, pinned)
+  }
+
+  Draft { layout, scraps, .. } = draft
+  choice = Choice { sheet: draft.sheet, pinned, layout, tables: join(layout.regions), scraps }
+  read_layout(grid, layout, choice.alternatives())
+}
+
+// The regions that were found in a sheet, and the parts of it that were left over.
+data Draft { sheet: Sheet, layout: Layout, scraps: List<Candidate> }
+
+fn lay_out(take sheet: Sheet, pins: [Pin], pinned: Layout) -> Draft {
+  proved require are_apart(pins)
+  claim starts_with_pins(result.layout, pins)
 
   // Each region is read by itself first, to learn which headings repeat.
-  pinned = place_pins(sheet, pins, Repeats.new([]))
   parts = unpinned_parts(sheet, pinned)
   tables = parts.filter(part => part.is_table()).map(part => part.region)
   repeats = Repeats.new(pinned.regions + tables)
@@ -34,10 +55,7 @@ pub fn search(grid: [List<Cell>], pins: [Pin]) -> Reading {
     _ = layout.offer(repeats.credit(candidates(sheet, table.bounds))[0].region)
   }
 
-  scraps = parts.filter(part => not part.is_table())
-  groups = join(layout.regions)
-  alternatives = Choice { sheet, pinned, layout, tables: groups, scraps }.alternatives()
-  read_layout(grid, layout, alternatives)
+  Draft { sheet, layout, scraps: parts.filter(part => not part.is_table()) }
 }
 
 fn unpinned_parts(sheet: Sheet, pinned: Layout) -> List<Candidate> {

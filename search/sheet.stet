@@ -27,6 +27,25 @@ pub fn Sheet.new(grid: [List<Cell>]) -> Sheet {
   Sheet { rows, columns }
 }
 
+// Turns the cells of `titles` into text. Each is a run along one row, with no blanks in it.
+pub fn Sheet.with_titles(take self, titles: [Bounds]) -> Sheet {
+  var sheet = self
+  for title in titles {
+    for column in title.left..title.right {
+      make_title(edit sheet.rows[title.top], column)
+      make_title(edit sheet.columns[column], title.top)
+    }
+  }
+
+  sheet
+}
+
+fn make_title(edit marks: List<Mark>, at: Int) {
+  edit mark = marks[marks.partition_point(each => each.at < at)]
+  mark.kind = :text
+  mark.wording = :title
+}
+
 pub fn Sheet.bounds(self) -> Bounds {
   Bounds { top: 0, left: 0, bottom: @rows.size, right: @columns.size }
 }
@@ -83,6 +102,8 @@ pub fn Line.says_same(self, other: Line) -> Bool {
   @marks.size == other.marks.size
     and @marks.all(mark => other.mark_at(mark.at) is some(twin) and twin.says_same(mark))
 }
+
+pub fn Line.has_title(self) -> Bool { @marks.any(mark => mark.wording is :title) }
 
 pub fn Line.mark_at(self, field: Int) -> Mark? {
   mark = try @marks.get(@marks.partition_point(each => each.at < field))

@@ -1,5 +1,5 @@
 import sheet_tables { Cell, Pin, find, find_with_pins }
-import ./helpers { drawn, outline, position, range, range_name, sheet }
+import ./helpers { drawn, outline, position, range, range_name, sheet, tables }
 
 // Gives each table's ranges, orientation, names and number of records, and then each leftover.
 fn summary(drawing: Str) -> Text {
@@ -40,6 +40,50 @@ test "a year may be merged, and under another title" {
     == "A3:C5 down [Item|Count|Price] 2, Sales report, 2025, 2025, 2025"
 }
 
+test "a year is a title whatever stands above it" {
+  expect summary("Item|Count; Nuts|4; Pins|9; 2026; Item|Count; Nuts|5")
+    == "A1:B3+A5:B6 down [Item|Count] 3, 2026"
+  expect summary("Item|Count; Nuts|4; Pins|9; 2026; Name|Age; Ann|31; Bob|25")
+    == "A1:B3 down [Item|Count] 2, A5:B7 down [Name|Age] 2, 2026"
+  expect summary("Id|Count; 1|4; 2|9; 2026; Name|Town; Ann|Oslo; Bob|Rome")
+    == "A1:B3 down [Id|Count] 2, A5:B7 down [Name|Town] 2, 2026"
+  expect summary("2025; 2026; Name|Town; Ann|Oslo") == "A3:B4 down [Name|Town] 1, 2025, 2026"
+}
+
+test "a year in text is a title, too, over a repeat of a heading that had none" {
+  var grid = sheet("Item|Count; Nuts|4; Pins|9; 2026; Item|Count; Nuts|5")
+  grid[3][0] = :text("2026")
+  expect outline(find(grid)) == ["A1:B3+A5:B6 down [Item|Count] 3"]
+}
+
+test "a year is a title over a repeated heading that has no records yet" {
+  expect summary("2025; Item|Count; Nuts|4; Pins|9;{each("", ";")} 2026; Item|Count")
+    == "A2:B4 down [Item|Count] 2, 2025, 2026, Item, Count"
+}
+
+test "a year is a title over a pinned table" {
+  grid = sheet("2025; Item|Count; Nuts|4; Pins|9; 2026; Item|Count; Nuts|5; Pins|7")
+  expect outline(find_with_pins(grid, [Pin { bounds: range("A6:B8") }]))
+    == ["A2:B4 down [Item|Count] 2", "A6:B8 down [Item|Count] 2"]
+}
+
+test "only a whole number from 1900 to 2100 is a year" {
+  (number, first_piece) = each(
+    ("1900", "A1:B3"),
+    ("2100", "A1:B3"),
+    ("1899", "A1:B4"),
+    ("2101", "A1:B4"),
+    ("2025.5", "A1:B4"),
+  )
+  reading = find(sheet("Item|Count; Nuts|4; Pins|9; {number}; Item|Count; Nuts|5"))
+  expect reading.tables[0].bounds().map(range_name) == [first_piece, "A5:B6"]
+}
+
+test "a year over just some of the columns names a group" {
+  expect summary("2025|2025; Item|Count|Price; Nuts|4|1; Pins|9|2")
+    == "A1:C4 down [2025 / Item|2025 / Count|2025 / Price] 2"
+}
+
 test "different years, or one that starts further right, name groups of fields" {
   expect summary("2025||2026; Q1|Q2|Q1|Q2; 5|3|8|1; 2|2|7|4")
     == "A1:D4 down [2025 / Q1|2025 / Q2|2026 / Q1|2026 / Q2] 2"
@@ -49,6 +93,28 @@ test "different years, or one that starts further right, name groups of fields" 
 
 test "years among the records are records" {
   expect summary("Year|Count; 2023; 2024|5; 2025|7; 2026") == "A1:B5 down [Year|Count] 4"
+}
+
+test "a year that's a record stays one, even with a table further down" {
+  table = each(
+    "Year|Count; 2024|5; 2025|7; 2026",
+    "Founded; 1990; 1995; 2001",
+    "Item|Count; 2025; Nuts|4; Pins|9; 2026; Nuts|5; Pins|7",
+    "Item|Count;; 2025; Nuts|4; Pins|9;; 2026; Nuts|5; Pins|7",
+    "Year||Q1|Q2; 2024||1|2; 2025||5|3",
+  )
+  reading = find(sheet("{table};{each("", "Source: x;")}; Task|Done; Oil|true; Saw|false"))
+  expect outline(reading)[0] == tables(table)[0]
+  expect reading.leftovers.all(leftover => leftover.cell is :text(_))
+}
+
+test "a title doesn't take the years in its table's records with it" {
+  expect summary("2025; Item|Count; Nuts|4;; 2026;; Pins|9; Caps|3")
+    == "A2:B8 down [Item|Count] 4, 2025"
+}
+
+test "a year over records with no heading is a record" {
+  expect summary("2023; 2024|5; 2025|7") == "A1:B3 down [|] 3"
 }
 
 test "a pin makes a year the name of a group" {
