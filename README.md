@@ -51,7 +51,7 @@ A year is a whole number from 1900 to 2100. One that stands above a table's head
 
 These are guesses, so let a person see the alternatives where it matters. Tables that touch side by side, with different headings on the same row, are read as one until you pin one of them. The few words that it knows, such as "n/a" and "Page 2", are English.
 
-A million cells take one to three seconds, or about ten if thousands of tables share each row.
+A million cells take one to three seconds, or about ten if thousands of tables share each row. A sheet is read twice if a year in it looks like a title and turns out not to be one.
 
 ## What's proved
 For every call that returns:

@@ -17,6 +17,19 @@ fn main() {
   })
 
   check("double spacing", spaced, tables: 1, records: 99_999)
+  yearly = grid_of(200_000, 5, (row, column) => yearly_cell(row % 20, column))
+  check("10,000 blocks under years", yearly, tables: 1, records: 180_000)
+
+  // These years look like titles until the sheet has been read, so it's read twice.
+  sections = grid_of(200_000, 5, (row, column) => if row % 20 == 10 {
+    yearly_cell(0, column)
+  } else if row % 20 == 9 or row % 20 == 11 {
+    :empty
+  } else {
+    table_cell(row, column, 0)
+  })
+
+  check("10,000 years among records", sections, tables: 1, records: 179_999)
   check("50,000 tables", grid_of(1000, 1000, tiled_cell), tables: 50_000, records: 150_000)
   check("4,096 tables abreast", grid_of(20, 16_384, tiled_cell), tables: 16_384, records: 49_152)
   checkered =
@@ -58,6 +71,16 @@ fn table_cell(line: Int, field: Int, table: Int) -> Cell {
     0 => :text("Item {line}")
     1 => :number(F64(line))
     else => :boolean(line % 3 == 0)
+  }
+}
+
+fn yearly_cell(line: Int, field: Int) -> Cell {
+  if line > 0 {
+    table_cell(line - 1, field, 0)
+  } else if field == 0 {
+    :number(2025.0)
+  } else {
+    :empty
   }
 }
 
