@@ -1,8 +1,7 @@
 # Notes
 
 ## Open questions
-- Is a year a title if it touches the table above it, and a blank row parts it from the heading below? It's taken to be that table's last record.
-- Is a year a title over a single column of plain text, as in "2025", "Guest", "Ann", "Bob"? Nothing shows that "Guest" is a heading, so the year isn't cut off, and nor is any other title there.
+None.
 
 ## Rules that must always hold
 1. None of my cells is lost or counted twice: each nonempty cell is in exactly one table, or else in the leftovers.
@@ -24,6 +23,8 @@
 - Rows and columns that are wholly blank inside a table's bounds, pinned or not, are left out of its heading and body.
 - A last row with just one text is a record, unless it reads like a note, lies in a field that isn't text, or is a year that's the next table's title.
 - A year is a title over a pinned table's heading too, and over a repeated heading that has no records yet.
+- A year that touches the table above, with a blank row under it, is that table's last record.
+- No title is cut off a single column of plain text that stands by itself.
 - A single field is a table if it has a heading of another type and two records, or else four records.
 - Errors, and placeholders such as "n/a" and "-", fit a field of any type.
 - A region with under one cell in a hundred filled is only a table if it's pinned.
