@@ -53,3 +53,14 @@ pub fn leftovers(reading: Reading) -> List<Text> {
 
 // Outlines the tables of a small sheet that's drawn on one line.
 pub fn tables(drawing: Str) -> List<Text> { outline(find(sheet(drawing))) }
+
+// Gives each table's ranges, orientation, names and number of records, and then each leftover.
+pub fn summary(drawing: Str) -> Text {
+  reading = find(sheet(drawing))
+  found = reading.tables.map(table => {
+    ranges = table.bounds().map(range_name).join("+")
+    "{ranges} {table.orientation.name} [{table.names().join("|")}] {table.body.size}"
+  })
+
+  (found + reading.leftovers.map(leftover => "{leftover.cell}")).join(", ")
+}

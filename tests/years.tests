@@ -1,16 +1,5 @@
 import sheet_tables { Cell, Pin, find, find_with_pins }
-import ./helpers { drawn, outline, position, range, range_name, sheet, tables }
-
-// Gives each table's ranges, orientation, names and number of records, and then each leftover.
-fn summary(drawing: Str) -> Text {
-  reading = find(sheet(drawing))
-  found = reading.tables.map(table => {
-    ranges = table.bounds().map(range_name).join("+")
-    "{ranges} {table.orientation.name} [{table.names().join("|")}] {table.body.size}"
-  })
-
-  (found + reading.leftovers.map(leftover => "{leftover.cell}")).join(", ")
-}
+import ./helpers { drawn, outline, position, range, range_name, sheet, summary, tables }
 
 test "blocks under years are joined, and the years are left over as numbers" {
   (drawing, pieces, second_year) = each(
