@@ -10,6 +10,7 @@ None.
 4. Empty margins around my sheet change nothing but the coordinates.
 5. A table's heading and body are my own cells, from the places that it reports.
 6. A year that's a title gives the same tables, and leftovers in the same places, whether it's a number or text.
+7. A spacer between a table and one column of its own changes nothing in my tables and leftovers but the coordinates.
 
 ## Other rules
 - A cell that holds only white space is empty.
@@ -19,7 +20,7 @@ None.
 - Headings repeat if their labels are the same and in the same order, apart from case and spacing. Such pieces are joined however far apart they are, from the top down, and from left to right where they're side by side.
 - A heading with no records under it is left over, even if it's a repeat.
 - Records go on after a gap of up to three lines with no heading, if their types fit. Totals and the names of sections are records of the body.
-- One column that's a blank column away from a table of the same height is one of its fields. Two or more are another table.
+- A column of nothing but notes or sentences, to the right of a table and a blank column away, isn't one of its fields.
 - Rows and columns that are wholly blank inside a table's bounds, pinned or not, are left out of its heading and body.
 - A last row with just one text is a record, unless it reads like a note, lies in a field that isn't text, or is a year that's the next table's title.
 - A year is a title over a pinned table's heading too, and over a repeated heading that has no records yet.

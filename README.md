@@ -47,11 +47,16 @@ A `Pin` can also fix the `orientation` and the `heading_depth`. It's a whole tab
 ## How it decides
 It finds the blocks of touching cells, cuts off their titles and notes, cuts them again where a heading restarts, and carries tables over small gaps. Each way of reading a region then gets a score: up to 35 points for consistent types, 20 for its heading, 15 for blank margins, 15 for its shape and 5 for being full. A heading that another region repeats closes three quarters of the gap to 100. A table needs 50, and an alternative trails by at most 8.
 
+One column that's a blank column away from a table of the same height is one of its fields, and the sheet is read as if that spacer weren't there. Titles and footnotes don't count toward the height, and a blank corner, section names, blank rows between sections or a repeated heading don't part the column from its table. A list that runs on past the table, or stops short of it, is a table of its own, and so are two or more columns. The sheet can't settle these, so pin the table if the guess is wrong:
+- Under the last record, a label with nothing beside it makes its column a list that runs on, unless it reads like a note. So "Source: the count" is a footnote there, but "Unaudited" isn't, and nor is a sentence under labels that are mostly sentences.
+- A list of plain text that starts above a table and ends level with it is taken for a field under titles.
+- A column between two tables of its height goes with the left one. It goes with the right one if it's text and that one is bare figures.
+
 A year is a whole number from 1900 to 2100. One that stands above a table's heading is a title, just as the same year in text is, if it's in the table's first column with nothing else in its row over that table, or is repeated over all of the table's columns, as a merged cell gives. It may have other titles above or below it, and it comes back among the leftovers, still a number. Different years in a row, or one that starts further right, name groups of fields, and years among the records are records. Nothing can tell such a title from the name of a group that covers every field. To get that reading, pin the table with the year's row in its bounds and its `heading_depth`.
 
 These are guesses, so let a person see the alternatives where it matters. Tables that touch side by side, with different headings on the same row, are read as one until you pin one of them. The few words that it knows, such as "n/a" and "Page 2", are English.
 
-A million cells take one to three seconds, or about ten if thousands of tables share each row. A sheet is read twice if a year in it looks like a title and turns out not to be one.
+A million cells take one to three seconds, or about ten if thousands of tables share each row. A sheet is read again if it has a spacer, or if a year in it looks like a title and turns out not to be one.
 
 ## What's proved
 For every call that returns:
@@ -63,6 +68,7 @@ For every call that returns:
 
 ## What's only tested
 - That it finds the tables a person would, by examples and by tables planted in random sheets.
+- That a spacer changes nothing in the tables and leftovers but their coordinates.
 - That a year over a table is a title, and gives the same reading as a number and as text.
 - That headings, bodies and leftovers hold the sheet's own cells from the places that they report, with none missing but the repeats of a heading.
 - That an alternative's pins are accepted, and that margins don't matter to a wholly empty grid.

@@ -21,14 +21,17 @@ pub fn find_blocks(sheet: Sheet, within: Bounds, pinned: Layout) -> List<Bounds>
   blocks
 }
 
-// Returns each unbroken run of cells in a row, leaving out those that are pinned.
+// Returns each unbroken run of cells in a row, leaving out those that are pinned. A spacer doesn't
+// break a run.
 pub fn free_runs(sheet: Sheet, area: Bounds, pinned: Layout) -> List<Bounds> {
   var runs = List<Bounds>()
   for line in sheet.lines(area, :down) {
     for mark in line.marks {
       if pinned.covers(Position { row: line.at, column: mark.at }) { continue }
-      if runs.last() is some(last) and last.top == line.at and last.right == mark.at {
-        runs[runs.size - 1].right += 1
+      if runs.last() is some(last)
+          and last.top == line.at
+          and mark.at <= sheet.next_column(line.at, last.right - 1) {
+        runs[runs.size - 1].right = mark.at + 1
       } else {
         runs.push(Bounds { top: line.at, left: mark.at, bottom: line.at + 1, right: mark.at + 1 })
       }

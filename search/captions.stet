@@ -7,12 +7,12 @@ import ./headings { extends_heading, is_clear_heading, is_distinct_text, natural
 import ./sheet { Line, Sheet }
 
 // More sparse rows than this are taken to be data, and not a title.
-const tallest_title = 8
+pub const tallest_title = 8
 
 pub fn title_cuts(sheet: Sheet, part: Bounds) -> List<Int> {
   rows =
     sheet.lines(Bounds { ..part, bottom: min(part.bottom, part.top + tallest_title + 2) }, :down)
-  titles = max(title_count(rows, part), year_title_count(sheet, rows, part))
+  titles = max(title_count(sheet, rows, part), year_title_count(sheet, rows, part))
   var cuts = rows[..titles].map(row => row.at + 1)
   if heading_after_preamble(rows[titles..]) is some(row) { cuts.push(row) }
   cuts
@@ -23,9 +23,10 @@ pub fn is_caption(row: Line) -> Bool {
   row.marks.all(mark => mark.kind is :text | :date and mark.says_same(row.marks[0]))
 }
 
-fn title_count(rows: [Line], part: Bounds) -> Size {
-  count = rows.find_where(row => not is_caption(row) or is_lone_label(row, part)) else return 0
-  if rows[count].marks.size > 1 or is_lone_label(rows[count], part) { count } else { 0 }
+fn title_count(sheet: Sheet, rows: [Line], part: Bounds) -> Size {
+  count =
+    rows.find_where(row => not is_caption(row) or is_lone_label(sheet, row, part)) else return 0
+  if rows[count].marks.size > 1 or is_lone_label(sheet, rows[count], part) { count } else { 0 }
 }
 
 // A year that's a title needs no wider row to show it, and the captions above it go with it.
@@ -42,8 +43,8 @@ fn year_title_count(sheet: Sheet, rows: [Line], part: Bounds) -> Size {
 }
 
 // The heading of two columns has just one cell if its corner is blank.
-fn is_lone_label(row: Line, part: Bounds) -> Bool {
-  part.width() == 2 and row.marks[0].at > part.left
+fn is_lone_label(sheet: Sheet, row: Line, part: Bounds) -> Bool {
+  sheet.width(part) == 2 and row.marks[0].at == part.right - 1
 }
 
 // Finds the row where a heading starts, if it's under sparser rows such as "Date:" and a date.
@@ -70,9 +71,12 @@ fn ends_preamble(above: [Line], row: Line, below: Line) -> Bool {
   }
 }
 
-// A last row with only a name in it may be a record, so a footnote has to give itself away.
 pub fn footnote_cuts(sheet: Sheet, part: Bounds) -> List<Int> {
-  rows = sheet.lines(part, :down)
+  footnote_rows(sheet.lines(part, :down))
+}
+
+// A last row with only a name in it may be a record, so a footnote has to give itself away.
+pub fn footnote_rows(rows: [Line]) -> List<Int> {
   last = rows.find_last_where(row => not is_caption(row) and not is_marked_note(row, rows[0]))
     else return []
   (table, tail) = (rows[..last + 1], rows[last + 1..])

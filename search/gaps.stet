@@ -80,7 +80,6 @@ fn is_section_name(sheet: Sheet, bounds: Bounds) -> Bool {
 fn Chain.takes(self, sheet: Sheet, part: Candidate) -> Bool {
   next = turned(part.region.bounds, @way)
   if next.top - @frame.bottom > widest_gap or next.right > @frame.right { return false }
-  if @is_past_spacer(part) { return true }
 
   // A blank cell may have split the next lines into several parts, so this reads their full width.
   below = @lines(sheet, next.top, min(next.top + 2, next.bottom))
@@ -103,9 +102,10 @@ fn Chain.lines(self, sheet: Sheet, top: Int, bottom: Int) -> List<Line> {
 
 // Whether the chain is just a heading, perhaps with a blank corner, and `below` starts its records.
 fn Chain.is_heading_of(self, sheet: Sheet, next: Bounds, below: [Line]) -> Bool {
+  second_field = if @way is :down { sheet.next_column(next.top, next.left) } else { next.left + 1 }
   @frame.height() <= 2
     and @frame.width() > 1
-    and next.left >= @frame.left - 1
+    and @frame.left <= second_field
     and @runs_this_way()
     and @lines(sheet, @frame.top, @frame.bottom).all(line => is_clear_heading(line, below[0]))
     and fits(below, Fields.new(below[..1]))
@@ -135,18 +135,4 @@ fn fits(lines: [Line], records: Fields) -> Bool {
 
 fn Chain.runs_this_way(self) -> Bool {
   not @parts[0].is_table() or @parts[0].region.orientation == @way
-}
-
-// A single column belongs with the table that's one blank column away, if they're the same height.
-// The column on the left may start a row lower, under a blank corner.
-fn Chain.is_past_spacer(self, part: Candidate) -> Bool {
-  next = turned(part.region.bounds, @way)
-  @way is :across
-    and next.top == @frame.bottom + 1
-    and min(@frame.height(), next.height()) == 1
-    and @frame.width() > 1
-    and next.right == @frame.right
-    and (next.left == @frame.left or (@frame.height() == 1 and next.left == @frame.left - 1))
-    and part.form is not :not_tabular
-    and @parts[0].form is not :not_tabular
 }

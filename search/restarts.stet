@@ -31,7 +31,7 @@ pub fn repeat_cuts(sheet: Sheet, part: Bounds, runs: Orientation) -> List<Int> {
 // Finds where a heading repeats along its own row, as in "Name, Age, Name, Age".
 pub fn cycle_cuts(sheet: Sheet, part: Bounds) -> List<Int> {
   labels = sheet.lines(Bounds { ..part, bottom: part.top + 1 }, :down)[0].marks
-  if labels.size != part.width() or labels[0].kind is not :text { return [] }
+  if labels.size != sheet.width(part) or labels[0].kind is not :text { return [] }
   between = labels[1..].find_where(label => label.says_same(labels[0])) else return []
   period = between + 1
   if period == 1 or labels.size % period != 0 { return [] }

@@ -164,7 +164,7 @@ const longest_prose = 20
 
 // Footnotes take one column, or two if their marks have their own.
 fn is_prose(sheet: Sheet, bounds: Bounds) -> Bool {
-  if bounds.width() > 2 or bounds.height() > longest_prose { return false }
+  if sheet.width(bounds) > 2 or bounds.height() > longest_prose { return false }
   rows = sheet.lines(bounds, :down)
   notes = rows.count(row => row.marks.last()?.wording is some(:note | :sentence))
   if bounds.width() == 1 { return 2 * notes >= rows.size }
@@ -176,11 +176,12 @@ fn is_prose(sheet: Sheet, bounds: Bounds) -> Bool {
 fn blank_margins(sheet: Sheet, bounds: Bounds) -> Int {
   inside = bounds.intersection(sheet.bounds())
   if inside.is_empty() { return 100 }
+  width = sheet.width(inside)
   sides = [
-    Bounds { ..inside, top: inside.top - 1, bottom: inside.top },
-    Bounds { ..inside, top: inside.bottom, bottom: inside.bottom + 1 },
-    Bounds { ..inside, left: inside.left - 1, right: inside.left },
-    Bounds { ..inside, left: inside.right, right: inside.right + 1 },
+    (Bounds { ..inside, top: inside.top - 1, bottom: inside.top }, width),
+    (Bounds { ..inside, top: inside.bottom, bottom: inside.bottom + 1 }, width),
+    (Bounds { ..inside, left: inside.left - 1, right: inside.left }, inside.height()),
+    (Bounds { ..inside, left: inside.right, right: inside.right + 1 }, inside.height()),
   ]
-  100 - sides.sum(side => 25 * sheet.cell_count(side) / (side.height() * side.width()))
+  100 - sides.sum(((side, length)) => 25 * sheet.cell_count(side) / length)
 }

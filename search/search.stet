@@ -1,6 +1,6 @@
 // Runs the stages of the search, from a grid to its reading.
 
-import ../core/bounds { Orientation, Position }
+import ../core/bounds { Position }
 import ../core/cell { Cell }
 import ../core/join { join }
 import ../core/layout { Layout, Region }
@@ -12,6 +12,7 @@ import ./gaps { bridge_gaps }
 import ./repeats { Repeats }
 import ./score { Candidate, best_candidate, candidates }
 import ./sheet { Sheet }
+import ./spacers { find_spacers }
 import ./years { confirmed_titles, possible_titles }
 
 pub fn search(grid: [List<Cell>], pins: [Pin]) -> Reading {
@@ -19,15 +20,29 @@ pub fn search(grid: [List<Cell>], pins: [Pin]) -> Reading {
   claim every at: Position { result.accounts_for(grid, at) }
   claim every pin in pins { result.honors(pin) }
 
-  sheet = Sheet.new(grid)
+  var sheet = Sheet.new(grid)
   pinned = place_pins(sheet, pins, Repeats.new([]))
 
   // Only the tables can show which years are titles, so each that may be one is tried as one.
-  years = possible_titles(sheet, pinned)
-  var draft = lay_out(sheet.with_titles(years), pins, pinned)
+  var years = possible_titles(sheet, pinned)
+  sheet = sheet.with_titles(years)
+  var parts = stacked_parts(sheet, pinned)
+
+  // Only the parts can show which blank columns are spacers, so they're found again if any is.
+  spacers = find_spacers(sheet, parts.map(part => part.region.bounds), pinned)
+  if not spacers.is_empty() {
+    sheet = Sheet.new(grid).with_spacers(spacers)
+    years = possible_titles(sheet, pinned)
+    sheet = sheet.with_titles(years)
+    parts = stacked_parts(sheet, pinned)
+  }
+
+  var draft = lay_out(sheet, parts, pins, pinned)
   titles = confirmed_titles(draft.sheet, years, draft.layout, draft.scraps)
   if titles != years {
-    draft = lay_out(Sheet.new(grid).with_titles(titles), pins, pinned)
+    sheet = Sheet.new(grid).with_spacers(spacers).with_titles(titles)
+    parts = stacked_parts(sheet, pinned)
+    draft = lay_out(sheet, parts, pins, pinned)
   }
 
   Draft { layout, scraps, .. } = draft
@@ -38,12 +53,12 @@ pub fn search(grid: [List<Cell>], pins: [Pin]) -> Reading {
 // The regions that were found in a sheet, and the parts of it that were left over.
 data Draft { sheet: Sheet, layout: Layout, scraps: List<Candidate> }
 
-fn lay_out(take sheet: Sheet, pins: [Pin], pinned: Layout) -> Draft {
+fn lay_out(take sheet: Sheet, stacked: [Candidate], pins: [Pin], pinned: Layout) -> Draft {
   proved require are_apart(pins)
   claim starts_with_pins(result.layout, pins)
 
   // Each region is read by itself first, to learn which headings repeat.
-  parts = unpinned_parts(sheet, pinned)
+  parts = bridge_gaps(sheet, stacked, pinned, :across)
   tables = parts.filter(part => part.is_table()).map(part => part.region)
   repeats = Repeats.new(pinned.regions + tables)
 
@@ -58,10 +73,10 @@ fn lay_out(take sheet: Sheet, pins: [Pin], pinned: Layout) -> Draft {
   Draft { sheet, layout, scraps: parts.filter(part => not part.is_table()) }
 }
 
-fn unpinned_parts(sheet: Sheet, pinned: Layout) -> List<Candidate> {
-  var parts = find_parts(sheet, pinned).map(part => best_candidate(sheet, part))
-  for way in Orientation.all { parts = bridge_gaps(sheet, parts, pinned, way) }
-  parts
+// Returns the parts that aren't pinned, carried over blank rows but not yet over blank columns.
+fn stacked_parts(sheet: Sheet, pinned: Layout) -> List<Candidate> {
+  parts = find_parts(sheet, pinned).map(part => best_candidate(sheet, part))
+  bridge_gaps(sheet, parts, pinned, :down)
 }
 
 spec fn starts_with_pins(layout: Layout, pins: [Pin]) -> Bool {

@@ -5,7 +5,7 @@ import ../core/bounds { Bounds, Orientation }
 import ../core/cell { Cell }
 import ./mark { Mark, Vocabulary }
 
-pub type Sheet { rows: List<List<Mark>>, columns: List<List<Mark>> }
+pub type Sheet { rows: List<List<Mark>>, columns: List<List<Mark>>, spacers: List<Bounds> = [] }
 
 // The marks that one row or column has within some bounds, in order.
 pub data Line { at: Int, marks: [Mark] }
@@ -27,11 +27,38 @@ pub fn Sheet.new(grid: [List<Cell>]) -> Sheet {
   Sheet { rows, columns }
 }
 
-// Turns the cells of `titles` into text. Each is a run along one row, with no blanks in it.
+// Each spacer is one column wide. They come from left to right, and from the top down.
+pub fn Sheet.with_spacers(take self, take spacers: List<Bounds>) -> Sheet {
+  Sheet { ..self, spacers }
+}
+
+// Returns the first of `spacers` that's in `column` and has any of the rows `top..bottom`.
+pub fn find_spacer(spacers: [Bounds], column: Int, top: Int, bottom: Int) -> Bounds? {
+  at = spacers.partition_point(each => (each.left, each.bottom) <= (column, top))
+  spacer = try spacers.get(at)
+  if spacer.left == column and spacer.top < bottom { spacer } else { none }
+}
+
+// Returns the column after `column` in a row, passing over a spacer.
+pub fn Sheet.next_column(self, row: Int, column: Int) -> Int {
+  if find_spacer(@spacers, column + 1, row, row + 1) is none { column + 1 } else { column + 2 }
+}
+
+// Returns the width of `bounds`, without the spacers inside it.
+pub fn Sheet.width(self, bounds: Bounds) -> Int {
+  var width = bounds.width()
+  for column in max(bounds.left, 0) + 1..min(bounds.right, @columns.size) - 1 {
+    if find_spacer(@spacers, column, bounds.top, bounds.bottom) is not none { width -= 1 }
+  }
+
+  width
+}
+
+// Turns the cells of `titles` into text. Each is a run along one row.
 pub fn Sheet.with_titles(take self, titles: [Bounds]) -> Sheet {
   var sheet = self
   for title in titles {
-    for column in title.left..title.right {
+    for column in sheet.lines(title, :across).map(line => line.at) {
       make_title(edit sheet.rows[title.top], column)
       make_title(edit sheet.columns[column], title.top)
     }

@@ -19,7 +19,7 @@ pub fn possible_titles(sheet: Sheet, pinned: Layout) -> List<Bounds> {
   var years = Set<Bounds>()
   for run in reverse runs {
     if not is_one_year(sheet.lines(run, :down)[0]) { continue }
-    is_possible = if run_under(run, runs) is some(under) {
+    is_possible = if run_under(sheet, run, runs) is some(under) {
       could_be_title_of(sheet, run, under, runs, years)
     } else {
       pinned.covers(Position { row: run.bottom, column: run.left })
@@ -38,10 +38,14 @@ fn is_one_year(row: Line) -> Bool {
 }
 
 // Returns the run that touches the start of `run` from below, perhaps past a blank corner.
-fn run_under(run: Bounds, runs: [Bounds]) -> Bounds? {
+fn run_under(sheet: Sheet, run: Bounds, runs: [Bounds]) -> Bounds? {
   at = runs.partition_point(each => (each.top, each.right) <= (run.bottom, run.left))
   next = try runs.get(at)
-  if next.top == run.bottom and next.left <= run.left + 1 { next } else { none }
+  if next.top == run.bottom and next.left <= sheet.next_column(next.top, run.left) {
+    next
+  } else {
+    none
+  }
 }
 
 fn could_be_title_of(
@@ -64,19 +68,20 @@ fn could_be_title_of(
 // Whether a year starts further right than the labels under it, or shares its row over them.
 fn names_a_group(sheet: Sheet, year: Bounds, labels: Bounds) -> Bool {
   row = Bounds { ..year.hull(labels), bottom: year.bottom }
-  row.left < year.left or sheet.cell_count(row) > year.width()
+  row.left < year.left or sheet.cell_count(row) > sheet.cell_count(year)
 }
 
 // A heading may have gaps between its groups, so it's read over the width of the row below it.
 fn is_heading_of_numbers(sheet: Sheet, run: Bounds, runs: [Bounds]) -> Bool {
-  under = run_under(run, runs) else return false
+  under = run_under(sheet, run, runs) else return false
   sheet.lines(run.hull(under), :down) is [row, below]
     and row.marks.size > 1
     and is_clear_heading(row, below)
 }
 
 fn follows_record(sheet: Sheet, year: Bounds) -> Bool {
-  above = Bounds { top: year.top - 1, left: year.left, bottom: year.top, right: year.left + 2 }
+  right = sheet.next_column(year.top - 1, year.left) + 1
+  above = Bounds { top: year.top - 1, left: year.left, bottom: year.top, right }
   sheet.lines(above, :down).any(row => not is_worded_caption(row))
 }
 
@@ -135,5 +140,5 @@ fn marks_over(sheet: Sheet, table: Bounds, tables: Layout) -> [Mark] {
 // Whether a row holds one cell over `table`, or says the same over all of its columns.
 fn has_row_to_itself(sheet: Sheet, row: Int, table: Bounds) -> Bool {
   line = sheet.lines(Bounds { ..table, top: row, bottom: row + 1 }, :down)[0]
-  line.marks.size == 1 or (line.marks.size == table.width() and is_caption(line))
+  line.marks.size == 1 or (line.marks.size >= sheet.width(table) and is_caption(line))
 }

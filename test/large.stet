@@ -30,6 +30,9 @@ fn main() {
   })
 
   check("10,000 years among records", sections, tables: 1, records: 179_999)
+  accounts = grid_of(200_000, 9, (row, column) => spaced_cell(row % 20, column))
+  check("10,000 pages with spacers", accounts, tables: 1, records: 180_000)
+  check("8,191 spacers", grid_of(20, 16_383, spaced_cell), tables: 1, records: 18)
   check("50,000 tables", grid_of(1000, 1000, tiled_cell), tables: 50_000, records: 150_000)
   check("4,096 tables abreast", grid_of(20, 16_384, tiled_cell), tables: 16_384, records: 49_152)
   checkered =
@@ -82,6 +85,10 @@ fn yearly_cell(line: Int, field: Int) -> Cell {
   } else {
     :empty
   }
+}
+
+fn spaced_cell(line: Int, column: Int) -> Cell {
+  if column % 2 == 0 { yearly_cell(line, column / 2) } else { :empty }
 }
 
 fn tiled_cell(row: Int, column: Int) -> Cell {

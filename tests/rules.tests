@@ -15,6 +15,7 @@ const fragments: List<Text> = [
   "Item|In|Out; Nuts|4|1; Bolts|2|2; Town|Low|High; Oslo|1|9; Rome|8|20",
   "Pins|9;; Tacks|3",
   "a||b; c||d; e||f",
+  "Stock; ||2024||2025; Nuts||4||1; Pins||9||2; Source: x",
   "2025; Name|Age; Ann|31; 2026|2026; Name|Age; Bob|25",
   "2026",
   "Date:|2026-06-30",

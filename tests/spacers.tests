@@ -1,4 +1,5 @@
-import ./helpers { summary }
+import sheet_tables { Pin, find_with_pins }
+import ./helpers { outline, range, sheet, summary, tables }
 
 const stock = "Item||Count|Price; Nuts||4|1; Pins||9|2; Tacks||3|4"
 
@@ -29,4 +30,60 @@ test "a list that runs on is a table of its own, and so are two columns" {
     == "A1:A6 down [Guest] 5, C1:D3 down [Item|Count] 2"
   expect summary("Report; Name|Age||Item|Count; Ann|31||Nuts|4; Bob|25||Pins|9")
     == "A2:B4 down [Name|Age] 2, D2:E4 down [Item|Count] 2, Report"
+}
+
+test "a list runs on past a table even beside its footnote, or after a blank row" {
+  (drawing, list) = each(
+    (
+      "Guest||Item|Count; Ann||Nuts|4; Bob||Pins|9; Cy||* Rounded; Di||Page 1",
+      "A1:A5 down [Guest] 4",
+    ),
+    ("Sum||Item|Count; 5||Nuts|4; 8||Pins|9;; 3; 4", "A1:A6 down [Sum] 4"),
+    ("Born||Item|Count; 1990||Nuts|4; 1995||Pins|9; 2001; Source: x", "A1:A4 down [Born] 3"),
+  )
+  expect tables(drawing) == [list, "C1:D3 down [Item|Count] 2"]
+  expect tables("Item|Count||Guest; Nuts|4||Ann; Pins|9||Bob; Source: x|||Cy; |||Di")
+    == ["A1:B3 down [Item|Count] 2", "D1:D5 down [Guest] 4"]
+}
+
+test "a list that only ends where a table does isn't one of its fields" {
+  expect tables("Stock|||Sum; Item|Count||5; Nuts|4||8; Pins|9||3")
+    == ["D1:D4 down [Sum] 3", "A2:B4 down [Item|Count] 2"]
+  expect tables("Name|Town; Ann|Oslo; Bob|Rome||Sum; Cy|Lima||5; Di|Bern||8")
+    == ["A1:B5 down [Name|Town] 4", "D3:D5 down [Sum] 2"]
+}
+
+test "holes, totals and long labels don't part a column from its table" {
+  (drawing, table) = each(
+    ("Item||In|Out; Nuts||4|1; Pins;; Tacks||3|4; Caps||2|2", "A1:D6 down [Item|In|Out] 4"),
+    ("Id||In|Out; 7||4|1; 8||9|2; 3||1|1; Total||14|4", "A1:D5 down [Id|In|Out] 4"),
+    (
+      "Item|Unit||Cost; Figs|kg||4; Nuts|kg||9; All of the goods|||13",
+      "A1:D4 down [Item|Unit|Cost] 3",
+    ),
+    ("Item||Sum; Cash at the bank||4; Less: tax||9; All sums in euros", "A1:C4 down [Item|Sum] 3"),
+  )
+  expect tables(drawing) == [table]
+}
+
+test "notes beside a table aren't a field" {
+  expect tables("Item|Count||* Rounded; Nuts|4||* In June; Pins|9||Source: x")
+    == ["A1:B3 down [Item|Count] 2"]
+}
+
+test "a column between two tables goes with the left one, unless the other is bare figures" {
+  expect tables("Name|Age||Town||Item|Count; Ann|31||Oslo||Nuts|4; Bob|25||Rome||Pins|9")
+    == ["A1:D3 down [Name|Age|Town] 2", "F1:G3 down [Item|Count] 2"]
+  expect tables("Item||In|Out||Item||In|Out; Nuts||4|1||Caps||5|2; Pins||9|2||Tacks||7|3")
+    == ["A1:D3+F1:I3 down [Item|In|Out] 4"]
+  expect tables("Item||Note||In|Out; Nuts||7||4|1; Pins||3||9|2")
+    == ["A1:F3 down [Item|Note|In|Out] 2"]
+}
+
+test "a pin on the figures or on the spacer keeps the labels out" {
+  grid = sheet("{stock}; Caps||2|2")
+  expect outline(find_with_pins(grid, [Pin { bounds: range("C1:D5") }]))
+    == ["A1:A5 down [Item] 4", "C1:D5 down [Count|Price] 4"]
+  expect outline(find_with_pins(grid, [Pin { bounds: range("B3") }]))
+    == ["A1:A5 down [Item] 4", "C1:D5 down [Count|Price] 4", "B3:B3 down [] 0"]
 }

@@ -1,0 +1,143 @@
+// Compares the heights of what lies on each side of a blank column, apart from titles and
+// footnotes.
+
+import ../core/bounds { Bounds }
+import ./captions { footnote_rows, is_caption, tallest_title, title_cuts }
+import ./headings { natural_depth }
+import ./sheet { Line, Sheet }
+
+// Two rectangles with one column between them.
+pub data Seam { left: Bounds, right: Bounds }
+
+pub fn Seam.bounds(self) -> Bounds { @left.hull(@right) }
+
+pub fn Seam.gap(self) -> Bounds {
+  Bounds { ..@bounds(), left: @left.right, right: @right.left }
+}
+
+pub fn Seam.has_single_column(self) -> Bool { @left.width() == 1 or @right.width() == 1 }
+
+pub fn Seam.hull(self, other: Seam) -> Seam {
+  Seam { left: @left.hull(other.left), right: @right.hull(other.right) }
+}
+
+// Returns the rows that have cells on both sides.
+pub fn Seam.shared_rows(self, sheet: Sheet) -> List<Line> {
+  from sheet
+
+  sheet.lines(@bounds(), :down).filter(row => @is_shared(row))
+}
+
+fn Seam.is_shared(self, row: Line) -> Bool {
+  row.marks[0].at < @left.right < row.marks[row.marks.size - 1].at
+}
+
+// Returns enough rows to hold the titles and the heading.
+pub fn Seam.opening_rows(self, sheet: Sheet) -> List<Line> {
+  from sheet
+
+  bounds = @bounds()
+  sheet.lines(
+    Bounds { ..bounds, bottom: min(bounds.bottom, bounds.top + tallest_title + 1) },
+    :down,
+  )
+}
+
+// A year isn't counted, since it may be a label.
+pub fn has_figures(row: Line) -> Bool {
+  row.marks.any(mark => mark.kind is not :text and not mark.is_year())
+}
+
+// Whether the side that starts lower does so beside the other's heading, leaving their titles out.
+// A column on the left may start just under the heading, which then has a blank corner. The records
+// that show how deep the heading is may lie past the seam, as far as `bottom`.
+pub fn Seam.starts_level(self, sheet: Sheet, bottom: Int) -> Bool {
+  (left, right) = (@without_titles(sheet, @left), @without_titles(sheet, @right))
+  if left.top == right.top { return true }
+  (upper, lower) = if left.top < right.top { (left, right) } else { (right, left) }
+  rows = sheet.lines(Bounds { ..upper, bottom: min(bottom, lower.top + tallest_title) }, :down)
+  start = rows.partition_point(row => row.at < lower.top)
+  titles = rows[..start].find_where(row => not could_be_title(row)) else start
+  if titles > tallest_title { return false }
+  table = rows[titles..]
+  heading_end = titles + max(natural_depth(table), table.find_where(has_figures) else 0)
+  if lower == left and left.width() == 1 { return start <= heading_end }
+
+  // If records are beside a heading, then what looked like their title is a heading too.
+  is_headed = not sheet.lines(Bounds { ..lower, bottom: lower.top + 1 }, :down).any(has_figures)
+  start < heading_end and not (is_headed and starts_with_record(rows[start..]))
+}
+
+fn could_be_title(row: Line) -> Bool { is_caption(row) or row.marks[0].wording is :prompt }
+
+fn starts_with_record(rows: [Line]) -> Bool {
+  [first, second, ..] = rows else return false
+  has_figures(first) or (first.marks[0].is_year() and second.marks[0].is_year())
+}
+
+// A title in two cells only shows against the whole width, and one in a plain list never does.
+fn Seam.without_titles(self, sheet: Sheet, side: Bounds) -> Bounds {
+  if sheet.lines(side, :down).all(is_caption) { return side }
+  top = title_cuts(sheet, side).last() else side.top
+  has_one_more = side.width() > 1 and title_cuts(sheet, @bounds()).has(top + 1)
+  Bounds { ..side, top: if has_one_more { top + 1 } else { top } }
+}
+
+// Whether only footnotes follow the last row that has an entry on each side.
+pub fn Seam.ends_level(self, sheet: Sheet) -> Bool {
+  bounds = @bounds()
+  end = min(
+    entries_end(sheet, Bounds { ..@left, bottom: bounds.bottom }),
+    entries_end(sheet, Bounds { ..@right, bottom: bounds.bottom }),
+  )
+  records = @shared_rows(sheet).filter(row => row.at < end or is_long_label(row))
+  last = records.last() else return false
+  tail = Bounds { ..bounds, top: last.at + 1 }
+  next = sheet.lines(Bounds { ..tail, bottom: tail.top + 1 }, :down)
+  if next.any(row => adds_to_dates(row, last)) { return false }
+  if tail.is_empty() { return true }
+
+  // A few long labels don't make it a list of sentences.
+  sentences = records.count(row => row.marks.any(mark => mark.wording is :sentence))
+  if 2 * sentences < records.size and sheet.lines(tail, :down).all(is_note) { return true }
+
+  // A mark such as "Note:" may be beyond another spacer.
+  @are_footnotes(records, sheet.lines(tail, :down))
+    or @are_footnotes(records, sheet.lines(Bounds { ..tail, left: tail.left - 2 }, :down))
+}
+
+// A date or a year can pass for a caption, but not if it's under another.
+fn adds_to_dates(row: Line, above: Line) -> Bool {
+  row.marks.any(mark => {
+    other = above.mark_at(mark.at) else return false
+    (mark.kind is :date and other.kind is :date) or (mark.wording is :title and other.is_year())
+  })
+}
+
+fn Seam.are_footnotes(self, records: [Line], below: [Line]) -> Bool {
+  rows = records + below
+  notes = rows.last_items(footnote_rows(rows).size)
+  notes.size >= below.size and not notes.any(row => @has_entry_beside_note(row))
+}
+
+// Returns the row where a side's own footnotes start. In a plain list, they look like any entry.
+fn entries_end(sheet: Sheet, side: Bounds) -> Int {
+  last = sheet.lines(side, :down).last_where(row => not is_note(row)) else return side.bottom
+  is_plain_list = last.marks is [mark] and mark.kind is :text and not last.has_title()
+  if is_plain_list { side.bottom } else { last.at + 1 }
+}
+
+fn is_long_label(row: Line) -> Bool { row.marks[0].wording is :sentence and has_figures(row) }
+
+fn is_note(row: Line) -> Bool {
+  is_caption(row) and row.marks[0].wording is :note | :sentence
+}
+
+fn Seam.has_entry_beside_note(self, row: Line) -> Bool {
+  @is_shared(row) and row.marks[0].wording is :note and row.marks[1].wording is not :note
+}
+
+// Notes to the right of a table, with no heading over them, aren't one of its fields.
+pub fn Seam.has_side_notes(self, sheet: Sheet) -> Bool {
+  @left.width() > 1 and sheet.lines(@right, :down).all(is_note)
+}
