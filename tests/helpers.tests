@@ -1,5 +1,6 @@
 // Lets a test draw a sheet as text, and name its ranges as a spreadsheet does.
 
+import random { Rng }
 import sheet_tables { Bounds, Cell, Position, Reading, Table, find }
 import time
 
@@ -63,4 +64,11 @@ pub fn summary(drawing: Str) -> Text {
   })
 
   (found + reading.leftovers.map(leftover => "{leftover.cell}")).join(", ")
+}
+
+pub fn pick(edit rng: Rng, choices: [Text]) -> Text { choices[rng.below(choices.size)] }
+
+// Puts a number that isn't a year in place of each `N` of a row.
+pub fn filled_in(edit rng: Rng, record: Str) -> Text {
+  record.split('|').map(cell => cell.replace("N", "{rng.below(1000)}")).join("|")
 }

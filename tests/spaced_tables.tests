@@ -3,7 +3,7 @@
 
 import random { Rng }
 import sheet_tables { Bounds, Cell, Leftover, Piece, Position, Reading, Table, find }
-import ./helpers { drawn, sheet }
+import ./helpers { drawn, filled_in, pick, sheet }
 
 // Each has a heading, and a record in which `N` stands for any number.
 const shapes: List<(Text, Text)> = [
@@ -37,8 +37,6 @@ const footnotes: List<Text> = [
   "", "", "Source: the count;", "* Rounded; Page 1;", "; Unaudited;", "Note:|Rounded;",
 ]
 
-fn pick(edit rng: Rng, choices: [Text]) -> Text { choices[rng.below(choices.size)] }
-
 fn new_drawing(edit rng: Rng, heading: Str, record: Str) -> Text {
   (title, footnote) = (pick(edit rng, titles), pick(edit rng, footnotes))
 
@@ -58,10 +56,6 @@ fn new_drawing(edit rng: Rng, heading: Str, record: Str) -> Text {
   }
 
   pages.join(pick(edit rng, ["", ";", ";;"]))
-}
-
-fn filled_in(edit rng: Rng, record: Str) -> Text {
-  record.split('|').map(cell => cell.replace("N", "{rng.below(1000)}")).join("|")
 }
 
 // Returns where each column goes. Those in one run stay together, and the rest are set apart.
