@@ -11,6 +11,7 @@ None.
 5. A table's heading and body are my own cells, from the places that it reports.
 6. A year that's a title gives the same tables, and leftovers in the same places, whether it's a number or text.
 7. A spacer between a table and one column of its own changes nothing in my tables and leftovers but the coordinates.
+8. A year that names a section gives the same tables, whether it's a number or text.
 
 ## Other rules
 - A cell that holds only white space is empty.
@@ -24,6 +25,7 @@ None.
 - Rows and columns that are wholly blank inside a table's bounds, pinned or not, are left out of its heading and body.
 - A last row with just one text is a record, unless it reads like a note, lies in a field that isn't text, or is a year that's the next table's title.
 - A year is a title over a pinned table's heading too, and over a repeated heading that has no records yet.
+- A year may name a section whatever the first field holds: text, dates, numbers or nothing else. In a field of numbers it's read as one of them, even if it's typed as text.
 - A year that touches the table above, with a blank row under it, is that table's last record.
 - No title is cut off a single column of plain text that stands by itself.
 - A single field is a table if it has a heading of another type and two records, or else four records.

@@ -52,11 +52,16 @@ One column that's a blank column away from a table of the same height is one of 
 - A list of plain text that starts above a table and ends level with it is taken for a field under titles.
 - A column between two tables of its height goes with the left one. It goes with the right one if it's text and that one is bare figures.
 
-A year is a whole number from 1900 to 2100. One that stands above a table's heading is a title, just as the same year in text is, if it's in the table's first column with nothing else in its row over that table, or is repeated over all of the table's columns, as a merged cell gives. It may have other titles above or below it, and it comes back among the leftovers, still a number. Different years in a row, or one that starts further right, name groups of fields, and years among the records are records. Nothing can tell such a title from the name of a group that covers every field. To get that reading, pin the table with the year's row in its bounds and its `heading_depth`.
+A year is a whole number from 1900 to 2100. One that stands above a table's heading is a title, just as the same year in text is, if it's in the table's first column with nothing else in its row over that table, or is repeated over all of the table's columns, as a merged cell gives. It may have other titles above or below it, and it comes back among the leftovers, still a number. Different years in a row, or one that starts further right, name groups of fields, and years among the records are records. Nothing can tell such a title from the name of a group that covers every field. To get that reading, pin the table with the year's row in its bounds and its `heading_depth`. Where no heading is found under a year, it may read differently as a number and as text.
+
+A year names a section if it's under a table's heading, in its first column, with nothing else in its row within the table, and records follow it with no new heading. It's a record of the body, and keeps its type, and the tables are the same whether it's a number or text. A year in a field of numbers is a plain value. The sheet can't settle these, so pin the table if the guess is wrong:
+- A record that's all text looks like a new heading after a blank row, so a year over it is a title, and another table starts there.
+- A year that touches the table above, with a blank row under it, is that table's last record, and not the next one's title.
+- Nothing shows where the heading of a single column of plain text is, so no title is cut off one that stands by itself.
 
 These are guesses, so let a person see the alternatives where it matters. Tables that touch side by side, with different headings on the same row, are read as one until you pin one of them. The few words that it knows, such as "n/a" and "Page 2", are English.
 
-A million cells take one to three seconds, or about ten if thousands of tables share each row. A sheet is read again if it has a spacer, or if a year in it looks like a title and turns out not to be one.
+A million cells take one to three seconds, or about ten if thousands of tables share each row. A sheet is read again if it has a spacer, or if a year in it looks like a title or a section's name and turns out not to be one.
 
 ## What's proved
 For every call that returns:
@@ -70,6 +75,7 @@ For every call that returns:
 - That it finds the tables a person would, by examples and by tables planted in random sheets.
 - That a spacer changes nothing in the tables and leftovers but their coordinates.
 - That a year over a table is a title, and gives the same reading as a number and as text.
+- That a year that names a section is a record, and gives the same tables as a number and as text.
 - That headings, bodies and leftovers hold the sheet's own cells from the places that they report, with none missing but the repeats of a heading.
 - That an alternative's pins are accepted, and that margins don't matter to a wholly empty grid.
 - That a call ends, and doesn't panic. Indexes and arithmetic are checked at run time.

@@ -3,7 +3,9 @@
 
 import ../core/bounds { Bounds }
 import ./fields { Fields }
-import ./headings { extends_heading, is_clear_heading, is_distinct_text, natural_depth }
+import ./headings {
+  extends_heading, first_record, is_clear_heading, is_distinct_text, natural_depth,
+}
 import ./sheet { Line, Sheet }
 
 // More sparse rows than this are taken to be data, and not a title.
@@ -50,7 +52,7 @@ fn is_lone_label(sheet: Sheet, row: Line, part: Bounds) -> Bool {
 // Finds the row where a heading starts, if it's under sparser rows such as "Date:" and a date.
 fn heading_after_preamble(rows: [Line]) -> Int? {
   for at in natural_depth(rows)..rows.size - 1 {
-    if not ends_preamble(rows[..at], rows[at], rows[at + 1]) { continue }
+    if not ends_preamble(rows[..at], rows[at], first_record(rows[at + 1..])) { continue }
     var start = at
     while start > 1 and extends_heading(rows[start - 1], rows[start], rows[start + 1]) {
       start -= 1

@@ -7,7 +7,7 @@ import ../core/bounds { Bounds, Orientation }
 import ../core/layout { Layout }
 import ./captions { is_caption }
 import ./fields { Fields }
-import ./headings { is_clear_heading }
+import ./headings { first_record, is_clear_heading }
 import ./score { Candidate, best_candidate }
 import ./sheet { Line, Sheet, turned }
 
@@ -101,13 +101,15 @@ fn Chain.lines(self, sheet: Sheet, top: Int, bottom: Int) -> List<Line> {
 }
 
 // Whether the chain is just a heading, perhaps with a blank corner, and `below` starts its records.
+// The year of its first section may be on either side of the gap.
 fn Chain.is_heading_of(self, sheet: Sheet, next: Bounds, below: [Line]) -> Bool {
+  if @frame.height() > 3 or @frame.width() == 1 or not @runs_this_way() { return false }
+  heading = @lines(sheet, @frame.top, @frame.bottom).filter(line => not line.is_year_label())
   second_field = if @way is :down { sheet.next_column(next.top, next.left) } else { next.left + 1 }
-  @frame.height() <= 2
-    and @frame.width() > 1
+  heading.last() is some(last)
+    and last.at - @frame.top < 2
     and @frame.left <= second_field
-    and @runs_this_way()
-    and @lines(sheet, @frame.top, @frame.bottom).all(line => is_clear_heading(line, below[0]))
+    and heading.all(line => is_clear_heading(line, first_record(below)))
     and fits(below, Fields.new(below[..1]))
 }
 

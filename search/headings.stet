@@ -52,10 +52,19 @@ pub fn stands_out(quality: Int) -> Bool { quality > text_over_text }
 // line of subheadings or of units.
 pub fn natural_depth(lines: [Line]) -> Size {
   for depth in 1..lines.size - 1 {
-    if not extends_heading(lines[depth - 1], lines[depth], lines[depth + 1]) { return depth }
+    if not extends_heading(lines[depth - 1], lines[depth], first_record(lines[depth + 1..])) {
+      return depth
+    }
   }
 
   max(lines.size - 1, 1)
+}
+
+// A year that names a section shows nothing of the fields, so the line after it stands in.
+pub fn first_record(lines: [Line]) -> Line {
+  [first, second, ..] = lines else return lines[0]
+  is_name = first.is_year_label() and first.marks[0].at <= second.marks[0].at
+  if is_name and second.has_figures() { second } else { first }
 }
 
 pub fn extends_heading(upper: Line, line: Line, below: Line) -> Bool {

@@ -52,6 +52,12 @@ fn Vocabulary.text_mark(edit self, text: Str, at: Int) -> Mark {
   plain = unicode.name_key(text).replace("\u{a0}", " ").words().list().join(" ")
   kind: Kind = if placeholders.has(plain) { :unknown } else { :text }
   wording: Wording = if kind is :text { wording_of(plain) } else { :plain }
+
+  // A year has its number's key, so that it can be read as either.
+  if wording is :year and plain.to_float() is some(year) {
+    return Mark { at, kind, key: year.bits(), wording }
+  }
+
   unused = u64(@keys.size)
   Mark { at, kind, key: @keys.get_or_insert(plain, unused), wording }
 }
@@ -70,6 +76,9 @@ pub fn Mark.number(self) -> F64? {
 }
 
 pub fn Mark.is_year(self) -> Bool { @number() is some(number) and is_year(number) }
+
+// Whether it's a year as a number or in text.
+pub fn Mark.says_year(self) -> Bool { @is_year() or @wording is :year }
 
 fn is_year(number: F64) -> Bool { 1900.0 <= number <= 2100.0 and number == number.floor() }
 

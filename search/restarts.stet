@@ -3,14 +3,17 @@
 
 import ../core/bounds { Bounds, Orientation }
 import ./captions { is_caption }
-import ./headings { is_clear_heading, is_distinct_text, is_unmistakable_heading, natural_depth }
+import ./headings {
+  first_record, is_clear_heading, is_distinct_text, is_unmistakable_heading, natural_depth,
+}
 import ./score { best_candidate, mean_score }
 import ./sheet { Line, Sheet, strips }
 
 // Finds each repeat of a block's first line, as at the top of each page of a report.
 pub fn repeat_cuts(sheet: Sheet, part: Bounds, runs: Orientation) -> List<Int> {
   lines = sheet.lines(part, runs)
-  [heading, below, ..] = lines else return []
+  [heading, _, ..] = lines else return []
+  below = first_record(lines[1..])
   if not is_clear_heading(heading, below) and not is_row_of_names(heading) { return [] }
 
   titles = if runs is :down { captions_above(sheet, part, part.top, 0) } else { 0 }
@@ -55,7 +58,9 @@ pub fn step_cuts(sheet: Sheet, part: Bounds) -> List<Int> {
 
   are_tables = not cuts.is_empty() and strips(part, :across, cuts).all(strip => {
     rows = sheet.lines(strip, :down)
-    rows is [heading, below, ..] and is_row_of_names(heading) and is_clear_heading(heading, below)
+    rows is [heading, _, ..]
+      and is_row_of_names(heading)
+      and is_clear_heading(heading, first_record(rows[1..]))
   })
 
   if are_tables { cuts } else { [] }
@@ -91,7 +96,7 @@ pub fn possible_headings(sheet: Sheet, part: Bounds) -> List<Int> {
   start = if rows[..captions].any(row => row.has_title()) { captions } else { 0 }
   var found = List<Int>(), earliest = start + natural_depth(rows[start..]) + 2
   for at in 1..rows.size - 2 {
-    if at >= earliest and could_start_table(rows[..at], rows[at], rows[at + 1]) {
+    if at >= earliest and could_start_table(rows[..at], rows[at], first_record(rows[at + 1..])) {
       found.push(rows[at].at)
       earliest = at + 3
     }

@@ -43,11 +43,6 @@ pub fn Seam.opening_rows(self, sheet: Sheet) -> List<Line> {
   )
 }
 
-// A year isn't counted, since it may be a label.
-pub fn has_figures(row: Line) -> Bool {
-  row.marks.any(mark => mark.kind is not :text and not mark.is_year())
-}
-
 // Whether the side that starts lower does so beside the other's heading, leaving their titles out.
 // A column on the left may start just under the heading, which then has a blank corner. The records
 // that show how deep the heading is may lie past the seam, as far as `bottom`.
@@ -60,11 +55,13 @@ pub fn Seam.starts_level(self, sheet: Sheet, bottom: Int) -> Bool {
   titles = rows[..start].find_where(row => not could_be_title(row)) else start
   if titles > tallest_title { return false }
   table = rows[titles..]
-  heading_end = titles + max(natural_depth(table), table.find_where(has_figures) else 0)
+  heading_end =
+    titles + max(natural_depth(table), table.find_where(row => row.has_figures()) else 0)
   if lower == left and left.width() == 1 { return start <= heading_end }
 
   // If records are beside a heading, then what looked like their title is a heading too.
-  is_headed = not sheet.lines(Bounds { ..lower, bottom: lower.top + 1 }, :down).any(has_figures)
+  is_headed =
+    not sheet.lines(Bounds { ..lower, bottom: lower.top + 1 }, :down).any(row => row.has_figures())
   start < heading_end and not (is_headed and starts_with_record(rows[start..]))
 }
 
@@ -72,7 +69,7 @@ fn could_be_title(row: Line) -> Bool { is_caption(row) or row.marks[0].wording i
 
 fn starts_with_record(rows: [Line]) -> Bool {
   [first, second, ..] = rows else return false
-  has_figures(first) or (first.marks[0].is_year() and second.marks[0].is_year())
+  first.has_figures() or (first.marks[0].is_year() and second.marks[0].is_year())
 }
 
 // A title in two cells only shows against the whole width, and one in a plain list never does.
@@ -127,7 +124,7 @@ fn entries_end(sheet: Sheet, side: Bounds) -> Int {
   if is_plain_list { side.bottom } else { last.at + 1 }
 }
 
-fn is_long_label(row: Line) -> Bool { row.marks[0].wording is :sentence and has_figures(row) }
+fn is_long_label(row: Line) -> Bool { row.marks[0].wording is :sentence and row.has_figures() }
 
 fn is_note(row: Line) -> Bool {
   is_caption(row) and row.marks[0].wording is :note | :sentence

@@ -1,6 +1,6 @@
 // Runs the stages of the search, from a grid to its reading.
 
-import ../core/bounds { Position }
+import ../core/bounds { Bounds, Position }
 import ../core/cell { Cell }
 import ../core/join { join }
 import ../core/layout { Layout, Region }
@@ -11,6 +11,7 @@ import ./carve { find_parts }
 import ./gaps { bridge_gaps }
 import ./repeats { Repeats }
 import ./score { Candidate, best_candidate, candidates }
+import ./sections { Section, corrected_sections, possible_sections, with_sections }
 import ./sheet { Sheet }
 import ./spacers { find_spacers }
 import ./years { confirmed_titles, possible_titles }
@@ -20,29 +21,25 @@ pub fn search(grid: [List<Cell>], pins: [Pin]) -> Reading {
   claim every at: Position { result.accounts_for(grid, at) }
   claim every pin in pins { result.honors(pin) }
 
-  var sheet = Sheet.new(grid)
-  pinned = place_pins(sheet, pins, Repeats.new([]))
+  sheet = Sheet.new(grid)
+  pinned = pinned_areas(sheet, pins)
 
-  // Only the tables can show which years are titles, so each that may be one is tried as one.
-  var years = possible_titles(sheet, pinned)
-  sheet = sheet.with_titles(years)
-  var parts = stacked_parts(sheet, pinned)
+  // Only the tables can show what a year is, so each is tried as what it may be.
+  var years = Years.possible(sheet, pinned)
+  var carving = carve(sheet, years, pinned)
 
   // Only the parts can show which blank columns are spacers, so they're found again if any is.
-  spacers = find_spacers(sheet, parts.map(part => part.region.bounds), pinned)
+  spacers = find_spacers(carving.sheet, carving.parts.map(part => part.region.bounds), pinned)
   if not spacers.is_empty() {
-    sheet = Sheet.new(grid).with_spacers(spacers)
-    years = possible_titles(sheet, pinned)
-    sheet = sheet.with_titles(years)
-    parts = stacked_parts(sheet, pinned)
+    spaced = Sheet.new(grid, spacers)
+    years = Years.possible(spaced, pinned)
+    carving = carve(spaced, years, pinned)
   }
 
-  var draft = lay_out(sheet, parts, pins, pinned)
-  titles = confirmed_titles(draft.sheet, years, draft.layout, draft.scraps)
-  if titles != years {
-    sheet = Sheet.new(grid).with_spacers(spacers).with_titles(titles)
-    parts = stacked_parts(sheet, pinned)
-    draft = lay_out(sheet, parts, pins, pinned)
+  var draft = settle_titles(grid, carving, years, pins, pinned)
+  if corrected_sections(draft.sheet, years.sections, draft.layout) is some(sections) {
+    years.sections = sections
+    draft = settle_titles(grid, carve(Sheet.new(grid, spacers), years, pinned), years, pins, pinned)
   }
 
   Draft { layout, scraps, .. } = draft
@@ -50,17 +47,54 @@ pub fn search(grid: [List<Cell>], pins: [Pin]) -> Reading {
   read_layout(grid, layout, choice.alternatives())
 }
 
+// The years that are read as titles, and those that otherwise name sections.
+data Years { titles: List<Bounds>, sections: List<Section> }
+
+fn Years.possible(sheet: Sheet, pinned: Layout) -> Years {
+  Years { titles: possible_titles(sheet, pinned), sections: possible_sections(sheet) }
+}
+
+// A sheet and its unpinned parts, which go on over blank rows but not yet over blank columns.
+data Carving { sheet: Sheet, parts: List<Candidate> }
+
+fn carve(take typed: Sheet, years: Years, pinned: Layout) -> Carving {
+  sheet = with_sections(typed, years.sections).with_titles(years.titles)
+  blocks = find_parts(sheet, pinned).map(part => best_candidate(sheet, part))
+  parts = bridge_gaps(sheet, blocks, pinned, :down)
+  Carving { sheet, parts }
+}
+
 // The regions that were found in a sheet, and the parts of it that were left over.
 data Draft { sheet: Sheet, layout: Layout, scraps: List<Candidate> }
 
-fn lay_out(take sheet: Sheet, stacked: [Candidate], pins: [Pin], pinned: Layout) -> Draft {
+// Lays the sheet out, and does so again if some of the years turn out not to be titles.
+fn settle_titles(
+  grid: [List<Cell>],
+  take carving: Carving,
+  years: Years,
+  pins: [Pin],
+  pinned: Layout,
+) -> Draft {
   proved require are_apart(pins)
   claim starts_with_pins(result.layout, pins)
 
+  draft = lay_out(carving, pins, pinned)
+  titles = confirmed_titles(draft.sheet, years.titles, draft.layout, draft.scraps)
+  if titles == years.titles { return draft }
+  sheet = Sheet.new(grid, draft.sheet.spacers)
+  lay_out(carve(sheet, Years { ..years, titles }, pinned), pins, pinned)
+}
+
+fn lay_out(take carving: Carving, pins: [Pin], pinned: Layout) -> Draft {
+  proved require are_apart(pins)
+  claim starts_with_pins(result.layout, pins)
+
+  sheet = take carving.sheet
+  parts = bridge_gaps(sheet, carving.parts, pinned, :across)
+
   // Each region is read by itself first, to learn which headings repeat.
-  parts = bridge_gaps(sheet, stacked, pinned, :across)
   tables = parts.filter(part => part.is_table()).map(part => part.region)
-  repeats = Repeats.new(pinned.regions + tables)
+  repeats = Repeats.new(place_pins(sheet, pins, Repeats.new([])).regions + tables)
 
   var layout = place_pins(sheet, pins, repeats)
   for table in tables {
@@ -73,10 +107,14 @@ fn lay_out(take sheet: Sheet, stacked: [Candidate], pins: [Pin], pinned: Layout)
   Draft { sheet, layout, scraps: parts.filter(part => not part.is_table()) }
 }
 
-// Returns the parts that aren't pinned, carried over blank rows but not yet over blank columns.
-fn stacked_parts(sheet: Sheet, pinned: Layout) -> List<Candidate> {
-  parts = find_parts(sheet, pinned).map(part => best_candidate(sheet, part))
-  bridge_gaps(sheet, parts, pinned, :down)
+// Only the bounds count here, since a pin can't be read until its years have their kinds.
+fn pinned_areas(sheet: Sheet, pins: [Pin]) -> Layout {
+  var areas = Layout.new(sheet.bounds().bottom)
+  for pin in pins {
+    _ = areas.offer(Region { bounds: pin.bounds, orientation: :down, heading_depth: 0, score: 0 })
+  }
+
+  areas
 }
 
 spec fn starts_with_pins(layout: Layout, pins: [Pin]) -> Bool {

@@ -1,16 +1,21 @@
 // A grid as the search sees it. It's kept both by rows and by columns, so that one piece of code
 // can read either way. Empty cells aren't stored, so work follows the cells and not the area.
 
-import ../core/bounds { Bounds, Orientation }
+import ../core/bounds { Bounds, Orientation, Position }
 import ../core/cell { Cell }
-import ./mark { Mark, Vocabulary }
+import ./mark { Kind, Mark, Vocabulary, Wording }
 
-pub type Sheet { rows: List<List<Mark>>, columns: List<List<Mark>>, spacers: List<Bounds> = [] }
+pub type Sheet {
+  rows: List<List<Mark>>,
+  columns: List<List<Mark>>,
+  pub readonly spacers: List<Bounds>,
+}
 
 // The marks that one row or column has within some bounds, in order.
 pub data Line { at: Int, marks: [Mark] }
 
-pub fn Sheet.new(grid: [List<Cell>]) -> Sheet {
+// Each spacer is one column wide. They come from left to right, and from the top down.
+pub fn Sheet.new(grid: [List<Cell>], take spacers: List<Bounds> = []) -> Sheet {
   var words = Vocabulary.new(), rows = List<List<Mark>>(), columns = List<List<Mark>>()
   for row, cells in grid {
     var marks = List<Mark>()
@@ -24,12 +29,7 @@ pub fn Sheet.new(grid: [List<Cell>]) -> Sheet {
     rows.push(marks)
   }
 
-  Sheet { rows, columns }
-}
-
-// Each spacer is one column wide. They come from left to right, and from the top down.
-pub fn Sheet.with_spacers(take self, take spacers: List<Bounds>) -> Sheet {
-  Sheet { ..self, spacers }
+  Sheet { rows, columns, spacers }
 }
 
 // Returns the first of `spacers` that's in `column` and has any of the rows `top..bottom`.
@@ -59,19 +59,33 @@ pub fn Sheet.with_titles(take self, titles: [Bounds]) -> Sheet {
   var sheet = self
   for title in titles {
     for column in sheet.lines(title, :across).map(line => line.at) {
-      make_title(edit sheet.rows[title.top], column)
-      make_title(edit sheet.columns[column], title.top)
+      sheet.change(Position { row: title.top, column }, :text, :title)
     }
   }
 
   sheet
 }
 
-fn make_title(edit marks: List<Mark>, at: Int) {
-  edit mark = marks[marks.partition_point(each => each.at < at)]
-  mark.kind = :text
-  mark.wording = :title
+pub fn Sheet.read_year_as(edit self, at: Position, kind: Kind) {
+  @change(at, kind, if kind is :number { :plain } else { :year })
 }
+
+fn Sheet.change(edit self, at: Position, kind: Kind, wording: Wording) {
+  change_mark(edit @rows[at.row], at.column, kind, wording)
+  change_mark(edit @columns[at.column], at.row, kind, wording)
+}
+
+fn change_mark(edit marks: List<Mark>, at: Int, kind: Kind, wording: Wording) {
+  edit mark = marks[marks.partition_point(each => each.at < at)]
+  mark.kind = kind
+  mark.wording = wording
+}
+
+pub fn Sheet.mark_at(self, row: Int, column: Int) -> Mark? {
+  Line { at: row, marks: try @rows.get(row) }.mark_at(column)
+}
+
+pub fn Sheet.has_cell(self, row: Int, column: Int) -> Bool { @mark_at(row, column) is not none }
 
 pub fn Sheet.bounds(self) -> Bounds {
   Bounds { top: 0, left: 0, bottom: @rows.size, right: @columns.size }
@@ -131,6 +145,14 @@ pub fn Line.says_same(self, other: Line) -> Bool {
 }
 
 pub fn Line.has_title(self) -> Bool { @marks.any(mark => mark.wording is :title) }
+
+// A year isn't counted, since it may be a label.
+pub fn Line.has_figures(self) -> Bool {
+  @marks.any(mark => mark.kind is not :text and not mark.is_year())
+}
+
+// Whether it holds just a year that isn't read as a number.
+pub fn Line.is_year_label(self) -> Bool { @marks is [mark] and mark.wording is :year | :title }
 
 pub fn Line.mark_at(self, field: Int) -> Mark? {
   mark = try @marks.get(@marks.partition_point(each => each.at < field))

@@ -5,7 +5,7 @@ import ../core/bounds { Bounds }
 import ../core/layout { Layout }
 import ./fields { Fields }
 import ./gaps { widest_gap }
-import ./seam { Seam, has_figures }
+import ./seam { Seam }
 import ./sheet { Sheet, find_spacer }
 
 // Returns the spacers from left to right, and from the top down. `parts` were found without them.
@@ -68,7 +68,7 @@ fn goes_on_in(sheet: Sheet, stretch: [Seam], next: Seam) -> Bool {
 
   // Text could as well be another table's heading, unless the line before it stands alone.
   first = next.shared_rows(sheet).first() else return true
-  has_figures(first)
+  first.has_figures()
     or last.shared_rows(sheet).size == 1
     or stretch[0].opening_rows(sheet).any(row => row.says_same(first))
 }

@@ -1,5 +1,6 @@
 // Finds the years that are titles. The search turns those into text before it reads the sheet, so
-// that no stage can tell a number from the same year in text. Any other year is a value or a label.
+// that no stage can tell a number from the same year in text. Any other year names a section
+// (sections.stet), or is a value or a label.
 //
 // A year here is a run along a row: one cell, or the same year in each cell of a merged one.
 
@@ -34,7 +35,7 @@ pub fn possible_titles(sheet: Sheet, pinned: Layout) -> List<Bounds> {
 
 fn is_one_year(row: Line) -> Bool {
   first = row.marks[0]
-  (first.is_year() or first.wording is :year) and row.marks.all(mark => mark.says_same(first))
+  first.says_year() and row.marks.all(mark => mark.says_same(first))
 }
 
 // Returns the run that touches the start of `run` from below, perhaps past a blank corner.

@@ -30,6 +30,12 @@ fn main() {
   })
 
   check("10,000 years among records", sections, tables: 1, records: 179_999)
+  months = grid_of(
+    200_000,
+    9,
+    (row, column) => spaced_cell(if row % 20 == 1 { 0 } else { row + 1 }, column),
+  )
+  check("10,000 sections with spacers", months, tables: 1, records: 199_999)
   accounts = grid_of(200_000, 9, (row, column) => spaced_cell(row % 20, column))
   check("10,000 pages with spacers", accounts, tables: 1, records: 180_000)
   check("8,191 spacers", grid_of(20, 16_383, spaced_cell), tables: 1, records: 18)

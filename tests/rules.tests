@@ -18,6 +18,7 @@ const fragments: List<Text> = [
   "Stock; ||2024||2025; Nuts||4||1; Pins||9||2; Source: x",
   "2025; Name|Age; Ann|31; 2026|2026; Name|Age; Bob|25",
   "2026",
+  "Month|In; 2025; Jan|4;; 2026",
   "Date:|2026-06-30",
   "Title|Title|Title",
   "* A footnote",

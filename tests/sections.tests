@@ -1,5 +1,5 @@
-import sheet_tables { Cell, find }
-import ./helpers { sheet, summary }
+import sheet_tables { Cell, Pin, find, find_with_pins }
+import ./helpers { outline, range, sheet, summary, tables }
 
 test "years name sections that blank rows set apart, and are still numbers" {
   (under_heading, bounds) = each(("", "A1:C8"), (";", "A1:C9"))
@@ -19,4 +19,37 @@ test "years name the sections of a table of text" {
 test "a year that touches the table above, with a blank row under it, is its last record" {
   expect summary("Item|In|Out; Nuts|4|3; Pins|9|2; 2026;; Task|Hours; Oil|4")
     == "A1:C4 down [Item|In|Out] 3, A6:B7 down [Task|Hours] 1"
+}
+
+test "a section's year doesn't hide the heading over it" {
+  (drawing, table) = each(
+    ("Date:|2026-06-30; Item|In|Out; 2025; Nuts|4|1; Pins|9|2", "A2:C5 down [Item|In|Out] 3"),
+    (
+      "1999;; Name|Height|Weight; |cm|kg;; 2025; Ann|170|60; Bob|182|85; 2026; Cy|165|58; Di|158|51; Ed|190|88",
+      "A3:C12 down [Name|Height|Weight; |cm|kg] 7",
+    ),
+    ("|2023|2024; 1999; Nuts|4|1; |2023|2024; 2000; Pins|9|2", "A1:C3+A4:C6 down [|2023|2024] 4"),
+  )
+  expect tables(drawing) == [table]
+}
+
+test "a section may be empty, or be part of a single column" {
+  expect tables("Name|Town; 2024; 2025; Ann|Oslo; Bob|Rome; 2026") == ["A1:B6 down [Name|Town] 5"]
+  expect tables("Guest; 2025; Ann; Bob; 2026; Cy") == ["A1:A6 down [Guest] 5"]
+}
+
+test "a year over a new heading is a title, even after sections" {
+  expect summary("Month|In; 2025; Jan|4; Feb|9;; 2026; Task|Hours; Oil|5; Saw|7")
+    == "A1:B4 down [Month|In] 3, A7:B9 down [Task|Hours] 2, 2026"
+}
+
+test "years name the sections of a pinned table too" {
+  grid = sheet("Month|In|Out; 2025; Jan|4|3; Feb|9|4; 2026; Jan|5|3; Feb|7|2")
+  expect outline(find_with_pins(grid, [Pin { bounds: range("A1:C7") }]))
+    == ["A1:C7 down [Month|In|Out] 6"]
+}
+
+test "a year in a field of numbers is a plain value" {
+  expect summary("Founded; 1990; 1995; 2001; Unaudited") == "A1:A4 down [Founded] 3, Unaudited"
+  expect summary("Sum; 5; 8; 2000; Unaudited") == "A1:A4 down [Sum] 3, Unaudited"
 }

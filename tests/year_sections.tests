@@ -10,6 +10,8 @@ const shapes: List<(Text, Text)> = [
   ("Item|Count", "nut N|N"),
   ("Month|In|Out", "month N|N|N"),
   ("|Q1|Q2", "town N|N|N"),
+  ("Name|Height|Weight; |cm|kg", "child N|N|N"),
+  ("Year|Month|In", "|month N|N"),
   ("Task|Done|Due", "task N|true|2026-01-05"),
   ("Day|In|Out", "2026-01-05|N|N"),
   ("Id|Name|Count", "N|name N|N"),
@@ -38,6 +40,10 @@ fn new_year(edit rng: Rng, percent_in_text: Int) -> Cell {
   if rng.below(100) < percent_in_text { :text("{year}") } else { :number(F64(year)) }
 }
 
+fn filled_cells(rows: [List<Cell>]) -> List<List<Cell>> {
+  rows.map(row => row.filter(cell => cell != :empty)).filter(row => not row.is_empty())
+}
+
 test "a year that names a section is a record, whether it's a number or text" (seed: u64) {
   var rng = random.new(seed)
   for (heading, record) in shapes {
@@ -51,13 +57,18 @@ test "a year that names a section is a record, whether it's a number or text" (s
 
     grid = titles + sheet(heading) + body + notes
     top = titles.size
-    bounds = Bounds { top, left: 0, bottom: top + 1 + body.size, right: record.count("|") + 1 }
+    bounds = Bounds {
+      top,
+      left: 0,
+      bottom: top + sheet(heading).size + body.size,
+      right: record.count("|") + 1,
+    }
+
     found = find_with_pins(grid, List.filled(rng.below(4) / 3, Pin { bounds })).tables
     is_whole = found is [table]
       and table.bounds() == [bounds]
       and table.orientation is :down
-      and table.body.map(cells => cells[0])
-        == body.map(row => row[0]).filter(cell => cell != :empty)
+      and filled_cells(table.body) == filled_cells(body)
     if not is_whole { panic("this isn't read as one table: {drawn(grid)}") }
   }
 }
