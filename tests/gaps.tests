@@ -15,6 +15,7 @@ test "records go on after a blank column in a table that runs across" {
 test "a blank row may follow the heading, or every row" {
   expect tables("Item|Count;; Nuts|40; Bolts|25") == ["A1:B4 down [Item|Count] 2"]
   expect tables("|Q1|Q2;; Oslo|5|3; Rome|8|1") == ["A1:C4 down [|Q1|Q2] 2"]
+  expect tables("Item|2024|2025;; Nuts|4|1; Pins|9|2") == ["A1:C4 down [Item|2024|2025] 2"]
   expect tables("Item|Count;; Nuts|40;; Bolts|25") == ["A1:B5 down [Item|Count] 2"]
   expect tables("Name|Town;; Ann|Oslo;; Bob|Rome") == ["A1:B5 down [Name|Town] 2"]
   expect tables("Town|Sales|; |Q1|Q2;; Oslo|5|3; Rome|8|1")

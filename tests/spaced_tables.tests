@@ -48,7 +48,7 @@ fn new_drawing(edit rng: Rng, heading: Str, record: Str) -> Text {
   for _ in 0..1 + rng.below(2) {
     var sections = List<Text>()
     for _ in 0..1 + rng.below(2) {
-      records = List.filled_by(2 + rng.below(3), _ => filled_in(edit rng, record))
+      records = List.filled_by(1 + rng.below(4), _ => filled_in(edit rng, record))
       sections.push("{section}{records.join(";")};")
     }
 

@@ -66,6 +66,10 @@ test "holes, totals and long labels don't part a column from its table" {
   expect tables(drawing) == [table]
 }
 
+test "a blank corner doesn't part a single record from its label" {
+  expect tables("||Q1|Q2; Oslo||5|3") == ["A1:D2 down [|Q1|Q2] 1"]
+}
+
 test "notes beside a table aren't a field" {
   expect tables("Item|Count||* Rounded; Nuts|4||* In June; Pins|9||Source: x")
     == ["A1:B3 down [Item|Count] 2"]

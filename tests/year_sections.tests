@@ -10,6 +10,7 @@ const shapes: List<(Text, Text)> = [
   ("Item|Count", "nut N|N"),
   ("Month|In|Out", "month N|N|N"),
   ("|Q1|Q2", "town N|N|N"),
+  ("Item|2023|2024", "nut N|N|N"),
   ("Name|Height|Weight; |cm|kg", "child N|N|N"),
   ("Year|Month|In", "|month N|N"),
   ("Task|Done|Due", "task N|true|2026-01-05"),
