@@ -103,7 +103,13 @@ fn Chain.lines(self, sheet: Sheet, top: Int, bottom: Int) -> List<Line> {
 // Whether the chain is just a heading, perhaps with a blank corner, and `below` starts its records.
 // The year of its first section may be on either side of the gap.
 fn Chain.is_heading_of(self, sheet: Sheet, next: Bounds, below: [Line]) -> Bool {
-  if @frame.height() > 3 or @frame.width() == 1 or not @runs_this_way() { return false }
+  if @frame.height() > 3 or @frame.width() == 1 { return false }
+
+  // By itself, a row such as "Item, 2024, 2025" reads as a table that runs across.
+  is_over_records = below[0].has_figures() or below[0].is_year_label()
+  is_lone_row = @way is :down and @frame.height() == 1
+  if not @runs_this_way() and not (is_lone_row and is_over_records) { return false }
+
   heading = @lines(sheet, @frame.top, @frame.bottom).filter(line => not line.is_year_label())
   second_field = if @way is :down { sheet.next_column(next.top, next.left) } else { next.left + 1 }
   heading.last() is some(last)
@@ -136,5 +142,5 @@ fn fits(lines: [Line], records: Fields) -> Bool {
 }
 
 fn Chain.runs_this_way(self) -> Bool {
-  not @parts[0].is_table() or @parts[0].region.orientation == @way
+  @parts.size > 1 or not @parts[0].is_table() or @parts[0].region.orientation == @way
 }

@@ -3,6 +3,7 @@
 
 import ../core/bounds { Bounds }
 import ./captions { footnote_rows, is_caption, tallest_title, title_cuts }
+import ./gaps { widest_gap }
 import ./headings { natural_depth }
 import ./sheet { Line, Sheet }
 
@@ -41,6 +42,15 @@ pub fn Seam.opening_rows(self, sheet: Sheet) -> List<Line> {
     Bounds { ..bounds, bottom: min(bounds.bottom, bounds.top + tallest_title + 1) },
     :down,
   )
+}
+
+// One shared row shows no height, unless it's a record under a heading with a blank corner.
+pub fn Seam.shows_height(self, sheet: Sheet) -> Bool {
+  rows = @shared_rows(sheet)
+  [only] = rows else return rows.size > 1
+  if not only.has_figures() { return false }
+  above = Bounds { ..@bounds(), top: only.at - widest_gap - 1, bottom: only.at }
+  sheet.lines(above, :down).any(row => row.marks[0].at == @right.left and not row.has_figures())
 }
 
 // Whether the side that starts lower does so beside the other's heading, leaving their titles out.

@@ -3,6 +3,7 @@
 
 import ../core/bounds { Bounds }
 import ../core/layout { Layout }
+import ./captions { is_caption }
 import ./fields { Fields }
 import ./gaps { widest_gap }
 import ./seam { Seam }
@@ -69,19 +70,19 @@ fn goes_on_in(sheet: Sheet, stretch: [Seam], next: Seam) -> Bool {
   // Text could as well be another table's heading, unless the line before it stands alone.
   first = next.shared_rows(sheet).first() else return true
   first.has_figures()
-    or last.shared_rows(sheet).size == 1
+    or last.shared_rows(sheet).count(row => not is_caption(row)) <= 1
     or stretch[0].opening_rows(sheet).any(row => row.says_same(first))
 }
 
-// Returns as much of a stretch as has sides of the same height. A single row shows no height.
+// Returns as much of a stretch as has sides of the same height.
 fn level_part(sheet: Sheet, stretch: [Seam]) -> Seam? {
-  if stretch is [only] and only.gap().height() == 1 { return none }
+  if stretch is [only] and not only.shows_height(sheet) { return none }
   bottom = stretch[stretch.size - 1].gap().bottom
   rest = stretch[try stretch.find_where(seam => seam.starts_level(sheet, bottom))..]
   last = try rest.find_last_where(seam => seam.ends_level(sheet))
   var whole = rest[0]
   for seam in rest[..last + 1] { whole = whole.hull(seam) }
-  if whole.shared_rows(sheet).size < 2 or whole.has_side_notes(sheet) { none } else { whole }
+  if whole.shows_height(sheet) and not whole.has_side_notes(sheet) { whole } else { none }
 }
 
 // Returns the gaps of `seams`, without letting a column make one table of two. It goes with the

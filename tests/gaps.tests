@@ -22,6 +22,11 @@ test "a blank row may follow the heading, or every row" {
     == ["A1:C5 down [Town|Sales|; |Q1|Q2] 2"]
 }
 
+test "a row of years doesn't head a note or a table of text" {
+  rest = each("Source: x", "Name|Town|Role; Ann|Oslo|Chef", "1999; Item|Count; Nuts|4")
+  expect tables("Won|2024|2025;; {rest}")[0] == "A1:C1 across [Won] 2"
+}
+
 test "sections and totals are rows of their table" {
   reading = find(sheet("Item|Unit|Cost; Fruit; Figs|kg|4;; Nuts; Pecans|kg|9;; Total||13"))
   expect outline(reading) == ["A1:C8 down [Item|Unit|Cost] 5"]

@@ -66,8 +66,10 @@ test "holes, totals and long labels don't part a column from its table" {
   expect tables(drawing) == [table]
 }
 
-test "a blank corner doesn't part a single record from its label" {
+test "a single record keeps its label" {
   expect tables("||Q1|Q2; Oslo||5|3") == ["A1:D2 down [|Q1|Q2] 1"]
+  expect tables("||Sales; Income; Oslo||5") == ["A1:C3 down [|Sales] 2"]
+  expect tables("All||All; Name||Town;; Ann||Oslo") == ["A2:C4 down [Name|Town] 1"]
 }
 
 test "notes beside a table aren't a field" {
