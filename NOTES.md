@@ -1,7 +1,8 @@
 # Notes
 
 ## Open questions
-None.
+- Whose field is a single column between two tables of its height, a blank column from each? It's taken to be the left one's, unless it's text and the right one is bare figures.
+- Does a year after a blank row name a section if the records under it are all text, as in "2026", "Cy|Oslo", "Di|Bern"? The first of them looks like a new heading, so the year is taken as its title.
 
 ## Rules that must always hold
 1. None of my cells is lost or counted twice: each nonempty cell is in exactly one table, or else in the leftovers.

@@ -50,7 +50,7 @@ It finds the blocks of touching cells, cuts off their titles and notes, cuts the
 One column that's a blank column away from a table of the same height is one of its fields, and the sheet is read as if that spacer weren't there. Titles and footnotes don't count toward the height, and a blank corner, section names, blank rows between sections or a repeated heading don't part the column from its table. A list that runs on past the table, or stops short of it, is a table of its own, and so are two or more columns. The sheet can't settle these, so pin the table if the guess is wrong:
 - Under the last record, a label with nothing beside it makes its column a list that runs on, unless it reads like a note. So "Source: the count" is a footnote there, but "Unaudited" isn't, and nor is a sentence under labels that are mostly sentences.
 - A list of plain text that starts above a table and ends level with it is taken for a field under titles.
-- A column between two tables of its height goes with the left one. It goes with the right one if it's text and that one is bare figures.
+- A column between two tables of its height goes with the left one. It goes with the right one if it's text and that one is bare figures. Single columns that lead up to bare figures are all fields of one table.
 
 A year is a whole number from 1900 to 2100. One that stands above a table's heading is a title, just as the same year in text is, if it's in the table's first column with nothing else in its row over that table, or is repeated over all of the table's columns, as a merged cell gives. It may have other titles above or below it, and it comes back among the leftovers, still a number. Different years in a row, or one that starts further right, name groups of fields, and years among the records are records. Nothing can tell such a title from the name of a group that covers every field. To get that reading, pin the table with the year's row in its bounds and its `heading_depth`. Where no heading is found under a year, it may read differently as a number and as text.
 
@@ -61,7 +61,7 @@ A year names a section if it's under a table's heading, in its first column, wit
 
 These are guesses, so let a person see the alternatives where it matters. Tables that touch side by side, with different headings on the same row, are read as one until you pin one of them. The few words that it knows, such as "n/a" and "Page 2", are English.
 
-A million cells take one to three seconds, or about ten if thousands of tables share each row. A sheet is read again if it has a spacer, or if a year in it looks like a title or a section's name and turns out not to be one.
+A million cells take one to four seconds, or ten to thirty if thousands of tables or spacers share each row. A sheet is read again if it has a spacer, or if a year in it looks like a title or a section's name and turns out not to be one.
 
 ## What's proved
 For every call that returns:
