@@ -28,6 +28,7 @@ pub type Piece = table.Piece
 // Finds the tables in `grid`, which is a list of rows. The rows may differ in length.
 pub fn find(grid: [List<Cell>]) -> Reading {
   claim identical(result, read_grid(grid, []))
+  claim result.is_in_order()
   claim every at: Position {
     if at.is_in_sheet() { result.accounts_for(grid, at) }
   }
@@ -40,6 +41,7 @@ pub fn find(grid: [List<Cell>]) -> Reading {
 pub fn find_with_pins(grid: [List<Cell>], pins: [Pin]) -> Reading fails PinError {
   claim succeeds == can_be_honored(pins)
   claim if succeeds { identical(result, read_grid(grid, pins)) }
+  claim if succeeds { result.is_in_order() }
   claim if succeeds {
     every pin in pins { result.honors(pin) }
   }
@@ -57,6 +59,7 @@ pub fn find_with_pins(grid: [List<Cell>], pins: [Pin]) -> Reading fails PinError
 // The search is only shown the cropped grid, so that margins can't sway it.
 fn read_grid(grid: [List<Cell>], pins: [Pin]) -> Reading {
   proved require are_apart(pins)
+  claim result.is_in_order()
   claim every pin in pins { result.honors(pin) }
   claim every at: Position {
     if at.is_in_sheet() { result.accounts_for(grid, at) }

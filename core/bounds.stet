@@ -15,6 +15,16 @@ pub fn Position.moved(self, offset: Position) -> Position {
 
 pub spec fn Position.is_in_sheet(self) -> Bool { @row >= 0 and @column >= 0 }
 
+// Places are ordered as a page is read: by row, and then by column.
+pub spec fn Position.precedes(self, other: Position) -> Bool {
+  @row < other.row or (@row == other.row and @column < other.column)
+}
+
+// Its top left corner is no later on the page than the other's.
+pub spec fn Bounds.starts_by(self, other: Bounds) -> Bool {
+  @top < other.top or (@top == other.top and @left <= other.left)
+}
+
 // Each `moves_to` says that `other` is the same, but with `offset` added to its coordinates.
 pub spec fn Position.moves_to(self, other: Position, offset: Position) -> Bool {
   other.row == @row + offset.row and other.column == @column + offset.column

@@ -9,10 +9,21 @@ pub spec fn could_be_table(group: [Region]) -> Bool {
   }
 }
 
+pub spec fn are_in_order(groups: [List<Region>]) -> Bool {
+  every second in 0..groups.size {
+    every first in 0..second {
+      any region in groups[first] {
+        every later in groups[second] { region.bounds.starts_by(later.bounds) }
+      }
+    }
+  }
+}
+
 // Returns the pieces of each table. Regions belong together if they run the same way, have the same
 // heading, and aren't pinned apart.
 pub fn join(regions: [Region]) -> List<List<Region>> {
   claim every group in result { could_be_table(group) }
+  claim are_in_order(result)
   claim every region in regions {
     any group in result { group.has(region) }
   }
@@ -25,6 +36,16 @@ pub fn join(regions: [Region]) -> List<List<Region>> {
   ordered = regions.sorted_by(region => (region.bounds.top, region.bounds.left))
   for done, region in ordered {
     invariant every group in groups { could_be_table(group) }
+    invariant every group in groups {
+      every later in ordered[done..] { group[0].bounds.starts_by(later.bounds) }
+    }
+
+    invariant every second in 0..groups.size {
+      every first in 0..second {
+        every later in groups[second] { groups[first][0].bounds.starts_by(later.bounds) }
+      }
+    }
+
     invariant every heading, group in by_heading {
       group < groups.size
         and groups[group][0].may_join

@@ -9,7 +9,7 @@ import ./pin { Pin, pins_move_to }
 import ./table { Table, extract_table }
 
 pub data Reading {
-  // In order of where they start: by row, and then by column.
+  // In order of where they start: by row, and then by column. A table starts at its highest piece.
   tables: List<Table>,
   // Every nonempty cell that's in no table, such as a title or a footnote, in the same order.
   leftovers: List<Leftover>,
@@ -53,6 +53,18 @@ pub spec fn Reading.accounts_for(self, grid: [List<Cell>], at: Position) -> Bool
   pieces <= 1 and leftovers_at(@leftovers, at) == if is_left_over { 1 } else { 0 }
 }
 
+pub spec fn Reading.is_in_order(self) -> Bool {
+  are_in_order(@leftovers) and every second in 0..@tables.size {
+    every first in 0..second { @tables[first].starts_by(@tables[second]) }
+  }
+}
+
+spec fn are_in_order(leftovers: [Leftover]) -> Bool {
+  every second in 0..leftovers.size {
+    every first in 0..second { leftovers[first].at.precedes(leftovers[second].at) }
+  }
+}
+
 pub spec fn Reading.honors(self, pin: Pin) -> Bool {
   any table in @tables { table.honors(pin) }
 }
@@ -77,6 +89,7 @@ spec fn Alternative.moves_to(self, other: Alternative, offset: Position) -> Bool
 // Returns the same reading, with `offset` added to all of its coordinates.
 pub fn Reading.moved(self, offset: Position) -> Reading {
   claim @moves_to(result, offset)
+  claim if @is_in_order() { result.is_in_order() }
   claim every pin: Pin, later: Pin {
     if @honors(pin) and pin.moves_to(later, offset) { result.honors(later) }
   }
@@ -101,6 +114,7 @@ pub fn read_layout(
   take alternatives: List<Alternative>,
 ) -> Reading {
   claim every at: Position { result.accounts_for(grid, at) }
+  claim result.is_in_order()
   claim every pin: Pin {
     every region in layout.regions {
       if region.follows(pin) { result.honors(pin) }
@@ -118,11 +132,14 @@ pub fn read_layout(
 
 fn leftovers_of(grid: [List<Cell>], layout: Layout) -> List<Leftover> {
   claim lists_all_before(result, grid, layout, grid.size, 0)
+  claim are_in_order(result)
 
   var leftovers = List<Leftover>()
   for row, cells in grid {
     for column, cell in cells {
       invariant lists_all_before(leftovers, grid, layout, row, column)
+      invariant are_in_order(leftovers)
+      invariant every each in leftovers { each.at.precedes(Position { row, column }) }
 
       at = Position { row, column }
       if not cell.is_empty() and not layout.covers(at) { leftovers.push(Leftover { at, cell }) }

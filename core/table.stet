@@ -35,6 +35,12 @@ pub spec fn Table.pieces_at(self, at: Position) -> Int {
   @pieces.count(piece => piece.bounds.has(at))
 }
 
+pub spec fn Table.starts_by(self, other: Table) -> Bool {
+  any piece in @pieces {
+    every later in other.pieces { piece.bounds.starts_by(later.bounds) }
+  }
+}
+
 pub spec fn Table.honors(self, pin: Pin) -> Bool {
   (pin.may_join or @pieces.size == 1)
     and (pin.orientation is none or pin.orientation == @orientation)
@@ -147,6 +153,8 @@ pub fn extract_table(grid: [List<Cell>], regions: [Region]) -> Table {
   }
 
   claim every at: Position { result.pieces_at(at) == regions_at(regions, at) }
+  claim result.pieces.size == regions.size
+  claim every at, region in regions { result.pieces[at].bounds == region.bounds }
 
   orientation = regions[0].orientation
   pieces = regions.map(region => piece_of(grid, region))

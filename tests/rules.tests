@@ -1,61 +1,8 @@
 // Tries the rules in NOTES.md on messy sheets, where tables and scraps land on top of one another.
 
-import random { Rng }
-import sheet_tables { Bounds, Cell, Pin, Position, Reading, Table, find, find_with_pins }
-import ./helpers { sheet }
-
-const side = 14
-
-const fragments: List<Text> = [
-  "Name|Age; Ann|31; Bob|25",
-  "Name|Age",
-  "Name|Age|Name|Age; Cy|40|Di|28",
-  "Name|Ann|Bob; Age|31|25; Member|true|false",
-  "Town|2025||2026|; |Q1|Q2|Q1|Q2; Oslo|5|3|8|1; Rome|n/a|2|#REF!|4",
-  "Item|In|Out; Nuts|4|1; Bolts|2|2; Town|Low|High; Oslo|1|9; Rome|8|20",
-  "Pins|9;; Tacks|3",
-  "a||b; c||d; e||f",
-  "Stock; ||2024||2025; Nuts||4||1; Pins||9||2; Source: x",
-  "2025; Name|Age; Ann|31; 2026|2026; Name|Age; Bob|25",
-  "2026",
-  "Month|In; 2025; Jan|4;; 2026",
-  "Date:|2026-06-30",
-  "Title|Title|Title",
-  "* A footnote",
-  "7",
-]
-
-fn messy_sheet(edit rng: Rng) -> List<List<Cell>> {
-  var grid = List.filled(side, List<Cell>())
-  for _ in 0..rng.below(10) {
-    (top, left) = (rng.below(side - 5), rng.below(4) * rng.below(4))
-    for row, cells in sheet(fragments[rng.below(fragments.size)]) {
-      grid[top + row].grow_to(left + cells.size, :empty)
-      for column, cell in cells {
-        grid[top + row][left + column] = if rng.below(20) == 0 { :text(" ") } else { cell }
-      }
-    }
-  }
-
-  grid
-}
-
-fn some_pins(edit rng: Rng) -> List<Pin> {
-  var pins = List<Pin>()
-  for _ in 0..rng.below(4) {
-    (top, left) = (rng.below(side), rng.below(side))
-    bounds = Bounds { top, left, bottom: top + 1 + rng.below(5), right: left + 1 + rng.below(5) }
-    var pin = Pin { bounds, may_join: rng.below(2) == 0 }
-    if rng.below(2) == 0 {
-      pin.orientation = if rng.below(2) == 0 { :down } else { :across }
-    }
-
-    if rng.below(2) == 0 { pin.heading_depth = rng.below(3) }
-    if not pins.any(other => other.bounds.overlaps(bounds)) { pins.push(pin) }
-  }
-
-  pins
-}
+import random
+import sheet_tables { Cell, Pin, Position, Reading, Table, find, find_with_pins }
+import ./messy { messy_sheet, noise, some_pins }
 
 fn filled_cells(grid: [List<Cell>]) -> Map<Position, Cell> {
   var found = Map<Position, Cell>()
@@ -68,10 +15,15 @@ fn filled_cells(grid: [List<Cell>]) -> Map<Position, Cell> {
   found
 }
 
+// Headings repeat apart from case and spacing.
+fn folded(cell: Cell) -> Cell {
+  if cell is :text(text) { :text(text.trim().lower_ascii()) } else { cell }
+}
+
 // Crosses each of a table's cells off `unclaimed`, by the position that the table gives for it.
 fn cross_off(table: Table, edit unclaimed: Map<Position, Cell>) {
   var record = 0
-  for piece in table.pieces {
+  for earlier, piece in table.pieces {
     lines = table.heading + table.body[record..record + piece.record_lines.size]
     record += piece.record_lines.size
     expect piece.heading_lines.size == table.heading.size
@@ -81,7 +33,9 @@ fn cross_off(table: Table, edit unclaimed: Map<Position, Cell>) {
         (row, column) = if table.orientation is :down { (line, field) } else { (field, line) }
         at = Position { row, column }
         expect piece.bounds.has(at)
-        expect lines[index][place] == (unclaimed.swap_remove(at) else :empty)
+        (given, own) = (lines[index][place], unclaimed.swap_remove(at) else :empty)
+        is_repeat = earlier > 0 and index < table.heading.size
+        if is_repeat { expect folded(given) == folded(own) } else { expect given == own }
       }
     }
   }
@@ -89,11 +43,20 @@ fn cross_off(table: Table, edit unclaimed: Map<Position, Cell>) {
   expect record == table.body.size
 }
 
+fn expect_order(reading: Reading) {
+  expect reading.tables
+    .map(table => table.bounds().map(each => (each.top, each.left)).sorted()[0])
+    .is_sorted()
+  expect reading.leftovers.map(leftover => (leftover.at.row, leftover.at.column)).is_sorted()
+  expect reading.alternatives.map(alternative => alternative.shortfall).is_sorted()
+}
+
 fn expect_rules(grid: [List<Cell>], pins: [Pin], reading: Reading) {
   var unclaimed = filled_cells(grid)
   for table in reading.tables { cross_off(table, edit unclaimed) }
   for leftover in reading.leftovers { expect unclaimed.swap_remove(leftover.at) == leftover.cell }
   expect unclaimed.is_empty()
+  expect_order(reading)
 
   all = reading.tables.flat_map(table => table.bounds())
   expect all.all(bounds => all.count(other => other.overlaps(bounds)) == 1)
@@ -124,13 +87,7 @@ test "the rules hold for a reading and for each of its alternatives" (seed: u64)
 
 test "the rules hold for noise" (seed: u64) {
   var rng = random.new(seed)
-  all = sheet("||a|b|c|Note:|* x|n/a|1|2|2025|2026|true|2026-01-01")[0]
-  palette = List.filled_by(2 + rng.below(6), _ => all[rng.below(all.size)])
-  width = 1 + rng.below(8)
-  grid = List.filled_by(
-    rng.below(side),
-    _ => List.filled_by(width, _ => palette[rng.below(palette.size)]),
-  )
+  grid = noise(edit rng)
   pins = some_pins(edit rng)
   reading = find_with_pins(grid, pins)
   expect_rules(grid, pins, reading)
