@@ -7,6 +7,7 @@ part proved
 import ./core/bounds
 import ./core/cell
 import ./core/grid { cropped, is_blank, is_origin, is_tight, origin, value_at }
+import ./core/piece
 import ./core/pin { are_apart, can_be_honored, check_pins, pins_move_to, seen_from }
 import ./core/reading
 import ./core/table
@@ -23,7 +24,7 @@ pub type Leftover = reading.Leftover
 pub type Alternative = reading.Alternative
 pub type Difference = reading.Difference
 pub type Table = table.Table
-pub type Piece = table.Piece
+pub type Piece = piece.Piece
 
 // Finds the tables in `grid`, which is a list of rows. The rows may differ in length.
 pub fn find(grid: [List<Cell>]) -> Reading {

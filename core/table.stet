@@ -1,11 +1,11 @@
-// A table, and how its cells are copied out of the grid.
+// A table, and how it's made from its pieces.
 
 import unicode
 import ./join { could_be_table }
+import ./piece { Piece, cells_of, piece_of, position_of }
 import ./pin { Pin }
 import ./bounds { Bounds, Orientation, Position }
 import ./cell { Cell }
-import ./grid { cell_at }
 import ./layout { Region, regions_at }
 
 // Whichever way a table runs in the sheet, `heading` and `body` are lists of lines that have a
@@ -18,17 +18,6 @@ pub data Table {
   heading: List<List<Cell>>,
   // The records of all the pieces, in order.
   body: List<List<Cell>>,
-}
-
-// One rectangle of a table. Its lines are the sheet's rows and its fields are the sheet's columns,
-// or the reverse if the table runs across. Rows and columns that are wholly blank aren't listed.
-pub data Piece {
-  bounds: Bounds,
-  heading_lines: List<Int>,
-  record_lines: List<Int>,
-  fields: List<Int>,
-  // How much it looks like a table, from 0 to 100.
-  score: Int,
 }
 
 pub spec fn Table.pieces_at(self, at: Position) -> Int {
@@ -45,16 +34,6 @@ pub spec fn Table.honors(self, pin: Pin) -> Bool {
   (pin.may_join or @pieces.size == 1)
     and (pin.orientation is none or pin.orientation == @orientation)
     and any piece in @pieces { piece.honors(pin) }
-}
-
-spec fn Piece.honors(self, pin: Pin) -> Bool {
-  lines = @heading_lines.size + @record_lines.size
-  @bounds == pin.bounds
-    and if pin.heading_depth is some(depth) {
-      @heading_lines.size == min(depth, lines)
-    } else {
-      true
-    }
 }
 
 pub fn Table.bounds(self) -> List<Bounds> { @pieces.map(piece => piece.bounds) }
@@ -98,20 +77,6 @@ pub spec fn Table.moves_to(self, other: Table, offset: Position) -> Bool {
     and every at, piece in @pieces { piece.moves_to(other.pieces[at], offset, @orientation) }
 }
 
-spec fn Piece.moves_to(self, other: Piece, offset: Position, orientation: Orientation) -> Bool {
-  along = if orientation is :down { offset.row } else { offset.column }
-  aside = if orientation is :down { offset.column } else { offset.row }
-  @bounds.moves_to(other.bounds, offset)
-    and is_shift(@heading_lines, other.heading_lines, along)
-    and is_shift(@record_lines, other.record_lines, along)
-    and is_shift(@fields, other.fields, aside)
-    and other.score == @score
-}
-
-spec fn is_shift(before: [Int], after: [Int], distance: Int) -> Bool {
-  after.size == before.size and every at, place in before { after[at] == place + distance }
-}
-
 pub fn Table.moved(self, offset: Position) -> Table {
   claim @moves_to(result, offset)
   claim every pin: Pin, later: Pin {
@@ -126,21 +91,6 @@ pub fn Table.moved(self, offset: Position) -> Table {
 
   pieces = @pieces.map(piece => piece.moved(offset, @orientation))
   Table { ..self, pieces }
-}
-
-fn Piece.moved(self, offset: Position, orientation: Orientation) -> Piece {
-  (line_offset, field_offset) = match orientation {
-    :down => (offset.row, offset.column)
-    :across => (offset.column, offset.row)
-  }
-
-  Piece {
-    bounds: @bounds.moved(offset),
-    heading_lines: @heading_lines.map(line => line + line_offset),
-    record_lines: @record_lines.map(line => line + line_offset),
-    fields: @fields.map(field => field + field_offset),
-    score: @score,
-  }
 }
 
 // Makes one table of regions that run the same way and have the same heading.
@@ -161,50 +111,4 @@ pub fn extract_table(grid: [List<Cell>], regions: [Region]) -> Table {
   heading = cells_of(grid, orientation, pieces[0].heading_lines, pieces[0].fields)
   body = pieces.flat_map(piece => cells_of(grid, orientation, piece.record_lines, piece.fields))
   Table { pieces, orientation, heading, body }
-}
-
-fn piece_of(grid: [List<Cell>], region: Region) -> Piece {
-  (rows, columns) = filled_lines(grid, region.bounds)
-  (lines, fields) = if region.orientation is :down { (rows, columns) } else { (columns, rows) }
-  depth = min(region.heading_depth, lines.size)  // A pin may ask for more lines than it has.
-  Piece {
-    bounds: region.bounds,
-    heading_lines: lines[..depth],
-    record_lines: lines[depth..],
-    fields,
-    score: region.score,
-  }
-}
-
-// Returns the rows and the columns that hold something inside `bounds`.
-fn filled_lines(grid: [List<Cell>], bounds: Bounds) -> (List<Int>, List<Int>) {
-  var rows = List<Int>(), columns = Set<Int>()
-  for row in max(bounds.top, 0)..min(bounds.bottom, grid.size) {
-    for column in max(bounds.left, 0)..min(bounds.right, grid[row].size) {
-      if grid[row][column].is_empty() { continue }
-      if rows.last() != row { rows.push(row) }
-      columns.add(column)
-    }
-  }
-
-  (rows, columns.keys().sorted())
-}
-
-fn cells_of(
-  grid: [List<Cell>],
-  orientation: Orientation,
-  lines: [Int],
-  fields: [Int],
-) -> List<List<Cell>> {
-  lines.map(line => fields.map(field => {
-    at = position_of(orientation, line, field)
-    cell_at(grid, at.row, at.column)
-  }))
-}
-
-fn position_of(orientation: Orientation, line: Int, field: Int) -> Position {
-  match orientation {
-    :down => Position { row: line, column: field }
-    :across => Position { row: field, column: line }
-  }
 }
