@@ -2,18 +2,6 @@
 
 part of sheet_tables
 
-// `padded` has the cells of `grid`, moved by `offset`, and nothing else but empty ones.
-spec fn is_padded(padded: [List<Cell>], grid: [List<Cell>], offset: Position) -> Bool {
-  Size.of(offset.row) is not none
-    and Size.of(offset.column) is not none
-    and every row: Int, column: Int {
-      identical(
-        value_at(padded, row, column),
-        value_at(grid, row - offset.row, column - offset.column),
-      )
-    }
-}
-
 proof fn origin_moves(
   padded: [List<Cell>],
   grid: [List<Cell>],

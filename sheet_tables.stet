@@ -6,7 +6,7 @@ part proved
 
 import ./core/bounds
 import ./core/cell
-import ./core/grid { cropped, is_blank, is_origin, is_tight, origin, value_at }
+import ./core/grid { cropped, is_blank, is_origin, is_padded, is_tight, origin, value_at }
 import ./core/piece
 import ./core/pin { are_apart, can_be_honored, check_pins, pins_move_to, seen_from }
 import ./core/reading
@@ -29,6 +29,7 @@ pub type Piece = piece.Piece
 // Finds the tables in `grid`, which is a list of rows. The rows may differ in length.
 pub fn find(grid: [List<Cell>]) -> Reading {
   claim identical(result, read_grid(grid, []))
+  claim result.is_read_from(grid)
   claim result.is_in_order()
   claim every at: Position {
     if at.is_in_sheet() { result.accounts_for(grid, at) }
@@ -42,6 +43,7 @@ pub fn find(grid: [List<Cell>]) -> Reading {
 pub fn find_with_pins(grid: [List<Cell>], pins: [Pin]) -> Reading fails PinError {
   claim succeeds == can_be_honored(pins)
   claim if succeeds { identical(result, read_grid(grid, pins)) }
+  claim if succeeds { result.is_read_from(grid) }
   claim if succeeds { result.is_in_order() }
   claim if succeeds {
     every pin in pins { result.honors(pin) }
@@ -60,6 +62,7 @@ pub fn find_with_pins(grid: [List<Cell>], pins: [Pin]) -> Reading fails PinError
 // The search is only shown the cropped grid, so that margins can't sway it.
 fn read_grid(grid: [List<Cell>], pins: [Pin]) -> Reading {
   proved require are_apart(pins)
+  claim result.is_read_from(grid)
   claim result.is_in_order()
   claim every pin in pins { result.honors(pin) }
   claim every at: Position {
@@ -67,5 +70,9 @@ fn read_grid(grid: [List<Cell>], pins: [Pin]) -> Reading {
   }
 
   corner = origin(grid) else Position { row: 0, column: 0 }
-  search(cropped(grid, corner), seen_from(pins, corner)).moved(corner)
+  inner = cropped(grid, corner)
+  found = search(inner, seen_from(pins, corner))
+  moved = found.moved(corner)
+  proof reading.reading_moves(found, moved, inner, grid, corner)
+  moved
 }

@@ -26,9 +26,23 @@ pub spec fn is_blank(grid: [List<Cell>]) -> Bool {
   every row: Size, column: Size { value_at(grid, row, column) is :empty }
 }
 
+spec fn fits_in_grid(at: Position) -> Bool {
+  Size.of(at.row) is not none and Size.of(at.column) is not none
+}
+
+// `padded` has the cells of `grid`, moved by `offset`, and nothing else but empty ones.
+pub spec fn is_padded(padded: [List<Cell>], grid: [List<Cell>], offset: Position) -> Bool {
+  fits_in_grid(offset) and every row: Int, column: Int {
+    identical(
+      value_at(padded, row, column),
+      value_at(grid, row - offset.row, column - offset.column),
+    )
+  }
+}
+
 // Nothing lies above `corner`, or to its left.
 pub spec fn starts_by(grid: [List<Cell>], corner: Position) -> Bool {
-  corner.is_in_sheet() and every row in 0..grid.size {
+  fits_in_grid(corner) and every row in 0..grid.size {
     every column in 0..grid[row].size {
       grid[row][column].is_empty() or (corner.row <= row and corner.column <= column)
     }
@@ -78,6 +92,7 @@ pub fn origin(grid: [List<Cell>]) -> Position? {
 pub fn cropped(grid: [List<Cell>], corner: Position) -> List<List<Cell>> {
   proved require starts_by(grid, corner)
   claim is_tight(result)
+  claim is_padded(grid, result, corner)
   claim every row: Size, column: Size {
     identical(
       value_at(result, row, column),

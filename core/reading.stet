@@ -2,11 +2,11 @@
 
 import ./bounds { Position }
 import ./cell { Cell }
-import ./grid { has_value }
+import ./grid { has_value, is_padded, value_at }
 import ./join { join }
 import ./layout { Layout, regions_at }
 import ./pin { Pin, pins_move_to }
-import ./table { Table, extract_table }
+import ./table { Table, extract_table, table_moves }
 
 pub data Reading {
   // In order of where they start: by row, and then by column. A table starts at its highest piece.
@@ -53,6 +53,17 @@ pub spec fn Reading.accounts_for(self, grid: [List<Cell>], at: Position) -> Bool
   pieces <= 1 and leftovers_at(@leftovers, at) == if is_left_over { 1 } else { 0 }
 }
 
+// Each cell that it gives is the grid's own, and no table leaves out one that's inside its bounds.
+pub spec fn Reading.is_read_from(self, grid: [List<Cell>]) -> Bool {
+  (every table in @tables { table.is_read_from(grid) }) and are_own_cells(@leftovers, grid)
+}
+
+spec fn are_own_cells(leftovers: [Leftover], grid: [List<Cell>]) -> Bool {
+  every each in leftovers {
+    has_value(grid, each.at) and identical(each.cell, value_at(grid, each.at.row, each.at.column))
+  }
+}
+
 pub spec fn Reading.is_in_order(self) -> Bool {
   are_in_order(@leftovers) and every second in 0..@tables.size {
     every first in 0..second { @tables[first].starts_by(@tables[second]) }
@@ -86,6 +97,23 @@ spec fn Alternative.moves_to(self, other: Alternative, offset: Position) -> Bool
   other == Alternative { ..self, pins: other.pins } and pins_move_to(@pins, other.pins, offset)
 }
 
+pub proof fn reading_moves(
+  reading: Reading,
+  moved: Reading,
+  grid: [List<Cell>],
+  padded: [List<Cell>],
+  offset: Position,
+) {
+  require is_padded(padded, grid, offset),
+    reading.moves_to(moved, offset),
+    reading.is_read_from(grid)
+  claim moved.is_read_from(padded)
+
+  prove every at, table in moved.tables { table.is_read_from(padded) } by {
+    table_moves(reading.tables[at], table, grid, padded, offset)
+  }
+}
+
 // Returns the same reading, with `offset` added to all of its coordinates.
 pub fn Reading.moved(self, offset: Position) -> Reading {
   claim @moves_to(result, offset)
@@ -114,6 +142,7 @@ pub fn read_layout(
   take alternatives: List<Alternative>,
 ) -> Reading {
   claim every at: Position { result.accounts_for(grid, at) }
+  claim result.is_read_from(grid)
   claim result.is_in_order()
   claim every pin: Pin {
     every region in layout.regions {
@@ -132,13 +161,13 @@ pub fn read_layout(
 
 fn leftovers_of(grid: [List<Cell>], layout: Layout) -> List<Leftover> {
   claim lists_all_before(result, grid, layout, grid.size, 0)
-  claim are_in_order(result)
+  claim are_own_cells(result, grid) and are_in_order(result)
 
   var leftovers = List<Leftover>()
   for row, cells in grid {
     for column, cell in cells {
       invariant lists_all_before(leftovers, grid, layout, row, column)
-      invariant are_in_order(leftovers)
+      invariant are_own_cells(leftovers, grid) and are_in_order(leftovers)
       invariant every each in leftovers { each.at.precedes(Position { row, column }) }
 
       at = Position { row, column }

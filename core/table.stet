@@ -2,10 +2,13 @@
 
 import unicode
 import ./join { could_be_table }
-import ./piece { Piece, cells_of, piece_of, position_of }
+import ./piece {
+  Piece, are_lines_of, is_line_of, value_in, cells_of, piece_moves, piece_of, position_of,
+}
 import ./pin { Pin }
 import ./bounds { Bounds, Orientation, Position }
 import ./cell { Cell }
+import ./grid { is_padded, value_at }
 import ./layout { Region, regions_at }
 
 // Whichever way a table runs in the sheet, `heading` and `body` are lists of lines that have a
@@ -23,6 +26,30 @@ pub data Table {
 pub spec fn Table.pieces_at(self, at: Position) -> Int {
   @pieces.count(piece => piece.bounds.has(at))
 }
+
+// The heading is the first piece's, and the body is each piece's records in turn.
+pub spec fn Table.is_read_from(self, grid: [List<Cell>]) -> Bool {
+  @pieces.size > 0
+    and (every piece in @pieces { piece.is_listed_from(grid, @orientation) })
+    and are_lines_of(@heading, grid, @orientation, @pieces[0].heading_lines, @pieces[0].fields)
+    and are_records_of(@body, grid, @orientation, @pieces)
+}
+
+spec fn are_records_of(
+  body: [List<Cell>],
+  grid: [List<Cell>],
+  orientation: Orientation,
+  pieces: [Piece],
+) -> Bool {
+  body.size == record_count(pieces) and every at, piece in pieces {
+    every index, line in piece.record_lines {
+      record = record_count(pieces[..at]) + index
+      0 <= record < body.size and is_line_of(body[record], grid, orientation, line, piece.fields)
+    }
+  }
+}
+
+spec fn record_count(pieces: [Piece]) -> Int { pieces.sum(piece => piece.record_lines.size) }
 
 pub spec fn Table.starts_by(self, other: Table) -> Bool {
   any piece in @pieces {
@@ -59,8 +86,16 @@ pub fn Table.names(self) -> List<Text> {
 
 // Returns where in the sheet `body[record][field]` came from.
 pub fn Table.position(self, record: Size, field: Size) -> Position? {
+  claim every grid: List<List<Cell>> {
+    if @is_read_from(grid) and record < @body.size and field < @body[record].size {
+      result is some(at) and identical(@body[record][field], value_at(grid, at.row, at.column))
+    }
+  }
+
   var rest = record
-  for piece in @pieces {
+  for done, piece in @pieces {
+    invariant rest >= 0 and rest == record - record_count(@pieces[..done])
+
     if piece.record_lines.get(rest) is some(line) {
       return position_of(@orientation, line, try piece.fields.get(field))
     }
@@ -75,6 +110,25 @@ pub spec fn Table.moves_to(self, other: Table, offset: Position) -> Bool {
   identical(other, Table { ..self, pieces: other.pieces })
     and other.pieces.size == @pieces.size
     and every at, piece in @pieces { piece.moves_to(other.pieces[at], offset, @orientation) }
+}
+
+pub proof fn table_moves(
+  table: Table,
+  moved: Table,
+  grid: [List<Cell>],
+  padded: [List<Cell>],
+  offset: Position,
+) {
+  require is_padded(padded, grid, offset), table.moves_to(moved, offset), table.is_read_from(grid)
+  claim moved.is_read_from(padded)
+
+  prove every at, piece in moved.pieces { piece.is_listed_from(padded, moved.orientation) } by {
+    piece_moves(table.pieces[at], piece, table.orientation, grid, padded, offset)
+  }
+
+  prove every at in 0..=table.pieces.size {
+    record_count(moved.pieces[..at]) == record_count(table.pieces[..at])
+  }
 }
 
 pub fn Table.moved(self, offset: Position) -> Table {
@@ -103,12 +157,26 @@ pub fn extract_table(grid: [List<Cell>], regions: [Region]) -> Table {
   }
 
   claim every at: Position { result.pieces_at(at) == regions_at(regions, at) }
+  claim result.is_read_from(grid)
   claim result.pieces.size == regions.size
   claim every at, region in regions { result.pieces[at].bounds == region.bounds }
 
   orientation = regions[0].orientation
   pieces = regions.map(region => piece_of(grid, region))
   heading = cells_of(grid, orientation, pieces[0].heading_lines, pieces[0].fields)
-  body = pieces.flat_map(piece => cells_of(grid, orientation, piece.record_lines, piece.fields))
+  body = records_of(grid, orientation, pieces)
   Table { pieces, orientation, heading, body }
+}
+
+fn records_of(grid: [List<Cell>], orientation: Orientation, pieces: [Piece]) -> List<List<Cell>> {
+  claim are_records_of(result, grid, orientation, pieces)
+
+  var body = List<List<Cell>>()
+  for done, piece in pieces {
+    invariant are_records_of(body, grid, orientation, pieces[..done])
+
+    body.append(cells_of(grid, orientation, piece.record_lines, piece.fields))
+  }
+
+  body
 }

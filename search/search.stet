@@ -20,6 +20,7 @@ pub fn search(grid: [List<Cell>], pins: [Pin]) -> Reading {
   proved require are_apart(pins)
   claim every at: Position { result.accounts_for(grid, at) }
   claim every pin in pins { result.honors(pin) }
+  claim result.is_read_from(grid)
   claim result.is_in_order()
 
   sheet = Sheet.new(grid)
