@@ -136,11 +136,8 @@ pub fn Reading.moved(self, offset: Position) -> Reading {
   Reading { tables, leftovers, alternatives }
 }
 
-pub fn read_layout(
-  grid: [List<Cell>],
-  layout: Layout,
-  take alternatives: List<Alternative>,
-) -> Reading {
+// Returns the tables and the leftovers, with no alternatives yet.
+pub fn read_layout(grid: [List<Cell>], layout: Layout) -> Reading {
   claim every at: Position { result.accounts_for(grid, at) }
   claim result.is_read_from(grid)
   claim result.is_in_order()
@@ -156,7 +153,7 @@ pub fn read_layout(
     pieces_at(tables, at) == groups.sum(group => regions_at(group, at))
   }
 
-  Reading { tables, leftovers: leftovers_of(grid, layout), alternatives }
+  Reading { tables, leftovers: leftovers_of(grid, layout), alternatives: [] }
 }
 
 fn leftovers_of(grid: [List<Cell>], layout: Layout) -> List<Leftover> {

@@ -4,6 +4,7 @@ import ../core/bounds { Bounds, Orientation }
 import ../core/layout { Layout, Region }
 import ../core/pin { Pin }
 import ../core/reading { Alternative, Difference }
+import ../core/table { Table }
 import ./captions { is_caption }
 import ./gaps { widest_gap }
 import ./restarts { possible_headings }
@@ -13,20 +14,21 @@ import ./sheet { Sheet, strips, turned }
 // How many points a reading may trail by, and still be close.
 const close_margin = 8
 
-// What the search chose. `tables` lists each table's pieces, and `scraps` the parts it left over.
+// What the search chose. `scraps` are the parts that it left over.
 pub data Choice {
   sheet: read Sheet,
   pinned: read Layout,
   layout: read Layout,
-  tables: [List<Region>],
+  tables: [Table],
   scraps: [Candidate],
 }
 
 // Returns the alternatives, closest first. A table with a pinned piece has none.
 pub fn Choice.alternatives(self) -> List<Alternative> {
   var found = List<Alternative>()
-  for table, pieces in @tables {
+  for table in 0..@tables.size {
     if @is_pinned(table) { continue }
+    pieces = @regions(table)
     if pieces is [chosen] {
       found.append(@rereadings(table, chosen))
       found.append(@other_edges(table, chosen))
@@ -49,8 +51,17 @@ pub fn Choice.alternatives(self) -> List<Alternative> {
   found.sorted_by(alternative => alternative.shortfall)
 }
 
+fn Choice.regions(self, table: Size) -> List<Region> {
+  @tables[table].pieces.map(piece => Region {
+    bounds: piece.bounds,
+    orientation: @tables[table].orientation,
+    heading_depth: piece.heading_lines.size,
+    score: piece.score,
+  })
+}
+
 fn Choice.is_pinned(self, table: Size) -> Bool {
-  @tables[table].any(piece => @pinned.obstacle(piece.bounds) is not none)
+  @tables[table].pieces.any(piece => @pinned.obstacle(piece.bounds) is not none)
 }
 
 // The same bounds, with another orientation or heading.
@@ -116,9 +127,10 @@ fn Choice.split(self, table: Size, bounds: Bounds, way: Orientation) -> Alternat
 // Pairs each table with the next one that lines up with it.
 fn Choice.merges(self, way: Orientation) -> List<Alternative> {
   var found = List<Alternative>(), latest = Map<(Int, Int), Size>()
-  for table, pieces in @tables {
-    if pieces.size > 1 or @is_pinned(table) { continue }
-    frame = turned(pieces[0].bounds, way)
+  for table in 0..@tables.size {
+    [only] = @tables[table].pieces else continue
+    if @is_pinned(table) { continue }
+    frame = turned(only.bounds, way)
     span = (frame.left, frame.right)
     if latest.get(span) is some(earlier) and @merge(earlier, table, way) is some(merged) {
       found.push(merged)
@@ -131,9 +143,9 @@ fn Choice.merges(self, way: Orientation) -> List<Alternative> {
 }
 
 fn Choice.merge(self, first: Size, second: Size, way: Orientation) -> Alternative? {
-  if @tables[first][0].orientation != @tables[second][0].orientation { return none }
-  upper = turned(@tables[first][0].bounds, way)
-  lower = turned(@tables[second][0].bounds, way)
+  if @tables[first].orientation != @tables[second].orientation { return none }
+  upper = turned(@tables[first].pieces[0].bounds, way)
+  lower = turned(@tables[second].pieces[0].bounds, way)
   gap = Bounds { ..upper, top: upper.bottom, bottom: lower.top }
   if gap.height() > widest_gap or @layout.obstacle(turned(gap, way)) is not none { return none }
   whole = best_candidate(@sheet, turned(upper.hull(lower), way))
@@ -154,7 +166,7 @@ fn Choice.near_miss(self, scrap: Candidate) -> Alternative? {
 }
 
 fn Choice.replacing(self, tables: [Int], regions: [Region], difference: Difference) -> Alternative {
-  chosen = tables.flat_map(table => @tables[table])
+  chosen = tables.flat_map(table => @regions(table))
   shortfall = mean_score(@sheet, chosen) - mean_score(@sheet, regions)
   Alternative { difference, replaces: tables, pins: regions.map(pin_for), shortfall }
 }

@@ -2,7 +2,6 @@
 
 import ../core/bounds { Bounds, Position }
 import ../core/cell { Cell }
-import ../core/join { join }
 import ../core/layout { Layout, Region }
 import ../core/pin { Pin, are_apart }
 import ../core/reading { Reading, read_layout }
@@ -45,8 +44,10 @@ pub fn search(grid: [List<Cell>], pins: [Pin]) -> Reading {
   }
 
   Draft { layout, scraps, .. } = draft
-  choice = Choice { sheet: draft.sheet, pinned, layout, tables: join(layout.regions), scraps }
-  read_layout(grid, layout, choice.alternatives())
+  var reading = read_layout(grid, layout)
+  reading.alternatives =
+    Choice { sheet: draft.sheet, pinned, layout, tables: reading.tables, scraps }.alternatives()
+  reading
 }
 
 // The years that are read as titles, and those that otherwise name sections.
