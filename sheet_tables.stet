@@ -30,6 +30,7 @@ pub type Piece = piece.Piece
 pub fn find(grid: [List<Cell>]) -> Reading {
   claim identical(result, read_grid(grid, []))
   claim result.is_read_from(grid)
+  claim result.joins_repeats(grid, [])
   claim result.is_in_order()
   claim every at: Position {
     if at.is_in_sheet() { result.accounts_for(grid, at) }
@@ -44,6 +45,7 @@ pub fn find_with_pins(grid: [List<Cell>], pins: [Pin]) -> Reading fails PinError
   claim succeeds == can_be_honored(pins)
   claim if succeeds { identical(result, read_grid(grid, pins)) }
   claim if succeeds { result.is_read_from(grid) }
+  claim if succeeds { result.joins_repeats(grid, pins) }
   claim if succeeds { result.is_in_order() }
   claim if succeeds {
     every pin in pins { result.honors(pin) }
@@ -63,6 +65,7 @@ pub fn find_with_pins(grid: [List<Cell>], pins: [Pin]) -> Reading fails PinError
 fn read_grid(grid: [List<Cell>], pins: [Pin]) -> Reading {
   proved require are_apart(pins)
   claim result.is_read_from(grid)
+  claim result.joins_repeats(grid, pins)
   claim result.is_in_order()
   claim every pin in pins { result.honors(pin) }
   claim every at: Position {
@@ -71,8 +74,9 @@ fn read_grid(grid: [List<Cell>], pins: [Pin]) -> Reading {
 
   corner = origin(grid) else Position { row: 0, column: 0 }
   inner = cropped(grid, corner)
-  found = search(inner, seen_from(pins, corner))
+  inner_pins = seen_from(pins, corner)
+  found = search(inner, inner_pins)
   moved = found.moved(corner)
-  proof reading.reading_moves(found, moved, inner, grid, corner)
+  proof reading.reading_moves(found, moved, inner, grid, inner_pins, pins, corner)
   moved
 }

@@ -10,7 +10,8 @@ pub data Region {
   orientation: Orientation,
   heading_depth: Size,
   score: Int,
-  // Regions have the same key if their headings say the same. It's empty if there's no heading.
+  // The search takes regions with the same key to have the same heading. It's empty if there's
+  // none.
   heading_key: List<u64> = [],
   may_join: Bool = true,
 }
@@ -37,6 +38,13 @@ pub type Layout { pub readonly regions: List<Region>, by_row: List<List<Bounds>>
       @by_row[at.row].any(bounds => bounds.has(at)) == (regions_at(@regions, at) > 0)
     }
   }
+
+// Every region may be joined, unless a pin with its bounds says that it may not.
+pub spec fn Layout.is_only_parted_by(self, pins: [Pin]) -> Bool {
+  every region in @regions {
+    region.may_join or any pin in pins { not pin.may_join and pin.bounds == region.bounds }
+  }
+}
 
 pub fn Layout.new(height: Size) -> Layout {
   claim result.regions.is_empty()

@@ -19,6 +19,8 @@ pub data Piece {
 
 // It lists just the lines and fields that hold something inside its bounds, in order.
 pub spec fn Piece.is_listed_from(self, grid: [List<Cell>], orientation: Orientation) -> Bool {
+  opaque
+
   lines = @heading_lines + @record_lines
   match orientation {
     :down => are_filled(grid, @bounds, lines, @fields)

@@ -2,8 +2,10 @@
 
 import ./bounds { Position }
 import ./cell { Cell }
+import ./fragment { fragments_at, fragments_of }
 import ./grid { has_value, is_padded, value_at }
-import ./join { join }
+import ./join { are_all_different, could_be_table, join }
+import ./label { labels_match }
 import ./layout { Layout, regions_at }
 import ./pin { Pin, pins_move_to }
 import ./table { Table, extract_table, table_moves }
@@ -64,6 +66,17 @@ spec fn are_own_cells(leftovers: [Leftover], grid: [List<Cell>]) -> Bool {
   }
 }
 
+// Pieces are in one table only if they have the same heading. If two tables have, a pin says so.
+pub spec fn Reading.joins_repeats(self, grid: [List<Cell>], pins: [Pin]) -> Bool {
+  (every table in @tables { table.has_one_heading(grid) }) and every second in 0..@tables.size {
+    every first in 0..second {
+      not @tables[second].repeats_heading_of(@tables[first])
+        or @tables[first].is_pinned_apart(pins)
+        or @tables[second].is_pinned_apart(pins)
+    }
+  }
+}
+
 pub spec fn Reading.is_in_order(self) -> Bool {
   are_in_order(@leftovers) and every second in 0..@tables.size {
     every first in 0..second { @tables[first].starts_by(@tables[second]) }
@@ -102,14 +115,19 @@ pub proof fn reading_moves(
   moved: Reading,
   grid: [List<Cell>],
   padded: [List<Cell>],
+  pins: [Pin],
+  moved_pins: [Pin],
   offset: Position,
 ) {
+  require pins_move_to(pins, moved_pins, offset), reading.joins_repeats(grid, pins)
   require is_padded(padded, grid, offset),
     reading.moves_to(moved, offset),
     reading.is_read_from(grid)
-  claim moved.is_read_from(padded)
+  claim moved.is_read_from(padded) and moved.joins_repeats(padded, moved_pins)
 
-  prove every at, table in moved.tables { table.is_read_from(padded) } by {
+  prove every at, table in moved.tables {
+    table.is_read_from(padded) and table.has_one_heading(padded)
+  } by {
     table_moves(reading.tables[at], table, grid, padded, offset)
   }
 }
@@ -140,6 +158,10 @@ pub fn Reading.moved(self, offset: Position) -> Reading {
 pub fn read_layout(grid: [List<Cell>], layout: Layout) -> Reading {
   claim every at: Position { result.accounts_for(grid, at) }
   claim result.is_read_from(grid)
+  claim every pins: List<Pin> {
+    if layout.is_only_parted_by(pins) { result.joins_repeats(grid, pins) }
+  }
+
   claim result.is_in_order()
   claim every pin: Pin {
     every region in layout.regions {
@@ -147,10 +169,35 @@ pub fn read_layout(grid: [List<Cell>], layout: Layout) -> Reading {
     }
   }
 
-  groups = join(layout.regions)
+  fragments = fragments_of(grid, layout.regions)
+  groups = join(fragments)
   tables = groups.map(group => extract_table(grid, group))
   prove every at: Position {
-    pieces_at(tables, at) == groups.sum(group => regions_at(group, at))
+    pieces_at(tables, at) == groups.sum(group => fragments_at(group, at))
+  }
+
+  prove every at: Position { pieces_at(tables, at) == regions_at(layout.regions, at) }
+  prove every second in 0..tables.size {
+    every first in 0..second { tables[first].starts_by(tables[second]) }
+  }
+
+  prove every second in 0..tables.size, first in 0..second {
+    if tables[second].repeats_heading_of(tables[first]) {
+      not groups[first][0].may_join or not groups[second][0].may_join
+    }
+  } by {
+    labels_match(
+      groups[second][0].heading.labels,
+      tables[second].heading,
+      groups[first][0].heading.labels,
+      tables[first].heading,
+    )
+  }
+
+  prove every pins: List<Pin> {
+    if layout.is_only_parted_by(pins) {
+      every at, table in tables { groups[at][0].may_join or table.is_pinned_apart(pins) }
+    }
   }
 
   Reading { tables, leftovers: leftovers_of(grid, layout), alternatives: [] }

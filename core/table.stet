@@ -2,14 +2,13 @@
 
 import unicode
 import ./join { could_be_table }
-import ./piece {
-  Piece, are_lines_of, is_line_of, value_in, cells_of, piece_moves, piece_of, position_of,
-}
+import ./piece { Piece, are_lines_of, is_line_of, value_in, cells_of, piece_moves, position_of }
 import ./pin { Pin }
 import ./bounds { Bounds, Orientation, Position }
 import ./cell { Cell }
 import ./grid { is_padded, value_at }
-import ./layout { Region, regions_at }
+import ./fragment { Fragment, fragments_at }
+import ./label { are_labels_of, label_of, say_same }
 
 // Whichever way a table runs in the sheet, `heading` and `body` are lists of lines that have a
 // cell for each field.
@@ -50,6 +49,28 @@ spec fn are_records_of(
 }
 
 spec fn record_count(pieces: [Piece]) -> Int { pieces.sum(piece => piece.record_lines.size) }
+
+// Each piece has the table's heading over it in the grid, and so has the same number of fields.
+// Nothing is joined that has no heading.
+pub spec fn Table.has_one_heading(self, grid: [List<Cell>]) -> Bool {
+  (@pieces.size == 1 or @heading.size > 0) and every piece in @pieces {
+    piece.fields.size == @pieces[0].fields.size
+      and piece.heading_lines.size == @heading.size
+      and every depth, line in piece.heading_lines {
+        @heading[depth].size == piece.fields.size and every at, field in piece.fields {
+          label_of(@heading[depth][at]) == label_of(value_in(grid, @orientation, line, field))
+        }
+      }
+  }
+}
+
+pub spec fn Table.repeats_heading_of(self, other: Table) -> Bool {
+  @orientation == other.orientation and @heading.size > 0 and say_same(@heading, other.heading)
+}
+
+pub spec fn Table.is_pinned_apart(self, pins: [Pin]) -> Bool {
+  @pieces.size == 1 and any pin in pins { not pin.may_join and pin.bounds == @pieces[0].bounds }
+}
 
 pub spec fn Table.starts_by(self, other: Table) -> Bool {
   any piece in @pieces {
@@ -121,6 +142,7 @@ pub proof fn table_moves(
 ) {
   require is_padded(padded, grid, offset), table.moves_to(moved, offset), table.is_read_from(grid)
   claim moved.is_read_from(padded)
+  claim if table.has_one_heading(grid) { moved.has_one_heading(padded) }
 
   prove every at, piece in moved.pieces { piece.is_listed_from(padded, moved.orientation) } by {
     piece_moves(table.pieces[at], piece, table.orientation, grid, padded, offset)
@@ -147,22 +169,24 @@ pub fn Table.moved(self, offset: Position) -> Table {
   Table { ..self, pieces }
 }
 
-// Makes one table of regions that run the same way and have the same heading.
-pub fn extract_table(grid: [List<Cell>], regions: [Region]) -> Table {
-  proved require could_be_table(regions)
+// Makes one table of fragments that run the same way and have the same heading.
+pub fn extract_table(grid: [List<Cell>], fragments: [Fragment]) -> Table {
+  proved require could_be_table(fragments)
+  proved require every fragment in fragments { fragment.is_read_from(grid) }
+  claim result.is_read_from(grid) and result.has_one_heading(grid)
+  claim result.orientation == fragments[0].heading.orientation
+  claim result.pieces.size == fragments.size
+  claim every at, fragment in fragments { result.pieces[at].bounds == fragment.piece.bounds }
+  claim are_labels_of(fragments[0].heading.labels, result.heading)
+  claim every at: Position { result.pieces_at(at) == fragments_at(fragments, at) }
   claim every pin: Pin {
-    every region in regions {
-      if region.follows(pin) { result.honors(pin) }
+    every fragment in fragments {
+      if fragment.honors(pin) { result.honors(pin) }
     }
   }
 
-  claim every at: Position { result.pieces_at(at) == regions_at(regions, at) }
-  claim result.is_read_from(grid)
-  claim result.pieces.size == regions.size
-  claim every at, region in regions { result.pieces[at].bounds == region.bounds }
-
-  orientation = regions[0].orientation
-  pieces = regions.map(region => piece_of(grid, region))
+  orientation = fragments[0].heading.orientation
+  pieces = fragments.map(fragment => fragment.piece)
   heading = cells_of(grid, orientation, pieces[0].heading_lines, pieces[0].fields)
   body = records_of(grid, orientation, pieces)
   Table { pieces, orientation, heading, body }

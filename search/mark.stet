@@ -1,7 +1,7 @@
 // What the search knows of a nonempty cell: its type, its wording, and which cells equal it.
 
-import unicode
 import ../core/cell { Cell }
+import ../core/label { folded }
 
 // An error, or a placeholder such as "n/a", is `unknown`, and is at home in a field of any kind.
 pub type Kind = text | number | boolean | date | duration | unknown
@@ -49,7 +49,7 @@ pub fn Vocabulary.mark(edit self, cell: Cell, at: Int) -> Mark? {
 }
 
 fn Vocabulary.text_mark(edit self, text: Str, at: Int) -> Mark {
-  plain = unicode.name_key(text).replace("\u{a0}", " ").words().list().join(" ")
+  plain = folded(text)
   kind: Kind = if placeholders.has(plain) { :unknown } else { :text }
   wording: Wording = if kind is :text { wording_of(plain) } else { :plain }
 

@@ -20,6 +20,7 @@ pub fn search(grid: [List<Cell>], pins: [Pin]) -> Reading {
   claim every at: Position { result.accounts_for(grid, at) }
   claim every pin in pins { result.honors(pin) }
   claim result.is_read_from(grid)
+  claim result.joins_repeats(grid, pins)
   claim result.is_in_order()
 
   sheet = Sheet.new(grid)
@@ -104,7 +105,8 @@ fn lay_out(take carving: Carving, pins: [Pin], pinned: Layout) -> Draft {
     // The pins went in first, and nothing is ever taken out.
     invariant starts_with_pins(layout, pins)
 
-    _ = layout.offer(repeats.credit(candidates(sheet, table.bounds))[0].region)
+    best = repeats.credit(candidates(sheet, table.bounds))[0].region
+    _ = layout.offer(Region { ..best, may_join: true })
   }
 
   Draft { sheet, layout, scraps: parts.filter(part => not part.is_table()) }
@@ -121,7 +123,9 @@ fn pinned_areas(sheet: Sheet, pins: [Pin]) -> Layout {
 }
 
 spec fn starts_with_pins(layout: Layout, pins: [Pin]) -> Bool {
-  pins.size <= layout.regions.size and every at, pin in pins { layout.regions[at].follows(pin) }
+  pins.size <= layout.regions.size
+    and (every at, pin in pins { layout.regions[at].follows(pin) })
+    and every region in layout.regions[pins.size..] { region.may_join }
 }
 
 fn place_pins(sheet: Sheet, pins: [Pin], repeats: Repeats) -> Layout {

@@ -51,12 +51,22 @@ fn expect_order(reading: Reading) {
   expect reading.alternatives.map(alternative => alternative.shortfall).is_sorted()
 }
 
+fn expect_repeats_joined(reading: Reading, pins: [Pin]) {
+  apart = pins.filter(pin => not pin.may_join).map(pin => pin.bounds)
+  headings = reading.tables
+    .filter(table => not table.heading.is_empty() and not apart.has(table.pieces[0].bounds))
+    .map(table => (table.orientation, table.heading.map(line => line.map(folded))))
+  expect headings.all(heading => headings.count(other => other == heading) == 1)
+  expect reading.tables.all(table => table.pieces.size == 1 or not table.heading.is_empty())
+}
+
 fn expect_rules(grid: [List<Cell>], pins: [Pin], reading: Reading) {
   var unclaimed = filled_cells(grid)
   for table in reading.tables { cross_off(table, edit unclaimed) }
   for leftover in reading.leftovers { expect unclaimed.swap_remove(leftover.at) == leftover.cell }
   expect unclaimed.is_empty()
   expect_order(reading)
+  expect_repeats_joined(reading, pins)
 
   all = reading.tables.flat_map(table => table.bounds())
   expect all.all(bounds => all.count(other => other.overlaps(bounds)) == 1)
