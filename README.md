@@ -42,7 +42,7 @@ A `Cell` is empty, text, a number, a boolean, a date, a moment, a duration or an
 | `leftovers` | Every other nonempty `cell`, and where it's `at`. |
 | `alternatives` | Other orientations, headings and edges, splits, merges, and leftovers that were nearly a table, closest first. Each names the tables that it `replaces`, and has the `pins` to add to yours to get it. |
 
-A `Pin` can also fix the `orientation` and the `heading_depth`. It's a whole table, unless you set `may_join`.
+A `Pin` can also fix the `orientation` and the `heading_depth`. It's a whole table, unless you set `may_join`. The cells around a pin are read afresh, so other tables may change too, unless it `is_local`. A local pin just takes the place of the pieces that it overlaps, and any cells of theirs outside it are left over. An alternative's pins are local, so taking one changes only the tables that it `replaces`. If you save pins, save that field with them.
 
 ## How it decides
 It finds the blocks of touching cells, cuts off their titles and notes, cuts them again where a heading restarts, and carries tables over small gaps. Each way of reading a region then gets a score: up to 35 points for consistent types, 20 for its heading, 15 for blank margins, 15 for its shape and 5 for being full. A heading that another region repeats closes three quarters of the gap to 100. A table needs 50, and an alternative trails by at most 8.

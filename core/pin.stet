@@ -10,6 +10,9 @@ pub data Pin {
   heading_depth: Size? = none,
   // Lets it be one piece of a longer table, with other regions that have the same heading.
   may_join: Bool = false,
+  // Leaves the rest of the sheet as it's read without this pin. The pieces that it overlaps are
+  // dropped, and any cells of theirs outside it are left over. An alternative's pins are local.
+  is_local: Bool = false,
 }
 
 // Each number is a position in the list of pins.
@@ -29,6 +32,7 @@ pub fn Pin.moved(self, offset: Position) -> Pin { Pin { ..self, bounds: @bounds.
 // Returns the pins with their coordinates counted from `corner`.
 pub fn seen_from(pins: [Pin], corner: Position) -> List<Pin> {
   claim pins_move_to(result, pins, corner)
+  claim if are_apart(pins) { are_apart(result) }
 
   pins.map(pin => pin.moved(Position { row: -corner.row, column: -corner.column }))
 }

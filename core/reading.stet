@@ -25,7 +25,8 @@ pub data Alternative {
   difference: Difference,
   // The positions in `Reading.tables` of those that it would replace.
   replaces: List<Int>,
-  // The tables that would take their place. To get the whole reading, add these to your pins.
+  // The tables that would take their place. To get the whole reading, add these to your pins as
+  // they are. No other table changes.
   pins: List<Pin>,
   // How many points it trails by. It's negative if it scores better, but was ruled out.
   shortfall: Int,

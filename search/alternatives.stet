@@ -158,6 +158,7 @@ const fewest_cells = 3
 // Leftovers that were nearly a table. If they only lacked size, they're as far off as close can be.
 fn Choice.near_miss(self, scrap: Candidate) -> Alternative? {
   region = scrap.region
+  if @pinned.obstacle(region.bounds) is not none { return none }
   if scrap.form is :not_tabular or @sheet.cell_count(region.bounds) < fewest_cells { return none }
   if @sheet.lines(region.bounds, :down) is [row] and is_caption(row) { return none }
   missing = passing_score - region.score
@@ -176,5 +177,6 @@ fn pin_for(region: Region) -> Pin {
     bounds: region.bounds,
     orientation: region.orientation,
     heading_depth: region.heading_depth,
+    is_local: true,
   }
 }

@@ -23,6 +23,29 @@ pub fn search(grid: [List<Cell>], pins: [Pin]) -> Reading {
   claim result.joins_repeats(grid, pins)
   claim result.is_in_order()
 
+  Draft { sheet, layout, scraps, .. } = final_draft(grid, pins)
+  var reading = read_layout(grid, layout)
+  pinned = pinned_areas(sheet, pins)
+  reading.alternatives =
+    Choice { sheet, pinned, layout, tables: reading.tables, scraps }.alternatives()
+  reading
+}
+
+// Any pin can sway how the cells around it are read, so the local ones are only added afterward.
+fn final_draft(grid: [List<Cell>], pins: [Pin]) -> Draft {
+  proved require are_apart(pins)
+  claim starts_with_pins(result.layout, pins)
+
+  if not pins.any(pin => pin.is_local) { return settled_draft(grid, pins) }
+  var draft = settled_draft(grid, pins.filter(pin => not pin.is_local))
+  draft.layout = place(draft.sheet, pins, draft.repeats, draft.layout.regions)
+  draft
+}
+
+fn settled_draft(grid: [List<Cell>], pins: [Pin]) -> Draft {
+  proved require are_apart(pins)
+  claim starts_with_pins(result.layout, pins)
+
   sheet = Sheet.new(grid)
   pinned = pinned_areas(sheet, pins)
 
@@ -44,11 +67,7 @@ pub fn search(grid: [List<Cell>], pins: [Pin]) -> Reading {
     draft = settle_titles(grid, carve(Sheet.new(grid, spacers), years, pinned), years, pins, pinned)
   }
 
-  Draft { layout, scraps, .. } = draft
-  var reading = read_layout(grid, layout)
-  reading.alternatives =
-    Choice { sheet: draft.sheet, pinned, layout, tables: reading.tables, scraps }.alternatives()
-  reading
+  draft
 }
 
 // The years that are read as titles, and those that otherwise name sections.
@@ -69,7 +88,7 @@ fn carve(take typed: Sheet, years: Years, pinned: Layout) -> Carving {
 }
 
 // The regions that were found in a sheet, and the parts of it that were left over.
-data Draft { sheet: Sheet, layout: Layout, scraps: List<Candidate> }
+data Draft { sheet: Sheet, layout: Layout, scraps: List<Candidate>, repeats: Repeats }
 
 // Lays the sheet out, and does so again if some of the years turn out not to be titles.
 fn settle_titles(
@@ -100,16 +119,25 @@ fn lay_out(take carving: Carving, pins: [Pin], pinned: Layout) -> Draft {
   tables = parts.filter(part => part.is_table()).map(part => part.region)
   repeats = Repeats.new(place_pins(sheet, pins, Repeats.new([])).regions + tables)
 
+  credited = tables.map(table => repeats.credit(candidates(sheet, table.bounds))[0].region)
+  layout = place(sheet, pins, repeats, credited)
+  Draft { sheet, layout, scraps: parts.filter(part => not part.is_table()), repeats }
+}
+
+// Returns a layout of the pins, and of each of `tables` that's clear of them.
+fn place(sheet: Sheet, pins: [Pin], repeats: Repeats, take tables: List<Region>) -> Layout {
+  proved require are_apart(pins)
+  claim starts_with_pins(result, pins)
+
   var layout = place_pins(sheet, pins, repeats)
-  for table in tables {
+  for table in take tables {
     // The pins went in first, and nothing is ever taken out.
     invariant starts_with_pins(layout, pins)
 
-    best = repeats.credit(candidates(sheet, table.bounds))[0].region
-    _ = layout.offer(Region { ..best, may_join: true })
+    _ = layout.offer(Region { ..table, may_join: true })
   }
 
-  Draft { sheet, layout, scraps: parts.filter(part => not part.is_table()) }
+  layout
 }
 
 // Only the bounds count here, since a pin can't be read until its years have their kinds.

@@ -70,3 +70,15 @@ test "a line beyond a gap could be left out" {
 test "a form isn't offered as part of the table below it" {
   expect alternatives("Date|2026-01-01; Author|Cy; Version|3;; Name|Age; Ann|31; Bob|25") == []
 }
+
+test "turning one table doesn't turn another that has the same labels" {
+  grid = sheet("|n/a|Page 2|Q2|||Q2|n/a|n/a; n/a|n/a|n/a|Q2||n/a|Q2")
+  reading = find(grid)
+  table = each(0, 1)
+  turn = try reading.alternatives.first_where(
+    other => other.difference is :orientation and other.replaces == [table]
+  )
+  turned = find_with_pins(grid, turn.pins).tables
+  expect turned[table].orientation != reading.tables[table].orientation
+  expect turned[1 - table] == reading.tables[1 - table]
+}

@@ -56,7 +56,7 @@ pub fn some_pins(edit rng: Rng) -> List<Pin> {
   for _ in 0..rng.below(4) {
     (top, left) = (rng.below(side), rng.below(side))
     bounds = Bounds { top, left, bottom: top + 1 + rng.below(5), right: left + 1 + rng.below(5) }
-    var pin = Pin { bounds, may_join: rng.below(2) == 0 }
+    var pin = Pin { bounds, may_join: rng.below(2) == 0, is_local: rng.below(4) == 0 }
     if rng.below(2) == 0 {
       pin.orientation = if rng.below(2) == 0 { :down } else { :across }
     }

@@ -51,3 +51,13 @@ test "pins that overlap are refused" {
   pins = [Pin { bounds: range("B2:C3") }, Pin { bounds: range("C3:D4") }]
   expect find_with_pins(sheet(stock), pins) fails :overlapping(0, 1)
 }
+
+test "a local pin drops the pieces that it overlaps, and the rest aren't read again" {
+  grid = sheet("Item|Count; Nuts|40; Bolts|25; Pins|9; Tacks|3;; Item|Count; Caps|7")
+  pin = Pin { bounds: range("A1:B2") }
+  expect find_with_pins(grid, [pin]).leftovers.is_empty()
+
+  reading = find_with_pins(grid, [Pin { ..pin, is_local: true }])
+  expect outline(reading) == ["A1:B2 down [Item|Count] 1", "A7:B8 down [Item|Count] 1"]
+  expect leftovers(reading) == ["Bolts", "25", "Pins", "9", "Tacks", "3"]
+}

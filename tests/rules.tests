@@ -1,7 +1,7 @@
 // Tries the rules in NOTES.md on messy sheets, where tables and scraps land on top of one another.
 
-import random
-import sheet_tables { Cell, Pin, Position, Reading, Table, find, find_with_pins }
+import random { Rng }
+import sheet_tables { Alternative, Cell, Pin, Position, Reading, Table, find, find_with_pins }
 import ./messy { messy_sheet, noise, some_pins }
 
 fn filled_cells(grid: [List<Cell>]) -> Map<Position, Cell> {
@@ -82,26 +82,46 @@ fn expect_rules(grid: [List<Cell>], pins: [Pin], reading: Reading) {
   }
 }
 
+// Each of its pins becomes a table, those that it names go, and all the others stay as they were.
+fn expect_only_replaces(alternative: Alternative, before: Reading, after: Reading) {
+  added = alternative.pins.map(pin => pin.bounds)
+  var kept = List<Table>()
+  for at, table in before.tables {
+    if not alternative.replaces.has(at) { kept.push(table) }
+  }
+
+  expect after.tables.filter(table => not added.has(table.pieces[0].bounds)) == kept
+  expect after.tables.size == kept.size + added.size
+  expect alternative.replaces.all(table => not after.tables.has(before.tables[table]))
+}
+
+// Tries every alternative, and then takes one and tries those that are offered next.
+fn expect_rules_throughout(edit rng: Rng, grid: [List<Cell>]) {
+  var pins = some_pins(edit rng)
+  for _ in 0..2 {
+    reading = find_with_pins(grid, pins)
+    expect_rules(grid, pins, reading)
+    for alternative in reading.alternatives {
+      other = find_with_pins(grid, pins + alternative.pins)
+      expect_rules(grid, pins + alternative.pins, other)
+      expect_only_replaces(alternative, reading, other)
+    }
+
+    taken = rng.choice(reading.alternatives) else return
+    pins.extend(taken.pins)
+  }
+}
+
 test "the rules hold for a reading and for each of its alternatives" (seed: u64) {
   var rng = random.new(seed)
   grid = messy_sheet(edit rng)
-  pins = some_pins(edit rng)
-  reading = find_with_pins(grid, pins)
-  expect_rules(grid, pins, reading)
-  for alternative in reading.alternatives {
-    other = find_with_pins(grid, pins + alternative.pins)
-    expect_rules(grid, pins + alternative.pins, other)
-    expect alternative.replaces.all(table => not other.tables.has(reading.tables[table]))
-  }
+  expect_rules_throughout(edit rng, grid)
 }
 
 test "the rules hold for noise" (seed: u64) {
   var rng = random.new(seed)
   grid = noise(edit rng)
-  pins = some_pins(edit rng)
-  reading = find_with_pins(grid, pins)
-  expect_rules(grid, pins, reading)
-  for other in reading.alternatives { _ = find_with_pins(grid, pins + other.pins) }
+  expect_rules_throughout(edit rng, grid)
 }
 
 test "any values can be read, and every field has a name" (grid: List<List<Cell>>) {
