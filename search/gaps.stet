@@ -106,9 +106,8 @@ fn Chain.is_heading_of(self, sheet: Sheet, next: Bounds, below: [Line]) -> Bool 
   if @frame.height() > 3 or @frame.width() == 1 { return false }
 
   // By itself, a row such as "Item, 2024, 2025" reads as a table that runs across.
-  is_over_records = below[0].has_figures() or below[0].is_year_label()
   is_lone_row = @way is :down and @frame.height() == 1
-  if not @runs_this_way() and not (is_lone_row and is_over_records) { return false }
+  if not @runs_this_way() and not (is_lone_row and @leads_to_figures(sheet, next)) { return false }
 
   heading = @lines(sheet, @frame.top, @frame.bottom).filter(line => not line.is_year_label())
   second_field = if @way is :down { sheet.next_column(next.top, next.left) } else { next.left + 1 }
@@ -117,6 +116,12 @@ fn Chain.is_heading_of(self, sheet: Sheet, next: Bounds, below: [Line]) -> Bool 
     and @frame.left <= second_field
     and heading.all(line => is_clear_heading(line, first_record(below)))
     and fits(below, Fields.new(below[..1]))
+}
+
+// Whether figures start at `next`, or follow the years that do.
+fn Chain.leads_to_figures(self, sheet: Sheet, next: Bounds) -> Bool {
+  lines = @lines(sheet, next.top, next.top + sample_lines)
+  lines.first_where(line => not line.is_year_label())?.has_figures() == true
 }
 
 // Whether `below` is more records like the chain's.

@@ -46,18 +46,18 @@ fn settled_draft(grid: [List<Cell>], pins: [Pin]) -> Draft {
   proved require are_apart(pins)
   claim starts_with_pins(result.layout, pins)
 
-  sheet = Sheet.new(grid)
+  var sheet = Sheet.new(grid)
   pinned = pinned_areas(sheet, pins)
 
   // Only the tables can show what a year is, so each is tried as what it may be.
-  var years = Years.possible(sheet, pinned)
+  var years = Years.possible(edit sheet, pinned)
   var carving = carve(sheet, years, pinned)
 
   // Only the parts can show which blank columns are spacers, so they're found again if any is.
   spacers = find_spacers(carving.sheet, carving.parts.map(part => part.region.bounds), pinned)
   if not spacers.is_empty() {
-    spaced = Sheet.new(grid, spacers)
-    years = Years.possible(spaced, pinned)
+    var spaced = Sheet.new(grid, spacers)
+    years = Years.possible(edit spaced, pinned)
     carving = carve(spaced, years, pinned)
   }
 
@@ -73,8 +73,11 @@ fn settled_draft(grid: [List<Cell>], pins: [Pin]) -> Draft {
 // The years that are read as titles, and those that otherwise name sections.
 data Years { titles: List<Bounds>, sections: List<Section> }
 
-fn Years.possible(sheet: Sheet, pinned: Layout) -> Years {
-  Years { titles: possible_titles(sheet, pinned), sections: possible_sections(sheet) }
+// Each possible section is made a number first, so that how it was typed can't sway the titles.
+fn Years.possible(edit sheet: Sheet, pinned: Layout) -> Years {
+  sections = possible_sections(sheet)
+  for section in sections { sheet.read_year_as(section.at, :number) }
+  Years { titles: possible_titles(sheet, pinned), sections }
 }
 
 // A sheet and its unpinned parts, which go on over blank rows but not yet over blank columns.

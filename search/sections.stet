@@ -8,8 +8,8 @@ import ./gaps { widest_gap }
 import ./mark { Kind, Mark }
 import ./sheet { Line, Sheet }
 
-// A year that was typed as one kind, and is read as perhaps another.
-pub data Section { at: Position, typed: Kind, kind: Kind }
+// A year that's read as `kind`, or as `otherwise` if no table then has it among its records.
+pub data Section { at: Position, kind: Kind, otherwise: Kind }
 
 pub fn with_sections(take sheet: Sheet, sections: [Section]) -> Sheet {
   var marked = sheet
@@ -32,9 +32,12 @@ pub fn possible_sections(sheet: Sheet) -> List<Section> {
       row_below = at.row
       if not could_name_section(sheet, mark, at) {
         if mark.kind is not :unknown { below = mark.kind }
-      } else if likely_kind(sheet, at, column.marks.get(index - 1), below) is some(kind) {
-        found.push(Section { at, typed: mark.kind, kind })
+        continue
       }
+
+      kind = likely_kind(sheet, at, column.marks.get(index - 1), below) else :number
+      otherwise = if leads_wider_row(sheet, at) { kind } else { mark.kind }
+      found.push(Section { at, kind, otherwise })
     }
   }
 
@@ -56,6 +59,37 @@ fn could_name_section(sheet: Sheet, mark: Mark, at: Position) -> Bool {
     and (has_next_field(sheet, at, 1, 2) or not sheet.has_cell(at.row, at.column - 1))
 }
 
+// Whether a year stands alone over the start of a wider row, as a title or a section's name does.
+// How such a year was typed is never used, so it can't matter even where a table is misread.
+fn leads_wider_row(sheet: Sheet, at: Position) -> Bool {
+  // Under another year it may end a list of them, over the next table.
+  if has_year(sheet, at.row - 1, at.column) { return false }
+  for row in at.row + 1..=at.row + widest_gap + 1 {
+    if sheet.has_cell(row, sheet.previous_column(row, at.column)) { return false }
+    second = sheet.next_column(row, at.column)
+    if sheet.has_cell(row, second) { return not shares_heading(sheet, at, row) }
+
+    // The row's second field may be blank.
+    third = sheet.next_column(row, second)
+    if sheet.has_cell(row, third) { return not sheet.has_cell(at.row, third) }
+    if has_year(sheet, row, at.column) { return false }
+  }
+
+  false
+}
+
+fn has_year(sheet: Sheet, row: Int, column: Int) -> Bool {
+  sheet.mark_at(row, column)?.says_year() == true
+}
+
+// Whether the cells of `row` reach unbroken from under a year to under the next cell beside it.
+fn shares_heading(sheet: Sheet, at: Position, row: Int) -> Bool {
+  beside = Bounds { ..sheet.bounds(), top: at.row, left: at.column + 1, bottom: at.row + 1 }
+  next = sheet.lines(beside, :down).first()?.marks.first() else return false
+  under = Bounds { top: row, left: at.column, bottom: row + 1, right: next.at + 1 }
+  sheet.cell_count(under) >= sheet.width(under)
+}
+
 // Whether the next column has a cell in the rows `start..end`, which count from that of `at`.
 fn has_next_field(sheet: Sheet, at: Position, start: Int, end: Int) -> Bool {
   any row in at.row + start..at.row + end { sheet.has_cell(row, sheet.next_column(row, at.column)) }
@@ -71,8 +105,7 @@ fn likely_kind(sheet: Sheet, at: Position, previous: Mark?, below: Kind?) -> Kin
   if has_next_field(sheet, at, 1, 3) { below else :text } else { below }
 }
 
-// Returns `sections` with the kinds that the tables show, or none if they all have those already. A
-// year that names no section goes back to how it was typed.
+// Returns `sections` with the kinds that the tables show, or none if they all have those already.
 pub fn corrected_sections(sheet: Sheet, sections: [Section], layout: Layout) -> List<Section>? {
   if sections.is_empty() { return none }
   var kinds = Map<Position, Kind>()
@@ -82,7 +115,7 @@ pub fn corrected_sections(sheet: Sheet, sections: [Section], layout: Layout) -> 
     }
   }
 
-  corrected = sections.map(each => Section { ..each, kind: kinds.get(each.at) else each.typed })
+  corrected = sections.map(each => Section { ..each, kind: kinds.get(each.at) else each.otherwise })
   for index, section in sections {
     is_title = sheet.mark_at(section.at.row, section.at.column)?.wording == :title
     if section != corrected[index] and not is_title { return corrected }

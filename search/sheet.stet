@@ -44,6 +44,10 @@ pub fn Sheet.next_column(self, row: Int, column: Int) -> Int {
   if find_spacer(@spacers, column + 1, row, row + 1) is none { column + 1 } else { column + 2 }
 }
 
+pub fn Sheet.previous_column(self, row: Int, column: Int) -> Int {
+  if find_spacer(@spacers, column - 1, row, row + 1) is none { column - 1 } else { column - 2 }
+}
+
 // Returns the width of `bounds`, without the spacers inside it.
 pub fn Sheet.width(self, bounds: Bounds) -> Int {
   var width = bounds.width()
