@@ -4,7 +4,7 @@
 import ../core/bounds { Bounds }
 import ./captions { footnote_rows, is_caption, tallest_title, title_cuts }
 import ./gaps { widest_gap }
-import ./headings { natural_depth }
+import ./headings { is_distinct_text, natural_depth }
 import ./sheet { Line, Sheet }
 
 // Two rectangles with one column between them.
@@ -68,6 +68,10 @@ pub fn Seam.starts_level(self, sheet: Sheet, bottom: Int) -> Bool {
   heading_end =
     titles + max(natural_depth(table), table.find_where(row => row.has_figures()) else 0)
   if lower == left and left.width() == 1 { return start <= heading_end }
+
+  // In a table of text, what looks like the heading may be a title in two cells.
+  are_names = table is [first, second, ..] and is_distinct_text(first) and is_distinct_text(second)
+  if are_names and start == titles + 1 { return true }
 
   // If records are beside a heading, then what looked like their title is a heading too.
   is_headed =

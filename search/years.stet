@@ -24,7 +24,7 @@ pub fn possible_titles(sheet: Sheet, pinned: Layout) -> List<Bounds> {
       could_be_title_of(sheet, run, under, runs, years)
     } else {
       pinned.covers(Position { row: run.bottom, column: run.left })
-        or not follows_record(sheet, run)
+        or not (follows_record(sheet, run) or heads_blank_cell(sheet, run))
     }
 
     if is_possible { years.add(run) }
@@ -84,6 +84,11 @@ fn follows_record(sheet: Sheet, year: Bounds) -> Bool {
   right = sheet.next_column(year.top - 1, year.left) + 1
   above = Bounds { top: year.top - 1, left: year.left, bottom: year.top, right }
   sheet.lines(above, :down).any(row => not is_worded_caption(row))
+}
+
+// Whether the next row starts to the left of a year, and is blank under it.
+fn heads_blank_cell(sheet: Sheet, year: Bounds) -> Bool {
+  sheet.has_cell(year.bottom, sheet.previous_column(year.bottom, year.left))
 }
 
 fn is_worded_caption(row: Line) -> Bool { is_caption(row) and not is_value(row.marks[0]) }

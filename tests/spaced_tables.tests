@@ -8,6 +8,7 @@ import ./helpers { drawn, filled_in, pick, sheet }
 // Each has a heading, and a record in which `N` stands for any number.
 const shapes: List<(Text, Text)> = [
   ("Item|Count", "nut N|N"),
+  ("Item|2020", "nut N|N"),
   ("Item|Count|Price", "nut N|N|N"),
   ("Item|2024|2025", "nut N|N|N"),
   ("|2024|2025", "cash at bank N|N|N"),
@@ -16,6 +17,8 @@ const shapes: List<(Text, Text)> = [
   ("Name|Town", "name N|town N"),
   ("Name|Town|Role", "name N|town N|role N"),
   ("Id|Name|Paid", "N|name N|true"),
+  ("Id|Count", "N|N"),
+  ("Task|Done|Due", "task N|true|2026-01-05"),
   ("Day|In|Out", "2026-01-05|N|N"),
   ("Town|Sales|; |Q1|Q2", "town N|N|N"),
   ("Name|Height|Weight; |cm|kg", "name N|N|N"),
@@ -31,6 +34,8 @@ const titles: List<Text> = [
   "Stock; 2026-06-30;",
   "|Draft;",
   "All|All;",
+  "Staff|Draft;",
+  "Staff|Draft;;",
 ]
 
 const footnotes: List<Text> = [
@@ -102,15 +107,32 @@ fn compared(reading: Reading, place: fn(Int) -> Int) -> Reading {
   Reading { tables, leftovers, alternatives: [] }
 }
 
+fn expect_spacers_not_to_matter(edit rng: Rng, grid: [List<Cell>], width: Size) {
+  columns = spaced_columns(edit rng, width)
+  spaced = spread(grid, columns)
+  is_same = compared(find(spaced), at => at) == compared(find(grid), at => columns[at])
+  if not is_same {
+    panic("this reads differently without its spacers: {drawn(spaced)}")
+  }
+}
+
 test "spacers between a table and single columns change only the coordinates" (seed: u64) {
   var rng = random.new(seed)
   for (heading, record) in shapes {
     grid = sheet(new_drawing(edit rng, heading, record))
-    columns = spaced_columns(edit rng, record.count("|") + 1)
-    spaced = spread(grid, columns)
-    is_same = compared(find(spaced), at => at) == compared(find(grid), at => columns[at])
-    if not is_same {
-      panic("this reads differently without its spacers: {drawn(spaced)}")
-    }
+    expect_spacers_not_to_matter(edit rng, grid, record.count("|") + 1)
+  }
+}
+
+// A blank in the last record makes its column stop short, which README.md gives as a limit.
+test "spacers don't matter to a table with a blank cell before its last record" (seed: u64) {
+  var rng = random.new(seed)
+  for (heading, record) in shapes {
+    width = record.count("|") + 1
+    var records =
+      sheet(List.filled_by(2 + rng.below(4), _ => filled_in(edit rng, record)).join(";"))
+    records[rng.below(records.size - 1)][1 + rng.below(width - 1)] = :empty
+    grid = sheet(pick(edit rng, titles) + heading) + records + sheet(pick(edit rng, footnotes))
+    expect_spacers_not_to_matter(edit rng, grid, width)
   }
 }

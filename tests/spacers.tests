@@ -72,6 +72,37 @@ test "a single record keeps its label" {
   expect tables("All||All; Name||Town;; Ann||Oslo") == ["A2:C4 down [Name|Town] 1"]
 }
 
+test "a title in two cells doesn't part a column from a table of text" {
+  records = "Name|Town||Role; Ann|Oslo||Cook; Bob|Rome||Clerk; Cy|Lima||Nurse"
+  expect summary("Staff|Draft;; {records}") == "A3:D6 down [Name|Town|Role] 3, Staff, Draft"
+
+  // With no blank row under it, the title can't be told from the table, with a spacer or without.
+  spaced = tables("Staff|Draft; {records}")
+  expect spaced.size == 1 and spaced[0].starts_with("A1:D5")
+  expect tables("Staff|Draft; {records.replace("||", "|")}") == [spaced[0].replace("D5", "C5")]
+}
+
+test "a blank cell under a heading's year doesn't make that year a title" {
+  expect tables("|2024||2025; Cash|||558; Stock|905||44") == ["A1:D3 down [|2024|2025] 2"]
+}
+
+test "a pin mends each of the layouts in which a spacer is known to matter" {
+  (drawing, bounds, table) = each(
+    ("Name||Town; Ann||Oslo; Bob||Rome; Cy", "A1:C4", "[Name|Town] 3"),
+    (
+      "Name||Town||Role; Ann||Oslo||Cook; Bo||Rome; Cy||||Nurse; Di||Bern||Clerk",
+      "A1:E5",
+      "[Name|Town|Role] 4",
+    ),
+    ("||2024||2025;; Income;; Cash||||850; Stock||94||589", "A1:E6", "[|2024|2025] 3"),
+    ("Name||Town||Role|Team; Ann||Oslo||Cook|Red", "A1:F2", "[Name|Town|Role|Team] 1"),
+    ("Date:|2026-06-30; |2024||2025; Cash|346||71", "A2:D3", "[|2024|2025] 1"),
+  )
+  expect tables(drawing) != ["{bounds} down {table}"]
+  expect outline(find_with_pins(sheet(drawing), [Pin { bounds: range(bounds) }]))
+    == ["{bounds} down {table}"]
+}
+
 test "notes beside a table aren't a field" {
   expect tables("Item|Count||* Rounded; Nuts|4||* In June; Pins|9||Source: x")
     == ["A1:B3 down [Item|Count] 2"]
