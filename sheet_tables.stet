@@ -28,6 +28,7 @@ pub type Piece = piece.Piece
 
 // Finds the tables in `grid`, which is a list of rows. The rows may differ in length.
 pub fn find(grid: [List<Cell>]) -> Reading {
+  claim terminates
   claim identical(result, read_grid(grid, []))
   claim result.is_read_from(grid)
   claim result.joins_repeats(grid, [])
@@ -42,6 +43,7 @@ pub fn find(grid: [List<Cell>]) -> Reading {
 // Makes a table of each pin, and finds the tables in the rest of the grid. Fails if a pin covers no
 // cells, starts at a negative row or column, or overlaps another.
 pub fn find_with_pins(grid: [List<Cell>], pins: [Pin]) -> Reading fails PinError {
+  claim terminates
   claim succeeds == can_be_honored(pins)
   claim if succeeds { identical(result, read_grid(grid, pins)) }
   claim if succeeds { result.is_read_from(grid) }

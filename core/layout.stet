@@ -61,6 +61,7 @@ pub fn Layout.covers(self, at: Position) -> Bool {
 
 // Returns the bounds of a region that's in the way of `bounds`, if any is.
 pub fn Layout.obstacle(self, bounds: Bounds) -> Bounds? {
+  claim if result is some(other) { other.overlaps(bounds) }
   claim if result is none {
     every at: Position {
       if bounds.has(at) { regions_at(@regions, at) == 0 }

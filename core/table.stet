@@ -171,6 +171,7 @@ pub fn Table.moved(self, offset: Position) -> Table {
 
 // Makes one table of fragments that run the same way and have the same heading.
 pub fn extract_table(grid: [List<Cell>], fragments: [Fragment]) -> Table {
+  require fragments.size > 0
   proved require could_be_table(fragments)
   proved require every fragment in fragments { fragment.is_read_from(grid) }
   claim result.is_read_from(grid) and result.has_one_heading(grid)

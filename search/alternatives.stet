@@ -27,8 +27,8 @@ pub data Choice {
 pub fn Choice.alternatives(self) -> List<Alternative> {
   var found = List<Alternative>()
   for table in 0..@tables.size {
-    if @is_pinned(table) { continue }
-    pieces = @regions(table)
+    if @is_pinned(@tables[table]) { continue }
+    pieces = regions_of(@tables[table])
     if pieces is [chosen] {
       found.append(@rereadings(table, chosen))
       found.append(@other_edges(table, chosen))
@@ -51,17 +51,17 @@ pub fn Choice.alternatives(self) -> List<Alternative> {
   found.sorted_by(alternative => alternative.shortfall)
 }
 
-fn Choice.regions(self, table: Size) -> List<Region> {
-  @tables[table].pieces.map(piece => Region {
+fn regions_of(table: Table) -> List<Region> {
+  table.pieces.map(piece => Region {
     bounds: piece.bounds,
-    orientation: @tables[table].orientation,
+    orientation: table.orientation,
     heading_depth: piece.heading_lines.size,
     score: piece.score,
   })
 }
 
-fn Choice.is_pinned(self, table: Size) -> Bool {
-  @tables[table].pieces.any(piece => @pinned.obstacle(piece.bounds) is not none)
+fn Choice.is_pinned(self, table: Table) -> Bool {
+  table.pieces.any(piece => @pinned.obstacle(piece.bounds) is not none)
 }
 
 // The same bounds, with another orientation or heading.
@@ -129,7 +129,7 @@ fn Choice.merges(self, way: Orientation) -> List<Alternative> {
   var found = List<Alternative>(), latest = Map<(Int, Int), Size>()
   for table in 0..@tables.size {
     [only] = @tables[table].pieces else continue
-    if @is_pinned(table) { continue }
+    if @is_pinned(@tables[table]) { continue }
     frame = turned(only.bounds, way)
     span = (frame.left, frame.right)
     if latest.get(span) is some(earlier) and @merge(earlier, table, way) is some(merged) {
@@ -143,9 +143,10 @@ fn Choice.merges(self, way: Orientation) -> List<Alternative> {
 }
 
 fn Choice.merge(self, first: Size, second: Size, way: Orientation) -> Alternative? {
-  if @tables[first].orientation != @tables[second].orientation { return none }
-  upper = turned(@tables[first].pieces[0].bounds, way)
-  lower = turned(@tables[second].pieces[0].bounds, way)
+  (one, other) = (@tables[first], @tables[second])
+  ([above], [below]) = (one.pieces[..], other.pieces[..]) else return none
+  if one.orientation != other.orientation { return none }
+  (upper, lower) = (turned(above.bounds, way), turned(below.bounds, way))
   gap = Bounds { ..upper, top: upper.bottom, bottom: lower.top }
   if gap.height() > widest_gap or @layout.obstacle(turned(gap, way)) is not none { return none }
   whole = best_candidate(@sheet, turned(upper.hull(lower), way))
@@ -167,7 +168,7 @@ fn Choice.near_miss(self, scrap: Candidate) -> Alternative? {
 }
 
 fn Choice.replacing(self, tables: [Int], regions: [Region], difference: Difference) -> Alternative {
-  chosen = tables.flat_map(table => @regions(table))
+  chosen = tables.flat_map(table => regions_of(@tables[table]))
   shortfall = mean_score(@sheet, chosen) - mean_score(@sheet, regions)
   Alternative { difference, replaces: tables, pins: regions.map(pin_for), shortfall }
 }

@@ -8,18 +8,36 @@ import ./sheet { Sheet }
 // Returns the blocks inside `within`. None of them overlaps a region of `pinned`.
 pub fn find_blocks(sheet: Sheet, within: Bounds, pinned: Layout) -> List<Bounds> {
   var blocks = List<Bounds>(), areas: List<Bounds> = [within]
-  while areas.pop() is some(area) {
-    for block in merged(free_runs(sheet, area, pinned)) {
-      if middle_pin(block, pinned) is some(pin) {
-        areas.extend(around(block, pin))
-      } else {
-        blocks.push(block)
+  spec var longest = max(girth(within), 0)
+  while not areas.is_empty() {
+    // What's left around a pin is smaller than the area that it came from.
+    invariant longest >= -1 and every area in areas { girth(area) <= longest }
+    invariant areas.is_empty() or longest >= 0
+    decreases longest + 1
+
+    var sides = List<Bounds>()
+    for area in areas {
+      invariant every side in sides { 0 <= girth(side) < longest }
+
+      for block in merged(free_runs(sheet, area, pinned)).map(each => each.intersection(area)) {
+        invariant every side in sides { 0 <= girth(side) < longest }
+
+        if middle_pin(block, pinned) is some(pin) {
+          sides.extend(around(block, pin))
+        } else {
+          blocks.push(block)
+        }
       }
     }
+
+    areas = sides
+    spec longest -= 1
   }
 
   blocks
 }
+
+spec fn girth(bounds: Bounds) -> Int { bounds.bottom - bounds.top + bounds.right - bounds.left }
 
 // Returns each unbroken run of cells in a row, leaving out those that are pinned. A spacer doesn't
 // break a run.
@@ -44,6 +62,8 @@ pub fn free_runs(sheet: Sheet, area: Bounds, pinned: Layout) -> List<Bounds> {
 // Returns a pin that overlaps `block`, if any does. Always cutting at the first would scan the rest
 // of the block again for each pin, so this looks from halfway down, and then ever higher.
 fn middle_pin(block: Bounds, pinned: Layout) -> Bounds? {
+  claim if result is some(pin) { pin.overlaps(block) }
+
   first = try pinned.obstacle(block)
   var skipped = block.height() / 2
   while skipped > 0 {
@@ -58,6 +78,10 @@ fn middle_pin(block: Bounds, pinned: Layout) -> Bounds? {
 
 // Returns the parts of `block` that are above, below and beside `pin`.
 fn around(block: Bounds, pin: Bounds) -> List<Bounds> {
+  claim if pin.overlaps(block) {
+    every side in result { 0 <= girth(side) < girth(block) }
+  }
+
   hole = block.intersection(pin)
   sides = [
     Bounds { ..block, bottom: hole.top },
@@ -98,6 +122,7 @@ fn sweep(boxes: [Bounds]) -> List<Bounds> {
 
 // A union-find structure. The root of a cluster is its earliest box, and has the cluster's bounds.
 type Clusters { parents: List<Size> = [], bounds: List<Bounds> = [] }
+  where parents.size == bounds.size
 
 fn Clusters.add(edit self, box: Bounds) -> Size {
   id = @parents.size
@@ -107,8 +132,12 @@ fn Clusters.add(edit self, box: Bounds) -> Size {
 }
 
 fn Clusters.root(edit self, id: Size) -> Size {
+  require id < @parents.size
+  claim result <= id and @parents.size == (old @parents).size
+
   var at = id
   while @parents[at] < at {
+    invariant at <= id
     decreases at
 
     parent = @parents[at]

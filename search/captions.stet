@@ -26,6 +26,8 @@ pub fn is_caption(row: Line) -> Bool {
 }
 
 fn title_count(sheet: Sheet, rows: [Line], part: Bounds) -> Size {
+  claim result <= rows.size
+
   count =
     rows.find_where(row => not is_caption(row) or is_lone_label(sheet, row, part)) else return 0
   if rows[count].marks.size > 1 or is_lone_label(sheet, rows[count], part) { count } else { 0 }
@@ -33,6 +35,8 @@ fn title_count(sheet: Sheet, rows: [Line], part: Bounds) -> Size {
 
 // A year that's a title needs no wider row to show it, and the captions above it go with it.
 fn year_title_count(sheet: Sheet, rows: [Line], part: Bounds) -> Size {
+  claim result <= rows.size
+
   captions = rows[..rows.find_where(row => not is_caption(row)) else rows.size]
   last = captions.find_last_where(row => row.has_title()) else return 0
   if part.width() > 1 { return last + 1 }
@@ -101,7 +105,7 @@ fn is_marked_note(row: Line, first_row: Line) -> Bool {
     and mark.wording != first_row.marks[0].wording
 }
 
-fn is_footnote(row: Line, records: Fields, wordy_fields: Set<Int>) -> Bool {
+fn is_footnote(row: Line, records: Fields, wordy_fields: Set<Size>) -> Bool {
   row.marks.any(
     mark => mark.kind.clashes_with(records.kind_at(mark.at)) or match mark.wording {
       :prompt | :note | :title => true

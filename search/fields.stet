@@ -6,7 +6,7 @@ import ./sheet { Line }
 // A count for each Kind, in the order of its cases.
 type Counts = [Int; 6]
 
-pub type Fields { first: Int, counts: List<Counts> }
+pub type Fields { first: Size, counts: List<Counts> }
 
 pub fn Fields.new(lines: [Line]) -> Fields {
   first = lines.filter_map(line => line.marks.first()?.at).min()

@@ -46,7 +46,7 @@ pub fn bridge_gaps(
 }
 
 // Parts that follow one another, and the turned bounds that hold them all.
-type Chain { way: Orientation, frame: Bounds, parts: List<Candidate> }
+type Chain { way: Orientation, frame: Bounds, parts: List<Candidate> } where parts.size > 0
 
 fn Chain.precedence(self) -> Int {
   if @parts.size > 1 { 1 } else if @parts[0].is_table() { 0 } else { 2 }
@@ -103,6 +103,8 @@ fn Chain.lines(self, sheet: Sheet, top: Int, bottom: Int) -> List<Line> {
 // Whether the chain is just a heading, perhaps with a blank corner, and `below` starts its records.
 // The year of its first section may be on either side of the gap.
 fn Chain.is_heading_of(self, sheet: Sheet, next: Bounds, below: [Line]) -> Bool {
+  require below.size > 0
+
   if @frame.height() > 3 or @frame.width() == 1 { return false }
 
   // By itself, a row such as "Item, 2024, 2025" reads as a table that runs across.
@@ -126,6 +128,8 @@ fn Chain.leads_to_figures(self, sheet: Sheet, next: Bounds) -> Bool {
 
 // Whether `below` is more records like the chain's.
 fn Chain.goes_on_in(self, sheet: Sheet, next: Bounds, below: [Line]) -> Bool {
+  require below.size > 0
+
   is_one_cell = @frame.width() == 1 and @frame.height() == 1
   if next.left < @frame.left or is_one_cell or not @runs_this_way() { return false }
   sample = @lines(sheet, max(@frame.top, @frame.bottom - sample_lines), @frame.bottom)

@@ -17,6 +17,8 @@ const shortest_series = 4
 // Returns how much the first `depth` lines look like a heading for the rest, in percent.
 // `records` counts the rest, and `fields` lists those that any of the lines fill.
 pub fn heading_quality(lines: [Line], depth: Size, records: Fields, fields: [Int]) -> Int {
+  require depth <= lines.size, fields.size > 0
+
   if lines.is_empty() or is_prompt_and_answer(lines[0]) { return 0 }
   if depth == 0 {
     return if lines[0].marks.all(mark => mark.wording is :prompt) { 0 } else { no_heading }
@@ -51,6 +53,8 @@ pub fn stands_out(quality: Int) -> Bool { quality > text_over_text }
 // Returns how many lines the heading would take, going by their shapes: one, and another for each
 // line of subheadings or of units.
 pub fn natural_depth(lines: [Line]) -> Size {
+  claim 1 <= result <= max(lines.size, 1)
+
   for depth in 1..lines.size - 1 {
     if not extends_heading(lines[depth - 1], lines[depth], first_record(lines[depth + 1..])) {
       return depth
@@ -62,6 +66,8 @@ pub fn natural_depth(lines: [Line]) -> Size {
 
 // A year that names a section shows nothing of the fields, so the line after it stands in.
 pub fn first_record(lines: [Line]) -> Line {
+  require lines.size > 0
+
   [first, second, ..] = lines else return lines[0]
   is_name = first.is_year_label() and first.marks[0].at <= second.marks[0].at
   if is_name and second.has_figures() { second } else { first }
@@ -114,6 +120,8 @@ fn is_prompt_and_answer(line: Line) -> Bool {
 
 // Whether `line` is the top edge of a cross table, whose labels may be numbers.
 fn is_axis_of(line: Line, records: [Line], fields: [Int]) -> Bool {
+  require records.size > 0
+
   has_blank_corner = fields.size >= 3
     and line.marks.size == fields.size - 1
     and line.marks.all(mark => mark.at != fields[0] and mark.kind == line.marks[0].kind)

@@ -12,7 +12,7 @@ pub type Wording = plain | prompt | note | sentence | year | title
 
 pub data Mark {
   // Its position along its line.
-  at: Int,
+  at: Size,
   kind: Kind,
   // Marks of one kind have the same key if they say the same, apart from case and spacing.
   key: u64,
@@ -34,7 +34,7 @@ pub type Vocabulary { keys: Map<Text, u64> }
 
 pub fn Vocabulary.new() -> Vocabulary { Vocabulary { keys: Map() } }
 
-pub fn Vocabulary.mark(edit self, cell: Cell, at: Int) -> Mark? {
+pub fn Vocabulary.mark(edit self, cell: Cell, at: Size) -> Mark? {
   match cell {
     :empty => none
     :text(_) if cell.is_empty() => none
@@ -48,7 +48,7 @@ pub fn Vocabulary.mark(edit self, cell: Cell, at: Int) -> Mark? {
   }
 }
 
-fn Vocabulary.text_mark(edit self, text: Str, at: Int) -> Mark {
+fn Vocabulary.text_mark(edit self, text: Str, at: Size) -> Mark {
   plain = folded(text)
   kind: Kind = if placeholders.has(plain) { :unknown } else { :text }
   wording: Wording = if kind is :text { wording_of(plain) } else { :plain }

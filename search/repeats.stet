@@ -18,6 +18,8 @@ pub fn Repeats.new(regions: [Region]) -> Repeats {
 
 // Takes the readings of one region, best first, and ranks them again.
 pub fn Repeats.credit(self, take readings: List<Candidate>) -> List<Candidate> {
+  claim result.size == (old readings).size
+
   for at, edit reading in readings {
     own = if at == 0 { 1 } else { 0 }
     if @counts.get(reading.region.heading_key) is some(count) and count > own {

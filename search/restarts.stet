@@ -106,6 +106,8 @@ pub fn possible_headings(sheet: Sheet, part: Bounds) -> List<Int> {
 }
 
 fn could_start_table(earlier: [Line], row: Line, below: Line) -> Bool {
+  require earlier.size > 0
+
   if not is_row_of_names(row) { return false }
   if row.marks.any(mark => below.mark_at(mark.at) is some(next) and next.says_same(mark)) {
     return false

@@ -34,6 +34,8 @@ pub fn candidates(
   only: Orientation? = none,
   depth: Size? = none,
 ) -> List<Candidate> {
+  claim result.size > 0
+
   margins = blank_margins(sheet, bounds)
   var found = List<Candidate>()
   for orientation in Orientation.all {
@@ -62,6 +64,8 @@ pub fn candidates(
 }
 
 pub fn rank(edit found: List<Candidate>) {
+  claim found.size == (old found).size
+
   found.sort_by(candidate => (not candidate.is_table(), -candidate.region.score))
 }
 
@@ -72,6 +76,8 @@ pub fn mean_score(sheet: Sheet, regions: [Region]) -> Int {
 }
 
 fn plausible_depths(lines: [Line]) -> List<Size> {
+  claim result.size > 0 and result.all(depth => depth <= lines.size)
+
   if lines.is_empty() { return [0] }
   natural = natural_depth(lines)
   var depths: List<Size> = [natural, 0]
@@ -97,6 +103,8 @@ data View {
 const odd_depth = 60
 
 fn View.candidate(self, depth: Size) -> Candidate {
+  require depth <= @lines.size
+
   region = Region { bounds: @bounds, orientation: @orientation, heading_depth: depth, score: 0 }
   if @lines.is_empty() { return Candidate { region, form: :not_tabular } }
 
@@ -123,6 +131,8 @@ fn View.candidate(self, depth: Size) -> Candidate {
 
 // Labels are placed by counting filled fields, so a spacer doesn't make two headings differ.
 fn View.heading_key(self, depth: Size) -> List<u64> {
+  require depth <= @lines.size
+
   var key = List<u64>()
   for line in @lines[..depth] {
     key.extend([u64(Int(@orientation)), u64(@fields.size), u64(line.marks.size)])

@@ -11,8 +11,8 @@ pub type Sheet {
   pub readonly spacers: List<Bounds>,
 }
 
-// The marks that one row or column has within some bounds, in order.
-pub data Line { at: Int, marks: [Mark] }
+// The marks that one row or column has within some bounds, in order. A blank one is never a Line.
+pub data Line { at: Size, marks: [Mark] } where marks.size > 0
 
 // Each spacer is one column wide. They come from left to right, and from the top down.
 pub fn Sheet.new(grid: [List<Cell>], take spacers: List<Bounds> = []) -> Sheet {
@@ -85,9 +85,7 @@ fn change_mark(edit marks: List<Mark>, at: Int, kind: Kind, wording: Wording) {
   mark.wording = wording
 }
 
-pub fn Sheet.mark_at(self, row: Int, column: Int) -> Mark? {
-  Line { at: row, marks: try @rows.get(row) }.mark_at(column)
-}
+pub fn Sheet.mark_at(self, row: Int, column: Int) -> Mark? { find_mark(try @rows.get(row), column) }
 
 pub fn Sheet.has_cell(self, row: Int, column: Int) -> Bool { @mark_at(row, column) is not none }
 
@@ -158,7 +156,9 @@ pub fn Line.has_figures(self) -> Bool {
 // Whether it holds just a year that isn't read as a number.
 pub fn Line.is_year_label(self) -> Bool { @marks is [mark] and mark.wording is :year | :title }
 
-pub fn Line.mark_at(self, field: Int) -> Mark? {
-  mark = try @marks.get(@marks.partition_point(each => each.at < field))
-  if mark.at == field { mark } else { none }
+pub fn Line.mark_at(self, field: Int) -> Mark? { find_mark(@marks, field) }
+
+fn find_mark(marks: [Mark], at: Int) -> Mark? {
+  mark = try marks.get(marks.partition_point(each => each.at < at))
+  if mark.at == at { mark } else { none }
 }

@@ -59,6 +59,8 @@ fn stretches(sheet: Sheet, seams: [Seam]) -> List<[Seam]> {
 }
 
 fn goes_on_in(sheet: Sheet, stretch: [Seam], next: Seam) -> Bool {
+  require stretch.size > 0
+
   last = stretch[stretch.size - 1]
   between = Bounds { ..last.gap(), top: last.gap().bottom, bottom: next.gap().top }
   both = last.hull(next)

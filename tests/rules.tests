@@ -1,7 +1,9 @@
 // Tries the rules in NOTES.md on messy sheets, where tables and scraps land on top of one another.
 
 import random { Rng }
-import sheet_tables { Alternative, Cell, Pin, Position, Reading, Table, find, find_with_pins }
+import sheet_tables {
+  Alternative, Bounds, Cell, Pin, Position, Reading, Table, find, find_with_pins,
+}
 import ./messy { messy_sheet, noise, some_pins }
 
 fn filled_cells(grid: [List<Cell>]) -> Map<Position, Cell> {
@@ -142,4 +144,30 @@ test "margins change only the coordinates" (seed: u64, top: Margin, left: Margin
   expect find(padded) == find(grid).moved(offset)
   expect find_with_pins(padded, pins.map(pin => pin.moved(offset)))
     == find_with_pins(grid, pins).moved(offset)
+}
+
+// A pin's numbers are the only large ones that a caller can give the search.
+test "pins may reach the largest row and column, or lie there" (seed: u64) {
+  var rng = random.new(seed), pins = List<Pin>()
+  grid = messy_sheet(edit rng)
+  for pin in some_pins(edit rng) {
+    (top, bottom) = stretched(edit rng, pin.bounds.top, pin.bounds.bottom)
+    (left, right) = stretched(edit rng, pin.bounds.left, pin.bounds.right)
+    bounds = Bounds { top, left, bottom, right }
+    heading_depth: Size? = if rng.below(4) == 0 { 1 << 56 } else { pin.heading_depth }
+    if not pins.any(other => other.bounds.overlaps(bounds)) {
+      pins.push(Pin { ..pin, bounds, heading_depth })
+    }
+  }
+
+  expect_rules(grid, pins, find_with_pins(grid, pins))
+}
+
+fn stretched(edit rng: Rng, start: Int, end: Int) -> (Int, Int) {
+  match rng.below(5) {
+    0 => (0, Int.max_value())
+    1 => (start, Int.max_value())
+    2 => (Int.max_value() - 1, Int.max_value())
+    else => (start, end)
+  }
 }
