@@ -46,3 +46,32 @@ test "a pin is only joined if it says that it may be" {
   expect find_with_pins(sheet(paged), [Pin { bounds, may_join: true }])
     == Reading { ..find(sheet(paged)), alternatives: [] }
 }
+
+// The proofs about joining take for granted which cells say the same.
+test "two labels are the same only if they have the same type and value" {
+  labels = sheet("a|b|a b|ab|é|e|1|2|2025|true|false|2026-01-01|2026-01-02|#REF!|#N/A||n/a|-")[0]
+    + [
+      :text("1"),
+      :text("2025"),
+      :text("true"),
+      :text("#REF!"),
+      :moment(Moment.from_seconds(1)),
+      :moment(Moment.from_seconds(2)),
+      :duration(1s),
+      :duration(2s),
+    ]
+  pins = ["A1:B2", "A4:B5"].map(name => Pin {
+    bounds: range(name),
+    orientation: :down,
+    heading_depth: 1,
+    may_join: true,
+  })
+
+  var grid = sheet("Item|x; Nuts|4;; Item|x; Pins|9")
+  for one in labels {
+    for other in labels {
+      (grid[0][1], grid[3][1]) = (one, other)
+      expect find_with_pins(grid, pins).tables.size == if one == other { 1 } else { 2 }
+    }
+  }
+}

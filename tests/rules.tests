@@ -51,6 +51,22 @@ fn expect_order(reading: Reading) {
     .is_sorted()
   expect reading.leftovers.map(leftover => (leftover.at.row, leftover.at.column)).is_sorted()
   expect reading.alternatives.map(alternative => alternative.shortfall).is_sorted()
+  for table in reading.tables { expect_page_order(table.bounds()) }
+}
+
+// Pieces that share a row go from left to right. If none do, they go from the top down.
+fn expect_page_order(pieces: [Bounds]) {
+  var are_stacked = true
+  for at, piece in pieces {
+    for later in pieces[at + 1..].filter(
+      each => each.top < piece.bottom and piece.top < each.bottom
+    ) {
+      expect piece.left < later.left
+      are_stacked = false
+    }
+  }
+
+  if are_stacked { expect pieces.map(piece => piece.top).is_sorted() }
 }
 
 fn expect_repeats_joined(reading: Reading, pins: [Pin]) {
