@@ -34,6 +34,8 @@ pub fn find_blocks(sheet: Sheet, within: Bounds, pinned: Layout) -> List<Bounds>
     spec longest -= 1
   }
 
+  // The later stages are quicker if they go down the sheet, and not round by round.
+  blocks.sort_by(block => block.top)
   blocks
 }
 
