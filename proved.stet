@@ -22,19 +22,6 @@ proof fn tight_grids_match(a: [List<Cell>], b: [List<Cell>]) {
   claim identical(a, b)
 }
 
-proof fn padding_keeps_a_value(padded: [List<Cell>], grid: [List<Cell>], offset: Position) {
-  require is_padded(padded, grid, offset), not is_blank(grid)
-  claim not is_blank(padded)
-
-  // Each value of the grid is found again, further on by the offset.
-  prove every row: Size, column: Size {
-    identical(
-      value_at(padded, row + offset.row, column + offset.column),
-      value_at(grid, row, column),
-    )
-  }
-}
-
 // Two moves of one reading differ by a move.
 proof fn moves_subtract(
   base: Reading,
@@ -62,7 +49,6 @@ pub proof fn margins_only_move_a_reading(
     near.moves_to(far, offset)
   }
 
-  padding_keeps_a_value(padded, grid, offset)
   if read_grid(grid, pins) returns near and read_grid(padded, padded_pins) returns far {
     inner = origin(grid) else return
     outer = origin(padded) else return

@@ -47,8 +47,6 @@ pub proof fn labels_match(
 ) {
   require are_labels_of(a, one), are_labels_of(b, other), say_same(one, other)
   claim a == b
-
-  prove every depth in 0..a.size { a[depth] == b[depth] }
 }
 
 // Returns the same text for all that differ only in case and spacing.

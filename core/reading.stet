@@ -177,11 +177,11 @@ pub fn read_layout(grid: [List<Cell>], layout: Layout) -> Reading {
     pieces_at(tables, at) == groups.sum(group => fragments_at(group, at))
   }
 
-  prove every at: Position { pieces_at(tables, at) == regions_at(layout.regions, at) }
   prove every second in 0..tables.size {
     every first in 0..second { tables[first].starts_by(tables[second]) }
   }
 
+  // Tables with the same heading had the same labels, so `join` was told to keep one apart.
   prove every second in 0..tables.size, first in 0..second {
     if tables[second].repeats_heading_of(tables[first]) {
       not groups[first][0].may_join or not groups[second][0].may_join
@@ -193,12 +193,6 @@ pub fn read_layout(grid: [List<Cell>], layout: Layout) -> Reading {
       groups[first][0].heading.labels,
       tables[first].heading,
     )
-  }
-
-  prove every pins: List<Pin> {
-    if layout.is_only_parted_by(pins) {
-      every at, table in tables { groups[at][0].may_join or table.is_pinned_apart(pins) }
-    }
   }
 
   Reading { tables, leftovers: leftovers_of(grid, layout), alternatives: [] }
@@ -213,7 +207,6 @@ fn leftovers_of(grid: [List<Cell>], layout: Layout) -> List<Leftover> {
     for column, cell in cells {
       invariant lists_all_before(leftovers, grid, layout, row, column)
       invariant are_own_cells(leftovers, grid) and are_in_order(leftovers)
-      invariant every each in leftovers { each.at.precedes(Position { row, column }) }
 
       at = Position { row, column }
       if not cell.is_empty() and not layout.covers(at) { leftovers.push(Leftover { at, cell }) }

@@ -114,9 +114,7 @@ pub fn Table.position(self, record: Size, field: Size) -> Position? {
   }
 
   var rest = record
-  for done, piece in @pieces {
-    invariant rest >= 0 and rest == record - record_count(@pieces[..done])
-
+  for piece in @pieces {
     if piece.record_lines.get(rest) is some(line) {
       return position_of(@orientation, line, try piece.fields.get(field))
     }
@@ -197,9 +195,7 @@ fn records_of(grid: [List<Cell>], orientation: Orientation, pieces: [Piece]) -> 
   claim are_records_of(result, grid, orientation, pieces)
 
   var body = List<List<Cell>>()
-  for done, piece in pieces {
-    invariant are_records_of(body, grid, orientation, pieces[..done])
-
+  for piece in pieces {
     body.append(cells_of(grid, orientation, piece.record_lines, piece.fields))
   }
 

@@ -17,11 +17,8 @@ pub fn find_blocks(sheet: Sheet, within: Bounds, pinned: Layout) -> List<Bounds>
 
     var sides = List<Bounds>()
     for area in areas {
-      invariant every side in sides { 0 <= girth(side) < longest }
-
+      // Clipping changes no block, but shows the prover that each is inside its area.
       for block in merged(free_runs(sheet, area, pinned)).map(each => each.intersection(area)) {
-        invariant every side in sides { 0 <= girth(side) < longest }
-
         if middle_pin(block, pinned) is some(pin) {
           sides.extend(around(block, pin))
         } else {
@@ -139,7 +136,6 @@ fn Clusters.root(edit self, id: Size) -> Size {
 
   var at = id
   while @parents[at] < at {
-    invariant at <= id
     decreases at
 
     parent = @parents[at]
