@@ -3,6 +3,8 @@
 ## Open questions
 - Whose field is a single column between two tables of its height, a blank column from each? It's taken to be the left one's, unless it's text and the right one is bare figures.
 - Does a year after a blank row name a section if the records under it are all text, as in "2026", "Cy|Oslo", "Di|Bern"? The first of them looks like a new heading, so the year is taken as its title.
+- Should a column whose last cell is blank stay with its table across a spacer? Rule 7 says so, but it looks just like a list that stops short, so it may be parted. README.md gives this and the other layouts where rules 7 and 8 are known to fail.
+- Is "Staff|Draft" straight over "Name|Town|Role" and records of text a title, or a heading that lacks a label? It's kept in the table, which may then be read as running across. By rule 7 a spacer before "Role" changes nothing, so a separate list in that place is taken for a field too.
 
 ## Rules that must always hold
 1. None of my cells is lost or counted twice: each nonempty cell is in exactly one table, or else in the leftovers.
@@ -13,6 +15,9 @@
 6. A year that's a title gives the same tables, and leftovers in the same places, whether it's a number or text.
 7. A spacer between a table and one column of its own changes nothing in my tables and leftovers but the coordinates.
 8. A year that names a section gives the same tables, whether it's a number or text.
+9. Pieces are joined only if they have the same heading and number of fields, and tables with the same heading are joined unless I pin one apart.
+10. Taking an alternative changes only the tables that it says it replaces.
+11. Tables and leftovers come in the order of the page.
 
 ## Other rules
 - A cell that holds only white space is empty.
@@ -20,6 +25,7 @@
 - Blocks with the same heading under different titles, such as "2025" and "2026", are joined, and keeping them apart is offered as an alternative.
 - A table that reads equally well both ways runs down. If it's all text, its first line is taken as the heading.
 - Headings repeat if their labels are the same and in the same order, apart from case and spacing. Such pieces are joined however far apart they are, from the top down, and from left to right where they're side by side.
+- Labels of different types differ, so the number 2025 doesn't repeat the text "2025". A date is the same as its first moment, and times are compared to the millisecond.
 - A heading with no records under it is left over, even if it's a repeat.
 - Records go on after a gap of up to three lines with no heading, if their types fit. Totals and the names of sections are records of the body.
 - A column of nothing but notes or sentences, to the right of a table and a blank column away, isn't one of its fields.

@@ -68,18 +68,27 @@ These are guesses, so let a person see the alternatives where it matters. Tables
 A million cells take one to four seconds, or ten to thirty if thousands of tables or spacers share each row. A sheet is read again if it has a spacer, or if a year in it looks like a title or a section's name and turns out not to be one.
 
 ## What's proved
-For every call that returns:
+Every call of `find` and `find_with_pins` ends. For every one that returns, and doesn't panic:
 - No cell is inside two regions, whether of one table or of two.
-- Every nonempty cell is inside exactly one table's bounds, or else its position is listed exactly once in the leftovers.
+- Every nonempty cell is inside exactly one table's bounds, or else it's listed exactly once in the leftovers, with its own value and position.
+- Each piece lists just the lines and fields that hold something inside its bounds, in order. A table's heading is the sheet's own cells from its first piece, and its body is those of every piece's records, with none lost or repeated. `position` gives the place of each cell of the body. A repeat of the heading isn't returned again, and white space comes back as an empty cell.
+- Joined pieces have the same number of fields, and a heading with the same labels. Two tables that run the same way have the same heading only if a pin keeps one of them apart.
+- Tables are in order of where their highest pieces start, and leftovers in order of their positions, by row and then by column.
 - Each pin comes back as a piece with exactly its bounds, and is a table by itself unless it may join. It has the orientation that was asked for, and the heading depth if it has that many lines.
 - Pins are refused exactly when one covers no cells, starts at a negative row or column, or overlaps another.
 - Adding empty margins to a grid that holds anything, and moving the pins along, changes only the coordinates. That includes the scores and the alternatives.
 
+The proofs stop short of the search's guesses. They would still hold if it chose the wrong bounds or headings, or left every unpinned cell over. They also take for granted which cells are empty, and which labels are the same.
+
 ## What's only tested
 - That it finds the tables a person would, by examples and by tables planted in random sheets.
-- That a spacer changes nothing in the tables and leftovers but their coordinates.
-- That a year over a table is a title, and gives the same reading as a number and as text.
-- That a year that names a section is a record, and gives the same tables as a number and as text.
-- That headings, bodies and leftovers hold the sheet's own cells from the places that they report, with none missing but the repeats of a heading.
-- That an alternative's pins are accepted, and that margins don't matter to a wholly empty grid.
-- That a call ends, and doesn't panic. Indexes and arithmetic are checked at run time.
+- That a spacer changes nothing in the tables and leftovers but their coordinates. That's tried on drawn tables with titles, footnotes, sections, pages or a blank cell. It's known to fail in the layouts under "How it decides", and in a few others that have several blank or "n/a" cells.
+- That a year over a table is a title, and that one that names a section is a record, on planted tables.
+- That such a year gives the same reading as a number and as text. That's tried on those tables, and on messy sheets and noise, with the limit under "How it decides".
+- That an alternative's pins are accepted, and that taking it changes just the tables that it `replaces`.
+- That a table's pieces are in page order, that the closest alternative is first, and what `names()` gives.
+- That white space is empty, and that labels are the same just if they differ only in case and spacing.
+- That margins don't matter to a wholly empty grid.
+
+## What's checked at run time
+It isn't proved that a call never panics. The indexes, sizes and sums that the compiler couldn't prove safe keep a guard, and `stet review --guards` lists them. Most are sums of coordinates or scores. No test makes one fail, with noise, arbitrary values or pins at the largest row and column. That list also has the loop in search/blocks.stet, since only `stet prove` searches long enough to show that it ends.
