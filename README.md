@@ -61,7 +61,7 @@ A year names a section if it's under a table's heading, in its first column, wit
 - A year that touches the table above, with a blank row under it, is that table's last record, and not the next one's title.
 - Nothing shows where the heading of a single column of plain text is, so no title is cut off one that stands by itself.
 - A heading that looks like a record, such as "Item" and the number 2020, isn't found. Its table has no heading, whichever way the sections' years are typed.
-- How a year was typed is never used if a wider record follows it within four rows. It can still matter if the table is otherwise misread and the year is straight under another, or those rows have nothing in their second and third fields.
+- In a table that's misread anyway, how a section's year was typed can still matter in two cases: if it's straight under another year, or if the next four rows have nothing in their second and third fields.
 
 These are guesses, so let a person see the alternatives where it matters. Tables that touch side by side, with different headings on the same row, are read as one until you pin one of them. The few words that it knows, such as "n/a" and "Page 2", are English.
 

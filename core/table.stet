@@ -113,6 +113,13 @@ pub fn Table.position(self, record: Size, field: Size) -> Position? {
     }
   }
 
+  claim every done, piece in @pieces {
+    index = record - record_count(@pieces[..done])
+    if 0 <= index < piece.record_lines.size and field < piece.fields.size {
+      result == position_of(@orientation, piece.record_lines[index], piece.fields[field])
+    }
+  }
+
   var rest = record
   for piece in @pieces {
     if piece.record_lines.get(rest) is some(line) {
