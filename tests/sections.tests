@@ -1,5 +1,5 @@
 import sheet_tables { Cell, Pin, find, find_with_pins }
-import ./helpers { outline, range, sheet, summary, tables }
+import ./helpers { drawn, outline, range, sheet, summary, tables }
 
 test "years name sections that blank rows set apart, and are still numbers" {
   (under_heading, bounds) = each(("", "A1:C8"), (";", "A1:C9"))
@@ -52,4 +52,24 @@ test "years name the sections of a pinned table too" {
 test "a year in a field of numbers is a plain value" {
   expect summary("Founded; 1990; 1995; 2001; Unaudited") == "A1:A4 down [Founded] 3, Unaudited"
   expect summary("Sum; 5; 8; 2000; Unaudited") == "A1:A4 down [Sum] 3, Unaudited"
+}
+
+test "the names of sections leave a line of units in the heading" {
+  heading = "Name|Height|Weight; |cm|kg"
+  names = "[Name|Height / cm|Weight / kg]"
+  short = "{heading}; Boys; Al|120|30; Bo|130|33; Girls; Cy|121|29; Di|119|28"
+  expect summary(short) == "A1:C8 down {names} 6"
+  expect drawn(find(sheet(short)).tables[0].body)
+    == "Boys||; Al|120|30; Bo|130|33; Girls||; Cy|121|29; Di|119|28"
+
+  boys = "Boys; Al|120|30; Bo|130|33; Ed|125|31; Jo|118|27"
+  girls = "Girls; Cy|121|29; Di|119|28; Flo|124|30; Ida|126|32"
+  expect summary("{heading}; {boys}; {girls}") == "A1:C12 down {names} 10"
+}
+
+test "a line of units stays in the heading over blank rows and a spacer" {
+  boys = "Boys; Al||120|30; Bo||130|33; Ed||125|31"
+  girls = "Girls; Cy||121|29; Di||119|28; Flo||124|30"
+  expect summary("Growth study; Name||Height|Weight; ||cm|kg;; {boys};; {girls}")
+    == "A2:D13 down [Name|Height / cm|Weight / kg] 8, Growth study"
 }
