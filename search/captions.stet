@@ -4,7 +4,7 @@
 import ../core/bounds { Bounds }
 import ./fields { Fields }
 import ./headings {
-  extends_heading, first_record, is_clear_heading, is_distinct_text, natural_depth,
+  extends_heading, first_record, is_clear_heading, is_distinct_text, leading_names, natural_depth,
 }
 import ./sheet { Line, Sheet }
 
@@ -39,6 +39,10 @@ fn year_title_count(sheet: Sheet, rows: [Line], part: Bounds) -> Size {
 
   captions = rows[..rows.find_where(row => not is_caption(row)) else rows.size]
   last = captions.find_last_where(row => row.has_title()) else return 0
+
+  // Between a heading of one cell and its records, it names a section.
+  is_headed = captions[..last].any(row => is_lone_label(sheet, row, part))
+  if is_headed and leading_names(rows[last..]) > 0 { return 0 }
   if part.width() > 1 { return last + 1 }
 
   // In one column it may be part of a list, unless more fields start below it, past a spacer.
@@ -58,7 +62,8 @@ fn heading_after_preamble(rows: [Line]) -> Int? {
   for at in natural_depth(rows)..rows.size - 1 {
     if not ends_preamble(rows[..at], rows[at], first_record(rows[at + 1..])) { continue }
     var start = at
-    while start > 1 and extends_heading(rows[start - 1], rows[start], rows[start + 1]) {
+    while start > 1
+        and extends_heading(rows[start - 1], rows[start], first_record(rows[start + 1..])) {
       start -= 1
     }
 

@@ -7,7 +7,7 @@ import ../core/bounds { Bounds, Orientation }
 import ../core/layout { Layout }
 import ./captions { is_caption }
 import ./fields { Fields }
-import ./headings { first_record, is_clear_heading }
+import ./headings { first_record, is_clear_heading, without_names }
 import ./score { Candidate, best_candidate }
 import ./sheet { Line, Sheet, turned }
 
@@ -81,8 +81,7 @@ fn Chain.takes(self, sheet: Sheet, part: Candidate) -> Bool {
   next = turned(part.region.bounds, @way)
   if next.top - @frame.bottom > widest_gap or next.right > @frame.right { return false }
 
-  // A blank cell may have split the next lines into several parts, so this reads their full width.
-  below = @lines(sheet, next.top, min(next.top + 2, next.bottom))
+  below = @opening_lines(sheet, next)
   [first, ..] = below else return false
   start = @lines(sheet, @frame.top, @frame.top + 1)
   if start.any(heading => first.says_same(heading)) { return false }
@@ -92,6 +91,20 @@ fn Chain.takes(self, sheet: Sheet, part: Candidate) -> Bool {
 
   if below.get(1) is some(second) and is_clear_heading(first, second) { return false }
   @is_heading_of(sheet, next, below) or @goes_on_in(sheet, next, below)
+}
+
+// Returns the first two lines of `next`, apart from the names of sections. A blank cell may have
+// split them into several parts, so this reads their full width.
+fn Chain.opening_lines(self, sheet: Sheet, next: Bounds) -> List<Line> {
+  from sheet
+
+  if @way is :across {
+    return @lines(sheet, next.top, min(next.top + 2, next.bottom))
+  }
+
+  var rows = without_names(@lines(sheet, next.top, min(next.top + sample_lines, next.bottom)))
+  rows.truncate(2)
+  rows
 }
 
 fn Chain.lines(self, sheet: Sheet, top: Int, bottom: Int) -> List<Line> {

@@ -64,13 +64,32 @@ pub fn natural_depth(lines: [Line]) -> Size {
   max(lines.size - 1, 1)
 }
 
-// A year that names a section shows nothing of the fields, so the line after it stands in.
+// The name of a section shows nothing of the fields, so the record after it stands in.
 pub fn first_record(lines: [Line]) -> Line {
   require lines.size > 0
 
-  [first, second, ..] = lines else return lines[0]
-  is_name = first.is_year_label() and first.marks[0].at <= second.marks[0].at
-  if is_name and second.has_figures() { second } else { first }
+  lines[leading_names(lines)]
+}
+
+// Counts the first lines that name sections: those that figures follow, with no new heading.
+pub fn leading_names(lines: [Line]) -> Size {
+  claim result == 0 or result < lines.size
+
+  count = lines.find_where(line => not line.is_lone_name()) else return 0
+  record = lines[count]
+  if count == 0 or not record.has_values() { return 0 }
+  if not lines[..count].all(name => name.could_name(record)) { return 0 }
+  below = lines[count + 1..].first_where(line => not line.is_lone_name()) else return count
+  if below.has_values() and is_clear_heading(record, below) { 0 } else { count }
+}
+
+// Returns the rows of one table without those that name its sections. A table of text keeps them,
+// and so does the end of a table, where no record follows.
+pub fn without_names(take rows: List<Line>) -> List<Line> {
+  last = rows.last_where(row => row.marks.size > 1 and row.has_values())?.at else return rows
+  column = rows.map(row => row.marks[0].at).min()
+  rows.retain(row => not (row.is_lone_name() and row.marks[0].at == column and row.at < last))
+  rows
 }
 
 pub fn extends_heading(upper: Line, line: Line, below: Line) -> Bool {
@@ -126,7 +145,7 @@ fn is_axis_of(line: Line, records: [Line], fields: [Int]) -> Bool {
     and line.marks.size == fields.size - 1
     and line.marks.all(mark => mark.at != fields[0] and mark.kind == line.marks[0].kind)
     and records.all(record => record.marks[0].at == fields[0])
-  has_blank_corner or is_scale(line, records[0])
+  has_blank_corner or is_scale(line, first_record(records))
 }
 
 // Whether a line's numbers are years, or count in even steps, while those below it don't.

@@ -96,7 +96,8 @@ pub fn possible_headings(sheet: Sheet, part: Bounds) -> List<Int> {
   start = if rows[..captions].any(row => row.has_title()) { captions } else { 0 }
   var found = List<Int>(), earliest = start + natural_depth(rows[start..]) + 2
   for at in 1..rows.size - 2 {
-    if at >= earliest and could_start_table(rows[..at], rows[at], first_record(rows[at + 1..])) {
+    if at < earliest or not is_row_of_names(rows[at]) { continue }
+    if could_start_table(rows[..at], rows[at], first_record(rows[at + 1..])) {
       found.push(rows[at].at)
       earliest = at + 3
     }
@@ -108,7 +109,6 @@ pub fn possible_headings(sheet: Sheet, part: Bounds) -> List<Int> {
 fn could_start_table(earlier: [Line], row: Line, below: Line) -> Bool {
   require earlier.size > 0
 
-  if not is_row_of_names(row) { return false }
   if row.marks.any(mark => below.mark_at(mark.at) is some(next) and next.says_same(mark)) {
     return false
   }

@@ -3,7 +3,9 @@
 import ../core/bounds { Bounds, Orientation }
 import ../core/layout { Region }
 import ./fields { Fields }
-import ./headings { heading_quality, is_unmistakable_heading, natural_depth, stands_out }
+import ./headings {
+  first_record, heading_quality, is_unmistakable_heading, natural_depth, stands_out,
+}
 import ./sheet { Line, Sheet }
 
 // A region that scores less is left over.
@@ -82,7 +84,8 @@ fn plausible_depths(lines: [Line]) -> List<Size> {
   natural = natural_depth(lines)
   var depths: List<Size> = [natural, 0]
   depths.push_unique(1)
-  if lines[natural..] is [next, below, ..] and is_unmistakable_heading(next, below) {
+  if natural + 1 < lines.size
+      and is_unmistakable_heading(lines[natural], first_record(lines[natural + 1..])) {
     depths.push(natural + 1)
   }
 

@@ -153,6 +153,20 @@ pub fn Line.has_figures(self) -> Bool {
   @marks.any(mark => mark.kind is not :text and not mark.is_year())
 }
 
+// Here a year counts too.
+pub fn Line.has_values(self) -> Bool { @marks.any(mark => mark.kind is not :text) }
+
+// Whether it holds just a text or a year, as the name of a section does.
+pub fn Line.is_lone_name(self) -> Bool {
+  @marks is [mark] and (mark.kind is :text | :unknown or mark.says_year())
+}
+
+// Whether it's a lone name that stands over the start of a wider `record`, or to its left.
+pub fn Line.could_name(self, record: Line) -> Bool {
+  at = @marks[0].at
+  @is_lone_name() and at <= record.marks[0].at and at < record.marks[record.marks.size - 1].at
+}
+
 // Whether it holds just a year that isn't read as a number.
 pub fn Line.is_year_label(self) -> Bool { @marks is [mark] and mark.wording is :year | :title }
 

@@ -67,6 +67,10 @@ test "the names of sections leave a line of units in the heading" {
   expect summary("{heading}; {boys}; {girls}") == "A1:C12 down {names} 10"
 }
 
+test "a year names a section under a heading of one cell" {
+  expect summary("|Sales; 2025; Oslo|5; Rome|8") == "A1:B4 down [|Sales] 3"
+}
+
 test "a line of units stays in the heading over blank rows and a spacer" {
   boys = "Boys; Al||120|30; Bo||130|33; Ed||125|31"
   girls = "Girls; Cy||121|29; Di||119|28; Flo||124|30"
