@@ -77,3 +77,36 @@ test "a line of units stays in the heading over blank rows and a spacer" {
   expect summary("Growth study; Name||Height|Weight; ||cm|kg;; {boys};; {girls}")
     == "A2:D13 down [Name|Height / cm|Weight / kg] 8, Growth study"
 }
+
+test "the names of sections don't turn records of a date and figures on their side" {
+  current = "Current account; 2026-01-02|139|440; 2026-01-06|405|855"
+  savings = "Savings; 2026-01-05|429|318; 2026-01-08|857|142"
+  expect summary("Date|In|Out; {current};; {savings}") == "A1:C8 down [Date|In|Out] 6"
+
+  accounts = "{current}; 2026-01-07|12|30; {savings}; 2026-01-09|60|75"
+  expect summary("Acme Ltd; Date|In|Out; {accounts}; Source: the bank")
+    == "A2:C10 down [Date|In|Out] 8, Acme Ltd, Source: the bank"
+}
+
+test "records of a date and figures may have both sections and units" {
+  towns = "Oslo; 2026-01-02|4|12; 2026-01-03|9|20; Rome; 2026-01-02|1|5; 2026-01-03|0|8"
+  expect summary("Day|Rain|Wind; |mm|knots; {towns}") == "A1:C8 down [Day|Rain / mm|Wind / knots] 6"
+}
+
+test "a lone text under the heading is only a unit if it's in brackets" {
+  (line, table) = each(("(s)", "[Time / (s)|Speed] 3"), ("Run: first", "[Time|Speed] 4"))
+  expect summary("Time|Speed; {line}; 1|9.8; 2|19.6; 4|39.2") == "A1:B5 down {table}"
+}
+
+test "a name over a repeated heading is a title" {
+  current = "Current account; Date|In|Out; 2026-01-02|139|440; 2026-01-06|405|855"
+  savings = "Savings; Date|In|Out; 2026-01-05|429|318; 2026-01-08|857|142"
+  expect summary("{current};; {savings}")
+    == "A2:C4+A7:C9 down [Date|In|Out] 4, Current account, Savings"
+}
+
+test "a table that runs across may have a field with no values" {
+  rest = "Member|true|false|true; Joined|2026-01-02|2026-01-05|2026-01-08"
+  expect summary("Name|Ann|Bob|Cy; Age|31|25|40; Notes; {rest}")
+    == "A1:D5 across [Name|Age|Notes|Member|Joined] 3"
+}
