@@ -3,7 +3,7 @@
 
 import random { Rng }
 import sheet_tables { Bounds, Cell, Pin, Reading, find_with_pins }
-import ./helpers { drawn, filled_in, pick, sheet }
+import ./helpers { drawn, filled_in, pick, sheet, summary }
 
 // Each has a heading, and the rest of a record after its first field. `N` stands for any number.
 const shapes: List<(Text, Text)> = [
@@ -26,7 +26,7 @@ const shapes: List<(Text, Text)> = [
   ("Town|Sales|||; |H1||H2|; |Q1|Q2|Q3|Q4; |t|t|t|t", "N|N|N|N"),
 ]
 
-const first_fields: List<Text> = ["name N"]
+const first_fields: List<Text> = ["name N", "2026-01-05", "N"]
 
 const names: List<Text> = [
   "Group N",
@@ -57,10 +57,12 @@ fn new_table(edit rng: Rng, heading: Str, figures: Str) -> List<Row> {
   (title, footnote) = (pick(edit rng, titles), pick(edit rng, footnotes))
   (record, name) = ("{pick(edit rng, first_fields)}|{figures}", pick(edit rng, names))
   (most_records, first_named) = (1 + rng.below(3) * rng.below(6), rng.below(5) / 4)
+  (under_heading, between_sections) = (blank_rows(edit rng), blank_rows(edit rng))
   var rows = List<Row>()
   for _ in 0..1 + rng.below(4) / 3 {
-    rows += rows_of(title, :outside) + rows_of(heading, :heading)
+    rows += rows_of(title, :outside) + rows_of(heading, :heading) + under_heading
     for section in 0..first_named + 1 + rng.below(4) {
+      if section > 0 { rows += between_sections }
       if section >= first_named { rows += rows_of(numbered(name, section), :name) }
       for _ in 0..1 + rng.below(most_records) {
         rows += rows_of(filled_in(edit rng, record), :record)
@@ -71,6 +73,10 @@ fn new_table(edit rng: Rng, heading: Str, figures: Str) -> List<Row> {
   }
 
   rows
+}
+
+fn blank_rows(edit rng: Rng) -> List<Row> {
+  List.filled(rng.below(3) / 2, Row { cells: [], role: :outside })
 }
 
 fn numbered(name: Str, section: Int) -> Text { name.replace(" N", " {section}") }
@@ -119,4 +125,23 @@ test "naming its sections doesn't change how a table of figures is read" (seed: 
   }
 
   expect tried > 0
+}
+
+const fields_across: List<Text> = [
+  "Age|N|N|N",
+  "Town|town N|town N|town N",
+  "Member|true|false|true",
+  "Joined|2026-01-02|2026-01-05|2026-01-08",
+]
+
+test "a table still runs across with a field that has a label and no values" (seed: u64) {
+  var rng = random.new(seed), rows = copy fields_across
+  rng.shuffle(edit rows)
+  rows.truncate(3 + rng.below(2))
+  rows = rows.map(row => filled_in(edit rng, row))
+  rows.insert(0, "Name|Ann|Bob|Cy")
+  at = 1 + rng.below(rows.size)
+  rows.insert(at, "Notes")
+  labels = rows.map(row => row.cut('|').0).join("|")
+  expect summary(rows.join(";")) == "A1:D{rows.size} across [{labels}] 3"
 }
