@@ -5,6 +5,7 @@ import ../core/bounds { Bounds }
 import ./fields { Fields }
 import ./headings {
   extends_heading, first_record, is_clear_heading, is_distinct_text, leading_names, natural_depth,
+  without_names,
 }
 import ./sheet { Line, Sheet }
 
@@ -74,6 +75,7 @@ fn heading_after_preamble(rows: [Line]) -> Int? {
 }
 
 fn ends_preamble(above: [Line], row: Line, below: Line) -> Bool {
+  if row.could_name(below) { return false }
   width = row.marks.size
   if is_clear_heading(row, below) {
     above.all(each => is_caption(each) or 3 * each.marks.size <= 2 * width)
@@ -90,9 +92,10 @@ pub fn footnote_cuts(sheet: Sheet, part: Bounds) -> List<Int> {
 pub fn footnote_rows(rows: [Line]) -> List<Int> {
   last = rows.find_last_where(row => not is_caption(row) and not is_marked_note(row, rows[0]))
     else return []
-  (table, tail) = (rows[..last + 1], rows[last + 1..])
+  tail = rows[last + 1..]
   if tail.is_empty() { return [] }
 
+  table = without_names(rows[..last + 1], 1)
   records = Fields.new(table[1..])
   wordy_fields = Set.of(
     table.flat_map(row => row.marks.filter(mark => mark.wording is :sentence).map(mark => mark.at))

@@ -114,17 +114,17 @@ fn Chain.lines(self, sheet: Sheet, top: Int, bottom: Int) -> List<Line> {
 }
 
 // Whether the chain is just a heading, perhaps with a blank corner, and `below` starts its records.
-// The year of its first section may be on either side of the gap.
+// The name of its first section may be on either side of the gap.
 fn Chain.is_heading_of(self, sheet: Sheet, next: Bounds, below: [Line]) -> Bool {
   require below.size > 0
 
-  if @frame.height() > 3 or @frame.width() == 1 { return false }
+  if @frame.height() > sample_lines or @frame.width() == 1 { return false }
 
   // By itself, a row such as "Item, 2024, 2025" reads as a table that runs across.
   is_lone_row = @way is :down and @frame.height() == 1
   if not @runs_this_way() and not (is_lone_row and @leads_to_figures(sheet, next)) { return false }
 
-  heading = @lines(sheet, @frame.top, @frame.bottom).filter(line => not line.is_year_label())
+  heading = @lines(sheet, @frame.top, @frame.bottom).filter(line => not line.is_name_by(next.left))
   second_field = if @way is :down { sheet.next_column(next.top, next.left) } else { next.left + 1 }
   heading.last() is some(last)
     and last.at - @frame.top < 2
@@ -133,10 +133,10 @@ fn Chain.is_heading_of(self, sheet: Sheet, next: Bounds, below: [Line]) -> Bool 
     and fits(below, Fields.new(below[..1]))
 }
 
-// Whether figures start at `next`, or follow the years that do.
+// Whether figures start at `next`, or follow the names that do.
 fn Chain.leads_to_figures(self, sheet: Sheet, next: Bounds) -> Bool {
   lines = @lines(sheet, next.top, next.top + sample_lines)
-  lines.first_where(line => not line.is_year_label())?.has_figures() == true
+  lines.first_where(line => not line.is_lone_name())?.has_figures() == true
 }
 
 // Whether `below` is more records like the chain's.
@@ -145,7 +145,8 @@ fn Chain.goes_on_in(self, sheet: Sheet, next: Bounds, below: [Line]) -> Bool {
 
   is_one_cell = @frame.width() == 1 and @frame.height() == 1
   if next.left < @frame.left or is_one_cell or not @runs_this_way() { return false }
-  sample = @lines(sheet, max(@frame.top, @frame.bottom - sample_lines), @frame.bottom)
+  var sample = @lines(sheet, max(@frame.top, @frame.bottom - sample_lines), @frame.bottom)
+  if @way is :down { sample = without_names(sample) }
   heading_depth = min(@parts[0].region.heading_depth, sample.size - 1)
   if not fits(below, Fields.new(sample[heading_depth..])) { return false }
 

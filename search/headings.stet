@@ -83,12 +83,13 @@ pub fn leading_names(lines: [Line]) -> Size {
   if below.has_values() and is_clear_heading(record, below) { 0 } else { count }
 }
 
-// Returns the rows of one table without those that name its sections. A table of text keeps them,
-// and so does the end of a table, where no record follows.
-pub fn without_names(take rows: List<Line>) -> List<Line> {
+// Returns a table's rows without those that name its sections, which lie between the first `depth`
+// and the last record with a value. So a table of text has none.
+pub fn without_names(take rows: List<Line>, depth: Size = 0) -> List<Line> {
+  first = rows.get(depth)?.at else return rows
   last = rows.last_where(row => row.marks.size > 1 and row.has_values())?.at else return rows
-  column = rows.map(row => row.marks[0].at).min()
-  rows.retain(row => not (row.is_lone_name() and row.marks[0].at == column and row.at < last))
+  column = rows.map(row => row.marks[0].at).min() else return rows
+  rows.retain(row => not (first <= row.at < last and row.is_name_by(column)))
   rows
 }
 
@@ -190,7 +191,9 @@ fn is_grouped_by(line: Line, upper: Line) -> Bool {
 }
 
 // Units are text over values. They're in brackets, or leave the field of names blank.
+// Only brackets tell the first field's unit from the name of a section.
 fn is_units(line: Line, below: Line) -> Bool {
+  if line.could_name(below) and not line.marks[0].is_bracketed { return false }
   is_set_apart =
     line.marks[0].at > below.marks[0].at or line.marks.all(mark => mark.wording is :note)
   is_set_apart and 2 * contrast_count(line, below) > line.marks.size

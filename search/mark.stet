@@ -17,6 +17,7 @@ pub data Mark {
   // Marks of one kind have the same key if they say the same, apart from case and spacing.
   key: u64,
   wording: Wording = :plain,
+  is_bracketed: Bool = false,
 }
 
 const placeholders: List<Text> = [
@@ -59,7 +60,8 @@ fn Vocabulary.text_mark(edit self, text: Str, at: Size) -> Mark {
   }
 
   unused = u64(@keys.size)
-  Mark { at, kind, key: @keys.get_or_insert(plain, unused), wording }
+  is_bracketed = plain.starts_with("(") or plain.starts_with("[")
+  Mark { at, kind, key: @keys.get_or_insert(plain, unused), wording, is_bracketed }
 }
 
 fn wording_of(text: Str) -> Wording {

@@ -91,9 +91,8 @@ pub fn new_heading_cuts(sheet: Sheet, part: Bounds) -> List<Int> {
 pub fn possible_headings(sheet: Sheet, part: Bounds) -> List<Int> {
   rows = sheet.lines(part, :down)
 
-  // A repeat's titles haven't been cut off yet, and its own heading is under those with its year.
-  captions = rows.find_where(row => not is_caption(row)) else 0
-  start = if rows[..captions].any(row => row.has_title()) { captions } else { 0 }
+  // A repeat's titles haven't been cut off yet, and its own heading is under them.
+  start = rows.find_where(row => not is_caption(row)) else 0
   var found = List<Int>(), earliest = start + natural_depth(rows[start..]) + 2
   for at in 1..rows.size - 2 {
     if at < earliest or not is_row_of_names(rows[at]) { continue }

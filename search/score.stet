@@ -4,7 +4,7 @@ import ../core/bounds { Bounds, Orientation }
 import ../core/layout { Region }
 import ./fields { Fields }
 import ./headings {
-  first_record, heading_quality, is_unmistakable_heading, natural_depth, stands_out,
+  first_record, heading_quality, is_unmistakable_heading, natural_depth, stands_out, without_names,
 }
 import ./sheet { Line, Sheet }
 
@@ -39,17 +39,24 @@ pub fn candidates(
   claim result.size > 0
 
   margins = blank_margins(sheet, bounds)
+
+  // A row that may name a section is no evidence either way, whether it's a record or a field.
+  rows = sheet.lines(bounds, :down)
+  plain_rows = without_names(rows, max(natural_depth(rows), depth else 0))
   var found = List<Candidate>()
   for orientation in Orientation.all {
     if only is some(wanted) and wanted != orientation { continue }
     lines = sheet.lines(bounds, orientation)
+    fields = Fields.new(lines).filled()
     view = View {
       bounds,
       orientation,
       margins,
       is_prose: is_prose(sheet, bounds),
-      lines,
-      fields: Fields.new(lines).filled(),
+      natural_depth: natural_depth(lines),
+      cells: plain_rows.sum(row => row.marks.size),
+      lines: if orientation is :down { plain_rows } else { lines },
+      fields: if orientation is :down { fields } else { plain_rows.map(row => row.at) },
     }
 
     depths: List<Size> = if depth is some(pinned) {
@@ -58,7 +65,9 @@ pub fn candidates(
       plausible_depths(lines)
     }
 
-    for each in depths { found.push(view.candidate(each)) }
+    for each in depths {
+      found.push(view.candidate(each, heading_key(orientation, lines[..each], fields)))
+    }
   }
 
   rank(edit found)
@@ -92,12 +101,15 @@ fn plausible_depths(lines: [Line]) -> List<Size> {
   depths
 }
 
-// A rectangle's lines in one orientation.
+// A rectangle in one orientation. Its `cells`, `lines` and `fields` leave out the rows that name
+// sections.
 data View {
   bounds: Bounds,
   orientation: Orientation,
   margins: Int,
   is_prose: Bool,
+  natural_depth: Size,
+  cells: Int,
   lines: [Line],
   fields: List<Int>,
 }
@@ -105,7 +117,7 @@ data View {
 // The credit for a heading of a depth that its lines' shapes don't suggest.
 const odd_depth = 60
 
-fn View.candidate(self, depth: Size) -> Candidate {
+fn View.candidate(self, depth: Size, take heading_key: List<u64>) -> Candidate {
   require depth <= @lines.size
 
   region = Region { bounds: @bounds, orientation: @orientation, heading_depth: depth, score: 0 }
@@ -116,31 +128,29 @@ fn View.candidate(self, depth: Size) -> Candidate {
   evidence = Evidence {
     // Half of the cells would agree by chance.
     types: records.agreement().map(share => max(2 * share - 100, 0)) else @untested_types(),
-    heading: if depth == 0 or depth == natural_depth(@lines) {
+    heading: if depth == 0 or depth == @natural_depth {
       quality
     } else {
       quality * odd_depth / 100
     },
     margins: @margins,
     shape: @shape(),
-    fill: 100 * @lines.sum(line => line.marks.size) / @lines.size / @fields.size,
+    fill: 100 * @cells / @lines.size / @fields.size,
   }
 
   Candidate {
-    region: Region { ..region, score: evidence.score(), heading_key: @heading_key(depth) },
+    region: Region { ..region, score: evidence.score(), heading_key },
     form: @form(depth, evidence),
   }
 }
 
 // Labels are placed by counting filled fields, so a spacer doesn't make two headings differ.
-fn View.heading_key(self, depth: Size) -> List<u64> {
-  require depth <= @lines.size
-
+fn heading_key(orientation: Orientation, heading: [Line], fields: [Int]) -> List<u64> {
   var key = List<u64>()
-  for line in @lines[..depth] {
-    key.extend([u64(Int(@orientation)), u64(@fields.size), u64(line.marks.size)])
+  for line in heading {
+    key.extend([u64(Int(orientation)), u64(fields.size), u64(line.marks.size)])
     for mark in line.marks {
-      field = @fields.partition_point(each => each < mark.at)
+      field = fields.partition_point(each => each < mark.at)
       key.extend([u64(field), u64(Int(mark.kind)), mark.key])
     }
   }

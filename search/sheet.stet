@@ -161,14 +161,13 @@ pub fn Line.is_lone_name(self) -> Bool {
   @marks is [mark] and (mark.kind is :text | :unknown or mark.says_year())
 }
 
+// Whether it's a lone name that's in `field` or before it.
+pub fn Line.is_name_by(self, field: Int) -> Bool { @is_lone_name() and @marks[0].at <= field }
+
 // Whether it's a lone name that stands over the start of a wider `record`, or to its left.
 pub fn Line.could_name(self, record: Line) -> Bool {
-  at = @marks[0].at
-  @is_lone_name() and at <= record.marks[0].at and at < record.marks[record.marks.size - 1].at
+  @is_name_by(record.marks[0].at) and @marks[0].at < record.marks[record.marks.size - 1].at
 }
-
-// Whether it holds just a year that isn't read as a number.
-pub fn Line.is_year_label(self) -> Bool { @marks is [mark] and mark.wording is :year | :title }
 
 pub fn Line.mark_at(self, field: Int) -> Mark? { find_mark(@marks, field) }
 

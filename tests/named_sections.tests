@@ -140,7 +140,10 @@ test "a table still runs across with a field that has a label and no values" (se
   rows.truncate(3 + rng.below(2))
   rows = rows.map(row => filled_in(edit rng, row))
   rows.insert(0, "Name|Ann|Bob|Cy")
-  at = 1 + rng.below(rows.size)
+
+  // Over a row of text, the label is like a title over a new heading.
+  var at = 1 + rng.below(rows.size)
+  if rows.get(at)?.starts_with("Town") == true { at += 1 }
   rows.insert(at, "Notes")
   labels = rows.map(row => row.cut('|').0).join("|")
   expect summary(rows.join(";")) == "A1:D{rows.size} across [{labels}] 3"
