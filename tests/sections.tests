@@ -110,3 +110,23 @@ test "a table that runs across may have a field with no values" {
   expect summary("Name|Ann|Bob|Cy; Age|31|25|40; Notes; {rest}")
     == "A1:D5 across [Name|Age|Notes|Member|Joined] 3"
 }
+
+test "a blank row may follow the name of a section" {
+  (drawing, table) = each(
+    ("Date|In|Out; 2026-01-02|139|440; Savings;; 2026-01-05|429|318", "A1:C5 down [Date|In|Out] 3"),
+    (
+      "Town|2026-01-01|2026-02-01; North;; Oslo|437|775; Bern|12|30",
+      "A1:C5 down [Town|2026-01-01|2026-02-01] 3",
+    ),
+    (
+      "Town|Sales|; |Q1|Q2; |EUR|EUR; North; Oslo|5|3; South;; Rome|8|1",
+      "A1:C8 down [Town|Sales / Q1 / EUR|Sales / Q2 / EUR] 4",
+    ),
+  )
+  expect summary(drawing) == table
+}
+
+test "the names of sections don't widen a gap" {
+  gap = each(";; South;", "; Europe; South;")
+  expect tables("Town|In|Out; Oslo|4|1; Bern|9|2;{gap}; Rome|8|1; Pisa|3|3").size == 1
+}
