@@ -57,13 +57,14 @@ fn new_table(edit rng: Rng, heading: Str, figures: Str) -> List<Row> {
   (title, footnote) = (pick(edit rng, titles), pick(edit rng, footnotes))
   (record, name) = ("{pick(edit rng, first_fields)}|{figures}", pick(edit rng, names))
   (most_records, first_named) = (1 + rng.below(3) * rng.below(6), rng.below(5) / 4)
-  (under_heading, between_sections) = (blank_rows(edit rng), blank_rows(edit rng))
+  (under_heading, under_name) = (blank_rows(edit rng), blank_rows(edit rng))
+  between_sections = blank_rows(edit rng) + blank_rows(edit rng)
   var rows = List<Row>()
   for _ in 0..1 + rng.below(4) / 3 {
     rows += rows_of(title, :outside) + rows_of(heading, :heading) + under_heading
     for section in 0..first_named + 1 + rng.below(4) {
       if section > 0 { rows += between_sections }
-      if section >= first_named { rows += rows_of(numbered(name, section), :name) }
+      if section >= first_named { rows += rows_of(numbered(name, section), :name) + under_name }
       for _ in 0..1 + rng.below(most_records) {
         rows += rows_of(filled_in(edit rng, record), :record)
       }
