@@ -3,15 +3,16 @@
 // A sweep goes down the sheet or across it. Its bounds are `turned`, so that "below" is always the
 // way that it's going.
 
-import ../core/bounds { Bounds, Orientation }
+import ../core/bounds { Bounds, Orientation, Position }
 import ../core/layout { Layout }
 import ./captions { is_caption }
 import ./fields { Fields }
 import ./headings { first_record, is_clear_heading, without_names }
 import ./score { Candidate, best_candidate }
+import ./sections { leads_wider_row }
 import ./sheet { Line, Sheet, turned }
 
-// This allows for a section's name with a blank line on each side.
+// The names of sections don't count toward this, in a table of figures.
 pub const widest_gap = 3
 
 // How many of a table's last lines show the kinds of its fields.
@@ -30,7 +31,7 @@ pub fn bridge_gaps(
   var taken = copy pinned, kept = List<Candidate>()
   for chain in chains.sorted_by(chain => chain.precedence()) {
     if chain.parts.size > 1 {
-      whole = best_candidate(sheet, turned(chain.frame, way))
+      whole = best_candidate(sheet, chain.bounds())
       if whole.is_table() and taken.offer(whole.region) {
         kept.push(whole)
         continue
@@ -45,8 +46,35 @@ pub fn bridge_gaps(
   kept
 }
 
-// Parts that follow one another, and the turned bounds that hold them all.
-type Chain { way: Orientation, frame: Bounds, parts: List<Candidate> } where parts.size > 0
+// Parts that follow one another. `frame` is their turned bounds, and `lead` is how the first one
+// reads. Both stop short of any last rows that may name the next section.
+type Chain { way: Orientation, frame: Bounds, lead: Candidate, parts: List<Candidate> }
+  where parts.size > 0
+
+fn Chain.new(sheet: Sheet, part: Candidate, way: Orientation) -> Chain {
+  frame = before_last_names(sheet, turned(part.region.bounds, way), way)
+  bounds = turned(frame, way)
+  lead = if bounds == part.region.bounds { part } else { best_candidate(sheet, bounds) }
+  Chain { way, frame, lead, parts: [part] }
+}
+
+fn Chain.add(edit self, sheet: Sheet, part: Candidate) {
+  @frame = before_last_names(sheet, @frame.hull(turned(part.region.bounds, @way)), @way)
+  @parts.push(part)
+}
+
+fn before_last_names(sheet: Sheet, frame: Bounds, way: Orientation) -> Bounds {
+  if way is :across or frame.width() == 1 { return frame }
+  rows = sheet.lines(Bounds { ..frame, top: max(frame.top, frame.bottom - sample_lines) }, :down)
+  last = rows.last_where(row => not row.is_name_by(frame.left)) else return frame
+  Bounds { ..frame, bottom: last.at + 1 }
+}
+
+fn Chain.bounds(self) -> Bounds {
+  var bounds = @parts[0].region.bounds
+  for part in @parts { bounds = bounds.hull(part.region.bounds) }
+  bounds
+}
 
 fn Chain.precedence(self) -> Int {
   if @parts.size > 1 { 1 } else if @parts[0].is_table() { 0 } else { 2 }
@@ -59,10 +87,9 @@ fn find_chains(sheet: Sheet, parts: [Candidate], way: Orientation) -> List<Chain
     var id = chains.size
     if latest.get(frame.right - 1) is some(above) and chains[above].takes(sheet, part) {
       id = above
-      chains[id].frame = chains[id].frame.hull(frame)
-      chains[id].parts.push(part)
+      chains[id].add(sheet, part)
     } else {
-      chains.push(Chain { way, frame, parts: [part] })
+      chains.push(Chain.new(sheet, part, way))
       if way is :down and is_section_name(sheet, frame) { continue }
     }
 
@@ -78,19 +105,34 @@ fn is_section_name(sheet: Sheet, bounds: Bounds) -> Bool {
 }
 
 fn Chain.takes(self, sheet: Sheet, part: Candidate) -> Bool {
-  next = turned(part.region.bounds, @way)
-  if next.top - @frame.bottom > widest_gap or next.right > @frame.right { return false }
+  next = before_last_names(sheet, turned(part.region.bounds, @way), @way)
+  if next.top - @frame.bottom > sample_lines or next.right > @frame.right { return false }
 
   below = @opening_lines(sheet, next)
   [first, ..] = below else return false
+  if @gap_before(sheet, next, first) > widest_gap { return false }
   start = @lines(sheet, @frame.top, @frame.top + 1)
   if start.any(heading => first.says_same(heading)) { return false }
 
   // A year that's a title heads no records, and doesn't make a table with the one beside it.
   if start.any(line => line.has_title()) and (@way is :down or first.has_title()) { return false }
 
+  // A section's year has the kind of the records under it, and waits for them as any name does.
+  is_year = @way is :down and first.marks is [mark] and mark.says_year()
+  if is_year and leads_wider_row(sheet, Position { row: first.at, column: next.left }) {
+    return false
+  }
+
   if below.get(1) is some(second) and is_clear_heading(first, second) { return false }
   @is_heading_of(sheet, next, below) or @goes_on_in(sheet, next, below)
+}
+
+// Counts the lines between the chain and `next`, whose first line is `first`.
+fn Chain.gap_before(self, sheet: Sheet, next: Bounds, first: Line) -> Int {
+  gap = next.top - @frame.bottom
+  if @way is :across or @frame.width() == 1 or not first.has_values() { return gap }
+  between = Bounds { ..@frame.hull(next), top: @frame.bottom, bottom: next.top }
+  gap - sheet.lines(between, :down).count(row => row.is_name_by(between.left))
 }
 
 // Returns the first two lines of `next`, apart from the names of sections. A blank cell may have
@@ -114,21 +156,18 @@ fn Chain.lines(self, sheet: Sheet, top: Int, bottom: Int) -> List<Line> {
 }
 
 // Whether the chain is just a heading, perhaps with a blank corner, and `below` starts its records.
-// The name of its first section may be on either side of the gap.
 fn Chain.is_heading_of(self, sheet: Sheet, next: Bounds, below: [Line]) -> Bool {
   require below.size > 0
 
-  if @frame.height() > sample_lines or @frame.width() == 1 { return false }
+  if @frame.height() > 2 or @frame.width() == 1 { return false }
 
   // By itself, a row such as "Item, 2024, 2025" reads as a table that runs across.
   is_lone_row = @way is :down and @frame.height() == 1
   if not @runs_this_way() and not (is_lone_row and @leads_to_figures(sheet, next)) { return false }
 
-  heading = @lines(sheet, @frame.top, @frame.bottom).filter(line => not line.is_name_by(next.left))
+  heading = @lines(sheet, @frame.top, @frame.bottom)
   second_field = if @way is :down { sheet.next_column(next.top, next.left) } else { next.left + 1 }
-  heading.last() is some(last)
-    and last.at - @frame.top < 2
-    and @frame.left <= second_field
+  @frame.left <= second_field
     and heading.all(line => is_clear_heading(line, first_record(below)))
     and fits(below, Fields.new(below[..1]))
 }
@@ -147,7 +186,7 @@ fn Chain.goes_on_in(self, sheet: Sheet, next: Bounds, below: [Line]) -> Bool {
   if next.left < @frame.left or is_one_cell or not @runs_this_way() { return false }
   var sample = @lines(sheet, max(@frame.top, @frame.bottom - sample_lines), @frame.bottom)
   if @way is :down { sample = without_names(sample) }
-  heading_depth = min(@parts[0].region.heading_depth, sample.size - 1)
+  heading_depth = min(@lead.region.heading_depth, sample.size - 1)
   if not fits(below, Fields.new(sample[heading_depth..])) { return false }
 
   first = below[0]
@@ -165,5 +204,5 @@ fn fits(lines: [Line], records: Fields) -> Bool {
 }
 
 fn Chain.runs_this_way(self) -> Bool {
-  @parts.size > 1 or not @parts[0].is_table() or @parts[0].region.orientation == @way
+  @parts.size > 1 or not @lead.is_table() or @lead.region.orientation == @way
 }

@@ -61,7 +61,7 @@ fn could_name_section(sheet: Sheet, mark: Mark, at: Position) -> Bool {
 
 // Whether a year stands alone over the start of a wider row, as a title or a section's name does.
 // How such a year was typed is never used, so it can't matter even where a table is misread.
-fn leads_wider_row(sheet: Sheet, at: Position) -> Bool {
+pub fn leads_wider_row(sheet: Sheet, at: Position) -> Bool {
   // Under another year it may end a list of them, over the next table.
   if has_year(sheet, at.row - 1, at.column) { return false }
   for row in at.row + 1..=at.row + widest_gap + 1 {

@@ -129,4 +129,10 @@ test "a blank row may follow the name of a section" {
 test "the names of sections don't widen a gap" {
   gap = each(";; South;", "; Europe; South;")
   expect tables("Town|In|Out; Oslo|4|1; Bern|9|2;{gap}; Rome|8|1; Pisa|3|3").size == 1
+  expect tables("Town|In|Out; Oslo|4|1; Bern|9|2;;;{gap}; Rome|8|1; Pisa|3|3").size == 2
+}
+
+test "a section's year goes with its records, and not with a date in a title" {
+  expect summary("Stock; 2026-06-30; |Q1|Q2; 2025;; 2026-10-07|593|626; 2026-04-05|417|262")
+    == "A3:C7 down [|Q1|Q2] 3, Stock, 2026-06-30"
 }
