@@ -136,3 +136,17 @@ test "a section's year goes with its records, and not with a date in a title" {
   expect summary("Stock; 2026-06-30; |Q1|Q2; 2025;; 2026-10-07|593|626; 2026-04-05|417|262")
     == "A3:C7 down [|Q1|Q2] 3, Stock, 2026-06-30"
 }
+
+test "the names of sections don't part a column of years from its table" {
+  expect summary("Year||In|Out; North; 2024||7|3; South; 2024||6|1; 2025||8|4")
+    == "A1:D6 down [Year|In|Out] 5"
+}
+
+test "a section's year doesn't part a column of numbers from a heading with a blank corner" {
+  expect summary("||Q1||Q2; 2025; 1||567||978; 2||12||40") == "A1:E4 down [|Q1|Q2] 3"
+}
+
+test "a section's name doesn't keep a year from being the title of a repeated heading" {
+  page = "2025; |2023|2024; North; 822|683|23; 543|756|438"
+  expect summary("{page}; {page}") == "A2:C5+A7:C10 down [|2023|2024] 6, 2025, 2025"
+}
