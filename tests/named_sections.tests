@@ -16,6 +16,7 @@ const shapes: List<(Text, Text)> = [
   ("Task|Done|Due", "true|2026-01-05"),
   ("|Q1|Q2", "N|N"),
   ("Item|2024|2025", "N|N"),
+  ("|2023|2024", "N|N"),
   ("Town|2026-01-01|2026-02-01", "N|N"),
   ("Name|Height|Weight; |cm|kg", "N|N"),
   ("|Height|Weight; |cm|kg", "N|N"),
@@ -26,7 +27,7 @@ const shapes: List<(Text, Text)> = [
   ("Town|Sales|||; |H1||H2|; |Q1|Q2|Q3|Q4; |t|t|t|t", "N|N|N|N"),
 ]
 
-const first_fields: List<Text> = ["name N", "2026-01-05", "N"]
+const first_fields: List<Text> = ["name N", "2026-01-05", "N", "1990"]
 
 const names: List<Text> = [
   "Group N",
@@ -82,6 +83,16 @@ fn blank_rows(edit rng: Rng) -> List<Row> {
 
 fn numbered(name: Str, section: Int) -> Text { name.replace(" N", " {section}") }
 
+// Puts a spacer after the first column, or before the last.
+fn with_spacer(edit rng: Rng, take rows: List<Row>, width: Int) -> List<Row> {
+  column = if rng.below(2) == 0 { 1 } else { width - 1 }
+  for edit row in rows {
+    if column < row.cells.size { row.cells.insert(column, :empty) }
+  }
+
+  rows
+}
+
 fn rows_with(rows: [Row], roles: [Role]) -> List<Int> {
   List.filled_by(rows.size, at => at).filter(at => roles.has(rows[at].role))
 }
@@ -116,7 +127,8 @@ fn reading_of(rows: [Row], is_pinned: Bool) -> Reading {
 test "naming its sections doesn't change how a table of figures is read" (seed: u64) {
   var rng = random.new(seed), tried = 0
   for (heading, figures) in shapes {
-    rows = new_table(edit rng, heading, figures)
+    var rows = new_table(edit rng, heading, figures)
+    if rng.below(3) == 0 { rows = with_spacer(edit rng, rows, figures.count("|") + 2) }
     is_pinned = rng.below(5) == 0
     if not is_read_well(rows.filter(row => row.role is not :name), is_pinned) { continue }
     tried += 1
