@@ -62,7 +62,11 @@ pub fn Seam.starts_level(self, sheet: Sheet, bottom: Int) -> Bool {
   (upper, lower) = if left.top < right.top { (left, right) } else { (right, left) }
   rows = sheet.lines(Bounds { ..upper, bottom: min(bottom, lower.top + tallest_title) }, :down)
   start = rows.partition_point(row => row.at < lower.top)
-  titles = rows[..start].find_where(row => not could_be_title(row)) else start
+
+  // Under a blank corner, the column on the left may start with a section's year.
+  titles = rows[..start].find_where(
+    row => not could_be_title(row) and not (upper == left and row.is_lone_name())
+  ) else start
   if titles > tallest_title { return false }
   table = rows[titles..]
   heading_end =
@@ -90,6 +94,11 @@ fn starts_with_record(rows: [Line]) -> Bool {
 fn Seam.without_titles(self, sheet: Sheet, side: Bounds) -> Bounds {
   if sheet.lines(side, :down).all(is_caption) { return side }
   top = title_cuts(sheet, side).last() else side.top
+
+  // Over a section's name, a column's own years look like titles, but they have figures beside
+  // them.
+  titles = sheet.lines(Bounds { ..@bounds(), top: side.top, bottom: top }, :down)
+  if side.width() == 1 and titles.any(row => row.has_title() and row.has_figures()) { return side }
   has_one_more = side.width() > 1 and title_cuts(sheet, @bounds()).has(top + 1)
   Bounds { ..side, top: if has_one_more { top + 1 } else { top } }
 }

@@ -7,7 +7,7 @@ import ./captions { is_caption }
 import ./fields { Fields }
 import ./gaps { widest_gap }
 import ./seam { Seam }
-import ./sheet { Sheet, find_spacer }
+import ./sheet { Line, Sheet, find_spacer }
 
 // Returns the spacers from left to right, and from the top down. `parts` were found without them.
 pub fn find_spacers(sheet: Sheet, parts: [Bounds], pinned: Layout) -> List<Bounds> {
@@ -71,9 +71,19 @@ fn goes_on_in(sheet: Sheet, stretch: [Seam], next: Seam) -> Bool {
 
   // Text could as well be another table's heading, unless the line before it stands alone.
   first = next.shared_rows(sheet).first() else return true
+  above = last.shared_rows(sheet)
   first.has_figures()
-    or last.shared_rows(sheet).count(row => not is_caption(row)) <= 1
+    or above.last_items(1).any(row => adds_to_years(first, row))
+    or above.count(row => not is_caption(row)) <= 1
     or stretch[0].opening_rows(sheet).any(row => row.says_same(first))
+}
+
+// Years could be labels or titles, but not if they're under others.
+fn adds_to_years(row: Line, above: Line) -> Bool {
+  row.marks.any(mark => {
+    other = above.mark_at(mark.at) else return false
+    [mark, other].all(each => each.is_year() or each.wording is :title)
+  })
 }
 
 // Returns as much of a stretch as has sides of the same height.

@@ -7,8 +7,8 @@
 import ../core/bounds { Bounds, Position }
 import ../core/layout { Layout }
 import ./blocks { free_runs }
-import ./captions { is_caption }
-import ./headings { is_clear_heading }
+import ./captions { is_caption, tallest_title }
+import ./headings { is_clear_heading, leading_names }
 import ./mark { Mark }
 import ./score { Candidate }
 import ./sheet { Line, Sheet }
@@ -72,10 +72,15 @@ fn names_a_group(sheet: Sheet, year: Bounds, labels: Bounds) -> Bool {
   row.left < year.left or sheet.cell_count(row) > sheet.cell_count(year)
 }
 
-// A heading may have gaps between its groups, so it's read over the width of the row below it.
+// A heading may have gaps between its groups, so it's read over the width of its first record.
 fn is_heading_of_numbers(sheet: Sheet, run: Bounds, runs: [Bounds]) -> Bool {
-  under = run_under(sheet, run, runs) else return false
-  sheet.lines(run.hull(under), :down) is [row, below]
+  left = sheet.previous_column(run.bottom, run.left)
+  next = Bounds { ..run, top: run.bottom, left, bottom: run.bottom + tallest_title }
+  rows = sheet.lines(next, :down)
+  names = leading_names(rows)
+  bottom = if names > 0 { rows[names].at } else { run.bottom }
+  under = run_under(sheet, Bounds { ..run, bottom }, runs) else return false
+  sheet.lines(run.hull(under), :down) is [row, .., below]
     and row.marks.size > 1
     and is_clear_heading(row, below)
 }

@@ -140,6 +140,12 @@ test "a section's year goes with its records, and not with a date in a title" {
 test "the names of sections don't part a column of years from its table" {
   expect summary("Year||In|Out; North; 2024||7|3; South; 2024||6|1; 2025||8|4")
     == "A1:D6 down [Year|In|Out] 5"
+
+  boys = "Boys;; Al||1990; Bo||1992"
+  expect summary("Name||Born; ||year;; {boys}; Girls;; Cy||1991; Di||1990; Source: the roll")
+    == "A1:C11 down [Name|Born / year] 6, Source: the roll"
+  expect summary("Id||Born; ||year; {"2025; 1990||1990; ".repeat(4)}* Rounded")
+    == "A1:C10 down [Id|Born / year] 8, * Rounded"
 }
 
 test "a section's year doesn't part a column of numbers from a heading with a blank corner" {
