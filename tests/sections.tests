@@ -156,3 +156,19 @@ test "a section's name doesn't keep a year from being the title of a repeated he
   page = "2025; |2023|2024; North; 822|683|23; 543|756|438"
   expect summary("{page}; {page}") == "A2:C5+A7:C10 down [|2023|2024] 6, 2025, 2025"
 }
+
+test "an empty field doesn't make a heading of the field of text before it" {
+  expect summary("Name|Ann; Phone; Age|31; Town|Oslo; Notes; Member|true")
+    == "A1:B6 across [Name|Phone|Age|Town|Notes|Member] 1"
+}
+
+test "a section's name doesn't count as a record before a new heading" {
+  page = "|Q1|Q2; 1990|603|825;;; 2025; 1990|166|651; 1990|583|91; Note:|Rounded"
+  expect tables("{page}; 2025; |Q1|Q2; 1990|788|786; 1990|679|818")
+    == ["A1:C7+A10:C12 down [|Q1|Q2] 6"]
+}
+
+test "a title over a new heading doesn't narrow a gap, as a section's name does" {
+  expect tables("Item|Count; Nuts|4; Pins|9;; Stock; |Sales;; Oslo|5; Rome|8")[0]
+    == "A1:B3 down [Item|Count] 2"
+}
