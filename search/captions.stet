@@ -125,7 +125,7 @@ fn is_footnote(row: Line, records: Fields, wordy_fields: Set<Size>) -> Bool {
 
 // Side notes are the last columns, if they have no heading and only scattered text.
 pub fn side_note_cuts(sheet: Sheet, part: Bounds) -> List<Int> {
-  rows = sheet.lines(part, :down)
+  rows = without_names(sheet.lines(part, :down), 1)
 
   // Two rows of text may be a grouped heading, with its records beyond a gap.
   if rows is [_, second] and second.marks.all(mark => mark.kind is :text) { return [] }

@@ -65,8 +65,12 @@ fn Chain.add(edit self, sheet: Sheet, part: Candidate) {
 
 fn before_last_names(sheet: Sheet, frame: Bounds, way: Orientation) -> Bounds {
   if way is :across or frame.width() == 1 { return frame }
-  rows = sheet.lines(Bounds { ..frame, top: max(frame.top, frame.bottom - sample_lines) }, :down)
-  last = rows.last_where(row => not row.is_name_by(frame.left)) else return frame
+  last_row = sheet.lines(Bounds { ..frame, top: frame.bottom - 1 }, :down)
+  if not last_row.any(row => row.is_lone_name()) { return frame }
+  top = max(frame.top, frame.bottom - sample_lines)
+  rows =
+    without_names(sheet.lines(Bounds { ..frame, top, bottom: frame.bottom + sample_lines }, :down))
+  last = rows.last_where(row => row.at < frame.bottom) else return frame
   Bounds { ..frame, bottom: last.at + 1 }
 }
 
@@ -106,11 +110,10 @@ fn is_section_name(sheet: Sheet, bounds: Bounds) -> Bool {
 
 fn Chain.takes(self, sheet: Sheet, part: Candidate) -> Bool {
   next = before_last_names(sheet, turned(part.region.bounds, @way), @way)
-  if next.top - @frame.bottom > sample_lines or next.right > @frame.right { return false }
+  if next.right > @frame.right or not @reaches(sheet, next) { return false }
 
   below = @opening_lines(sheet, next)
   [first, ..] = below else return false
-  if @gap_before(sheet, next, first) > widest_gap { return false }
   start = @lines(sheet, @frame.top, @frame.top + 1)
   if start.any(heading => first.says_same(heading)) { return false }
 
@@ -127,12 +130,15 @@ fn Chain.takes(self, sheet: Sheet, part: Candidate) -> Bool {
   @is_heading_of(sheet, next, below) or @goes_on_in(sheet, next, below)
 }
 
-// Counts the lines between the chain and `next`, whose first line is `first`.
-fn Chain.gap_before(self, sheet: Sheet, next: Bounds, first: Line) -> Int {
+// Whether the gap before `next` is narrow enough, apart from the names of sections.
+fn Chain.reaches(self, sheet: Sheet, next: Bounds) -> Bool {
   gap = next.top - @frame.bottom
-  if @way is :across or @frame.width() == 1 or not first.has_values() { return gap }
-  between = Bounds { ..@frame.hull(next), top: @frame.bottom, bottom: next.top }
-  gap - sheet.lines(between, :down).count(row => row.is_name_by(between.left))
+  if gap <= widest_gap { return true }
+  if @way is :across or gap > sample_lines { return false }
+  ahead = Bounds { ..@frame.hull(next), top: @frame.bottom, bottom: next.top + sample_lines }
+  rows = sheet.lines(ahead, :down)
+  names = rows.count(row => row.at < next.top) - without_names(rows).count(row => row.at < next.top)
+  gap - names <= widest_gap
 }
 
 // Returns the first two lines of `next`, apart from the names of sections. A blank cell may have
@@ -204,5 +210,5 @@ fn fits(lines: [Line], records: Fields) -> Bool {
 }
 
 fn Chain.runs_this_way(self) -> Bool {
-  @parts.size > 1 or not @lead.is_table() or @lead.region.orientation == @way
+  @parts.size > 1 or @lead.could_run(@way) or @parts[0].could_run(@way)
 }

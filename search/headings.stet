@@ -83,14 +83,22 @@ pub fn leading_names(lines: [Line]) -> Size {
   if below.has_values() and is_clear_heading(record, below) { 0 } else { count }
 }
 
-// Returns a table's rows without those that name its sections, which lie between the first `depth`
-// and the last record with a value. So a table of text has none.
+// Returns a table's rows without those that name its sections. The first `depth` are its heading.
 pub fn without_names(take rows: List<Line>, depth: Size = 0) -> List<Line> {
-  first = rows.get(depth)?.at else return rows
-  last = rows.last_where(row => row.marks.size > 1 and row.has_values())?.at else return rows
   column = rows.map(row => row.marks[0].at).min() else return rows
-  rows.retain(row => not (first <= row.at < last and row.is_name_by(column)))
-  rows
+  var kept = List<Line>(), names_end = 0
+  for at, row in rows {
+    // Each run of lone names is only looked at from its start.
+    if at >= depth
+        and row.is_name_by(column)
+        and (at == depth or not rows[at - 1].is_name_by(column)) {
+      names_end = at + leading_names(rows[at..])
+    }
+
+    if at >= names_end { kept.push(row) }
+  }
+
+  kept
 }
 
 pub fn extends_heading(upper: Line, line: Line, below: Line) -> Bool {

@@ -5,6 +5,7 @@ import ../core/bounds { Bounds, Orientation }
 import ./captions { is_caption }
 import ./headings {
   first_record, is_clear_heading, is_distinct_text, is_unmistakable_heading, natural_depth,
+  without_names,
 }
 import ./score { best_candidate, mean_score }
 import ./sheet { Line, Sheet, strips }
@@ -89,14 +90,13 @@ pub fn new_heading_cuts(sheet: Sheet, part: Bounds) -> List<Int> {
 
 // Returns the rows of `part`, after its own heading, that could head two or more records.
 pub fn possible_headings(sheet: Sheet, part: Bounds) -> List<Int> {
-  rows = sheet.lines(part, :down)
+  rows = without_names(sheet.lines(part, :down))
 
   // A repeat's titles haven't been cut off yet, and its own heading is under them.
   start = rows.find_where(row => not is_caption(row)) else 0
   var found = List<Int>(), earliest = start + natural_depth(rows[start..]) + 2
   for at in 1..rows.size - 2 {
-    if at < earliest or not is_row_of_names(rows[at]) { continue }
-    if could_start_table(rows[..at], rows[at], first_record(rows[at + 1..])) {
+    if at >= earliest and could_start_table(rows[..at], rows[at], rows[at + 1]) {
       found.push(rows[at].at)
       earliest = at + 3
     }
@@ -108,6 +108,7 @@ pub fn possible_headings(sheet: Sheet, part: Bounds) -> List<Int> {
 fn could_start_table(earlier: [Line], row: Line, below: Line) -> Bool {
   require earlier.size > 0
 
+  if not is_row_of_names(row) { return false }
   if row.marks.any(mark => below.mark_at(mark.at) is some(next) and next.says_same(mark)) {
     return false
   }

@@ -26,6 +26,10 @@ pub data Candidate { region: Region, form: Form }
 
 pub fn Candidate.is_table(self) -> Bool { @form is :table and @region.score >= passing_score }
 
+pub fn Candidate.could_run(self, way: Orientation) -> Bool {
+  not @is_table() or @region.orientation == way
+}
+
 pub fn best_candidate(sheet: Sheet, bounds: Bounds) -> Candidate { candidates(sheet, bounds)[0] }
 
 // Returns the plausible readings of `bounds` that have the orientation and the heading depth, if

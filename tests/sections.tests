@@ -157,6 +157,11 @@ test "a section's name doesn't keep a year from being the title of a repeated he
   expect summary("{page}; {page}") == "A2:C5+A7:C10 down [|2023|2024] 6, 2025, 2025"
 }
 
+test "the names of sections don't make side notes of a field with no label" {
+  expect summary("Item|Count; North; Nuts|4|low; South; Pins|9|high; Caps|3|low")
+    == "A1:C6 down [Item|Count|] 5"
+}
+
 test "an empty field doesn't make a heading of the field of text before it" {
   expect summary("Name|Ann; Phone; Age|31; Town|Oslo; Notes; Member|true")
     == "A1:B6 across [Name|Phone|Age|Town|Notes|Member] 1"
@@ -171,4 +176,6 @@ test "a section's name doesn't count as a record before a new heading" {
 test "a title over a new heading doesn't narrow a gap, as a section's name does" {
   expect tables("Item|Count; Nuts|4; Pins|9;; Stock; |Sales;; Oslo|5; Rome|8")[0]
     == "A1:B3 down [Item|Count] 2"
+  expect summary("Item|In|Out; Nuts|4|1; Source: x;; Stock;; Item|2024|2025;; Pins|9|2; Caps|3|4")
+    == "A1:C2 down [Item|In|Out] 1, A7:C10 down [Item|2024|2025] 2, Source: x, Stock"
 }
