@@ -179,3 +179,12 @@ test "a title over a new heading doesn't narrow a gap, as a section's name does"
   expect summary("Item|In|Out; Nuts|4|1; Source: x;; Stock;; Item|2024|2025;; Pins|9|2; Caps|3|4")
     == "A1:C2 down [Item|In|Out] 1, A7:C10 down [Item|2024|2025] 2, Source: x, Stock"
 }
+
+test "a blank row may set the first section apart from a heading of several lines" {
+  (heading, table) = each(
+    ("Name|Height|Weight; |(cm)|(kg)", "A1:C9 down [Name|Height / (cm)|Weight / (kg)] 5"),
+    ("Name|Height|Weight; |cm|kg", "A1:C9 down [Name|Height / cm|Weight / kg] 5"),
+    ("Name|Size|; |Up|Round; |cm|cm", "A1:C10 down [Name|Size / Up / cm|Size / Round / cm] 5"),
+  )
+  expect summary("{heading};; Boys; Al|120|30;; Girls; Cy|121|29; Di|119|28") == table
+}
