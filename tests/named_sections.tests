@@ -140,6 +140,22 @@ test "naming its sections doesn't change how a table of figures is read" (seed: 
   expect tried > 0
 }
 
+test "a blank row may stand over each section, under a heading of any depth" (seed: u64) {
+  var rng = random.new(seed)
+  for (heading, figures) in shapes.filter(shape => shape.0.has(';')) {
+    record = "{pick(edit rng, ["name N", "2026-01-05", "N"])}|{figures}"
+    var rows = rows_of(heading, :heading)
+    for section in 0..2 + rng.below(3) {
+      rows += rows_of(";", :outside) + rows_of("Group {section}", :name)
+      for _ in 0..1 + rng.below(4) { rows += rows_of(filled_in(edit rng, record), :record) }
+    }
+
+    if not is_read_well(rows, false) {
+      panic("this isn't read as one table: {drawn(rows.map(row => row.cells))}")
+    }
+  }
+}
+
 const fields_across: List<Text> = [
   "Age|N|N|N",
   "Town|town N|town N|town N",
