@@ -3,6 +3,7 @@
 
 import ../core/bounds { Bounds }
 import ./fields { Fields }
+import ./gaps { is_deep_heading }
 import ./headings {
   extends_heading, first_record, is_clear_heading, is_distinct_text, leading_names, natural_depth,
   without_names,
@@ -85,7 +86,10 @@ fn ends_preamble(above: [Line], row: Line, below: Line) -> Bool {
 }
 
 pub fn footnote_cuts(sheet: Sheet, part: Bounds) -> List<Int> {
-  footnote_rows(sheet.lines(part, :down))
+  cuts = footnote_rows(sheet.lines(part, :down))
+
+  // A line of units reads like a note.
+  if not cuts.is_empty() and is_deep_heading(sheet, part) { [] } else { cuts }
 }
 
 // A last row with only a name in it may be a record, so a footnote has to give itself away.

@@ -7,10 +7,10 @@ import ../core/bounds { Bounds, Orientation, Position }
 import ../core/layout { Layout }
 import ./captions { is_caption }
 import ./fields { Fields }
-import ./headings { first_record, is_clear_heading, without_names }
-import ./score { Candidate, best_candidate }
+import ./headings { first_record, is_clear_heading, natural_depth, without_names }
+import ./score { Candidate, best_candidate, candidates }
 import ./sections { leads_wider_row }
-import ./sheet { Line, Sheet, turned }
+import ./sheet { Line, Sheet, find_spacer, turned }
 
 // The names of sections don't count toward this, in a table of figures.
 pub const widest_gap = 3
@@ -48,19 +48,47 @@ pub fn bridge_gaps(
 
 // Parts that follow one another. `frame` is their turned bounds, and `lead` is how the first one
 // reads. Both stop short of any last rows that may name the next section.
-type Chain { way: Orientation, frame: Bounds, lead: Candidate, parts: List<Candidate> }
-  where parts.size > 0
+type Chain {
+  way: Orientation,
+  frame: Bounds,
+  lead: Candidate,
+  has_deep_heading: Bool,
+  parts: List<Candidate>,
+} where parts.size > 0
 
 fn Chain.new(sheet: Sheet, part: Candidate, way: Orientation) -> Chain {
   frame = before_last_names(sheet, turned(part.region.bounds, way), way)
   bounds = turned(frame, way)
-  lead = if bounds == part.region.bounds { part } else { best_candidate(sheet, bounds) }
-  Chain { way, frame, lead, parts: [part] }
+  has_deep_heading = way is :down and is_deep_heading(sheet, bounds)
+  lead = if has_deep_heading {
+    candidates(sheet, bounds, :down, bounds.height())[0]
+  } else if bounds == part.region.bounds {
+    part
+  } else {
+    best_candidate(sheet, bounds)
+  }
+
+  Chain { way, frame, lead, has_deep_heading, parts: [part] }
 }
 
 fn Chain.add(edit self, sheet: Sheet, part: Candidate) {
   @frame = before_last_names(sheet, @frame.hull(turned(part.region.bounds, @way)), @way)
   @parts.push(part)
+}
+
+// Whether `part` is just a heading of several lines, as the records past the gap under it show.
+pub fn is_deep_heading(sheet: Sheet, part: Bounds) -> Bool {
+  if part.width() == 1 or not 1 < part.height() <= sample_lines { return false }
+  last_row = sheet.lines(Bounds { ..part, top: part.bottom - 1 }, :down)
+  if last_row.any(row => row.has_figures() and not row.is_lone_name()) { return false }
+
+  // Its corner may be blank, and have a spacer after it.
+  bottom = part.bottom + sample_lines
+  is_spaced = find_spacer(sheet.spacers, part.left - 1, part.top, bottom) is not none
+  left = part.left - if is_spaced { 2 } else { 1 }
+  rows = without_names(sheet.lines(Bounds { ..part, left, bottom }, :down))
+  depth = rows.count(row => row.at < part.bottom)
+  1 < depth < rows.size and rows[depth].has_values() and natural_depth(rows) == depth
 }
 
 fn before_last_names(sheet: Sheet, frame: Bounds, way: Orientation) -> Bounds {
@@ -164,6 +192,10 @@ fn Chain.lines(self, sheet: Sheet, top: Int, bottom: Int) -> List<Line> {
 // Whether the chain is just a heading, perhaps with a blank corner, and `below` starts its records.
 fn Chain.is_heading_of(self, sheet: Sheet, next: Bounds, below: [Line]) -> Bool {
   require below.size > 0
+
+  if @has_deep_heading and @frame.bottom == @lead.region.bounds.bottom {
+    return fits(below, Fields.new(below[..1]))
+  }
 
   if @frame.height() > 2 or @frame.width() == 1 { return false }
 

@@ -20,6 +20,7 @@ const shapes: List<(Text, Text)> = [
   ("Town|2026-01-01|2026-02-01", "N|N"),
   ("Name|Height|Weight; |cm|kg", "N|N"),
   ("|Height|Weight; |cm|kg", "N|N"),
+  ("Name|Height|Weight; |(cm)|(kg)", "N|N"),
   ("Town|Sales|; |Q1|Q2", "N|N"),
   ("Town|Sales|; |Q1|Q2; |EUR|EUR", "N|N"),
   ("Week|1|2|3|4", "N|N|N|N"),
@@ -150,6 +151,8 @@ test "a blank row may stand over each section, under a heading of any depth" (se
       for _ in 0..1 + rng.below(4) { rows += rows_of(filled_in(edit rng, record), :record) }
     }
 
+    // Units over a field of text don't stand out from it, even with no names or blank rows.
+    if record.starts_with("name") and heading.contains("; (") { continue }
     if not is_read_well(rows, false) {
       panic("this isn't read as one table: {drawn(rows.map(row => row.cells))}")
     }
