@@ -73,7 +73,7 @@ fn goes_on_in(sheet: Sheet, stretch: [Seam], next: Seam) -> Bool {
   first = next.shared_rows(sheet).first() else return true
   above = last.shared_rows(sheet)
   first.has_figures()
-    or above.last_items(1).any(row => adds_to_years(first, row))
+    or above.any(row => adds_to_years(first, row))
     or above.count(row => not is_caption(row)) <= 1
     or stretch[0].opening_rows(sheet).any(row => row.says_same(first))
 }

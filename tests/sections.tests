@@ -146,6 +146,10 @@ test "the names of sections don't part a column of years from its table" {
     == "A1:C11 down [Name|Born / year] 6, Source: the roll"
   expect summary("Id||Born; ||year; {"2025; 1990||1990; ".repeat(4)}* Rounded")
     == "A1:C10 down [Id|Born / year] 8, * Rounded"
+
+  page = "North; Name||Born; ||year; Boys:; Al||1990"
+  expect tables("{page}; Source: x; {page}; Girls:; Cy||1990; Source: x")
+    == ["A2:C5+A8:C13 down [Name|Born; |year] 6"]
 }
 
 test "a section's year doesn't part a column of numbers from a heading with a blank corner" {
