@@ -49,7 +49,10 @@ pub fn Seam.shows_height(self, sheet: Sheet) -> Bool {
   rows = @shared_rows(sheet)
   [only] = rows else return rows.size > 1
   if not only.has_figures() { return false }
-  above = Bounds { ..@bounds(), top: only.at - widest_gap - 1, bottom: only.at }
+  earlier =
+    sheet.lines(Bounds { ..@bounds(), top: only.at - tallest_title, bottom: only.at }, :down)
+  names = earlier.count(row => row.could_name(only))
+  above = Bounds { ..@bounds(), top: only.at - names - widest_gap - 1, bottom: only.at }
   sheet.lines(above, :down).any(row => row.marks[0].at == @right.left and not row.has_figures())
 }
 

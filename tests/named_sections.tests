@@ -28,7 +28,8 @@ const shapes: List<(Text, Text)> = [
   ("Town|Sales|||; |H1||H2|; |Q1|Q2|Q3|Q4; |t|t|t|t", "N|N|N|N"),
 ]
 
-const first_fields: List<Text> = ["name N", "2026-01-05", "N", "1990"]
+// The year differs from the one in `shapes`, since one year across a row is a merged title.
+const first_fields: List<Text> = ["name N", "2026-01-05", "N", "2010"]
 
 const names: List<Text> = [
   "Group N",

@@ -156,6 +156,12 @@ test "a section's year doesn't part a column of numbers from a heading with a bl
   expect summary("||Q1||Q2; 2025; 1||567||978; 2||12||40") == "A1:E4 down [|Q1|Q2] 3"
 }
 
+test "names don't part a single record's label from a heading with a blank corner" {
+  expect summary("||Q1|Q2;; Europe; Norway;; Oslo||230|861") == "A1:D6 down [|Q1|Q2] 3"
+  expect tables("||2024||2025;; Income;; Cash||||850; Stock||94||589")
+    == ["A1:E6 down [|2024|2025] 3"]
+}
+
 test "a section's name doesn't keep a year from being the title of a repeated heading" {
   page = "2025; |2023|2024; North; 822|683|23; 543|756|438"
   expect summary("{page}; {page}") == "A2:C5+A7:C10 down [|2023|2024] 6, 2025, 2025"

@@ -94,7 +94,6 @@ test "a pin mends each of the layouts in which a spacer is known to matter" {
       "A1:E5",
       "[Name|Town|Role] 4",
     ),
-    ("||2024||2025;; Income;; Cash||||850; Stock||94||589", "A1:E6", "[|2024|2025] 3"),
     ("Name||Town||Role|Team; Ann||Oslo||Cook|Red", "A1:F2", "[Name|Town|Role|Team] 1"),
     ("Date:|2026-06-30; |2024||2025; Cash|346||71", "A2:D3", "[|2024|2025] 1"),
   )
