@@ -30,6 +30,20 @@ fn main() {
   })
 
   check("10,000 years among records", sections, tables: 1, records: 179_999)
+  named = grid_of(200_000, 5, (row, column) => named_cell(row, column))
+  check("50,000 named sections", named, tables: 1, records: 149_999)
+  for (name, step) in [("Name", 1), ("(Name)", 1), ("Name", 2), ("2025", 2)] {
+    names = grid_of(200_000, 3, (row, column) => if 0 < row < 199_990 {
+      if column == row % step { :text(name) } else { :empty }
+    } else if row > 0 {
+      :number(F64(row))
+    } else {
+      table_cell(0, column, 0)
+    })
+
+    check("200,000 rows of just {name}, in steps of {step}", names)
+  }
+
   months = grid_of(
     200_000,
     9,
@@ -90,6 +104,15 @@ fn yearly_cell(line: Int, field: Int) -> Cell {
     :number(2025.0)
   } else {
     :empty
+  }
+}
+
+// Each section has a name, a blank row and two records.
+fn named_cell(row: Int, field: Int) -> Cell {
+  match row % 4 {
+    1 if field == 0 => :text("Section {row}")
+    1 | 2 => :empty
+    else => table_cell(row, field, 0)
   }
 }
 

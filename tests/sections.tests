@@ -172,6 +172,16 @@ test "the names of sections don't make side notes of a field with no label" {
     == "A1:C6 down [Item|Count|] 5"
 }
 
+test "the rows of names count toward how empty a region is" {
+  wide = List.filled_by(300, field => "Field {field}").join("|")
+  expect tables("{wide}; {"Name;".repeat(1000)} {"7|".repeat(300)}").is_empty()
+}
+
+test "a name in brackets under a line of units isn't another" {
+  expect summary("Day|Rain|Wind; |mm|knots; (Oslo); 2026-01-02|4|12; 2026-01-03|9|20")
+    == "A1:C5 down [Day|Rain / mm|Wind / knots] 3"
+}
+
 test "an empty field doesn't make a heading of the field of text before it" {
   expect summary("Name|Ann; Phone; Age|31; Town|Oslo; Notes; Member|true")
     == "A1:B6 across [Name|Phone|Age|Town|Notes|Member] 1"
