@@ -75,11 +75,12 @@ pub fn first_record(lines: [Line]) -> Line {
 pub fn leading_names(lines: [Line]) -> Size {
   claim result == 0 or result < lines.size
 
-  count = lines.find_where(line => not line.is_lone_name()) else return 0
+  column = lines.first()?.marks[0].at else return 0
+  count = lines.find_where(line => not line.is_name_by(column)) else return 0
   record = lines[count]
   if count == 0 or not record.has_values() { return 0 }
-  if not lines[..count].all(name => name.could_name(record)) { return 0 }
-  below = lines[count + 1..].first_where(line => not line.is_lone_name()) else return count
+  if not lines[0].could_name(record) { return 0 }
+  below = lines[count + 1..].first_where(line => not line.is_name_by(column)) else return count
   if below.has_values() and is_clear_heading(record, below) { 0 } else { count }
 }
 
@@ -102,6 +103,11 @@ pub fn without_names(take rows: List<Line>, depth: Size = 0) -> List<Line> {
 }
 
 pub fn extends_heading(upper: Line, line: Line, below: Line) -> Bool {
+  // Only brackets tell the first field's unit from the name of a section.
+  if line.could_name(below) and (not line.marks[0].is_bracketed or is_units(upper, below)) {
+    return false
+  }
+
   is_labels(line, below) and (is_grouped_by(line, upper) or is_units(line, below))
 }
 
@@ -199,9 +205,7 @@ fn is_grouped_by(line: Line, upper: Line) -> Bool {
 }
 
 // Units are text over values. They're in brackets, or leave the field of names blank.
-// Only brackets tell the first field's unit from the name of a section.
 fn is_units(line: Line, below: Line) -> Bool {
-  if line.could_name(below) and not line.marks[0].is_bracketed { return false }
   is_set_apart =
     line.marks[0].at > below.marks[0].at or line.marks.all(mark => mark.wording is :note)
   is_set_apart and 2 * contrast_count(line, below) > line.marks.size

@@ -57,6 +57,7 @@ pub fn candidates(
       orientation,
       margins,
       is_prose: is_prose(sheet, bounds),
+      is_sparse: 100 * rows.sum(row => row.marks.size) < lines.size * fields.size,
       natural_depth: natural_depth(lines),
       cells: plain_rows.sum(row => row.marks.size),
       lines: if orientation is :down { plain_rows } else { lines },
@@ -112,6 +113,7 @@ data View {
   orientation: Orientation,
   margins: Int,
   is_prose: Bool,
+  is_sparse: Bool,
   natural_depth: Size,
   cells: Int,
   lines: [Line],
@@ -178,7 +180,7 @@ fn View.shape(self) -> Int {
 
 fn View.form(self, depth: Size, evidence: Evidence) -> Form {
   has_clear_heading = stands_out(evidence.heading)
-  if evidence.fill == 0 or @is_prose { return :not_tabular }
+  if @is_sparse or @is_prose { return :not_tabular }
 
   // One row of text is a stray heading, and a few lines of it are a title or an address.
   fewest_records = if @fields.size > 1 { 1 } else if has_clear_heading { 2 } else { 4 }
