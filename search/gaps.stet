@@ -7,7 +7,7 @@ import ../core/bounds { Bounds, Orientation, Position }
 import ../core/layout { Layout }
 import ./captions { is_caption }
 import ./fields { Fields }
-import ./headings { first_record, is_clear_heading, natural_depth, without_names }
+import ./headings { is_clear_heading, natural_depth, without_names }
 import ./score { Candidate, best_candidate, candidates }
 import ./sections { leads_wider_row }
 import ./sheet { Line, Sheet, find_spacer, turned }
@@ -15,7 +15,8 @@ import ./sheet { Line, Sheet, find_spacer, turned }
 // The names of sections don't count toward this, in a table of figures.
 pub const widest_gap = 3
 
-// How many of a table's last lines show the kinds of its fields.
+// How many lines are read on each side of a gap, for the kinds of its fields and the names of its
+// sections.
 const sample_lines = 10
 
 // Returns the parts with those that belong together made one.
@@ -76,6 +77,28 @@ fn Chain.add(edit self, sheet: Sheet, part: Candidate) {
   @parts.push(part)
 }
 
+fn Chain.bounds(self) -> Bounds {
+  var bounds = @parts[0].region.bounds
+  for part in @parts { bounds = bounds.hull(part.region.bounds) }
+  bounds
+}
+
+fn Chain.precedence(self) -> Int {
+  if @parts.size > 1 { 1 } else if @parts[0].is_table() { 0 } else { 2 }
+}
+
+// Returns `frame` without any last rows that name the section after it.
+fn before_last_names(sheet: Sheet, frame: Bounds, way: Orientation) -> Bounds {
+  if way is :across or frame.width() == 1 { return frame }
+  last_row = sheet.lines(Bounds { ..frame, top: frame.bottom - 1 }, :down)
+  if not last_row.any(row => row.is_lone_name()) { return frame }
+  top = max(frame.top, frame.bottom - sample_lines)
+  rows =
+    without_names(sheet.lines(Bounds { ..frame, top, bottom: frame.bottom + sample_lines }, :down))
+  last = rows.last_where(row => row.at < frame.bottom) else return frame
+  Bounds { ..frame, bottom: last.at + 1 }
+}
+
 // Whether `part` is just a heading of several lines, as the records past the gap under it show.
 pub fn is_deep_heading(sheet: Sheet, part: Bounds) -> Bool {
   if part.width() == 1 or not 1 < part.height() <= sample_lines { return false }
@@ -89,27 +112,6 @@ pub fn is_deep_heading(sheet: Sheet, part: Bounds) -> Bool {
   rows = without_names(sheet.lines(Bounds { ..part, left, bottom }, :down))
   depth = rows.count(row => row.at < part.bottom)
   1 < depth < rows.size and rows[depth].has_values() and natural_depth(rows) == depth
-}
-
-fn before_last_names(sheet: Sheet, frame: Bounds, way: Orientation) -> Bounds {
-  if way is :across or frame.width() == 1 { return frame }
-  last_row = sheet.lines(Bounds { ..frame, top: frame.bottom - 1 }, :down)
-  if not last_row.any(row => row.is_lone_name()) { return frame }
-  top = max(frame.top, frame.bottom - sample_lines)
-  rows =
-    without_names(sheet.lines(Bounds { ..frame, top, bottom: frame.bottom + sample_lines }, :down))
-  last = rows.last_where(row => row.at < frame.bottom) else return frame
-  Bounds { ..frame, bottom: last.at + 1 }
-}
-
-fn Chain.bounds(self) -> Bounds {
-  var bounds = @parts[0].region.bounds
-  for part in @parts { bounds = bounds.hull(part.region.bounds) }
-  bounds
-}
-
-fn Chain.precedence(self) -> Int {
-  if @parts.size > 1 { 1 } else if @parts[0].is_table() { 0 } else { 2 }
 }
 
 fn find_chains(sheet: Sheet, parts: [Candidate], way: Orientation) -> List<Chain> {
@@ -206,7 +208,7 @@ fn Chain.is_heading_of(self, sheet: Sheet, next: Bounds, below: [Line]) -> Bool 
   heading = @lines(sheet, @frame.top, @frame.bottom)
   second_field = if @way is :down { sheet.next_column(next.top, next.left) } else { next.left + 1 }
   @frame.left <= second_field
-    and heading.all(line => is_clear_heading(line, first_record(below)))
+    and heading.all(line => is_clear_heading(line, below[0]))
     and fits(below, Fields.new(below[..1]))
 }
 

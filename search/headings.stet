@@ -78,8 +78,7 @@ pub fn leading_names(lines: [Line]) -> Size {
   column = lines.first()?.marks[0].at else return 0
   count = lines.find_where(line => not line.is_name_by(column)) else return 0
   record = lines[count]
-  if count == 0 or not record.has_values() { return 0 }
-  if not lines[0].could_name(record) { return 0 }
+  if not lines[0].could_name(record) or not record.has_values() { return 0 }
   below = lines[count + 1..].first_where(line => not line.is_name_by(column)) else return count
   if below.has_values() and is_clear_heading(record, below) { 0 } else { count }
 }

@@ -106,8 +106,8 @@ fn plausible_depths(lines: [Line]) -> List<Size> {
   depths
 }
 
-// A rectangle in one orientation. Its `cells`, `lines` and `fields` leave out the rows that name
-// sections.
+// A rectangle in one orientation. The rows that name sections aren't among its `cells`, nor among
+// its `lines` if it runs down, or its `fields` if it runs across.
 data View {
   bounds: Bounds,
   orientation: Orientation,

@@ -49,6 +49,8 @@ pub fn Seam.shows_height(self, sheet: Sheet) -> Bool {
   rows = @shared_rows(sheet)
   [only] = rows else return rows.size > 1
   if not only.has_figures() { return false }
+
+  // The names of sections don't count toward the gap under that heading.
   earlier =
     sheet.lines(Bounds { ..@bounds(), top: only.at - tallest_title, bottom: only.at }, :down)
   names = earlier.count(row => row.could_name(only))
@@ -98,8 +100,7 @@ fn Seam.without_titles(self, sheet: Sheet, side: Bounds) -> Bounds {
   if sheet.lines(side, :down).all(is_caption) { return side }
   top = title_cuts(sheet, side).last() else side.top
 
-  // Over a section's name, a column's own years look like titles, but they have figures beside
-  // them.
+  // A column's own years look like titles over a section's name, but have figures beside them.
   titles = sheet.lines(Bounds { ..@bounds(), top: side.top, bottom: top }, :down)
   if side.width() == 1 and titles.any(row => row.has_title() and row.has_figures()) { return side }
   has_one_more = side.width() > 1 and title_cuts(sheet, @bounds()).has(top + 1)
