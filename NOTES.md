@@ -1,10 +1,7 @@
 # Notes
 
 ## Open questions
-- Whose field is a single column between two tables of its height, a blank column from each? It's taken to be the left one's, unless it's text and the right one is bare figures.
-- Does a year after a blank row name a section if the records under it are all text, as in "2026", "Cy|Oslo", "Di|Bern"? The first of them looks like a new heading, so the year is taken as its title.
-- Should a column whose last cell is blank stay with its table across a spacer? Rule 7 says so, but it looks just like a list that stops short, so it may be parted. README.md gives this and the other layouts where rules 7 and 8 are known to fail.
-- Is "Staff|Draft" straight over "Name|Town|Role" and records of text a title, or a heading that lacks a label? It's kept in the table, which may then be read as running across. By rule 7 a spacer before "Role" changes nothing, so a separate list in that place is taken for a field too.
+None.
 
 ## Rules that must always hold
 1. None of my cells is lost or counted twice: each nonempty cell is in exactly one table, or else in the leftovers.
@@ -13,11 +10,12 @@
 4. Empty margins around my sheet change nothing but the coordinates.
 5. A table's heading and body are my own cells, from the places that it reports.
 6. A year that's a title gives the same tables, and leftovers in the same places, whether it's a number or text.
-7. A spacer between a table and one column of its own changes nothing in my tables and leftovers but the coordinates.
-8. A year that names a section gives the same tables, whether it's a number or text.
+7. A spacer between a table and one column of its own changes nothing in my tables and leftovers but the coordinates, apart from the limits that README.md gives.
+8. A year that names a section gives the same tables, whether it's a number or text, apart from the limits that README.md gives.
 9. Pieces are joined only if they have the same heading and number of fields, and tables with the same heading are joined unless I pin one apart.
 10. Taking an alternative changes only the tables that it says it replaces.
 11. Tables and leftovers come in the order of the page.
+12. Naming the sections of a table of figures doesn't change which way it runs, its heading or its other records, apart from the limits that README.md gives.
 
 ## Other rules
 - A cell that holds only white space is empty.
@@ -28,6 +26,12 @@
 - Labels of different types differ, so the number 2025 doesn't repeat the text "2025". A date is the same as its first moment, and times are compared to the millisecond.
 - A heading with no records under it is left over, even if it's a repeat.
 - Records go on after a gap of up to three lines with no heading, if their types fit. Totals and the names of sections are records of the body.
+- In a table of figures, the names of sections don't count toward a gap, so long as it has at most ten lines with them.
+- A gap may follow a heading of any depth, if figures come next and each line of the heading groups the next or gives its units.
+- A single column between two tables of its height is the left one's, unless it's text and the right one is bare figures.
+- In a table that's all text, a year after a blank row is the title of a new table.
+- A column whose last cell is blank may be parted from its table by a spacer.
+- A title in two cells straight over a table of text stays in that table, and a list that starts a row below the top of such a table is one of its fields.
 - A column of nothing but notes or sentences, to the right of a table and a blank column away, isn't one of its fields.
 - Rows and columns that are wholly blank inside a table's bounds, pinned or not, are left out of its heading and body.
 - A last row with just one text is a record, unless it reads like a note, lies in a field that isn't text, or is a year that's the next table's title.

@@ -56,7 +56,14 @@ One column that's a blank column away from a table of the same height is one of 
 
 A year is a whole number from 1900 to 2100. One that stands above a table's heading is a title, just as the same year in text is, if it's in the table's first column with nothing else in its row over that table, or is repeated over all of the table's columns, as a merged cell gives. It may have other titles above or below it, and it comes back among the leftovers, still a number. Different years in a row, or one that starts further right, name groups of fields, and years among the records are records. Nothing can tell such a title from the name of a group that covers every field. To get that reading, pin the table with the year's row in its bounds and its `heading_depth`. Where no heading is found under a year, it may read differently as a number and as text.
 
-A year names a section if it's under a table's heading, in its first column, with nothing else in its row within the table, and records follow it with no new heading. It's a record of the body, and keeps its type, and the tables are the same whether it's a number or text. A year in a field of numbers is a plain value. The sheet can't settle these, so pin the table if the guess is wrong:
+A text names a section if it's under a table's heading, in its first column, with nothing else in its row within the table, and records follow it with no new heading. It's a record of the body. In a table of figures, such rows are no evidence about the table, so one that runs down without them does so with them, with the same heading and the same other records. In a table that runs across, such a row is a field with no values. The sheet can't settle these, so pin the table if the guess is wrong:
+- A text in brackets, straight under a heading that has no line of units, is the first field's unit if that field isn't text. So "(s)" is a line of the heading there, and so is "(Savings)".
+- A name over a row that looks like a heading is a title, and another table may start there. That can be a record that's all text, such as "Cy", "absent", "absent", or one whose figures are all years, or a field of text in a table that runs across.
+- In a single column, the text just over the first figure is the heading, and any above it are titles.
+- The limits on spacers hold here too, and names can bring them on. A column may still be parted from a table whose corner is blank, or that has a field of years, blank or "n/a" cells, or a gap of more than three rows with its names.
+- A table that's misread without its names, as one headed by just "Sales" over its second column is if a blank row follows, may be misread in another way with them.
+
+A year names a section in the same way. It keeps its type, and the tables are the same whether it's a number or text. A year in a field of numbers is a plain value. The sheet can't settle these, so pin the table if the guess is wrong:
 - A record that's all text looks like a new heading after a blank row, so a year over it is a title, and another table starts there.
 - A year that touches the table above, with a blank row under it, is that table's last record, and not the next one's title.
 - Nothing shows where the heading of a single column of plain text is, so no title is cut off one that stands by itself.
@@ -83,6 +90,8 @@ The proofs stop short of the search's guesses. They would still hold if it chose
 ## What's only tested
 - That it finds the tables a person would, by examples and by tables planted in random sheets.
 - That a spacer changes nothing in the tables and leftovers but their coordinates. That's tried on drawn tables with titles, footnotes, sections, pages or a blank cell. It's known to fail in the layouts under "How it decides", and in a few others that have several blank or "n/a" cells.
+- That naming the sections of a table of figures keeps its orientation, heading and records. That's tried on drawn tables with a first field of text, dates or numbers, headings of up to four lines, titles, footnotes, pages, blank rows, a spacer or a pin. It's known to fail in the layouts under "How it decides", and in a few others, mostly with a title in two cells or with pages.
+- That a table still runs across with a field that has no values, on drawn tables.
 - That a year over a table is a title, and that one that names a section is a record, on planted tables.
 - That such a year gives the same reading as a number and as text. That's tried on those tables, and on messy sheets and noise, with the limit under "How it decides".
 - That an alternative's pins are accepted, and that taking it changes just the tables that it `replaces`.
