@@ -63,3 +63,12 @@ test "a sparse column with a heading isn't a side note" {
   expect tables("Item|Count|Remark; Nuts|40; Bolts|25; Pins|9; Tacks|3|low")
     == ["A1:C5 down [Item|Count|Remark] 4"]
 }
+
+test "records whose first cell opens as a note does stay in their table" {
+  expect tables("Phone|Name; (555) 123|Ann; (555) 456|Bob; (555) 789|Cy")
+    == ["A1:B4 down [Phone|Name] 3"]
+  expect tables("Code|Meaning; (a)|apple; (b)|banana; (c)|cherry")
+    == ["A1:B4 down [Code|Meaning] 3"]
+  last = each("Mission: Impossible|De Palma", "(unknown)|Lee", "Page Eight|Hare")
+  expect tables("Film|Director; Alien|Scott; Heat|Mann; {last}") == ["A1:B4 down [Film|Director] 3"]
+}
