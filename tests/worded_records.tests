@@ -1,0 +1,62 @@
+// Draws tables whose records have the words and signs that notes have. A record is a record however
+// it's worded, and a footnote under it is still left over.
+
+import random { Rng }
+import sheet_tables { find }
+import ./helpers { drawn, filled_in, leftovers, pick, sheet }
+
+// Each has a heading, and the rest of a record after its first field. `N` stands for any number.
+const shapes: List<(Text, Text)> = [
+  ("Name|Owner", "owner N"),
+  ("Name|Count", "N"),
+  ("Name|Owner|Town", "owner N|town N"),
+  ("Name|Owner|Remark", "owner N"),
+]
+
+const phrases: List<Text> = [
+  "name N",
+  "(555) N",
+  "(unknown N)",
+  "[draft] plan N",
+  "Re: plan N",
+  "*Nsync tour",
+  "Page views N",
+  "Note pad N",
+  "Continued fraction N",
+  "The way to number N",
+]
+
+// One of these could be a footnote's mark, but not if every record has one.
+const marks: List<Text> = ["(N)", "[N]", "Key N:", "Note N", "Page N"]
+
+fn expect_records(heading: Str, records: [Text], footnote: Str) {
+  drawing = "{heading}; {records.join(";")}; {footnote}"
+  reading = find(sheet(drawing))
+  is_whole = reading.tables.size == 1
+    and leftovers(reading).join("|") == footnote
+    and reading.tables[0].bounds().map(bounds => bounds.height()) == [records.size + 1]
+  if not is_whole {
+    panic("this isn't one table and its footnote: {drawn(sheet(drawing))}")
+  }
+}
+
+fn records_of(edit rng: Rng, first_cells: [Text], rest: Str) -> List<Text> {
+  List.filled_by(2 + rng.below(5), _ => filled_in(edit rng, "{pick(edit rng, first_cells)}|{rest}"))
+}
+
+test "a record stays in its table, whatever phrase it starts with" (seed: u64) {
+  var rng = random.new(seed)
+  for (heading, rest) in shapes {
+    footnote =
+      pick(edit rng, ["", "Source: the count", "Note:|Rounded", "*|Rounded", "Page 1|Acme"])
+    expect_records(heading, records_of(edit rng, phrases, rest), footnote)
+  }
+}
+
+test "rows that all start with a mark are records" (seed: u64) {
+  var rng = random.new(seed)
+  for (heading, rest) in shapes {
+    records = records_of(edit rng, [pick(edit rng, marks)], rest)
+    expect_records(heading, records, pick(edit rng, ["", "Source: the count"]))
+  }
+}
