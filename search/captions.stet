@@ -94,8 +94,7 @@ pub fn footnote_cuts(sheet: Sheet, part: Bounds) -> List<Int> {
 
 // A last row with only a name in it may be a record, so a footnote has to give itself away.
 pub fn footnote_rows(rows: [Line]) -> List<Int> {
-  last = rows.find_last_where(row => not is_caption(row) and not is_marked_note(row, rows[0]))
-    else return []
+  last = last_record(rows) else return []
   tail = rows[last + 1..]
   if tail.is_empty() { return [] }
 
@@ -108,9 +107,32 @@ pub fn footnote_rows(rows: [Line]) -> List<Int> {
   tail[first..].map(row => row.at)
 }
 
-// Whether a row is a mark such as "Note:" and then its text, in a table whose rows aren't like
-// that.
-fn is_marked_note(row: Line, first_row: Line) -> Bool {
+// Finds the last row that's neither a caption nor a note in two cells. A row that only opens as a
+// note does is a record if its types fit, unless it has a mark that the first record lacks.
+fn last_record(rows: [Line]) -> Size? {
+  claim if result is some(last) { last < rows.size }
+
+  plain = try rows.find_last_where(row => not is_caption(row) and not opens_as_note(row, rows[0]))
+  tail = rows[plain + 1..]
+  if tail.all(is_caption) { return plain }
+  first = rows[1..].first_where(row => not is_caption(row)) else panic("the tail has such a row")
+  records = Fields.new(without_names(rows[min(plain, 1)..plain + 1]))
+  last = tail.find_last_where(
+    row => not is_caption(row) and records.fit(row) and not has_own_mark(row, first)
+  ) else return plain
+  plain + 1 + last
+}
+
+// Whether `row` starts with a note's mark, and no earlier `record` shows that to be usual.
+fn has_own_mark(row: Line, record: Line) -> Bool {
+  (mark, usual) = (row.marks[0], record.marks[0])
+  is_usual = record.at < row.at and usual.is_note_mark and usual.wording == mark.wording
+  mark.is_note_mark and not is_usual
+}
+
+// Whether a row is two texts, of which the first opens as a note does, in a table whose first row
+// doesn't.
+fn opens_as_note(row: Line, first_row: Line) -> Bool {
   row.marks is [mark, text]
     and mark.wording is :prompt | :note
     and text.kind is :text
@@ -118,13 +140,11 @@ fn is_marked_note(row: Line, first_row: Line) -> Bool {
 }
 
 fn is_footnote(row: Line, records: Fields, wordy_fields: Set<Size>) -> Bool {
-  row.marks.any(
-    mark => mark.kind.clashes_with(records.kind_at(mark.at)) or match mark.wording {
-      :prompt | :note | :title => true
-      :sentence => not wordy_fields.has(mark.at)
-      :plain | :year => false
-    }
-  )
+  not records.fit(row) or row.marks.any(mark => match mark.wording {
+    :prompt | :note | :title => true
+    :sentence => not wordy_fields.has(mark.at)
+    :plain | :year => false
+  })
 }
 
 // Side notes are the last columns, if they have no heading and only scattered text.

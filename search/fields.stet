@@ -38,6 +38,11 @@ pub fn Fields.kind_at(self, field: Int) -> Kind {
   commonest(counts)
 }
 
+// Whether each cell of `line` is at home in its field.
+pub fn Fields.fit(self, line: Line) -> Bool {
+  not line.marks.any(mark => mark.kind.clashes_with(@kind_at(mark.at)))
+}
+
 // Returns the percentage of cells that have their field's commonest kind. A field's first cell
 // agrees with itself and shows nothing, so this is none if no field has a second.
 pub fn Fields.agreement(self) -> Int? {

@@ -239,9 +239,7 @@ fn Chain.goes_on_in(self, sheet: Sheet, next: Bounds, below: [Line]) -> Bool {
     and [sample[0], first].all(line => line.marks[0].wording is not :prompt | :note)
 }
 
-fn fits(lines: [Line], records: Fields) -> Bool {
-  lines.all(line => not line.marks.any(mark => mark.kind.clashes_with(records.kind_at(mark.at))))
-}
+fn fits(lines: [Line], records: Fields) -> Bool { lines.all(line => records.fit(line)) }
 
 fn Chain.runs_this_way(self) -> Bool {
   @parts.size > 1 or @lead.could_run(@way) or @parts[0].could_run(@way)

@@ -1,5 +1,6 @@
 // What the search knows of a nonempty cell: its type, its wording, and which cells equal it.
 
+import unicode
 import ../core/cell { Cell }
 import ../core/label { folded }
 
@@ -18,6 +19,8 @@ pub data Mark {
   key: u64,
   wording: Wording = :plain,
   is_bracketed: Bool = false,
+  // It could introduce a note in the next cell, as "Note:", "*" and "(a)" do.
+  is_note_mark: Bool = false,
 }
 
 const placeholders: List<Text> = [
@@ -29,6 +32,9 @@ const note_openings: List<Text> = [
 ]
 
 const sentence_words = 4
+
+// As in "(iii)".
+const letters_in_sign = 3
 
 // Gives each different text a number, so that texts are quick to compare.
 pub type Vocabulary { keys: Map<Text, u64> }
@@ -61,7 +67,15 @@ fn Vocabulary.text_mark(edit self, text: Str, at: Size) -> Mark {
 
   unused = u64(@keys.size)
   is_bracketed = plain.starts_with("(") or plain.starts_with("[")
-  Mark { at, kind, key: @keys.get_or_insert(plain, unused), wording, is_bracketed }
+  is_note_mark = wording is :prompt or (wording is :note and is_bare_mark(plain))
+  Mark { at, kind, key: @keys.get_or_insert(plain, unused), wording, is_bracketed, is_note_mark }
+}
+
+// Whether a note says nothing itself, and is just a sign or the number of a note or a page.
+fn is_bare_mark(note: Str) -> Bool {
+  number = note.strip_prefix("note ") else note.strip_prefix("page ")
+  is_sign = not note.has(' ') and note.char_list().count(unicode.is_letter) <= letters_in_sign
+  is_sign or number?.get(0)?.is_digit() == true
 }
 
 fn wording_of(text: Str) -> Wording {
