@@ -41,3 +41,28 @@ test "tables that touch side by side are cut if they start on different rows" {
   expect pieces("Name|Age; Ann|31|Item|Cost; Bob|25|Nuts|4; Cy|40|Pins|5") == "A1:B4 C2:D4"
   expect pieces("Name|Age; Ann|31|Oslo|7; Bob|25|Rome|4") == "A1:D3"
 }
+
+test "a heading repeats in a block that blank rows have set apart from it" {
+  expect tables("Item|In|Out; Nuts|4|1; Bolts|2|2;; Pins|9|1; Tacks|3|3; Item|In|Out; Caps|7|1")
+    == ["A1:C6+A7:C8 down [Item|In|Out] 5"]
+  expect tables("Name|Age;; Ann|31; Bob|25; Name|Age;; Cy|40; Di|3")
+    == ["A1:B4+A5:B8 down [Name|Age] 4"]
+  expect tables("Name|Town;; Ann|Oslo; Bob|Rome; Name|Town;; Cy|Lima; Di|Bern")
+    == ["A1:B4+A5:B8 down [Name|Town] 4"]
+}
+
+// A long run of the drawn tables in named_sections.tests found this, with more records.
+test "a title and a heading repeat straight under a section that's set apart" {
+  page = """
+    2025
+    ||Q1|Q2
+    Held at the bank in 0
+    2026-01-05||525|204
+
+    Held at the bank in 1
+    2026-01-05||977|197
+    2026-01-05||429|764
+    Note:||Rounded
+    """
+  expect tables("{page};{page}") == ["A2:D8+A11:D17 down [|Q1|Q2] 10"]
+}
