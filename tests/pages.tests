@@ -1,0 +1,53 @@
+// Draws a report, and breaks it into pages that each repeat its heading. Wherever the breaks fall,
+// it has to come back as one table, with each record once and nothing else in its body.
+
+import random { Rng }
+import sheet_tables { Cell, find }
+import ./helpers { drawn, filled_in, pick, sheet }
+
+// Each has a heading, and a record in which `N` stands for any number.
+const shapes: List<(Text, Text)> = [
+  ("Item|Count", "nut N|N"),
+  ("Item|In|Out", "nut N|N|N"),
+  ("Name|Age|Town", "name N|N|town N"),
+  ("Day|In|Out", "2026-01-05|N|N"),
+  ("Task|Done|Due", "task N|true|2026-01-05"),
+  ("|Q1|Q2", "town N|N|N"),
+  ("Item|2024|2025", "nut N|N|N"),
+  ("Town|Sales|; |Q1|Q2", "town N|N|N"),
+  ("Name|Height|Weight; |cm|kg", "name N|N|N"),
+]
+
+fn filled_cells(cells: [Cell]) -> List<Cell> { cells.filter(cell => cell != :empty) }
+
+fn expect_one_table(drawing: Str, heading: Str, records: [Text]) {
+  is_whole = find(sheet(drawing)).tables is [table]
+    and table.orientation is :down
+    and table.heading.map(filled_cells) == sheet(heading).map(filled_cells)
+    and table.body.map(filled_cells) == sheet(records.join(";")).map(filled_cells)
+  if not is_whole {
+    panic("this isn't read as one table: {drawn(sheet(drawing))}")
+  }
+}
+
+test "pages are joined, wherever blank rows fall among their records" (seed: u64) {
+  var rng = random.new(seed)
+  for (heading, record) in shapes {
+    title = pick(edit rng, ["", "", "Stock;", "Acme Ltd; Stock;;"])
+    under_heading = pick(edit rng, ["", "", ";"])
+    footer = pick(edit rng, ["", "", ";", "Page 1;"])
+    var drawing = "", records = List<Text>()
+    for _ in 0..2 + rng.below(2) {
+      var groups = List<Text>()
+      for _ in 0..1 + rng.below(3) {
+        group = List.filled_by(1 + rng.below(4), _ => filled_in(edit rng, record))
+        groups.push(group.join(";"))
+        records.extend(group)
+      }
+
+      drawing += "{title}{heading};{under_heading}{groups.join(";;")};{footer}"
+    }
+
+    expect_one_table(drawing, heading, records)
+  }
+}
