@@ -4,7 +4,7 @@ import ../core/bounds { Bounds, Orientation }
 import ../core/layout { Layout }
 import ./blocks { find_blocks }
 import ./captions { footnote_cuts, side_note_cuts, title_cuts }
-import ./restarts { cycle_cuts, new_heading_cuts, repeat_cuts, step_cuts }
+import ./restarts { EarlierHeadings, cycle_cuts, new_heading_cuts, repeat_cuts, step_cuts }
 import ./sheet { Sheet, strips }
 
 // A cut that runs `down` falls between rows, and one that runs `across` between columns.
@@ -12,6 +12,7 @@ table Cut          | runs: Orientation {
   titles           | :down
   footnotes        | :down
   side_notes       | :across
+  earlier_headings | :down
   repeated_rows    | :down
   repeated_columns | :across
   cycles           | :across
@@ -20,8 +21,11 @@ table Cut          | runs: Orientation {
 }
 
 // Captions go first to uncover a block's heading, and again for the tables that were cut from it.
+// The last line of a heading can read like a footnote, so an earlier heading is looked for before
+// those.
 const stages: List<Cut> = [
   :titles,
+  :earlier_headings,
   :footnotes,
   :steps,
   :repeated_rows,
@@ -37,8 +41,10 @@ const stages: List<Cut> = [
 pub fn find_parts(sheet: Sheet, pinned: Layout) -> List<Bounds> {
   var parts = find_blocks(sheet, sheet.bounds(), pinned)
   for cut in stages {
+    var earlier = EarlierHeadings.new()
+    if cut is :earlier_headings { parts.sort_by(part => part.top) }
     parts = parts.flat_map(part => {
-      starts = cut.starts(sheet, part)
+      starts = cut.starts(sheet, part, edit earlier)
       if starts.is_empty() { return List.filled(1, part) }
 
       // A strip may fall apart, as two tables do that were only held together by their title.
@@ -50,12 +56,13 @@ pub fn find_parts(sheet: Sheet, pinned: Layout) -> List<Bounds> {
 }
 
 // Returns the lines of `part` before which to cut, in order.
-fn Cut.starts(self, sheet: Sheet, part: Bounds) -> List<Int> {
+fn Cut.starts(self, sheet: Sheet, part: Bounds, edit earlier: EarlierHeadings) -> List<Int> {
   match self {
     :titles => title_cuts(sheet, part)
     :footnotes => footnote_cuts(sheet, part)
     :side_notes => side_note_cuts(sheet, part)
     :repeated_rows | :repeated_columns => repeat_cuts(sheet, part, @runs)
+    :earlier_headings => earlier.cuts(sheet, part)
     :cycles => cycle_cuts(sheet, part)
     :steps => step_cuts(sheet, part)
     :new_headings => new_heading_cuts(sheet, part)

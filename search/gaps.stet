@@ -17,7 +17,7 @@ pub const widest_gap = 3
 
 // How many lines are read on each side of a gap, for the kinds of its fields and the names of its
 // sections.
-const sample_lines = 10
+pub const sample_lines = 10
 
 // Returns the parts with those that belong together made one.
 pub fn bridge_gaps(

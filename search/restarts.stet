@@ -2,7 +2,8 @@
 // function returns the lines before which to cut.
 
 import ../core/bounds { Bounds, Orientation }
-import ./captions { is_caption }
+import ./captions { is_caption, tallest_title }
+import ./gaps { sample_lines }
 import ./headings {
   first_record, is_clear_heading, is_distinct_text, is_unmistakable_heading, natural_depth,
   without_names,
@@ -14,11 +15,59 @@ import ./sheet { Line, Sheet, strips }
 pub fn repeat_cuts(sheet: Sheet, part: Bounds, runs: Orientation) -> List<Int> {
   lines = sheet.lines(part, runs)
   [heading, _, ..] = lines else return []
-  below = first_record(lines[1..])
-  if not is_clear_heading(heading, below) and not is_row_of_names(heading) { return [] }
-
+  if not could_be_heading(heading, lines[1..]) { return [] }
   titles = if runs is :down { captions_above(sheet, part, part.top, 0) } else { 0 }
-  var cuts = List<Int>(), previous = heading.at
+  cuts_at_repeats(sheet, part, runs, heading, titles)
+}
+
+// The parts whose first rows were the last headings over each column, on the way down a sheet.
+pub type EarlierHeadings { by_column: Map<Int, Bounds> }
+
+pub fn EarlierHeadings.new() -> EarlierHeadings { EarlierHeadings { by_column: Map() } }
+
+// Finds each repeat of a heading that blank rows have parted from `part`, and then notes its own.
+pub fn EarlierHeadings.cuts(edit self, sheet: Sheet, part: Bounds) -> List<Int> {
+  if @by_column.get(part.right - 1) is some(earlier) and part.height() > 1 {
+    heading = sheet.lines(Bounds { ..earlier, bottom: earlier.top + 1 }, :down)[0]
+    titles = captions_above(sheet, part, earlier.top, max(earlier.top - tallest_title, 0))
+    cuts = cuts_at_repeats(sheet, part, :down, heading, titles)
+    if not cuts.is_empty() { return cuts }
+  }
+
+  if starts_with_heading(sheet, part) {
+    for column in part.left..part.right { @by_column[column] = part }
+  }
+
+  []
+}
+
+// The records may lie past a gap. A cell by itself is likelier to be a title or a section's name.
+fn starts_with_heading(sheet: Sheet, part: Bounds) -> Bool {
+  if part.height() == 1 and part.width() == 1 { return false }
+  rows = sheet.lines(Bounds { ..part, bottom: part.top + sample_lines }, :down)
+  [first, _, ..] = rows else return false
+
+  // A last record of years would pass for the heading of any text that follows it.
+  could_be_heading(first, rows[1..])
+    and (first_record(rows[1..]).has_values() or not first.has_values())
+}
+
+fn could_be_heading(line: Line, below: [Line]) -> Bool {
+  require below.size > 0
+
+  is_clear_heading(line, first_record(below)) or is_row_of_names(line)
+}
+
+// Finds the lines of `part`, after its first, that say the same as a heading under some `titles`.
+fn cuts_at_repeats(
+  sheet: Sheet,
+  part: Bounds,
+  runs: Orientation,
+  heading: Line,
+  titles: Int,
+) -> List<Int> {
+  lines = sheet.lines(part, runs)
+  var cuts = List<Int>(), previous = lines[0].at
   for line in lines[1..] {
     // A wide table may repeat its first column at its far edge, just to help the eye.
     is_far_edge = runs is :across and line.at == part.right - 1

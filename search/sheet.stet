@@ -146,6 +146,8 @@ pub fn Line.says_same(self, other: Line) -> Bool {
     and @marks.all(mark => other.mark_at(mark.at) is some(twin) and twin.says_same(mark))
 }
 
+pub fn Line.keys(self) -> List<u64> { @marks.map(mark => mark.key) }
+
 pub fn Line.has_title(self) -> Bool { @marks.any(mark => mark.wording is :title) }
 
 // A year isn't counted, since it may be a label.

@@ -48,9 +48,13 @@ fn seams_at(column: Int, parts: [Bounds]) -> List<Seam> {
 fn stretches(sheet: Sheet, seams: [Seam]) -> List<[Seam]> {
   from seams
 
-  var found = List<[Seam]>(), start = 0
+  var found = List<[Seam]>(), start = 0, lone_rows = Set<List<u64>>()
   for end in 1..=seams.size {
-    if end < seams.size and goes_on_in(sheet, seams[start..end], seams[end]) { continue }
+    // A heading that stands alone on one page may touch the records above it on the next.
+    rows = seams[end - 1].shared_rows(sheet).filter(row => not is_caption(row))
+    if rows is [only] { lone_rows.add(only.keys()) }
+    is_open = rows.is_empty() or lone_rows.has(rows[rows.size - 1].keys())
+    if end < seams.size and goes_on_in(sheet, seams[start..end], seams[end], is_open) { continue }
     found.push(seams[start..end])
     start = end
   }
@@ -58,7 +62,8 @@ fn stretches(sheet: Sheet, seams: [Seam]) -> List<[Seam]> {
   found
 }
 
-fn goes_on_in(sheet: Sheet, stretch: [Seam], next: Seam) -> Bool {
+// A stretch `is_open` if it ends with what may be a heading that has no records yet.
+fn goes_on_in(sheet: Sheet, stretch: [Seam], next: Seam, is_open: Bool) -> Bool {
   require stretch.size > 0
 
   last = stretch[stretch.size - 1]
@@ -69,12 +74,12 @@ fn goes_on_in(sheet: Sheet, stretch: [Seam], next: Seam) -> Bool {
     sheet.lines(Bounds { ..both.bounds(), top: between.top, bottom: between.bottom }, :down)
   if between.height() > widest_gap * (captions.size + 1) { return false }
 
-  // Text could as well be another table's heading, unless the line before it stands alone.
+  // Text could as well be another table's heading, unless the stretch is open.
   first = next.shared_rows(sheet).first() else return true
   above = last.shared_rows(sheet)
   first.has_figures()
     or above.any(row => adds_to_years(first, row))
-    or above.count(row => not is_caption(row)) <= 1
+    or is_open
     or stretch[0].opening_rows(sheet).any(row => row.says_same(first))
 }
 

@@ -33,9 +33,12 @@ fn expect_one_table(drawing: Str, heading: Str, records: [Text]) {
 test "pages are joined, wherever blank rows fall among their records" (seed: u64) {
   var rng = random.new(seed)
   for (heading, record) in shapes {
-    title = pick(edit rng, ["", "", "Stock;", "Acme Ltd; Stock;;"])
     under_heading = pick(edit rng, ["", "", ";"])
     footer = pick(edit rng, ["", "", ";", "Page 1;"])
+
+    // A title that touches the records above, and not its own heading, is taken for more of them.
+    under_title = if footer.is_empty() { "" } else { ";" }
+    title = pick(edit rng, ["", "", "Stock;", "Acme Ltd; Stock;{under_title}"])
     var drawing = "", records = List<Text>()
     for _ in 0..2 + rng.below(2) {
       var groups = List<Text>()

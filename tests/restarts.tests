@@ -66,3 +66,11 @@ test "a title and a heading repeat straight under a section that's set apart" {
     """
   expect tables("{page};{page}") == ["A2:D8+A11:D17 down [|Q1|Q2] 10"]
 }
+
+test "a repeated heading with a blank row under it keeps its last line and its spacers" {
+  page = "Name|Born; |year;; NA; 2026-01-05|1990;;; NA; 2026-01-06|1991"
+  expect tables("{page};{page}") == ["A1:B9+A10:B18 down [Name|Born; |year] 8"]
+  spaced = "Name||Town||Role;; Ann||Oslo||Chef; Bob||Rome||Cook; Night; Cy||Lima||Boss"
+  expect tables("{spaced}; Name||Town||Role;; Night; Di||Bern||Host")
+    == ["A1:E6+A7:E10 down [Name|Town|Role] 6"]
+}
