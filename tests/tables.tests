@@ -103,3 +103,15 @@ test "sentences beside names aren't footnotes" {
   expect tables("Name|How was your stay?; Ann|It was very good")
     == ["A1:B2 down [Name|How was your stay?] 1"]
 }
+
+test "a total under dates or years doesn't turn its table" {
+  expect tables("Date|In|Out; 2026-01-01|7|1; 2026-01-02|8|2; 2026-01-03|5|1; Total|20|4")
+    == ["A1:C5 down [Date|In|Out] 4"]
+  expect tables("Year|In|Out; 2021|7|1; 2022|8|2; 2023|5|1; Total|20|4")
+    == ["A1:C5 down [Year|In|Out] 4"]
+}
+
+test "a total under dates or numbers is a record after a blank row too" {
+  expect tables("Date|Sum; 2026-01-01|7; 2026-01-02|8;; Total|15") == ["A1:B5 down [Date|Sum] 3"]
+  expect tables("Id|Name|Sum; 1|Ann|7; 2|Bob|8;; Total||15") == ["A1:C5 down [Id|Name|Sum] 3"]
+}
