@@ -72,3 +72,16 @@ pub fn pick(edit rng: Rng, choices: [Text]) -> Text { choices[rng.below(choices.
 pub fn filled_in(edit rng: Rng, record: Str) -> Text {
   record.split('|').map(cell => cell.replace("N", "{rng.below(1000)}")).join("|")
 }
+
+pub fn filled_cells(cells: [Cell]) -> List<Cell> { cells.filter(cell => cell != :empty) }
+
+// Expects just one table, which runs down and has this heading and these records.
+pub fn expect_one_table(drawing: Str, heading: Str, records: [Text]) {
+  is_whole = find(sheet(drawing)).tables is [table]
+    and table.orientation is :down
+    and table.heading.map(filled_cells) == sheet(heading).map(filled_cells)
+    and table.body.map(filled_cells) == sheet(records.join(";")).map(filled_cells)
+  if not is_whole {
+    panic("this isn't read as one table: {drawn(sheet(drawing))}")
+  }
+}

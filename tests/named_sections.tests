@@ -3,7 +3,7 @@
 
 import random { Rng }
 import sheet_tables { Bounds, Cell, Pin, Reading, find_with_pins }
-import ./helpers { drawn, filled_in, pick, sheet, summary }
+import ./helpers { drawn, filled_cells, filled_in, pick, sheet, summary }
 
 // Each has a heading, and the rest of a record after its first field. `N` stands for any number.
 const shapes: List<(Text, Text)> = [
@@ -108,8 +108,6 @@ fn is_read_well(rows: [Row], is_pinned: Bool) -> Bool {
     and table.body.flat_map(filled_cells)
       == rows_with(rows, [:record, :name]).flat_map(at => filled_cells(rows[at].cells))
 }
-
-fn filled_cells(cells: [Cell]) -> List<Cell> { cells.filter(cell => cell != :empty) }
 
 // A pin only gives the bounds of the first page.
 fn reading_of(rows: [Row], is_pinned: Bool) -> Reading {

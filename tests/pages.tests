@@ -2,8 +2,7 @@
 // it has to come back as one table, with each record once and nothing else in its body.
 
 import random { Rng }
-import sheet_tables { Cell, find }
-import ./helpers { drawn, filled_in, pick, sheet }
+import ./helpers { expect_one_table, filled_in, pick }
 
 // Each has a heading, and a record in which `N` stands for any number.
 const shapes: List<(Text, Text)> = [
@@ -17,18 +16,6 @@ const shapes: List<(Text, Text)> = [
   ("Town|Sales|; |Q1|Q2", "town N|N|N"),
   ("Name|Height|Weight; |cm|kg", "name N|N|N"),
 ]
-
-fn filled_cells(cells: [Cell]) -> List<Cell> { cells.filter(cell => cell != :empty) }
-
-fn expect_one_table(drawing: Str, heading: Str, records: [Text]) {
-  is_whole = find(sheet(drawing)).tables is [table]
-    and table.orientation is :down
-    and table.heading.map(filled_cells) == sheet(heading).map(filled_cells)
-    and table.body.map(filled_cells) == sheet(records.join(";")).map(filled_cells)
-  if not is_whole {
-    panic("this isn't read as one table: {drawn(sheet(drawing))}")
-  }
-}
 
 test "pages are joined, wherever blank rows fall among their records" (seed: u64) {
   var rng = random.new(seed)
