@@ -1,6 +1,6 @@
 // Counts the kinds of cell that some lines have in each field.
 
-import ./mark { Kind }
+import ./mark { Kind, Mark }
 import ./sheet { Line }
 
 // A count for each Kind, in the order of its cases.
@@ -22,6 +22,20 @@ pub fn Fields.new(lines: [Line]) -> Fields {
   Fields { first, counts }
 }
 
+// Counts the rows under a heading of `depth`. In a first field that's mostly not text, a label such
+// as "Total" is no evidence, unless it's in the top row, where it suggests a heading.
+pub fn Fields.of_rows(rows: [Line], depth: Size) -> Fields {
+  require depth <= rows.size, rows.size > 0
+
+  var fields = Fields.new(rows[depth..])
+  first = fields.first
+  labels = rows[max(depth, 1)..].count(row => row.has_label_at(first))
+  edit counts = fields.counts.get(0) else return fields
+  values = counts.sum() - counts[Int(Kind.text)] - counts[Int(Kind.unknown)]
+  if labels <= values { counts[Int(Kind.text)] -= labels }
+  fields
+}
+
 // Returns the fields that hold anything, in order.
 pub fn Fields.filled(self) -> List<Int> {
   var filled = List<Int>()
@@ -39,9 +53,9 @@ pub fn Fields.kind_at(self, field: Int) -> Kind {
 }
 
 // Whether each cell of `line` is at home in its field.
-pub fn Fields.fit(self, line: Line) -> Bool {
-  not line.marks.any(mark => mark.kind.clashes_with(@kind_at(mark.at)))
-}
+pub fn Fields.fit(self, line: Line) -> Bool { line.marks.all(mark => @admit(mark)) }
+
+pub fn Fields.admit(self, mark: Mark) -> Bool { not mark.kind.clashes_with(@kind_at(mark.at)) }
 
 // Returns the percentage of cells that have their field's commonest kind. A field's first cell
 // agrees with itself and shows nothing, so this is none if no field has a second.

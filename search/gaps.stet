@@ -227,7 +227,7 @@ fn Chain.goes_on_in(self, sheet: Sheet, next: Bounds, below: [Line]) -> Bool {
   var sample = @lines(sheet, max(@frame.top, @frame.bottom - sample_lines), @frame.bottom)
   if @way is :down { sample = without_names(sample) }
   heading_depth = min(@lead.region.heading_depth, sample.size - 1)
-  if not fits(below, Fields.new(sample[heading_depth..])) { return false }
+  if not @are_like(below, sample, heading_depth) { return false }
 
   first = below[0]
   if first.marks.any(mark => mark.kind is not :text | :unknown) { return true }
@@ -237,6 +237,16 @@ fn Chain.goes_on_in(self, sheet: Sheet, next: Bounds, below: [Line]) -> Bool {
     and next.width() == @frame.width()
     and not is_caption(first)
     and [sample[0], first].all(line => line.marks[0].wording is not :prompt | :note)
+}
+
+// Whether `lines` have the kinds of the records in `sample`. One row may have a label, as a total
+// does.
+fn Chain.are_like(self, lines: [Line], sample: [Line], heading_depth: Size) -> Bool {
+  if @way is :across { return fits(lines, Fields.new(sample[heading_depth..])) }
+  fields = Fields.of_rows(sample, heading_depth)
+  misfits = lines.filter(line => not fields.fit(line))
+  [odd] = misfits else return misfits.is_empty()
+  odd.has_label_at(@frame.left) and odd.marks[1..].all(mark => fields.admit(mark))
 }
 
 fn fits(lines: [Line], records: Fields) -> Bool { lines.all(line => records.fit(line)) }

@@ -158,6 +158,11 @@ pub fn Line.has_figures(self) -> Bool {
 // Here a year counts too.
 pub fn Line.has_values(self) -> Bool { @marks.any(mark => mark.kind is not :text) }
 
+// Whether it has a text in `field` and then figures, as a row of totals does.
+pub fn Line.has_label_at(self, field: Int) -> Bool {
+  @marks[0].at == field and @marks[0].kind is :text and @has_figures()
+}
+
 // Whether it holds just a text or a year, as the name of a section does.
 pub fn Line.is_lone_name(self) -> Bool {
   @marks is [mark] and (mark.kind is :text | :unknown or mark.says_year())

@@ -115,3 +115,7 @@ test "a total under dates or numbers is a record after a blank row too" {
   expect tables("Date|Sum; 2026-01-01|7; 2026-01-02|8;; Total|15") == ["A1:B5 down [Date|Sum] 3"]
   expect tables("Id|Name|Sum; 1|Ann|7; 2|Bob|8;; Total||15") == ["A1:C5 down [Id|Name|Sum] 3"]
 }
+
+test "a text over a first field of numbers still suggests a heading" {
+  expect tables("Size|10|25; 1|5|3; 2|9|4") == ["A1:C3 down [Size|10|25] 2"]
+}
