@@ -119,3 +119,9 @@ test "a total under dates or numbers is a record after a blank row too" {
 test "a text over a first field of numbers still suggests a heading" {
   expect tables("Size|10|25; 1|5|3; 2|9|4") == ["A1:C3 down [Size|10|25] 2"]
 }
+
+test "a hole in the first record doesn't hide a line of units" {
+  first = each("Ann||60", "Ann|170|", "Ann|n/a|60", "Ann|n/a|n/a")
+  expect tables("Name|Height|Weight; |cm|kg; {first}; Bob|182|85; Cy|165|58")
+    == ["A1:C5 down [Name|Height|Weight; |cm|kg] 3"]
+}
