@@ -1,0 +1,44 @@
+// Draws tables of figures, and takes values out of them. A value that's missing says nothing about
+// its table, which has to keep its orientation, its heading and its records.
+
+import random { Rng }
+import ./helpers { expect_one_table, filled_in, pick }
+
+// Each has a heading, and a record in which `N` stands for any number.
+const shapes: List<(Text, Text)> = [
+  ("Item|In|Out", "nut N|N|N"),
+  ("Task|Done|Due", "task N|true|2026-01-05"),
+  ("|Q1|Q2", "town N|N|N"),
+  ("Item|2024|2025", "nut N|N|N"),
+  ("Town|2026-01-01|2026-02-01", "town N|N|N"),
+  ("Name|Height; |cm", "name N|N"),
+  ("Name|Height|Weight; |cm|kg", "name N|N|N"),
+  ("Name|Height|Weight|Age; |(cm)|(kg)|(years)", "name N|N|N|N"),
+  ("Time|Speed; (s)|(m/s)", "N|N"),
+  ("Town|Sales|; |Q1|Q2", "town N|N|N"),
+  ("Town|Sales|; |2026-01-01|2026-02-01", "town N|N|N"),
+  ("Town|Sales|; |Q1|Q2; |EUR|EUR", "town N|N|N"),
+]
+
+// Takes out any of the values after the first field.
+fn with_holes(edit rng: Rng, record: Str) -> Text {
+  var cells = record.split('|').map(cell => "{cell}")
+  for edit cell in cells[1..] {
+    if rng.below(2) == 0 { cell = pick(edit rng, ["", "n/a", "-", "#N/A"]) }
+  }
+
+  cells.join("|")
+}
+
+test "blanks, placeholders and errors in any two records leave a table as it was" (seed: u64) {
+  var rng = random.new(seed)
+  for (heading, record) in shapes {
+    var records = List.filled_by(4 + rng.below(3), _ => filled_in(edit rng, record))
+    for at in [0, rng.below(records.size - 1)] { records[at] = with_holes(edit rng, records[at]) }
+    expect_one_table(
+      "{heading};{pick(edit rng, ["", "", ";"])}{records.join(";")}",
+      heading,
+      records,
+    )
+  }
+}
