@@ -7,7 +7,7 @@ import ../core/bounds { Bounds, Orientation, Position }
 import ../core/layout { Layout }
 import ./captions { is_caption }
 import ./fields { Fields }
-import ./headings { is_clear_heading, natural_depth, without_names }
+import ./headings { first_record, is_clear_heading, natural_depth, without_names }
 import ./score { Candidate, best_candidate, candidates }
 import ./sections { leads_wider_row }
 import ./sheet { Line, Sheet, find_spacer, turned }
@@ -207,15 +207,17 @@ fn Chain.is_heading_of(self, sheet: Sheet, next: Bounds, below: [Line]) -> Bool 
 
   heading = @lines(sheet, @frame.top, @frame.bottom)
   second_field = if @way is :down { sheet.next_column(next.top, next.left) } else { next.left + 1 }
+  record = first_record(@lines(sheet, below[0].at, min(below[0].at + sample_lines, next.bottom)))
   @frame.left <= second_field
-    and heading.all(line => is_clear_heading(line, below[0]))
+    and heading.all(line => is_clear_heading(line, record))
     and fits(below, Fields.new(below[..1]))
 }
 
 // Whether figures start at `next`, or follow the names that do.
 fn Chain.leads_to_figures(self, sheet: Sheet, next: Bounds) -> Bool {
   lines = @lines(sheet, next.top, next.top + sample_lines)
-  lines.first_where(line => not line.is_lone_name())?.has_figures() == true
+  start = lines.find_where(line => not line.is_lone_name()) else return false
+  first_record(lines[start..]).has_figures()
 }
 
 // Whether `below` is more records like the chain's.

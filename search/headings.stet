@@ -64,12 +64,25 @@ pub fn natural_depth(lines: [Line]) -> Size {
   max(lines.size - 1, 1)
 }
 
-// The name of a section shows nothing of the fields, so the record after it stands in.
+// How many records are searched for one that has no holes.
+const sample_records = 10
+
+// Returns the line that shows the kinds of the fields. The name of a section shows nothing, and a
+// record with holes too little, so a later record stands in.
 pub fn first_record(lines: [Line]) -> Line {
   require lines.size > 0
 
-  lines[leading_names(lines)]
+  start = leading_names(lines)
+  var fullest = lines[start]
+  if not fullest.has_values() { return fullest }
+  for line in lines[start..].first_items(sample_records) {
+    if known_values(line) > known_values(fullest) { fullest = line }
+  }
+
+  fullest
 }
+
+fn known_values(line: Line) -> Int { line.marks.count(mark => mark.kind is not :text | :unknown) }
 
 // Counts the first lines that name sections: those that figures follow, with no new heading.
 pub fn leading_names(lines: [Line]) -> Size {
@@ -195,7 +208,7 @@ fn is_grouped_by(line: Line, upper: Line) -> Bool {
       labels = labels[..labels.partition_point(mark => mark.at < next.at)]
     }
 
-    if labels.all(label => label.says_same(name)) { continue }
+    if labels.all(label => label.says_same(name) or label.kind is :unknown) { continue }
     if labels.all(label => label.says_same(labels[0])) { singles += 1 } else { groups += 1 }
   }
 
@@ -207,5 +220,7 @@ fn is_grouped_by(line: Line, upper: Line) -> Bool {
 fn is_units(line: Line, below: Line) -> Bool {
   is_set_apart =
     line.marks[0].at > below.marks[0].at or line.marks.all(mark => mark.wording is :note)
-  is_set_apart and 2 * contrast_count(line, below) > line.marks.size
+  filled =
+    line.marks.count(mark => below.mark_at(mark.at) is some(cell) and cell.kind is not :unknown)
+  is_set_apart and 2 * contrast_count(line, below) > filled
 }

@@ -125,3 +125,8 @@ test "a hole in the first record doesn't hide a line of units" {
   expect tables("Name|Height|Weight; |cm|kg; {first}; Bob|182|85; Cy|165|58")
     == ["A1:C5 down [Name|Height|Weight; |cm|kg] 3"]
 }
+
+test "a field with no values at all doesn't hide a line of units" {
+  expect tables("Name|Height|Weight; |cm|kg; Ann|170; Bob|182; Cy|165")
+    == ["A1:C5 down [Name|Height|Weight; |cm|kg] 3"]
+}
