@@ -59,3 +59,9 @@ test "a table doesn't reach over a pin" {
 test "a signature under a table of text isn't a record" {
   expect tables("Name|Town; Ann|Oslo; Bob|Rome;; Prepared by|Cy") == ["A1:B3 down [Name|Town] 2"]
 }
+
+test "a word in place of a figure, just after a gap, doesn't end a table" {
+  expect tables("Name|Mark; Ann|7; Bob|9;; Cy|5; Di|absent; Ed|3") == ["A1:B7 down [Name|Mark] 5"]
+  expect tables("Name|Mark|Rank; Ann|7|1; Bob|9|2;; Cy|absent|3; Di|4|5; Ed|3|6")
+    == ["A1:C7 down [Name|Mark|Rank] 5"]
+}
