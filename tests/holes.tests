@@ -42,3 +42,17 @@ test "blanks, placeholders and errors in any two records leave a table as it was
     )
   }
 }
+
+// A first record that's all text looks like a new heading, so each keeps a figure.
+test "a word in place of one figure doesn't part a later group from its table" (seed: u64) {
+  var rng = random.new(seed)
+  for (heading, record) in shapes.filter(shape => shape.1.count("|") > 1) {
+    first = List.filled_by(3 + rng.below(3), _ => filled_in(edit rng, record))
+    var later = List.filled_by(3 + rng.below(3), _ => filled_in(edit rng, record))
+    edit odd = later[rng.below(later.size)]
+    var cells = odd.split('|').map(cell => "{cell}")
+    cells[1 + rng.below(cells.size - 1)] = "absent"
+    odd = cells.join("|")
+    expect_one_table("{heading};{first.join(";")};;{later.join(";")}", heading, first + later)
+  }
+}
