@@ -1,5 +1,6 @@
 // Counts the kinds of cell that some lines have in each field.
 
+import ../core/bounds { Orientation }
 import ./mark { Kind, Mark }
 import ./sheet { Line }
 
@@ -22,14 +23,15 @@ pub fn Fields.new(lines: [Line]) -> Fields {
   Fields { first, counts }
 }
 
-// Counts the rows under a heading of `depth`. In a first field that's mostly not text, a label such
-// as "Total" is no evidence, unless it's in the top row, where it suggests a heading.
-pub fn Fields.of_rows(rows: [Line], depth: Size) -> Fields {
-  require depth <= rows.size, rows.size > 0
+// Counts the lines under a heading of `depth`. In a first column that's mostly not text, a label
+// such as "Total" is no evidence, unless it's in the top row, where it suggests a heading.
+pub fn Fields.of_records(lines: [Line], depth: Size, runs: Orientation) -> Fields {
+  require depth <= lines.size, lines.size > 0
 
-  var fields = Fields.new(rows[depth..])
+  var fields = Fields.new(lines[depth..])
+  if runs is :across { return fields }
   first = fields.first
-  labels = rows[max(depth, 1)..].count(row => row.has_label_at(first))
+  labels = lines[max(depth, 1)..].count(row => row.has_label_at(first))
   edit counts = fields.counts.get(0) else return fields
   values = counts.sum() - counts[Int(Kind.text)] - counts[Int(Kind.unknown)]
   if labels <= values { counts[Int(Kind.text)] -= labels }

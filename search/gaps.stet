@@ -229,7 +229,10 @@ fn Chain.goes_on_in(self, sheet: Sheet, next: Bounds, below: [Line]) -> Bool {
   var sample = @lines(sheet, max(@frame.top, @frame.bottom - sample_lines), @frame.bottom)
   if @way is :down { sample = without_names(sample) }
   heading_depth = min(@lead.region.heading_depth, sample.size - 1)
-  if not @are_like(below, sample, heading_depth) { return false }
+  records = Fields.of_records(sample, heading_depth, @way)
+  is_alike =
+    fits(below, records) or (@way is :down and @fits_but_for_word(sheet, next, below, records))
+  if not is_alike { return false }
 
   first = below[0]
   if first.marks.any(mark => mark.kind is not :text | :unknown) { return true }
@@ -241,14 +244,19 @@ fn Chain.goes_on_in(self, sheet: Sheet, next: Bounds, below: [Line]) -> Bool {
     and [sample[0], first].all(line => line.marks[0].wording is not :prompt | :note)
 }
 
-// Whether `lines` have the kinds of the records in `sample`. One row may have a label, as a total
-// does.
-fn Chain.are_like(self, lines: [Line], sample: [Line], heading_depth: Size) -> Bool {
-  if @way is :across { return fits(lines, Fields.new(sample[heading_depth..])) }
-  fields = Fields.of_rows(sample, heading_depth)
-  misfits = lines.filter(line => not fields.fit(line))
-  [odd] = misfits else return misfits.is_empty()
-  odd.has_label_at(@frame.left) and odd.marks[1..].all(mark => fields.admit(mark))
+// Whether `rows` fit but for one word, which labels a total or stands in for a figure. The rest of
+// `next` has to show that such a figure is usual there.
+fn Chain.fits_but_for_word(
+  self,
+  sheet: Sheet,
+  next: Bounds,
+  rows: [Line],
+  records: Fields,
+) -> Bool {
+  [word] = rows.flat_map(row => row.marks.filter(mark => not records.admit(mark))) else return false
+  if word.kind is not :text or not rows.any(row => row.has_figures()) { return false }
+  ahead = Fields.new(@lines(sheet, next.top, min(next.top + sample_lines, next.bottom)))
+  word.at == @frame.left or ahead.kind_at(word.at) == records.kind_at(word.at)
 }
 
 fn fits(lines: [Line], records: Fields) -> Bool { lines.all(line => records.fit(line)) }

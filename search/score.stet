@@ -129,11 +129,7 @@ fn View.candidate(self, depth: Size, take heading_key: List<u64>) -> Candidate {
   region = Region { bounds: @bounds, orientation: @orientation, heading_depth: depth, score: 0 }
   if @lines.is_empty() { return Candidate { region, form: :not_tabular } }
 
-  records = match @orientation {
-    :down => Fields.of_rows(@lines, depth)
-    :across => Fields.new(@lines[depth..])
-  }
-
+  records = Fields.of_records(@lines, depth, @orientation)
   quality = heading_quality(@lines, depth, records, @fields)
   evidence = Evidence {
     // Half of the cells would agree by chance.

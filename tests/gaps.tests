@@ -65,3 +65,8 @@ test "a word in place of a figure, just after a gap, doesn't end a table" {
   expect tables("Name|Mark|Rank; Ann|7|1; Bob|9|2;; Cy|absent|3; Di|4|5; Ed|3|6")
     == ["A1:C7 down [Name|Mark|Rank] 5"]
 }
+
+test "a form under a table isn't more of its records" {
+  found = tables("Item|Count; Nuts|40; Bolts|25;; Version|3; Author|Cy; Place|Oslo")
+  expect found.size == 2 and found[0] == "A1:B3 down [Item|Count] 2"
+}
