@@ -75,3 +75,8 @@ test "two labels are the same only if they have the same type and value" {
     }
   }
 }
+
+test "a last page that's too short to be a table by itself is still joined" {
+  expect tables("Amount; 5; 8;; Amount; 3") == ["A1:A3+A5:A6 down [Amount] 3"]
+  expect tables("Guest; Ann; Bob; Cy; Di;; Guest; Ed; Flo") == ["A1:A5+A7:A9 down [Guest] 6"]
+}
