@@ -41,3 +41,15 @@ test "pages are joined, wherever blank rows fall among their records" (seed: u64
     expect_one_table(drawing, heading, records)
   }
 }
+
+test "a later page is joined, however few records it has" (seed: u64) {
+  var rng = random.new(seed)
+  lists: List<(Text, Text)> = [("Amount", "N"), ("Day", "2026-01-05"), ("Guest", "name N")]
+  for (heading, record) in shapes + lists {
+    first = List.filled_by(4 + rng.below(3), _ => filled_in(edit rng, record))
+    later = List.filled_by(1 + rng.below(4), _ => filled_in(edit rng, record))
+    page_break = pick(edit rng, [";", ";;;;;"])
+    drawing = "{heading};{first.join(";")};{page_break}{heading};{later.join(";")}"
+    expect_one_table(drawing, heading, first + later)
+  }
+}
