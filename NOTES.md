@@ -41,7 +41,7 @@ None.
 - A year may name a section whatever the first field holds: text, dates, numbers or nothing else. In a field of numbers it's read as one of them, even if it's typed as text.
 - A year that touches the table above, with a blank row under it, is that table's last record.
 - No title is cut off a single column of plain text that stands by itself.
-- A single field is a table if it has a heading of another type and two records, or else four records.
+- A single field is a table if it has a heading of another type and two records, or else four records. One record will do under a heading that repeats a table's.
 - Errors, and placeholders such as "n/a" and "-", fit a field of any type.
 - A region with under one cell in a hundred filled is only a table if it's pinned.
 - A pin may reach past the grid's last row or column. One on empty cells gives an empty table.

@@ -163,7 +163,7 @@ fn Choice.near_miss(self, scrap: Candidate) -> Alternative? {
   if scrap.form is :not_tabular or @sheet.cell_count(region.bounds) < fewest_cells { return none }
   if @sheet.lines(region.bounds, :down) is [row] and is_caption(row) { return none }
   missing = passing_score - region.score
-  shortfall = if scrap.form is :too_small { max(missing, close_margin) } else { missing }
+  shortfall = if scrap.form is :short | :too_small { max(missing, close_margin) } else { missing }
   Alternative { difference: :extra_table, replaces: [], pins: [pin_for(region)], shortfall }
 }
 

@@ -16,15 +16,21 @@ pub fn Repeats.new(regions: [Region]) -> Repeats {
   Repeats { counts }
 }
 
-// Takes the readings of one region, best first, and ranks them again.
-pub fn Repeats.credit(self, take readings: List<Candidate>) -> List<Candidate> {
+// Takes the readings of one region, best first, and ranks them again. It `is_counted` if it's one
+// of the regions that `new` was given.
+pub fn Repeats.credit(
+  self,
+  take readings: List<Candidate>,
+  is_counted: Bool = true,
+) -> List<Candidate> {
   claim result.size == (old readings).size
 
   for at, edit reading in readings {
-    own = if at == 0 { 1 } else { 0 }
+    own = if at == 0 and is_counted { 1 } else { 0 }
     if @counts.get(reading.region.heading_key) is some(count) and count > own {
       // A whole heading seldom repeats by chance, so it removes most of the doubt.
       reading.region.score += (100 - reading.region.score) * 3 / 4
+      if reading.form is :short { reading.form = :table }
     }
   }
 

@@ -19,8 +19,9 @@ fn Evidence.score(self) -> Int {
   (35 * @types + 20 * @heading + 15 * @margins + 15 * @shape + 5 * @fill) / 100
 }
 
-// What a region would be if its score were good enough.
-pub type Form = table | too_small | not_tabular
+// What a region would be if its score were good enough. A `short` one has records, but too few to
+// be a table unless its heading repeats another's.
+pub type Form = table | short | too_small | not_tabular
 
 pub data Candidate { region: Region, form: Form }
 
@@ -185,7 +186,9 @@ fn View.form(self, depth: Size, evidence: Evidence) -> Form {
   // One row of text is a stray heading, and a few lines of it are a title or an address.
   fewest_records = if @fields.size > 1 { 1 } else if has_clear_heading { 2 } else { 4 }
   is_stray_row = @bounds.height() == 1 and not has_clear_heading
-  if is_stray_row or @lines.size < max(depth, 1) + fewest_records { :too_small } else { :table }
+  records = @lines.size - max(depth, 1)
+  if is_stray_row or records < 1 { return :too_small }
+  if records < fewest_records { :short } else { :table }
 }
 
 // More rows of sentences than this are taken to be data, such as comments.

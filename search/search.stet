@@ -122,9 +122,16 @@ fn lay_out(take carving: Carving, pins: [Pin], pinned: Layout) -> Draft {
   tables = parts.filter(part => part.is_table()).map(part => part.region)
   repeats = Repeats.new(place_pins(sheet, pins, Repeats.new([])).regions + tables)
 
-  credited = tables.map(table => repeats.credit(candidates(sheet, table.bounds))[0].region)
-  layout = place(sheet, pins, repeats, credited)
-  Draft { sheet, layout, scraps: parts.filter(part => not part.is_table()), repeats }
+  credited = parts.map(part => {
+    bounds = part.region.bounds
+    if bounds.height() == 1 and bounds.width() == 1 { return part }
+    best = repeats.credit(candidates(sheet, bounds), is_counted: part.is_table())[0]
+    if best.is_table() { best } else { part }
+  })
+
+  pieces = credited.filter(part => part.is_table()).map(part => part.region)
+  layout = place(sheet, pins, repeats, pieces)
+  Draft { sheet, layout, scraps: credited.filter(part => not part.is_table()), repeats }
 }
 
 // Returns a layout of the pins, and of each of `tables` that's clear of them.
