@@ -80,3 +80,9 @@ test "a last page that's too short to be a table by itself is still joined" {
   expect tables("Amount; 5; 8;; Amount; 3") == ["A1:A3+A5:A6 down [Amount] 3"]
   expect tables("Guest; Ann; Bob; Cy; Di;; Guest; Ed; Flo") == ["A1:A5+A7:A9 down [Guest] 6"]
 }
+
+test "a heading repeats with any kind of space between its words" {
+  space = each("  ", "\t", "\u{a0}", "\u{2009}", "\u{202f}", "\u{3000}")
+  expect tables("Item|Unit price; Nuts|4;; Item|Unit{space}price; Pins|9")
+    == ["A1:B2+A4:B5 down [Item|Unit price] 2"]
+}
