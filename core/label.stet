@@ -50,8 +50,6 @@ pub proof fn labels_match(
 }
 
 // Returns the same text for all that differ only in case and spacing.
-pub fn folded(text: Str) -> Text {
-  unicode.name_key(text).replace("\u{a0}", " ").words().list().join(" ")
-}
+pub fn folded(text: Str) -> Text { unicode.words(unicode.name_key(text)).join(" ") }
 
 expect label_of(:text(each(" UNIT\n price", "unit\u{a0}price"))) == label_of(:text("Unit price"))
