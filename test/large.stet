@@ -4,21 +4,22 @@ import random
 import sheet_tables { Bounds, Cell, Pin, find_with_pins }
 
 fn main() {
+  var timer = Timer {}
   tall = grid_of(200_000, 5, (row, column) => table_cell(row, column, 0))
-  check("one tall table", tall, tables: 1, records: 199_999)
+  timer.check("one tall table", tall, tables: 1, records: 199_999)
   wide = grid_of(60, 16_384, (row, column) => table_cell(column, row, 0))
-  check("one wide table", wide, tables: 1, records: 16_383)
+  timer.check("one wide table", wide, tables: 1, records: 16_383)
   paged = grid_of(200_000, 5, (row, column) => table_cell(row % 20, column, 0))
-  check("10,000 pages", paged, tables: 1, records: 190_000)
+  timer.check("10,000 pages", paged, tables: 1, records: 190_000)
   spaced = grid_of(200_000, 5, (row, column) => if row % 2 == 1 {
     :empty
   } else {
     table_cell(row, column, 0)
   })
 
-  check("double spacing", spaced, tables: 1, records: 99_999)
+  timer.check("double spacing", spaced, tables: 1, records: 99_999)
   yearly = grid_of(200_000, 5, (row, column) => yearly_cell(row % 20, column))
-  check("10,000 blocks under years", yearly, tables: 1, records: 180_000)
+  timer.check("10,000 blocks under years", yearly, tables: 1, records: 180_000)
 
   // These years look like titles until the sheet has been read, so it's read twice.
   sections = grid_of(200_000, 5, (row, column) => if row % 20 == 10 {
@@ -29,9 +30,9 @@ fn main() {
     table_cell(row, column, 0)
   })
 
-  check("10,000 years among records", sections, tables: 1, records: 179_999)
+  timer.check("10,000 years among records", sections, tables: 1, records: 179_999)
   named = grid_of(200_000, 5, (row, column) => named_cell(row, column))
-  check("50,000 named sections", named, tables: 1, records: 149_999)
+  timer.check("50,000 named sections", named, tables: 1, records: 149_999)
   for (name, step) in [("Name", 1), ("(Name)", 1), ("Name", 2), ("2025", 2)] {
     names = grid_of(200_000, 3, (row, column) => if 0 < row < 199_990 {
       if column == row % step { :text(name) } else { :empty }
@@ -41,7 +42,7 @@ fn main() {
       table_cell(0, column, 0)
     })
 
-    check("200,000 rows of just {name}, in steps of {step}", names)
+    timer.check("200,000 rows of just {name}, in steps of {step}", names)
   }
 
   months = grid_of(
@@ -49,28 +50,42 @@ fn main() {
     9,
     (row, column) => spaced_cell(if row % 20 == 1 { 0 } else { row + 1 }, column),
   )
-  check("10,000 sections with spacers", months, tables: 1, records: 199_999)
+  timer.check("10,000 sections with spacers", months, tables: 1, records: 199_999)
   accounts = grid_of(200_000, 9, (row, column) => spaced_cell(row % 20, column))
-  check("10,000 pages with spacers", accounts, tables: 1, records: 180_000)
-  check("8,191 spacers", grid_of(20, 16_383, spaced_cell), tables: 1, records: 18)
-  check("50,000 tables", grid_of(1000, 1000, tiled_cell), tables: 50_000, records: 150_000)
-  check("4,096 tables abreast", grid_of(20, 16_384, tiled_cell), tables: 16_384, records: 49_152)
+  timer.check("10,000 pages with spacers", accounts, tables: 1, records: 180_000)
+  timer.check("8,191 spacers", grid_of(20, 16_383, spaced_cell), tables: 1, records: 18)
+  timer.check("50,000 tables", grid_of(1000, 1000, tiled_cell), tables: 50_000, records: 150_000)
+  listed = grid_of(200_010, 5, (row, column) => if column == 0 {
+    table_cell(row, 0, 0)
+  } else if column == 1 or row >= 200_000 {
+    :empty
+  } else {
+    tiled_cell(row, column - 2)
+  })
+
+  timer.check("a list beside 40,000 tables", listed, tables: 40_001, records: 320_009)
+  timer.check(
+    "4,096 tables abreast",
+    grid_of(20, 16_384, tiled_cell),
+    tables: 16_384,
+    records: 49_152,
+  )
   checkered =
     grid_of(1000, 1000, (row, column) => if (row + column) % 2 == 0 { :text("x") } else { :empty })
-  check("a checkerboard", checkered, tables: 0, records: 0)
+  timer.check("a checkerboard", checkered, tables: 0, records: 0)
 
   // As a table, this would have 17 billion cells.
   edges = List.filled_by(
     1_048_576,
     row => List.filled(if row == 0 { 16_384 } else { 1 }, Cell.number(1.0)),
   )
-  check("one full row and column", edges, tables: 0, records: 0)
+  timer.check("one full row and column", edges, tables: 0, records: 0)
 
   pins = List.filled_by(5000, page => Pin {
     bounds: Bounds { top: 40 * page + 5, left: 1, bottom: 40 * page + 7, right: 3 },
   })
 
-  check("5,000 pins inside one table", tall, pins: pins)
+  timer.check("5,000 pins inside one table", tall, pins: pins)
 
   var rng = random.new(1)
   for percent in [10, 30, 60] {
@@ -80,7 +95,7 @@ fn main() {
       :empty
     })
 
-    check("noise, {percent}% full", noise)
+    timer.check("noise, {percent}% full", noise)
   }
 }
 
@@ -125,7 +140,13 @@ fn tiled_cell(row: Int, column: Int) -> Cell {
   table_cell(row % 5, column % 4, row / 5 * 10_000 + column / 4)
 }
 
-fn check(
+// Work that grows faster than the sheet takes hundreds of times as long as the first sheet does.
+const slowest_ratio = 40
+
+type Timer { first: Duration? = none }
+
+fn Timer.check(
+  edit self,
   name: Str,
   grid: [List<Cell>],
   tables: Int? = none,
@@ -134,10 +155,12 @@ fn check(
 ) {
   start = Clock.monotonic()
   found = find_with_pins(grid, pins).tables
+  time = Clock.monotonic() - start
   total = found.sum(table => table.body.size)
-  Console.print(
-    "{name}: {found.size} tables and {total} records in {(Clock.monotonic() - start).ms()} ms"
-  )
+  Console.print("{name}: {found.size} tables and {total} records in {time.ms()} ms")
+  first = @first else time
+  @first = first
+  if time > first * slowest_ratio { panic("this sheet is too slow") }
   if tables is not none and (tables != found.size or records != total) {
     panic("the counts are wrong")
   }
