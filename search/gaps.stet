@@ -55,6 +55,8 @@ type Chain {
   lead: Candidate,
   has_deep_heading: Bool,
   parts: List<Candidate>,
+  // The columns that it has refused since its last part, each as its start and how many were read.
+  refused: Set<(Int, Int)> = Set(),
 } where parts.size > 0
 
 fn Chain.new(sheet: Sheet, part: Candidate, way: Orientation) -> Chain {
@@ -75,6 +77,7 @@ fn Chain.new(sheet: Sheet, part: Candidate, way: Orientation) -> Chain {
 fn Chain.add(edit self, sheet: Sheet, part: Candidate) {
   @frame = before_last_names(sheet, @frame.hull(turned(part.region.bounds, @way)), @way)
   @parts.push(part)
+  @refused = Set()
 }
 
 fn Chain.bounds(self) -> Bounds {
@@ -119,7 +122,7 @@ fn find_chains(sheet: Sheet, parts: [Candidate], way: Orientation) -> List<Chain
   for part in parts.sorted_by(part => turned(part.region.bounds, way).top) {
     frame = turned(part.region.bounds, way)
     var id = chains.size
-    if latest.get(frame.right - 1) is some(above) and chains[above].takes(sheet, part) {
+    if latest.get(frame.right - 1) is some(above) and chains[above].will_take(sheet, part) {
       id = above
       chains[id].add(sheet, part)
     } else {
@@ -136,6 +139,19 @@ fn find_chains(sheet: Sheet, parts: [Candidate], way: Orientation) -> List<Chain
 fn is_section_name(sheet: Sheet, bounds: Bounds) -> Bool {
   bounds.height() == 1
     and sheet.lines(bounds, :down).all(row => is_caption(row) and row.marks[0].wording is not :note)
+}
+
+// A part beside a chain is judged by whole columns, which may be far taller than it is. So they're
+// read just once for all the parts that start there.
+fn Chain.will_take(edit self, sheet: Sheet, part: Candidate) -> Bool {
+  next = turned(part.region.bounds, @way)
+  is_beside = @way is :across and @frame.left <= next.left and next.right <= @frame.right
+  if not is_beside { return @takes(sheet, part) }
+  columns = (next.top, min(next.height(), 2))
+  if @refused.has(columns) { return false }
+  if @takes(sheet, part) { return true }
+  @refused.add(columns)
+  false
 }
 
 fn Chain.takes(self, sheet: Sheet, part: Candidate) -> Bool {

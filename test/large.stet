@@ -55,15 +55,20 @@ fn main() {
   timer.check("10,000 pages with spacers", accounts, tables: 1, records: 180_000)
   timer.check("8,191 spacers", grid_of(20, 16_383, spaced_cell), tables: 1, records: 18)
   timer.check("50,000 tables", grid_of(1000, 1000, tiled_cell), tables: 50_000, records: 150_000)
-  listed = grid_of(200_010, 5, (row, column) => if column == 0 {
-    table_cell(row, 0, 0)
-  } else if column == 1 or row >= 200_000 {
-    :empty
-  } else {
-    tiled_cell(row, column - 2)
-  })
 
-  timer.check("a list beside 40,000 tables", listed, tables: 40_001, records: 320_009)
+  // A list of mixed values isn't a table.
+  for (kinds, tables, records) in [(1, 40_001, 320_009), (3, 40_000, 120_000)] {
+    listed = grid_of(200_010, 5, (row, column) => if column == 0 {
+      table_cell(row, row % kinds, 0)
+    } else if column == 1 or row >= 200_000 {
+      :empty
+    } else {
+      tiled_cell(row, column - 2)
+    })
+
+    timer.check("a list of {kinds} kinds beside 40,000 tables", listed, tables, records)
+  }
+
   timer.check(
     "4,096 tables abreast",
     grid_of(20, 16_384, tiled_cell),
