@@ -70,3 +70,11 @@ test "a form under a table isn't more of its records" {
   found = tables("Item|Count; Nuts|40; Bolts|25;; Version|3; Author|Cy; Place|Oslo")
   expect found.size == 2 and found[0] == "A1:B3 down [Item|Count] 2"
 }
+
+test "the next table's heading or title isn't taken for a total" {
+  expect tables("Day|Sum; 2026-01-01|7; 2026-01-02|8;; Day|2025; 2026-01-15|37; 2026-01-16|24")
+    == ["A1:B3 down [Day|Sum] 2", "A5:B7 down [Day|2025] 2"]
+  expect tables(
+    "Id|Due; 1|2026-01-02; 2|2026-01-10;; Date:|2026-01-01; Town|In|Out; Oslo|7|6; Rome|1|3"
+  ) == ["A1:B3 down [Id|Due] 2", "A6:C8 down [Town|In|Out] 2"]
+}
