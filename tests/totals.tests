@@ -2,7 +2,8 @@
 // first field holds, the table has to run down and have each of those rows in its body.
 
 import random { Rng }
-import ./helpers { expect_one_table, filled_in, pick }
+import sheet_tables { find }
+import ./helpers { drawn, expect_one_table, filled_in, pick, sheet }
 
 // Each has a heading, and the rest of a record and of a total. `N` stands for any number.
 const shapes: List<(Text, Text, Text)> = [
@@ -36,5 +37,23 @@ test "totals and opening balances are records, whatever the first field holds" (
     }
 
     expect_one_table(drawing, heading, records)
+  }
+}
+
+test "a table under another keeps its own title and heading" (seed: u64) {
+  var rng = random.new(seed)
+  for second_field in ["N", "2026-02-01"] {
+    record = "{pick(edit rng, first_fields[1..])}|{second_field}"
+    upper = "Key|Value; {filled_in(edit rng, record)}; {filled_in(edit rng, record)}"
+    (title, heading, lower) = each(
+      ("", "Day|2025", "2026-01-15|N"),
+      ("", "Day|Sum", "2026-01-15|N"),
+      ("Date:|2026-01-01;", "Town|In|Out", "town N|N|N"),
+      ("Year:|2025;", "Town|In|Out", "town N|N|N"),
+    )
+    records = List.filled_by(2 + rng.below(3), _ => filled_in(edit rng, lower))
+    found = find(sheet("{upper};; {title}{heading}; {records.join(";")}")).tables
+    expect found.map(table => drawn(table.heading)) == ["Key|Value", heading]
+    expect found.map(table => table.body.size) == [2, records.size]
   }
 }
