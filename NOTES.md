@@ -26,7 +26,7 @@ None.
 - Labels of different types differ, so the number 2025 doesn't repeat the text "2025". A date is the same as its first moment, and times are compared to the millisecond.
 - A heading with no records under it is left over, even if it's a repeat.
 - Records go on after a gap of up to three lines with no heading, if the types of the first two fit. In a table that runs down, one word there may be out of place, as "Total" or "absent" is, unless it makes the first record look like a heading. Totals and the names of sections are records of the body.
-- A text such as "Total" fits a first field of dates or numbers, if figures follow it in its row and such rows are at most half of the records.
+- A text such as "Total" fits a first field of dates or numbers, if its row has a duration or a number that isn't a year, and such rows are at most half of the records.
 - In a table of figures, the names of sections don't count toward a gap, so long as it has at most ten lines with them.
 - A gap may follow a heading of any depth, if figures come next and each line of the heading groups the next or gives its units.
 - A single column between two tables of its height is the left one's, unless it's text and the right one is bare figures.

@@ -269,10 +269,16 @@ fn Chain.fits_but_for_word(
   rows: [Line],
   records: Fields,
 ) -> Bool {
+  require rows.size > 0
+
   [word] = rows.flat_map(row => row.marks.filter(mark => not records.admit(mark))) else return false
-  if word.kind is not :text or not rows.any(row => row.has_figures()) { return false }
+  if word.at == @frame.left {
+    return rows.all(row => records.fit(row) or row.has_label_at(word.at))
+  }
+
+  if word.kind is not :text or not rows[0].has_figures() { return false }
   ahead = Fields.new(@lines(sheet, next.top, min(next.top + sample_lines, next.bottom)))
-  word.at == @frame.left or ahead.kind_at(word.at) == records.kind_at(word.at)
+  ahead.kind_at(word.at) == records.kind_at(word.at)
 }
 
 fn fits(lines: [Line], records: Fields) -> Bool { lines.all(line => records.fit(line)) }

@@ -158,9 +158,12 @@ pub fn Line.has_figures(self) -> Bool {
 // Here a year counts too.
 pub fn Line.has_values(self) -> Bool { @marks.any(mark => mark.kind is not :text) }
 
-// Whether it has a text in `field` and then figures, as a row of totals does.
+// Whether it has a text in `field` and then a sum, as a row of totals does. With only dates or
+// years it's likelier to be a title or a heading.
 pub fn Line.has_label_at(self, field: Int) -> Bool {
-  @marks[0].at == field and @marks[0].kind is :text and @has_figures()
+  @marks[0].at == field
+    and @marks[0].kind is :text
+    and @marks.any(mark => mark.kind is :number | :duration and not mark.is_year())
 }
 
 // Whether it holds just a text or a year, as the name of a section does.
