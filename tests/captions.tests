@@ -1,5 +1,5 @@
 import sheet_tables { find }
-import ./helpers { leftovers, outline, sheet, tables }
+import ./helpers { leftovers, outline, sheet, summary, tables }
 
 test "titles and footnotes that touch a table are left over" {
   reading = find(sheet("""
@@ -71,4 +71,9 @@ test "records whose first cell opens as a note does stay in their table" {
     == ["A1:B4 down [Code|Meaning] 3"]
   last = each("Mission: Impossible|De Palma", "(unknown)|Lee", "Page Eight|Hare")
   expect tables("Film|Director; Alien|Scott; Heat|Mann; {last}") == ["A1:B4 down [Film|Director] 3"]
+}
+
+test "a prompt and its answer are a title over two columns too" {
+  expect summary("Date:|2026-06-30; Item|Count; Nuts|40; Bolts|25")
+    == "A2:B4 down [Item|Count] 2, Date:, 2026-06-30"
 }
