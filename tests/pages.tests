@@ -53,3 +53,16 @@ test "a later page is joined, however few records it has" (seed: u64) {
     expect_one_table(drawing, heading, first + later)
   }
 }
+
+test "a prompt and its answer over each page aren't part of a table of any width" (seed: u64) {
+  var rng = random.new(seed)
+  for (heading, record) in shapes + [("Id|Count", "N|N"), ("Day|Open", "2026-01-05|true")] {
+    title = pick(edit rng, ["Date:|2026-06-30", "Made by:|Ann", "Acme Ltd; Version:|3"])
+    pages = List.filled_by(
+      1 + rng.below(2),
+      _ => List.filled_by(2 + rng.below(3), _ => filled_in(edit rng, record)),
+    )
+    drawing = pages.map(records => "{title};{heading};{records.join(";")}").join(";;")
+    expect_one_table(drawing, heading, pages.flat_map(records => records))
+  }
+}
