@@ -32,6 +32,7 @@ None.
 - A single column between two tables of its height is the left one's, unless it's text and the right one is bare figures.
 - In a table that's all text, a year after a blank row is the title of a new table.
 - A column whose last cell is blank may be parted from its table by a spacer.
+- Rows of just a prompt and its answer, such as "Date:" and a date, aren't part of a table of figures whose heading they stand on. After a blank row they aren't records of the table above either, unless its last record is like them.
 - A title in two cells straight over a table of text stays in that table, and a list that starts a row below the top of such a table is one of its fields.
 - A column of nothing but notes or sentences, to the right of a table and a blank column away, isn't one of its fields.
 - Rows and columns that are wholly blank inside a table's bounds, pinned or not, are left out of its heading and body.

@@ -51,7 +51,6 @@ One column that's a blank column away from a table of the same height is one of 
 - Under the last record, a label with nothing beside it makes its column a list that runs on, unless it reads like a note. So "Source: the count" is a footnote there, but "Unaudited" isn't, and nor is a sentence under labels that are mostly sentences.
 - A blank cell in the last record of a table or a section can make its column stop short. Other blank cells seldom matter, but they can if they leave neighboring columns with no row in common, or are in a record that blank rows set apart from the heading.
 - A list of plain text that starts above a table and ends level with it is taken for a field under titles. One that starts a row below the top of a table of text is a field too, since that top row may be a title in two cells.
-- A title such as "Date:" and a date, straight over a heading of years with a blank corner, can part the last column from its table.
 - A column between two tables of its height goes with the left one. It goes with the right one if it's text and that one is bare figures. Single columns that lead up to bare figures are all fields of one table, but two that lead up to a table with text are a table of their own.
 
 A year is a whole number from 1900 to 2100. One that stands above a table's heading is a title, just as the same year in text is, if it's in the table's first column with nothing else in its row over that table, or is repeated over all of the table's columns, as a merged cell gives. It may have other titles above or below it, and it comes back among the leftovers, still a number. Different years in a row, or one that starts further right, name groups of fields, and years among the records are records. Nothing can tell such a title from the name of a group that covers every field. To get that reading, pin the table with the year's row in its bounds and its `heading_depth`. Where no heading is found under a year, it may read differently as a number and as text.

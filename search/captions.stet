@@ -5,8 +5,8 @@ import ../core/bounds { Bounds }
 import ./fields { Fields }
 import ./gaps { is_deep_heading }
 import ./headings {
-  extends_heading, first_record, is_clear_heading, is_distinct_text, leading_names, natural_depth,
-  without_names,
+  extends_heading, first_record, is_clear_heading, is_distinct_text, is_one_answer, leading_names,
+  natural_depth, without_names,
 }
 import ./sheet { Line, Sheet }
 
@@ -18,7 +18,8 @@ pub fn title_cuts(sheet: Sheet, part: Bounds) -> List<Int> {
     sheet.lines(Bounds { ..part, bottom: min(part.bottom, part.top + tallest_title + 2) }, :down)
   titles = max(title_count(sheet, rows, part), year_title_count(sheet, rows, part))
   var cuts = rows[..titles].map(row => row.at + 1)
-  if heading_after_preamble(rows[titles..]) is some(row) { cuts.push(row) }
+  rest = rows[titles..]
+  if (heading_after_answers(rest) else heading_after_preamble(rest)) is some(row) { cuts.push(row) }
   cuts
 }
 
@@ -59,7 +60,16 @@ fn is_lone_label(sheet: Sheet, row: Line, part: Bounds) -> Bool {
   sheet.width(part) == 2 and row.marks[0].at == part.right - 1
 }
 
-// Finds the row where a heading starts, if it's under sparser rows such as "Date:" and a date.
+// Finds the row where a heading of any width starts, if it's under rows such as "Date:" and a date.
+fn heading_after_answers(rows: [Line]) -> Int? {
+  start = try rows.find_where(row => not is_one_answer(row))
+  table = rows[start..]
+  depth = natural_depth(table)
+  if start == 0 or depth >= table.size { return none }
+  if is_clear_heading(table[depth - 1], first_record(table[depth..])) { table[0].at } else { none }
+}
+
+// Finds the row where a heading starts, if it's under sparser rows.
 fn heading_after_preamble(rows: [Line]) -> Int? {
   for at in natural_depth(rows)..rows.size - 1 {
     if not ends_preamble(rows[..at], rows[at], first_record(rows[at + 1..])) { continue }

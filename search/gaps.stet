@@ -7,7 +7,7 @@ import ../core/bounds { Bounds, Orientation, Position }
 import ../core/layout { Layout }
 import ./captions { is_caption }
 import ./fields { Fields }
-import ./headings { first_record, is_clear_heading, natural_depth, without_names }
+import ./headings { first_record, is_clear_heading, is_one_answer, natural_depth, without_names }
 import ./score { Candidate, best_candidate, candidates }
 import ./sections { leads_wider_row }
 import ./sheet { Line, Sheet, find_spacer, turned }
@@ -172,8 +172,20 @@ fn Chain.takes(self, sheet: Sheet, part: Candidate) -> Bool {
     return false
   }
 
+  if @is_next_title(sheet, next, below) { return false }
   if below.get(1) is some(second) and is_clear_heading(first, second) { return false }
   @is_heading_of(sheet, next, below) or @goes_on_in(sheet, next, below)
+}
+
+// Whether `below` is prompts and answers, unlike the chain's last row, that touch a heading.
+fn Chain.is_next_title(self, sheet: Sheet, next: Bounds, below: [Line]) -> Bool {
+  if @way is :across or not below.all(is_one_answer) { return false }
+  if @lines(sheet, @frame.bottom - 1, @frame.bottom).any(is_one_answer) { return false }
+
+  // A row that was cut from under them is a footnote, or else a heading.
+  [row] = @lines(sheet, next.bottom, next.bottom + 1) else return false
+  first = row.marks[0]
+  first.wording is not :prompt | :note and (row.marks.size > 1 or first.at > next.left)
 }
 
 // Whether the gap before `next` is narrow enough, apart from the names of sections.

@@ -115,6 +115,8 @@ pub fn without_names(take rows: List<Line>, depth: Size = 0) -> List<Line> {
 }
 
 pub fn extends_heading(upper: Line, line: Line, below: Line) -> Bool {
+  if is_one_answer(upper) { return false }
+
   // Only brackets tell the first field's unit from the name of a section.
   if line.could_name(below) and (not line.marks[0].is_bracketed or is_units(upper, below)) {
     return false
@@ -163,6 +165,9 @@ fn contrasts(mark: Mark, kind: Kind) -> Bool {
 fn is_prompt_and_answer(line: Line) -> Bool {
   line.marks is [first, second, ..] and first.wording is :prompt and second.wording is not :prompt
 }
+
+// Whether a line is just a prompt and its answer, as a title such as "Date:" and a date is.
+pub fn is_one_answer(line: Line) -> Bool { line.marks.size == 2 and is_prompt_and_answer(line) }
 
 // Whether `line` is the top edge of a cross table, whose labels may be numbers.
 fn is_axis_of(line: Line, records: [Line], fields: [Int]) -> Bool {

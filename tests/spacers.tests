@@ -86,6 +86,10 @@ test "a blank cell under a heading's year doesn't make that year a title" {
   expect tables("|2024||2025; Cash|||558; Stock|905||44") == ["A1:D3 down [|2024|2025] 2"]
 }
 
+test "a title in two cells doesn't part the last column from a heading of years" {
+  expect tables("Date:|2026-06-30; |2024||2025; Cash|346||71") == ["A2:D3 down [|2024|2025] 1"]
+}
+
 test "a pin mends each of the layouts in which a spacer is known to matter" {
   (drawing, bounds, table) = each(
     ("Name||Town; Ann||Oslo; Bob||Rome; Cy", "A1:C4", "[Name|Town] 3"),
@@ -95,7 +99,6 @@ test "a pin mends each of the layouts in which a spacer is known to matter" {
       "[Name|Town|Role] 4",
     ),
     ("Name||Town||Role|Team; Ann||Oslo||Cook|Red", "A1:F2", "[Name|Town|Role|Team] 1"),
-    ("Date:|2026-06-30; |2024||2025; Cash|346||71", "A2:D3", "[|2024|2025] 1"),
   )
   expect tables(drawing) != ["{bounds} down {table}"]
   expect outline(find_with_pins(sheet(drawing), [Pin { bounds: range(bounds) }]))
