@@ -1,7 +1,14 @@
 # Notes
 
 ## Open questions
-None.
+Each is a sheet that can be read two ways. A pin gets the other reading.
+1. Should a record with words in place of all its figures, such as "Cy", "absent", "none", keep a table running down? Today it can turn a short table across, since it looks like a field of text, and after a blank row it's a new heading. Preferring down would turn some tables that do run across.
+2. Should a first row of a text and one year, such as "Item" and 2020, be a heading if no figure under it is a year? Today it's a record, and its table may be joined to the one above, along with a footnote between them. The price would be the first record of a list that has no heading.
+3. Should a page's title that touches the records above, with a blank row under it, be left over if it repeats the first page's title? Today it's a record, as any last row with one plain text is.
+4. Should a lone "Sales" over the second column, with a blank row under it, be a heading? Today it's a title, since a centered title looks the same.
+5. Should a column of up to 20 texts in brackets, such as phone numbers, be a table? Today it's left over as notes, with no alternative.
+6. Should a heading's repeat be looked for past a blank column, in a table that runs across, or inside one column of text? Today it's a record there, since two tables side by side often share a column of names.
+7. Are the limits on spacers and on the names of sections in README.md acceptable? They mostly take a spacer together with years or a title in two cells. Each mend would be another special case.
 
 ## Rules that must always hold
 1. None of my cells is lost or counted twice: each nonempty cell is in exactly one table, or else in the leftovers.

@@ -69,7 +69,16 @@ A year names a section in the same way. It keeps its type, and the tables are th
 - A heading that looks like a record, such as "Item" and the number 2020, isn't found. Its table has no heading, whichever way the sections' years are typed.
 - In a table that's misread anyway, how a section's year was typed can still matter in two cases: if it's straight under another year, or if the next four rows have nothing in their second and third fields.
 
-These are guesses, so let a person see the alternatives where it matters. Tables that touch side by side, with different headings on the same row, are read as one until you pin one of them. The few words that it knows, such as "n/a" and "Page 2", are English.
+These are guesses, so let a person see the alternatives where it matters. These layouts need a pin too:
+- Tables that touch side by side, with different headings on the same row, are read as one.
+- A record with words in place of all its figures can turn a short table across. So can a first record whose figures all look like years, under a heading of years.
+- A repeated heading is taken for a record if it's inside one column of text, or if it touches records past a blank column in a table that runs across.
+- In a table of text with a blank row under its heading, a second copy of the first record starts another table.
+- A page's title is taken for a record if it touches the page before and has a blank row under it.
+- Ten or more lines of title that touch a table are taken for its records.
+- A column of up to 20 texts that mostly read like notes or sentences is left over, even if they're phone numbers in brackets.
+
+The few words that it knows, such as "n/a" and "Page 2", are English.
 
 A million cells take one to four seconds, or ten to thirty if thousands of tables or spacers share each row. A sheet is read again if it has a spacer, or if a year in it looks like a title or a section's name and turns out not to be one.
 
@@ -77,17 +86,18 @@ A million cells take one to four seconds, or ten to thirty if thousands of table
 Every call of `find` and `find_with_pins` ends. For every one that returns, and doesn't panic:
 - No cell is inside two regions, whether of one table or of two.
 - Every nonempty cell is inside exactly one table's bounds, or else it's listed exactly once in the leftovers, with its own value and position.
-- Each piece lists just the lines and fields that hold something inside its bounds, in order. A table's heading is the sheet's own cells from its first piece, and its body is those of every piece's records, with none lost or repeated. `position` gives the place of each cell of the body. A repeat of the heading isn't returned again, and white space comes back as an empty cell.
+- Each piece lists just the lines and fields that hold something inside its bounds, in order. A table's heading is the sheet's own cells from its first piece, and its body is those of every piece's records, with none lost or repeated. `position` gives the place of each cell of the body. The headings of later pieces aren't returned again, and white space comes back as an empty cell.
 - Joined pieces have the same number of fields, and a heading with the same labels. Two tables that run the same way have the same heading only if a pin keeps one of them apart.
 - Tables are in order of where their highest pieces start, and leftovers in order of their positions, by row and then by column.
 - Each pin comes back as a piece with exactly its bounds, and is a table by itself unless it may join. It has the orientation that was asked for, and the heading depth if it has that many lines.
 - Pins are refused exactly when one covers no cells, starts at a negative row or column, or overlaps another.
 - Adding empty margins to a grid that holds anything, and moving the pins along, changes only the coordinates. That includes the scores and the alternatives.
 
-The proofs stop short of the search's guesses. They would still hold if it chose the wrong bounds or headings, or left every unpinned cell over. They also take for granted which cells are empty, and which labels are the same.
+The proofs stop short of the search's guesses. They would still hold if it chose the wrong bounds, orientations or headings, took a repeated heading for a record, or left every unpinned cell over. They also take for granted which cells are empty, and which labels are the same.
 
 ## What's only tested
 - That it finds the tables a person would, by examples and by tables planted in random sheets.
+- That it finds each repeat of a heading, and that totals, missing values and records worded like notes stay in their table, on drawn tables.
 - That a spacer changes nothing in the tables and leftovers but their coordinates. That's tried on drawn tables with titles, footnotes, sections, pages or a blank cell. It's known to fail in the layouts under "How it decides", and in a few others that have several blank or "n/a" cells.
 - That naming the sections of a table of figures keeps its orientation, heading and records. That's tried on drawn tables with a first field of text, dates or numbers, headings of up to four lines, titles, footnotes, pages, blank rows, a spacer or a pin. It's known to fail in the layouts under "How it decides", and in a few others, mostly with a title in two cells or with pages.
 - That a table still runs across with a field that has no values, on drawn tables.
@@ -97,6 +107,8 @@ The proofs stop short of the search's guesses. They would still hold if it chose
 - That a table's pieces are in page order, that the closest alternative is first, and what `names()` gives.
 - That white space is empty, and that labels are the same just if they differ only in case and spacing.
 - That margins don't matter to a wholly empty grid.
+- That a refusal names the right pins, and that a local pin leaves the rest of the sheet alone.
+- That time grows in step with the sheet, on large sheets of some twenty shapes.
 
 ## What's checked at run time
 It isn't proved that a call never panics. The indexes, sizes and sums that the compiler couldn't prove safe keep a guard, and `stet review --guards` lists them. Most are sums of coordinates or scores. No test makes one fail, with noise, arbitrary values or pins at the largest row and column. That list also has the loop in search/blocks.stet, since only `stet prove` searches long enough to show that it ends.
