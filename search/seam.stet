@@ -92,7 +92,8 @@ fn could_be_title(row: Line) -> Bool { is_caption(row) or row.marks[0].wording i
 
 fn starts_with_record(rows: [Line]) -> Bool {
   [first, second, ..] = rows else return false
-  first.has_figures() or (first.marks[0].is_year() and second.marks[0].is_year())
+  (upper, lower) = (first.marks[0], second.marks[0])
+  first.has_figures() or (upper.at == lower.at and upper.is_year() and lower.is_year())
 }
 
 // A title in two cells only shows against the whole width, and one in a plain list never does.
