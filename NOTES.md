@@ -2,7 +2,7 @@
 
 ## Open questions
 Each is a sheet that can be read two ways. A pin gets the other reading.
-1. Should a record with words in place of all its figures, such as "Cy", "absent", "none", keep a table running down? Today it can turn a short table across, since it looks like a field of text, and after a blank row it's a new heading. Preferring down would turn some tables that do run across.
+1. Should a first row such as "Bo", "absent", "absent" be a record, if no heading is over it? Today it's the heading, since "Item", "Qty", "Qty" looks the same.
 2. Should a first row of a text and one year, such as "Item" and 2020, be a heading if no figure under it is a year? Today it's a record, and its table may be joined to the one above, along with a footnote between them. The price would be the first record of a list that has no heading.
 3. Should a page's title that touches the records above, with a blank row under it, be left over if it repeats the first page's title? Today it's a record, as any last row with one plain text is.
 4. Should a lone "Sales" over the second column, with a blank row under it, be a heading? Today it's a title, since a centered title looks the same.
@@ -23,6 +23,7 @@ Each is a sheet that can be read two ways. A pin gets the other reading.
 10. Taking an alternative changes only the tables that it says it replaces.
 11. Tables and leftovers come in the order of the page.
 12. Naming the sections of a table of figures doesn't change which way it runs, its heading or its other records, apart from the limits that README.md gives.
+13. A record that says "absent" for all its figures doesn't change which way my table runs, its heading or its other records, apart from the limits that README.md gives.
 
 ## Other rules
 - A cell that holds only white space is empty.
@@ -32,7 +33,7 @@ Each is a sheet that can be read two ways. A pin gets the other reading.
 - Headings repeat if their labels are the same and in the same order, apart from case and spacing. Such pieces are joined however far apart they are, from the top down, and from left to right where they're side by side.
 - Labels of different types differ, so the number 2025 doesn't repeat the text "2025". A date is the same as its first moment, and times are compared to the millisecond.
 - A heading with no records under it is left over, even if it's a repeat.
-- Records go on after a gap of up to three lines with no heading, if the types of the first two fit. In a table that runs down, one word there may be out of place, as "Total" or "absent" is, unless it makes the first record look like a heading. Totals and the names of sections are records of the body.
+- Records go on after a gap of up to three lines with no heading, if the types of the first two fit. In a table that runs down, one word there may be out of place, as "Total" or "absent" is, unless it makes the first record look like a heading. A record with no figures isn't one of the two. Totals and the names of sections are records of the body.
 - A text such as "Total" fits a first field of dates or numbers, if its row has a duration or a number that isn't a year, and such rows are at most half of the records.
 - In a table of figures, the names of sections don't count toward a gap, so long as it has at most ten lines with them.
 - A gap may follow a heading of any depth, if figures come next and each line of the heading groups the next or gives its units.

@@ -57,7 +57,7 @@ A year is a whole number from 1900 to 2100. One that stands above a table's head
 
 A text names a section if it's under a table's heading, in its first column, with nothing else in its row within the table, and records follow it with no new heading. It's a record of the body. In a table of figures, such rows are no evidence about the table, so one that runs down without them does so with them, with the same heading and the same other records. In a table that runs across, such a row is a field with no values. The sheet can't settle these, so pin the table if the guess is wrong:
 - A text in brackets, straight under a heading that has no line of units, is the first field's unit if that field isn't text. So "(s)" is a line of the heading there, and so is "(Savings)".
-- A name over a row that looks like a heading is a title, and another table may start there. That can be a record that's all text, such as "Cy", "absent", "absent", or one whose figures are all years, or a field of text in a table that runs across.
+- A name over a row that looks like a heading is a title, and another table may start there. That can be a record that's all text, such as "Cy", "absent", "none", or one whose figures are all years, or a field of text in a table that runs across.
 - In a single column, the text just over the first figure is the heading, and any above it are titles.
 - The limits on spacers hold here too, and names can bring them on. A column may still be parted from a table whose corner is blank, or that has a field of years, blank or "n/a" cells, or a gap of more than three rows with its names.
 - A table that's misread without its names, as one headed by just "Sales" over its second column is if a blank row follows, may be misread in another way with them.
@@ -69,9 +69,16 @@ A year names a section in the same way. It keeps its type, and the tables are th
 - A heading that looks like a record, such as "Item" and the number 2020, isn't found. Its table has no heading, whichever way the sections' years are typed.
 - In a table that's misread anyway, how a section's year was typed can still matter in two cases: if it's straight under another year, or if the next four rows have nothing in their second and third fields.
 
+A record with no figures is no evidence about a table that has two or more fields of them, so one that runs down without it does so with it, with the same heading and the same other records. Such a record has the same word in each of those fields, as "Bo", "absent", "absent" does, or just placeholders. Its first field may still be a date or a number. Lines of units and grouped headings stay in the heading. The sheet can't settle these, so pin the table if the guess is wrong:
+- Words that differ, such as "absent" and "none", can turn a short table across, and are a new heading after a blank row.
+- A table that runs across may turn if its only field of text has one value throughout, or if one of its own records says "absent" for all its figures.
+- With no heading over it, a first record of words is taken for the heading. A heading such as "Item", "Qty", "Qty" is taken for such a record if it's after a gap under a table that it fits.
+- A last record with nothing but the word in every field is left over, as a merged footer is.
+- Such a record can bring on the limits on spacers, in a table that has a field of years.
+
 These are guesses, so let a person see the alternatives where it matters. These layouts need a pin too:
 - Tables that touch side by side, with different headings on the same row, are read as one.
-- A record with words in place of all its figures can turn a short table across. So can a first record whose figures all look like years, under a heading of years.
+- A first record whose figures all look like years can turn a short table across, under a heading of years.
 - A repeated heading is taken for a record if it's inside one column of text, or if it touches records past a blank column in a table that runs across.
 - In a table of text with a blank row under its heading, a second copy of the first record starts another table.
 - A page's title is taken for a record if it touches the page before and has a blank row under it.
@@ -100,6 +107,7 @@ The proofs stop short of the search's guesses. They would still hold if it chose
 - That it finds each repeat of a heading, and that totals, missing values and records worded like notes stay in their table, on drawn tables.
 - That a spacer changes nothing in the tables and leftovers but their coordinates. That's tried on drawn tables with titles, footnotes, sections, pages or a blank cell. It's known to fail in the layouts under "How it decides", and in a few others that have several blank or "n/a" cells.
 - That naming the sections of a table of figures keeps its orientation, heading and records. That's tried on drawn tables with a first field of text, dates or numbers, headings of up to four lines, titles, footnotes, pages, blank rows, a spacer or a pin. It's known to fail in the layouts under "How it decides", and in a few others, mostly with a title in two cells or with pages.
+- That records with no figures keep a table's orientation, heading and other records. That's tried on the same drawn tables.
 - That a table still runs across with a field that has no values, on drawn tables.
 - That a year over a table is a title, and that one that names a section is a record, on planted tables.
 - That such a year gives the same reading as a number and as text. That's tried on those tables, and on messy sheets and noise, with the limit under "How it decides".

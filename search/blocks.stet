@@ -92,7 +92,7 @@ fn around(block: Bounds, pin: Bounds) -> List<Bounds> {
 }
 
 // A box that grows may reach one that the sweep has passed, so this sweeps until nothing merges.
-fn merged(take runs: List<Bounds>) -> List<Bounds> {
+pub fn merged(take runs: List<Bounds>) -> List<Bounds> {
   var boxes = runs
   loop {
     decreases boxes.size

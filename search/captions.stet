@@ -153,7 +153,7 @@ fn is_footnote(row: Line, records: Fields, wordy_fields: Set<Size>) -> Bool {
   not records.fit(row) or row.marks.any(mark => match mark.wording {
     :prompt | :note | :title => true
     :sentence => not wordy_fields.has(mark.at)
-    :plain | :year => false
+    :plain | :year | :stand_in => false
   })
 }
 

@@ -1,4 +1,4 @@
-// Counts the kinds of cell that some lines have in each field.
+// Counts the kinds of cell that some lines have in each field. Those of an absence are `unknown`.
 
 import ../core/bounds { Orientation }
 import ./mark { Kind, Mark }
@@ -14,9 +14,10 @@ pub fn Fields.new(lines: [Line]) -> Fields {
     else return Fields { first: 0, counts: [] }
   var counts = List<Counts>()
   for line in lines {
+    is_absence = line.is_absence()
     for mark in line.marks {
       counts.grow_to(mark.at - first + 1, [0; 6])
-      counts[mark.at - first][Int(mark.kind)] += 1
+      counts[mark.at - first][Int(if is_absence { Kind.unknown } else { mark.kind })] += 1
     }
   }
 

@@ -209,6 +209,7 @@ fn Chain.opening_lines(self, sheet: Sheet, next: Bounds) -> List<Line> {
   }
 
   var rows = without_names(@lines(sheet, next.top, min(next.top + sample_lines, next.bottom)))
+  if not rows.all(row => row.is_absence()) { rows.retain(row => not row.is_absence()) }
   rows.truncate(2)
   rows
 }
@@ -263,7 +264,9 @@ fn Chain.goes_on_in(self, sheet: Sheet, next: Bounds, below: [Line]) -> Bool {
   if not is_alike { return false }
 
   first = below[0]
-  if first.marks.any(mark => mark.kind is not :text | :unknown) { return true }
+  if first.is_absence() or first.marks.any(mark => mark.kind is not :text | :unknown) {
+    return true
+  }
 
   // Text could as well be another table's heading, unless the line before it stands alone.
   turned(@parts[@parts.size - 1].region.bounds, @way).height() == 1

@@ -25,6 +25,7 @@ pub fn heading_quality(lines: [Line], depth: Size, records: Fields, fields: [Int
   }
 
   heading = lines[..depth]
+  if heading.any(line => line.is_absence()) { return like_a_record }
   is_axis = depth < lines.size and is_axis_of(lines[depth - 1], lines[depth..], fields)
   var named = 0, strays = 0, stands_out = is_axis, names = Set<List<u64>>()
   for field in fields {
@@ -67,12 +68,12 @@ pub fn natural_depth(lines: [Line]) -> Size {
 // How many records are searched for one that has no holes.
 const sample_records = 10
 
-// Returns the line that shows the kinds of the fields. The name of a section shows nothing, and a
-// record with holes too little, so a later record stands in.
+// Returns the line that shows the kinds of the fields. The name of a section or an absence shows
+// nothing, and a record with holes too little, so a later record stands in.
 pub fn first_record(lines: [Line]) -> Line {
   require lines.size > 0
 
-  start = leading_names(lines)
+  start = record_start(lines)
   var fullest = lines[start]
   if not fullest.has_values() { return fullest }
   for line in lines[start..].first_items(sample_records) {
@@ -80,6 +81,17 @@ pub fn first_record(lines: [Line]) -> Line {
   }
 
   fullest
+}
+
+// Counts the names of sections and the absences that come before the first figures.
+pub fn record_start(lines: [Line]) -> Size {
+  claim result == 0 or result < lines.size
+
+  names = leading_names(lines)
+  if lines.get(names)?.is_absence() != true { return names }
+  lines.find_where(
+    line => known_values(line) > 0 and not line.is_absence() and not line.is_lone_name()
+  ) else names
 }
 
 fn known_values(line: Line) -> Int { line.marks.count(mark => mark.kind is not :text | :unknown) }
@@ -92,7 +104,10 @@ pub fn leading_names(lines: [Line]) -> Size {
   count = lines.find_where(line => not line.is_name_by(column)) else return 0
   record = lines[count]
   if not lines[0].could_name(record) or not record.has_values() { return 0 }
-  below = lines[count + 1..].first_where(line => not line.is_name_by(column)) else return count
+  if record.is_absence() { return count }
+  below = lines[count + 1..].first_where(
+    line => not line.is_name_by(column) and not line.is_absence()
+  ) else return count
   if below.has_values() and is_clear_heading(record, below) { 0 } else { count }
 }
 
@@ -115,7 +130,7 @@ pub fn without_names(take rows: List<Line>, depth: Size = 0) -> List<Line> {
 }
 
 pub fn extends_heading(upper: Line, line: Line, below: Line) -> Bool {
-  if is_one_answer(upper) { return false }
+  if is_one_answer(upper) or upper.is_absence() or line.is_absence() { return false }
 
   // Only brackets tell the first field's unit from the name of a section.
   if line.could_name(below) and (not line.marks[0].is_bracketed or is_units(upper, below)) {

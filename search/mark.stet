@@ -8,8 +8,9 @@ import ../core/label { folded }
 pub type Kind = text | number | boolean | date | duration | unknown
 
 // A prompt is text such as "Customer:". A note opens as a footnote or an aside does. A year is text
-// such as "2026". A title is a year, number or text, that stands over a table (years.stet).
-pub type Wording = plain | prompt | note | sentence | year | title
+// such as "2026". A title is a year, number or text, that stands over a table (years.stet). A
+// stand-in takes the place of a figure in a record that has none (absences.stet).
+pub type Wording = plain | prompt | note | sentence | year | title | stand_in
 
 pub data Mark {
   // Its position along its line.

@@ -139,7 +139,7 @@ pub fn new_heading_cuts(sheet: Sheet, part: Bounds) -> List<Int> {
 
 // Returns the rows of `part`, after its own heading, that could head two or more records.
 pub fn possible_headings(sheet: Sheet, part: Bounds) -> List<Int> {
-  rows = without_names(sheet.lines(part, :down))
+  rows = without_names(sheet.lines(part, :down)).filter(row => not row.is_absence())
 
   // A repeat's titles haven't been cut off yet, and its own heading is under them.
   start = rows.find_where(row => not is_caption(row)) else 0

@@ -5,6 +5,7 @@ import ../core/cell { Cell }
 import ../core/layout { Layout, Region }
 import ../core/pin { Pin, are_apart }
 import ../core/reading { Reading, read_layout }
+import ./absences { find_stand_ins }
 import ./alternatives { Choice }
 import ./carve { find_parts }
 import ./gaps { bridge_gaps }
@@ -25,7 +26,7 @@ pub fn search(grid: [List<Cell>], pins: [Pin]) -> Reading {
 
   Draft { sheet, layout, scraps, .. } = final_draft(grid, pins)
   var reading = read_layout(grid, layout)
-  pinned = pinned_areas(sheet, pins)
+  pinned = pinned_areas(grid.size, pins)
   reading.alternatives =
     Choice { sheet, pinned, layout, tables: reading.tables, scraps }.alternatives()
   reading
@@ -46,8 +47,8 @@ fn settled_draft(grid: [List<Cell>], pins: [Pin]) -> Draft {
   proved require are_apart(pins)
   claim starts_with_pins(result.layout, pins)
 
-  var sheet = Sheet.new(grid)
-  pinned = pinned_areas(sheet, pins)
+  pinned = pinned_areas(grid.size, pins)
+  var sheet = marked_sheet(grid, [], pinned)
 
   // Only the tables can show what a year is, so each is tried as what it may be.
   var years = Years.possible(edit sheet, pinned)
@@ -56,7 +57,7 @@ fn settled_draft(grid: [List<Cell>], pins: [Pin]) -> Draft {
   // Only the parts can show which blank columns are spacers, so they're found again if any is.
   spacers = find_spacers(carving.sheet, carving.parts.map(part => part.region.bounds), pinned)
   if not spacers.is_empty() {
-    var spaced = Sheet.new(grid, spacers)
+    var spaced = marked_sheet(grid, spacers, pinned)
     years = Years.possible(edit spaced, pinned)
     carving = carve(spaced, years, pinned)
   }
@@ -64,10 +65,18 @@ fn settled_draft(grid: [List<Cell>], pins: [Pin]) -> Draft {
   var draft = settle_titles(grid, carving, years, pins, pinned)
   if corrected_sections(draft.sheet, years.sections, draft.layout) is some(sections) {
     years.sections = sections
-    draft = settle_titles(grid, carve(Sheet.new(grid, spacers), years, pinned), years, pins, pinned)
+    carving = carve(marked_sheet(grid, spacers, pinned), years, pinned)
+    draft = settle_titles(grid, carving, years, pins, pinned)
   }
 
   draft
+}
+
+fn marked_sheet(grid: [List<Cell>], take spacers: List<Bounds>, pinned: Layout) -> Sheet {
+  var sheet = Sheet.new(grid, spacers)
+  stand_ins = find_stand_ins(sheet, pinned)
+  for at in stand_ins { sheet.read_as_stand_in(at) }
+  sheet
 }
 
 // The years that are read as titles, and those that otherwise name sections.
@@ -107,7 +116,7 @@ fn settle_titles(
   draft = lay_out(carving, pins, pinned)
   titles = confirmed_titles(draft.sheet, years.titles, draft.layout, draft.scraps)
   if titles == years.titles { return draft }
-  sheet = Sheet.new(grid, draft.sheet.spacers)
+  sheet = marked_sheet(grid, draft.sheet.spacers, pinned)
   lay_out(carve(sheet, Years { ..years, titles }, pinned), pins, pinned)
 }
 
@@ -151,8 +160,8 @@ fn place(sheet: Sheet, pins: [Pin], repeats: Repeats, take tables: List<Region>)
 }
 
 // Only the bounds count here, since a pin can't be read until its years have their kinds.
-fn pinned_areas(sheet: Sheet, pins: [Pin]) -> Layout {
-  var areas = Layout.new(sheet.bounds().bottom)
+fn pinned_areas(height: Size, pins: [Pin]) -> Layout {
+  var areas = Layout.new(height)
   for pin in pins {
     _ = areas.offer(Region { bounds: pin.bounds, orientation: :down, heading_depth: 0, score: 0 })
   }

@@ -74,6 +74,12 @@ pub fn Sheet.read_year_as(edit self, at: Position, kind: Kind) {
   @change(at, kind, if kind is :number { :plain } else { :year })
 }
 
+// Only its row is an absence, so its column just gets a cell of no kind.
+pub fn Sheet.read_as_stand_in(edit self, at: Position) {
+  change_mark(edit @rows[at.row], at.column, :unknown, :stand_in)
+  change_mark(edit @columns[at.column], at.row, :unknown, :plain)
+}
+
 fn Sheet.change(edit self, at: Position, kind: Kind, wording: Wording) {
   change_mark(edit @rows[at.row], at.column, kind, wording)
   change_mark(edit @columns[at.column], at.row, kind, wording)
@@ -149,6 +155,9 @@ pub fn Line.says_same(self, other: Line) -> Bool {
 pub fn Line.keys(self) -> List<u64> { @marks.map(mark => mark.key) }
 
 pub fn Line.has_title(self) -> Bool { @marks.any(mark => mark.wording is :title) }
+
+// Whether it's a record with no figures, which is no evidence about its table.
+pub fn Line.is_absence(self) -> Bool { @marks.any(mark => mark.wording is :stand_in) }
 
 // A year isn't counted, since it may be a label.
 pub fn Line.has_figures(self) -> Bool {

@@ -8,7 +8,7 @@ import ../core/bounds { Bounds, Position }
 import ../core/layout { Layout }
 import ./blocks { free_runs }
 import ./captions { is_caption, tallest_title }
-import ./headings { is_clear_heading, leading_names }
+import ./headings { is_clear_heading, record_start }
 import ./mark { Mark }
 import ./score { Candidate }
 import ./sheet { Line, Sheet }
@@ -33,7 +33,7 @@ pub fn possible_titles(sheet: Sheet, pinned: Layout) -> List<Bounds> {
   years.keys()
 }
 
-fn is_one_year(row: Line) -> Bool {
+pub fn is_one_year(row: Line) -> Bool {
   first = row.marks[0]
   first.says_year() and row.marks.all(mark => mark.says_same(first))
 }
@@ -58,7 +58,7 @@ fn could_be_title_of(
 ) -> Bool {
   next = sheet.lines(under, :down)[0]
   if is_worded_caption(next) { return true }
-  if names_a_group(sheet, year, under) { return false }
+  if next.is_absence() or names_a_group(sheet, year, under) { return false }
   if not next.marks.any(is_value) or is_heading_of_numbers(sheet, under, runs) { return true }
 
   // The first row of a table that runs across has values too, but not in its first cell.
@@ -77,8 +77,8 @@ fn is_heading_of_numbers(sheet: Sheet, run: Bounds, runs: [Bounds]) -> Bool {
   left = sheet.previous_column(run.bottom, run.left)
   next = Bounds { ..run, top: run.bottom, left, bottom: run.bottom + tallest_title }
   rows = sheet.lines(next, :down)
-  names = leading_names(rows)
-  bottom = if names > 0 { rows[names].at } else { run.bottom }
+  skipped = record_start(rows)
+  bottom = if skipped > 0 { rows[skipped].at } else { run.bottom }
   under = run_under(sheet, Bounds { ..run, bottom }, runs) else return false
   sheet.lines(run.hull(under), :down) is [row, .., below]
     and row.marks.size > 1

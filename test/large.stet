@@ -45,6 +45,16 @@ fn main() {
     timer.check("200,000 rows of just {name}, in steps of {step}", names)
   }
 
+  for step in [4, 199_990] {
+    absent = grid_of(200_000, 3, (row, column) => if row % step > 0 and column > 0 {
+      :text("absent")
+    } else {
+      table_cell(row, column, 0)
+    })
+
+    timer.check("figures in one record of {step}", absent, tables: 1, records: 199_999)
+  }
+
   months = grid_of(
     200_000,
     9,

@@ -25,3 +25,49 @@ test "a group's name in each of its cells still starts a heading after a blank r
     "Item|Net|Gross; Nuts|4|5; Pins|6|7;; Region|Sales|Sales; |Q1|Q2; North|1|2; South|3|4"
   ) == "A1:C3 down [Item|Net|Gross] 2, A5:C8 down [Region|Sales / Q1|Sales / Q2] 2"
 }
+
+test "a heading that says a word twice is still a heading" {
+  (lower, names) = each(
+    ("Region|Size|Size; |cm|cm; North|1|2; South|3|4", "Region|Size / cm|Size / cm"),
+    ("Region|Qty|Qty|Qty; North|1|2|7; South|3|4|9", "Region|Qty|Qty|Qty"),
+    ("Task|Who|Who; Oil|Ann|Bob; Saw|Cy|Di", "Task|Who|Who"),
+    ("Task|Done|Done; Oil|true|false; Saw|true|true", "Task|Done|Done"),
+  )
+  expect summary("Item|Net|Gross; Nuts|4|5; Pins|6|7;; {lower}").ends_with("down [{names}] 2")
+
+  page = "Item|Qty|Qty; Nuts|4|5; Pins|6|7"
+  expect summary("{page};; {page}") == "A1:C3+A5:C7 down [Item|Qty|Qty] 4"
+  expect summary("Name|Town|Role; Ann|Oslo|Cook; Bo|Rome|Clerk;; {page}")
+    == "A1:C3 down [Name|Town|Role] 2, A5:C7 down [Item|Qty|Qty] 2"
+}
+
+test "one unit for every field is still a line of the heading" {
+  expect summary("Name|Up|Round; |cm|cm; Al|120|60; Bo|130|63")
+    == "A1:C4 down [Name|Up / cm|Round / cm] 2"
+  expect summary("||Up|Round; ||cm|cm;; Al||120|60; Bo||130|63")
+    == "A1:D5 down [|Up / cm|Round / cm] 2"
+}
+
+test "a merged footer isn't a record with no figures" {
+  expect summary("Item|Net|Gross; Nuts|4|5; Pins|6|7; Draft|Draft|Draft")
+    == "A1:C3 down [Item|Net|Gross] 2, Draft, Draft, Draft"
+}
+
+test "a table that runs across only turns if all of its fields of text have one value" {
+  expect summary("Name|Ann|Bob; Age|34|51; Town|Oslo|Oslo; Role|Cook|Clerk; Height|170|182")
+    == "A1:C5 across [Name|Age|Town|Role|Height] 2"
+}
+
+test "a record with no figures may have other text, be one of many, or be beside another table" {
+  expect summary("Pupil|Class|Maths|Art; Al|4a|64|71; Bo|4b|ill|ill; Cy|4b|58|80")
+    == "A1:D4 down [Pupil|Class|Maths|Art] 3"
+  many = "Bo|absent|absent;".repeat(30)
+  expect summary("Pupil|Maths|Art;; {many} Al|64|71; Cy|58|80;; {many}")
+    == "A1:C65 down [Pupil|Maths|Art] 62"
+  expect summary("Pupil|Maths|Art||Item|Count; Al|1|2||Nuts|1; Bo|ill|ill||Pins|2; Cy|3|4||Caps|3")
+    == "A1:C4 down [Pupil|Maths|Art] 3, E1:F4 down [Item|Count] 3"
+}
+
+test "a first record of placeholders isn't a heading" {
+  expect summary("Bo|Oslo|n/a|n/a; Al|Rome|64|71; Cy|Lima|58|80") == "A1:D3 down [|||] 3"
+}
