@@ -1,5 +1,5 @@
 import sheet_tables { find }
-import ./helpers { range_name, sheet, tables }
+import ./helpers { range_name, sheet, summary, tables }
 
 fn pieces(drawing: Str) -> Text {
   find(sheet(drawing)).tables.flat_map(table => table.bounds()).map(range_name).join(" ")
@@ -73,4 +73,9 @@ test "a repeated heading with a blank row under it keeps its last line and its s
   spaced = "Name||Town||Role;; Ann||Oslo||Chef; Bob||Rome||Cook; Night; Cy||Lima||Boss"
   expect tables("{spaced}; Name||Town||Role;; Night; Di||Bern||Host")
     == ["A1:E6+A7:E10 down [Name|Town|Role] 6"]
+}
+
+test "a copy of the first record isn't a heading, even with a blank row over the first" {
+  expect summary("Name|Town;; Ann|Oslo; Bob|Rome; Ann|Oslo; Cy|Lima; Di|Bari")
+    == "A1:B7 down [Name|Town] 5"
 }
