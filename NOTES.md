@@ -32,6 +32,7 @@ Each is a sheet that can be read two ways. A pin gets the other reading.
 - A table that reads equally well both ways runs down. If it's all text, its first line is taken as the heading.
 - Headings repeat if their labels are the same and in the same order, apart from case and spacing. Such pieces are joined however far apart they are, from the top down, and from left to right where they're side by side.
 - Labels of different types differ, so the number 2025 doesn't repeat the text "2025". A date is the same as its first moment, and times are compared to the millisecond.
+- In a table of text, the row after the gap under a lone heading is a record, and so is any copy of it.
 - A heading with no records under it is left over, even if it's a repeat.
 - Records go on after a gap of up to three lines with no heading, if the types of the first two fit. In a table that runs down, one word there may be out of place, as "Total" or "absent" is, unless it makes the first record look like a heading. A record with no figures isn't one of the two. Totals and the names of sections are records of the body.
 - A text such as "Total" fits a first field of dates or numbers, if its row has a duration or a number that isn't a year, and such rows are at most half of the records.

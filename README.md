@@ -80,7 +80,6 @@ These are guesses, so let a person see the alternatives where it matters. These 
 - Tables that touch side by side, with different headings on the same row, are read as one.
 - A first record whose figures all look like years can turn a short table across, under a heading of years.
 - A repeated heading is taken for a record if it's inside one column of text, or if it touches records past a blank column in a table that runs across.
-- In a table of text with a blank row under its heading, a second copy of the first record starts another table.
 - A page's title is taken for a record if it touches the page before and has a blank row under it.
 - Ten or more lines of title that touch a table are taken for its records.
 - A column of up to 20 texts that mostly read like notes or sentences is left over, even if they're phone numbers in brackets.
@@ -104,7 +103,7 @@ The proofs stop short of the search's guesses. They would still hold if it chose
 
 ## What's only tested
 - That it finds the tables a person would, by examples and by tables planted in random sheets.
-- That it finds each repeat of a heading, and that totals, missing values and records worded like notes stay in their table, on drawn tables.
+- That it finds each repeat of a heading, and that totals, missing values, copies of a record and records worded like notes stay in their table, on drawn tables.
 - That a spacer changes nothing in the tables and leftovers but their coordinates. That's tried on drawn tables with titles, footnotes, sections, pages or a blank cell. It's known to fail in the layouts under "How it decides", and in a few others that have several blank or "n/a" cells.
 - That naming the sections of a table of figures keeps its orientation, heading and records. That's tried on drawn tables with a first field of text, dates or numbers, headings of up to four lines, titles, footnotes, pages, blank rows, a spacer or a pin. It's known to fail in the layouts under "How it decides", and in a few others, mostly with a title in two cells or with pages.
 - That records with no figures keep a table's orientation, heading and other records. That's tried on the same drawn tables.

@@ -39,9 +39,8 @@ const stages: List<Cut> = [
 
 // Returns rectangles that together hold every cell that isn't pinned.
 pub fn find_parts(sheet: Sheet, pinned: Layout) -> List<Bounds> {
-  var parts = find_blocks(sheet, sheet.bounds(), pinned)
+  var parts = find_blocks(sheet, sheet.bounds(), pinned), earlier = EarlierHeadings.new()
   for cut in stages {
-    var earlier = EarlierHeadings.new()
     if cut is :earlier_headings { parts.sort_by(part => part.top) }
     parts = parts.flat_map(part => {
       starts = cut.starts(sheet, part, edit earlier)
@@ -61,6 +60,7 @@ fn Cut.starts(self, sheet: Sheet, part: Bounds, edit earlier: EarlierHeadings) -
     :titles => title_cuts(sheet, part)
     :footnotes => footnote_cuts(sheet, part)
     :side_notes => side_note_cuts(sheet, part)
+    :repeated_rows if earlier.is_over(part) => []
     :repeated_rows | :repeated_columns => repeat_cuts(sheet, part, @runs)
     :earlier_headings => earlier.cuts(sheet, part)
     :cycles => cycle_cuts(sheet, part)

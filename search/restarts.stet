@@ -1,9 +1,9 @@
 // Finds where a heading starts again inside a block, with no blank line before it. Each `_cuts`
 // function returns the lines before which to cut.
 
-import ../core/bounds { Bounds, Orientation }
+import ../core/bounds { Bounds, Orientation, Position }
 import ./captions { is_caption, tallest_title }
-import ./gaps { sample_lines }
+import ./gaps { sample_lines, widest_gap }
 import ./headings {
   first_record, is_clear_heading, is_distinct_text, is_unmistakable_heading, natural_depth,
   without_names,
@@ -20,25 +20,71 @@ pub fn repeat_cuts(sheet: Sheet, part: Bounds, runs: Orientation) -> List<Int> {
   cuts_at_repeats(sheet, part, runs, heading, titles)
 }
 
-// The parts whose first rows were the last headings over each column, on the way down a sheet.
-pub type EarlierHeadings { by_column: Map<Int, Bounds> }
+// What's been seen on the way down a sheet.
+pub type EarlierHeadings {
+  // The parts whose first rows were the last headings over each column.
+  by_column: Map<Int, Bounds> = Map(),
+  // The corners of the parts that start with a record of text, past the gap under its heading.
+  first_records: Set<Position> = Set(),
+}
 
-pub fn EarlierHeadings.new() -> EarlierHeadings { EarlierHeadings { by_column: Map() } }
+pub fn EarlierHeadings.new() -> EarlierHeadings { EarlierHeadings {} }
+
+pub fn EarlierHeadings.is_over(self, part: Bounds) -> Bool { @first_records.has(corner(part)) }
+
+fn corner(part: Bounds) -> Position { Position { row: part.top, column: part.left } }
 
 // Finds each repeat of a heading that blank rows have parted from `part`, and then notes its own.
 pub fn EarlierHeadings.cuts(edit self, sheet: Sheet, part: Bounds) -> List<Int> {
+  if @starts_with_record(sheet, part) { @first_records.add(corner(part)) }
   if @by_column.get(part.right - 1) is some(earlier) and part.height() > 1 {
-    heading = sheet.lines(Bounds { ..earlier, bottom: earlier.top + 1 }, :down)[0]
+    heading = first_row(sheet, earlier)
     titles = captions_above(sheet, part, earlier.top, max(earlier.top - tallest_title, 0))
     cuts = cuts_at_repeats(sheet, part, :down, heading, titles)
     if not cuts.is_empty() { return cuts }
   }
 
-  if starts_with_heading(sheet, part) {
+  if not @is_over(part) and starts_with_heading(sheet, part) {
     for column in part.left..part.right { @by_column[column] = part }
   }
 
   []
+}
+
+// Whether `part` starts with text that will be joined to the row of text over it (gaps.stet). That
+// row stands alone, or it will once it's cut off as a repeat.
+fn EarlierHeadings.starts_with_record(self, sheet: Sheet, part: Bounds) -> Bool {
+  if part.width() == 1 { return false }
+  over = Bounds {
+    top: part.top - widest_gap - 2,
+    left: part.left - 1,
+    bottom: part.top,
+    right: part.right + 1,
+  }
+
+  rows = sheet.lines(over, :down).filter(row => not is_caption(row))
+  above = rows.last() else return false
+  spans_part =
+    above.marks[0].at == part.left and above.marks[above.marks.size - 1].at == part.right - 1
+  if above.at == over.top or not spans_part or not is_plain_text(above) { return false }
+
+  own = sheet.lines(Bounds { ..part, bottom: min(part.bottom, part.top + sample_lines) }, :down)
+  is_heading = own is [first, _, ..] and is_clear_heading(first, first_record(own[1..]))
+  if is_heading or not is_plain_text(own[0]) { return false }
+  heading = @by_column.get(part.right - 1).map(earlier => first_row(sheet, earlier))
+  if heading is some(line) and own[0].says_same(line) { return false }
+  not rows.any(row => row.at == above.at - 1) or (heading is some(line) and above.says_same(line))
+}
+
+fn is_plain_text(row: Line) -> Bool {
+  row.marks.all(mark => mark.kind is :text | :unknown)
+    and row.marks[0].wording is not :prompt | :note
+}
+
+fn first_row(sheet: Sheet, part: Bounds) -> Line {
+  from sheet
+
+  sheet.lines(Bounds { ..part, bottom: part.top + 1 }, :down)[0]
 }
 
 // The records may lie past a gap. A cell by itself is likelier to be a title or a section's name.
@@ -83,7 +129,7 @@ fn cuts_at_repeats(
 
 // Finds where a heading repeats along its own row, as in "Name, Age, Name, Age".
 pub fn cycle_cuts(sheet: Sheet, part: Bounds) -> List<Int> {
-  labels = sheet.lines(Bounds { ..part, bottom: part.top + 1 }, :down)[0].marks
+  labels = first_row(sheet, part).marks
   if labels.size != sheet.width(part) or labels[0].kind is not :text { return [] }
   between = labels[1..].find_where(label => label.says_same(labels[0])) else return []
   period = between + 1
