@@ -77,3 +77,13 @@ test "a prompt and its answer are a title over two columns too" {
   expect summary("Date:|2026-06-30; Item|Count; Nuts|40; Bolts|25")
     == "A2:B4 down [Item|Count] 2, Date:, 2026-06-30"
 }
+
+test "a footer in two cells is left over under a table of text" {
+  staff = "Name|Town|Role; Ann|Oslo|Cook; Bob|Rome|Clerk; Cy|Lima|Nurse"
+  expect summary("{staff}; Printed: 2 May||Page 1 of 2")
+    == "A1:C4 down [Name|Town|Role] 3, Printed: 2 May, Page 1 of 2"
+  expect summary("Name|Town; Ann|Oslo; Bob|Rome; Cy|Lima; Source: the staff list|Draft")
+    == "A1:B4 down [Name|Town] 3, Source: the staff list, Draft"
+  expect summary("Film|Director; Alien|Scott; Heat|Mann; Mission: Impossible|De Palma")
+    == "A1:B4 down [Film|Director] 3"
+}
