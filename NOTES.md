@@ -46,7 +46,8 @@ Each is a sheet that can be read two ways. A pin gets the other reading.
 - A column of nothing but notes or sentences, to the right of a table and a blank column away, isn't one of its fields.
 - Rows and columns that are wholly blank inside a table's bounds, pinned or not, are left out of its heading and body.
 - A last row with just one text is a record, unless it reads like a note, lies in a field that isn't text, or is a year that's the next table's title.
-- A last row of two texts is a footnote if it starts with just a mark, such as "Note:", "*", "(a)" or "Page 2", unless the first record starts with one too. If it starts with a phrase such as "Re: plan", it's a footnote only if it has text in a field that isn't text.
+- A last row of two texts is a footnote if the first starts with "Source:" or "Note:", or the second is a page's number, such as "Page 1", "Page 1 of 2" or "Page 1/2". That's unless the first record has the like in the same field, or is that row. A row whose page number has another straight under it is a record.
+- Any other last row of two texts is a footnote if it starts with just a mark, such as "Key:", "*", "(a)" or "Page 2", unless the first record starts with one too. If it starts with a phrase such as "Re: plan", it's a footnote only if it has text in a field that isn't text.
 - A year is a title over a pinned table's heading too, and over a repeated heading that has no records yet.
 - A year may name a section whatever the first field holds: text, dates, numbers or nothing else. In a field of numbers it's read as one of them, even if it's typed as text.
 - A year that touches the table above, with a blank row under it, is that table's last record.

@@ -48,7 +48,7 @@ A `Pin` can also fix the `orientation` and the `heading_depth`. It's a whole tab
 It finds the blocks of touching cells, cuts off their titles and notes, cuts them again where a heading restarts, and carries tables over small gaps. Each way of reading a region then gets a score: up to 35 points for consistent types, 20 for its heading, 15 for blank margins, 15 for its shape and 5 for being full. A heading that another region repeats closes three quarters of the gap to 100. A table needs 50, and an alternative trails by at most 8.
 
 One column that's a blank column away from a table of the same height is one of its fields, and the sheet is read as if that spacer weren't there. Titles and footnotes don't count toward the height, and a blank corner, section names, blank rows between sections or a repeated heading don't part the column from its table. A list that runs on past the table, or stops short of it, is a table of its own, and so are two or more columns. The sheet can't settle these, so pin the table if the guess is wrong:
-- Under the last record, a label with nothing beside it makes its column a list that runs on, unless it reads like a note. So "Source: the count" is a footnote there, but "Unaudited" isn't, and nor is a sentence under labels that are mostly sentences.
+- Under the last record, a label with nothing beside it makes its column a list that runs on, unless it reads like a note. So "Source: the count" is a footnote there, but "Unaudited" isn't, and nor is a sentence under labels that are mostly sentences. A plain cell of a footer, such as "Draft", can do the same in a table of three or more fields of text.
 - A blank cell in the last record of a table or a section can make its column stop short. Other blank cells seldom matter, but they can if they leave neighboring columns with no row in common, or are in a record that blank rows set apart from the heading.
 - A list of plain text that starts above a table and ends level with it is taken for a field under titles. One that starts a row below the top of a table of text is a field too, since that top row may be a title in two cells.
 - A column between two tables of its height goes with the left one. It goes with the right one if it's text and that one is bare figures. Single columns that lead up to bare figures are all fields of one table, but two that lead up to a table with text are a table of their own.
@@ -104,6 +104,7 @@ The proofs stop short of the search's guesses. They would still hold if it chose
 ## What's only tested
 - That it finds the tables a person would, by examples and by tables planted in random sheets.
 - That it finds each repeat of a heading, and that totals, missing values, copies of a record and records worded like notes stay in their table, on drawn tables.
+- That a footer in two cells is left over unless the first record is like it, on drawn tables.
 - That a spacer changes nothing in the tables and leftovers but their coordinates. That's tried on drawn tables with titles, footnotes, sections, pages or a blank cell. It's known to fail in the layouts under "How it decides", and in a few others that have several blank or "n/a" cells.
 - That naming the sections of a table of figures keeps its orientation, heading and records. That's tried on drawn tables with a first field of text, dates or numbers, headings of up to four lines, titles, footnotes, pages, blank rows, a spacer or a pin. It's known to fail in the layouts under "How it decides", and in a few others, mostly with a title in two cells or with pages.
 - That records with no figures keep a table's orientation, heading and other records. That's tried on the same drawn tables.

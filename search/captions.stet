@@ -3,11 +3,12 @@
 
 import ../core/bounds { Bounds }
 import ./fields { Fields }
-import ./gaps { is_deep_heading }
+import ./gaps { is_deep_heading, sample_lines }
 import ./headings {
   extends_heading, first_record, is_clear_heading, is_distinct_text, is_one_answer, leading_names,
   natural_depth, without_names,
 }
+import ./mark { Cue, Mark }
 import ./sheet { Line, Sheet }
 
 // More sparse rows than this are taken to be data, and not a title.
@@ -95,16 +96,26 @@ fn ends_preamble(above: [Line], row: Line, below: Line) -> Bool {
   }
 }
 
-pub fn footnote_cuts(sheet: Sheet, part: Bounds) -> List<Int> {
-  cuts = footnote_rows(sheet.lines(part, :down))
+// A part isn't `is_headed` if its heading is known to be over a gap.
+pub fn footnote_cuts(sheet: Sheet, part: Bounds, is_headed: Bool) -> List<Int> {
+  rows = sheet.lines(part, :down)
+  notes = rows.last_items(footnote_rows(rows, is_headed).size)
+  start = notes.find_last_where(row => is_in_list_of_pages(sheet, row)).map(at => at + 1) else 0
+  cuts = notes[start..].map(row => row.at)
 
   // A line of units reads like a note.
   if not cuts.is_empty() and is_deep_heading(sheet, part) { [] } else { cuts }
 }
 
+// A page has only one number, so a row whose number has another under it is a record.
+fn is_in_list_of_pages(sheet: Sheet, row: Line) -> Bool {
+  cues(row)
+    .any(mark => mark.cue == :page_number and sheet.mark_at(row.at + 1, mark.at)?.cue == mark.cue)
+}
+
 // A last row with only a name in it may be a record, so a footnote has to give itself away.
-pub fn footnote_rows(rows: [Line]) -> List<Int> {
-  last = last_record(rows) else return []
+pub fn footnote_rows(rows: [Line], is_headed: Bool = true) -> List<Int> {
+  last = last_record(rows, is_headed) else return []
   tail = rows[last + 1..]
   if tail.is_empty() { return [] }
 
@@ -117,20 +128,46 @@ pub fn footnote_rows(rows: [Line]) -> List<Int> {
   tail[first..].map(row => row.at)
 }
 
-// Finds the last row that's neither a caption nor a note in two cells. A row that only opens as a
-// note does is a record if its types fit, unless it has a mark that the first record lacks.
-fn last_record(rows: [Line]) -> Size? {
+// Finds the last row that's not a caption, a footer or a note in two cells. A row that only opens
+// as a note does is a record if its types fit, unless it has a mark that the first record lacks.
+fn last_record(rows: [Line], is_headed: Bool) -> Size? {
   claim if result is some(last) { last < rows.size }
 
-  plain = try rows.find_last_where(row => not is_caption(row) and not opens_as_note(row, rows[0]))
+  plain = try rows.find_last_where(
+    row => not (is_caption(row) or opens_as_note(row, rows[0]) or is_footer(row, rows, is_headed))
+  )
   tail = rows[plain + 1..]
   if tail.all(is_caption) { return plain }
   first = rows[1..].first_where(row => not is_caption(row)) else panic("the tail has such a row")
   records = Fields.new(without_names(rows[min(plain, 1)..plain + 1]))
   last = tail.find_last_where(
-    row => not is_caption(row) and records.fit(row) and not has_own_mark(row, first)
+    row => not is_caption(row)
+      and records.fit(row)
+      and not has_own_mark(row, first)
+      and not is_footer(row, rows, is_headed)
   ) else return plain
   plain + 1 + last
+}
+
+// Whether `row` is two texts with a footer's cue, which the first record of `table` lacks.
+pub fn is_footer(row: Line, table: [Line], is_headed: Bool = true) -> Bool {
+  if not has_cue(row) { return false }
+  top = without_names(copy table.first_items(sample_lines))
+  starts_with_record = not is_headed
+    or (top is [first, second, ..] and first.has_figures() and not is_clear_heading(first, second))
+  usual = top.first_items(if starts_with_record { 1 } else { natural_depth(top) + 1 })
+  cues(row).any(mark => not usual.any(line => line.mark_at(mark.at)?.cue == mark.cue))
+}
+
+pub fn has_cue(row: Line) -> Bool { not cues(row).is_empty() }
+
+// An opening only counts in the first of two texts, and a page's number in the second.
+fn cues(row: Line) -> List<Mark> {
+  [first, second] = row.marks else return []
+  if first.kind is not :text or second.kind is not :text { return [] }
+  row.marks.filter(
+    mark => mark.cue == if mark.at == first.at { Cue.opening } else { Cue.page_number }
+  )
 }
 
 // Whether `row` starts with a note's mark, and no earlier `record` shows that to be usual.
@@ -150,7 +187,7 @@ fn opens_as_note(row: Line, first_row: Line) -> Bool {
 }
 
 fn is_footnote(row: Line, records: Fields, wordy_fields: Set<Size>) -> Bool {
-  not records.fit(row) or row.marks.any(mark => match mark.wording {
+  not records.fit(row) or has_cue(row) or row.marks.any(mark => match mark.wording {
     :prompt | :note | :title => true
     :sentence => not wordy_fields.has(mark.at)
     :plain | :year | :stand_in => false

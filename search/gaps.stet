@@ -5,7 +5,7 @@
 
 import ../core/bounds { Bounds, Orientation, Position }
 import ../core/layout { Layout }
-import ./captions { is_caption }
+import ./captions { has_cue, is_caption, is_footer }
 import ./fields { Fields }
 import ./headings { first_record, is_clear_heading, is_one_answer, natural_depth, without_names }
 import ./score { Candidate, best_candidate, candidates }
@@ -128,6 +128,9 @@ fn find_chains(sheet: Sheet, parts: [Candidate], way: Orientation) -> List<Chain
     } else {
       chains.push(Chain.new(sheet, part, way))
       if way is :down and is_section_name(sheet, frame) { continue }
+      if latest.get(frame.right - 1) is some(above) and chains[above].has_footer(sheet, frame) {
+        continue
+      }
     }
 
     for field in chains[id].frame.left..chains[id].frame.right { latest[field] = id }
@@ -139,6 +142,14 @@ fn find_chains(sheet: Sheet, parts: [Candidate], way: Orientation) -> List<Chain
 fn is_section_name(sheet: Sheet, bounds: Bounds) -> Bool {
   bounds.height() == 1
     and sheet.lines(bounds, :down).all(row => is_caption(row) and row.marks[0].wording is not :note)
+}
+
+// A footer is no heading for what comes after it.
+fn Chain.has_footer(self, sheet: Sheet, next: Bounds) -> Bool {
+  @way is :down
+    and next.height() == 1
+    and next.top - @frame.bottom <= widest_gap
+    and sheet.lines(next, :down).all(has_cue)
 }
 
 // A part beside a chain is judged by whole columns, which may be far taller than it is. So they're
@@ -272,6 +283,7 @@ fn Chain.goes_on_in(self, sheet: Sheet, next: Bounds, below: [Line]) -> Bool {
   turned(@parts[@parts.size - 1].region.bounds, @way).height() == 1
     and next.width() == @frame.width()
     and not is_caption(first)
+    and not is_footer(first, sample + [first])
     and [sample[0], first].all(line => line.marks[0].wording is not :prompt | :note)
 }
 

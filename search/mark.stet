@@ -22,7 +22,11 @@ pub data Mark {
   is_bracketed: Bool = false,
   // It could introduce a note in the next cell, as "Note:", "*" and "(a)" do.
   is_note_mark: Bool = false,
+  cue: Cue? = none,
 }
+
+// What gives a footer away: a text that opens with "Source:" or "Note:", or a page's number.
+pub type Cue = opening | page_number
 
 const placeholders: List<Text> = [
   "-", "--", "–", "—", "?", "..", "...", "…", "n/a", "na", "n.a.", "null", "tbd",
@@ -69,7 +73,16 @@ fn Vocabulary.text_mark(edit self, text: Str, at: Size) -> Mark {
   unused = u64(@keys.size)
   is_bracketed = plain.starts_with("(") or plain.starts_with("[")
   is_note_mark = wording is :prompt or (wording is :note and is_bare_mark(plain))
-  Mark { at, kind, key: @keys.get_or_insert(plain, unused), wording, is_bracketed, is_note_mark }
+  key = @keys.get_or_insert(plain, unused)
+  Mark { at, kind, key, wording, is_bracketed, is_note_mark, cue: cue_of(plain) }
+}
+
+fn cue_of(text: Str) -> Cue? {
+  if text.starts_with("source:") or text.starts_with("note:") { return :opening }
+  numbers = try text.strip_prefix("page ")
+  are_numbers =
+    numbers.replace(" of ", "/").split('/').all(each => each.trim().to_u64() is not none)
+  if are_numbers { :page_number } else { none }
 }
 
 // Whether a note says nothing itself, and is just a sign or the number of a note or a page.
@@ -115,3 +128,5 @@ expect wording_of(each("* estimated", "source: census", "page 2")) == :note
 expect wording_of("all sums in euros") == :sentence
 expect wording_of(each("source", "notes", "acme ltd.", "price (eur)")) == :plain
 expect wording_of("customer:") == :prompt
+expect cue_of(each("page 1", "page 1 of 2", "page 1/2", "page 1 / 2")) == :page_number
+expect cue_of(each("page eight", "page 3 girls", "page views 7", "notes: x", "re: plan")) is none

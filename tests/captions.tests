@@ -1,5 +1,5 @@
-import sheet_tables { find }
-import ./helpers { leftovers, outline, sheet, summary, tables }
+import sheet_tables { Pin, find, find_with_pins }
+import ./helpers { leftovers, outline, range, sheet, summary, tables }
 
 test "titles and footnotes that touch a table are left over" {
   reading = find(sheet("""
@@ -86,4 +86,24 @@ test "a footer in two cells is left over under a table of text" {
     == "A1:B4 down [Name|Town] 3, Source: the staff list, Draft"
   expect summary("Film|Director; Alien|Scott; Heat|Mann; Mission: Impossible|De Palma")
     == "A1:B4 down [Film|Director] 3"
+}
+
+test "a footer doesn't take a list of pages with it, or head what follows it" {
+  expect summary("Part|Where; Cover|Front; Intro|Page 1; Plan|Page 4; Acme|Page 1 of 2")
+    == "A1:B4 down [Part|Where] 3, Acme, Page 1 of 2"
+  expect summary("Name|Town; Ann|Oslo; Bob|Rome;; Acme|Page 1;; Name|Town; Cy|Lima")
+    == "A1:B3+A7:B8 down [Name|Town] 3, Acme, Page 1"
+}
+
+test "a footer is left over under a single record, but isn't one itself" {
+  expect summary("Name|Town;; Ann|Oslo; Acme|Page 1") == "A1:B3 down [Name|Town] 1, Acme, Page 1"
+  expect summary("Part|Where; Intro|Page 1") == "A1:B2 down [Part|Where] 1"
+}
+
+// The cell past the spacer looks like one more entry of a list beside the table.
+test "a pin mends a table of text that a footer parts at its spacer" {
+  grid = sheet("Name|Town||Role; Ann|Oslo||Cook; Bob|Rome||Clerk; Source: the list|||Draft")
+  expect outline(find(grid)) == ["A1:B3 down [Name|Town] 2"]
+  expect outline(find_with_pins(grid, [Pin { bounds: range("A1:D3") }]))
+    == ["A1:D3 down [Name|Town|Role] 2"]
 }

@@ -9,7 +9,8 @@ import ./helpers { expect_one_table, filled_in, pick }
 const shapes: List<(Text, Text, List<Text>)> = [
   ("Name|Town", "name N|town N", ["A|B"]),
   ("Name|Town|Role", "name N|town N|role N", ["A|B", "A||B", "|A|B"]),
-  ("Name||Town||Role", "name N||town N||role N", ["A||B", "A||||B"]),
+  ("Name||Town", "name N||town N", ["A||B"]),
+  ("Item||In|Out", "nut N||N|N", ["A||B", "A|||B"]),
   ("Item|Count", "nut N|N", ["A|B"]),
   ("Name|Age|Town", "name N|N|town N", ["A|B", "A||B"]),
   ("Day|In|Out", "2026-01-05|N|N", ["A|B", "A||B"]),
@@ -17,8 +18,8 @@ const shapes: List<(Text, Text, List<Text>)> = [
 
 const footers: List<(Text, Text)> = [
   ("Source: list N", "draft"),
-  ("SOURCE:list N", "as of the last day"),
-  ("Note: room N is shut", "draft"),
+  ("SOURCE:list N", "draft"),
+  ("Note: room N is shut", "as of the last day"),
   ("Printed: day N", "Page N of 999"),
   ("firm N", "Page N"),
   ("firm N", "page N/999"),
