@@ -2,7 +2,7 @@
 // footnotes.
 
 import ../core/bounds { Bounds }
-import ./captions { footnote_rows, is_caption, tallest_title, title_cuts }
+import ./captions { footnote_rows, has_cue, is_caption, tallest_title, title_cuts }
 import ./gaps { widest_gap }
 import ./headings { is_distinct_text, natural_depth }
 import ./sheet { Line, Sheet }
@@ -159,6 +159,7 @@ fn is_note(row: Line) -> Bool {
 }
 
 fn Seam.has_entry_beside_note(self, row: Line) -> Bool {
+  if has_cue(row) and row.marks[1].wording is :sentence { return false }
   @is_shared(row) and row.marks[0].wording is :note and row.marks[1].wording is not :note
 }
 

@@ -133,3 +133,8 @@ test "a heading's year over a section's year isn't a field of years" {
   expect tables("{above} |2023||2024; 2025; 157|566||535; 400|196||397")
     == ["{bounds} down [|2023|2024] 3"]
 }
+
+test "a footer that ends with a sentence doesn't part a column from its table" {
+  expect summary("{stock}; Note: rounded|||As of the last day")
+    == "A1:D4 down [Item|Count|Price] 3, Note: rounded, As of the last day"
+}
