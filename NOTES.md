@@ -3,12 +3,11 @@
 ## Open questions
 Each is a sheet that can be read two ways. A pin gets the other reading.
 1. Should a first row such as "Bo", "absent", "absent" be a record, if no heading is over it? Today it's the heading, since "Item", "Qty", "Qty" looks the same.
-2. Should a first row of a text and one year, such as "Item" and 2020, be a heading if no figure under it is a year? Today it's a record, and its table may be joined to the one above, along with a footnote between them. The price would be the first record of a list that has no heading.
-3. Should a page's title that touches the records above, with a blank row under it, be left over if it repeats the first page's title? Today it's a record, as any last row with one plain text is.
-4. Should a lone "Sales" over the second column, with a blank row under it, be a heading? Today it's a title, since a centered title looks the same.
-5. Should a column of up to 20 texts in brackets, such as phone numbers, be a table? Today it's left over as notes, with no alternative.
-6. Should a heading's repeat be looked for past a blank column, in a table that runs across, or inside one column of text? Today it's a record there, since two tables side by side often share a column of names.
-7. Are the limits on spacers and on the names of sections in README.md acceptable? The misreadings that drawn tables still find have a spacer, a named section and a field of years. Each mend would be another special case.
+2. Should a page's title that touches the records above, with a blank row under it, be left over if it repeats the first page's title? Today it's a record, as any last row with one plain text is.
+3. Should a lone "Sales" over the second column, with a blank row under it, be a heading? Today it's a title, since a centered title looks the same.
+4. Should a column of up to 20 texts in brackets, such as phone numbers, be a table? Today it's left over as notes, with no alternative.
+5. Should a heading's repeat be looked for past a blank column, in a table that runs across, or inside one column of text? Today it's a record there, since two tables side by side often share a column of names.
+6. Are the limits on spacers and on the names of sections in README.md acceptable? The misreadings that drawn tables still find have a spacer, a named section and a field of years. Each mend would be another special case.
 
 ## Rules that must always hold
 1. None of my cells is lost or counted twice: each nonempty cell is in exactly one table, or else in the leftovers.

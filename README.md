@@ -66,8 +66,12 @@ A year names a section in the same way. It keeps its type, and the tables are th
 - A record that's all text looks like a new heading after a blank row, so a year over it is a title, and another table starts there.
 - A year that touches the table above, with a blank row under it, is that table's last record, and not the next one's title.
 - Nothing shows where the heading of a single column of plain text is, so no title is cut off one that stands by itself.
-- A heading that looks like a record, such as "Item" and the number 2020, isn't found. Its table has no heading, whichever way the sections' years are typed.
 - In a table that's misread anyway, how a section's year was typed can still matter in two cases: if it's straight under another year, or if the next four rows have nothing in their second and third fields.
+
+A table's first row is its heading if it's all text but for one year, which isn't its first cell, and no more than half of the figures under that year are years. A blank corner counts as the first cell. Reading the row as a record is always an alternative. After a gap under a table that it fits, such a row is a record, as a rent of 2000 must be, unless a footnote lies between them. The sheet can't settle these, so pin the table if the guess is wrong:
+- In a list with no heading, a first record such as "Rent" and 2000 is taken for one.
+- Such a heading is taken for a record if it touches the table above, or that table's footnote. So it may be under a title that's in two cells or over its last column, and that title is then the heading.
+- A section's name over such a row is taken for a footnote if it reads like one and has a blank row under it, unless the first section is named in the same way.
 
 A record with no figures is no evidence about a table that has two or more fields of them, so one that runs down without it does so with it, with the same heading and the same other records. Such a record has the same word in each of those fields, as "Bo", "absent", "absent" does, or just placeholders. Its first field may still be a date or a number. Lines of units and grouped headings stay in the heading. The sheet can't settle these, so pin the table if the guess is wrong:
 - Words that differ, such as "absent" and "none", can turn a short table across, and are a new heading after a blank row.
@@ -109,6 +113,7 @@ The proofs stop short of the search's guesses. They would still hold if it chose
 - That naming the sections of a table of figures keeps its orientation, heading and records. That's tried on drawn tables with a first field of text, dates or numbers, headings of up to four lines, titles, footnotes, pages, blank rows, a spacer or a pin. It's known to fail in the layouts under "How it decides", and in a few others, mostly with a title in two cells or with pages.
 - That records with no figures keep a table's orientation, heading and other records. That's tried on the same drawn tables.
 - That a table still runs across with a field that has no values, on drawn tables.
+- That a heading with one year is read as one with a word is, and that after a gap it needs a footnote over it, on drawn tables.
 - That a year over a table is a title, and that one that names a section is a record, on planted tables.
 - That such a year gives the same reading as a number and as text. That's tried on those tables, and on messy sheets and noise, with the limit under "How it decides".
 - That an alternative's pins are accepted, and that taking it changes just the tables that it `replaces`.

@@ -7,6 +7,7 @@ import ../core/reading { Alternative, Difference }
 import ../core/table { Table }
 import ./captions { is_caption }
 import ./gaps { widest_gap }
+import ./headings { has_year_heading }
 import ./restarts { possible_headings }
 import ./score { Candidate, best_candidate, candidates, mean_score, passing_score }
 import ./sheet { Sheet, strips, turned }
@@ -29,8 +30,10 @@ pub fn Choice.alternatives(self) -> List<Alternative> {
   for table in 0..@tables.size {
     if @is_pinned(@tables[table]) { continue }
     pieces = regions_of(@tables[table])
+    as_record = @year_as_record(table, pieces)
+    if as_record is some(other) { found.push(other) }
     if pieces is [chosen] {
-      found.append(@rereadings(table, chosen))
+      found.append(@rereadings(table, chosen).filter(other => other.pins != as_record?.pins))
       found.append(@other_edges(table, chosen))
       found.extend(Orientation.all.filter_map(way => @split(table, chosen.bounds, way)))
     } else {
@@ -84,6 +87,16 @@ fn Choice.rereadings(self, table: Size, chosen: Region) -> List<Alternative> {
   }
 
   found
+}
+
+// No score can tell a heading with one year from a record, so this is always offered.
+fn Choice.year_as_record(self, table: Size, pieces: [Region]) -> Alternative? {
+  first = try pieces.first()
+  if first.orientation is :across or first.heading_depth != 1 { return none }
+  if not has_year_heading(@sheet.lines(first.bounds, :down)) { return none }
+  regions = pieces.map(piece => candidates(@sheet, piece.bounds, :down, 0)[0].region)
+  other = @replacing([table], regions, :heading)
+  Alternative { ..other, shortfall: min(other.shortfall, close_margin) }
 }
 
 // A title that isn't at the left edge may name a group of fields, and a last row with a lone word

@@ -5,8 +5,8 @@ import ../core/bounds { Bounds }
 import ./fields { Fields }
 import ./gaps { is_deep_heading, sample_lines }
 import ./headings {
-  extends_heading, first_record, is_clear_heading, is_distinct_text, is_one_answer, leading_names,
-  natural_depth, without_names,
+  extends_heading, first_record, has_year_over_figures, is_clear_heading, is_distinct_text,
+  is_one_answer, leading_names, natural_depth, without_names,
 }
 import ./mark { Cue, Mark }
 import ./sheet { Line, Sheet }
@@ -67,7 +67,11 @@ fn heading_after_answers(rows: [Line]) -> Int? {
   table = rows[start..]
   depth = natural_depth(table)
   if start == 0 or depth >= table.size { return none }
-  if is_clear_heading(table[depth - 1], first_record(table[depth..])) { table[0].at } else { none }
+  if is_clear_heading(table[depth - 1], first_record(table[depth..])) { return table[0].at }
+
+  // Answers that fit the fields are records, and then so is a row with a year.
+  is_heading = has_year_over_figures(table) and not Fields.new(table[1..]).fit(rows[start - 1])
+  if is_heading { table[0].at } else { none }
 }
 
 // Finds the row where a heading starts, if it's under sparser rows.

@@ -58,9 +58,9 @@ pub fn find_parts(sheet: Sheet, pinned: Layout) -> List<Bounds> {
 fn Cut.starts(self, sheet: Sheet, part: Bounds, edit earlier: EarlierHeadings) -> List<Int> {
   match self {
     :titles => title_cuts(sheet, part)
-    :footnotes => footnote_cuts(sheet, part, is_headed: not earlier.is_over(part))
+    :footnotes => footnote_cuts(sheet, part, is_headed: not earlier.has_heading_of(part))
     :side_notes => side_note_cuts(sheet, part)
-    :repeated_rows if earlier.is_over(part) => []
+    :repeated_rows if earlier.has_heading_of(part) => []
     :repeated_rows | :repeated_columns => repeat_cuts(sheet, part, @runs)
     :earlier_headings => earlier.cuts(sheet, part)
     :cycles => cycle_cuts(sheet, part)

@@ -5,9 +5,12 @@
 
 import ../core/bounds { Bounds, Orientation, Position }
 import ../core/layout { Layout }
-import ./captions { has_cue, is_caption, is_footer }
+import ./captions { footnote_rows, has_cue, is_caption, is_footer }
 import ./fields { Fields }
-import ./headings { first_record, is_clear_heading, is_one_answer, natural_depth, without_names }
+import ./headings {
+  first_record, has_year_heading, has_year_over_figures, only_year, is_clear_heading, is_one_answer,
+  natural_depth, without_names,
+}
 import ./score { Candidate, best_candidate, candidates }
 import ./sections { leads_wider_row }
 import ./sheet { Line, Sheet, find_spacer, turned }
@@ -183,7 +186,7 @@ fn Chain.takes(self, sheet: Sheet, part: Candidate) -> Bool {
     return false
   }
 
-  if @is_next_title(sheet, next, below) { return false }
+  if @is_next_title(sheet, next, below) or @ends_over_year(sheet, next, first) { return false }
   if below.get(1) is some(second) and is_clear_heading(first, second) { return false }
   @is_heading_of(sheet, next, below) or @goes_on_in(sheet, next, below)
 }
@@ -197,6 +200,27 @@ fn Chain.is_next_title(self, sheet: Sheet, next: Bounds, below: [Line]) -> Bool 
   [row] = @lines(sheet, next.bottom, next.bottom + 1) else return false
   first = row.marks[0]
   first.wording is not :prompt | :note and (row.marks.size > 1 or first.at > next.left)
+}
+
+// Whether `first` is a heading with one year, and the chain is a note or has a footnote over that.
+fn Chain.ends_over_year(self, sheet: Sheet, next: Bounds, first: Line) -> Bool {
+  if @way is :across or only_year(first) is none { return false }
+  rows = @lines(sheet, first.at, max(next.bottom, first.at + sample_lines))
+  if not has_year_over_figures(rows) { return false }
+  opening = @lines(sheet, @frame.top, min(@frame.top + sample_lines, first.at + 1))
+  if @frame.height() == 1 and opening[0].marks[0].wording is :prompt | :note { return true }
+
+  // A name isn't a footnote if it touches its records, or is worded as the first section's is.
+  usual = opening.get(natural_depth(opening))?.marks
+  above = @lines(sheet, max(@frame.top, @frame.bottom - sample_lines), first.at).filter(row => {
+    mark = row.marks[0]
+    is_name = row.at + 1 == first.at
+      or mark.wording is :prompt | :title
+      or (usual is some([name]) and name.wording == mark.wording)
+    not (is_name and row.could_name(first) and mark.cue is none)
+  })
+
+  not footnote_rows(above).is_empty()
 }
 
 // Whether the gap before `next` is narrow enough, apart from the names of sections.
@@ -248,9 +272,9 @@ fn Chain.is_heading_of(self, sheet: Sheet, next: Bounds, below: [Line]) -> Bool 
   heading = @lines(sheet, @frame.top, @frame.bottom)
   second_field = if @way is :down { sheet.next_column(next.top, next.left) } else { next.left + 1 }
   record = first_record(@lines(sheet, below[0].at, min(below[0].at + sample_lines, next.bottom)))
-  @frame.left <= second_field
-    and heading.all(line => is_clear_heading(line, record))
-    and fits(below, Fields.new(below[..1]))
+  is_heading = heading.all(line => is_clear_heading(line, record))
+    or (is_lone_row and has_year_over_figures(heading + @lines(sheet, below[0].at, next.bottom)))
+  @frame.left <= second_field and is_heading and fits(below, Fields.new(below[..1]))
 }
 
 // Whether figures start at `next`, or follow the names that do.
@@ -268,7 +292,8 @@ fn Chain.goes_on_in(self, sheet: Sheet, next: Bounds, below: [Line]) -> Bool {
   if next.left < @frame.left or is_one_cell or not @runs_this_way() { return false }
   var sample = @lines(sheet, max(@frame.top, @frame.bottom - sample_lines), @frame.bottom)
   if @way is :down { sample = without_names(sample) }
-  heading_depth = min(@lead.region.heading_depth, sample.size - 1)
+  least_depth = if @way is :down and has_year_heading(sample) { 1 } else { 0 }
+  heading_depth = min(max(@lead.region.heading_depth, least_depth), sample.size - 1)
   records = Fields.of_records(sample, heading_depth, @way)
   is_alike =
     fits(below, records) or (@way is :down and @fits_but_for_word(sheet, next, below, records))

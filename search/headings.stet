@@ -1,6 +1,7 @@
 // Judges whether lines look like a heading. "Below" and "over" mean later and earlier lines, so
 // they're to the right and the left in a table that runs across.
 
+import ../core/bounds { Orientation }
 import ./fields { Fields }
 import ./mark { Kind, Mark }
 import ./sheet { Line }
@@ -16,7 +17,13 @@ const shortest_series = 4
 
 // Returns how much the first `depth` lines look like a heading for the rest, in percent.
 // `records` counts the rest, and `fields` lists those that any of the lines fill.
-pub fn heading_quality(lines: [Line], depth: Size, records: Fields, fields: [Int]) -> Int {
+pub fn heading_quality(
+  lines: [Line],
+  depth: Size,
+  records: Fields,
+  fields: [Int],
+  runs: Orientation = :down,
+) -> Int {
   require depth <= lines.size, fields.size > 0
 
   if lines.is_empty() or is_prompt_and_answer(lines[0]) { return 0 }
@@ -26,7 +33,8 @@ pub fn heading_quality(lines: [Line], depth: Size, records: Fields, fields: [Int
 
   heading = lines[..depth]
   if heading.any(line => line.is_absence()) { return like_a_record }
-  is_axis = depth < lines.size and is_axis_of(lines[depth - 1], lines[depth..], fields)
+  is_axis = (depth < lines.size and is_axis_of(lines[depth - 1], lines[depth..], fields))
+    or (depth == 1 and runs is :down and has_year_heading(lines))
   var named = 0, strays = 0, stands_out = is_axis, names = Set<List<u64>>()
   for field in fields {
     marks = heading.filter_map(line => line.mark_at(field))
@@ -143,6 +151,33 @@ pub fn extends_heading(upper: Line, line: Line, below: Line) -> Bool {
 // Whether `line` is made of labels, some of which are plainly unlike the cells below them.
 pub fn is_clear_heading(line: Line, below: Line) -> Bool {
   is_scale(line, below) or (is_labels(line, below) and contrast_count(line, below) > 0)
+}
+
+// Whether the first of a table's rows is text but for one year, which isn't its first cell, and the
+// figures under that year aren't mostly years. Anywhere else, such a row is a record.
+pub fn has_year_heading(rows: [Line]) -> Bool {
+  [first, second, ..] = rows else return false
+  year = only_year(first) else return false
+  if rows.all(row => row.marks[0].at >= year.at) { return false }
+
+  // It may be a title, if it's over a wider heading, or by itself over several fields.
+  if first.marks.size < second.marks.size and is_distinct_text(second) { return false }
+  if first.marks.size == 1 and rows.any(row => row.marks.size > 2) { return false }
+  figures = rows[1..].filter_map(row => row.mark_at(year.at)).filter(mark => not is_worded(mark))
+  2 * figures.count(mark => mark.is_year()) <= figures.size
+}
+
+// The same, for rows that may be more than one table. The first record has to bear the heading out.
+pub fn has_year_over_figures(rows: [Line]) -> Bool {
+  if not has_year_heading(rows) { return false }
+  record = first_record(rows[natural_depth(rows)..])
+  record.has_values() and not record.is_lone_name()
+}
+
+// Returns a row's year, if the rest of it is text.
+pub fn only_year(row: Line) -> Mark? {
+  if row.marks.count(mark => mark.kind is not :text) != 1 { return none }
+  row.marks.first_where(mark => mark.is_year())
 }
 
 // A stricter test, for a line where a record is expected. It fails a record that has a word such as

@@ -5,8 +5,8 @@ import ../core/bounds { Bounds, Orientation, Position }
 import ./captions { is_caption, tallest_title }
 import ./gaps { sample_lines, widest_gap }
 import ./headings {
-  first_record, is_clear_heading, is_distinct_text, is_unmistakable_heading, natural_depth,
-  without_names,
+  first_record, has_year_over_figures, is_clear_heading, is_distinct_text, is_unmistakable_heading,
+  natural_depth, without_names,
 }
 import ./score { best_candidate, mean_score }
 import ./sheet { Line, Sheet, strips }
@@ -15,7 +15,11 @@ import ./sheet { Line, Sheet, strips }
 pub fn repeat_cuts(sheet: Sheet, part: Bounds, runs: Orientation) -> List<Int> {
   lines = sheet.lines(part, runs)
   [heading, _, ..] = lines else return []
-  if not could_be_heading(heading, lines[1..]) { return [] }
+  if not (could_be_heading(heading, lines[1..])
+      or (runs is :down and has_year_over_figures(lines))) {
+    return []
+  }
+
   titles = if runs is :down { captions_above(sheet, part, part.top, 0) } else { 0 }
   cuts_at_repeats(sheet, part, runs, heading, titles)
 }
@@ -24,31 +28,53 @@ pub fn repeat_cuts(sheet: Sheet, part: Bounds, runs: Orientation) -> List<Int> {
 pub type EarlierHeadings {
   // The parts whose first rows were the last headings over each column.
   by_column: Map<Int, Bounds> = Map(),
+  // Any later ones that start with a year among text, which may be a heading or a record.
+  years_by_column: Map<Int, Bounds> = Map(),
   // The corners of the parts that start with a record of text, past the gap under its heading.
   first_records: Set<Position> = Set(),
 }
 
 pub fn EarlierHeadings.new() -> EarlierHeadings { EarlierHeadings {} }
 
-pub fn EarlierHeadings.is_over(self, part: Bounds) -> Bool { @first_records.has(corner(part)) }
+pub fn EarlierHeadings.has_heading_of(self, part: Bounds) -> Bool {
+  @first_records.has(corner(part))
+}
 
 fn corner(part: Bounds) -> Position { Position { row: part.top, column: part.left } }
 
 // Finds each repeat of a heading that blank rows have parted from `part`, and then notes its own.
 pub fn EarlierHeadings.cuts(edit self, sheet: Sheet, part: Bounds) -> List<Int> {
   if @starts_with_record(sheet, part) { @first_records.add(corner(part)) }
-  if @by_column.get(part.right - 1) is some(earlier) and part.height() > 1 {
-    heading = first_row(sheet, earlier)
-    titles = captions_above(sheet, part, earlier.top, max(earlier.top - tallest_title, 0))
-    cuts = cuts_at_repeats(sheet, part, :down, heading, titles)
-    if not cuts.is_empty() { return cuts }
+  if part.height() > 1 {
+    for earlier in @over(part) {
+      heading = first_row(sheet, earlier)
+      titles = captions_above(sheet, part, earlier.top, max(earlier.top - tallest_title, 0))
+      cuts = cuts_at_repeats(sheet, part, :down, heading, titles)
+      if not cuts.is_empty() { return cuts }
+    }
   }
 
-  if not @is_over(part) and starts_with_heading(sheet, part) {
-    for column in part.left..part.right { @by_column[column] = part }
+  // The records may lie past a gap. A cell by itself is likelier to be a title or a section's name.
+  if @has_heading_of(part) or (part.height() == 1 and part.width() == 1) { return [] }
+  rows = sheet.lines(Bounds { ..part, bottom: part.top + sample_lines }, :down)
+  if starts_with_heading(rows) {
+    for column in part.left..part.right {
+      @by_column[column] = part
+      _ = @years_by_column.swap_remove(column)
+    }
+  } else if has_year_over_figures(rows) {
+    for column in part.left..part.right { @years_by_column[column] = part }
   }
 
   []
+}
+
+// Returns the parts whose first rows may be the heading of `part`.
+fn EarlierHeadings.over(self, part: Bounds) -> List<Bounds> {
+  var found = List<Bounds>()
+  if @by_column.get(part.right - 1) is some(earlier) { found.push(earlier) }
+  if @years_by_column.get(part.right - 1) is some(earlier) { found.push(earlier) }
+  found
 }
 
 // Whether `part` starts with text that will be joined to the row of text over it (gaps.stet). That
@@ -87,10 +113,7 @@ fn first_row(sheet: Sheet, part: Bounds) -> Line {
   sheet.lines(Bounds { ..part, bottom: part.top + 1 }, :down)[0]
 }
 
-// The records may lie past a gap. A cell by itself is likelier to be a title or a section's name.
-fn starts_with_heading(sheet: Sheet, part: Bounds) -> Bool {
-  if part.height() == 1 and part.width() == 1 { return false }
-  rows = sheet.lines(Bounds { ..part, bottom: part.top + sample_lines }, :down)
+fn starts_with_heading(rows: [Line]) -> Bool {
   [first, _, ..] = rows else return false
 
   // A last record of years would pass for the heading of any text that follows it.

@@ -131,7 +131,7 @@ fn View.candidate(self, depth: Size, take heading_key: List<u64>) -> Candidate {
   if @lines.is_empty() { return Candidate { region, form: :not_tabular } }
 
   records = Fields.of_records(@lines, depth, @orientation)
-  quality = heading_quality(@lines, depth, records, @fields)
+  quality = heading_quality(@lines, depth, records, @fields, @orientation)
   evidence = Evidence {
     // Half of the cells would agree by chance.
     types: records.agreement().map(share => max(2 * share - 100, 0)) else @untested_types(),

@@ -8,7 +8,7 @@ import ../core/bounds { Bounds, Position }
 import ../core/layout { Layout }
 import ./blocks { free_runs }
 import ./captions { is_caption, tallest_title }
-import ./headings { is_clear_heading, record_start }
+import ./headings { has_year_over_figures, is_clear_heading, record_start }
 import ./mark { Mark }
 import ./score { Candidate }
 import ./sheet { Line, Sheet }
@@ -76,6 +76,7 @@ fn names_a_group(sheet: Sheet, year: Bounds, labels: Bounds) -> Bool {
 fn is_heading_of_numbers(sheet: Sheet, run: Bounds, runs: [Bounds]) -> Bool {
   left = sheet.previous_column(run.bottom, run.left)
   next = Bounds { ..run, top: run.bottom, left, bottom: run.bottom + tallest_title }
+  if has_year_over_figures(sheet.lines(next.hull(run), :down)) { return true }
   rows = sheet.lines(next, :down)
   skipped = record_start(rows)
   bottom = if skipped > 0 { rows[skipped].at } else { run.bottom }

@@ -28,3 +28,38 @@ test "a figure like a year is still a record's after a gap" {
   expect summary("Item|Amount; Pay|3500; Bonus|400;; Rent|2000; Food|450; Car|300")
     == "A1:B7 down [Item|Amount] 5"
 }
+
+test "a year is a label if no more than half of the figures under it are years" {
+  expect summary("Country|2020; Italy|1950; Norway|54") == "A1:B3 down [Country|2020] 2"
+  expect summary("Country|2020; Italy|1950; Norway|1954; Peru|3") == "A1:B4 down [|] 4"
+}
+
+test "a year in the first cell isn't a label" {
+  expect summary("2020|Country; 54|Norway; 595|Italy") == "A1:B3 down [|] 3"
+}
+
+test "a heading with one year could be a record, even if it repeats or is far from the best" {
+  (drawing, pieces) =
+    each(("{countries};; {countries}", 2), ("Land|2020|Rank; Peru|3|1; Chad|5|2", 1))
+  others = find(sheet(drawing)).alternatives.filter(other => other.difference is :heading)
+  expect others.map(other => other.pins.count(pin => pin.heading_depth == 0)) == [pieces]
+}
+
+test "a title with a year is still a title, and so is a prompt over a heading with one" {
+  expect summary("Report|2020;{each("", ";")} Item|In|Out; Nuts|4|1; Pins|9|2")
+    .ends_with("down [Item|In|Out] 2, Report, 2020")
+  expect summary("Date:|2026-06-30;{each("", ";")} {countries}")
+    .ends_with("down [Country|2020] 3, Date:, 2026-06-30")
+}
+
+test "a heading stays one over a first record with a figure like a year" {
+  (heading, table) =
+    each(("Item|Amount;", "A1:B4 down [Item|Amount] 2"), ("|Amount", "A1:B3 down [|Amount] 2"))
+  expect summary("{heading}; Rent|2000; Food|450") == table
+}
+
+test "the name of a section isn't a footnote over a figure like a year" {
+  name = each("Kind: fixed", "Fixed:", "Paid in every month")
+  expect summary("Item|Amount; {name};; Pay|3500; {name};; Rent|2000; Food|450")
+    == "A1:B8 down [Item|Amount] 5"
+}

@@ -4,7 +4,7 @@
 import random { Rng }
 import sheet_tables { Cell, find }
 import ./helpers { drawn, filled_in, pick, sheet }
-import ./reports { Row, is_read_well, new_table, with_spacer }
+import ./reports { Row, is_read_well, new_table }
 
 // Each has a heading, and the rest of a record after its first field. `N` stands for any number.
 const shapes: List<(Text, Text)> = [
@@ -14,6 +14,9 @@ const shapes: List<(Text, Text)> = [
   ("Item|Sum|Rank", "N|N"),
   ("Item|Sum|Paid|Owner", "N|true|name N"),
 ]
+
+// A title in two cells, or over the last column, looks like the heading of a record with a year.
+const titles: List<Text> = ["", "", "North;", "Acme Ltd; Stock;;", "2025;"]
 
 fn with_year(take rows: List<Row>, year: Int) -> List<Row> {
   for edit row in rows {
@@ -28,7 +31,7 @@ fn with_year(take rows: List<Row>, year: Int) -> List<Row> {
 test "a year is as good a label as a word" (seed: u64) {
   var rng = random.new(seed), tried = 0
   for (heading, figures) in shapes {
-    var rows = new_table(edit rng, heading, figures)
+    var rows = new_table(edit rng, heading, figures, titles)
     if rng.below(2) == 0 { rows.retain(row => row.role is not :name) }
     is_pinned = rng.below(5) == 0
     if not is_read_well(rows, is_pinned) { continue }

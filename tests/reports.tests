@@ -41,7 +41,7 @@ const names: List<Text> = [
   "Europe; Land N",
 ]
 
-const titles: List<Text> = [
+const usual_titles: List<Text> = [
   "", "", "North;", "Acme Ltd; Stock;;", "2025;", "|Draft;", "Staff|Draft;;", "Date:|2026-06-30;",
 ]
 
@@ -56,7 +56,12 @@ pub fn rows_of(drawing: Str, role: Role) -> List<Row> {
   sheet(drawing).map(cells => Row { cells, role })
 }
 
-pub fn new_table(edit rng: Rng, heading: Str, figures: Str) -> List<Row> {
+pub fn new_table(
+  edit rng: Rng,
+  heading: Str,
+  figures: Str,
+  titles: [Text] = usual_titles,
+) -> List<Row> {
   (title, footnote) = (pick(edit rng, titles), pick(edit rng, footnotes))
   (record, name) = ("{pick(edit rng, first_fields)}|{figures}", pick(edit rng, names))
   (most_records, first_named) = (1 + rng.below(3) * rng.below(6), rng.below(5) / 4)

@@ -51,7 +51,7 @@ test "a year over a wider row reads the same as a number and as text, in any she
   }
 }
 
-test "years don't part a table whose heading looks like a record" {
+test "years don't part a table whose heading has one too" {
   numbers = sheet("Item|2020; 2010; Nuts|342; Pins|56; Tacks|482;; 2011; Nuts|484; Pins|665")
   var texts = copy numbers
   texts[1][0] = :text("2010")
