@@ -86,3 +86,11 @@ test "a heading repeats with any kind of space between its words" {
   expect tables("Item|Unit price; Nuts|4;; Item|Unit{space}price; Pins|9")
     == ["A1:B2+A4:B5 down [Item|Unit price] 2"]
 }
+
+test "a page's title is left over, even if it touches the page before" {
+  title = "Acme Ltd; Stock report;"
+  reading =
+    find(sheet("{title}; Item|Count; Nuts|40; Bolts|25; {title}; Item|Count; Pins|9; Tacks|3"))
+  expect outline(reading) == ["A4:B6+A10:B12 down [Item|Count] 4"]
+  expect reading.leftovers.map(each => each.at) == ["A1", "A2", "A7", "A8"].map(position)
+}
