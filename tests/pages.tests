@@ -22,9 +22,7 @@ test "pages are joined, wherever blank rows fall among their records" (seed: u64
   for (heading, record) in shapes {
     under_heading = pick(edit rng, ["", "", ";"])
     footer = pick(edit rng, ["", "", ";", "Page 1;"])
-
-    // A title that touches the records above, and not its own heading, is taken for more of them.
-    under_title = if footer.is_empty() { "" } else { ";" }
+    under_title = pick(edit rng, ["", ";"])
     title = pick(edit rng, ["", "", "Stock;", "Acme Ltd; Stock;{under_title}"])
     var drawing = "", records = List<Text>()
     for _ in 0..2 + rng.below(2) {
@@ -36,6 +34,40 @@ test "pages are joined, wherever blank rows fall among their records" (seed: u64
       }
 
       drawing += "{title}{heading};{under_heading}{groups.join(";;")};{footer}"
+    }
+
+    expect_one_table(drawing, heading, records)
+  }
+}
+
+// `N` stands for any number, so such a line differs from page to page.
+const titles: List<Text> = [
+  "Stock",
+  "Acme Ltd; Stock",
+  "Acme Ltd;; Stock",
+  "Acme Ltd; Part N",
+  "Stock; 2026-06-30",
+  "2025",
+  "Acme Ltd; 2025",
+  "All|All",
+  "Date:|2026-06-30",
+  "Acme Ltd; Made by:|Ann",
+]
+
+test "a title that's on every page is left over, and a last record with just a name isn't" (
+  seed: u64,
+) {
+  var rng = random.new(seed)
+  for (heading, record) in shapes + [("Name|Town|Role", "name N|town N|role N")] {
+    (title, under_title) = (pick(edit rng, titles), pick(edit rng, [";", ";;"]))
+    under_heading = pick(edit rng, ["", "", ";"])
+    var drawing = "", records = List<Text>()
+    for _ in 0..2 + rng.below(3) {
+      var page = List.filled_by(2 + rng.below(4), _ => filled_in(edit rng, record))
+      if not record.starts_with("2026") and rng.below(3) == 0 { page.push("pending") }
+      drawing += "{filled_in(edit rng, title)};{under_title}{heading};{under_heading}"
+      drawing += "{page.join(";")};"
+      records += page
     }
 
     expect_one_table(drawing, heading, records)
