@@ -89,3 +89,9 @@ test "records that are all prompts go on up to a repeated heading" {
   expect tables("Item|Cost; Rent:|50; Tax:|9;; Food:|4; Gas:|3; Item|Cost; Bus:|2; Tea:|1")
     == ["A1:B6+A7:B9 down [Item|Cost] 6"]
 }
+
+test "a prompt and its answer don't head a row of text after a gap" {
+  expect tables("Date:|2026-06-30;; Item|Count;; Nuts|40; Bolts|25")
+    == ["A3:B6 down [Item|Count] 2"]
+  expect tables("Date:|2026-06-30;; Name|Town; Ann|Oslo; Bob|Rome") == ["A3:B5 down [Name|Town] 2"]
+}
