@@ -272,6 +272,7 @@ fn Chain.is_heading_of(self, sheet: Sheet, next: Bounds, below: [Line]) -> Bool 
   heading = @lines(sheet, @frame.top, @frame.bottom)
   second_field = if @way is :down { sheet.next_column(next.top, next.left) } else { next.left + 1 }
   record = first_record(@lines(sheet, below[0].at, min(below[0].at + sample_lines, next.bottom)))
+  if heading.all(is_one_answer) and not record.has_values() { return false }
   is_heading = heading.all(line => is_clear_heading(line, record))
     or (is_lone_row and has_year_over_figures(heading + @lines(sheet, below[0].at, next.bottom)))
   @frame.left <= second_field and is_heading and fits(below, Fields.new(below[..1]))
