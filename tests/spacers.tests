@@ -98,6 +98,11 @@ test "a pin mends each of the layouts in which a spacer is known to matter" {
       "A1:E5",
       "[Name|Town|Role] 4",
     ),
+    (
+      "Id||Born; ||year; 456||1990; Asia; Iran; 43||1990; 434||1990; Asia; Oman; 112||1990",
+      "A1:C10",
+      "[Id|Born; |year] 8",
+    ),
     ("Name||Town||Role|Team; Ann||Oslo||Cook|Red", "A1:F2", "[Name|Town|Role|Team] 1"),
   )
   expect tables(drawing) != ["{bounds} down {table}"]
