@@ -3,11 +3,10 @@
 ## Open questions
 Each is a sheet that can be read two ways. A pin gets the other reading.
 1. Should a first row such as "Bo", "absent", "absent" be a record, if no heading is over it? Today it's the heading, since "Item", "Qty", "Qty" looks the same.
-2. Should a page's title that touches the records above, with a blank row under it, be left over if it repeats the first page's title? Today it's a record, as any last row with one plain text is.
-3. Should a lone "Sales" over the second column, with a blank row under it, be a heading? Today it's a title, since a centered title looks the same.
-4. Should a column of up to 20 texts in brackets, such as phone numbers, be a table? Today it's left over as notes, with no alternative.
-5. Should a heading's repeat be looked for past a blank column, in a table that runs across, or inside one column of text? Today it's a record there, since two tables side by side often share a column of names.
-6. Are the limits on spacers and on the names of sections in README.md acceptable? The misreadings that drawn tables still find have a spacer, a named section and a field of years. Each mend would be another special case.
+2. Should a lone "Sales" over the second column, with a blank row under it, be a heading? Today it's a title, since a centered title looks the same.
+3. Should a column of up to 20 texts in brackets, such as phone numbers, be a table? Today it's left over as notes, with no alternative.
+4. Should a heading's repeat be looked for past a blank column, in a table that runs across, or inside one column of text? Today it's a record there, since two tables side by side often share a column of names.
+5. Are the limits on spacers and on the names of sections in README.md acceptable? The misreadings that drawn tables still find have a spacer, a named section and a field of years. Each mend would be another special case.
 
 ## Rules that must always hold
 1. None of my cells is lost or counted twice: each nonempty cell is in exactly one table, or else in the leftovers.
@@ -49,7 +48,8 @@ Each is a sheet that can be read two ways. A pin gets the other reading.
 - Any other last row of two texts is a footnote if it starts with just a mark, such as "Key:", "*", "(a)" or "Page 2", unless the first record starts with one too. If it starts with a phrase such as "Re: plan", it's a footnote only if it has text in a field that isn't text.
 - A year is a title over a pinned table's heading too, and over a repeated heading that has no records yet.
 - A year may name a section whatever the first field holds: text, dates, numbers or nothing else. In a field of numbers it's read as one of them, even if it's typed as text.
-- A year that touches the table above, with a blank row under it, is that table's last record.
+- Lines that touch the page before, with a blank row under them and a repeated heading after that, are left over from the first one that repeats a line of the first page's title.
+- A year that touches the table above, with a blank row under it, is that table's last record, unless it repeats the first page's title in that way.
 - No title is cut off a single column of plain text that stands by itself.
 - A single field is a table if it has a heading of another type and two records, or else four records. One record will do under a heading that repeats a table's.
 - Errors, and placeholders such as "n/a" and "-", fit a field of any type.

@@ -64,7 +64,7 @@ A text names a section if it's under a table's heading, in its first column, wit
 
 A year names a section in the same way. It keeps its type, and the tables are the same whether it's a number or text. A year in a field of numbers is a plain value. The sheet can't settle these, so pin the table if the guess is wrong:
 - A record that's all text looks like a new heading after a blank row, so a year over it is a title, and another table starts there.
-- A year that touches the table above, with a blank row under it, is that table's last record, and not the next one's title.
+- A year that touches the table above, with a blank row under it, is that table's last record, and not the next one's title, unless it's the first page's title too.
 - Nothing shows where the heading of a single column of plain text is, so no title is cut off one that stands by itself.
 - In a table that's misread anyway, how a section's year was typed can still matter in two cases: if it's straight under another year, or if the next four rows have nothing in their second and third fields.
 
@@ -84,7 +84,7 @@ These are guesses, so let a person see the alternatives where it matters. These 
 - Tables that touch side by side, with different headings on the same row, are read as one.
 - A first record whose figures all look like years can turn a short table across, under a heading of years.
 - A repeated heading is taken for a record if it's inside one column of text, or if it touches records past a blank column in a table that runs across.
-- A page's title is taken for a record if it touches the page before and has a blank row under it.
+- A page's title that touches the page before, with a blank row under it, is taken for a record if it isn't the first page's title too, or if the table is a single column of text.
 - Ten or more lines of title that touch a table are taken for its records.
 - A column of up to 20 texts that mostly read like notes or sentences is left over, even if they're phone numbers in brackets.
 
@@ -107,7 +107,7 @@ The proofs stop short of the search's guesses. They would still hold if it chose
 
 ## What's only tested
 - That it finds the tables a person would, by examples and by tables planted in random sheets.
-- That it finds each repeat of a heading, and that totals, missing values, copies of a record and records worded like notes stay in their table, on drawn tables.
+- That it finds each repeat of a heading and of the first page's title, and that totals, missing values, copies of a record and records worded like notes stay in their table, on drawn tables.
 - That a footer in two cells is left over unless the first record is like it, on drawn tables.
 - That a spacer changes nothing in the tables and leftovers but their coordinates. That's tried on drawn tables with titles, footnotes, sections, pages or a blank cell. It's known to fail in the layouts under "How it decides", and in a few others that have several blank or "n/a" cells.
 - That naming the sections of a table of figures keeps its orientation, heading and records. That's tried on drawn tables with a first field of text, dates or numbers, headings of up to four lines, titles, footnotes, pages, blank rows, a spacer or a pin. It's known to fail in the layouts under "How it decides", and in a few others, mostly with a title in two cells or with pages.

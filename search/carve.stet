@@ -4,6 +4,7 @@ import ../core/bounds { Bounds, Orientation }
 import ../core/layout { Layout }
 import ./blocks { find_blocks }
 import ./captions { footnote_cuts, side_note_cuts, title_cuts }
+import ./page_titles { without_page_titles }
 import ./restarts { EarlierHeadings, cycle_cuts, new_heading_cuts, repeat_cuts, step_cuts }
 import ./sheet { Sheet, strips }
 
@@ -23,7 +24,7 @@ table Cut          | runs: Orientation {
 // Captions go first to uncover a block's heading, and again for the tables that were cut from it.
 // The last line of a heading can read like a footnote, so an earlier heading is looked for before
 // those.
-const stages: List<Cut> = [
+const page_stages: List<Cut> = [
   :titles,
   :earlier_headings,
   :footnotes,
@@ -32,14 +33,27 @@ const stages: List<Cut> = [
   :repeated_columns,
   :new_headings,
   :titles,
-  :footnotes,
-  :side_notes,
-  :cycles,
 ]
 
-// Returns rectangles that together hold every cell that isn't pinned.
+// By now each page starts with its heading, and the title of the next is off its end.
+const last_stages: List<Cut> = [:footnotes, :side_notes, :cycles]
+
+// Returns rectangles that together hold every cell that isn't pinned or in the title of a page.
 pub fn find_parts(sheet: Sheet, pinned: Layout) -> List<Bounds> {
-  var parts = find_blocks(sheet, sheet.bounds(), pinned), earlier = EarlierHeadings.new()
+  var earlier = EarlierHeadings.new()
+  blocks = find_blocks(sheet, sheet.bounds(), pinned)
+  pages = cut_up(sheet, blocks, page_stages, pinned, edit earlier)
+  cut_up(sheet, without_page_titles(sheet, pages, pinned), last_stages, pinned, edit earlier)
+}
+
+fn cut_up(
+  sheet: Sheet,
+  take blocks: List<Bounds>,
+  stages: [Cut],
+  pinned: Layout,
+  edit earlier: EarlierHeadings,
+) -> List<Bounds> {
+  var parts = blocks
   for cut in stages {
     if cut is :earlier_headings { parts.sort_by(part => part.top) }
     parts = parts.flat_map(part => {

@@ -13,7 +13,7 @@ import ./headings {
 }
 import ./score { Candidate, best_candidate, candidates }
 import ./sections { leads_wider_row }
-import ./sheet { Line, Sheet, find_spacer, turned }
+import ./sheet { Line, Sheet, turned }
 
 // The names of sections don't count toward this, in a table of figures.
 pub const widest_gap = 3
@@ -111,10 +111,8 @@ pub fn is_deep_heading(sheet: Sheet, part: Bounds) -> Bool {
   last_row = sheet.lines(Bounds { ..part, top: part.bottom - 1 }, :down)
   if last_row.any(row => row.has_figures() and not row.is_lone_name()) { return false }
 
-  // Its corner may be blank, and have a spacer after it.
   bottom = part.bottom + sample_lines
-  is_spaced = find_spacer(sheet.spacers, part.left - 1, part.top, bottom) is not none
-  left = part.left - if is_spaced { 2 } else { 1 }
+  left = sheet.corner_column(part, bottom)
   rows = without_names(sheet.lines(Bounds { ..part, left, bottom }, :down))
   depth = rows.count(row => row.at < part.bottom)
   1 < depth < rows.size and rows[depth].has_values() and natural_depth(rows) == depth

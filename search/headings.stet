@@ -167,11 +167,11 @@ pub fn has_year_heading(rows: [Line]) -> Bool {
   2 * figures.count(mark => mark.is_year()) <= figures.size
 }
 
-// The same, for rows that may be more than one table. The first record has to bear the heading out.
+// The same, for rows that may be more than one table. The first record must have a number there.
 pub fn has_year_over_figures(rows: [Line]) -> Bool {
   if not has_year_heading(rows) { return false }
   record = first_record(rows[natural_depth(rows)..])
-  record.has_values() and not record.is_lone_name()
+  rows[0].marks.any(mark => mark.is_year() and record.mark_at(mark.at)?.kind == :number)
 }
 
 // Returns a row's year, if the rest of it is text.

@@ -48,6 +48,13 @@ pub fn Sheet.previous_column(self, row: Int, column: Int) -> Int {
   if find_spacer(@spacers, column - 1, row, row + 1) is none { column - 1 } else { column - 2 }
 }
 
+// Returns where a heading's corner is if it's blank. Its records, down to `bottom`, may have a
+// spacer.
+pub fn Sheet.corner_column(self, heading: Bounds, bottom: Int) -> Int {
+  is_spaced = find_spacer(@spacers, heading.left - 1, heading.top, bottom) is not none
+  heading.left - if is_spaced { 2 } else { 1 }
+}
+
 // Returns the width of `bounds`, without the spacers inside it.
 pub fn Sheet.width(self, bounds: Bounds) -> Int {
   var width = bounds.width()

@@ -21,6 +21,14 @@ fn main() {
   yearly = grid_of(200_000, 5, (row, column) => yearly_cell(row % 20, column))
   timer.check("10,000 blocks under years", yearly, tables: 1, records: 180_000)
 
+  titled = grid_of(200_000, 5, (row, column) => match row % 20 {
+    0 if column == 0 => :text("Stock")
+    0 | 1 => :empty
+    else => table_cell(row % 20 - 2, column, 0)
+  })
+
+  timer.check("10,000 titles that touch the page before", titled, tables: 1, records: 170_000)
+
   // These years look like titles until the sheet has been read, so it's read twice.
   sections = grid_of(200_000, 5, (row, column) => if row % 20 == 10 {
     yearly_cell(0, column)

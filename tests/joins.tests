@@ -94,3 +94,22 @@ test "a page's title is left over, even if it touches the page before" {
   expect outline(reading) == ["A4:B6+A10:B12 down [Item|Count] 4"]
   expect reading.leftovers.map(each => each.at) == ["A1", "A2", "A7", "A8"].map(position)
 }
+
+test "what's over a repeated record isn't a page's title" {
+  (heading, first, second) =
+    each(("Name|Town", "Ann|Oslo", "Bob|Rome"), ("Item|Amount", "Rent|2000", "Food|450"))
+  page = "{heading};; {first}; {second}"
+  expect tables("{page}; {page}") == ["A1:B4+A5:B8 down [{heading}] 4"]
+}
+
+test "a last record isn't a title, though the table over the first page has it too" {
+  page = "Guest|City|Room; Cy|Lima|Red; Bob|Rome"
+  expect tables("Name|Town; Ann|Oslo; Bob|Rome;; {page};; {page}")[1]
+    == "A5:C7+A9:C11 down [Guest|City|Room] 4"
+}
+
+test "a page's title is left over when that page is pinned" {
+  grid = sheet("Stock;; Item|Count; Nuts|40; Bolts|25; Stock;; Item|Count; Pins|9")
+  expect outline(find_with_pins(grid, [Pin { bounds: range("A8:B9"), may_join: true }]))
+    == ["A3:B5+A8:B9 down [Item|Count] 3"]
+}
