@@ -71,3 +71,10 @@ test "a record with no figures may have other text, be one of many, or be beside
 test "a first record of placeholders isn't a heading" {
   expect summary("Bo|Oslo|n/a|n/a; Al|Rome|64|71; Cy|Lima|58|80") == "A1:D3 down [|||] 3"
 }
+
+test "a record with no figures doesn't part a later page at its spacer" {
+  page = "Task|Done||Due;; Oil|true||2026-01-05"
+  expect summary("{page}; {page}; Saw|n/a||n/a") == "A1:D3+A4:D7 down [Task|Done|Due] 3"
+  expect summary("|Q1||Q2;; Al|7||2; Note:|Rounded; |Q1||Q2;; Bo|ill||ill; Cy|4||6; Di|5||1")
+    == "A1:D3+A5:D9 down [|Q1|Q2] 4, Note:, Rounded"
+}
