@@ -199,6 +199,7 @@ fn Absences.is_under_heading(self, above: [Line], row: Line, words: [Mark], reco
   earlier.at + 1 < upper.at
     or earlier.marks.size < upper.marks.size
     or is_caption(earlier)
+    or is_one_answer(earlier)
     or has_values(earlier)
     or @has(earlier)
     or extends_heading(earlier, upper, record)

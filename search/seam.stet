@@ -98,7 +98,11 @@ fn starts_with_record(rows: [Line]) -> Bool {
 
 // A title in two cells only shows against the whole width, and one in a plain list never does.
 fn Seam.without_titles(self, sheet: Sheet, side: Bounds) -> Bounds {
-  if sheet.lines(side, :down).all(is_caption) { return side }
+  if sheet.lines(side, :down)
+      .all(row => is_caption(row) or (side.width() == 1 and row.is_absence())) {
+    return side
+  }
+
   top = title_cuts(sheet, side).last() else side.top
 
   // A column's own years look like titles over a section's name, but have figures beside them.
