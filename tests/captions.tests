@@ -107,3 +107,9 @@ test "a pin mends a table of text that a footer parts at its spacer" {
   expect outline(find_with_pins(grid, [Pin { bounds: range("A1:D3") }]))
     == ["A1:D3 down [Name|Town|Role] 2"]
 }
+
+test "twelve lines of title that touch a table are left over" {
+  lines = List.filled_by(12, line => "Line {line + 1}")
+  expect summary("{lines.join(";")}; Item|Count|Price; Nuts|40|2; Bolts|25|3; Pins|9|1")
+    == "A13:C16 down [Item|Count|Price] 3, {lines.join(", ")}"
+}
