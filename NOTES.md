@@ -50,6 +50,7 @@ Each is a sheet that can be read two ways. A pin gets the other reading.
 - A year may name a section whatever the first field holds: text, dates, numbers or nothing else. In a field of numbers it's read as one of them, even if it's typed as text.
 - Lines that touch the page before, with a blank row under them and a repeated heading after that, are left over from the first one that repeats a line of the first page's title.
 - A year that touches the table above, with a blank row under it, is that table's last record, unless it repeats the first page's title in that way.
+- Lines of title that touch a table are left over, however many there are. Eight or more must have a clear heading under them, or rows of which at least two, and half, are fuller than a title's.
 - No title is cut off a single column of plain text that stands by itself.
 - A single field is a table if it has a heading of another type and two records, or else four records. One record will do under a heading that repeats a table's.
 - Errors, and placeholders such as "n/a" and "-", fit a field of any type.

@@ -85,7 +85,7 @@ These are guesses, so let a person see the alternatives where it matters. These 
 - A first record whose figures all look like years can turn a short table across, under a heading of years.
 - A repeated heading is taken for a record if it's inside one column of text, or if it touches records past a blank column in a table that runs across.
 - A page's title that touches the page before, with a blank row under it, is taken for a record if it isn't the first page's title too, or if the table is a single column of text.
-- Ten or more lines of title that touch a table are taken for its records.
+- Five or more lines of title that touch no table are a list of their own.
 - A column of up to 20 texts that mostly read like notes or sentences is left over, even if they're phone numbers in brackets.
 
 The few words that it knows, such as "n/a" and "Page 2", are English.
@@ -108,6 +108,7 @@ The proofs stop short of the search's guesses. They would still hold if it chose
 ## What's only tested
 - That it finds the tables a person would, by examples and by tables planted in random sheets.
 - That it finds each repeat of a heading and of the first page's title, and that totals, missing values, copies of a record and records worded like notes stay in their table, on drawn tables.
+- That a title that touches its table is left over however many lines it has, on drawn tables.
 - That a footer in two cells is left over unless the first record is like it, on drawn tables.
 - That a spacer changes nothing in the tables and leftovers but their coordinates. That's tried on drawn tables with titles, footnotes, sections, pages or a blank cell. It's known to fail in the layouts under "How it decides", and in a few others that have several blank or "n/a" cells.
 - That naming the sections of a table of figures keeps its orientation, heading and records. That's tried on drawn tables with a first field of text, dates or numbers, headings of up to four lines, titles, footnotes, pages, blank rows, a spacer or a pin. It's known to fail in the layouts under "How it decides", and in a few others, mostly with a title in two cells or with pages.

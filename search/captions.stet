@@ -11,17 +11,84 @@ import ./headings {
 import ./mark { Cue, Mark }
 import ./sheet { Line, Sheet }
 
-// More sparse rows than this are taken to be data, and not a title.
+// More sparse rows than this may be data. They're only a title if a table plainly follows them.
 pub const tallest_title = 8
 
 pub fn title_cuts(sheet: Sheet, part: Bounds) -> List<Int> {
   rows =
     sheet.lines(Bounds { ..part, bottom: min(part.bottom, part.top + tallest_title + 2) }, :down)
+  if rows.size >= tallest_title
+      and rows[..tallest_title].all(row => could_be_title_line(sheet, row, part)) {
+    cuts = tall_title_cuts(sheet, part)
+    if not cuts.is_empty() { return cuts }
+  }
+
   titles = max(title_count(sheet, rows, part), year_title_count(sheet, rows, part))
   var cuts = rows[..titles].map(row => row.at + 1)
   rest = rows[titles..]
-  if (heading_after_answers(rest) else heading_after_preamble(rest)) is some(row) { cuts.push(row) }
-  cuts
+  heading = (heading_after_answers(rest) else heading_after_preamble(rest)) else return cuts
+
+  // Titles that were kept together over a single column could pass for a list.
+  if part.width() == 1 {
+    cuts + rest.filter(row => row.at < heading).map(row => row.at + 1)
+  } else {
+    cuts + [heading]
+  }
+}
+
+fn could_be_title_line(sheet: Sheet, row: Line, part: Bounds) -> Bool {
+  is_caption(row)
+    or is_one_answer(row)
+    or (is_two_labels(row) and sheet.width(part) > 2 and row.marks[0].at == part.left)
+}
+
+pub fn is_two_labels(row: Line) -> Bool {
+  row.marks is [first, second]
+    and first.kind is :text
+    and (second.kind is :text | :date or second.is_year())
+}
+
+// Cuts off each line of a tall title. A long list with a few remarks beside it has none.
+fn tall_title_cuts(sheet: Sheet, part: Bounds) -> List<Int> {
+  rows = sheet.lines(part, :down)
+  count = tall_title_count(sheet, rows, part)
+  if count < tallest_title or count == rows.size { return [] }
+
+  // The records may lie past a gap, unless another heading does.
+  past = sheet.lines(Bounds { ..part, top: part.bottom, bottom: part.bottom + sample_lines }, :down)
+  is_other = past.any(row => row.has_figures()) and has_clear_heading(without_names(past))
+  table = without_names(if is_other { copy rows[count..] } else { rows[count..] + past }, 1)
+  full = table.count(row => not is_caption(row) or row.marks[0].kind is :date)
+  is_full = full > 1 and 2 * full >= table.size and rows[..count].all(is_caption)
+  is_headed = part.width() > 1 and (has_clear_heading(table) or has_year_over_figures(table))
+  if not is_full and not is_headed { return [] }
+
+  // The last text in a single column is its heading.
+  rows[..if part.width() == 1 { count - 1 } else { count }].map(row => row.at + 1)
+}
+
+// Counts the first rows that could be titles. Dates in a run, or years in one column, are values.
+fn tall_title_count(sheet: Sheet, rows: [Line], part: Bounds) -> Size {
+  claim result <= rows.size
+
+  for at, row in rows {
+    next = rows.get(at + 1) else row
+    is_value = [row, next].all(each => each.marks[0].kind is :date)
+      or (part.width() == 1 and row.has_title())
+
+    // Two labels may start a grouped heading, unless another line of title follows them.
+    is_title = is_caption(row)
+      or is_one_answer(row)
+      or (could_be_title_line(sheet, row, part) and next.is_name_by(part.left))
+    if is_value or not is_title or is_lone_label(sheet, row, part) { return at }
+  }
+
+  rows.size
+}
+
+fn has_clear_heading(table: [Line]) -> Bool {
+  depth = natural_depth(table)
+  depth < table.size and is_clear_heading(table[depth - 1], first_record(table[depth..]))
 }
 
 // Whether a row says just one thing, in one cell or repeated along a merged one.
@@ -65,9 +132,8 @@ fn is_lone_label(sheet: Sheet, row: Line, part: Bounds) -> Bool {
 fn heading_after_answers(rows: [Line]) -> Int? {
   start = try rows.find_where(row => not is_one_answer(row))
   table = rows[start..]
-  depth = natural_depth(table)
-  if start == 0 or depth >= table.size { return none }
-  if is_clear_heading(table[depth - 1], first_record(table[depth..])) { return table[0].at }
+  if start == 0 { return none }
+  if has_clear_heading(table) { return table[0].at }
 
   // Answers that fit the fields are records, and then so is a row with a year.
   is_heading = has_year_over_figures(table) and not Fields.new(table[1..]).fit(rows[start - 1])

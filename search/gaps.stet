@@ -175,6 +175,10 @@ fn Chain.takes(self, sheet: Sheet, part: Candidate) -> Bool {
   start = @lines(sheet, @frame.top, @frame.top + 1)
   if start.any(heading => first.says_same(heading)) { return false }
 
+  // Prompts that touch are only apart because they were cut off as the lines of a title.
+  is_touching = @way is :down and @frame.height() == 1 and next.top == @frame.bottom
+  if is_touching and is_one_answer(first) and start.all(is_one_answer) { return false }
+
   // A year that's a title heads no records, and doesn't make a table with the one beside it.
   if start.any(line => line.has_title()) and (@way is :down or first.has_title()) { return false }
 

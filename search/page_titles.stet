@@ -1,10 +1,10 @@
-// Finds a page's title where it touches the page before, and blank rows part it from its heading.
-// Only the title of the first page shows that those rows aren't records.
+// Finds a page's title where it touches the page before. If blank rows part it from its heading,
+// only the title of the first page shows that those rows aren't records.
 
 import ../core/bounds { Bounds, Position }
 import ../core/layout { Layout }
 import ./blocks { find_blocks }
-import ./captions { is_caption }
+import ./captions { is_caption, is_two_labels }
 import ./gaps { sample_lines, widest_gap }
 import ./headings {
   first_record, has_year_over_figures, is_clear_heading, is_one_answer, natural_depth,
@@ -81,16 +81,14 @@ fn title_over(sheet: Sheet, page: Bounds) -> Set<Words> {
 }
 
 // Returns the rows over `page`, from the first that repeats a line of `title`, if they touch the
-// row above them and not the heading. A line such as a branch's name may differ from page to page.
+// row above them. A line such as a branch's name may differ from page to page.
 fn repeated_title(sheet: Sheet, page: Bounds, title: Set<Words>) -> List<Line> {
   from sheet
 
   var rows = rows_over(sheet, page, row => is_caption(row) or title.has(words_of(row)))
   top = rows.find_last_where(row => title.has(words_of(row))) else return []
   rows.truncate(top + 1)
-  start = rows[top].at
-  has_gap = page.top - start > rows.size
-  if has_gap and row_at(sheet, page, start - 1) is not none { rows } else { [] }
+  if row_at(sheet, page, rows[top].at - 1) is none { [] } else { rows }
 }
 
 // Goes up from `page` for as long as the rows are wanted, and no further apart than a title's are.
@@ -122,10 +120,4 @@ fn is_title_in_two(sheet: Sheet, row: Line, page: Bounds) -> Bool {
   is_two_labels(row) and not any at in row.at - widest_gap - 1..row.at {
     row_at(sheet, page, at) is some(above) and is_two_labels(above)
   }
-}
-
-fn is_two_labels(row: Line) -> Bool {
-  row.marks is [first, second]
-    and first.kind is :text
-    and (second.kind is :text | :date or second.is_year())
 }

@@ -2,7 +2,7 @@
 // function returns the lines before which to cut.
 
 import ../core/bounds { Bounds, Orientation, Position }
-import ./captions { is_caption, tallest_title }
+import ./captions { is_caption }
 import ./gaps { sample_lines, widest_gap }
 import ./headings {
   first_record, has_year_over_figures, is_clear_heading, is_distinct_text, is_unmistakable_heading,
@@ -48,7 +48,7 @@ pub fn EarlierHeadings.cuts(edit self, sheet: Sheet, part: Bounds) -> List<Int> 
   if part.height() > 1 {
     for earlier in @over(part) {
       heading = first_row(sheet, earlier)
-      titles = captions_above(sheet, part, earlier.top, max(earlier.top - tallest_title, 0))
+      titles = captions_above(sheet, part, earlier.top, max(earlier.top - part.height(), 0))
       cuts = cuts_at_repeats(sheet, part, :down, heading, titles)
       if not cuts.is_empty() { return cuts }
     }
@@ -143,7 +143,8 @@ fn cuts_at_repeats(
     if is_far_edge or not line.says_same(heading) { continue }
 
     // If the first heading has titles, the others' go with them and not with the records above.
-    cuts.push(line.at - captions_above(sheet, part, line.at, max(line.at - titles, previous + 1)))
+    own = captions_above(sheet, part, line.at, max(line.at - titles, previous + 1))
+    for at in line.at - own..=line.at { cuts.push(at) }
     previous = line.at
   }
 

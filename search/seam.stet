@@ -33,15 +33,13 @@ fn Seam.is_shared(self, row: Line) -> Bool {
   row.marks[0].at < @left.right < row.marks[row.marks.size - 1].at
 }
 
-// Returns enough rows to hold the titles and the heading.
+// Returns enough rows to hold the heading, from where both sides have started.
 pub fn Seam.opening_rows(self, sheet: Sheet) -> List<Line> {
   from sheet
 
   bounds = @bounds()
-  sheet.lines(
-    Bounds { ..bounds, bottom: min(bounds.bottom, bounds.top + tallest_title + 1) },
-    :down,
-  )
+  bottom = min(bounds.bottom, max(@left.top, @right.top) + tallest_title + 1)
+  sheet.lines(Bounds { ..bounds, top: max(@left.top, @right.top), bottom }, :down)
 }
 
 // One shared row shows no height, unless it's a record under a heading with a blank corner.
@@ -72,7 +70,6 @@ pub fn Seam.starts_level(self, sheet: Sheet, bottom: Int) -> Bool {
   titles = rows[..start].find_where(
     row => not could_be_title(row) and not (upper == left and row.is_lone_name())
   ) else start
-  if titles > tallest_title { return false }
   table = rows[titles..]
   heading_end =
     titles + max(natural_depth(table), table.find_where(row => row.has_figures()) else 0)

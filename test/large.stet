@@ -29,6 +29,16 @@ fn main() {
 
   timer.check("10,000 titles that touch the page before", titled, tables: 1, records: 170_000)
 
+  prefaced = grid_of(200_000, 5, (row, column) => if row >= 100_000 {
+    table_cell(row - 100_000, column, 0)
+  } else if column == 0 {
+    :text("Line {row}")
+  } else {
+    :empty
+  })
+
+  timer.check("100,000 lines of title", prefaced, tables: 1, records: 99_999)
+
   // These years look like titles until the sheet has been read, so it's read twice.
   sections = grid_of(200_000, 5, (row, column) => if row % 20 == 10 {
     yearly_cell(0, column)

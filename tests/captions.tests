@@ -113,3 +113,28 @@ test "twelve lines of title that touch a table are left over" {
   expect summary("{lines.join(";")}; Item|Count|Price; Nuts|40|2; Bolts|25|3; Pins|9|1")
     == "A13:C16 down [Item|Count|Price] 3, {lines.join(", ")}"
 }
+
+test "a tall title is left over from a single column, a table of text or one that runs across" {
+  (drawing, table) = each(
+    ("Amount; 5; 8; 3", "A13:A16 down [Amount] 3"),
+    ("Name|Town;; Ann|Oslo; Bob|Rome", "A13:B16 down [Name|Town] 2"),
+    ("Name|Ann|Bob; Age|34|51; Town|Oslo|Rome", "A13:C15 across [Name|Age|Town] 2"),
+    ("|Q1|Q2; Oslo|5|3; Rome|8|1", "A13:C15 down [|Q1|Q2] 2"),
+  )
+  expect tables("{"Title;".repeat(12)} {drawing}") == [table]
+}
+
+test "a tall title may have lines in two cells" {
+  title = "Staff|Draft; {"Title;".repeat(9)} Made by:|Ann; Version:|3"
+  expect tables("{title}; Item|Count|Price; Nuts|40|2") == ["A13:C14 down [Item|Count|Price] 1"]
+}
+
+test "a long list isn't a title for the sake of a remark or a number" {
+  (rest, records) = each(
+    ("Zed|vegan; Yan|late; Xi; Wu; Vi", 16),
+    ("Zed|vegan;; Item|Count; Nuts|4; Pins|9", 12),
+    ("Zed; 12", 13),
+  )
+  expect tables("Guest; {"Ann;".repeat(11)} {rest}")[0]
+    == "A1:A{records + 1} down [Guest] {records}"
+}
