@@ -82,3 +82,11 @@ test "turning one table doesn't turn another that has the same labels" {
   expect turned[table].orientation != reading.tables[table].orientation
   expect turned[1 - table] == reading.tables[1 - table]
 }
+
+test "a short column that reads like notes could be a table" {
+  grid = sheet("Phone; (555) 123; (555) 456; (555) 789; (555) 012")
+  reading = find(grid)
+  expect reading.tables.is_empty() and reading.leftovers.size == 5
+  taken = find_with_pins(grid, (try reading.alternatives.first()).pins)
+  expect outline(taken) == ["A1:A5 down [Phone] 4"] and taken.leftovers.is_empty()
+}
