@@ -2,7 +2,7 @@
 // it's worded, and a footnote under it is still left over.
 
 import random { Rng }
-import sheet_tables { find }
+import sheet_tables { find, find_with_pins }
 import ./helpers { drawn, filled_in, leftovers, pick, sheet }
 
 // Each has a heading, and the rest of a record after its first field. `N` stands for any number.
@@ -58,5 +58,21 @@ test "rows that all start with a mark are records" (seed: u64) {
   for (heading, rest) in shapes {
     records = records_of(edit rng, [pick(edit rng, marks)], rest)
     expect_records(heading, records, pick(edit rng, ["", "Source: the count"]))
+  }
+}
+
+test "a column of five texts or more is a table or is offered as one, however it's worded" (
+  seed: u64,
+) {
+  var rng = random.new(seed)
+  wordings = List.filled_by(1 + rng.below(3), _ => pick(edit rng, phrases + marks))
+  records = List.filled_by(4 + rng.below(20), _ => filled_in(edit rng, pick(edit rng, wordings)))
+  above = pick(edit rng, ["", "||Item|Count; ||Nuts|4; ||Pins|9;;"])
+  grid = sheet("{above}Entry; {records.join(";")}")
+  reading = find(grid)
+  extras = reading.alternatives.filter(other => other.difference is :extra_table)
+  tables = find_with_pins(grid, extras.flat_map(other => other.pins)).tables
+  if not tables.any(table => table.names() == ["Entry"] and table.body.size == records.size) {
+    panic("this column isn't found or offered: {drawn(grid)}")
   }
 }
