@@ -4,9 +4,8 @@
 Each is a sheet that can be read two ways. A pin gets the other reading.
 1. Should a first row such as "Bo", "absent", "absent" be a record, if no heading is over it? Today it's the heading, since "Item", "Qty", "Qty" looks the same.
 2. Should a lone "Sales" over the second column, with a blank row under it, be a heading? Today it's a title, since a centered title looks the same.
-3. Should a column of up to 20 texts in brackets, such as phone numbers, be a table? Today it's left over as notes, with no alternative.
-4. Should a heading's repeat be looked for past a blank column, in a table that runs across, or inside one column of text? Today it's a record there, since two tables side by side often share a column of names.
-5. Are the limits on spacers and on the names of sections in README.md acceptable? The misreadings that drawn tables still find have a spacer, a named section and a field of years. Each mend would be another special case.
+3. Should a heading's repeat be looked for past a blank column, in a table that runs across, or inside one column of text? Today it's a record there, since two tables side by side often share a column of names.
+4. Are the limits on spacers and on the names of sections in README.md acceptable? The misreadings that drawn tables still find have a spacer, a named section and a field of years. Each mend would be another special case.
 
 ## Rules that must always hold
 1. None of my cells is lost or counted twice: each nonempty cell is in exactly one table, or else in the leftovers.

@@ -86,7 +86,7 @@ These are guesses, so let a person see the alternatives where it matters. These 
 - A repeated heading is taken for a record if it's inside one column of text, or if it touches records past a blank column in a table that runs across.
 - A page's title that touches the page before, with a blank row under it, is taken for a record if it isn't the first page's title too, or if the table is a single column of text.
 - Five or more lines of title that touch no table are a list of their own.
-- A column of up to 20 texts that mostly read like notes or sentences is left over, even if they're phone numbers in brackets.
+- A column of up to 20 texts that mostly read like notes or sentences is left over, even if they're phone numbers in brackets. It's offered as an alternative if it has five cells or more.
 
 The few words that it knows, such as "n/a" and "Page 2", are English.
 
@@ -117,6 +117,7 @@ The proofs stop short of the search's guesses. They would still hold if it chose
 - That a heading with one year is read as one with a word is, and that after a gap it needs a footnote over it, on drawn tables.
 - That a year over a table is a title, and that one that names a section is a record, on planted tables.
 - That such a year gives the same reading as a number and as text. That's tried on those tables, and on messy sheets and noise, with the limit under "How it decides".
+- That a column of five texts or more is a table or is offered as one, however it's worded, on drawn columns.
 - That an alternative's pins are accepted, and that taking it changes just the tables that it `replaces`.
 - That a table's pieces are in page order, that the closest alternative is first, and what `names()` gives.
 - That white space is empty, and that labels are the same just if they differ only in case and spacing.

@@ -173,11 +173,22 @@ const fewest_cells = 3
 fn Choice.near_miss(self, scrap: Candidate) -> Alternative? {
   region = scrap.region
   if @pinned.obstacle(region.bounds) is not none { return none }
-  if scrap.form is :not_tabular or @sheet.cell_count(region.bounds) < fewest_cells { return none }
+  if scrap.form is :not_tabular { return @column_of_notes(region.bounds) }
+  if @sheet.cell_count(region.bounds) < fewest_cells { return none }
   if @sheet.lines(region.bounds, :down) is [row] and is_caption(row) { return none }
   missing = passing_score - region.score
   shortfall = if scrap.form is :short | :too_small { max(missing, close_margin) } else { missing }
   Alternative { difference: :extra_table, replaces: [], pins: [pin_for(region)], shortfall }
+}
+
+// Fewer notes than this, in one column, aren't offered as a table.
+const fewest_notes = 5
+
+// No score can tell notes from a list that reads like them, as phone numbers in brackets do.
+fn Choice.column_of_notes(self, bounds: Bounds) -> Alternative? {
+  if bounds.width() > 1 or @sheet.cell_count(bounds) < fewest_notes { return none }
+  pin = pin_for(candidates(@sheet, bounds, :down)[0].region)
+  Alternative { difference: :extra_table, replaces: [], pins: [pin], shortfall: close_margin }
 }
 
 fn Choice.replacing(self, tables: [Int], regions: [Region], difference: Difference) -> Alternative {

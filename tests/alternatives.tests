@@ -90,3 +90,8 @@ test "a short column that reads like notes could be a table" {
   taken = find_with_pins(grid, (try reading.alternatives.first()).pins)
   expect outline(taken) == ["A1:A5 down [Phone] 4"] and taken.leftovers.is_empty()
 }
+
+test "four notes, or notes in two columns, aren't offered as a table" {
+  notes = each("Notes; * one; * two; * three", "*|* one; *|* two; *|* three; *|* four; *|* five")
+  expect alternatives(notes).is_empty()
+}
