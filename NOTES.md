@@ -3,9 +3,8 @@
 ## Open questions
 Each is a sheet that can be read two ways. A pin gets the other reading.
 1. Should a first row such as "Bo", "absent", "absent" be a record, if no heading is over it? Today it's the heading, since "Item", "Qty", "Qty" looks the same.
-2. Should a lone "Sales" over the second column, with a blank row under it, be a heading? Today it's a title, since a centered title looks the same.
-3. Should a heading's repeat be looked for past a blank column, in a table that runs across, or inside one column of text? Today it's a record there, since two tables side by side often share a column of names.
-4. Are the limits on spacers and on the names of sections in README.md acceptable? The misreadings that drawn tables still find have a spacer, a named section and a field of years. Each mend would be another special case.
+2. Should a table that runs across keep doing so if one of its records says "absent" for all its figures? Today a short one can turn down. Keeping it would turn some that do run down, with a field such as "present" over the marks and a record of words that differ.
+3. Should "Country" and 2020 be a heading under a title that's in two cells, or over its last column? Today it's a record, and the title is the heading, since a rent of 2000 under "Item" and "Amount" looks the same.
 
 ## Rules that must always hold
 1. None of my cells is lost or counted twice: each nonempty cell is in exactly one table, or else in the leftovers.
@@ -55,3 +54,6 @@ Each is a sheet that can be read two ways. A pin gets the other reading.
 - Errors, and placeholders such as "n/a" and "-", fit a field of any type.
 - A region with under one cell in a hundred filled is only a table if it's pinned.
 - A pin may reach past the grid's last row or column. One on empty cells gives an empty table.
+- A lone text over the second column, such as "Sales", is a title if it has a blank row under it.
+- A heading's repeat isn't looked for inside one column of text, or past a blank column in a table that runs across. It's a record there.
+- The limits that README.md gives on spacers and on the names of sections are accepted.
