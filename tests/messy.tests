@@ -20,6 +20,9 @@ const fragments: List<Text> = [
   "a||b; c||d; e||f",
   "Stock; ||2024||2025; Nuts||4||1; Pins||9||2; Source: x",
   "2025; Name|Age; Ann|31; 2026|2026; Name|Age; Bob|25",
+  "Pupil|In|Out; Al|6|7; Bo|ill|ill;; Cy|n/a|-",
+  "Land|2020; Peru|33; Source: x|Page 1",
+  "Title; Name|Age; Ann|31; Title;; Name|Age",
   "2026",
   "Month|In; 2025; Jan|4;; 2026",
   "Date:|2026-06-30",
