@@ -63,3 +63,9 @@ test "the name of a section isn't a footnote over a figure like a year" {
   expect summary("Item|Amount; {name};; Pay|3500; {name};; Rent|2000; Food|450")
     == "A1:B8 down [Item|Amount] 5"
 }
+
+// A long run of the drawn reports found this, under a pinned page.
+test "a title may lie between a prompt and a heading with one year" {
+  expect summary("Note:|Rounded; 2025; |1957; Peru|238; Chad|873")
+    == "A3:B5 down [|1957] 2, Note:, Rounded, 2025"
+}
