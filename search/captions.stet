@@ -26,7 +26,8 @@ pub fn title_cuts(sheet: Sheet, part: Bounds) -> List<Int> {
   titles = max(title_count(sheet, rows, part), year_title_count(sheet, rows, part))
   var cuts = rows[..titles].map(row => row.at + 1)
   rest = rows[titles..]
-  heading = (heading_after_answers(rest) else heading_after_preamble(rest)) else return cuts
+  heading =
+    (heading_after_answers(sheet, rest, part) else heading_after_preamble(rest)) else return cuts
 
   // Titles that were kept together over a single column could pass for a list.
   if part.width() == 1 {
@@ -129,14 +130,17 @@ fn is_lone_label(sheet: Sheet, row: Line, part: Bounds) -> Bool {
 }
 
 // Finds the row where a heading of any width starts, if it's under rows such as "Date:" and a date.
-fn heading_after_answers(rows: [Line]) -> Int? {
+fn heading_after_answers(sheet: Sheet, rows: [Line], part: Bounds) -> Int? {
   start = try rows.find_where(row => not is_one_answer(row))
   table = rows[start..]
   if start == 0 { return none }
   if has_clear_heading(table) { return table[0].at }
 
-  // Answers that fit the fields are records, and then so is a row with a year.
-  is_heading = has_year_over_figures(table) and not Fields.new(table[1..]).fit(rows[start - 1])
+  // Answers that fit the fields are records, and then so is a row with a year. The records that
+  // show the fields may lie past a gap.
+  top = (try table.first_where(row => not is_caption(row))).at
+  body = sheet.lines(Bounds { ..part, top, bottom: top + sample_lines }, :down)
+  is_heading = has_year_over_figures(body) and not Fields.new(body[1..]).fit(rows[start - 1])
   if is_heading { table[0].at } else { none }
 }
 

@@ -68,4 +68,6 @@ test "the name of a section isn't a footnote over a figure like a year" {
 test "a title may lie between a prompt and a heading with one year" {
   expect summary("Note:|Rounded; 2025; |1957; Peru|238; Chad|873")
     == "A3:B5 down [|1957] 2, Note:, Rounded, 2025"
+  expect summary("Note:|Rounded; North; Item|1914|Rank;; Nuts|579|2; Pins|345|1")
+    == "A3:C6 down [Item|1914|Rank] 2, Note:, Rounded, North"
 }
