@@ -29,8 +29,8 @@ pub fn title_cuts(sheet: Sheet, part: Bounds) -> List<Int> {
   heading =
     (heading_after_answers(sheet, rest, part) else heading_after_preamble(rest)) else return cuts
 
-  // Titles that were kept together over a single column could pass for a list.
-  if part.width() == 1 {
+  // Titles that were kept together over a column of figures could pass for a list.
+  if part.width() == 1 and rest.count(row => row.at > heading and row.has_values()) > 1 {
     cuts + rest.filter(row => row.at < heading).map(row => row.at + 1)
   } else {
     cuts + [heading]
@@ -170,7 +170,7 @@ fn ends_preamble(above: [Line], row: Line, below: Line) -> Bool {
   }
 }
 
-// A part isn't `is_headed` if its heading is known to be over a gap.
+// `is_headed` is false if the part's heading is known to be over a gap.
 pub fn footnote_cuts(sheet: Sheet, part: Bounds, is_headed: Bool) -> List<Int> {
   rows = sheet.lines(part, :down)
   notes = rows.last_items(footnote_rows(rows, is_headed).size)

@@ -8,8 +8,8 @@ import ../core/layout { Layout }
 import ./captions { footnote_rows, has_cue, is_caption, is_footer }
 import ./fields { Fields }
 import ./headings {
-  first_record, has_year_heading, has_year_over_figures, only_year, is_clear_heading, is_one_answer,
-  natural_depth, without_names,
+  first_record, has_year_heading, has_year_over_figures, is_clear_heading, is_one_answer,
+  natural_depth, only_year, without_names,
 }
 import ./score { Candidate, best_candidate, candidates }
 import ./sections { leads_wider_row }

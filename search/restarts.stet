@@ -15,11 +15,8 @@ import ./sheet { Line, Sheet, strips }
 pub fn repeat_cuts(sheet: Sheet, part: Bounds, runs: Orientation) -> List<Int> {
   lines = sheet.lines(part, runs)
   [heading, _, ..] = lines else return []
-  if not (could_be_heading(heading, lines[1..])
-      or (runs is :down and has_year_over_figures(lines))) {
-    return []
-  }
-
+  has_year = runs is :down and has_year_over_figures(lines)
+  if not has_year and not could_be_heading(heading, lines[1..]) { return [] }
   titles = if runs is :down { captions_above(sheet, part, part.top, 0) } else { 0 }
   cuts_at_repeats(sheet, part, runs, heading, titles)
 }
@@ -36,6 +33,7 @@ pub type EarlierHeadings {
 
 pub fn EarlierHeadings.new() -> EarlierHeadings { EarlierHeadings {} }
 
+// Whether `part` starts with a record, under a heading that's over a gap.
 pub fn EarlierHeadings.has_heading_of(self, part: Bounds) -> Bool {
   @first_records.has(corner(part))
 }

@@ -138,3 +138,8 @@ test "a long list isn't a title for the sake of a remark or a number" {
   expect tables("Guest; {"Ann;".repeat(11)} {rest}")[0]
     == "A1:A{records + 1} down [Guest] {records}"
 }
+
+test "lines over a column of figures are left over, but a list over one number is still a table" {
+  expect tables("{"Title;".repeat(6)} Amount; 5; 8") == ["A7:A9 down [Amount] 2"]
+  expect tables("Guest; Ann; Bob; Cy; Di; Count; 4") == ["A1:A5 down [Guest] 4"]
+}
