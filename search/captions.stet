@@ -6,7 +6,7 @@ import ./fields { Fields }
 import ./gaps { is_deep_heading, sample_lines }
 import ./headings {
   extends_heading, first_record, has_year_over_figures, is_clear_heading, is_distinct_text,
-  is_one_answer, leading_names, natural_depth, without_names,
+  is_one_answer, leading_names, natural_depth, only_year, without_names,
 }
 import ./mark { Cue, Mark }
 import ./sheet { Line, Sheet }
@@ -136,12 +136,15 @@ fn heading_after_answers(sheet: Sheet, rows: [Line], part: Bounds) -> Int? {
   if start == 0 { return none }
   if has_clear_heading(table) { return table[0].at }
 
-  // Answers that fit the fields are records, and then so is a row with a year. The records that
-  // show the fields may lie past a gap.
+  // The records may lie past a gap.
   top = (try table.first_where(row => not is_caption(row))).at
   body = sheet.lines(Bounds { ..part, top, bottom: top + sample_lines }, :down)
-  is_heading = has_year_over_figures(body) and not Fields.new(body[1..]).fit(rows[start - 1])
-  if is_heading { table[0].at } else { none }
+  if not has_year_over_figures(body) { return none }
+
+  // An answer that's a number over the year is a record, and then so is the year's row.
+  answer = rows[start - 1].marks[1]
+  is_record = answer.kind is :number | :unknown and only_year(body[0])?.at == answer.at
+  if is_record { none } else { table[0].at }
 }
 
 // Finds the row where a heading starts, if it's under sparser rows.

@@ -71,3 +71,9 @@ test "a title may lie between a prompt and a heading with one year" {
   expect summary("Note:|Rounded; North; Item|1914|Rank;; Nuts|579|2; Pins|345|1")
     == "A3:C6 down [Item|1914|Rank] 2, Note:, Rounded, North"
 }
+
+test "a prompt over a row with a year is a record only if its answer is a number in that field" {
+  expect summary("Note:|Rounded; Item|Code|1960; Nuts|N1|79; Pins|P2|37")
+    == "A2:C4 down [Item|Code|1960] 2, Note:, Rounded"
+  expect summary("Pay:|3500; Rent|2000; Food|450").starts_with("A1:B3 ")
+}
