@@ -57,7 +57,8 @@ fn tall_title_cuts(sheet: Sheet, part: Bounds) -> List<Int> {
 
   // The records may lie past a gap, unless another heading does.
   past = sheet.lines(Bounds { ..part, top: part.bottom, bottom: part.bottom + sample_lines }, :down)
-  is_other = past.any(row => row.has_figures()) and has_clear_heading(without_names(past))
+  unnamed = without_names(past)
+  is_other = unnamed.any(row => row.has_figures()) and has_clear_heading(unnamed)
   table = without_names(if is_other { copy rows[count..] } else { rows[count..] + past }, 1)
   full = table.count(row => not is_caption(row) or row.marks[0].kind is :date)
   is_full = full > 1 and 2 * full >= table.size and rows[..count].all(is_caption)

@@ -119,6 +119,7 @@ test "a tall title is left over from a single column, a table of text or one tha
     ("Amount; 5; 8; 3", "A13:A16 down [Amount] 3"),
     ("Name|Town;; Ann|Oslo; Bob|Rome", "A13:B16 down [Name|Town] 2"),
     ("Name|Ann|Bob; Age|34|51; Town|Oslo|Rome", "A13:C15 across [Name|Age|Town] 2"),
+    ("Name|Born; |year;; NA; 2010|1990; Note:|Rounded", "A13:B17 down [Name|Born; |year] 2"),
     ("|Q1|Q2; Oslo|5|3; Rome|8|1", "A13:C15 down [|Q1|Q2] 2"),
   )
   expect tables("{"Title;".repeat(12)} {drawing}") == [table]
