@@ -50,7 +50,7 @@ It finds the blocks of touching cells, cuts off their titles and notes, cuts the
 One column that's a blank column away from a table of the same height is one of its fields, and the sheet is read as if that spacer weren't there. Titles and footnotes don't count toward the height, and a blank corner, section names, blank rows between sections or a repeated heading don't part the column from its table. A list that runs on past the table, or stops short of it, is a table of its own, and so are two or more columns. The sheet can't settle these, so pin the table if the guess is wrong:
 - Under the last record, a label with nothing beside it makes its column a list that runs on, unless it reads like a note. So "Source: the count" is a footnote there, but "Unaudited" isn't, and nor is a sentence under labels that are mostly sentences. A plain cell of a footer, such as "Draft", can do the same in a table of three or more fields of text.
 - A blank cell in the last record of a table or a section can make its column stop short. Other blank cells seldom matter, but they can if they leave neighboring columns with no row in common, or are in a record that blank rows set apart from the heading.
-- A list of plain text that starts above a table and ends level with it is taken for a field under titles. One that starts a row below the top of a table of text is a field too, since that top row may be a title in two cells.
+- A list of plain text that starts above a table, however far, and ends level with it is taken for a field under titles. One that starts a row below the top of a table of text is a field too, since that top row may be a title in two cells.
 - A column between two tables of its height goes with the left one. It goes with the right one if it's text and that one is bare figures. Single columns that lead up to bare figures are all fields of one table, but two that lead up to a table with text are a table of their own.
 
 A year is a whole number from 1900 to 2100. One that stands above a table's heading is a title, just as the same year in text is, if it's in the table's first column with nothing else in its row over that table, or is repeated over all of the table's columns, as a merged cell gives. It may have other titles above or below it, and it comes back among the leftovers, still a number. Different years in a row, or one that starts further right, name groups of fields, and years among the records are records. Nothing can tell such a title from the name of a group that covers every field. To get that reading, pin the table with the year's row in its bounds and its `heading_depth`. Where no heading is found under a year, it may read differently as a number and as text.
@@ -70,7 +70,7 @@ A year names a section in the same way. It keeps its type, and the tables are th
 
 A table's first row is its heading if it's all text but for one year, which isn't its first cell, and no more than half of the figures under that year are years. A blank corner counts as the first cell. Reading the row as a record is always an alternative. After a gap under a table that it fits, such a row is a record, as a rent of 2000 must be, unless a footnote lies between them. The sheet can't settle these, so pin the table if the guess is wrong:
 - In a list with no heading, a first record such as "Rent" and 2000 is taken for one.
-- Such a heading is taken for a record if it touches the table above, or that table's footnote. So it may be under a title that's in two cells or over its last column, and that title is then the heading.
+- Such a heading is taken for a record if it touches the table above, or that table's footnote. That can also happen under a title that's in two cells or over the last column, which is then the heading.
 - A section's name over such a row is taken for a footnote if it reads like one and has a blank row under it, unless the first section is named in the same way.
 
 A record with no figures is no evidence about a table that has two or more fields of them, so one that runs down without it does so with it, with the same heading and the same other records. Such a record has the same word in each of those fields, as "Bo", "absent", "absent" does, or just placeholders. Its first field may still be a date or a number. Lines of units and grouped headings stay in the heading. The sheet can't settle these, so pin the table if the guess is wrong:
@@ -85,7 +85,8 @@ These are guesses, so let a person see the alternatives where it matters. These 
 - A first record whose figures all look like years can turn a short table across, under a heading of years.
 - A repeated heading is taken for a record if it's inside one column of text, or if it touches records past a blank column in a table that runs across.
 - A page's title that touches the page before, with a blank row under it, is taken for a record if it isn't the first page's title too, or if the table is a single column of text.
-- Five or more lines of title that touch no table are a list of their own.
+- Five or more lines of title that touch no table are a list of their own. Eight or more that do touch one may stay in it, if it has a single record whose figures are all years.
+- A list of eight or more is taken for titles if two or more rows follow it that mostly have other cells.
 - A column of up to 20 texts that mostly read like notes or sentences is left over, even if they're phone numbers in brackets. It's offered as an alternative if it has five cells or more.
 
 The few words that it knows, such as "n/a" and "Page 2", are English.
@@ -123,7 +124,7 @@ The proofs stop short of the search's guesses. They would still hold if it chose
 - That white space is empty, and that labels are the same just if they differ only in case and spacing.
 - That margins don't matter to a wholly empty grid.
 - That a refusal names the right pins, and that a local pin leaves the rest of the sheet alone.
-- That time grows in step with the sheet, on large sheets of some twenty shapes.
+- That time grows in step with the sheet, on large sheets of over twenty shapes.
 
 ## What's checked at run time
 It isn't proved that a call never panics. The indexes, sizes and sums that the compiler couldn't prove safe keep a guard, and `stet review --guards` lists them. Most are sums of coordinates or scores. No test makes one fail, with noise, arbitrary values or pins at the largest row and column. That list also has the loop in search/blocks.stet, since only `stet prove` searches long enough to show that it ends.
