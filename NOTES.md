@@ -1,10 +1,8 @@
 # Notes
 
 ## Open questions
-Each is a sheet that can be read two ways. A pin gets the other reading.
-1. Should a first row such as "Bo", "absent", "absent" be a record, if no heading is over it? Today it's the heading, since "Item", "Qty", "Qty" looks the same.
-2. Should a table that runs across keep doing so if one of its records says "absent" for all its figures? Today a short one can turn down. Keeping it would turn some that do run down, with a field such as "present" over the marks and a record of words that differ.
-3. Should "Country" and 2020 be a heading under a title that's in two cells, or over its last column? Today it's a record, and the title is the heading, since a rent of 2000 under "Item" and "Amount" looks the same.
+1. Should a total's label have to contain a section's name as whole words? Today any part of it will do, so "Subtotal" ends a section named "A", and "Total income" doesn't end one named "Income:".
+2. Should a start count among the nearest 50 if it gives no run of its own? Today each one does, even a total straight above, and the top of a piece and a name in its first record are two.
 
 ## Rules that must always hold
 1. None of my cells is lost or counted twice: each nonempty cell is in exactly one table, or else in the leftovers.
@@ -20,6 +18,9 @@ Each is a sheet that can be read two ways. A pin gets the other reading.
 11. Tables and leftovers come in the order of the page.
 12. Naming the sections of a table of figures doesn't change which way it runs, its heading or its other records, apart from the limits that README.md gives.
 13. A record that says "absent" for all its figures doesn't change which way my table runs, its heading or its other records, apart from the limits that README.md gives.
+14. Every record has exactly one role, and my rows are exactly the data records, each once and in order.
+15. A total covers only data, and a figure is said to agree just if those records add up to it.
+16. A record has the role that I set for it. Corrections are refused only if one names a record that doesn't exist.
 
 ## Other rules
 - A cell that holds only white space is empty.
@@ -57,3 +58,20 @@ Each is a sheet that can be read two ways. A pin gets the other reading.
 - A lone text over the second column, such as "Sales", is a title if it has a blank row under it.
 - A heading's repeat isn't looked for inside one column of text, or past a blank column in a table that runs across. It's a record there.
 - The limits that README.md gives on spacers and on the names of sections are accepted.
+- With no heading over it, a first row such as "Bo", "absent", "absent" is the heading.
+- A short table that runs across may turn down if one of its records says "absent" for all its figures.
+- "Country" and 2020 are a record under a title that's in two cells, or over its last column, and the title is the heading.
+
+### Rows and totals
+- A record names a section if it holds only a text or a year, in its first field, and isn't last. It must also be first, or straight under a total or a row that's blank within the table, unless the first record names a section. Only tables that run down, with two or more fields, have sections.
+- "First" and "last" are of the whole body. A piece's first record is straight under the last one of the piece before, and the break between them isn't a blank row.
+- A label is a text whose first or last word is "total", "totals" or "subtotal", in any case. A colon parts words as a space does. A record's figures are its numbers after its first label, or all of them if it has none.
+- A record is a total if its first filled cell is a label, and it has a number, duration or error. It's also one if its label comes later, or it has only numbers after a blank first field, provided that it has figures, and they all agree with one run of two or more records.
+- If that leaves a table no data, its totals are data, apart from any that I set. Its sections' names stay as they were.
+- A run is the data from a start down to the total, across pieces, and is never empty. A start is the top of a piece, a section's name or an earlier total. The nearest 50 are tried, and the table's top.
+- A figure agrees if it's less than 0.005 from the sum of the run's numbers in that field. Numbers are added exactly, as the decimals that they print as. Nothing agrees with an infinity or NaN, or is near one.
+- A total covers the run that agrees in most fields, or if none agrees in any, the run that's nearest in its first figure. Ties go to the shortest, as does a total with no figures. With no data above it, it covers all the data below, which is none if I've left the table none.
+- A data record's section is the nearest name above it, even in an earlier piece. A total whose label contains that name, apart from case and spacing, ends the section, and no earlier one resumes.
+- A piece's titles are the leftovers within its columns, in the nearest unbroken stack of rows above its bounds, if at most two blank rows lie between. A row that another table reaches within those columns ends the search, even if it has leftovers too.
+- Page numbers, and texts that start with "Source:", "Note:" or "*" in any case, hold a stack together but aren't titles. A piece that's left with none takes those of the piece before.
+- I may make any record a section's name, in any table. Its first filled cell is then the name. If I set a record's role twice, the later one holds.
