@@ -11,6 +11,8 @@ import ./core/piece
 import ./core/pin { are_apart, can_be_honored, check_pins, pins_move_to, seen_from }
 import ./core/reading
 import ./core/table
+import ./records/records { records_of }
+import ./records/roles
 import ./search/search { search }
 
 pub type Cell = cell.Cell
@@ -25,6 +27,9 @@ pub type Alternative = reading.Alternative
 pub type Difference = reading.Difference
 pub type Table = table.Table
 pub type Piece = piece.Piece
+pub type Records = records.Records
+pub type Role = roles.Role
+pub type Row = records.Row
 
 // Finds the tables in `grid`, which is a list of rows. The rows may differ in length.
 pub fn find(grid: [List<Cell>]) -> Reading {
@@ -62,6 +67,9 @@ pub fn find_with_pins(grid: [List<Cell>], pins: [Pin]) -> Reading fails PinError
   check_pins(pins)
   read_grid(grid, pins)
 }
+
+// Tells data from totals and sections' names, in each of `reading.tables` in turn.
+pub fn classify(reading: Reading) -> List<Records> { records_of(reading) }
 
 // The search is only shown the cropped grid, so that margins can't sway it.
 fn read_grid(grid: [List<Cell>], pins: [Pin]) -> Reading {

@@ -93,7 +93,10 @@ fn is_bare_mark(note: Str) -> Bool {
 }
 
 fn wording_of(text: Str) -> Wording {
-  if text.size == 4 and text.to_int() is some(number) and is_year(F64(number)) { return :year }
+  if text.size == 4 and text.to_int() is some(number) and is_year_number(F64(number)) {
+    return :year
+  }
+
   if text.ends_with(":") { return :prompt }
   if text.contains(": ") or note_openings.any(opening => text.starts_with(opening)) { return :note }
   if text.count(" ") + 1 >= sentence_words { :sentence } else { :plain }
@@ -105,12 +108,14 @@ pub fn Mark.number(self) -> F64? {
   if @kind is :number { F64.from_bits(@key) } else { none }
 }
 
-pub fn Mark.is_year(self) -> Bool { @number() is some(number) and is_year(number) }
+pub fn Mark.is_year(self) -> Bool { @number() is some(number) and is_year_number(number) }
 
 // Whether it's a year as a number or in text.
 pub fn Mark.says_year(self) -> Bool { @is_year() or @wording is :year }
 
-fn is_year(number: F64) -> Bool { 1900.0 <= number <= 2100.0 and number == number.floor() }
+pub fn is_year_number(number: F64) -> Bool {
+  1900.0 <= number <= 2100.0 and number == number.floor()
+}
 
 pub fn Kind.clashes_with(self, other: Kind) -> Bool {
   self != other and self is not :unknown and other is not :unknown

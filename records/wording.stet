@@ -1,0 +1,36 @@
+// What a record's own cells say about its role.
+
+import ../core/cell { Cell }
+import ../core/label { folded }
+import ../search/mark { is_year_number }
+
+const total_words: List<Text> = ["total", "totals", "subtotal"]
+
+// Returns the field of its first label, such as "Grand total".
+pub fn find_label(record: [Cell]) -> Size? { record.find_where(is_label) }
+
+fn is_label(cell: Cell) -> Bool {
+  :text(text) = cell else return false
+  words = folded(text.replace(":", " "))
+  total_words.has(words.cut(' ').0) or total_words.has(words.cut_last(' ').1 else words)
+}
+
+// Whether it's a total whatever its figures add up to.
+pub fn is_plain_total(record: [Cell]) -> Bool {
+  record.first_where(cell => not cell.is_empty()) is some(first)
+    and is_label(first)
+    and record.any(cell => cell is :number(_) | :duration(_) | :error(_))
+}
+
+// Whether it has two or more fields, and just a text or a year in the first.
+pub fn is_lone_name(record: [Cell]) -> Bool {
+  [first, _, ..] = record else return false
+  is_name = first is :text(_) or (first is :number(number) and is_year_number(number))
+  is_name and record[1..].all(cell => cell.is_empty())
+}
+
+expect is_label(:text(each("Total", "TOTALS:", " subtotal\u{a0}A", "Total: UK", "Grand total :")))
+expect not is_label(:text(each("Totally", "Subtotals", "Sub-total", "The total cost", ":")))
+expect not is_label(:error("total"))
+expect is_plain_total([:empty, :text("Total"), each(Cell.duration(1h), Cell.error("#REF!"))])
+expect not is_plain_total([:text("Total"), each(Cell.empty, Cell.text("9"), Cell.boolean(true))])

@@ -1,0 +1,34 @@
+// Sheets with totals and sections, and a way to name their records by their place in the sheet.
+
+import sheet_tables { Records, Table, classify, find }
+import ./helpers { sheet }
+
+pub const regions = "Region|Town|Sales; North|Oslo|4; |Bergen|5; North total||9; South|Rome|3;"
+  + "|Bari|7; South total||10; Grand total||19"
+
+pub const profit = "Profit and loss;; |2024|2025; Income; Sales|40|50; Fees|9|2;"
+  + "Total income|49|52;; Costs; Rent|3|4; Wages|20|22; Total costs|23|27;; Net profit|26|26"
+
+pub const months =
+  "Month|In|Out; 2025; Jan|4|3; Feb|9|4; Month|In|Out; Mar|1|2; 2026; Jan|5|3;" + "Total|19|12"
+
+pub const films = "Film|Minutes; Alien|117; Total Recall|113; Heat|170; Total|400"
+
+pub data Statement { table: Table, records: Records }
+
+// Reads a sheet that has just one table.
+pub fn statement(drawing: Str) -> Statement {
+  reading = find(sheet(drawing))
+  [table] = reading.tables else panic("this isn't one table")
+  Statement { table, records: classify(reading)[0] }
+}
+
+// Gives a record's row in the sheet, from 1, or its column if the table runs across.
+pub fn Statement.line(self, record: Size) -> Int {
+  @table.pieces.flat_map(piece => piece.record_lines)[record] + 1
+}
+
+pub fn Statement.rows(self) -> List<Int> { @records.rows.map(row => @line(row.record)) }
+
+// Gives the first letter of each record's role.
+pub fn Statement.roles(self) -> Text { @records.roles.map(role => role.name[..1]).join("") }
