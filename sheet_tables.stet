@@ -13,6 +13,7 @@ import ./core/reading
 import ./core/table
 import ./records/records { records_of }
 import ./records/roles
+import ./records/totals
 import ./search/search { search }
 
 pub type Cell = cell.Cell
@@ -30,6 +31,8 @@ pub type Piece = piece.Piece
 pub type Records = records.Records
 pub type Role = roles.Role
 pub type Row = records.Row
+pub type Total = totals.Total
+pub type Mismatch = totals.Mismatch
 
 // Finds the tables in `grid`, which is a list of rows. The rows may differ in length.
 pub fn find(grid: [List<Cell>]) -> Reading {

@@ -6,14 +6,18 @@ import ./wording { is_lone_name, is_plain_total }
 pub type Role = data | section_name | total
 
 // What lies straight above a record in the sheet.
-pub data Place { is_under_blank: Bool }
+pub data Place { tops_piece: Bool, is_under_blank: Bool }
 
 pub fn places_of(table: Table) -> List<Place> {
   var places = List<Place>()
   for piece in table.pieces {
     var above = piece.heading_lines.last()
-    for line in piece.record_lines {
-      places.push(Place { is_under_blank: above is some(last) and line - last > 1 })
+    for at, line in piece.record_lines {
+      places.push(Place {
+        tops_piece: at == 0,
+        is_under_blank: above is some(last) and line - last > 1,
+      })
+
       above = line
     }
   }

@@ -3,6 +3,7 @@
 import ../core/cell { Cell }
 import ../core/label { folded }
 import ../search/mark { is_year_number }
+import ./tally { Figure }
 
 const total_words: List<Text> = ["total", "totals", "subtotal"]
 
@@ -13,6 +14,16 @@ fn is_label(cell: Cell) -> Bool {
   :text(text) = cell else return false
   words = folded(text.replace(":", " "))
   total_words.has(words.cut(' ').0) or total_words.has(words.cut_last(' ').1 else words)
+}
+
+// Returns its numbers after any label.
+pub fn figures_of(record: [Cell]) -> List<Figure> {
+  var figures = List<Figure>()
+  for field in (find_label(record) else 0)..record.size {
+    if record[field] is :number(number) { figures.push(Figure.new(field, number)) }
+  }
+
+  figures
 }
 
 // Whether it's a total whatever its figures add up to.

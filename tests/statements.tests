@@ -32,3 +32,12 @@ pub fn Statement.rows(self) -> List<Int> { @records.rows.map(row => @line(row.re
 
 // Gives the first letter of each record's role.
 pub fn Statement.roles(self) -> Text { @records.roles.map(role => role.name[..1]).join("") }
+
+// Gives each total, the records that it covers, and the figures that disagree.
+pub fn Statement.totals(self) -> List<Text> {
+  @records.totals.map(total => {
+    covered = @records.covered_by(total).map(row => " {@line(row.record)}").join("")
+    wrong = total.mismatches.map(each => ", {each.figure} against {each.sum} in field {each.field}")
+    "{@line(total.record)} covers{covered}{wrong.join("")}"
+  })
+}

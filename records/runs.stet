@@ -1,0 +1,48 @@
+// Keeps the runs that could end at a record, as a table is read from the top.
+
+import ../core/cell { Cell }
+import ./tally { Figure, Run, Tally }
+
+const nearest_starts = 50
+
+pub type Runs { top: Tally, starts: List<Tally> = [], now: Tally }
+
+pub fn Runs.new(fields: Size) -> Runs { Runs { top: Tally.new(fields), now: Tally.new(fields) } }
+
+pub fn Runs.add_data(edit self, row: [Cell]) { @now.add(row) }
+
+pub fn Runs.add_start(edit self) {
+  if @starts.size == nearest_starts { _ = @starts.remove(0) }
+  @starts.push(@now)
+}
+
+// Returns the run of all the data so far, even if that's none.
+pub fn Runs.whole(self) -> Run { Run { start: @top, end: @now } }
+
+// Returns the run that a total with these figures covers, or none if there's no data yet.
+pub fn Runs.best_for(self, figures: [Figure]) -> Run? {
+  runs = @shortest_first()
+  best = try runs.max_by(run => figures.count(figure => run.agrees_with(figure)))
+  if figures.is_empty() or figures.any(figure => best.agrees_with(figure)) { return best }
+  nearest(runs, figures[0])
+}
+
+fn Runs.shortest_first(self) -> List<Run> {
+  var runs = List<Run>()
+  for start in reverse @starts { runs.push(Run { start, end: @now }) }
+  runs.push(@whole())
+  runs.filter(run => run.size() > 0)
+}
+
+// A tie goes to the earlier run.
+fn nearest(take runs: List<Run>, figure: Figure) -> Run {
+  var best = 0, least = runs[0].distance_from(figure)
+  for at, run in runs {
+    distance = run.distance_from(figure) else continue
+    if least is some(other) and other.compare(distance) <= 0 { continue }
+    best = at
+    least = distance
+  }
+
+  runs[best]
+}
