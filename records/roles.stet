@@ -1,7 +1,9 @@
 // Decides what each record of a table is.
 
+import ../core/cell { Cell }
 import ../core/table { Table }
-import ./wording { is_lone_name, is_plain_total }
+import ./runs { Runs }
+import ./wording { figures_of, is_lone_name, is_plain_total, is_possible_total }
 
 pub type Role = data | section_name | total
 
@@ -26,20 +28,15 @@ pub fn places_of(table: Table) -> List<Place> {
 }
 
 pub fn roles_of(table: Table, places: [Place]) -> List<Role> {
-  var roles = List<Role>()
+  var roles = List<Role>(), runs = Runs.new(table.body.first()?.size else 0)
   for record, cells in table.body {
+    if places[record].tops_piece { runs.add_start() }
     may_name = table.orientation is :down
       and record < table.body.size - 1
       and may_open_section(roles, places[record])
-    roles.push(
-      if may_name and is_lone_name(cells) {
-        :section_name
-      } else if is_plain_total(cells) {
-        :total
-      } else {
-        :data
-      }
-    )
+    role = guessed_role(cells, may_name, runs)
+    if role is :data { runs.add_data(cells) } else { runs.add_start() }
+    roles.push(role)
   }
 
   if roles.has(:data) {
@@ -47,6 +44,13 @@ pub fn roles_of(table: Table, places: [Place]) -> List<Role> {
   } else {
     roles.map(role => if role is :total { :data } else { role })
   }
+}
+
+fn guessed_role(cells: [Cell], may_name: Bool, runs: Runs) -> Role {
+  if may_name and is_lone_name(cells) { return :section_name }
+  is_total =
+    is_plain_total(cells) or (is_possible_total(cells) and runs.add_up_to(figures_of(cells)))
+  if is_total { :total } else { :data }
 }
 
 // Anywhere else, a name by itself is likelier to be a record whose values are missing.

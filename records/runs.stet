@@ -27,6 +27,13 @@ pub fn Runs.best_for(self, figures: [Figure]) -> Run? {
   nearest(runs, figures[0])
 }
 
+// Whether there are figures, and they all agree with one run. A single record's could be chance.
+pub fn Runs.add_up_to(self, figures: [Figure]) -> Bool {
+  not figures.is_empty()
+    and @shortest_first()
+      .any(run => run.size() >= 2 and figures.all(figure => run.agrees_with(figure)))
+}
+
 fn Runs.shortest_first(self) -> List<Run> {
   var runs = List<Run>()
   for start in reverse @starts { runs.push(Run { start, end: @now }) }

@@ -33,6 +33,12 @@ pub fn is_plain_total(record: [Cell]) -> Bool {
     and record.any(cell => cell is :number(_) | :duration(_) | :error(_))
 }
 
+// Whether it's a total if its figures add up.
+pub fn is_possible_total(record: [Cell]) -> Bool {
+  is_bare = record[0].is_empty() and record.all(cell => cell is :number(_) or cell.is_empty())
+  is_bare or find_label(record) is not none
+}
+
 // Whether it has two or more fields, and just a text or a year in the first.
 pub fn is_lone_name(record: [Cell]) -> Bool {
   [first, _, ..] = record else return false

@@ -61,3 +61,23 @@ test "only the nearest 50 starts are tried, and the table's top" {
   expect found.covered_by(found.totals[60]).size == covered
   expect found.totals[60].mismatches.is_empty() == (count == covered)
 }
+
+test "bare numbers are a total only if they add up" {
+  bank = "Date|Payee|Out; 2026-01-02|Shop|20; 2026-01-03|Cafe|5; 2026-01-05|Total Fuel|40; ||65"
+  expect statement(bank).rows() == [2, 3, 4]
+  expect totals(bank) == ["5 covers 2 3 4"]
+  expect statement(bank.replace("65", "66")).roles() == "dddd"
+}
+
+test "a later label makes a total of the figures after it" {
+  years = "Year|Town|Sales; 2025|Oslo|4; 2025|Rome|5; 2025|Total|9; 2026|Oslo|3; 2026|Rome|8;"
+    + "2026|Total|11"
+  expect totals(years) == ["4 covers 2 3", "7 covers 5 6"]
+}
+
+test "such a total needs figures that all agree with one run of two or more records" {
+  expect statement("Item|In|Out; Nuts|4|1; |4|1; Pins|9|3").roles() == "ddd"
+  expect statement("Item|In|Out; Nuts|4|1; Pins|9|3; |13|5").roles() == "ddd"
+  expect statement("Item|In|Kind; Nuts|4|Part; Pins|9|Part; Both|13|Total").roles() == "ddd"
+  expect statement("Item|In|Out; Nuts|4|1; Total|4|1; Pins|9|3; Saws|1|2; |10|6").roles() == "dtddd"
+}
