@@ -1,10 +1,12 @@
 // Sorts each table's records into rows of data, sections' names and totals.
 
 import ../core/cell { Cell }
+import ../core/label { folded }
 import ../core/reading { Reading }
 import ../core/table { Table }
 import ./roles { Role, places_of, roles_of }
 import ./totals { Total, totals_of }
+import ./wording { is_total_of, name_in }
 
 pub data Records {
   // One for each record of the table's body.
@@ -19,6 +21,8 @@ pub data Row {
   cells: List<Cell>,
   // Its number in the table's body, from 0.
   record: Size,
+  // Its section's name. Rows share it, since copies of a long one could far outgrow the sheet.
+  section: Frozen<Cell>?,
 }
 
 pub fn Records.covered_by(self, total: Total) -> [Row] { @rows[total.first_row..total.end_row] }
@@ -34,9 +38,17 @@ fn Records.new(table: Table) -> Records {
 }
 
 fn rows_of(body: [List<Cell>], roles: [Role]) -> List<Row> {
-  var rows = List<Row>()
+  var rows = List<Row>(), section: Frozen<Cell>? = none, folded_name = ""
   for record, cells in body {
-    if roles[record] is :data { rows.push(Row { cells, record }) }
+    match roles[record] {
+      :data => rows.push(Row { cells, record, section })
+      :section_name => {
+        name = name_in(cells)
+        folded_name = folded("{name}")
+        section = Frozen.of(name)
+      }
+      :total => if is_total_of(cells, folded_name) { section = none }
+    }
   }
 
   rows

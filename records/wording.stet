@@ -46,6 +46,16 @@ pub fn is_lone_name(record: [Cell]) -> Bool {
   is_name and record[1..].all(cell => cell.is_empty())
 }
 
+// Returns a section's name, which is its record's first filled cell.
+pub fn name_in(record: [Cell]) -> Cell {
+  record.first_where(cell => not cell.is_empty()) else panic("no record is wholly blank")
+}
+
+// Whether a total's label contains `name`, which is already folded.
+pub fn is_total_of(record: [Cell], name: Str) -> Bool {
+  find_label(record) is some(field) and folded("{record[field]}").contains(name)
+}
+
 expect is_label(:text(each("Total", "TOTALS:", " subtotal\u{a0}A", "Total: UK", "Grand total :")))
 expect not is_label(:text(each("Totally", "Subtotals", "Sub-total", "The total cost", ":")))
 expect not is_label(:error("total"))

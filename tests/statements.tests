@@ -1,6 +1,6 @@
 // Sheets with totals and sections, and a way to name their records by their place in the sheet.
 
-import sheet_tables { Records, Table, classify, find }
+import sheet_tables { Cell, Records, Table, classify, find }
 import ./helpers { sheet }
 
 pub const regions = "Region|Town|Sales; North|Oslo|4; |Bergen|5; North total||9; South|Rome|3;"
@@ -40,4 +40,9 @@ pub fn Statement.totals(self) -> List<Text> {
     wrong = total.mismatches.map(each => ", {each.figure} against {each.sum} in field {each.field}")
     "{@line(total.record)} covers{covered}{wrong.join("")}"
   })
+}
+
+// Gives each row's section, or an empty cell if it has none.
+pub fn Statement.sections(self) -> List<Cell> {
+  @records.rows.map(row => row.section?.value else :empty)
 }
