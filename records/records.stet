@@ -5,6 +5,7 @@ import ../core/label { folded }
 import ../core/reading { Reading }
 import ../core/table { Table }
 import ./roles { Role, places_of, roles_of }
+import ./titles { Page, Titles }
 import ./totals { Total, totals_of }
 import ./wording { is_total_of, name_in }
 
@@ -23,25 +24,32 @@ pub data Row {
   record: Size,
   // Its section's name. Rows share it, since copies of a long one could far outgrow the sheet.
   section: Frozen<Cell>?,
+  // Its piece's titles, in the order of the page. Rows share these too.
+  titles: Titles,
 }
 
 pub fn Records.covered_by(self, total: Total) -> [Row] { @rows[total.first_row..total.end_row] }
 
 pub fn records_of(reading: Reading) -> List<Records> {
-  reading.tables.map(table => Records.new(table))
+  page = Page.new(reading)
+  reading.tables.map(table => Records.new(table, page.titles_of(table)))
 }
 
-fn Records.new(table: Table) -> Records {
+fn Records.new(table: Table, titles: [Titles]) -> Records {
   places = places_of(table)
   roles = roles_of(table, places)
-  Records { roles, rows: rows_of(table.body, roles), totals: totals_of(table.body, roles, places) }
+  Records {
+    roles,
+    rows: rows_of(table.body, roles, titles),
+    totals: totals_of(table.body, roles, places),
+  }
 }
 
-fn rows_of(body: [List<Cell>], roles: [Role]) -> List<Row> {
+fn rows_of(body: [List<Cell>], roles: [Role], titles: [Titles]) -> List<Row> {
   var rows = List<Row>(), section: Frozen<Cell>? = none, folded_name = ""
   for record, cells in body {
     match roles[record] {
-      :data => rows.push(Row { cells, record, section })
+      :data => rows.push(Row { cells, record, section, titles: titles[record] })
       :section_name => {
         name = name_in(cells)
         folded_name = folded("{name}")

@@ -77,7 +77,8 @@ fn Vocabulary.text_mark(edit self, text: Str, at: Size) -> Mark {
   Mark { at, kind, key, wording, is_bracketed, is_note_mark, cue: cue_of(plain) }
 }
 
-fn cue_of(text: Str) -> Cue? {
+// `text` is already folded.
+pub fn cue_of(text: Str) -> Cue? {
   if text.starts_with("source:") or text.starts_with("note:") { return :opening }
   numbers = try text.strip_prefix("page ")
   are_numbers =
