@@ -11,6 +11,7 @@ import ./core/piece
 import ./core/pin { are_apart, can_be_honored, check_pins, pins_move_to, seen_from }
 import ./core/reading
 import ./core/table
+import ./records/correction { check_corrections }
 import ./records/records { records_of }
 import ./records/roles
 import ./records/totals
@@ -33,6 +34,8 @@ pub type Role = roles.Role
 pub type Row = records.Row
 pub type Total = totals.Total
 pub type Mismatch = totals.Mismatch
+pub type Correction = correction.Correction
+pub type CorrectionError = correction.CorrectionError
 
 // Finds the tables in `grid`, which is a list of rows. The rows may differ in length.
 pub fn find(grid: [List<Cell>]) -> Reading {
@@ -72,7 +75,15 @@ pub fn find_with_pins(grid: [List<Cell>], pins: [Pin]) -> Reading fails PinError
 }
 
 // Tells data from totals and sections' names, in each of `reading.tables` in turn.
-pub fn classify(reading: Reading) -> List<Records> { records_of(reading) }
+pub fn classify(reading: Reading) -> List<Records> { records_of(reading, []) }
+
+// Gives each corrected record its role, and works out everything else around those. If a record is
+// corrected twice, the later role holds. Fails if one doesn't exist.
+pub fn classify_with_corrections(reading: Reading, corrections: [Correction]) -> List<Records>
+    fails CorrectionError {
+  check_corrections(corrections, reading.tables)
+  records_of(reading, corrections)
+}
 
 // The search is only shown the cropped grid, so that margins can't sway it.
 fn read_grid(grid: [List<Cell>], pins: [Pin]) -> Reading {

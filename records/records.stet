@@ -4,6 +4,7 @@ import ../core/cell { Cell }
 import ../core/label { folded }
 import ../core/reading { Reading }
 import ../core/table { Table }
+import ./correction { Correction, set_roles }
 import ./roles { Role, places_of, roles_of }
 import ./titles { Page, Titles }
 import ./totals { Total, totals_of }
@@ -30,17 +31,18 @@ pub data Row {
 
 pub fn Records.covered_by(self, total: Total) -> [Row] { @rows[total.first_row..total.end_row] }
 
-pub fn records_of(reading: Reading) -> List<Records> {
+pub fn records_of(reading: Reading, corrections: [Correction]) -> List<Records> {
   page = Page.new(reading)
-  reading.tables.map(table => Records.new(table, page.titles_of(table)))
+  set = set_roles(corrections, reading.tables)
+  List.filled_by(reading.tables.size, at => Records.new(reading.tables[at], set[at], page))
 }
 
-fn Records.new(table: Table, titles: [Titles]) -> Records {
+fn Records.new(table: Table, set: [Role?], page: Page) -> Records {
   places = places_of(table)
-  roles = roles_of(table, places)
+  roles = roles_of(table, places, set)
   Records {
     roles,
-    rows: rows_of(table.body, roles, titles),
+    rows: rows_of(table.body, roles, page.titles_of(table)),
     totals: totals_of(table.body, roles, places),
   }
 }

@@ -27,23 +27,27 @@ pub fn places_of(table: Table) -> List<Place> {
   places
 }
 
-pub fn roles_of(table: Table, places: [Place]) -> List<Role> {
+// Keeps the roles that are `set`, and works out the others around them.
+pub fn roles_of(table: Table, places: [Place], set: [Role?]) -> List<Role> {
   var roles = List<Role>(), runs = Runs.new(table.body.first()?.size else 0)
   for record, cells in table.body {
     if places[record].tops_piece { runs.add_start() }
     may_name = table.orientation is :down
       and record < table.body.size - 1
       and may_open_section(roles, places[record])
-    role = guessed_role(cells, may_name, runs)
+    role = set[record] else guessed_role(cells, may_name, runs)
     if role is :data { runs.add_data(cells) } else { runs.add_start() }
     roles.push(role)
   }
 
-  if roles.has(:data) {
-    roles
+  if roles.has(:data) { return roles }
+
+  // With nothing to add up, what looked like totals are the data.
+  List.filled_by(roles.size, at => if roles[at] is :total and set[at] is none {
+    :data
   } else {
-    roles.map(role => if role is :total { :data } else { role })
-  }
+    roles[at]
+  })
 }
 
 fn guessed_role(cells: [Cell], may_name: Bool, runs: Runs) -> Role {
