@@ -1,7 +1,7 @@
 // Reads sheets of up to a million cells, in the shapes that are likeliest to be slow.
 
 import random
-import sheet_tables { Bounds, Cell, Pin, find_with_pins }
+import sheet_tables { Bounds, Cell, Pin, classify, find_with_pins }
 
 fn main() {
   var timer = Timer {}
@@ -187,10 +187,12 @@ fn Timer.check(
   pins: [Pin] = [],
 ) {
   start = Clock.monotonic()
-  found = find_with_pins(grid, pins).tables
+  reading = find_with_pins(grid, pins)
+  rows = classify(reading).sum(each => each.rows.size)
+  found = reading.tables
   time = Clock.monotonic() - start
   total = found.sum(table => table.body.size)
-  Console.print("{name}: {found.size} tables and {total} records in {time.ms()} ms")
+  Console.print("{name}: {found.size} tables, {total} records and {rows} rows in {time.ms()} ms")
   first = @first else time
   @first = first
   if time > first * slowest_ratio { panic("this sheet is too slow") }
