@@ -1,8 +1,9 @@
-// Prints the tables in a CSV file, or in sample.csv if it's given none.
+// Prints the tables in a CSV file, their rows of data and the totals that disagree. It reads
+// sample.csv if it's given no file.
 
 import csv
 import io
-import sheet_tables { Bounds, Cell, Position, Reading, Table, find }
+import sheet_tables { Bounds, Cell, Position, Reading, Records, Table, classify, find }
 import time
 import unicode
 
@@ -40,9 +41,13 @@ fn guess_type(text: Str) -> Cell {
 
 fn report(reading: Reading) -> Text {
   var lines = List<Text>()
-  for at, table in reading.tables {
+  for at, records in classify(reading) {
+    table = reading.tables[at]
     lines.push("Table {at + 1}: {ranges(table.bounds())}, records run {table.orientation.name}")
     lines.push(laid_out(table))
+    lines.push("Rows of table {at + 1}:")
+    lines.push(laid_out_rows(table, records))
+    lines.append(disagreements(table, records))
   }
 
   for leftover in reading.leftovers {
@@ -63,6 +68,25 @@ fn laid_out(table: Table) -> Text {
     if table.heading.is_empty() { records } else { [table.names()] + records },
     [],
   )
+}
+
+// Records are numbered from 1 here, as the tables are.
+fn laid_out_rows(table: Table, records: Records) -> Text {
+  rows = records.rows.map(row => {
+    titles = row.titles.value.map(title => "{title}").join(" / ")
+    section = row.section?.value else :empty
+    ["{row.record + 1}", titles, "{section}"] + row.cells.map(cell => "{cell}")
+  })
+
+  heading: List<Text> = ["Record", "Titles", "Section"]
+  unicode.format_table([heading + table.names()] + rows, [])
+}
+
+fn disagreements(table: Table, records: Records) -> List<Text> {
+  records.totals.flat_map(total => total.mismatches.map(wrong => {
+    at = table.position(total.record, wrong.field) else panic("a figure is a cell of the body")
+    "The total at {cell_name(at)} is {wrong.figure}, but its rows add up to {wrong.sum}"
+  }))
 }
 
 fn ranges(all: [Bounds]) -> Text { all.map(range_name).join(" and ") }

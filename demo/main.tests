@@ -7,4 +7,22 @@ test "the sample has three tables, one of them in two pieces" {
     """
 }
 
+const accounts: [u8] = embed "accounts.csv"
+
+test "the accounts have five rows, and a total that disagrees" {
+  lines = report(find(read_grid(accounts.utf8_lossy())))
+  expect lines.contains("""
+    Rows of table 1:
+    Record  Titles           Section              2024  2025
+    2       Profit and loss  Income   Sales       40    50
+    3       Profit and loss  Income   Fees        9     2
+    6       Profit and loss  Costs    Rent        3     4
+    7       Profit and loss  Costs    Wages       20    22
+    9       Profit and loss           Net profit  26    26
+
+    The total at C12 is 27, but its rows add up to 26
+    Left over
+    """)
+}
+
 expect cell_name(Position { row: 9, column: 26 }) == "AA10"
