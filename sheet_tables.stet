@@ -11,8 +11,8 @@ import ./core/piece
 import ./core/pin { are_apart, can_be_honored, check_pins, pins_move_to, seen_from }
 import ./core/reading
 import ./core/table
-import ./records/correction { check_corrections }
-import ./records/records { records_of }
+import ./records/correction { are_within, check_corrections }
+import ./records/records { are_records_of, records_of }
 import ./records/roles
 import ./records/totals
 import ./search/search { search }
@@ -75,12 +75,21 @@ pub fn find_with_pins(grid: [List<Cell>], pins: [Pin]) -> Reading fails PinError
 }
 
 // Tells data from totals and sections' names, in each of `reading.tables` in turn.
-pub fn classify(reading: Reading) -> List<Records> { records_of(reading, []) }
+pub fn classify(reading: Reading) -> List<Records> {
+  claim terminates
+  claim are_records_of(result, reading, [])
+
+  records_of(reading, [])
+}
 
 // Gives each corrected record its role, and works out everything else around those. If a record is
 // corrected twice, the later role holds. Fails if one doesn't exist.
 pub fn classify_with_corrections(reading: Reading, corrections: [Correction]) -> List<Records>
     fails CorrectionError {
+  claim terminates
+  claim succeeds == are_within(corrections, reading.tables)
+  claim if succeeds { are_records_of(result, reading, corrections) }
+
   check_corrections(corrections, reading.tables)
   records_of(reading, corrections)
 }

@@ -29,6 +29,10 @@ pub fn places_of(table: Table) -> List<Place> {
 
 // Keeps the roles that are `set`, and works out the others around them.
 pub fn roles_of(table: Table, places: [Place], set: [Role?]) -> List<Role> {
+  proved require set.size == table.body.size
+  claim result.size == table.body.size
+  claim every record, role in result { set[record] is none or set[record] == role }
+
   var roles = List<Role>(), runs = Runs.new(table.body.first()?.size else 0)
   for record, cells in table.body {
     if places[record].tops_piece { runs.add_start() }
