@@ -14,6 +14,7 @@ import ./core/table
 import ./records/correction { are_within, check_corrections }
 import ./records/records { are_records_of, records_of }
 import ./records/roles
+import ./records/rows
 import ./records/totals
 import ./search/search { search }
 
@@ -31,7 +32,7 @@ pub type Table = table.Table
 pub type Piece = piece.Piece
 pub type Records = records.Records
 pub type Role = roles.Role
-pub type Row = records.Row
+pub type Row = rows.Row
 pub type Total = totals.Total
 pub type Mismatch = totals.Mismatch
 pub type Correction = correction.Correction

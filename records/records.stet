@@ -1,14 +1,12 @@
 // Sorts each table's records into rows of data, sections' names and totals.
 
-import ../core/cell { Cell }
-import ../core/label { folded }
 import ../core/reading { Reading }
 import ../core/table { Table }
 import ./correction { Correction, are_within, is_last_word, set_roles }
 import ./roles { Role, places_of, roles_of }
-import ./titles { Page, Titles }
-import ./totals { Total, totals_of }
-import ./wording { is_total_of, name_in }
+import ./rows { Row, are_rows_of, rows_of }
+import ./titles { Page }
+import ./totals { Total, are_totals_of, totals_of }
 
 pub data Records {
   // One for each record of the table's body.
@@ -19,36 +17,12 @@ pub data Records {
   totals: List<Total>,
 }
 
-pub data Row {
-  cells: List<Cell>,
-  // Its number in the table's body, from 0.
-  record: Size,
-  // Its section's name. Rows share it, since copies of a long one could far outgrow the sheet.
-  section: Frozen<Cell>?,
-  // Its piece's titles, in the order of the page. Rows share these too.
-  titles: Titles,
-}
-
 pub fn Records.covered_by(self, total: Total) -> [Row] { @rows[total.first_row..total.end_row] }
 
-// Each record has one role, and the rows are just the data records, each once and in order.
 pub spec fn Records.is_read_from(self, table: Table) -> Bool {
-  @roles.size == table.body.size and are_rows_of(@rows, table.body, @roles)
-}
-
-spec fn are_rows_of(rows: [Row], body: [List<Cell>], roles: [Role]) -> Bool {
-  (every row in rows {
-    row.record < roles.size
-      and row.record < body.size
-      and roles[row.record] is :data
-      and identical(row.cells, body[row.record])
-  })
-    and (every record, role in roles {
-      role is not :data or any row in rows { row.record == record }
-    })
-    and every second in 0..rows.size {
-      every first in 0..second { rows[first].record < rows[second].record }
-    }
+  @roles.size == table.body.size
+    and are_rows_of(@rows, table.body, @roles)
+    and are_totals_of(@totals, table.body, @roles, @rows)
 }
 
 pub spec fn are_records_of(all: [Records], reading: Reading, corrections: [Correction]) -> Bool {
@@ -76,31 +50,7 @@ fn Records.new(table: Table, set: [Role?], page: Page) -> Records {
 
   places = places_of(table)
   roles = roles_of(table, places, set)
-  Records {
-    roles,
-    rows: rows_of(table.body, roles, page.titles_of(table)),
-    totals: totals_of(table.body, roles, places),
-  }
-}
-
-fn rows_of(body: [List<Cell>], roles: [Role], titles: [Titles]) -> List<Row> {
-  proved require roles.size == body.size
-  claim are_rows_of(result, body, roles)
-
-  var rows = List<Row>(), section: Frozen<Cell>? = none, folded_name = ""
-  for record, cells in body {
-    invariant are_rows_of(rows, body, roles[..record])
-
-    match roles[record] {
-      :data => rows.push(Row { cells, record, section, titles: titles[record] })
-      :section_name => {
-        name = name_in(cells)
-        folded_name = folded("{name}")
-        section = Frozen.of(name)
-      }
-      :total => if is_total_of(cells, folded_name) { section = none }
-    }
-  }
-
-  rows
+  rows = rows_of(table.body, roles, page.titles_of(table))
+  totals = totals_of(table.body, roles, places, rows)
+  Records { roles, rows, totals }
 }

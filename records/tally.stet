@@ -17,8 +17,36 @@ fn units_of(number: F64) -> Integer? {
   powers_of_ten[places + exponent].mul_int(digits)
 }
 
+// Whether the field's numbers are all finite, and add up to within the tolerance of `figure`.
+pub spec fn add_up_to(rows: [List<Cell>], field: Int, figure: F64) -> Bool {
+  opaque
+
+  units_of(figure) is some(units)
+    and non_finite_count(rows, field) == 0
+    and -tolerance.value() < exact_sum(rows, field) - units.value() < tolerance.value()
+}
+
+spec fn exact_sum(rows: [List<Cell>], field: Int) -> Int { rows.sum(row => units_in(row, field)) }
+
+spec fn non_finite_count(rows: [List<Cell>], field: Int) -> Int {
+  rows.count(row => is_non_finite(row, field))
+}
+
+spec fn units_in(row: [Cell], field: Int) -> Int {
+  if row.get(field) is some(:number(number)) and units_of(number) is some(units) {
+    units.value()
+  } else {
+    0
+  }
+}
+
+spec fn is_non_finite(row: [Cell], field: Int) -> Bool {
+  row.get(field) is some(:number(number)) and units_of(number) is none
+}
+
 // A number of a total, and the field that it's in.
 pub type Figure { pub readonly field: Size, pub readonly number: F64, units: Integer? }
+  claim @units == units_of(@number)
 
 pub fn Figure.new(field: Size, number: F64) -> Figure {
   Figure { field, number, units: units_of(number) }
@@ -29,12 +57,36 @@ pub type Tally { pub readonly rows: Size, sums: List<Sum> }
 
 data Sum { units: Integer, non_finite: Size }
 
+pub spec fn Tally.is_of(self, data: [List<Cell>]) -> Bool {
+  @rows <= data.size and every field, sum in @sums {
+    sum.units.value() == exact_sum(data[..@rows], field)
+      and sum.non_finite == non_finite_count(data[..@rows], field)
+  }
+}
+
 pub fn Tally.new(fields: Size) -> Tally {
+  claim result.rows == 0 and every data: List<List<Cell>> { result.is_of(data) }
+
   Tally { rows: 0, sums: List.filled(fields, Sum { units: Integer.from_int(0), non_finite: 0 }) }
 }
 
 pub fn Tally.add(edit self, row: [Cell]) {
+  claim @rows == old @rows + 1
+  claim every data: List<List<Cell>> {
+    if (old self).is_of(data) and old @rows < data.size and identical(data[old @rows][..], row) {
+      @is_of(data)
+    }
+  }
+
   for field, cell in row {
+    invariant @rows == old @rows and @sums.size == (old @sums).size
+    invariant every at, sum in @sums {
+      before = (old @sums)[at]
+      sum.units.value() == before.units.value() + units_in(row[..field], at)
+        and sum.non_finite
+          == before.non_finite + if is_non_finite(row[..field], at) { 1 } else { 0 }
+    }
+
     :number(number) = cell else continue
     edit sum = @sums[field]
     if units_of(number) is some(units) {
@@ -50,9 +102,19 @@ pub fn Tally.add(edit self, row: [Cell]) {
 // The data records that `end` has added since `start`.
 pub data Run { start: read Tally, end: read Tally }
 
+pub spec fn Run.is_of(self, data: [List<Cell>]) -> Bool {
+  @start.is_of(data) and @end.is_of(data) and @start.rows <= @end.rows
+}
+
 pub fn Run.size(self) -> Int { @end.rows - @start.rows }
 
 pub fn Run.agrees_with(self, figure: Figure) -> Bool {
+  claim every data: List<List<Cell>> {
+    if @is_of(data) {
+      result == add_up_to(data[@start.rows..@end.rows], figure.field, figure.number)
+    }
+  }
+
   @distance_from(figure) is some(distance) and distance.compare(tolerance) < 0
 }
 

@@ -16,10 +16,36 @@ fn is_label(cell: Cell) -> Bool {
   total_words.has(words.cut(' ').0) or total_words.has(words.cut_last(' ').1 else words)
 }
 
+// Whether the field has a number, and is after the record's label if it has one.
+pub spec fn has_figure(record: [Cell], field: Int) -> Bool {
+  opaque
+
+  claim if result { 0 <= field < record.size }
+
+  0 <= field < record.size
+    and record[field] is :number(_)
+    and (record[..field].any(is_label) or not record.any(is_label))
+}
+
+pub spec fn are_figures_of(figures: [Figure], record: [Cell]) -> Bool {
+  (every each in figures {
+    has_figure(record, each.field) and identical(record[each.field], :number(each.number))
+  })
+    and every field in 0..record.size {
+      not has_figure(record, field) or any each in figures { each.field == field }
+    }
+}
+
 // Returns its numbers after any label.
 pub fn figures_of(record: [Cell]) -> List<Figure> {
+  claim are_figures_of(result, record)
+
   var figures = List<Figure>()
   for field in (find_label(record) else 0)..record.size {
+    invariant every earlier in 0..field {
+      not has_figure(record, earlier) or any each in figures { each.field == earlier }
+    }
+
     if record[field] is :number(number) { figures.push(Figure.new(field, number)) }
   }
 
