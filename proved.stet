@@ -59,3 +59,29 @@ pub proof fn margins_only_move_a_reading(
     moves_subtract(base, near, far, inner, outer, offset)
   }
 }
+
+proof fn moves_match(base: Reading, one: Reading, other: Reading, offset: Position) {
+  require base.moves_to(one, offset), base.moves_to(other, offset)
+  claim identical(one, other)
+}
+
+// Both readings are anchored to the same one before their records are classified.
+pub proof fn a_move_changes_no_records(
+  near: Reading,
+  far: Reading,
+  offset: Position,
+  corrections: [Correction],
+) {
+  require near.moves_to(far, offset), every table in near.tables { table.pieces.size > 0 }
+  require are_within(corrections, near.tables)
+  claim if classify(near) returns one and classify(far) returns other { identical(one, other) }
+  claim if classify_with_corrections(near, corrections) returns one
+      and classify_with_corrections(far, corrections) returns other {
+    identical(one, other)
+  }
+
+  if near.tables.size > 0 and anchored(near) returns one and anchored(far) returns other {
+    prove near.moves_to(other, anchor_offset(near))
+    moves_match(near, one, other, anchor_offset(near))
+  }
+}

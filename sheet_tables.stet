@@ -80,7 +80,7 @@ pub fn classify(reading: Reading) -> List<Records> {
   claim terminates
   claim are_records_of(result, reading, [])
 
-  records_of(reading, [])
+  records_of(anchored(reading), [])
 }
 
 // Gives each corrected record its role, and works out everything else around those. If a record is
@@ -92,7 +92,19 @@ pub fn classify_with_corrections(reading: Reading, corrections: [Correction]) ->
   claim if succeeds { are_records_of(result, reading, corrections) }
 
   check_corrections(corrections, reading.tables)
-  records_of(reading, corrections)
+  records_of(anchored(reading), corrections)
+}
+
+// Counts coordinates from the first piece's corner, so that margins can't sway roles or titles.
+fn anchored(reading: Reading) -> Reading {
+  claim reading.moves_to(result, anchor_offset(reading))
+
+  reading.moved(anchor_offset(reading))
+}
+
+fn anchor_offset(reading: Reading) -> Position {
+  piece = reading.tables.first()?.pieces.first() else return Position { row: 0, column: 0 }
+  Position { row: -piece.bounds.top, column: -piece.bounds.left }
 }
 
 // The search is only shown the cropped grid, so that margins can't sway it.

@@ -37,7 +37,8 @@ pub fn Page.titles_of(self, table: Table) -> List<Titles> {
 // A table ends the search, so no leftover is in the stacks of two pieces.
 fn Page.stack_above(self, piece: Bounds) -> List<Cell> {
   var stack = List<[Leftover]>(), row = piece.top - 1
-  while row >= 0 and not @ends_table(row, piece) {
+  highest = @leftovers.first()?.at.row else return []
+  while row >= highest and not @ends_table(row, piece) {
     line = @leftovers_in(row, piece)
     if not line.is_empty() {
       stack.push(line)

@@ -2,7 +2,7 @@
 
 import random { Rng }
 import sheet_tables {
-  Alternative, Bounds, Cell, Pin, Position, Reading, Table, find, find_with_pins,
+  Alternative, Bounds, Cell, Pin, Position, Reading, Table, classify, find, find_with_pins,
 }
 import ./messy { messy_sheet, noise, some_pins }
 
@@ -158,6 +158,7 @@ test "margins change only the coordinates" (seed: u64, top: Margin, left: Margin
 
   offset = Position { row: top, column: left }
   expect find(padded) == find(grid).moved(offset)
+  expect classify(find(padded)) == classify(find(grid))
   expect find_with_pins(padded, pins.map(pin => pin.moved(offset)))
     == find_with_pins(grid, pins).moved(offset)
 }
@@ -176,7 +177,9 @@ test "pins may reach the largest row and column, or lie there" (seed: u64) {
     }
   }
 
-  expect_rules(grid, pins, find_with_pins(grid, pins))
+  reading = find_with_pins(grid, pins)
+  expect_rules(grid, pins, reading)
+  expect classify(reading).size == reading.tables.size
 }
 
 fn stretched(edit rng: Rng, start: Int, end: Int) -> (Int, Int) {
