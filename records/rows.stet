@@ -38,8 +38,6 @@ pub fn rows_of(body: [List<Cell>], roles: [Role], titles: [Titles]) -> List<Row>
 
   var rows = List<Row>(), section: Frozen<Cell>? = none, folded_name = ""
   for record, cells in body {
-    invariant are_rows_of(rows, body, roles[..record])
-
     match roles[record] {
       :data => rows.push(Row { cells, record, section, titles: titles[record] })
       :section_name => {

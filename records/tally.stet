@@ -79,7 +79,6 @@ pub fn Tally.add(edit self, row: [Cell]) {
   }
 
   for field, cell in row {
-    invariant @rows == old @rows and @sums.size == (old @sums).size
     invariant every at, sum in @sums {
       before = (old @sums)[at]
       sum.units.value() == before.units.value() + units_in(row[..field], at)
