@@ -1,5 +1,5 @@
 # sheet_tables
-Finds the separate tables in a loose grid of typed cells. It decides where each one ends, whether its records run down or across, and which lines are its heading, and it joins pieces that repeat the same heading after a break. Titles and footnotes come back as leftovers, and close calls as alternatives.
+Finds the separate tables in a loose grid of typed cells. It decides where each one ends, whether its records run down or across, and which lines are its heading, and it joins pieces that repeat the same heading after a break. Titles and footnotes come back as leftovers, and close calls as alternatives. It can then tell each table's data from its totals and sections' names, to give rows that you can load and sum.
 
 Add it to a project with `stet add PATH/TO/THIS/FOLDER local/sheet_tables`.
 
@@ -31,7 +31,7 @@ fn main() {
 }
 ```
 
-demo/main.stet prints the tables in a CSV file. Build it with `stet build demo/main.stet -o tmp/demo`, and run `tmp/demo demo/sample.csv`.
+demo/main.stet prints the tables in a CSV file, their rows, and the totals that disagree. Build it with `stet build demo/main.stet -o tmp/demo`, and run `tmp/demo demo/sample.csv` or `tmp/demo demo/accounts.csv`.
 
 ## What you get
 A `Cell` is empty, text, a number, a boolean, a date, a moment, a duration or an error. Rows may differ in length. Text isn't parsed, so give numbers and dates their types first, as the demo does.
@@ -43,6 +43,60 @@ A `Cell` is empty, text, a number, a boolean, a date, a moment, a duration or an
 | `alternatives` | Other orientations, headings and edges, splits, merges, and leftovers that were nearly a table, closest first. Each names the tables that it `replaces`, and has the `pins` to add to yours to get it. |
 
 A `Pin` can also fix the `orientation` and the `heading_depth`. It's a whole table, unless you set `may_join`. The cells around a pin are read afresh, so other tables may change too, unless it `is_local`. A local pin just takes the place of the pieces that it overlaps, and any cells of theirs outside it are left over. An alternative's pins are local, so taking one changes only the tables that it `replaces`. If you save pins, save that field with them.
+
+## Rows to load and sum
+A table's body has its totals and sections' names in it, so summing a field of it counts some figures twice. `classify` gives one `Records` for each table of a reading, in the same order.
+
+```stet
+import local/sheet_tables { Cell, Correction, classify, classify_with_corrections, find }
+
+fn main() {
+  grid: List<List<Cell>> = [
+    [:text("Spring accounts")],
+    [:text("Item"), :text("Euros")],
+    [:text("Costs")],
+    [:text("Rent"), :number(3.0)],
+    [:text("Wages"), :number(20.0)],
+    [:text("Total costs"), :number(24.0)],
+    [:text("With tax"), :number(28.0)],
+  ]
+
+  reading = find(grid)
+  records = classify(reading)[0]
+  row = records.rows[0]
+  Console.print("{row.cells[0]}, record {row.record}")  // Rent, record 1
+  Console.print("{row.section?.value else :empty}")  // Costs
+  Console.print("{row.titles.value[0]}")  // Spring accounts
+
+  total = records.totals[0]
+  Console.print("{records.covered_by(total).map(each => each.record)}")  // [1, 2]
+  for wrong in total.mismatches {
+    Console.print("{wrong.figure} against {wrong.sum}")  // 24 against 23
+  }
+
+  // Nothing shows that "With tax" is a total, so it's one of three rows until it's corrected.
+  correction = Correction { table: 0, record: 4, role: :total }
+  Console.print("{classify_with_corrections(reading, [correction])[0].rows.size}")  // 2
+}
+```
+
+| In a `Records` | What it holds |
+|-|-|
+| `roles` | `:data`, `:section_name` or `:total`, for each record of the body. |
+| `rows` | The data records. Each has its `cells`, its number in the body as `record`, its `section` if it has one, and its piece's `titles`. Rows share those last two, so read them by `.value`. |
+| `totals` | Each has its `record`, and the `mismatches` among its figures, with the `field`, the `figure` and the `sum`. `covered_by(total)` gives the rows that it covers. |
+
+Tables, records and fields count from 0. A correction names a record by its number in one reading, so look at your corrections again if the sheet or the pins change. One for a record that doesn't exist is refused.
+
+A label is a text whose first or last word is "total", "totals" or "subtotal". A record that starts with one is a total if it has a number, duration or error, unless that leaves the table no data. A record with a label further along, or just numbers after a blank first field, is a total only if it adds up. A total covers the data from the top of a piece, a section's name or an earlier total, whichever agrees best. A figure agrees if it's less than 0.005 from the exact sum. NOTES.md has the rules in full. They're guesses, so correct a role where they're wrong:
+- "Net profit", "Sum", "Sub-total" and totals in other languages are data, and so are counted twice. So is a total that doesn't start with a label, if it's wrong or covers a single record.
+- "Total Recall" is a total, though it will likely disagree. So is a record that happens to equal the sum of two or more above it, if it has a later label, or just numbers after a blank first field.
+- A record with just its first field names a section if it's first, or under a total or a blank row, though its values may only be missing. Elsewhere a section's name is data, unless the first record is one too.
+- Sections don't nest, and only a total whose label contains the name ends one. So "Net profit" is still in "Costs" after a plain "Total".
+- Totals are only checked as sums of numbers. An average, a percentage or a sum of rounded figures may disagree, and durations aren't checked. Above about ten trillion, so may a sum that the sheet itself rounded.
+- A total that heads its group is checked against the data above it, or the whole table if there's none. One whose run starts more than 50 starts back, and not at the table's top, is checked against another run.
+
+Titles are the leftovers just above a piece, in its columns, and can't be corrected. A title is missed if it's more than two blank rows up, above a gap in the titles, or beside the piece's columns. A footnote that's just above a piece is taken for its title, unless it's a page number or starts with "Source:", "Note:" or "*". A piece with no titles takes those of the piece before, and a merged title comes back once for each of its cells.
 
 ## How it decides
 It finds the blocks of touching cells, cuts off their titles and notes, cuts them again where a heading restarts, and carries tables over small gaps. Each way of reading a region then gets a score: up to 35 points for consistent types, 20 for its heading, 15 for blank margins, 15 for its shape and 5 for being full. A heading that another region repeats closes three quarters of the gap to 100. A table needs 50, and an alternative trails by at most 8.
@@ -91,7 +145,7 @@ These are guesses, so let a person see the alternatives where it matters. These 
 
 The few words that it knows, such as "n/a" and "Page 2", are English.
 
-A million cells take one to four seconds, or ten to thirty if thousands of tables or spacers share each row. A sheet is read again if it has a spacer, or if a year in it looks like a title or a section's name and turns out not to be one.
+A million cells take one to four seconds, or ten to thirty if thousands of tables or spacers share each row. A sheet is read again if it has a spacer, or if a year in it looks like a title or a section's name and turns out not to be one. `classify` takes a quarter of a second for a million cells, or up to two seconds if half of the records are totals.
 
 ## What's proved
 Every call of `find` and `find_with_pins` ends. For every one that returns, and doesn't panic:
@@ -106,7 +160,17 @@ Every call of `find` and `find_with_pins` ends. For every one that returns, and 
 
 The proofs stop short of the search's guesses. They would still hold if it chose the wrong bounds, orientations or headings, took a repeated heading for a record, or left every unpinned cell over. They also take for granted which cells are empty, and which labels are the same.
 
+Every call of `classify` and `classify_with_corrections` ends too. For every one that returns:
+- Each record has one role. The rows are exactly the data records, each once and in order, with their own cells.
+- Each record whose role is a total is among the totals, and no other is. It covers only rows of data, and its mismatches are just the figures that those rows don't add up to.
+- A corrected record has the role that it was last given. Corrections are refused exactly when one names a record that doesn't exist.
+- Moving a reading, as empty margins do, changes nothing in the result.
+
+Those proofs would still hold if it guessed the wrong roles, runs, sections or titles. They take for granted which texts are labels, each number's decimal value, and that the tolerance is 0.005.
+
 ## What's only tested
+- Which roles it guesses, which run a total covers, the order of totals, the `sum` in a mismatch, and each row's section and titles. Those are tried on examples, and against a plain model on drawn statements, messy sheets and noise.
+- That numbers are added as the decimals that they print as, however large or small.
 - That it finds the tables a person would, by examples and by tables planted in random sheets.
 - That it finds each repeat of a heading and of the first page's title, and that totals, missing values, copies of a record and records worded like notes stay in their table, on drawn tables.
 - That a title that touches its table is left over however many lines it has, on drawn tables.
@@ -124,7 +188,7 @@ The proofs stop short of the search's guesses. They would still hold if it chose
 - That white space is empty, and that labels are the same just if they differ only in case and spacing.
 - That margins don't matter to a wholly empty grid.
 - That a refusal names the right pins, and that a local pin leaves the rest of the sheet alone.
-- That time grows in step with the sheet, on large sheets of over twenty shapes.
+- That time grows in step with the sheet, on large sheets of over thirty shapes.
 
 ## What's checked at run time
 It isn't proved that a call never panics. The indexes, sizes and sums that the compiler couldn't prove safe keep a guard, and `stet review --guards` lists them. Most are sums of coordinates or scores. No test makes one fail, with noise, arbitrary values or pins at the largest row and column. That list also has the loop in search/blocks.stet, since only `stet prove` searches long enough to show that it ends.
