@@ -1,8 +1,7 @@
 # Notes
 
 ## Open questions
-1. Should a total's label have to contain a section's name as whole words? Today any part of it will do, so "Subtotal" ends a section named "A", and "Total income" doesn't end one named "Income:".
-2. Should a start count among the nearest 50 if it gives no run of its own? Today each one does, even a total straight above, and the top of a piece and a name in its first record are two.
+1. Should any number be able to name a group? Today it can, since a quantity looks just like an order's number. So `||5` under `Nuts|4|8` gets both "Nuts" and the 4, and a sum of that field over the rows counts the 4 twice unless it skips the cells that were filled in.
 
 ## Rules that must always hold
 1. None of my cells is lost or counted twice: each nonempty cell is in exactly one table, or else in the leftovers.
@@ -21,6 +20,8 @@
 14. Every record has exactly one role, and my rows are exactly the data records, each once and in order.
 15. A total covers only data, and a figure is said to agree just if those records add up to it.
 16. A record has the role that I set for it. Corrections are refused only if one names a record that doesn't exist.
+17. Only blanks are filled, and nothing that I typed is changed.
+18. A name that's filled in is one that an earlier row of the same table has in that field.
 
 ## Other rules
 - A cell that holds only white space is empty.
@@ -68,10 +69,17 @@
 - A label is a text whose first or last word is "total", "totals" or "subtotal", in any case. A colon parts words as a space does. A record's figures are its numbers after its first label, or all of them if it has none.
 - A record is a total if its first filled cell is a label, and it has a number, duration or error. It's also one if its label comes later, or it has only numbers after a blank first field, provided that it has figures, and they all agree with one run of two or more records.
 - If that leaves a table no data, its totals are data, apart from any that I set. Its sections' names stay as they were.
-- A run is the data from a start down to the total, across pieces, and is never empty. A start is the top of a piece, a section's name or an earlier total. The nearest 50 are tried, and the table's top.
+- A run is the data from a start down to the total, across pieces, and is never empty. A start is the top of a piece, a section's name or an earlier total. The nearest 50 are tried, and the table's top. Every start counts among the 50, even one that gives no run of its own.
 - A figure agrees if it's less than 0.005 from the sum of the run's numbers in that field. Numbers are added exactly, as the decimals that they print as. Nothing agrees with an infinity or NaN, or is near one.
 - A total covers the run that agrees in most fields, or if none agrees in any, the run that's nearest in its first figure. Ties go to the shortest, as does a total with no figures. With no data above it, it covers all the data below, which is none if I've left the table none.
-- A data record's section is the nearest name above it, even in an earlier piece. A total whose label contains that name, apart from case and spacing, ends the section, and no earlier one resumes.
+- A data record's section is the nearest name above it, even in an earlier piece. A total ends the section if its label has that name, apart from case and spacing, with no letter or digit touching either end. An accent is part of its letter, and a colon that closes the name isn't part of the name. No earlier section resumes.
 - A piece's titles are the leftovers within its columns, in the nearest unbroken stack of rows above its bounds, if at most two blank rows lie between. A row that another table reaches within those columns ends the search, even if it has leftovers too.
 - Page numbers, and texts that start with "Source:", "Note:" or "*" in any case, hold a stack together but aren't titles. A piece that's left with none takes those of the piece before.
 - I may make any record a section's name, in any table. Its first filled cell is then the name. If I set a record's role twice, the later one holds.
+
+### Names of groups
+- Each blank before a row's first filled cell gets the name that the row before has in that field, whether its own or filled in, even from an earlier piece. If there's none, it stays blank. The row before is the nearest data record above.
+- Any text, date or number is a name, and keeps its type. A moment counts as a date, and "n/a" as a text. A boolean, a duration or an error is no name.
+- A section's name ends every group. A total ends the groups in its first label's field and in later fields. One with no label ends none, even if I made it a total and it says "North sum".
+- Nothing is filled into a row that starts with a text where the row before has a number, even if that number was filled in, or a total lies between them.
+- Names are only filled into rows. Roles are guessed, and totals checked, from the cells that I typed.
