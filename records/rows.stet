@@ -1,10 +1,9 @@
 // Lists a table's data records, each with its section and titles.
 
 import ../core/cell { Cell }
-import ../core/label { folded }
 import ./roles { Role }
 import ./titles { Titles }
-import ./wording { is_total_of, name_in }
+import ./wording { is_total_of, name_in, section_key }
 
 pub data Row {
   cells: List<Cell>,
@@ -36,16 +35,16 @@ pub fn rows_of(body: [List<Cell>], roles: [Role], titles: [Titles]) -> List<Row>
   proved require roles.size == body.size
   claim are_rows_of(result, body, roles)
 
-  var rows = List<Row>(), section: Frozen<Cell>? = none, folded_name = ""
+  var rows = List<Row>(), section: Frozen<Cell>? = none, key = ""
   for record, cells in body {
     match roles[record] {
       :data => rows.push(Row { cells, record, section, titles: titles[record] })
       :section_name => {
         name = name_in(cells)
-        folded_name = folded("{name}")
+        key = section_key(name)
         section = Frozen.of(name)
       }
-      :total => if is_total_of(cells, folded_name) { section = none }
+      :total => if section is not none and is_total_of(cells, key) { section = none }
     }
   }
 

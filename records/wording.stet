@@ -1,5 +1,6 @@
 // What a record's own cells say about its role.
 
+import unicode
 import ../core/cell { Cell }
 import ../core/label { folded }
 import ../search/mark { is_year_number }
@@ -77,9 +78,29 @@ pub fn name_in(record: [Cell]) -> Cell {
   record.first_where(cell => not cell.is_empty()) else panic("no record is wholly blank")
 }
 
-// Whether a total's label contains `name`, which is already folded.
-pub fn is_total_of(record: [Cell], name: Str) -> Bool {
-  find_label(record) is some(field) and folded("{record[field]}").contains(name)
+// Returns what `is_total_of` looks for, so that a long name is only prepared once.
+pub fn section_key(name: Cell) -> Text { with_edges(folded("{name}").trim_suffix(":").trim_end()) }
+
+// Whether a total's label has a section's name, with no letter or digit touching either end.
+pub fn is_total_of(record: [Cell], key: Str) -> Bool {
+  find_label(record) is some(field) and with_edges(folded("{record[field]}")).contains(key)
+}
+
+// Puts a line break, which no folded text has, at each end and around all but letters and digits.
+// One search then finds a name that nothing touches. Trying each match could take quadratic time.
+fn with_edges(text: Str) -> Text {
+  var edged = "\n"
+  for char in text.chars {
+    if is_part_of_word(char) { edged.push_char(char) } else { edged.add("\n{char}\n") }
+  }
+
+  edged + "\n"
+}
+
+fn is_part_of_word(char: Char) -> Bool {
+  unicode.is_letter(char)
+    or unicode.is_digit(char)
+    or unicode.category(char) is :nonspacing_mark | :spacing_mark
 }
 
 expect is_label(:text(each("Total", "TOTALS:", " subtotal\u{a0}A", "Total: UK", "Grand total :")))

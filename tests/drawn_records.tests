@@ -15,7 +15,7 @@ const numbers: List<Text> = ["0", "1", "1", "2", "3", "-1", "0.004", "1.005", ""
 const lines: List<Text> = [
   "Nuts|N|N", "Pins|N|N", "Nuts|N|N", "2025|N|N", "|N|N", "||N", "Total|N|N", "SUBTOTAL:||N",
   "Total north|N|N", "2025 totals|N|N", "2025|Total|N", "|Total|N", "Total|#REF!", "Total", "North",
-  "South", "2025", "17", "",
+  "South", "2025", "17", "", "North:", "Sub", "Total northern|N|N", "Total 20250|N|N",
 ]
 
 const titles: List<Text> = ["", "", "Acme", "|2026", "Page 1", "* Draft", "|||Aside"]

@@ -169,9 +169,18 @@ fn section(above: [Entry]) -> Frozen<Cell>? {
   is_ended = above[at..].any(
     entry => entry.role is :total
       and entry.cells.first_where(is_label) is some(label)
-      and "{label}".lower_ascii().contains("{name}".trim().lower_ascii())
+      and has_name("{label}".lower_ascii(), "{name}".trim().trim_suffix(":").trim().lower_ascii())
   )
   if is_ended { none } else { Frozen.of(name) }
+}
+
+fn has_name(label: Str, name: Str) -> Bool {
+  between(0, label.size + 1).any(
+    at => label[at..].starts_with(name)
+      and not [at - 1, at + name.size].any(
+        edge => label.get(edge) is some(byte) and (byte.is_letter() or byte.is_digit())
+      )
+  )
 }
 
 fn own_titles(reading: Reading, piece: Bounds) -> List<Cell> {
