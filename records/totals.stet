@@ -38,8 +38,13 @@ spec fn Total.checks(self, cells: [Cell], data: [List<Cell>]) -> Bool {
     }
 }
 
+// The rows' records as they were typed, since a number that's filled in is no figure to add.
+spec fn data_of(rows: [Row], body: [List<Cell>]) -> [List<Cell>] {
+  rows.map(row => body.get(row.record) else [])
+}
+
 pub spec fn are_totals_of(totals: [Total], body: [List<Cell>], roles: [Role], rows: [Row]) -> Bool {
-  data = rows.map(row => row.cells)
+  data = data_of(rows, body)
   (every total in totals {
     total.record < body.size
       and total.record < roles.size
@@ -56,7 +61,7 @@ pub fn totals_of(body: [List<Cell>], roles: [Role], places: [Place], rows: [Row]
   claim are_totals_of(result, body, roles, rows)
 
   if not roles.has(:total) { return [] }
-  spec data = rows.map(row => row.cells)
+  spec data = data_of(rows, body)
   var runs = Runs.new(body[0].size), leading = List<Size>(), totals = List<Total>()
   for record, cells in body {
     invariant runs.is_of(data)
@@ -81,7 +86,11 @@ pub fn totals_of(body: [List<Cell>], roles: [Role], places: [Place], rows: [Row]
       }
     }
 
-    if roles[record] is :data { runs.add_data(rows[runs.rows()].cells) } else { runs.add_start() }
+    if roles[record] is :data {
+      runs.add_data(body[rows[runs.rows()].record])
+    } else {
+      runs.add_start()
+    }
   }
 
   // Those with no data above them cover all of it.

@@ -1,17 +1,8 @@
 // Roles that the caller sets.
 
-import sheet_tables { Correction, CorrectionError, Role, classify_with_corrections, find }
+import sheet_tables { Correction, CorrectionError, classify_with_corrections, find }
 import ./helpers { sheet }
-import ./statements { Statement, films, profit }
-
-fn corrected(drawing: Str, roles: [(Int, Role)]) -> Statement {
-  reading = find(sheet(drawing))
-  corrections = roles.map(((record, role)) => Correction { table: 0, record, role })
-  Statement {
-    table: reading.tables[0],
-    records: classify_with_corrections(reading, corrections)[0],
-  }
-}
+import ./statements { corrected, films, profit }
 
 test "a record that's made a total is no row" {
   expect corrected(profit, [(8, :total)]).rows() == [5, 6, 10, 11]

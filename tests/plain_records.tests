@@ -1,5 +1,5 @@
-// A slow, plain model of roles, totals, sections and titles, which shares no code with the package.
-// It's for sheets of ASCII text, whose numbers are whole thousandths.
+// A slow, plain model of roles, totals, groups, sections and titles, which shares no code with the
+// package. It's for sheets of ASCII text, whose numbers are whole thousandths.
 
 import sheet_tables {
   Bounds, Cell, Correction, Mismatch, Position, Reading, Records, Role, Row, Table, Total,
@@ -19,8 +19,11 @@ pub fn plain_records(reading: Reading, table: Size, corrections: [Correction]) -
         .map(piece => own_titles(reading, piece))
         .last_where(each => not each.is_empty())
       else []
+    fields = List<Size>.filled_by(entry.cells.size, field => field)
+    names = fields.map(field => group_name(entries, rows, record, field))
     rows.push(Row {
-      cells: entry.cells,
+      cells: fields.map(field => names[field] else entry.cells[field]),
+      filled_fields: fields.filter(field => names[field] is not none),
       record,
       section: section(entries[..record]),
       titles: Frozen.of(titles),
@@ -161,6 +164,24 @@ fn checked(entries: [Entry], record: Size) -> Total {
 
   first_row = data_between(entries, 0, covered.first() else 0).size
   Total { record, first_row, end_row: first_row + covered.size, mismatches }
+}
+
+// Returns the name that's filled into a field of a record, given the rows above it.
+fn group_name(entries: [Entry], above: [Row], record: Size, field: Size) -> Cell? {
+  before = try above.last()
+  cells = entries[record].cells
+  is_leading = filled(cells[..field + 1]).is_empty()
+  is_name = before.cells[field] is :text(_) | :date(_) | :moment(_) | :number(_)
+  is_ended = entries[before.record..record].any(
+    entry => entry.role is :section_name
+      or (entry.role is :total and entry.cells[..field + 1].any(is_label))
+  )
+  is_aside = between(0, cells.size).any(
+    at => filled(cells[..at]).is_empty()
+      and cells[at] is :text(_)
+      and before.cells[at] is :number(_)
+  )
+  if is_leading and is_name and not is_ended and not is_aside { before.cells[field] } else { none }
 }
 
 fn section(above: [Entry]) -> Frozen<Cell>? {

@@ -10,7 +10,7 @@ test "the rows leave out the totals, and the body keeps them" {
   found = statement(regions)
   expect found.roles() == "ddtddtt"
   expect drawn(found.records.rows.map(row => row.cells))
-    == "North|Oslo|4; |Bergen|5; South|Rome|3; |Bari|7"
+    == "North|Oslo|4; North|Bergen|5; South|Rome|3; South|Bari|7"
   expect found.records.rows.map(row => row.record) == [0, 1, 3, 4]
   expect found.table.body.size == 7
 }

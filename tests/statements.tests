@@ -1,6 +1,8 @@
 // Sheets with totals and sections, and a way to name their records by their place in the sheet.
 
-import sheet_tables { Cell, Records, Table, classify, find }
+import sheet_tables {
+  Cell, Correction, Records, Role, Table, classify, classify_with_corrections, find,
+}
 import ./helpers { sheet }
 
 pub const regions = "Region|Town|Sales; North|Oslo|4; |Bergen|5; North total||9; South|Rome|3;"
@@ -21,6 +23,16 @@ pub fn statement(drawing: Str) -> Statement {
   reading = find(sheet(drawing))
   [table] = reading.tables else panic("this isn't one table")
   Statement { table, records: classify(reading)[0] }
+}
+
+// Reads a sheet's first table, with roles set for some of its records.
+pub fn corrected(drawing: Str, roles: [(Int, Role)]) -> Statement {
+  reading = find(sheet(drawing))
+  corrections = roles.map(((record, role)) => Correction { table: 0, record, role })
+  Statement {
+    table: reading.tables[0],
+    records: classify_with_corrections(reading, corrections)[0],
+  }
 }
 
 // Gives a record's row in the sheet, from 1, or its column if the table runs across.
