@@ -1,4 +1,4 @@
-// Compares roles, rows and totals with the plain model's, on drawn statements and messy sheets.
+// Compares roles, rows and totals with the plain model's, on statements, pivots and messy sheets.
 
 import random { Rng }
 import sheet_tables {
@@ -12,41 +12,52 @@ import ./plain_records { plain_records }
 // `N` stands for a number. There are so few that totals often agree, or tie.
 const numbers: List<Text> = ["0", "1", "1", "2", "3", "-1", "0.004", "1.005", ""]
 
-const lines: List<Text> = [
+const statement_lines: List<Text> = [
   "Nuts|N|N", "Pins|N|N", "Nuts|N|N", "2025|N|N", "|N|N", "||N", "Total|N|N", "SUBTOTAL:||N",
   "Total north|N|N", "2025 totals|N|N", "2025|Total|N", "|Total|N", "Total|#REF!", "Total", "North",
   "South", "2025", "17", "", "North:", "Sub", "Total northern|N|N", "Total 20250|N|N",
 ]
 
+// `G` stands for any of these, whether or not it can name a group.
+const groups: List<Text> = ["North", "Oslo", "n/a", "1", "2025", "2026-01-02", "true", "#REF!", ""]
+
+const pivot_lines: List<Text> = [
+  "G|G|G|N", "G|G|G|N", "|G|G|N", "|G|G|N", "||G|N", "||G|N", "|||N", "|||G", "Total|||N",
+  "|Total||N", "||Total|N", "G|Total|Total|N", "G", "",
+]
+
 const titles: List<Text> = ["", "", "Acme", "|2026", "Page 1", "* Draft", "|||Aside"]
 
 // Draws one table in pinned pieces. Some have well over 50 starts.
-fn drawn_statement(edit rng: Rng) -> Reading {
+fn drawn_table(edit rng: Rng, heading: Str, lines: [Text]) -> Reading {
+  width = heading.split('|').count()
   var drawing = List<Text>(), pins = List<Pin>()
   most_records = if rng.below(10) == 0 { 120 } else { 10 }
   for _ in 0..1 + rng.below(3) {
     for _ in 0..rng.below(5) { drawing.push(pick(edit rng, titles)) }
     top = drawing.size
-    drawing.push("Item|In|Out")
+    drawing.push(heading)
     for _ in 0..rng.below(most_records) {
       line = pick(edit rng, lines)
-      drawing.push(
-        line.split('|')
-          .map(cell => if cell == "N" { pick(edit rng, numbers) } else { cell })
-          .join("|")
-      )
+      cells = line.split('|').map(cell => match cell {
+        "N" => pick(edit rng, numbers)
+        "G" => pick(edit rng, groups)
+        else => cell
+      })
+
+      drawing.push(cells.join("|"))
     }
 
-    bounds = Bounds { top, left: 0, bottom: drawing.size, right: 3 }
+    bounds = Bounds { top, left: 0, bottom: drawing.size, right: width }
     pins.push(Pin { bounds, orientation: :down, heading_depth: 1, may_join: true })
   }
 
   grid = sheet(drawing.join(";"))
   if rng.below(4) > 0 { return find_with_pins(grid, pins) }
-  turned = List.filled_by(4, column => grid.map(cells => cells.get(column) else :empty))
+  turned = List.filled_by(width + 1, column => grid.map(cells => cells.get(column) else :empty))
   find_with_pins(turned, pins.map(pin => Pin {
     ..pin,
-    bounds: Bounds { top: 0, left: pin.bounds.top, bottom: 3, right: pin.bounds.bottom },
+    bounds: Bounds { top: 0, left: pin.bounds.top, bottom: width, right: pin.bounds.bottom },
     orientation: :across,
   }))
 }
@@ -76,7 +87,13 @@ fn expect_as_modeled(edit rng: Rng, reading: Reading) {
 
 test "statements are read as the model reads them, wherever they lie" (seed: u64) {
   var rng = random.new(seed)
-  reading = drawn_statement(edit rng)
+  reading = drawn_table(edit rng, "Item|In|Out", statement_lines)
+  expect_as_modeled(edit rng, reading)
+}
+
+test "so are pivots" (seed: u64) {
+  var rng = random.new(seed)
+  reading = drawn_table(edit rng, "Region|Town|Item|Sales", pivot_lines)
   expect_as_modeled(edit rng, reading)
 }
 
