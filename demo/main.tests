@@ -25,4 +25,19 @@ test "the accounts have five rows, and a total that disagrees" {
     """)
 }
 
+const pivot: [u8] = embed "pivot.csv"
+
+test "a pivot's rows have their groups' names" {
+  lines = report(find(read_grid(pivot.utf8_lossy())))
+  expect lines.contains("""
+    Rows of table 1:
+    Record  Titles  Section  Region  Town    Item  Sales
+    1                        North   Oslo    Nuts  4
+    2                        North   Oslo    Pins  5
+    4                        North   Bergen  Nuts  2
+    5                        North   Bergen  Pins  1
+    7                        South   Rome    Nuts  3
+    """)
+}
+
 expect cell_name(Position { row: 9, column: 26 }) == "AA10"
