@@ -46,6 +46,23 @@ fn main() {
     record(:text(if at % 2 == 1 { "Nuts" } else { "Total" }), one)
   })
 
+  timer.check("a label that nearly has its section's name", 199_998, 0, at => match at {
+    0 => record(:text("a".repeat(500_000)), :empty)
+    2 => record(:text("Total " + "a".repeat(1_000_000)), one)
+    else => record(:text("Nuts"), one)
+  })
+
+  names: List<Cell> = [:text("North"), :number(2025.0), :text("Oslo")]
+  blanks = List.filled(names.size, Cell.empty)
+  timer.check("one group, with totals inside it", 100_000, 0, at => {
+    (if at == 0 { names } else { blanks })
+      + [:text(if at % 2 == 0 { "Nuts" } else { "Total" }), one]
+  }, filled: 3 * 99_999)
+
+  timer.check("one group of all the records", records, 0, at => {
+    (if at == 0 { names } else { blanks }) + [:text("Nuts"), one]
+  }, filled: 3 * 199_999)
+
   corrections =
     List.filled_by(records / 2, at => Correction { table: 0, record: 2 * at + 1, role: :total })
   timer.check("100,000 corrections", 100_000, 0, _ => record(:text("Nuts"), one), corrections)
@@ -58,7 +75,7 @@ const slowest_ratio = 100
 
 type Timer { first: Duration? = none }
 
-// `wrong` is how many totals should disagree.
+// `wrong` is how many totals should disagree, and `filled` how many cells should be filled in.
 fn Timer.check(
   edit self,
   name: Str,
@@ -66,6 +83,7 @@ fn Timer.check(
   wrong: Int,
   record_at: fn(Int) -> List<Cell>,
   corrections: [Correction] = [],
+  filled: Int = 0,
 ) {
   bounds = Bounds { top: 0, left: 0, bottom: records, right: fields }
   pin = Pin { bounds, orientation: :down, heading_depth: 0 }
@@ -79,6 +97,7 @@ fn Timer.check(
   @first = first
   if time > first * slowest_ratio { panic("this table is too slow") }
   if found.rows.size != rows
+      or found.rows.sum(row => row.filled_fields.size) != filled
       or found.totals.count(total => not total.mismatches.is_empty()) != wrong {
     panic("the counts are wrong")
   }
