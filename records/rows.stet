@@ -1,7 +1,7 @@
 // Lists a table's data records, each with its groups' names, its section and its titles.
 
 import ../core/cell { Cell }
-import ./groups { fields_to_fill }
+import ./groups { fields_to_fill, is_under_name, stays_open }
 import ./roles { Role }
 import ./titles { Titles }
 import ./wording { find_label, is_total_of, name_in, section_key }
@@ -42,13 +42,59 @@ pub spec fn are_rows_of(rows: [Row], body: [List<Cell>], roles: [Role]) -> Bool 
     }
 }
 
+// It's given just those names of the row `before` whose groups no record between them ends.
+spec fn Row.follows(self, before: Row, body: [List<Cell>], roles: [Role]) -> Bool {
+  @record < body.size and every field: Size {
+    is_open = stays_open(body, roles, before.record + 1, @record, field)
+    @filled_fields.has(field) == (is_open and is_under_name(body[@record], before.cells, field))
+      and (not @filled_fields.has(field) or @has_cell_of(before, field))
+  }
+}
+
+spec fn Row.has_cell_of(self, other: Row, field: Size) -> Bool {
+  field < @cells.size and field < other.cells.size and identical(@cells[field], other.cells[field])
+}
+
+pub spec fn are_filled_in(rows: [Row], body: [List<Cell>], roles: [Role]) -> Bool {
+  (rows.size == 0 or rows[0].filled_fields.size == 0)
+    and every at in 1..rows.size { rows[at].follows(rows[at - 1], body, roles) }
+}
+
+// Each name that's filled in was typed in that field of an earlier row.
+pub spec fn invent_no_names(rows: [Row]) -> Bool {
+  every at, row in rows {
+    every field in row.filled_fields {
+      any earlier in 0..at {
+        row.has_cell_of(rows[earlier], field) and not rows[earlier].filled_fields.has(field)
+      }
+    }
+  }
+}
+
+proof fn names_are_handed_down(rows: [Row], body: [List<Cell>], roles: [Role]) {
+  require are_filled_in(rows, body, roles)
+  claim invent_no_names(rows)
+
+  if rows.size > 1 { names_are_handed_down(rows[..rows.size - 1], body, roles) }
+}
+
 pub fn rows_of(body: [List<Cell>], roles: [Role], titles: [Titles]) -> List<Row> {
   proved require roles.size == body.size
   claim are_rows_of(result, body, roles)
+  claim are_filled_in(result, body, roles)
+  claim invent_no_names(result)
 
   var rows = List<Row>(), section: Frozen<Cell>? = none, key = ""
   var open_fields: Size = 0
   for record, cells in body {
+    invariant are_filled_in(rows, body, roles)
+    invariant if rows.last() is some(last) {
+      every field: Size {
+        (field < open_fields)
+          == (field < last.cells.size and stays_open(body, roles, last.record + 1, record, field))
+      }
+    }
+
     match roles[record] {
       :data => {
         var row = Row { cells, filled_fields: [], record, section, titles: titles[record] }
@@ -69,10 +115,18 @@ pub fn rows_of(body: [List<Cell>], roles: [Role], titles: [Titles]) -> List<Row>
     }
   }
 
+  proof names_are_handed_down(rows, body, roles)
   rows
 }
 
 fn Row.fill_from(edit self, before: [Cell], open_fields: Size) {
+  claim @keeps(old @cells)
+  claim every field: Size {
+    @filled_fields.has(field) == (field < open_fields and is_under_name(old @cells, before, field))
+  }
+
+  claim every field in @filled_fields { identical(@cells[field], before[field]) }
+
   @filled_fields = fields_to_fill(@cells, before, open_fields)
   for field in @filled_fields { @cells[field] = before[field] }
 }
