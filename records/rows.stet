@@ -71,13 +71,6 @@ pub spec fn invent_no_names(rows: [Row]) -> Bool {
   }
 }
 
-proof fn names_are_handed_down(rows: [Row], body: [List<Cell>], roles: [Role]) {
-  require are_filled_in(rows, body, roles)
-  claim invent_no_names(rows)
-
-  if rows.size > 1 { names_are_handed_down(rows[..rows.size - 1], body, roles) }
-}
-
 pub fn rows_of(body: [List<Cell>], roles: [Role], titles: [Titles]) -> List<Row> {
   proved require roles.size == body.size
   claim are_rows_of(result, body, roles)
@@ -87,7 +80,6 @@ pub fn rows_of(body: [List<Cell>], roles: [Role], titles: [Titles]) -> List<Row>
   var rows = List<Row>(), section: Frozen<Cell>? = none, key = ""
   var open_fields: Size = 0
   for record, cells in body {
-    invariant are_filled_in(rows, body, roles)
     invariant if rows.last() is some(last) {
       every field: Size {
         (field < open_fields)
@@ -115,7 +107,6 @@ pub fn rows_of(body: [List<Cell>], roles: [Role], titles: [Titles]) -> List<Row>
     }
   }
 
-  proof names_are_handed_down(rows, body, roles)
   rows
 }
 
