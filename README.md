@@ -1,5 +1,5 @@
 # sheet_tables
-Finds the separate tables in a loose grid of typed cells. It decides where each one ends, whether its records run down or across, and which lines are its heading, and it joins pieces that repeat the same heading after a break. Titles and footnotes come back as leftovers, and close calls as alternatives. It can then tell each table's data from its totals and sections' names, to give rows that you can load and sum.
+Finds the separate tables in a loose grid of typed cells. It decides where each one ends, whether its records run down or across, and which lines are its heading, and it joins pieces that repeat the same heading after a break. Titles and footnotes come back as leftovers, and close calls as alternatives. It can then tell each table's data from its totals and sections' names, and fill in the names of groups, to give rows that you can load and sum.
 
 Add it to a project with `stet add PATH/TO/THIS/FOLDER local/sheet_tables`.
 
@@ -31,7 +31,7 @@ fn main() {
 }
 ```
 
-demo/main.stet prints the tables in a CSV file, their rows, and the totals that disagree. Build it with `stet build demo/main.stet -o tmp/demo`, and run `tmp/demo demo/sample.csv` or `tmp/demo demo/accounts.csv`.
+demo/main.stet prints the tables in a CSV file, their rows, and the totals that disagree. Build it with `stet build demo/main.stet -o tmp/demo`, and run `tmp/demo demo/sample.csv`, or give it demo/accounts.csv or demo/pivot.csv.
 
 ## What you get
 A `Cell` is empty, text, a number, a boolean, a date, a moment, a duration or an error. Rows may differ in length. Text isn't parsed, so give numbers and dates their types first, as the demo does.
@@ -83,7 +83,7 @@ fn main() {
 | In a `Records` | What it holds |
 |-|-|
 | `roles` | `:data`, `:section_name` or `:total`, for each record of the body. |
-| `rows` | The data records. Each has its `cells`, its number in the body as `record`, its `section` if it has one, and its piece's `titles`. Rows share those last two, so read them by `.value`. |
+| `rows` | The data records. Each has its `cells` with its groups' names filled in, the `filled_fields` that got those names, its number in the body as `record`, its `section` if it has one, and its piece's `titles`. Rows share those last two, so read them by `.value`. |
 | `totals` | Each has its `record`, and the `mismatches` among its figures, with the `field`, the `figure` and the `sum`. `covered_by(total)` gives the rows that it covers. |
 
 Tables, records and fields count from 0. A correction names a record by its number in one reading, so look at your corrections again if the sheet or the pins change. One for a record that doesn't exist is refused.
@@ -92,11 +92,31 @@ A label is a text whose first or last word is "total", "totals" or "subtotal". A
 - "Net profit", "Sum", "Sub-total" and totals in other languages are data, and so are counted twice. So is a total that doesn't start with a label, if it's wrong or covers a single record.
 - "Total Recall" is a total, though it will likely disagree. So is a record that happens to equal the sum of two or more above it, if it has a later label, or just numbers after a blank first field.
 - A record with just its first field names a section if it's first, or under a total or a blank row, though its values may only be missing. Elsewhere a section's name is data, unless the first record is one too.
-- Sections don't nest, and only a total whose label contains the name ends one. So "Net profit" is still in "Costs" after a plain "Total".
+- Sections don't nest, and only a total whose label has the name ends one, with no letter or digit touching it. A colon that closes the name doesn't count. So "Total costs" ends "Costs:", but "Subtotal" doesn't end "A", and "Net profit" is still in "Costs" after a plain "Total".
 - Totals are only checked as sums of numbers. An average, a percentage or a sum of rounded figures may disagree, and durations aren't checked. Above about ten trillion, so may a sum that the sheet itself rounded.
 - A total that heads its group is checked against the data above it, or the whole table if there's none. One whose run starts more than 50 starts back, and not at the table's top, is checked against another run.
 
 Titles are the leftovers just above a piece, in its columns, and can't be corrected. A title is missed if it's more than two blank rows up, above a gap in the titles, or beside the piece's columns. A footnote that's just above a piece is taken for its title, unless it's a page number or starts with "Source:", "Note:" or "*". A piece with no titles takes those of the piece before, and a merged title comes back once for each of its cells.
+
+## Names of groups
+A pivot, a ledger or a merged cell gives a group's name once. In your rows, each blank before the first filled cell gets the text, date, moment or number that the row before has in that field, even across pieces. `filled_fields` lists those cells, and the table's `body` stays as it was typed.
+
+| Record | Row's `cells` | `filled_fields` |
+|-|-|-|
+| North, Oslo, Nuts, 4 | North, Oslo, Nuts, 4 | `[]` |
+| blank, blank, Pins, 5 | North, Oslo, Pins, 5 | `[0, 1]` |
+| blank, Oslo total, blank, 9 | It's a total, so it has no row. | |
+| blank, Bergen, Nuts, 2 | North, Bergen, Nuts, 2 | `[0]` |
+
+A section's name ends every group. A total ends those in its label's field and in later fields, and ends none if it has no label. Nothing is filled into a row that starts with a text where the row before has a number, as "Tax" does under quantities.
+
+The sheet can't settle whether any other leading blank stands for a name, so the rule is that it always does. That has limits:
+- A value that's just missing is filled too. "Online" with no region, straight under North's towns, gets North.
+- A figure looks just like an order's number. So a row of blank, blank, 5 under Nuts, 4, 8 gets "Nuts" and the 4. **When you sum a field of figures, skip the rows that have it in `filled_fields`.** Totals are checked against the typed cells alone.
+- A record that's wrongly taken for a total, as "Total Recall" is, ends its groups until you correct it. One that you make a total ends none unless it has a label.
+- A name that's a text, such as "A17" or "n/a", gets no outer names if it starts a row under a name that's a number.
+
+Each row has its own copy of a name that's filled in, so one of a thousand letters over 200,000 rows takes about 200 MB.
 
 ## How it decides
 It finds the blocks of touching cells, cuts off their titles and notes, cuts them again where a heading restarts, and carries tables over small gaps. Each way of reading a region then gets a score: up to 35 points for consistent types, 20 for its heading, 15 for blank margins, 15 for its shape and 5 for being full. A heading that another region repeats closes three quarters of the gap to 100. A table needs 50, and an alternative trails by at most 8.
@@ -161,15 +181,17 @@ Every call of `find` and `find_with_pins` ends. For every one that returns, and 
 The proofs stop short of the search's guesses. They would still hold if it chose the wrong bounds, orientations or headings, took a repeated heading for a record, or left every unpinned cell over. They also take for granted which cells are empty, and which labels are the same.
 
 Every call of `classify` and `classify_with_corrections` ends too. For every one that returns:
-- Each record has one role. The rows are exactly the data records, each once and in order, with their own cells.
-- Each record whose role is a total is among the totals, and no other is. It covers only rows of data, and its mismatches are just the figures that those rows don't add up to.
+- Each record has one role. The rows are exactly the data records, each once and in order, with their own cells in every field that isn't in `filled_fields`.
+- Only blanks are filled. Each gets a name that was typed in that field of an earlier row of the same table, with its type.
+- A cell is filled just if it's a leading blank, the row before has a name there, no section's name or total between them ends that group, and the row doesn't start with a text under a number. It gets that row's name.
+- Each record whose role is a total is among the totals, and no other is. It covers only rows of data, and its mismatches are just the figures that those rows' typed cells don't add up to.
 - A corrected record has the role that it was last given. Corrections are refused exactly when one names a record that doesn't exist.
 - Moving a reading, as empty margins do, changes nothing in the result.
 
-Those proofs would still hold if it guessed the wrong roles, runs, sections or titles. They take for granted which texts are labels, each number's decimal value, and that the tolerance is 0.005.
+Those proofs would still hold if it guessed the wrong roles, runs, sections or titles. They take for granted which cells are empty, which texts are labels and which of a total's labels ends groups, each number's decimal value, and that the tolerance is 0.005.
 
 ## What's only tested
-- Which roles it guesses, which run a total covers, the order of totals, the `sum` in a mismatch, and each row's section and titles. Those are tried on examples, and against a plain model on drawn statements, messy sheets and noise.
+- Which roles it guesses, which run a total covers, the order of totals and of `filled_fields`, the `sum` in a mismatch, and each row's section and titles. Those are tried on examples, and against a plain model on drawn statements, pivots, messy sheets and noise.
 - That numbers are added as the decimals that they print as, however large or small.
 - That it finds the tables a person would, by examples and by tables planted in random sheets.
 - That it finds each repeat of a heading and of the first page's title, and that totals, missing values, copies of a record and records worded like notes stay in their table, on drawn tables.
