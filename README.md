@@ -171,27 +171,29 @@ A million cells take one to four seconds, or ten to thirty if thousands of table
 Every call of `find` and `find_with_pins` ends. For every one that returns, and doesn't panic:
 - No cell is inside two regions, whether of one table or of two.
 - Every nonempty cell is inside exactly one table's bounds, or else it's listed exactly once in the leftovers, with its own value and position.
-- Each piece lists just the lines and fields that hold something inside its bounds, in order. A table's heading is the sheet's own cells from its first piece, and its body is those of every piece's records, with none lost or repeated. `position` gives the place of each cell of the body. The headings of later pieces aren't returned again, and white space comes back as an empty cell.
-- Joined pieces have the same number of fields, and a heading with the same labels. Two tables that run the same way have the same heading only if a pin keeps one of them apart.
+- Each piece lists just the rows and columns that hold something inside its bounds, in order.
+- A table's heading and body are the sheet's own cells. The heading is its first piece's, and the body has every piece's records, with none lost or repeated. `position` gives the place of each cell of the body. White space comes back as an empty cell.
+- Joined pieces have the same number of fields and the same heading. Two tables that run the same way have the same heading only if a pin keeps one of them apart.
 - Tables are in order of where their highest pieces start, and leftovers in order of their positions, by row and then by column.
 - Each pin comes back as a piece with exactly its bounds, and is a table by itself unless it may join. It has the orientation that was asked for, and the heading depth if it has that many lines.
 - Pins are refused exactly when one covers no cells, starts at a negative row or column, or overlaps another.
 - Adding empty margins to a grid that holds anything, and moving the pins along, changes only the coordinates. That includes the scores and the alternatives.
 
-The proofs stop short of the search's guesses. They would still hold if it chose the wrong bounds, orientations or headings, took a repeated heading for a record, or left every unpinned cell over. They also take for granted which cells are empty, and which labels are the same.
+The proofs stop short of the search's guesses. They would still hold if it chose the wrong bounds, orientations or headings, took a repeated heading for a record, or left every unpinned cell over. They also take for granted which cells are empty, and when two cells of a heading say the same thing.
 
 Every call of `classify` and `classify_with_corrections` ends too. For every one that returns:
 - Each record has one role. The rows are exactly the data records, each once and in order, with their own cells in every field that isn't in `filled_fields`.
 - Only blanks are filled. Each gets a name that was typed in that field of an earlier row of the same table, with its type.
-- A cell is filled just if it's a leading blank, the row before has a name there, no section's name or total between them ends that group, and the row doesn't start with a text under a number. It gets that row's name.
-- Each record whose role is a total is among the totals, and no other is. It covers only rows of data, and its mismatches are just the figures that those rows' typed cells don't add up to.
+- A cell is filled exactly when the rules under "Names of groups" say so, and it gets what the row before has in that field.
+- `totals` has each record whose role is a total, and no other. Each covers only rows of data.
+- A total's mismatches are exactly those of its figures that the rows it covers don't add up to. Its figures are its numbers after its first label, or all of them if it has no label, so a number before the label isn't checked. The sums leave out text, and cells that were filled in.
 - A corrected record has the role that it was last given. Corrections are refused exactly when one names a record that doesn't exist.
 - Moving a reading, as empty margins do, changes nothing in the result.
 
-Those proofs would still hold if it guessed the wrong roles, runs, sections or titles. They take for granted which cells are empty, which texts are labels and which of a total's labels ends groups, each number's decimal value, and that the tolerance is 0.005.
+Those proofs would still hold if it guessed the wrong roles, sections or titles, or had a total cover the wrong rows. So a mismatch may come from a wrong guess, and a name that's filled in may not be that row's group. They take for granted which cells are empty, where a total's first label is, each number's decimal value, and that the tolerance is 0.005.
 
 ## What's only tested
-- Which roles it guesses, which run a total covers, the order of totals and of `filled_fields`, the `sum` in a mismatch, and each row's section and titles. Those are tried on examples, and against a plain model on drawn statements, pivots, messy sheets and noise.
+- Which roles it guesses, which rows a total covers and that `covered_by` returns those, the order of totals and of `filled_fields`, the `sum` in a mismatch, and each row's section and titles. Those are tried on examples, and against a plain model on drawn statements, pivots, messy sheets and noise.
 - That numbers are added as the decimals that they print as, however large or small.
 - That it finds the tables a person would, by examples and by tables planted in random sheets.
 - That it finds each repeat of a heading and of the first page's title, and that totals, missing values, copies of a record and records worded like notes stay in their table, on drawn tables.
@@ -207,7 +209,7 @@ Those proofs would still hold if it guessed the wrong roles, runs, sections or t
 - That a column of five texts or more is a table or is offered as one, however it's worded, on drawn columns.
 - That an alternative's pins are accepted, and that taking it changes just the tables that it `replaces`.
 - That a table's pieces are in page order, that the closest alternative is first, and what `names()` gives.
-- That white space is empty, and that labels are the same just if they differ only in case and spacing.
+- That white space is empty, and that texts in a heading say the same thing just if they differ only in case and spacing.
 - That margins don't matter to a wholly empty grid.
 - That a refusal names the right pins, and that a local pin leaves the rest of the sheet alone.
 - That time grows in step with the sheet, on large sheets of over thirty shapes.
