@@ -108,3 +108,29 @@ test "a number that's filled in isn't added to a total" {
   expect cells(found.records) == sheet("Pins|3|15; Nuts|4|8; Nuts|4|5")
   expect found.totals() == ["5 covers 2 3 4"]
 }
+
+test "an amount isn't copied into the day's next record" {
+  bank = "Date|Out|In|Balance; 2026-01-02|20||80; ||50|130; 2026-01-05|40||90"
+  expect rows(bank + each("", "; Total|60|50|"))
+    == sheet("2026-01-02|20||80; 2026-01-02||50|130; 2026-01-05|40||90")
+  expect statement(bank + "; Total|60|50|").totals() == ["5 covers 2 3 4"]
+  expect rows("Region|Town|Sales|Note; North|Oslo|4|; |||late; |Bergen|5|")[1]
+    == sheet("North|Oslo||late")[0]
+}
+
+test "no number is filled into a field where a total has a figure" {
+  bank = "Date|Out|Payee|In; 2026-01-02|20|Shop|; ||Refund|50; 2026-01-05|40|Fuel|; Total|60||50"
+  expect rows(bank)[1] == sheet("2026-01-02||Refund|50")[0]
+  expect rows("Item|Cost|Tax; Rent|2000|4; ||5; Total|2000|9")[1] == sheet("Rent||5")[0]
+}
+
+test "a number in a later field names a group before a text or a date, or among years" {
+  expect rows(
+    "Customer|Order|Item|Qty; Acme|1041|Nuts|4; ||Pins|5; |1042|Tacks|2; Bolt|1043|Nuts|7"
+  ) == sheet("Acme|1041|Nuts|4; Acme|1041|Pins|5; Acme|1042|Tacks|2; Bolt|1043|Nuts|7")
+  expect rows("Customer|Order|Sent|Qty; Acme|1041|2026-01-02|4; ||2026-01-05|5")[1]
+    == sheet("Acme|1041|2026-01-05|5")[0]
+  years = "Region|Year|Quarter|Sales; North|2025|1|40; ||2|50; |2026|1|30; South|2025|1|70"
+  expect rows(years)[1] == sheet("North|2025|2|50")[0]
+  expect rows(years.replace("2026", "26"))[1] == sheet("North||2|50")[0]
+}
