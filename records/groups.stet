@@ -2,7 +2,7 @@
 
 import ../core/cell { Cell }
 import ./roles { Role }
-import ./wording { find_label }
+import ./wording { find_label, has_figure }
 
 // The field is a leading blank under a name, and the record doesn't start with text under a number.
 pub spec fn is_under_name(record: [Cell], before: [Cell], field: Int) -> Bool {
@@ -19,6 +19,11 @@ pub spec fn is_under_name(record: [Cell], before: [Cell], field: Int) -> Bool {
         and not record[start].is_empty()
         and not (record[start] is :text(_) and before.get(start) is some(:number(_)))
     }
+}
+
+// One of the table's totals has a figure in the field.
+pub spec fn is_totaled(body: [List<Cell>], roles: [Role], field: Int) -> Bool {
+  any record, cells in body { roles.get(record) == :total and has_figure(cells, field) }
 }
 
 // No record from `start` up to `end` ends the field's group.

@@ -4,7 +4,7 @@ import ../core/reading { Reading }
 import ../core/table { Table }
 import ./correction { Correction, are_within, is_last_word, set_roles }
 import ./roles { Role, places_of, roles_of }
-import ./rows { Row, are_filled_in, are_rows_of, invent_no_names, rows_of }
+import ./rows { Row, are_filled_in, are_rows_of, invent_no_names, repeat_no_amounts, rows_of }
 import ./titles { Page }
 import ./totals { Total, are_totals_of, totals_of }
 
@@ -24,6 +24,7 @@ pub spec fn Records.is_read_from(self, table: Table) -> Bool {
     and are_rows_of(@rows, table.body, @roles)
     and are_filled_in(@rows, table.body, @roles)
     and invent_no_names(@rows)
+    and repeat_no_amounts(@rows, table.body, @roles)
     and are_totals_of(@totals, table.body, @roles, @rows)
 }
 

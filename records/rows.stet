@@ -1,7 +1,7 @@
 // Lists a table's data records, each with its groups' names, its section and its titles.
 
 import ../core/cell { Cell }
-import ./groups { fields_to_fill, is_under_name, stays_open }
+import ./groups { fields_to_fill, is_totaled, is_under_name, stays_open }
 import ./roles { Role }
 import ./titles { Titles }
 import ./wording { find_label, is_total_of, name_in, section_key }
@@ -71,11 +71,21 @@ pub spec fn invent_no_names(rows: [Row]) -> Bool {
   }
 }
 
+// No row is given a number in a field that a total adds up, so none is added twice.
+pub spec fn repeat_no_amounts(rows: [Row], body: [List<Cell>], roles: [Role]) -> Bool {
+  every row in rows {
+    every field in row.filled_fields {
+      not (row.cells.get(field) is some(:number(_)) and is_totaled(body, roles, field))
+    }
+  }
+}
+
 pub fn rows_of(body: [List<Cell>], roles: [Role], titles: [Titles]) -> List<Row> {
   proved require roles.size == body.size
   claim are_rows_of(result, body, roles)
   claim are_filled_in(result, body, roles)
   claim invent_no_names(result)
+  claim repeat_no_amounts(result, body, roles)
 
   var rows = List<Row>(), section: Frozen<Cell>? = none, key = ""
   var open_fields: Size = 0

@@ -38,13 +38,9 @@ spec fn Total.checks(self, cells: [Cell], data: [List<Cell>]) -> Bool {
     }
 }
 
-// The rows' records as they were typed, since a number that's filled in is no figure to add.
-spec fn data_of(rows: [Row], body: [List<Cell>]) -> [List<Cell>] {
-  rows.map(row => body.get(row.record) else [])
-}
-
+// Totals are checked against the rows as a caller gets them, with their names filled in.
 pub spec fn are_totals_of(totals: [Total], body: [List<Cell>], roles: [Role], rows: [Row]) -> Bool {
-  data = data_of(rows, body)
+  data = rows.map(row => row.cells)
   (every total in totals {
     total.record < body.size
       and total.record < roles.size
@@ -61,7 +57,7 @@ pub fn totals_of(body: [List<Cell>], roles: [Role], places: [Place], rows: [Row]
   claim are_totals_of(result, body, roles, rows)
 
   if not roles.has(:total) { return [] }
-  spec data = data_of(rows, body)
+  spec data = rows.map(row => row.cells)
   var runs = Runs.new(body[0].size), leading = List<Size>(), totals = List<Total>()
   for record, cells in body {
     invariant runs.is_of(data)
