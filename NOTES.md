@@ -1,7 +1,7 @@
 # Notes
 
 ## Open questions
-1. Should any number be able to name a group? Today it can, since a quantity looks just like an order's number. So `||5` under `Nuts|4|8` gets both "Nuts" and the 4, and a sum of that field over the rows counts the 4 twice unless it skips the cells that were filled in.
+None.
 
 ## Rules that must always hold
 1. None of my cells is lost or counted twice: each nonempty cell is in exactly one table, or else in the leftovers.
@@ -18,7 +18,7 @@
 12. Naming the sections of a table of figures doesn't change which way it runs, its heading or its other records, apart from the limits that README.md gives.
 13. A record that says "absent" for all its figures doesn't change which way my table runs, its heading or its other records, apart from the limits that README.md gives.
 14. Every record has exactly one role, and my rows are exactly the data records, each once and in order.
-15. A total covers only data, and a figure is said to agree just if those records add up to it.
+15. A total covers only data, and a figure is said to agree just if those rows add up to it, as I get them, with their names filled in.
 16. A record has the role that I set for it. Corrections are refused only if one names a record that doesn't exist.
 17. Only blanks are filled, and nothing that I typed is changed.
 18. A name that's filled in is one that an earlier row of the same table has in that field.
@@ -79,7 +79,8 @@
 
 ### Names of groups
 - Each blank before a row's first filled cell gets the name that the row before has in that field, whether its own or filled in, even from an earlier piece. If there's none, it stays blank. The row before is the nearest data record above.
-- Any text, date or number is a name, and keeps its type. A moment counts as a date, and "n/a" as a text. A boolean, a duration or an error is no name.
+- Any text or date is a name, and keeps its type. A moment counts as a date, and "n/a" as a text. A boolean, a duration or an error is no name.
+- A number is a name only if it's in the first field, or the row before has a text or a date in the next field, or all of the body's numbers in its field are years. It's never one in a field where any of the table's totals has a figure, even a total that I set.
 - A section's name ends every group. A total ends the groups in its first label's field and in later fields. One with no label ends none, even if I made it a total and it says "North sum".
-- Nothing is filled into a row that starts with a text where the row before has a number, even if that number was filled in, or a total lies between them.
-- Names are only filled into rows. Roles are guessed, and totals checked, from the cells that I typed.
+- Nothing is filled into a row that starts with a text where the row before has a number, even if that number was filled in, or a total lies between them. An amount that wasn't filled in doesn't count.
+- Names are only filled into rows. Roles are guessed from the cells that I typed.

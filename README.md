@@ -110,9 +110,12 @@ A pivot, a ledger or a merged cell gives a group's name once. In your rows, each
 
 A section's name ends every group. A total ends those in its label's field and in later fields, and ends none if it has no label. Nothing is filled into a row that starts with a text where the row before has a number, as "Tax" does under quantities.
 
+A number is filled in only if it's in the first field, or the row before has a text or a date in the next field, or its field's numbers are all years. None is ever filled into a field where one of the table's totals has a figure. The row still gets its other names, so blank, blank, 5 under Nuts, 4, 8 gets "Nuts" but not the 4.
+
 The sheet can't settle whether any other leading blank stands for a name, so the rule is that it always does. That has limits:
 - A value that's just missing is filled too. "Online" with no region, straight under North's towns, gets North.
-- A figure looks just like an order's number. So a row of blank, blank, 5 under Nuts, 4, 8 gets "Nuts" and the 4. **When you sum a field of figures, skip the rows that have it in `filled_fields`.** Totals are checked against the typed cells alone.
+- An amount can still be taken for a name, if no total has a figure in its field. That happens if it's in the first field, or is followed by a date or a text, even "n/a" or "-", or if its field's amounts are all whole numbers from 1900 to 2100. So blank, blank, Refund under a date, 20, Shop gets the 20. **When you sum a field that has no total, skip the rows that have it in `filled_fields`.**
+- A number that is a name can be left blank. That happens to an order's number in a later field if a number or a blank follows it, as a line's number does. It also happens in any field where a total has a figure, even if that's a count of the orders, or the total is a wrong guess.
 - A record that's wrongly taken for a total, as "Total Recall" is, ends its groups until you correct it. One that you make a total ends none unless it has a label.
 - A name that's a text, such as "A17" or "n/a", gets no outer names if it starts a row under a name that's a number.
 
@@ -186,11 +189,12 @@ Every call of `classify` and `classify_with_corrections` ends too. For every one
 - Only blanks are filled. Each gets a name that was typed in that field of an earlier row of the same table, with its type.
 - A cell is filled exactly when the rules under "Names of groups" say so, and it gets what the row before has in that field.
 - `totals` has each record whose role is a total, and no other. Each covers only rows of data.
-- A total's mismatches are exactly those of its figures that the rows it covers don't add up to. Its figures are its numbers after its first label, or all of them if it has no label, so a number before the label isn't checked. The sums leave out text, and cells that were filled in.
+- A total's mismatches are exactly those of its figures that the rows it covers don't add up to. Its figures are its numbers after its first label, or all of them if it has no label, so a number before the label isn't checked. The sums are of the rows' own `cells`, as you get them, and leave out text.
+- No number is filled into a field where one of the table's totals has a figure.
 - A corrected record has the role that it was last given. Corrections are refused exactly when one names a record that doesn't exist.
 - Moving a reading, as empty margins do, changes nothing in the result.
 
-Those proofs would still hold if it guessed the wrong roles, sections or titles, or had a total cover the wrong rows. So a mismatch may come from a wrong guess, and a name that's filled in may not be that row's group. They take for granted which cells are empty, where a total's first label is, each number's decimal value, and that the tolerance is 0.005.
+Those proofs would still hold if it guessed the wrong roles, sections or titles, or had a total cover the wrong rows. So a mismatch may come from a wrong guess, and a name that's filled in may not be that row's group. They take for granted which cells are empty, where a total's first label is, which numbers are years, each number's decimal value, and that the tolerance is 0.005.
 
 ## What's only tested
 - Which roles it guesses, which rows a total covers and that `covered_by` returns those, the order of totals and of `filled_fields`, the `sum` in a mismatch, and each row's section and titles. Those are tried on examples, and against a plain model on drawn statements, pivots, messy sheets and noise.

@@ -1,7 +1,7 @@
 // Lists a table's data records, each with its groups' names, its section and its titles.
 
 import ../core/cell { Cell }
-import ./groups { fields_to_fill, is_totaled, is_under_name, stays_open }
+import ./groups { Amounts, fields_to_fill, is_no_amount, is_totaled, is_under_name, stays_open }
 import ./roles { Role }
 import ./titles { Titles }
 import ./wording { find_label, is_total_of, name_in, section_key }
@@ -46,7 +46,9 @@ pub spec fn are_rows_of(rows: [Row], body: [List<Cell>], roles: [Role]) -> Bool 
 spec fn Row.follows(self, before: Row, body: [List<Cell>], roles: [Role]) -> Bool {
   @record < body.size and every field: Size {
     is_open = stays_open(body, roles, before.record + 1, @record, field)
-    @filled_fields.has(field) == (is_open and is_under_name(body[@record], before.cells, field))
+    is_name = is_under_name(body[@record], before.cells, field)
+      and is_no_amount(body, roles, before.cells, field)
+    @filled_fields.has(field) == (is_open and is_name)
       and (not @filled_fields.has(field) or @has_cell_of(before, field))
   }
 }
@@ -87,6 +89,7 @@ pub fn rows_of(body: [List<Cell>], roles: [Role], titles: [Titles]) -> List<Row>
   claim invent_no_names(result)
   claim repeat_no_amounts(result, body, roles)
 
+  amounts = Amounts.new(body, roles)
   var rows = List<Row>(), section: Frozen<Cell>? = none, key = ""
   var open_fields: Size = 0
   for record, cells in body {
@@ -100,7 +103,7 @@ pub fn rows_of(body: [List<Cell>], roles: [Role], titles: [Titles]) -> List<Row>
     match roles[record] {
       :data => {
         var row = Row { cells, filled_fields: [], record, section, titles: titles[record] }
-        if rows.last() is some(before) { row.fill_from(before.cells, open_fields) }
+        if rows.last() is some(before) { row.fill_from(before.cells, open_fields, amounts) }
         rows.push(row)
         open_fields = cells.size
       }
@@ -120,14 +123,17 @@ pub fn rows_of(body: [List<Cell>], roles: [Role], titles: [Titles]) -> List<Row>
   rows
 }
 
-fn Row.fill_from(edit self, before: [Cell], open_fields: Size) {
+fn Row.fill_from(edit self, before: [Cell], open_fields: Size, amounts: Amounts) {
   claim @keeps(old @cells)
   claim every field: Size {
-    @filled_fields.has(field) == (field < open_fields and is_under_name(old @cells, before, field))
+    @filled_fields.has(field)
+      == (field < open_fields
+        and is_under_name(old @cells, before, field)
+        and not amounts.has(before, field))
   }
 
   claim every field in @filled_fields { identical(@cells[field], before[field]) }
 
-  @filled_fields = fields_to_fill(@cells, before, open_fields)
+  @filled_fields = fields_to_fill(@cells, before, open_fields, amounts)
   for field in @filled_fields { @cells[field] = before[field] }
 }

@@ -82,11 +82,7 @@ pub fn totals_of(body: [List<Cell>], roles: [Role], places: [Place], rows: [Row]
       }
     }
 
-    if roles[record] is :data {
-      runs.add_data(body[rows[runs.rows()].record])
-    } else {
-      runs.add_start()
-    }
+    if roles[record] is :data { runs.add_data(rows[runs.rows()].cells) } else { runs.add_start() }
   }
 
   // Those with no data above them cover all of it.

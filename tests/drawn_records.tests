@@ -23,7 +23,7 @@ const groups: List<Text> = ["North", "Oslo", "n/a", "1", "2025", "2026-01-02", "
 
 const pivot_lines: List<Text> = [
   "G|G|G|N", "G|G|G|N", "|G|G|N", "|G|G|N", "||G|N", "||G|N", "|||N", "|||G", "Total|||N",
-  "|Total||N", "||Total|N", "G|Total|Total|N", "G", "",
+  "|Total||N", "||Total|N", "G|Total|Total|N", "Total|G|G|N", "G", "",
 ]
 
 const titles: List<Text> = ["", "", "Acme", "|2026", "Page 1", "* Draft", "|||Aside"]

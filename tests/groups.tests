@@ -103,9 +103,9 @@ test "groups follow the roles that are set" {
     == sheet("Alien|Disc|4; Alien|Tape|5; Total Recall|Disc|3; Total Recall|Tape|2")
 }
 
-test "a number that's filled in isn't added to a total" {
+test "a quantity isn't filled in, so the rows add up to their total" {
   found = statement("Item|Qty|Amount; Pins|3|15; Nuts|4|8; ||5; Total|7|28")
-  expect cells(found.records) == sheet("Pins|3|15; Nuts|4|8; Nuts|4|5")
+  expect cells(found.records) == sheet("Pins|3|15; Nuts|4|8; Nuts||5")
   expect found.totals() == ["5 covers 2 3 4"]
 }
 

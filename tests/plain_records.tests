@@ -69,7 +69,7 @@ fn with_roles(table: Table, corrections: [Correction]) -> List<Entry> {
 
 fn names_section(entries: [Entry], at: Size) -> Bool {
   cells = entries[at].cells
-  is_name = cells[0] is :text(_) or between(1900, 2101).any(year => cells[0] == :number(F64(year)))
+  is_name = cells[0] is :text(_) or is_year(cells[0])
   is_apart = at == 0 or entries[at - 1].role is :total or entries[at].is_under_blank
   is_name
     and filled(cells).size == 1
@@ -171,7 +171,8 @@ fn group_name(entries: [Entry], above: [Row], record: Size, field: Size) -> Cell
   before = try above.last()
   cells = entries[record].cells
   is_leading = filled(cells[..field + 1]).is_empty()
-  is_name = before.cells[field] is :text(_) | :date(_) | :moment(_) | :number(_)
+  is_name = before.cells[field] is :text(_) | :date(_) | :moment(_)
+    or (before.cells[field] is :number(_) and is_named_by_numbers(entries, before, field))
   is_ended = entries[before.record..record].any(
     entry => entry.role is :section_name
       or (entry.role is :total and entry.cells[..field + 1].any(is_label))
@@ -183,6 +184,15 @@ fn group_name(entries: [Entry], above: [Row], record: Size, field: Size) -> Cell
   )
   if is_leading and is_name and not is_ended and not is_aside { before.cells[field] } else { none }
 }
+
+fn is_named_by_numbers(entries: [Entry], before: Row, field: Size) -> Bool {
+  numbers = entries.map(entry => entry.cells[field]).filter(cell => cell is :number(_))
+  is_before_name = before.cells.get(field + 1) is some(:text(_) | :date(_) | :moment(_))
+  (field == 0 or is_before_name or numbers.all(is_year))
+    and not entries.any(entry => entry.role is :total and figure_fields(entry.cells).has(field))
+}
+
+fn is_year(cell: Cell) -> Bool { between(1900, 2101).any(year => cell == :number(F64(year))) }
 
 fn section(above: [Entry]) -> Frozen<Cell>? {
   at = try above.find_last_where(entry => entry.role is :section_name)
