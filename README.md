@@ -206,6 +206,7 @@ Those proofs would still hold if it guessed the wrong roles, sections or titles,
 - That a spacer changes nothing in the tables and leftovers but their coordinates. That's tried on drawn tables with titles, footnotes, sections, pages or a blank cell. It's known to fail in the layouts under "How it decides", and in a few others that have several blank or "n/a" cells.
 - That naming the sections of a table of figures keeps its orientation, heading and records. That's tried on drawn tables with a first field of text, dates or numbers, headings of up to four lines, titles, footnotes, pages, blank rows, a spacer or a pin. It's known to fail in the layouts under "How it decides", and in a few others, mostly with a title in two cells or with pages.
 - That records with no figures keep a table's orientation, heading and other records. That's tried on the same drawn tables.
+- That a table is found whole whether each group's date or number is given once or on every record. That's tried on drawn tables of figures with outer groups, totals, blank rows and pages.
 - That a table still runs across with a field that has no values, on drawn tables.
 - That a heading with one year is read as one with a word is, and that after a gap it needs a footnote over it, on drawn tables.
 - That a year over a table is a title, and that one that names a section is a record, on planted tables.

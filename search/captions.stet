@@ -98,6 +98,10 @@ pub fn is_caption(row: Line) -> Bool {
   row.marks.all(mark => mark.kind is :text | :date and mark.says_same(row.marks[0]))
 }
 
+pub fn is_note(row: Line) -> Bool {
+  is_caption(row) and row.marks[0].wording is :note | :sentence
+}
+
 fn title_count(sheet: Sheet, rows: [Line], part: Bounds) -> Size {
   claim result <= rows.size
 

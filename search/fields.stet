@@ -24,19 +24,51 @@ pub fn Fields.new(lines: [Line]) -> Fields {
   Fields { first, counts }
 }
 
-// Counts the lines under a heading of `depth`. In a first column that's mostly not text, a label
-// such as "Total" is no evidence, unless it's in the top row, where it suggests a heading.
+// Counts the lines under a heading of `depth`. In a column that's mostly not text, a label such as
+// "Total" that starts its row is no evidence, unless it's in the top row, where it suggests a
+// heading.
 pub fn Fields.of_records(lines: [Line], depth: Size, runs: Orientation) -> Fields {
   require depth <= lines.size, lines.size > 0
 
-  var fields = Fields.new(lines[depth..])
+  records = lines[depth..]
+  var fields = Fields.new(records)
   if runs is :across { return fields }
-  first = fields.first
-  labels = lines[max(depth, 1)..].count(row => row.has_label_at(first))
-  edit counts = fields.counts.get(0) else return fields
-  values = counts.sum() - counts[Int(Kind.text)] - counts[Int(Kind.unknown)]
-  if labels <= values { counts[Int(Kind.text)] -= labels }
+  fields.add_groups(records)
+
+  var labels = Map<Int, Int>()
+  for row in lines[max(depth, 1)..] {
+    if row.has_label_at(row.marks[0].at) { labels.increment(row.marks[0].at) }
+  }
+
+  for field, count in labels {
+    edit counts = fields.counts[field - fields.first]
+    values = counts.sum() - counts[Int(Kind.text)] - counts[Int(Kind.unknown)]
+
+    // The first records may be in a group that was named further up, or on the page before.
+    others = records.first_items(max(count - values, 0))
+    if others.all(row => row.marks[0].at > field and row.has_figures()) {
+      counts[Int(Kind.text)] -= count
+    }
+  }
+
   fields
+}
+
+// A group's date or number may be given once, so it counts again for each of the rows straight
+// under it that start further right.
+fn Fields.add_groups(edit self, rows: [Line]) {
+  // The cells that such rows may be under, from left to right, each with its own row.
+  var open = List<(Mark, Int)>()
+  for at in 0..=rows.size {
+    marks = rows.get(at)?.marks else []
+    start = marks.first()?.at else 0
+    kept = open.partition_point(((name, _)) => name.at < start)
+    for (name, row) in open[kept..] { @counts[name.at - @first][Int(name.kind)] += at - row - 1 }
+    open.truncate(kept)
+    for mark in marks {
+      if mark.kind is :date | :number { open.push((mark, at)) }
+    }
+  }
 }
 
 // Returns the fields that hold anything, in order.

@@ -5,7 +5,7 @@
 
 import ../core/bounds { Bounds, Orientation, Position }
 import ../core/layout { Layout }
-import ./captions { footnote_rows, has_cue, is_caption, is_footer }
+import ./captions { footnote_rows, has_cue, is_caption, is_footer, is_note }
 import ./fields { Fields }
 import ./headings {
   first_record, has_year_heading, has_year_over_figures, is_clear_heading, is_one_answer,
@@ -169,6 +169,7 @@ fn Chain.will_take(edit self, sheet: Sheet, part: Candidate) -> Bool {
 fn Chain.takes(self, sheet: Sheet, part: Candidate) -> Bool {
   next = before_last_names(sheet, turned(part.region.bounds, @way), @way)
   if next.right > @frame.right or not @reaches(sheet, next) { return false }
+  if @is_stuck_to_note(sheet, part) { return false }
 
   below = @opening_lines(sheet, next)
   [first, ..] = below else return false
@@ -191,6 +192,16 @@ fn Chain.takes(self, sheet: Sheet, part: Candidate) -> Bool {
   if @is_next_title(sheet, next, below) or @ends_over_year(sheet, next, first) { return false }
   if below.get(1) is some(second) and is_clear_heading(first, second) { return false }
   @is_heading_of(sheet, next, below) or @goes_on_in(sheet, next, below)
+}
+
+// A blank cell may part a row's label from its figures, and leave it in a scrap with the footnote
+// under it. The figures then bring in their own row, without that note.
+fn Chain.is_stuck_to_note(self, sheet: Sheet, part: Candidate) -> Bool {
+  scrap = part.region.bounds
+  if @way is :across or part.is_table() or scrap.width() > 1 or scrap.height() == 1 { return false }
+  @lines(sheet, scrap.top, scrap.bottom) is [first, .., last]
+    and first.has_label_at(scrap.left)
+    and is_note(last)
 }
 
 // Whether `below` is prompts and answers, unlike the chain's last row, that touch a heading.

@@ -2,7 +2,7 @@
 // footnotes.
 
 import ../core/bounds { Bounds }
-import ./captions { footnote_rows, has_cue, is_caption, tallest_title, title_cuts }
+import ./captions { footnote_rows, has_cue, is_caption, is_note, tallest_title, title_cuts }
 import ./gaps { widest_gap }
 import ./headings { is_distinct_text, natural_depth }
 import ./sheet { Line, Sheet }
@@ -154,10 +154,6 @@ fn entries_end(sheet: Sheet, side: Bounds) -> Int {
 }
 
 fn is_long_label(row: Line) -> Bool { row.marks[0].wording is :sentence and row.has_figures() }
-
-fn is_note(row: Line) -> Bool {
-  is_caption(row) and row.marks[0].wording is :note | :sentence
-}
 
 fn Seam.has_entry_beside_note(self, row: Line) -> Bool {
   if has_cue(row) and row.marks[1].wording is :sentence { return false }
