@@ -1,0 +1,34 @@
+// Records whose figures are missing, straight after a gap.
+
+import ./helpers { summary }
+import ./statements { statement }
+
+const staff = "Name|City|Pay; Ann|Oslo|10; Bob|Rome|20;;"
+
+test "a table goes on after a blank row if the next record's figure is missing" {
+  drawing = "{staff} Cy|Bonn|{each("", "n/a", "#N/A")}; Di|Bari|40; Ed|Cork|50; Total||120"
+  expect summary(drawing) == "A1:C8 down [Name|City|Pay] 6"
+  expect statement(drawing).totals() == ["8 covers 2 3 5 6 7"]
+}
+
+test "that record may be the last" {
+  drawing = "{staff} Cy|Bonn|{each("", "n/a")}"
+  expect summary(drawing) == "A1:C5 down [Name|City|Pay] 3"
+  expect summary("{drawing};; Source: x") == "A1:C5 down [Name|City|Pay] 3, Source: x"
+}
+
+test "a table that runs across goes on in the same way" {
+  expect summary("Name|Ann|Bob||Cy|Di; City|Oslo|Rome||Bonn|Bari; Pay|10|20|||40")
+    == "A1:F3 across [Name|City|Pay] 4"
+}
+
+test "another table, its title or a footer isn't such a record" {
+  first = "A1:C3 down [Name|City|Pay] 2"
+  expect summary("{staff} Item|Unit|Qty; Nuts|kg|40; Pins|box|50")
+    == "{first}, A5:C7 down [Item|Unit|Qty] 2"
+  expect summary("{staff} Team|Coach; Reds|Al; Blues|Bo") == "{first}, A5:B7 down [Team|Coach] 2"
+  expect summary("{staff} Stock|Draft;; Item|Unit|Qty; Nuts|kg|40")
+    == "{first}, A7:C8 down [Item|Unit|Qty] 1, Stock, Draft"
+  footer = each("Prepared by|Cy", "Signed:|Cy", "Acme|Page 1", "Unaudited")
+  expect summary("{staff} {footer}").starts_with(first)
+}
