@@ -43,6 +43,40 @@ test "blanks, placeholders and errors in any two records leave a table as it was
   }
 }
 
+// Each has a heading, and a record in which `V` marks the values that may be missing.
+const lists: List<(Text, Text)> = [
+  ("Name|Pay", "name N|VN"),
+  ("Name|City|Pay", "name N|town N|VN"),
+  ("Name|Pay|City", "name N|VN|town N"),
+  ("Pay|Name|City", "VN|name N|town N"),
+  ("Name|In|Out", "name N|VN|VN"),
+  ("Name|City|2024|2025", "name N|town N|VN|VN"),
+  ("Task|Owner|Done|Due", "task N|name N|Vtrue|V2026-01-05"),
+]
+
+test "no blank row parts a table from a record whose values are missing" (seed: u64) {
+  var rng = random.new(seed)
+  for (heading, record) in lists {
+    var drawing = "{heading};", records = List<Text>()
+    for group in 0..2 + rng.below(4) {
+      (holed, whole) = (if group == 0 { 0 } else { rng.below(3) }, 2 + rng.below(2))
+      for at in 0..holed + whole {
+        cells = filled_in(edit rng, record).split('|').map(cell => {
+          value = cell.strip_prefix("V") else return "{cell}"
+          if at < holed { pick(edit rng, ["", "", "n/a", "-", "#REF!"]) } else { "{value}" }
+        })
+
+        records.push(cells.join("|"))
+        drawing += "{cells.join("|")};"
+      }
+
+      drawing += ";".repeat(1 + rng.below(3))
+    }
+
+    expect_one_table(drawing, heading, records)
+  }
+}
+
 // A first record that's all text looks like a new heading, so each keeps a figure.
 test "a word in place of one figure doesn't part a later group from its table" (seed: u64) {
   var rng = random.new(seed)
