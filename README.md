@@ -157,6 +157,12 @@ A record with no figures is no evidence about a table that has two or more field
 - A last record with nothing but the word in every field is left over, as a merged footer is.
 - Such a record can bring on the limits on spacers, in a table that has a field of years.
 
+After a gap of up to three rows, a record goes on with its table even if its figures are blank, "n/a" or errors. The sheet can't settle these, so pin the table if the guess is wrong:
+- A new heading with no label over its figures looks the same. If its table has the types of the one above, they're read as one, and splitting them is an alternative.
+- So does a last row of two or more texts, such as "Acme" and "Confidential". It's a record if it fits, unless it reads like a footer or a signature, as "Page 1" and "Prepared by" do.
+- With blanks and no placeholder, a record with figures has to follow within ten rows, unless it's the last. So two or more such records at a table's end are read as a table of text, and one over the next heading as its title.
+- A record with just one text is read as a title, a note or a section's name is. So it's left over if it's last, and the blank rows on both sides of it are one gap.
+
 These are guesses, so let a person see the alternatives where it matters. These layouts need a pin too:
 - Tables that touch side by side, with different headings on the same row, are read as one.
 - A first record whose figures all look like years can turn a short table across, under a heading of years.
@@ -207,6 +213,7 @@ Those proofs would still hold if it guessed the wrong roles, sections or titles,
 - That naming the sections of a table of figures keeps its orientation, heading and records. That's tried on drawn tables with a first field of text, dates or numbers, headings of up to four lines, titles, footnotes, pages, blank rows, a spacer or a pin. It's known to fail in the layouts under "How it decides", and in a few others, mostly with a title in two cells or with pages.
 - That records with no figures keep a table's orientation, heading and other records. That's tried on the same drawn tables.
 - That a table is found whole whether each group's date or number is given once or on every record. That's tried on drawn tables of figures with outer groups, totals, blank rows and pages.
+- That a record whose values are missing stays in its table after a gap, on drawn lists.
 - That a table still runs across with a field that has no values, on drawn tables.
 - That a heading with one year is read as one with a word is, and that after a gap it needs a footnote over it, on drawn tables.
 - That a year over a table is a title, and that one that names a section is a record, on planted tables.

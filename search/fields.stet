@@ -87,6 +87,8 @@ pub fn Fields.kind_at(self, field: Int) -> Kind {
   commonest(counts)
 }
 
+pub fn Fields.has_values_at(self, field: Int) -> Bool { @kind_at(field) is not :text | :unknown }
+
 // Whether each cell of `line` is at home in its field.
 pub fn Fields.fit(self, line: Line) -> Bool { line.marks.all(mark => @admit(mark)) }
 

@@ -194,13 +194,13 @@ fn Chain.takes(self, sheet: Sheet, part: Candidate) -> Bool {
   @is_heading_of(sheet, next, below) or @goes_on_in(sheet, next, below)
 }
 
-// A blank cell may part a row's label from its figures, and leave it in a scrap with the footnote
-// under it. The figures then bring in their own row, without that note.
+// A blank cell may part a row's first cell from the rest, and leave it in a scrap with the footnote
+// under it. The rest then brings in its own row, without that note.
 fn Chain.is_stuck_to_note(self, sheet: Sheet, part: Candidate) -> Bool {
   scrap = part.region.bounds
   if @way is :across or part.is_table() or scrap.width() > 1 or scrap.height() == 1 { return false }
   @lines(sheet, scrap.top, scrap.bottom) is [first, .., last]
-    and first.has_label_at(scrap.left)
+    and first.marks.size > 1
     and is_note(last)
 }
 
@@ -318,12 +318,45 @@ fn Chain.goes_on_in(self, sheet: Sheet, next: Bounds, below: [Line]) -> Bool {
     return true
   }
 
+  if @lacks_values(sheet, first, sample[sample.size - 1], records) { return true }
+
   // Text could as well be another table's heading, unless the line before it stands alone.
   turned(@parts[@parts.size - 1].region.bounds, @way).height() == 1
     and next.width() == @frame.width()
     and not is_caption(first)
     and not is_footer(first, sample + [first])
     and [sample[0], first].all(line => line.marks[0].wording is not :prompt | :note)
+}
+
+// Whether a line of text that fits `records`, which end with `last`, just lacks its values. A
+// heading would have labels over those.
+fn Chain.lacks_values(self, sheet: Sheet, line: Line, last: Line, records: Fields) -> Bool {
+  opening = line.marks[0].wording
+  if is_aside(line) or (opening is :prompt | :note and opening != last.marks[0].wording) {
+    return false
+  }
+
+  if reaches_values(line, records) { return true }
+
+  // With no placeholder it may be a title, or head a table of text, so what follows has to show.
+  later = @lines(sheet, line.at + 1, line.at + sample_lines).filter(each => not is_aside(each))
+  if later.is_empty() {
+    return @way is :down and records.filled().any(field => records.has_values_at(field))
+  }
+
+  at = later.find_where(each => reaches_values(each, records)) else return false
+  is_heading = @lines(sheet, @frame.top, @frame.top + 1).any(top => top.says_same(later[at]))
+    or (later.get(at + 1) is some(next) and is_clear_heading(later[at], next))
+  fits(later[..at + 1], records) and not is_heading
+}
+
+fn is_aside(line: Line) -> Bool {
+  is_caption(line) or line.is_lone_name() or has_cue(line) or line.marks[0].is_byline
+}
+
+// Whether `line` has a value, or anything at all in a field where `records` have theirs.
+fn reaches_values(line: Line, records: Fields) -> Bool {
+  line.marks.any(mark => mark.kind is not :text | :unknown or records.has_values_at(mark.at))
 }
 
 // Whether `rows` fit but for one word, which labels a total or stands in for a figure. The rest of

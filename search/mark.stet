@@ -22,6 +22,8 @@ pub data Mark {
   is_bracketed: Bool = false,
   // It could introduce a note in the next cell, as "Note:", "*" and "(a)" do.
   is_note_mark: Bool = false,
+  // It introduces a signature, as "Prepared by" does.
+  is_byline: Bool = false,
   cue: Cue? = none,
 }
 
@@ -74,7 +76,8 @@ fn Vocabulary.text_mark(edit self, text: Str, at: Size) -> Mark {
   is_bracketed = plain.starts_with("(") or plain.starts_with("[")
   is_note_mark = wording is :prompt or (wording is :note and is_bare_mark(plain))
   key = @keys.get_or_insert(plain, unused)
-  Mark { at, kind, key, wording, is_bracketed, is_note_mark, cue: cue_of(plain) }
+  is_byline = plain.ends_with(" by")
+  Mark { at, kind, key, wording, is_bracketed, is_note_mark, is_byline, cue: cue_of(plain) }
 }
 
 // `text` is already folded.

@@ -25,8 +25,9 @@ pub fn repeat_cuts(sheet: Sheet, part: Bounds, runs: Orientation) -> List<Int> {
 pub type EarlierHeadings {
   // The parts whose first rows were the last headings over each column.
   by_column: Map<Int, Bounds> = Map(),
-  // Any later ones that start with a year among text, which may be a heading or a record.
-  years_by_column: Map<Int, Bounds> = Map(),
+  // Any later ones whose first rows may be headings or records: those with a year among text, or
+  // with no label over any figure.
+  doubtful_by_column: Map<Int, Bounds> = Map(),
   // The corners of the parts that start with a record of text, past the gap under its heading.
   first_records: Set<Position> = Set(),
 }
@@ -55,13 +56,14 @@ pub fn EarlierHeadings.cuts(edit self, sheet: Sheet, part: Bounds) -> List<Int> 
   // The records may lie past a gap. A cell by itself is likelier to be a title or a section's name.
   if @has_heading_of(part) or (part.height() == 1 and part.width() == 1) { return [] }
   rows = sheet.lines(Bounds { ..part, bottom: part.top + sample_lines }, :down)
-  if starts_with_heading(rows) {
+  is_heading = starts_with_heading(rows)
+  if is_heading and not leaves_values_unnamed(rows) {
     for column in part.left..part.right {
       @by_column[column] = part
-      _ = @years_by_column.swap_remove(column)
+      _ = @doubtful_by_column.swap_remove(column)
     }
-  } else if has_year_over_figures(rows) {
-    for column in part.left..part.right { @years_by_column[column] = part }
+  } else if is_heading or has_year_over_figures(rows) {
+    for column in part.left..part.right { @doubtful_by_column[column] = part }
   }
 
   []
@@ -71,7 +73,7 @@ pub fn EarlierHeadings.cuts(edit self, sheet: Sheet, part: Bounds) -> List<Int> 
 fn EarlierHeadings.over(self, part: Bounds) -> List<Bounds> {
   var found = List<Bounds>()
   if @by_column.get(part.right - 1) is some(earlier) { found.push(earlier) }
-  if @years_by_column.get(part.right - 1) is some(earlier) { found.push(earlier) }
+  if @doubtful_by_column.get(part.right - 1) is some(earlier) { found.push(earlier) }
   found
 }
 
@@ -117,6 +119,13 @@ fn starts_with_heading(rows: [Line]) -> Bool {
   // A last record of years would pass for the heading of any text that follows it.
   could_be_heading(first, rows[1..])
     and (first_record(rows[1..]).has_values() or not first.has_values())
+}
+
+// Whether the first of `rows` is blank over all of the next record's values, as a record may be.
+fn leaves_values_unnamed(rows: [Line]) -> Bool {
+  [first, _, ..] = rows else return false
+  record = first_record(rows[1..])
+  record.has_values() and not is_clear_heading(first, record)
 }
 
 fn could_be_heading(line: Line, below: [Line]) -> Bool {

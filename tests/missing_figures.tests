@@ -15,6 +15,13 @@ test "that record may be the last" {
   drawing = "{staff} Cy|Bonn|{each("", "n/a")}"
   expect summary(drawing) == "A1:C5 down [Name|City|Pay] 3"
   expect summary("{drawing};; Source: x") == "A1:C5 down [Name|City|Pay] 3, Source: x"
+  expect summary("Name|Pay|City; Ann|10|Oslo; Bob|20|Rome;; Cy||Bonn; Source: x")
+    == "A1:C5 down [Name|Pay|City] 3, Source: x"
+}
+
+test "it doesn't hide the heading from a later repeat" {
+  expect summary("{staff} Cy|Bonn|; Di|Bari|40;; Ed|Cork|50; Name|City|Pay; Flo|Lyon|60")
+    == "A1:C8+A9:C10 down [Name|City|Pay] 6"
 }
 
 test "a table that runs across goes on in the same way" {
@@ -29,6 +36,13 @@ test "another table, its title or a footer isn't such a record" {
   expect summary("{staff} Team|Coach; Reds|Al; Blues|Bo") == "{first}, A5:B7 down [Team|Coach] 2"
   expect summary("{staff} Stock|Draft;; Item|Unit|Qty; Nuts|kg|40")
     == "{first}, A7:C8 down [Item|Unit|Qty] 1, Stock, Draft"
+  page = "Stock|Draft;; Land|Kind|2020; Peru|Dry|33; Chile|Wet|19;;"
+  expect summary(page + page) == "A3:C5+A9:C11 down [Land|Kind|2020] 4, Stock, Draft, Stock, Draft"
   footer = each("Prepared by|Cy", "Signed:|Cy", "Acme|Page 1", "Unaudited")
   expect summary("{staff} {footer}").starts_with(first)
+}
+
+test "a placeholder doesn't join one table of text to another" {
+  expect summary("Name|Town; Ann|Oslo; Bob|Rome;; Team|Coach; Reds|n/a; Blues|Bo")
+    == "A1:B3 down [Name|Town] 2, A5:B7 down [Team|Coach] 2"
 }
