@@ -1,0 +1,39 @@
+// Totals that blank rows set apart from their table.
+
+import ./helpers { sheet, summary }
+import ./statements { statement }
+
+const order = "Item|Qty|Amount; Nuts|4|8; Pins|3|15"
+const invoice = "Item|Qty|Price|Amount; Nuts|4|2|8; Pins|3|5|15; Tacks|1|7|7"
+
+test "a wrong total is reported, though a blank row is over it" {
+  expect summary("{order};; |Total|99") == "A1:C5 down [Item|Qty|Amount] 3"
+  expect statement("{order};; |Total|99").totals() == ["5 covers 2 3, 99 against 23 in field 2"]
+}
+
+test "an invoice keeps its subtotal, tax and total" {
+  drawing = "{invoice};; ||Subtotal|30; ||VAT|6; ||Total|36"
+  expect summary(drawing) == "A1:D8 down [Item|Qty|Price|Amount] 6"
+  found = statement(drawing)
+  expect found.records.rows.map(row => row.cells)
+    == sheet("Nuts|4|2|8; Pins|3|5|15; Tacks|1|7|7; ||VAT|6")
+  expect found.totals() == ["6 covers 2 3 4", "8 covers 2 3 4 7"]
+}
+
+test "so it does if their labels are in a first field of numbers, or a total looks like a year" {
+  expect summary("Qty|Item|Amount; 4|Nuts|8; 3|Pins|15;; Subtotal||23; VAT||4; Total||27")
+    == "A1:C7 down [Qty|Item|Amount] 5"
+  expect summary("Date|Payee|Out; 2026-01-02|Shop|1500; 2026-01-03|Rent|500;; Total||2000")
+    == "A1:C5 down [Date|Payee|Out] 3"
+}
+
+test "a wide gap, or a label with no figure under the table's, still ends a table" {
+  rest = each(";;; |Total|99", " |Total|due", " |Total||99", " |Sum|99")
+  expect summary("{order};;{rest}").starts_with("A1:C3 down [Item|Qty|Amount] 2")
+}
+
+test "a new heading may have a total's label" {
+  heading = each("Region|Total|Share", "Region|Total|2025")
+  expect summary("{order};; {heading}; North|9|4; South|7|3")
+    == "A1:C3 down [Item|Qty|Amount] 2, A5:C7 down [{heading}] 2"
+}
