@@ -23,7 +23,7 @@ None.
 17. Only blanks are filled, and nothing that I typed is changed.
 18. A name that's filled in is one that an earlier row of the same table has in that field.
 19. Giving a group's date or number once, and not on each of its records, doesn't change which tables are found, apart from the limits that README.md gives.
-20. A blank row doesn't part my table from a record whose figure is missing, apart from the limits that README.md gives.
+20. A blank row doesn't part my table from its totals, or from a record whose figure is missing, apart from the limits that README.md gives.
 
 ## Other rules
 - A cell that holds only white space is empty.
@@ -35,7 +35,9 @@ None.
 - In a table of text, the row after the gap under a lone heading is a record, and so is any copy of it.
 - A heading with no records under it is left over, even if it's a repeat.
 - Records go on after a gap of up to three lines with no heading, if the types of the first two fit. In a table that runs down, one word there may be out of place, as "Total" or "absent" is, unless it makes the first record look like a heading. A record with no figures isn't one of the two. Totals and the names of sections are records of the body.
-- A line of text that fits after such a gap is a record whose values are missing if it has a placeholder for one, or the next line with a value starts under ten lines on and fits, as do those between. In a table that runs down, it's also one if only titles and notes follow in those lines.
+- If the first row after such a gap has a total's label in a later field, and then a figure under one of the table's last ten rows' figures, it and the rows straight under it read as they do with no gap. A duration or a year counts as a figure there. But the row may be a heading if its figures are all years, there's a number under its label, and it has another year or starts with another text.
+- Such a total also fits as either of the first two records after a gap, whichever field its label is in. So does a row straight after it that starts with a text in that field and has a figure, as "VAT" does.
+- A line of text that fits after a gap is a record whose values are missing if it has a placeholder for one, or the next line with a value starts under ten lines on and fits, as do those between. In a table that runs down, it's also one if only titles and notes follow in those lines.
 - That doesn't go for a lone text, a footer, a signature whose first cell ends in "by", or a prompt or note that the last record isn't like.
 - A text such as "Total" that starts its row fits a field of dates or numbers, if the row has a duration or a number that isn't a year, and such rows are at most half of the records. A record that leaves its group's date or number blank counts as having it, even if it was given on the page before.
 - In a table of figures, the names of sections don't count toward a gap, so long as it has at most ten lines with them.

@@ -163,6 +163,12 @@ After a gap of up to three rows, a record goes on with its table even if its fig
 - With blanks and no placeholder, a record with figures has to follow within ten rows, unless it's the last. So two or more such records at a table's end are read as a table of text, and one over the next heading as its title.
 - A record with just one text is read as a title, a note or a section's name is. So it's left over if it's last, and the blank rows on both sides of it are one gap.
 
+Totals stay with their table after such a gap too. If the first row there has a total's label in a later field, and then figures under the table's, it and the rows straight under it read as they do with no gap. These need a pin:
+- A gap still parts rows that start with any other word under figures, such as "VAT", "Discount" or "Sum", even if a total follows them. It also parts a total there whose only figure is an error or "n/a".
+- "Region", "Total", 2025 is a new heading if there's a number under "Total". A heading or a form that has a total's label and then any other figure is taken for a total.
+- A total in the first field that's just a prompt and its answer, as "Total:" and 65 is, is a title if the next heading touches it.
+- A table is parted from totals in its first field if the row under the first one neither fits nor has a label and a figure, as in a form.
+
 These are guesses, so let a person see the alternatives where it matters. These layouts need a pin too:
 - Tables that touch side by side, with different headings on the same row, are read as one.
 - A first record whose figures all look like years can turn a short table across, under a heading of years.
@@ -214,6 +220,7 @@ Those proofs would still hold if it guessed the wrong roles, sections or titles,
 - That records with no figures keep a table's orientation, heading and other records. That's tried on the same drawn tables.
 - That a table is found whole whether each group's date or number is given once or on every record. That's tried on drawn tables of figures with outer groups, totals, blank rows and pages.
 - That a record whose values are missing stays in its table after a gap, on drawn lists.
+- That a gap over totals in a later field changes no table, row or mismatch, on drawn tables.
 - That a table still runs across with a field that has no values, on drawn tables.
 - That a heading with one year is read as one with a word is, and that after a gap it needs a footnote over it, on drawn tables.
 - That a year over a table is a title, and that one that names a section is a record, on planted tables.

@@ -3,19 +3,13 @@
 import unicode
 import ../core/cell { Cell }
 import ../core/label { folded }
-import ../search/mark { is_year_number }
+import ../search/mark { is_total_text, is_year_number }
 import ./tally { Figure }
-
-const total_words: List<Text> = ["total", "totals", "subtotal"]
 
 // Returns the field of its first label, such as "Grand total".
 pub fn find_label(record: [Cell]) -> Size? { record.find_where(is_label) }
 
-fn is_label(cell: Cell) -> Bool {
-  :text(text) = cell else return false
-  words = folded(text.replace(":", " "))
-  total_words.has(words.cut(' ').0) or total_words.has(words.cut_last(' ').1 else words)
-}
+fn is_label(cell: Cell) -> Bool { cell is :text(text) and is_total_text(text) }
 
 // Whether the field has a number, and is after the record's label if it has one.
 pub spec fn has_figure(record: [Cell], field: Int) -> Bool {

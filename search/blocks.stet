@@ -1,9 +1,11 @@
 // Finds the blocks of a sheet. A block is a rectangle around a cluster of cells, grown until it
-// neither overlaps another nor shares part of an edge with one. Corners may meet.
+// neither overlaps another nor shares part of an edge with one. Corners may meet. It may also reach
+// over a gap to its totals.
 
 import ../core/bounds { Bounds, Position }
 import ../core/layout { Layout }
 import ./sheet { Sheet }
+import ./sums { with_totals }
 
 // Returns the blocks inside `within`. None of them overlaps a region of `pinned`.
 pub fn find_blocks(sheet: Sheet, within: Bounds, pinned: Layout) -> List<Bounds> {
@@ -17,8 +19,10 @@ pub fn find_blocks(sheet: Sheet, within: Bounds, pinned: Layout) -> List<Bounds>
 
     var sides = List<Bounds>()
     for area in areas {
+      found = with_totals(sheet, merged(free_runs(sheet, area, pinned)), area, pinned)
+
       // Clipping changes no block, but shows the prover that each is inside its area.
-      for block in merged(free_runs(sheet, area, pinned)).map(each => each.intersection(area)) {
+      for block in found.map(each => each.intersection(area)) {
         if middle_pin(block, pinned) is some(pin) {
           sides.extend(around(block, pin))
         } else {

@@ -14,6 +14,7 @@ import ./headings {
 import ./score { Candidate, best_candidate, candidates }
 import ./sections { leads_wider_row }
 import ./sheet { Line, Sheet, turned }
+import ./sums { total_label }
 
 // The names of sections don't count toward this, in a table of figures.
 pub const widest_gap = 3
@@ -123,9 +124,8 @@ fn find_chains(sheet: Sheet, parts: [Candidate], way: Orientation) -> List<Chain
   for part in parts.sorted_by(part => turned(part.region.bounds, way).top) {
     frame = turned(part.region.bounds, way)
     var id = chains.size
-    if latest.get(frame.right - 1) is some(above) and chains[above].will_take(sheet, part) {
+    if latest.get(frame.right - 1) is some(above) and chains[above].offer(sheet, part) {
       id = above
-      chains[id].add(sheet, part)
     } else {
       chains.push(Chain.new(sheet, part, way))
       if way is :down and is_section_name(sheet, frame) { continue }
@@ -153,6 +153,24 @@ fn Chain.has_footer(self, sheet: Sheet, next: Bounds) -> Bool {
     and sheet.lines(next, :down).all(has_cue)
 }
 
+// Adds `part` if it goes on from the chain, and returns whether it does.
+fn Chain.offer(edit self, sheet: Sheet, part: Candidate) -> Bool {
+  next = @without_notes(sheet, part) else part
+  if not @will_take(sheet, next) { return false }
+  @add(sheet, next)
+  true
+}
+
+// Blank cells may part the first cells of some rows from the rest, and leave them in a column with
+// the footnotes under them. If `part` is such a column, this returns it without those.
+fn Chain.without_notes(self, sheet: Sheet, part: Candidate) -> Candidate? {
+  column = part.region.bounds
+  if @way is :across or column.width() > 1 or column.height() == 1 { return none }
+  last = try @lines(sheet, column.top, column.bottom).last_where(row => not is_note(row))
+  if last.marks.size == 1 or last.at + 1 == column.bottom { return none }
+  best_candidate(sheet, Bounds { ..column, bottom: last.at + 1 })
+}
+
 // A part beside a chain is judged by whole columns, which may be far taller than it is. So they're
 // read just once for all the parts that start there.
 fn Chain.will_take(edit self, sheet: Sheet, part: Candidate) -> Bool {
@@ -169,7 +187,6 @@ fn Chain.will_take(edit self, sheet: Sheet, part: Candidate) -> Bool {
 fn Chain.takes(self, sheet: Sheet, part: Candidate) -> Bool {
   next = before_last_names(sheet, turned(part.region.bounds, @way), @way)
   if next.right > @frame.right or not @reaches(sheet, next) { return false }
-  if @is_stuck_to_note(sheet, part) { return false }
 
   below = @opening_lines(sheet, next)
   [first, ..] = below else return false
@@ -192,16 +209,6 @@ fn Chain.takes(self, sheet: Sheet, part: Candidate) -> Bool {
   if @is_next_title(sheet, next, below) or @ends_over_year(sheet, next, first) { return false }
   if below.get(1) is some(second) and is_clear_heading(first, second) { return false }
   @is_heading_of(sheet, next, below) or @goes_on_in(sheet, next, below)
-}
-
-// A blank cell may part a row's first cell from the rest, and leave it in a scrap with the footnote
-// under it. The rest then brings in its own row, without that note.
-fn Chain.is_stuck_to_note(self, sheet: Sheet, part: Candidate) -> Bool {
-  scrap = part.region.bounds
-  if @way is :across or part.is_table() or scrap.width() > 1 or scrap.height() == 1 { return false }
-  @lines(sheet, scrap.top, scrap.bottom) is [first, .., last]
-    and first.marks.size > 1
-    and is_note(last)
 }
 
 // Whether `below` is prompts and answers, unlike the chain's last row, that touch a heading.
@@ -309,8 +316,10 @@ fn Chain.goes_on_in(self, sheet: Sheet, next: Bounds, below: [Line]) -> Bool {
   least_depth = if @way is :down and has_year_heading(sample) { 1 } else { 0 }
   heading_depth = min(max(@lead.region.heading_depth, least_depth), sample.size - 1)
   records = Fields.of_records(sample, heading_depth, @way)
-  is_alike =
-    fits(below, records) or (@way is :down and @fits_but_for_word(sheet, next, below, records))
+  is_alike = fits(below, records)
+    or (@way is :down
+      and (@fits_but_for_word(sheet, next, below, records)
+        or fits_with_totals(below, sample, records)))
   if not is_alike { return false }
 
   first = below[0]
@@ -378,6 +387,18 @@ fn Chain.fits_but_for_word(
   if word.kind is not :text or not rows[0].has_figures() { return false }
   ahead = Fields.new(@lines(sheet, next.top, min(next.top + sample_lines, next.bottom)))
   ahead.kind_at(word.at) == records.kind_at(word.at)
+}
+
+// Whether `rows` fit but for totals, or for a row such as "Tax" that's labeled under one.
+fn fits_with_totals(rows: [Line], above: [Line], records: Fields) -> Bool {
+  var label: Int? = none
+  for at, row in rows {
+    is_under_total = label is some(field) and row.has_label_at(field)
+    label = total_label(rows[at..], above)
+    if label is none and not is_under_total and not records.fit(row) { return false }
+  }
+
+  true
 }
 
 fn fits(lines: [Line], records: Fields) -> Bool { lines.all(line => records.fit(line)) }

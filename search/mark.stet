@@ -24,6 +24,7 @@ pub data Mark {
   is_note_mark: Bool = false,
   // It introduces a signature, as "Prepared by" does.
   is_byline: Bool = false,
+  is_total_label: Bool = false,
   cue: Cue? = none,
 }
 
@@ -37,6 +38,8 @@ const placeholders: List<Text> = [
 const note_openings: List<Text> = [
   "*", "†", "‡", "¹", "²", "³", "(", "[", "note ", "page ", "continued",
 ]
+
+const total_words: List<Text> = ["total", "totals", "subtotal"]
 
 const sentence_words = 4
 
@@ -77,7 +80,24 @@ fn Vocabulary.text_mark(edit self, text: Str, at: Size) -> Mark {
   is_note_mark = wording is :prompt or (wording is :note and is_bare_mark(plain))
   key = @keys.get_or_insert(plain, unused)
   is_byline = plain.ends_with(" by")
-  Mark { at, kind, key, wording, is_bracketed, is_note_mark, is_byline, cue: cue_of(plain) }
+  is_total_label = plain.contains("total") and is_total_text(text)
+  Mark {
+    at,
+    kind,
+    key,
+    wording,
+    is_bracketed,
+    is_note_mark,
+    is_byline,
+    is_total_label,
+    cue: cue_of(plain),
+  }
+}
+
+// Whether it's a total's label, such as "Grand total".
+pub fn is_total_text(text: Str) -> Bool {
+  words = folded(text.replace(":", " "))
+  total_words.has(words.cut(' ').0) or total_words.has(words.cut_last(' ').1 else words)
 }
 
 // `text` is already folded.

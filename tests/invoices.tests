@@ -25,6 +25,19 @@ test "so it does if their labels are in a first field of numbers, or a total loo
     == "A1:C7 down [Qty|Item|Amount] 5"
   expect summary("Date|Payee|Out; 2026-01-02|Shop|1500; 2026-01-03|Rent|500;; Total||2000")
     == "A1:C5 down [Date|Payee|Out] 3"
+  expect summary("{order};; |Total|2000; Rods|4|5") == "A1:C6 down [Item|Qty|Amount] 4"
+}
+
+test "a footnote under their labels stays out" {
+  totals = "Subtotal:||23; VAT:||4; Total:||27"
+  expect summary("Qty|Item|Amount; 4|Nuts|8; 3|Pins|15;; {totals}; Source: x")
+    == "A1:C7 down [Qty|Item|Amount] 5, Source: x"
+}
+
+test "they may follow a record that stands apart, or a gap of their own" {
+  totals = "||Subtotal|40; ||VAT|8;; ||Total|48"
+  expect summary("{invoice};; Fitting|{each("1|10", "|")}|10;; {totals}")
+    == "A1:D11 down [Item|Qty|Price|Amount] 7"
 }
 
 test "a wide gap, or a label with no figure under the table's, still ends a table" {
