@@ -1,0 +1,41 @@
+// Unbroken lists in which one field changes its type.
+
+import sheet_tables { find, find_with_pins }
+import ./helpers { outline, sheet, summary }
+
+const british = "Ann|Leeds|LS1 4AB; Bob|York|YO1 7HH; Cy|Bath|BA1 1LT"
+const foreign = "Di|Bonn|53111; Ed|Rome|10118; Flo|Lyon|69001"
+const touching = "Name|Town; Ann|Oslo; Bob|Rome; Item|Qty; Nuts|4; Pins|9"
+
+// Outlines the reading that each offer of a split leads to.
+fn splits(drawing: Str) -> List<List<Text>> {
+  grid = sheet(drawing)
+  offers = find(grid).alternatives.filter(other => other.difference is :split)
+  offers.map(other => outline(find_with_pins(grid, other.pins)))
+}
+
+test "a list isn't cut where its postcodes turn to numbers, or to text" {
+  records = each("{british}; {foreign}", "{foreign}; {british}")
+  expect summary("Name|City|Postcode; {records}") == "A1:C7 down [Name|City|Postcode] 6"
+}
+
+test "two tables that touch in that way are read as one, and the split is offered" {
+  expect summary(touching) == "A1:B6 down [Name|Town] 5"
+  expect splits(touching) == [["A1:B3 down [Name|Town] 2", "A4:B6 down [Item|Qty] 2"]]
+}
+
+test "they're still cut at a title, a repeated heading or a change of width" {
+  expect summary("Name|Town; Ann|Oslo; Bob|Rome; Stock; Code|Item; 1|Nuts; 2|Pins")
+    == "A1:B3 down [Name|Town] 2, A5:B7 down [Code|Item] 2, Stock"
+  expect summary("{touching};; Item|Qty; Tacks|3; Caps|7")
+    == "A1:B3 down [Name|Town] 2, A4:B6+A8:B10 down [Item|Qty] 4"
+  expect summary("Name|Town|Role; Ann|Oslo|Chef; Bob|Rome|Cook; Item|Qty; Nuts|4; Pins|9")
+    == "A1:C3 down [Name|Town|Role] 2, A4:B6 down [Item|Qty] 2"
+}
+
+test "prompts stay out of a table that they touch" {
+  expect summary("To:|Acme; Ref:|A1; No:|17; Name|Town; Ann|Oslo; Bob|Rome; Cy|Lima; Di|Bonn")
+    == "A1:B3 across [To:|Ref:|No:] 1, A4:B8 down [Name|Town] 4"
+  expect summary("Item|Count; Nuts|40; Bolts|25; Signed:|Ann; Checked:|Bob; Date:|2026-01-01")
+    .starts_with("A1:B3 down [Item|Count] 2,")
+}
