@@ -42,6 +42,9 @@ None.
 - A text such as "Total" that starts its row fits a field of dates or numbers, if the row has a duration or a number that isn't a year, and such rows are at most half of the records. A record that leaves its group's date or number blank counts as having it, even if it was given on the page before.
 - In a table of figures, the names of sections don't count toward a gap, so long as it has at most ten lines with them.
 - A gap may follow a heading of any depth, if figures come next and each line of the heading groups the next or gives its units.
+- With no gap or title over it, a row of text doesn't start a table if just one field changes type there, and it has the types of the record straight above or below. A missing value fits any type. Splitting the table there is always an alternative.
+- That row may still start one if it repeats the heading of a block elsewhere, or starts a heading of several lines, or if it or one of the three rows above starts with a prompt. So may one that brings in a field that the list lacks, or one that's only like the record above and drops a field that the last ten all fill.
+- A field of just two types isn't held against a list that runs down, so long as each stretch between such changes has one type.
 - A single column between two tables of its height is the left one's, unless it's text and the right one is bare figures.
 - In a table that's all text, a year after a blank row is the title of a new table.
 - A column whose last cell is blank may be parted from its table by a spacer.

@@ -169,6 +169,12 @@ Totals stay with their table after such a gap too. If the first row there has a 
 - A total in the first field that's just a prompt and its answer, as "Total:" and 65 is, is a title if the next heading touches it.
 - A table is parted from totals in its first field if the row under the first one neither fits nor has a label and a figure, as in a form.
 
+A list stays whole where just one of its fields changes type, as sorted postcodes do, unless a gap, a title or a repeated heading is there. The sheet can't settle these:
+- Two tables that touch can look just like that, as "Item" and "Qty" do straight under a list of names and towns. They're read as one, and splitting them is always an alternative.
+- A form of six or more rows can too, if it has no colons and just text and one other type. It's then read as a list that runs down.
+- A record with just one text, straight over the change, is taken for a title, and the list is cut there. It may also be cut if the change comes straight after a gap, or if another field stops being filled there.
+- A short list may turn across if its types change within two records of either end, or keep changing.
+
 These are guesses, so let a person see the alternatives where it matters. These layouts need a pin too:
 - Tables that touch side by side, with different headings on the same row, are read as one.
 - A first record whose figures all look like years can turn a short table across, under a heading of years.
@@ -221,6 +227,7 @@ Those proofs would still hold if it guessed the wrong roles, sections or titles,
 - That a table is found whole whether each group's date or number is given once or on every record. That's tried on drawn tables of figures with outer groups, totals, blank rows and pages.
 - That a record whose values are missing stays in its table after a gap, on drawn lists.
 - That a gap over totals in a later field changes no table, row or mismatch, on drawn tables.
+- That a list stays whole if one field has two types, sorted or mixed, on drawn lists.
 - That a table still runs across with a field that has no values, on drawn tables.
 - That a heading with one year is read as one with a word is, and that after a gap it needs a footnote over it, on drawn tables.
 - That a year over a table is a title, and that one that names a section is a record, on planted tables.

@@ -6,8 +6,9 @@ import ../core/pin { Pin }
 import ../core/reading { Alternative, Difference }
 import ../core/table { Table }
 import ./captions { is_caption }
+import ./changes { type_changes }
 import ./gaps { widest_gap }
-import ./headings { has_year_heading }
+import ./headings { has_year_heading, without_names }
 import ./restarts { possible_headings }
 import ./score { Candidate, best_candidate, candidates, mean_score, passing_score }
 import ./sheet { Sheet, strips, turned }
@@ -32,10 +33,13 @@ pub fn Choice.alternatives(self) -> List<Alternative> {
     pieces = regions_of(@tables[table])
     as_record = @year_as_record(table, pieces)
     if as_record is some(other) { found.push(other) }
+    as_several = @split_at_changes(table, pieces)
+    if as_several is some(other) { found.push(other) }
     if pieces is [chosen] {
       found.append(@rereadings(table, chosen).filter(other => other.pins != as_record?.pins))
       found.append(@other_edges(table, chosen))
-      found.extend(Orientation.all.filter_map(way => @split(table, chosen.bounds, way)))
+      splits = Orientation.all.filter_map(way => @split(table, chosen.bounds, way))
+      found.append(splits.filter(other => other.pins != as_several?.pins))
     } else {
       // No score can tell a new page from next year's table, so this is always offered.
       pins = pieces.map(pin_for)
@@ -131,10 +135,30 @@ fn Choice.split(self, table: Size, bounds: Bounds, way: Orientation) -> Alternat
   if starts.is_empty() and way is :down { starts = possible_headings(@sheet, bounds) }
   if starts.is_empty() { return none }
 
-  filled = strips(bounds, way, starts).filter(strip => @sheet.cell_count(strip) > 0)
-  parts = filled.map(strip => best_candidate(@sheet, strip)).filter(part => part.is_table())
+  parts = @tables_in(strips(bounds, way, starts))
   if parts.is_empty() { return none }
-  @replacing([table], parts.map(part => part.region), if parts.size > 1 { :split } else { :edges })
+  @replacing([table], parts, if parts.size > 1 { :split } else { :edges })
+}
+
+// No score can tell a field that changes type from two tables that touch, so this is always
+// offered.
+fn Choice.split_at_changes(self, table: Size, pieces: [Region]) -> Alternative? {
+  if @tables[table].orientation is :across { return none }
+  parts = pieces.flat_map(piece => {
+    rows = without_names(@sheet.lines(piece.bounds, :down))
+    if type_changes(rows).is_empty() { return List.filled(1, piece) }
+    @tables_in(strips(piece.bounds, :down, possible_headings(@sheet, piece.bounds)))
+  })
+
+  if parts.size <= pieces.size { return none }
+  other = @replacing([table], parts, :split)
+  Alternative { ..other, shortfall: min(other.shortfall, close_margin) }
+}
+
+fn Choice.tables_in(self, areas: [Bounds]) -> List<Region> {
+  filled = areas.filter(area => @sheet.cell_count(area) > 0)
+  parts = filled.map(area => best_candidate(@sheet, area)).filter(part => part.is_table())
+  parts.map(part => part.region)
 }
 
 // Pairs each table with the next one that lines up with it.

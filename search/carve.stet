@@ -79,6 +79,6 @@ fn Cut.starts(self, sheet: Sheet, part: Bounds, edit earlier: EarlierHeadings) -
     :earlier_headings => earlier.cuts(sheet, part)
     :cycles => cycle_cuts(sheet, part)
     :steps => step_cuts(sheet, part)
-    :new_headings => new_heading_cuts(sheet, part)
+    :new_headings => new_heading_cuts(sheet, part, earlier)
   }
 }

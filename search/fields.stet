@@ -89,6 +89,11 @@ pub fn Fields.kind_at(self, field: Int) -> Kind {
 
 pub fn Fields.has_values_at(self, field: Int) -> Bool { @kind_at(field) is not :text | :unknown }
 
+// Returns how many different kinds the most mixed field has.
+pub fn Fields.most_kinds(self) -> Int {
+  @counts.map(counts => counts[..Int(Kind.unknown)].count(count => count > 0)).max() else 0
+}
+
 // Whether each cell of `line` is at home in its field.
 pub fn Fields.fit(self, line: Line) -> Bool { line.marks.all(mark => @admit(mark)) }
 

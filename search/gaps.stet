@@ -6,6 +6,7 @@
 import ../core/bounds { Bounds, Orientation, Position }
 import ../core/layout { Layout }
 import ./captions { footnote_rows, has_cue, is_caption, is_footer, is_note }
+import ./changes { type_changes }
 import ./fields { Fields }
 import ./headings {
   first_record, has_year_heading, has_year_over_figures, is_clear_heading, is_one_answer,
@@ -319,7 +320,8 @@ fn Chain.goes_on_in(self, sheet: Sheet, next: Bounds, below: [Line]) -> Bool {
   is_alike = fits(below, records)
     or (@way is :down
       and (@fits_but_for_word(sheet, next, below, records)
-        or fits_with_totals(below, sample, records)))
+        or fits_with_totals(below, sample, records)
+        or fits_since_change(below, sample)))
   if not is_alike { return false }
 
   first = below[0]
@@ -399,6 +401,11 @@ fn fits_with_totals(rows: [Line], above: [Line], records: Fields) -> Bool {
   }
 
   true
+}
+
+// Whether the rows `above` change type in one field, and `rows` go on with the new type.
+fn fits_since_change(rows: [Line], above: [Line]) -> Bool {
+  type_changes(above).last() is some(change) and fits(rows, Fields.new(above[change + 1..]))
 }
 
 fn fits(lines: [Line], records: Fields) -> Bool { lines.all(line => records.fit(line)) }

@@ -3,6 +3,7 @@
 
 import ../core/bounds { Bounds, Orientation, Position }
 import ./captions { is_caption }
+import ./changes { is_type_change }
 import ./gaps { sample_lines, widest_gap }
 import ./headings {
   first_record, has_year_over_figures, is_clear_heading, is_distinct_text, is_unmistakable_heading,
@@ -30,6 +31,8 @@ pub type EarlierHeadings {
   doubtful_by_column: Map<Int, Bounds> = Map(),
   // The corners of the parts that start with a record of text, past the gap under its heading.
   first_records: Set<Position> = Set(),
+  // What each of the headings says, wherever it is.
+  keys: Set<List<u64>> = Set(),
 }
 
 pub fn EarlierHeadings.new() -> EarlierHeadings { EarlierHeadings {} }
@@ -57,6 +60,7 @@ pub fn EarlierHeadings.cuts(edit self, sheet: Sheet, part: Bounds) -> List<Int> 
   if @has_heading_of(part) or (part.height() == 1 and part.width() == 1) { return [] }
   rows = sheet.lines(Bounds { ..part, bottom: part.top + sample_lines }, :down)
   is_heading = starts_with_heading(rows)
+  if is_heading { @keys.add(rows[0].keys()) }
   if is_heading and not leaves_values_unnamed(rows) {
     for column in part.left..part.right {
       @by_column[column] = part
@@ -196,10 +200,15 @@ pub fn step_cuts(sheet: Sheet, part: Bounds) -> List<Int> {
 // A cut has to gain this much, since a row of text may just be a field of a table that runs across.
 const worthwhile_gain = 3
 
-// Finds the rows where a different table starts. A cut is made if the new heading has a title, or
-// if the strips make better tables than the whole does.
-pub fn new_heading_cuts(sheet: Sheet, part: Bounds) -> List<Int> {
-  headings = possible_headings(sheet, part)
+// Finds the rows where a different table starts. A cut is made if the new heading has a title or
+// repeats another, or if the strips make better tables than the whole does.
+pub fn new_heading_cuts(sheet: Sheet, part: Bounds, earlier: EarlierHeadings) -> List<Int> {
+  // A row where a list may just change type has to repeat some other heading.
+  headings = headings_where(
+    sheet,
+    part,
+    (rows, at) => not is_type_change(rows, at) or earlier.keys.has(rows[at].keys()),
+  )
   if headings.is_empty() { return [] }
 
   apart = strips(part, :down, headings).map(strip => best_candidate(sheet, strip).region)
@@ -207,7 +216,8 @@ pub fn new_heading_cuts(sheet: Sheet, part: Bounds) -> List<Int> {
   var cuts = List<Int>(), previous = part.top
   for row in headings {
     titles = captions_above(sheet, part, row, previous + 2)
-    if titles > 0 or gain >= worthwhile_gain { cuts.push(row - titles) }
+    is_repeat = earlier.keys.has(first_row(sheet, Bounds { ..part, top: row }).keys())
+    if titles > 0 or is_repeat or gain >= worthwhile_gain { cuts.push(row - titles) }
     previous = row
   }
 
@@ -216,13 +226,20 @@ pub fn new_heading_cuts(sheet: Sheet, part: Bounds) -> List<Int> {
 
 // Returns the rows of `part`, after its own heading, that could head two or more records.
 pub fn possible_headings(sheet: Sheet, part: Bounds) -> List<Int> {
+  headings_where(sheet, part, (_, _) => true)
+}
+
+// `is_wanted` is given the table's rows, and the position of such a row among them.
+fn headings_where(sheet: Sheet, part: Bounds, is_wanted: fn([Line], Size) -> Bool) -> List<Int> {
   rows = without_names(sheet.lines(part, :down)).filter(row => not row.is_absence())
 
   // A repeat's titles haven't been cut off yet, and its own heading is under them.
   start = rows.find_where(row => not is_caption(row)) else 0
   var found = List<Int>(), earliest = start + natural_depth(rows[start..]) + 2
   for at in 1..rows.size - 2 {
-    if at >= earliest and could_start_table(rows[..at], rows[at], rows[at + 1]) {
+    if at >= earliest
+        and could_start_table(rows[..at], rows[at], rows[at + 1])
+        and is_wanted(rows[start..], at - start) {
       found.push(rows[at].at)
       earliest = at + 3
     }

@@ -2,6 +2,7 @@
 
 import ../core/bounds { Bounds, Orientation }
 import ../core/layout { Region }
+import ./changes { type_changes }
 import ./fields { Fields }
 import ./headings {
   first_record, heading_quality, is_unmistakable_heading, natural_depth, stands_out, without_names,
@@ -134,7 +135,7 @@ fn View.candidate(self, depth: Size, take heading_key: List<u64>) -> Candidate {
   quality = heading_quality(@lines, depth, records, @fields, @orientation)
   evidence = Evidence {
     // Half of the cells would agree by chance.
-    types: records.agreement().map(share => max(2 * share - 100, 0)) else @untested_types(),
+    types: @agreement(records, depth).map(share => max(2 * share - 100, 0)) else @untested_types(),
     heading: if depth == 0 or depth == @natural_depth {
       quality
     } else {
@@ -149,6 +150,28 @@ fn View.candidate(self, depth: Size, take heading_key: List<u64>) -> Candidate {
     region: Region { ..region, score: evidence.score(), heading_key },
     form: @form(depth, evidence),
   }
+}
+
+// A list may change type in one field, so each stretch between such changes is judged by itself.
+// With more than two types in a field, it's likelier to be a form.
+fn View.agreement(self, records: Fields, depth: Size) -> Int? {
+  require depth <= @lines.size
+
+  whole = try records.agreement()
+  if whole == 100 or @orientation is :across or records.most_kinds() > 2 { return whole }
+  changes = type_changes(@lines).filter(at => at > depth)
+  if changes.is_empty() { return whole }
+  var start = depth, weighted = 0, counted = 0
+  for end in changes + [@lines.size] {
+    if Fields.of_records(@lines[start..end], 0, :down).agreement() is some(share) {
+      weighted += share * (end - start)
+      counted += end - start
+    }
+
+    start = end + 1
+  }
+
+  if counted > 0 { max(weighted / counted, whole) } else { whole }
 }
 
 // Labels are placed by counting filled fields, so a spacer doesn't make two headings differ.

@@ -24,13 +24,32 @@ test "two tables that touch in that way are read as one, and the split is offere
   expect splits(touching) == [["A1:B3 down [Name|Town] 2", "A4:B6 down [Item|Qty] 2"]]
 }
 
+test "the split is offered in a table that goes on after a gap, or over the page" {
+  expect summary("{touching};; Tacks|3") == "A1:B8 down [Name|Town] 6"
+  expect splits("{touching};; Tacks|3") == [["A1:B3 down [Name|Town] 2", "A4:B8 down [Item|Qty] 3"]]
+  expect splits("{touching};; Name|Town; Cy|Lima").any(each => each.has("A4:B6 down [Item|Qty] 2"))
+}
+
 test "they're still cut at a title, a repeated heading or a change of width" {
   expect summary("Name|Town; Ann|Oslo; Bob|Rome; Stock; Code|Item; 1|Nuts; 2|Pins")
     == "A1:B3 down [Name|Town] 2, A5:B7 down [Code|Item] 2, Stock"
   expect summary("{touching};; Item|Qty; Tacks|3; Caps|7")
     == "A1:B3 down [Name|Town] 2, A4:B6+A8:B10 down [Item|Qty] 4"
-  expect summary("Name|Town|Role; Ann|Oslo|Chef; Bob|Rome|Cook; Item|Qty; Nuts|4; Pins|9")
-    == "A1:C3 down [Name|Town|Role] 2, A4:B6 down [Item|Qty] 2"
+  expect summary("Name|Town|Age; Ann|Oslo|31; Bob|Rome|25; Item|Qty; Nuts|4; Pins|9")
+    == "A1:C3 down [Name|Town|Age] 2, A4:B6 down [Item|Qty] 2"
+  staff = "Name|Town|Role; Ann|Oslo|Chef; Bob|Rome|Cook"
+  expect summary("{staff}; Item|Qty|Unit|Shop; Nuts|4|kg|Quay; Pins|9|box|Hill")
+    == "A1:C3 down [Name|Town|Role] 2, A4:D6 down [Item|Qty|Unit|Shop] 2"
+}
+
+test "a heading of two lines still starts a table" {
+  expect summary("Name|City|Pay; Ann|Oslo|10; Bob|Rome|20; Town|Sales|; |Q1|Q2; Lima|5|3")
+    == "A1:C3 down [Name|City|Pay] 2, A4:C6 down [Town|Sales / Q1|Sales / Q2] 1"
+}
+
+test "a form of several types still runs across" {
+  form = "Name|Ann; Member|true; Born|1990-01-05; Age|31; City|Oslo; Role|Chef; Joined|2020-01-05"
+  expect summary(form).starts_with("A1:B7 across")
 }
 
 test "prompts stay out of a table that they touch" {
