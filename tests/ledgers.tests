@@ -27,6 +27,11 @@ test "a day may have many payments, or go on over the page" {
     == "A1:C6+A8:C18 down [Date|Payee|Out] 12"
 }
 
+test "a day may have one payment, with several blank rows after its total" {
+  day = "2026-01-02|Shop|20; Total||20;{each(";;", ";;;")}"
+  expect statement("Date|Payee|Out; {day.repeat(6)}").roles() == "dt".repeat(6)
+}
+
 test "a short pivot by year runs down" {
   pivot = "Year|Region|Units|Sales; 2025|North|4|40; |South|5|50; 2025 Total||9|90;"
     + "2026|North|3|30; |South|7|70; 2026 Total||10|100; Grand Total||19|190"
