@@ -38,7 +38,7 @@ fn grouped_table(seed: u64, shape: Size, is_named_once: Bool) -> List<Row> {
   var rows = rows_of(pick(edit rng, ["", "Ledger;", "Ledger;;"]), :outside) + heading
   for group in 0..1 + rng.below(8) {
     name = name_of(kind, group)
-    for at in 0..2 + rng.below(most_records) {
+    for at in 0..(if group == 0 { 2 } else { 1 }) + rng.below(most_records) {
       if is_paged and at > 1 and rng.below(4) == 0 { rows += blank_rows(1) + heading }
       outer = if has_outer and at == 0 and group % 3 == 0 { "land {group}" } else { "" }
       key = if is_named_once and at > 0 { "" } else { name }
