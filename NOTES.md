@@ -39,7 +39,7 @@ None.
 - Such a total also fits as either of the first two records after a gap, whichever field its label is in. So does a row straight after it that starts with a text in that field and has a figure, as "VAT" does.
 - A line of text that fits after a gap is a record whose values are missing if it has a placeholder for one, or the next line with a value starts under ten lines on and fits, as do those between. In a table that runs down, it's also one if only titles and notes follow in those lines.
 - That doesn't go for a lone text, a footer, a signature whose first cell ends in "by", or a prompt or note that the last record isn't like.
-- A text such as "Total" that starts its row fits a field of dates or numbers, if the row has a duration or a number that isn't a year, and such rows are at most half of the records. A record that leaves its group's date or number blank counts as having it, even if it was given on the page before.
+- A text such as "Total" that starts its row fits a field of dates or numbers, if the row has a duration or a number that isn't a year, and such rows, apart from those with a total's label, don't outnumber the values. A record that leaves its group's date or number blank counts as having it, even if it was given on the page before.
 - In a table of figures, the names of sections don't count toward a gap, so long as it has at most ten lines with them.
 - A gap may follow a heading of any depth, if figures come next and each line of the heading groups the next or gives its units.
 - With no gap or title over it, a row of text doesn't start a table if just one field changes type there, and it has the types of the record straight above or below. A missing value fits any type. Splitting the table there is always an alternative.

@@ -24,7 +24,7 @@ pub fn Fields.new(lines: [Line]) -> Fields {
   Fields { first, counts }
 }
 
-// Counts the lines under a heading of `depth`. In a column that's mostly not text, a label such as
+// Counts the lines under a heading of `depth`. In a column of values, a label such as
 // "Total" that starts its row is no evidence, unless it's in the top row, where it suggests a
 // heading.
 pub fn Fields.of_records(lines: [Line], depth: Size, runs: Orientation) -> Fields {
@@ -35,17 +35,22 @@ pub fn Fields.of_records(lines: [Line], depth: Size, runs: Orientation) -> Field
   if runs is :across { return fields }
   fields.add_groups(records)
 
-  var labels = Map<Int, Int>()
+  var labels = Map<Int, Int>(), totals = Map<Int, Int>()
   for row in lines[max(depth, 1)..] {
-    if row.has_label_at(row.marks[0].at) { labels.increment(row.marks[0].at) }
+    label = row.marks[0]
+    if not row.has_label_at(label.at) { continue }
+    labels.increment(label.at)
+    if label.is_total_label { totals.increment(label.at) }
   }
 
   for field, count in labels {
     edit counts = fields.counts[field - fields.first]
     values = counts.sum() - counts[Int(Kind.text)] - counts[Int(Kind.unknown)]
 
-    // The first records may be in a group that was named further up, or on the page before.
-    others = records.first_items(max(count - values, 0))
+    // Each label needs a value to match it, though one will do for all the totals. The first
+    // records may have theirs further up, or on the page before.
+    needed = max(count - (totals.get(field) else 0), 1)
+    others = records.first_items(max(needed - values, 0))
     if others.all(row => row.marks[0].at > field and row.has_figures()) {
       counts[Int(Kind.text)] -= count
     }
