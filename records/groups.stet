@@ -98,7 +98,10 @@ fn Amounts.add(edit self, record: [Cell], role: Role) {
         or (record.get(field) is some(:number(number)) and not is_year_number(number)))
   }
 
-  if role is :total {
+  // Reading a label is slow, and most totals have their figures where an earlier one did.
+  has_more = role is :total
+    and any field in 0..record.size { record[field] is :number(_) and not @totaled.has(field) }
+  if has_more {
     for figure in figures_of(record) { @totaled.add(figure.field) }
   }
 
