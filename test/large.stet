@@ -73,6 +73,34 @@ fn main() {
     timer.check("figures in one record of {step}", absent, tables: 1, records: 199_999)
   }
 
+  ledger = grid_of(200_001, 5, ledger_cell)
+  timer.check("50,000 days, each dated once", ledger, tables: 1, records: 150_000)
+  totaled = grid_of(200_000, 5, (row, column) => if row < 3 {
+    if row > 0 and column > 0 { :number(1.0) } else { table_cell(row, column, 0) }
+  } else if row % 2 == 1 or column < 3 {
+    :empty
+  } else if column == 3 {
+    :text("Total")
+  } else {
+    :number(2.0)
+  })
+
+  timer.check("100,000 totals, each after a gap", totaled, tables: 1, records: 100_000)
+  missing = grid_of(200_000, 5, (row, column) => match row % 4 {
+    3 => :empty
+    0 if row > 0 and column % 3 > 0 => :empty
+    else => table_cell(row, column, 0)
+  })
+
+  timer.check("50,000 gaps before missing values", missing, tables: 1, records: 149_999)
+  mixed = grid_of(200_000, 5, (row, column) => if column == 4 and row / 3 % 2 == 1 {
+    :number(F64(row))
+  } else {
+    :text("Item {row}.{column}")
+  })
+
+  timer.check("a field that changes type 66,666 times", mixed, tables: 1, records: 199_999)
+
   months = grid_of(
     200_000,
     9,
@@ -161,6 +189,17 @@ fn named_cell(row: Int, field: Int) -> Cell {
     1 if field == 0 => :text("Section {row}")
     1 | 2 => :empty
     else => table_cell(row, field, 0)
+  }
+}
+
+// Each day has two payments, a total and a blank row.
+fn ledger_cell(row: Int, field: Int) -> Cell {
+  if row == 0 { return table_cell(0, field, 0) }
+  match (row % 4, field) {
+    (0, _) | (2, 0) => :empty
+    (1, 0) => :moment(Moment.from_seconds(row))
+    (3, 0) => :text("Total")
+    else => :number(if row % 4 == 3 { 2.0 } else { 1.0 })
   }
 }
 
