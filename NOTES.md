@@ -1,7 +1,8 @@
 # Notes
 
 ## Open questions
-None.
+1. Should a gap be passed if the first row after it is "VAT" or "Discount" in a later field, and a total comes next? Today it isn't, since only a total's label shows that such rows are the table's.
+2. Should a last row of two texts after a gap be a record whose figure is missing? Today it is if it fits, so a footer such as "Acme" and "Confidential" becomes a row.
 
 ## Rules that must always hold
 1. None of my cells is lost or counted twice: each nonempty cell is in exactly one table, or else in the leftovers.
@@ -44,7 +45,7 @@ None.
 - A gap may follow a heading of any depth, if figures come next and each line of the heading groups the next or gives its units.
 - With no gap or title over it, a row of text doesn't start a table if just one field changes type there, and it has the types of the record straight above or below. A missing value fits any type. Splitting the table there is always an alternative.
 - That row may still start one if it repeats the heading of a block elsewhere, or starts a heading of several lines, or if it or one of the three rows above starts with a prompt. So may one that brings in a field that the list lacks, or one that's only like the record above and drops a field that the last ten all fill.
-- A field of just two types isn't held against a list that runs down, so long as each stretch between such changes has one type.
+- A list that runs down is scored by each stretch between such changes, unless a field has more than two types, as a form's does.
 - A single column between two tables of its height is the left one's, unless it's text and the right one is bare figures.
 - In a table that's all text, a year after a blank row is the title of a new table.
 - A column whose last cell is blank may be parted from its table by a spacer.

@@ -157,6 +157,11 @@ A record with no figures is no evidence about a table that has two or more field
 - A last record with nothing but the word in every field is left over, as a merged footer is.
 - Such a record can bring on the limits on spacers, in a table that has a field of years.
 
+A group's date or number may be given once or on each of its records, and the tables are the same. The sheet can't settle these, so pin the table if the guess is wrong:
+- In a table with no figures, a record that leaves its date or number blank is all text. After a gap it has the limits below on missing values, and a last one that reads like a note is a footnote.
+- A spacer parts such a field from its table, since its column stops short.
+- A table that's misread with the name on every record may be misread in another way with it given once.
+
 After a gap of up to three rows, a record goes on with its table even if its figures are blank, "n/a" or errors. The sheet can't settle these, so pin the table if the guess is wrong:
 - A new heading with no label over its figures looks the same. If its table has the types of the one above, they're read as one, and splitting them is an alternative.
 - So does a last row of two or more texts, such as "Acme" and "Confidential". It's a record if it fits, unless it reads like a footer or a signature, as "Page 1" and "Prepared by" do.

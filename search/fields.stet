@@ -24,9 +24,8 @@ pub fn Fields.new(lines: [Line]) -> Fields {
   Fields { first, counts }
 }
 
-// Counts the lines under a heading of `depth`. In a column of values, a label such as
-// "Total" that starts its row is no evidence, unless it's in the top row, where it suggests a
-// heading.
+// Counts the lines under a heading of `depth`. In a column of values, a label such as "Total" that
+// starts its row is no evidence, unless it's in the top row, where it suggests a heading.
 pub fn Fields.of_records(lines: [Line], depth: Size, runs: Orientation) -> Fields {
   require depth <= lines.size, lines.size > 0
 
