@@ -11,6 +11,15 @@ test "a table goes on after a blank row if the next record's figure is missing" 
   expect statement(drawing).totals() == ["8 covers 2 3 5 6 7"]
 }
 
+test "that record may be the first, with the blank row under the heading" {
+  heading = each("Name|City|Pay|Tax", "Name|City|2024|2025")
+  expect summary("{heading};; Ann|Oslo; Bob|Rome|20|2; Cy|Bonn|30|3") == "A1:D5 down [{heading}] 3"
+}
+
+test "it may have just a name under it" {
+  expect summary("Name|In|Out; Ann|10|1; Bob|20|2;; Cy|n/a|-; Di") == "A1:C6 down [Name|In|Out] 4"
+}
+
 test "that record may be the last" {
   drawing = "{staff} Cy|Bonn|{each("", "n/a")}"
   expect summary(drawing) == "A1:C5 down [Name|City|Pay] 3"
