@@ -57,9 +57,9 @@ const lists: List<(Text, Text)> = [
 test "no blank row parts a table from a record whose values are missing" (seed: u64) {
   var rng = random.new(seed)
   for (heading, record) in lists {
-    var drawing = "{heading};", records = List<Text>()
-    for group in 0..2 + rng.below(4) {
-      (holed, whole) = (if group == 0 { 0 } else { rng.below(3) }, 2 + rng.below(2))
+    var drawing = "{heading};{pick(edit rng, ["", ";"])}", records = List<Text>()
+    for _ in 0..2 + rng.below(4) {
+      (holed, whole) = (rng.below(3), 2 + rng.below(2))
       for at in 0..holed + whole {
         cells = filled_in(edit rng, record).split('|').map(cell => {
           value = cell.strip_prefix("V") else return "{cell}"
