@@ -265,7 +265,10 @@ fn Chain.opening_lines(self, sheet: Sheet, next: Bounds) -> List<Line> {
   }
 
   var rows = without_names(@lines(sheet, next.top, min(next.top + sample_lines, next.bottom)))
-  if not rows.all(row => row.is_absence()) { rows.retain(row => not row.is_absence()) }
+  if not rows.all(row => row.is_absence() or row.is_lone_name()) {
+    rows.retain(row => not row.is_absence())
+  }
+
   rows.truncate(2)
   rows
 }

@@ -82,13 +82,20 @@ pub fn first_record(lines: [Line]) -> Line {
   require lines.size > 0
 
   start = record_start(lines)
+  sample = lines[start..].first_items(sample_records)
   var fullest = lines[start]
-  if not fullest.has_values() { return fullest }
-  for line in lines[start..].first_items(sample_records) {
+  if not fullest.has_values() and not starts_with_holes(sample) { return fullest }
+  for line in sample {
     if known_values(line) > known_values(fullest) { fullest = line }
   }
 
   fullest
+}
+
+// Whether `lines` start with records of text that are blank where the first values are.
+fn starts_with_holes(lines: [Line]) -> Bool {
+  at = lines.find_where(line => known_values(line) > 0) else return false
+  not lines[0].is_lone_name() and lines[..at].all(line => contrast_count(line, lines[at]) == 0)
 }
 
 // Counts the names of sections and the absences that come before the first figures.
