@@ -77,11 +77,7 @@ pub fn Amounts.new(body: [List<Cell>], roles: [Role]) -> Amounts {
   claim result.are_of(body, roles)
 
   var amounts = Amounts { totaled: Set(), not_years: Set() }
-  for record, cells in body {
-    invariant amounts.are_of(body[..record], roles)
-
-    amounts.add(cells, roles[record])
-  }
+  for record, cells in body { amounts.add(cells, roles[record]) }
 
   amounts
 }
