@@ -1,9 +1,5 @@
 # Notes
 
-## Open questions
-1. Should a gap be passed if the first row after it is "VAT" or "Discount" in a later field, and a total comes next? Today it isn't, since only a total's label shows that such rows are the table's.
-2. Should a last row of two texts after a gap be a record whose figure is missing? Today it is if it fits, so a footer such as "Acme" and "Confidential" becomes a row.
-
 ## Rules that must always hold
 1. None of my cells is lost or counted twice: each nonempty cell is in exactly one table, or else in the leftovers.
 2. No two table regions overlap.
@@ -68,7 +64,6 @@
 - A pin may reach past the grid's last row or column. One on empty cells gives an empty table.
 - A lone text over the second column, such as "Sales", is a title if it has a blank row under it.
 - A heading's repeat isn't looked for inside one column of text, or past a blank column in a table that runs across. It's a record there.
-- The limits that README.md gives on spacers and on the names of sections are accepted.
 - With no heading over it, a first row such as "Bo", "absent", "absent" is the heading.
 - A short table that runs across may turn down if one of its records says "absent" for all its figures.
 - "Country" and 2020 are a record under a title that's in two cells, or over its last column, and the title is the heading.
