@@ -1,5 +1,6 @@
 import sheet_tables { Pin, find, find_with_pins }
-import ./helpers { drawn, outline, position, range, sheet, tables }
+import ./helpers { drawn, outline, position, range, sheet, summary, tables }
+import ./statements { statement }
 
 test "records go on after a blank row" {
   reading = find(sheet("Item|Count; Nuts|40; Bolts|25;; Pins|9; Tacks|3"))
@@ -10,6 +11,16 @@ test "records go on after a blank row" {
 test "records go on after a blank column in a table that runs across" {
   expect tables("Name|Ann|Bob||Cy|Di; Age|31|25||40|28; Town|Oslo|Rome||Lima|Bern")
     == ["A1:F3 across [Name|Age|Town] 4"]
+}
+
+test "such a table goes on over three blank columns, but not four" {
+  drawing = "Name|Ann|Bob||||Cy|Di; Age|31|25||||40|28; Town|Oslo|Rome||||Lima|Bern"
+  expect summary(drawing) == "A1:H3 across [Name|Age|Town] 4"
+  expect statement(drawing).rows() == [2, 3, 7, 8]
+
+  wider = drawing.replace("||||", "|||||")
+  expect tables(wider) == ["A1:C3 across [Name|Age|Town] 2", "H1:I3 across [] 2"]
+  expect find(sheet(wider)).leftovers.is_empty()
 }
 
 test "a blank row may follow the heading, or every row" {

@@ -1,7 +1,7 @@
 // The names of groups that are filled into rows.
 
 import sheet_tables { Cell, Pin, Records, classify, find_with_pins }
-import ./helpers { range, sheet }
+import ./helpers { range, sheet, summary }
 import ./statements { corrected, statement }
 
 fn cells(records: Records) -> List<List<Cell>> { records.rows.map(row => row.cells) }
@@ -122,6 +122,16 @@ test "no number is filled into a field where a total has a figure" {
   bank = "Date|Out|Payee|In; 2026-01-02|20|Shop|; ||Refund|50; 2026-01-05|40|Fuel|; Total|60||50"
   expect rows(bank)[1] == sheet("2026-01-02||Refund|50")[0]
   expect rows("Item|Cost|Tax; Rent|2000|4; ||5; Total|2000|9")[1] == sheet("Rent||5")[0]
+}
+
+test "nor is one once a record with a figure there is made a total" {
+  orders = "Order|Item|Qty; 1041|Nuts|4; |Pins|5; 1042|Tacks|2; 2|Orders|11"
+  expect summary(orders) == "A1:C5 down [Order|Item|Qty] 4"
+  expect rows(orders)[1] == sheet("1041|Pins|5")[0]
+
+  found = corrected(orders, [(3, :total)])
+  expect cells(found.records)[1] == sheet("|Pins|5")[0]
+  expect found.totals() == ["5 covers 2 3 4, 2 against 2083 in field 0"]
 }
 
 test "a number in a later field names a group before a text or a date, or among years" {

@@ -1,7 +1,8 @@
 // Totals that blank rows set apart from their table.
 
-import ./helpers { sheet, summary }
-import ./statements { statement }
+import sheet_tables { Pin, classify, find, find_with_pins }
+import ./helpers { outline, range, sheet, summary }
+import ./statements { Statement, statement }
 
 const order = "Item|Qty|Amount; Nuts|4|8; Pins|3|15"
 const invoice = "Item|Qty|Price|Amount; Nuts|4|2|8; Pins|3|5|15; Tacks|1|7|7"
@@ -49,4 +50,30 @@ test "a new heading may have a total's label" {
   heading = each("Region|Total|Share", "Region|Total|2025")
   expect summary("{order};; {heading}; North|9|4; South|7|3")
     == "A1:C3 down [Item|Qty|Amount] 2, A5:C7 down [{heading}] 2"
+}
+
+test "a total after a gap stays with its table, though a longer one is beside it" {
+  drawing = "Name|Town||Item|Qty|Amount; Ann|Oslo||Nuts|4|8; Bob|Rome||Pins|3|15; Cy|Bonn;"
+    + "Di|Bari|||Total|24"
+  expect summary(drawing) == "A1:B5 down [Name|Town] 4, D1:F5 down [Item|Qty|Amount] 3"
+  reading = find(sheet(drawing))
+  records = classify(reading)
+  expect records.map(each => each.rows.size) == [4, 2]
+  expect Statement { table: reading.tables[1], records: records[1] }.totals()
+    == ["5 covers 2 3, 24 against 23 in field 2"]
+}
+
+test "each page keeps its own total after a gap" {
+  drawing = "{order};; |Total|23;; Item|Qty|Amount; Rods|1|5; Bars|2|6;; |Total|11"
+  expect summary(drawing) == "A1:C5+A7:C11 down [Item|Qty|Amount] 6"
+  expect statement(drawing).rows() == [2, 3, 8, 9]
+  expect statement(drawing).totals() == ["5 covers 2 3", "11 covers 8 9"]
+}
+
+test "a pinned total isn't taken into the table above" {
+  reading = find_with_pins(sheet("{order};; |Total|23"), [Pin { bounds: range("B5:C5") }])
+  expect outline(reading) == ["A1:C3 down [Item|Qty|Amount] 2", "B5:C5 down [] 1"]
+  expect reading.leftovers.is_empty()
+  records = classify(reading)[0]
+  expect records.rows.size == 2 and records.totals.is_empty()
 }

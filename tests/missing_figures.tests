@@ -1,6 +1,7 @@
 // Records whose figures are missing, straight after a gap.
 
-import ./helpers { summary }
+import sheet_tables { find, find_with_pins }
+import ./helpers { leftovers, outline, sheet, summary }
 import ./statements { statement }
 
 const staff = "Name|City|Pay; Ann|Oslo|10; Bob|Rome|20;;"
@@ -54,4 +55,22 @@ test "another table, its title or a footer isn't such a record" {
 test "a placeholder doesn't join one table of text to another" {
   expect summary("Name|Town; Ann|Oslo; Bob|Rome;; Team|Coach; Reds|n/a; Blues|Bo")
     == "A1:B3 down [Name|Town] 2, A5:B7 down [Team|Coach] 2"
+}
+
+test "such a record goes on in a table that has a spacer" {
+  drawing = "Name||City|Pay; Ann||Oslo|10; Bob||Rome|20;; Cy||Bonn|n/a; Di||Bari|40; Ed||Cork|50"
+  expect summary(drawing) == "A1:D7 down [Name|City|Pay] 5"
+  expect statement(drawing).rows() == [2, 3, 5, 6, 7]
+}
+
+test "a footer of two plain texts is taken for such a record, and leaving it out is offered" {
+  drawing = "Name|City|Pay; Ann|Oslo|10; Bob|Rome|20; Cy|Bonn|30;; Acme|Confidential"
+  expect summary(drawing) == "A1:C6 down [Name|City|Pay] 4"
+  expect statement(drawing).rows() == [2, 3, 4, 6]
+
+  grid = sheet(drawing)
+  shorter = try find(grid).alternatives.first_where(other => other.difference is :edges)
+  taken = find_with_pins(grid, shorter.pins)
+  expect outline(taken) == ["A1:C4 down [Name|City|Pay] 3"]
+  expect leftovers(taken) == ["Acme", "Confidential"]
 }
