@@ -10,7 +10,6 @@ import ./gaps { sample_lines, widest_gap }
 import ./headings { extends_heading, first_record, is_clear_heading, is_one_answer }
 import ./mark { Mark }
 import ./sheet { Line, Sheet }
-import ./years { is_one_year }
 
 // Returns the cells that stand in for figures.
 pub fn find_stand_ins(sheet: Sheet, pinned: Layout) -> List<Position> {
@@ -83,7 +82,7 @@ fn stretches(take rows: List<Line>) -> List<List<Line>> {
   for row in rows {
     blanks += row.at - end
     end = row.at + 1
-    if row.is_lone_name() or is_one_year(row) { continue }
+    if row.is_lone_name() or row.is_year_throughout() { continue }
     if found.is_empty() or blanks > widest_gap { found.push([]) }
     found[found.size - 1].push(row)
     blanks = 0
@@ -110,7 +109,7 @@ fn Absences.judge(edit self, place: Place) {
 }
 
 fn Absences.starts_heading(self, place: Place) -> Bool {
-  record = place.below.first_where(has_values) else return false
+  record = place.below.first_where(line => line.has_value_after_first()) else return false
   if not is_clear_heading(place.row, record) { return false }
   upper = place.above.last() else return true
   @has(upper) or not extends_heading(upper, place.row, record)
@@ -143,7 +142,7 @@ fn Absences.fields_of(self, place: Place) -> Fields? {
 // Whether a row is one line of a heading that has groups or units.
 fn Absences.is_in_heading(self, place: Place) -> Bool {
   row = place.row
-  start = place.below.find_where(has_values) else return false
+  start = place.below.find_where(line => line.has_value_after_first()) else return false
   record = first_record(place.below[start..])
   under = place.alike.first() else place.below[0]
   if under.at == row.at + 1 and extends_heading(row, under, record) and not @is_repeat(under) {
@@ -163,9 +162,10 @@ fn Absences.is_in_heading(self, place: Place) -> Bool {
 fn Absences.fields_above(self, above: [Line]) -> Fields? {
   last = try above.last()
   if @fields.get(start_of(last)) is some(fields) { return fields }
-  if not has_values(last) { return none }
+  if not last.has_value_after_first() { return none }
   rows = above.filter(row => not @has(row))
-  heading = rows.find_last_where(row => not has_values(row) or is_clear_heading(row, last))
+  heading =
+    rows.find_last_where(row => not row.has_value_after_first() or is_clear_heading(row, last))
   Fields.new(rows[heading.map(at => at + 1) else 0..])
 }
 
@@ -200,7 +200,7 @@ fn Absences.is_under_heading(self, above: [Line], row: Line, words: [Mark], reco
     or earlier.marks.size < upper.marks.size
     or is_caption(earlier)
     or is_one_answer(earlier)
-    or has_values(earlier)
+    or earlier.has_value_after_first()
     or @has(earlier)
     or extends_heading(earlier, upper, record)
 }
@@ -208,33 +208,27 @@ fn Absences.is_under_heading(self, above: [Line], row: Line, words: [Mark], reco
 // Returns the records of figures that `rows` start with, apart from possible absences.
 fn opening_records(rows: [Line]) -> List<Line> {
   var records = rows.filter(row => not could_be_absence(row))
-  records.truncate(records.find_where(row => not has_values(row)) else records.size)
+  records.truncate(records.find_where(row => not row.has_value_after_first()) else records.size)
   is_headed = records is [first, _, ..] and is_clear_heading(first, first_record(records[1..]))
   if is_headed { [] } else { records }
 }
 
 // Returns what `row` has in place of figures, if that's one word, or placeholders, in two or more.
 fn stand_ins(row: Line, fields: Fields) -> List<Mark> {
-  words = row.marks.filter(mark => {
-    mark.kind is :text | :unknown and fields.kind_at(mark.at) is not :text | :unknown
-  })
+  words = row.marks.filter(mark => not mark.is_value() and fields.has_values_at(mark.at))
 
   [first, _, ..] = words else return []
   are_alike = words.all(word => word.kind is :unknown) or words.all(word => word.says_same(first))
   if are_alike { words } else { [] }
 }
 
-// The first cell may be a record's key, so it isn't counted here or in `has_values`.
+// The first cell may be a record's key, so it isn't counted.
 fn could_be_absence(row: Line) -> Bool {
   not row.marks[1..].any(mark => mark.kind is :number) and says_something_twice(row)
 }
 
-fn has_values(row: Line) -> Bool {
-  row.marks[1..].any(mark => mark.kind is not :text | :unknown)
-}
-
 fn is_record(row: Line, later: Line) -> Bool {
-  row.has_figures() and not is_clear_heading(row, later)
+  row.has_more_than_text_and_years() and not is_clear_heading(row, later)
 }
 
 fn says_something_twice(row: Line) -> Bool {

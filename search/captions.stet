@@ -6,7 +6,7 @@ import ./fields { Fields }
 import ./gaps { is_deep_heading, sample_lines }
 import ./headings {
   extends_heading, first_record, has_year_over_figures, is_clear_heading, is_distinct_text,
-  is_one_answer, leading_names, natural_depth, only_year, without_names,
+  is_one_answer, leading_names, natural_depth, without_names,
 }
 import ./mark { Cue, Mark }
 import ./sheet { Line, Sheet }
@@ -30,7 +30,7 @@ pub fn title_cuts(sheet: Sheet, part: Bounds) -> List<Int> {
     (heading_after_answers(sheet, rest, part) else heading_after_preamble(rest)) else return cuts
 
   // Titles that were kept together over a column of figures could pass for a list.
-  if part.width() == 1 and rest.count(row => row.at > heading and row.has_values()) > 1 {
+  if part.width() == 1 and rest.count(row => row.at > heading and not row.is_all_text()) > 1 {
     cuts + rest.filter(row => row.at < heading).map(row => row.at + 1)
   } else {
     cuts + [heading]
@@ -58,7 +58,7 @@ fn tall_title_cuts(sheet: Sheet, part: Bounds) -> List<Int> {
   // The records may lie past a gap, unless another heading does.
   past = sheet.lines(Bounds { ..part, top: part.bottom, bottom: part.bottom + sample_lines }, :down)
   unnamed = without_names(past)
-  is_other = unnamed.any(row => row.has_figures()) and has_clear_heading(unnamed)
+  is_other = unnamed.any(row => row.has_more_than_text_and_years()) and has_clear_heading(unnamed)
   table = without_names(if is_other { copy rows[count..] } else { rows[count..] + past }, 1)
   full = table.count(row => not is_caption(row) or row.marks[0].kind is :date)
   is_full = full > 1 and 2 * full >= table.size and rows[..count].all(is_caption)
@@ -148,7 +148,7 @@ fn heading_after_answers(sheet: Sheet, rows: [Line], part: Bounds) -> Int? {
 
   // An answer that's a number over the year is a record, and then so is the year's row.
   answer = rows[start - 1].marks[1]
-  is_record = answer.kind is :number | :unknown and only_year(body[0])?.at == answer.at
+  is_record = answer.kind is :number | :unknown and body[0].year_among_text()?.at == answer.at
   if is_record { none } else { table[0].at }
 }
 
@@ -236,7 +236,9 @@ pub fn is_footer(row: Line, table: [Line], is_headed: Bool = true) -> Bool {
   if not has_cue(row) { return false }
   top = without_names(copy table.first_items(sample_lines))
   starts_with_record = not is_headed
-    or (top is [first, second, ..] and first.has_figures() and not is_clear_heading(first, second))
+    or (top is [first, second, ..]
+      and first.has_more_than_text_and_years()
+      and not is_clear_heading(first, second))
   usual = top.first_items(if starts_with_record { 1 } else { natural_depth(top) + 1 })
   cues(row).any(mark => not usual.any(line => line.mark_at(mark.at)?.cue == mark.cue))
 }
@@ -281,7 +283,7 @@ pub fn side_note_cuts(sheet: Sheet, part: Bounds) -> List<Int> {
   rows = without_names(sheet.lines(part, :down), 1)
 
   // Two rows of text may be a grouped heading, with its records beyond a gap.
-  if rows is [_, second] and second.marks.all(mark => mark.kind is :text) { return [] }
+  if rows is [_, second] and second.is_all_text() { return [] }
   heading_end = rows[natural_depth(rows) - 1].at
   columns = sheet.lines(part, :across)
   last = columns.find_last_where(column => {

@@ -21,7 +21,7 @@ pub fn is_type_change(rows: [Line], at: Size) -> Bool {
   require 0 < at < rows.size - 2
 
   (above, row, below) = (rows[at - 1], rows[at], rows[at + 1])
-  if row.has_values() or above.at + 1 < row.at or is_caption(above) { return false }
+  if not row.is_all_text() or above.at + 1 < row.at or is_caption(above) { return false }
   [field] = clashes(above, below) else return false
   (from_above, from_below) = (clashes(row, above), clashes(row, below))
   if (from_above + from_below).any(other => other != field) { return false }

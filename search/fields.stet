@@ -50,7 +50,7 @@ pub fn Fields.of_records(lines: [Line], depth: Size, runs: Orientation) -> Field
     // records may have theirs further up, or on the page before.
     needed = max(count - (totals.get(field) else 0), 1)
     others = records.first_items(max(needed - values, 0))
-    if others.all(row => row.marks[0].at > field and row.has_figures()) {
+    if others.all(row => row.marks[0].at > field and row.has_more_than_text_and_years()) {
       counts[Int(Kind.text)] -= count
     }
   }
@@ -91,7 +91,7 @@ pub fn Fields.kind_at(self, field: Int) -> Kind {
   commonest(counts)
 }
 
-pub fn Fields.has_values_at(self, field: Int) -> Bool { @kind_at(field) is not :text | :unknown }
+pub fn Fields.has_values_at(self, field: Int) -> Bool { @kind_at(field).is_value() }
 
 // Returns how many different kinds the most mixed field has.
 pub fn Fields.most_kinds(self) -> Int {

@@ -10,7 +10,7 @@ import ./changes { type_changes }
 import ./fields { Fields }
 import ./headings {
   first_record, has_year_heading, has_year_over_figures, is_clear_heading, is_one_answer,
-  natural_depth, only_year, without_names,
+  natural_depth, without_names,
 }
 import ./score { Candidate, best_candidate, candidates }
 import ./sections { leads_wider_row }
@@ -111,13 +111,15 @@ fn before_last_names(sheet: Sheet, frame: Bounds, way: Orientation) -> Bounds {
 pub fn is_deep_heading(sheet: Sheet, part: Bounds) -> Bool {
   if part.width() == 1 or not 1 < part.height() <= sample_lines { return false }
   last_row = sheet.lines(Bounds { ..part, top: part.bottom - 1 }, :down)
-  if last_row.any(row => row.has_figures() and not row.is_lone_name()) { return false }
+  if last_row.any(row => row.has_more_than_text_and_years() and not row.is_lone_name()) {
+    return false
+  }
 
   bottom = part.bottom + sample_lines
   left = sheet.corner_column(part, bottom)
   rows = without_names(sheet.lines(Bounds { ..part, left, bottom }, :down))
   depth = rows.count(row => row.at < part.bottom)
-  1 < depth < rows.size and rows[depth].has_values() and natural_depth(rows) == depth
+  1 < depth < rows.size and not rows[depth].is_all_text() and natural_depth(rows) == depth
 }
 
 fn find_chains(sheet: Sheet, parts: [Candidate], way: Orientation) -> List<Chain> {
@@ -225,7 +227,7 @@ fn Chain.is_next_title(self, sheet: Sheet, next: Bounds, below: [Line]) -> Bool 
 
 // Whether `first` is a heading with one year, and the chain is a note or has a footnote over that.
 fn Chain.ends_over_year(self, sheet: Sheet, next: Bounds, first: Line) -> Bool {
-  if @way is :across or only_year(first) is none { return false }
+  if @way is :across or first.year_among_text() is none { return false }
   rows = @lines(sheet, first.at, max(next.bottom, first.at + sample_lines))
   if not has_year_over_figures(rows) { return false }
   opening = @lines(sheet, @frame.top, min(@frame.top + sample_lines, first.at + 1))
@@ -296,7 +298,7 @@ fn Chain.is_heading_of(self, sheet: Sheet, next: Bounds, below: [Line]) -> Bool 
   heading = @lines(sheet, @frame.top, @frame.bottom)
   second_field = if @way is :down { sheet.next_column(next.top, next.left) } else { next.left + 1 }
   record = first_record(@lines(sheet, below[0].at, min(below[0].at + sample_lines, next.bottom)))
-  if heading.all(is_one_answer) and not record.has_values() { return false }
+  if heading.all(is_one_answer) and record.is_all_text() { return false }
   is_heading = heading.all(line => is_clear_heading(line, record))
     or (is_lone_row and has_year_over_figures(heading + @lines(sheet, below[0].at, next.bottom)))
   @frame.left <= second_field and is_heading and fits(below, Fields.new(below[..1]))
@@ -306,7 +308,7 @@ fn Chain.is_heading_of(self, sheet: Sheet, next: Bounds, below: [Line]) -> Bool 
 fn Chain.leads_to_figures(self, sheet: Sheet, next: Bounds) -> Bool {
   lines = @lines(sheet, next.top, next.top + sample_lines)
   start = lines.find_where(line => not line.is_lone_name()) else return false
-  first_record(lines[start..]).has_figures()
+  first_record(lines[start..]).has_more_than_text_and_years()
 }
 
 // Whether `below` is more records like the chain's.
@@ -328,9 +330,7 @@ fn Chain.goes_on_in(self, sheet: Sheet, next: Bounds, below: [Line]) -> Bool {
   if not is_alike { return false }
 
   first = below[0]
-  if first.is_absence() or first.marks.any(mark => mark.kind is not :text | :unknown) {
-    return true
-  }
+  if first.is_absence() or first.has_value() { return true }
 
   if @lacks_values(sheet, first, sample[sample.size - 1], records) { return true }
 
@@ -370,7 +370,7 @@ fn is_aside(line: Line) -> Bool {
 
 // Whether `line` has a value, or anything at all in a field where `records` have theirs.
 fn reaches_values(line: Line, records: Fields) -> Bool {
-  line.marks.any(mark => mark.kind is not :text | :unknown or records.has_values_at(mark.at))
+  line.marks.any(mark => mark.is_value() or records.has_values_at(mark.at))
 }
 
 // Whether `rows` fit but for one word, which labels a total or stands in for a figure. The rest of
@@ -389,7 +389,7 @@ fn Chain.fits_but_for_word(
     return rows.all(row => records.fit(row) or row.has_label_at(word.at))
   }
 
-  if word.kind is not :text or not rows[0].has_figures() { return false }
+  if word.kind is not :text or not rows[0].has_more_than_text_and_years() { return false }
   ahead = Fields.new(@lines(sheet, next.top, min(next.top + sample_lines, next.bottom)))
   ahead.kind_at(word.at) == records.kind_at(word.at)
 }

@@ -41,7 +41,7 @@ pub fn heading_quality(
     kind = records.kind_at(field)
     if marks.any(mark => mark.wording is :prompt or contrasts(mark, kind)) { stands_out = true }
     if marks.is_empty() and field != fields[0] { continue }  // The corner may be blank.
-    if marks.last() is some(last) and not (is_axis or is_worded(last) or contrasts(last, kind)) {
+    if marks.last() is some(last) and last.is_value() and not (is_axis or contrasts(last, kind)) {
       strays += 1
     } else {
       named += 1
@@ -84,9 +84,9 @@ pub fn first_record(lines: [Line]) -> Line {
   start = record_start(lines)
   sample = lines[start..].first_items(sample_records)
   var fullest = lines[start]
-  if not fullest.has_values() and not starts_with_holes(sample) { return fullest }
+  if fullest.is_all_text() and not starts_with_holes(sample) { return fullest }
   for line in sample {
-    if known_values(line) > known_values(fullest) { fullest = line }
+    if line.value_count() > fullest.value_count() { fullest = line }
   }
 
   fullest
@@ -94,7 +94,7 @@ pub fn first_record(lines: [Line]) -> Line {
 
 // Whether `lines` start with records of text that are blank where the first values are.
 fn starts_with_holes(lines: [Line]) -> Bool {
-  at = lines.find_where(line => known_values(line) > 0) else return false
+  at = lines.find_where(line => line.has_value()) else return false
   not lines[0].is_lone_name() and lines[..at].all(line => contrast_count(line, lines[at]) == 0)
 }
 
@@ -104,12 +104,9 @@ pub fn record_start(lines: [Line]) -> Size {
 
   names = leading_names(lines)
   if lines.get(names)?.is_absence() != true { return names }
-  lines.find_where(
-    line => known_values(line) > 0 and not line.is_absence() and not line.is_lone_name()
-  ) else names
+  lines.find_where(line => line.has_value() and not line.is_absence() and not line.is_lone_name())
+    else names
 }
-
-fn known_values(line: Line) -> Int { line.marks.count(mark => mark.kind is not :text | :unknown) }
 
 // Counts the first lines that name sections: those that figures follow, with no new heading.
 pub fn leading_names(lines: [Line]) -> Size {
@@ -118,12 +115,12 @@ pub fn leading_names(lines: [Line]) -> Size {
   column = lines.first()?.marks[0].at else return 0
   count = lines.find_where(line => not line.is_name_by(column)) else return 0
   record = lines[count]
-  if not lines[0].could_name(record) or not record.has_values() { return 0 }
+  if not lines[0].could_name(record) or record.is_all_text() { return 0 }
   if record.is_absence() { return count }
   below = lines[count + 1..].first_where(
     line => not line.is_name_by(column) and not line.is_absence()
   ) else return count
-  if below.has_values() and is_clear_heading(record, below) { 0 } else { count }
+  if not below.is_all_text() and is_clear_heading(record, below) { 0 } else { count }
 }
 
 // Returns a table's rows without those that name its sections. The first `depth` are its heading.
@@ -164,13 +161,13 @@ pub fn is_clear_heading(line: Line, below: Line) -> Bool {
 // figures under that year aren't mostly years. Anywhere else, such a row is a record.
 pub fn has_year_heading(rows: [Line]) -> Bool {
   [first, second, ..] = rows else return false
-  year = only_year(first) else return false
+  year = first.year_among_text() else return false
   if rows.all(row => row.marks[0].at >= year.at) { return false }
 
   // It may be a title, if it's over a wider heading, or by itself over several fields.
   if first.marks.size < second.marks.size and is_distinct_text(second) { return false }
   if first.marks.size == 1 and rows.any(row => row.marks.size > 2) { return false }
-  figures = rows[1..].filter_map(row => row.mark_at(year.at)).filter(mark => not is_worded(mark))
+  figures = rows[1..].filter_map(row => row.mark_at(year.at)).filter(mark => mark.is_value())
   2 * figures.count(mark => mark.is_year()) <= figures.size
 }
 
@@ -181,12 +178,6 @@ pub fn has_year_over_figures(rows: [Line]) -> Bool {
   rows[0].marks.any(mark => mark.is_year() and record.mark_at(mark.at)?.kind == :number)
 }
 
-// Returns a row's year, if the rest of it is text.
-pub fn only_year(row: Line) -> Mark? {
-  if row.marks.count(mark => mark.kind is not :text) != 1 { return none }
-  row.marks.first_where(mark => mark.is_year())
-}
-
 // A stricter test, for a line where a record is expected. It fails a record that has a word such as
 // "absent" in place of its numbers.
 pub fn is_unmistakable_heading(line: Line, below: Line) -> Bool {
@@ -194,8 +185,7 @@ pub fn is_unmistakable_heading(line: Line, below: Line) -> Bool {
 }
 
 pub fn is_distinct_text(line: Line) -> Bool {
-  line.marks.all(mark => mark.kind is :text)
-    and Set.of(line.marks.map(mark => mark.key)).size == line.marks.size
+  line.is_all_text() and Set.of(line.marks.map(mark => mark.key)).size == line.marks.size
 }
 
 fn contrast_count(line: Line, other: Line) -> Int {
@@ -203,11 +193,9 @@ fn contrast_count(line: Line, other: Line) -> Int {
 }
 
 fn is_labels(line: Line, below: Line) -> Bool {
-  line.marks.all(mark => is_worded(mark) or contrasts_with_line(mark, below))
+  line.marks.all(mark => not mark.is_value() or contrasts_with_line(mark, below))
     or is_scale(line, below)
 }
-
-fn is_worded(mark: Mark) -> Bool { mark.kind is :text | :unknown }
 
 fn contrasts_with_line(mark: Mark, line: Line) -> Bool {
   line.mark_at(mark.at) is some(other) and contrasts(mark, other.kind)

@@ -128,6 +128,18 @@ fn wording_of(text: Str) -> Wording {
 
 pub fn Mark.says_same(self, other: Mark) -> Bool { @kind == other.kind and @key == other.key }
 
+// Whether it's a number, a boolean, a date or a duration. Text and placeholders are only words.
+pub fn Kind.is_value(self) -> Bool { self is not :text | :unknown }
+
+pub fn Mark.is_value(self) -> Bool { @kind.is_value() }
+
+// Whether a total could have it as a figure.
+pub fn Mark.is_summable(self) -> Bool { @kind is :number | :duration }
+
+// The values that can't be part of a title, as a date can. A year counts however it was typed,
+// until it's taken for a title.
+pub fn Mark.is_number_or_boolean(self) -> Bool { @kind is :number | :boolean or @wording is :year }
+
 pub fn Mark.number(self) -> F64? {
   if @kind is :number { F64.from_bits(@key) } else { none }
 }

@@ -10,7 +10,6 @@ import ./headings {
   first_record, has_year_over_figures, is_clear_heading, is_one_answer, natural_depth,
 }
 import ./sheet { Line, Sheet }
-import ./years { is_one_year }
 
 // Returns the parts without such titles, which are then in no part, so that no table takes them.
 pub fn without_page_titles(sheet: Sheet, take parts: List<Bounds>, pinned: Layout) -> List<Bounds> {
@@ -64,15 +63,15 @@ fn title_over(sheet: Sheet, page: Bounds) -> Set<Words> {
 
   depth = natural_depth(rows)
   record = first_record(rows[depth..])
-  is_clear = record.has_values() and is_clear_heading(rows[depth - 1], record)
-  is_text = first.marks.all(mark => mark.kind is :text)
+  is_clear = not record.is_all_text() and is_clear_heading(rows[depth - 1], record)
+  is_text = first.is_all_text()
   if not (is_clear or is_text or has_year_over_figures(rows)) { return Set() }
 
   // Two labels over two columns are the heading, unless the page has a clear one of its own.
   may_have_two = is_clear or sheet.width(page) > 2
   lines = rows_over(sheet, page, row => {
     is_caption(row)
-      or is_one_year(row)
+      or row.is_year_throughout()
       or is_one_answer(row)
       or ((may_have_two or row.marks[0].at < page.left) and is_title_in_two(sheet, row, page))
   })

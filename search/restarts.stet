@@ -107,8 +107,7 @@ fn EarlierHeadings.starts_with_record(self, sheet: Sheet, part: Bounds) -> Bool 
 }
 
 fn is_plain_text(row: Line) -> Bool {
-  row.marks.all(mark => mark.kind is :text | :unknown)
-    and row.marks[0].wording is not :prompt | :note
+  not row.has_value() and row.marks[0].wording is not :prompt | :note
 }
 
 fn first_row(sheet: Sheet, part: Bounds) -> Line {
@@ -122,14 +121,14 @@ fn starts_with_heading(rows: [Line]) -> Bool {
 
   // A last record of years would pass for the heading of any text that follows it.
   could_be_heading(first, rows[1..])
-    and (first_record(rows[1..]).has_values() or not first.has_values())
+    and (not first_record(rows[1..]).is_all_text() or first.is_all_text())
 }
 
 // Whether the first of `rows` is blank over all of the next record's values, as a record may be.
 fn leaves_values_unnamed(rows: [Line]) -> Bool {
   [first, _, ..] = rows else return false
   record = first_record(rows[1..])
-  record.has_values() and not is_clear_heading(first, record)
+  not record.is_all_text() and not is_clear_heading(first, record)
 }
 
 fn could_be_heading(line: Line, below: [Line]) -> Bool {

@@ -46,14 +46,15 @@ pub fn Seam.opening_rows(self, sheet: Sheet) -> List<Line> {
 pub fn Seam.shows_height(self, sheet: Sheet) -> Bool {
   rows = @shared_rows(sheet)
   [only] = rows else return rows.size > 1
-  if not only.has_figures() { return false }
+  if not only.has_more_than_text_and_years() { return false }
 
   // The names of sections don't count toward the gap under that heading.
   earlier =
     sheet.lines(Bounds { ..@bounds(), top: only.at - tallest_title, bottom: only.at }, :down)
   names = earlier.count(row => row.could_name(only))
   above = Bounds { ..@bounds(), top: only.at - names - widest_gap - 1, bottom: only.at }
-  sheet.lines(above, :down).any(row => row.marks[0].at == @right.left and not row.has_figures())
+  sheet.lines(above, :down)
+    .any(row => row.marks[0].at == @right.left and not row.has_more_than_text_and_years())
 }
 
 // Whether the side that starts lower does so beside the other's heading, leaving their titles out.
@@ -71,8 +72,8 @@ pub fn Seam.starts_level(self, sheet: Sheet, bottom: Int) -> Bool {
     row => not could_be_title(row) and not (upper == left and row.is_lone_name())
   ) else start
   table = rows[titles..]
-  heading_end =
-    titles + max(natural_depth(table), table.find_where(row => row.has_figures()) else 0)
+  heading_end = titles
+    + max(natural_depth(table), table.find_where(row => row.has_more_than_text_and_years()) else 0)
   if lower == left and left.width() == 1 { return start <= heading_end }
 
   // In a table of text, what looks like the heading may be a title in two cells.
@@ -80,8 +81,8 @@ pub fn Seam.starts_level(self, sheet: Sheet, bottom: Int) -> Bool {
   if are_names and start == titles + 1 { return true }
 
   // If records are beside a heading, then what looked like their title is a heading too.
-  is_headed =
-    not sheet.lines(Bounds { ..lower, bottom: lower.top + 1 }, :down).any(row => row.has_figures())
+  is_headed = not sheet.lines(Bounds { ..lower, bottom: lower.top + 1 }, :down)
+    .any(row => row.has_more_than_text_and_years())
   start < heading_end and not (is_headed and starts_with_record(rows[start..]))
 }
 
@@ -90,7 +91,8 @@ fn could_be_title(row: Line) -> Bool { is_caption(row) or row.marks[0].wording i
 fn starts_with_record(rows: [Line]) -> Bool {
   [first, second, ..] = rows else return false
   (upper, lower) = (first.marks[0], second.marks[0])
-  first.has_figures() or (upper.at == lower.at and upper.is_year() and lower.is_year())
+  first.has_more_than_text_and_years()
+    or (upper.at == lower.at and upper.is_year() and lower.is_year())
 }
 
 // A title in two cells only shows against the whole width, and one in a plain list never does.
@@ -104,7 +106,11 @@ fn Seam.without_titles(self, sheet: Sheet, side: Bounds) -> Bounds {
 
   // A column's own years look like titles over a section's name, but have figures beside them.
   titles = sheet.lines(Bounds { ..@bounds(), top: side.top, bottom: top }, :down)
-  if side.width() == 1 and titles.any(row => row.has_title() and row.has_figures()) { return side }
+  if side.width() == 1
+      and titles.any(row => row.has_title() and row.has_more_than_text_and_years()) {
+    return side
+  }
+
   has_one_more = side.width() > 1 and title_cuts(sheet, @bounds()).has(top + 1)
   Bounds { ..side, top: if has_one_more { top + 1 } else { top } }
 }
@@ -153,7 +159,9 @@ fn entries_end(sheet: Sheet, side: Bounds) -> Int {
   if is_plain_list { side.bottom } else { last.at + 1 }
 }
 
-fn is_long_label(row: Line) -> Bool { row.marks[0].wording is :sentence and row.has_figures() }
+fn is_long_label(row: Line) -> Bool {
+  row.marks[0].wording is :sentence and row.has_more_than_text_and_years()
+}
 
 fn Seam.has_entry_beside_note(self, row: Line) -> Bool {
   if has_cue(row) and row.marks[1].wording is :sentence { return false }

@@ -98,7 +98,7 @@ fn has_next_field(sheet: Sheet, at: Position, start: Int, end: Int) -> Bool {
 // Text on either side may be a heading or a note, so a value just above says more.
 fn likely_kind(sheet: Sheet, at: Position, previous: Mark?, below: Kind?) -> Kind? {
   if previous is some(above) and above.at == at.row - 1 and not above.says_year() {
-    if above.kind is not :text | :unknown { return above.kind }
+    if above.is_value() { return above.kind }
     if has_next_field(sheet, at, -1, 0) { return below else :text }
   }
 
@@ -132,7 +132,7 @@ fn add_kinds(sheet: Sheet, table: Region, edit kinds: Map<Position, Kind>) {
   kind = first_kind(body, column) else return
   for at, row in body {
     // With no records to follow it, it's only like a last name in a field of text.
-    if is_lone_year(row, column) and (at + 1 < body.size or kind is :text) {
+    if row.is_year_alone_at(column) and (at + 1 < body.size or kind is :text) {
       kinds[Position { row: row.at, column }] = kind
     }
   }
@@ -145,17 +145,13 @@ fn first_kind(body: [Line], column: Int) -> Kind? {
 
   // In a single column, years that follow one another are its values.
   for at in 1..body.size {
-    if is_lone_year(body[at - 1], column) and is_lone_year(body[at], column) { return none }
+    if body[at - 1].is_year_alone_at(column) and body[at].is_year_alone_at(column) { return none }
   }
 
-  known_kind(body.filter(row => not is_lone_year(row, column)), column)
+  known_kind(body.filter(row => not row.is_year_alone_at(column)), column)
 }
 
 fn known_kind(records: [Line], column: Int) -> Kind? {
   kind = Fields.new(records).kind_at(column)
   if kind is :unknown { none } else { kind }
-}
-
-fn is_lone_year(row: Line, column: Int) -> Bool {
-  row.marks is [mark] and mark.at == column and mark.says_year()
 }

@@ -166,25 +166,55 @@ pub fn Line.has_title(self) -> Bool { @marks.any(mark => mark.wording is :title)
 // Whether it's a record with no figures, which is no evidence about its table.
 pub fn Line.is_absence(self) -> Bool { @marks.any(mark => mark.wording is :stand_in) }
 
-// A year isn't counted, since it may be a label.
-pub fn Line.has_figures(self) -> Bool {
+// These four ask whether a line could hold figures. They differ in which cells count:
+//
+//                                 "n/a" or an error   a year   a value in the first cell
+//   has_value                     no                  yes      yes
+//   has_value_after_first         no                  yes      no
+//   not is_all_text               yes                 yes      yes
+//   has_more_than_text_and_years  yes                 no       yes
+pub fn Line.has_value(self) -> Bool { @marks.any(mark => mark.is_value()) }
+
+// The first cell may be a date or a number that only says which record this is.
+pub fn Line.has_value_after_first(self) -> Bool { @marks[1..].any(mark => mark.is_value()) }
+
+// A placeholder stands where a value would, so a line that has one is likelier to be a record.
+pub fn Line.is_all_text(self) -> Bool { @marks.all(mark => mark.kind is :text) }
+
+// A line of just text and years could still be a heading, since a year may be a label.
+pub fn Line.has_more_than_text_and_years(self) -> Bool {
   @marks.any(mark => mark.kind is not :text and not mark.is_year())
 }
 
-// Here a year counts too.
-pub fn Line.has_values(self) -> Bool { @marks.any(mark => mark.kind is not :text) }
+pub fn Line.value_count(self) -> Int { @marks.count(mark => mark.is_value()) }
+
+// Whether it says just one year, in one cell or along a merged one, as a title may.
+pub fn Line.is_year_throughout(self) -> Bool {
+  @marks[0].says_year() and @marks.all(mark => mark.says_same(@marks[0]))
+}
+
+// Whether its only cell is a year in `field`, as the name of a section may be.
+pub fn Line.is_year_alone_at(self, field: Int) -> Bool {
+  @marks is [mark] and mark.at == field and mark.says_year()
+}
+
+// Returns its year if that's a number and all the rest is text, as in "Country" and 2020.
+pub fn Line.year_among_text(self) -> Mark? {
+  if @marks.count(mark => mark.kind is not :text) != 1 { return none }
+  @marks.first_where(mark => mark.is_year())
+}
 
 // Whether it has a text in `field` and then a sum, as a row of totals does. With only dates or
 // years it's likelier to be a title or a heading.
 pub fn Line.has_label_at(self, field: Int) -> Bool {
   @marks[0].at == field
     and @marks[0].kind is :text
-    and @marks.any(mark => mark.kind is :number | :duration and not mark.is_year())
+    and @marks.any(mark => mark.is_summable() and not mark.is_year())
 }
 
 // Whether it holds just a text or a year, as the name of a section does.
 pub fn Line.is_lone_name(self) -> Bool {
-  @marks is [mark] and (mark.kind is :text | :unknown or mark.says_year())
+  @marks is [mark] and (not mark.is_value() or mark.says_year())
 }
 
 // Whether it's a lone name that's in `field` or before it.

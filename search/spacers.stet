@@ -77,7 +77,7 @@ fn goes_on_in(sheet: Sheet, stretch: [Seam], next: Seam, is_open: Bool) -> Bool 
   // Text could as well be another table's heading, unless the stretch is open.
   first = next.shared_rows(sheet).first() else return true
   above = last.shared_rows(sheet)
-  first.has_figures()
+  first.has_more_than_text_and_years()
     or above.any(row => adds_to_years(first, row))
     or is_open
     or stretch[0].opening_rows(sheet).any(row => row.says_same(first))

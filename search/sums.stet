@@ -13,8 +13,7 @@ pub fn total_label(rows: [Line], above: [Line]) -> Int? {
   at = try row.marks.find_where(mark => mark.is_total_label)
   label = row.marks[at].at
   figures = row.marks[at + 1..].filter(
-    mark => mark.kind is :number | :duration
-      and above.any(line => line.mark_at(mark.at)?.kind == mark.kind)
+    mark => mark.is_summable() and above.any(line => line.mark_at(mark.at)?.kind == mark.kind)
   )
 
   // "Total" and years may instead head fields of figures, if there are other labels beside them.

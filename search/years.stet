@@ -19,7 +19,7 @@ pub fn possible_titles(sheet: Sheet, pinned: Layout) -> List<Bounds> {
   runs = free_runs(sheet, sheet.bounds(), pinned)
   var years = Set<Bounds>()
   for run in reverse runs {
-    if not is_one_year(sheet.lines(run, :down)[0]) { continue }
+    if not sheet.lines(run, :down)[0].is_year_throughout() { continue }
     is_possible = if run_under(sheet, run, runs) is some(under) {
       could_be_title_of(sheet, run, under, runs, years)
     } else {
@@ -31,11 +31,6 @@ pub fn possible_titles(sheet: Sheet, pinned: Layout) -> List<Bounds> {
   }
 
   years.keys()
-}
-
-pub fn is_one_year(row: Line) -> Bool {
-  first = row.marks[0]
-  first.says_year() and row.marks.all(mark => mark.says_same(first))
 }
 
 // Returns the run that touches the start of `run` from below, perhaps past a blank corner.
@@ -59,10 +54,13 @@ fn could_be_title_of(
   next = sheet.lines(under, :down)[0]
   if is_worded_caption(next) { return true }
   if next.is_absence() or names_a_group(sheet, year, under) { return false }
-  if not next.marks.any(is_value) or is_heading_of_numbers(sheet, under, runs) { return true }
+  if not next.marks.any(mark => mark.is_number_or_boolean())
+      or is_heading_of_numbers(sheet, under, runs) {
+    return true
+  }
 
   // The first row of a table that runs across has values too, but not in its first cell.
-  starts_with_value = next.mark_at(year.left) is some(mark) and is_value(mark)
+  starts_with_value = next.mark_at(year.left) is some(mark) and mark.is_number_or_boolean()
   (not starts_with_value or lower_titles.has(under)) and not follows_record(sheet, year)
 }
 
@@ -97,9 +95,9 @@ fn heads_blank_cell(sheet: Sheet, year: Bounds) -> Bool {
   sheet.has_cell(year.bottom, sheet.previous_column(year.bottom, year.left))
 }
 
-fn is_worded_caption(row: Line) -> Bool { is_caption(row) and not is_value(row.marks[0]) }
-
-fn is_value(mark: Mark) -> Bool { mark.kind is :number | :boolean or mark.wording is :year }
+fn is_worded_caption(row: Line) -> Bool {
+  is_caption(row) and not row.marks[0].is_number_or_boolean()
+}
 
 // Returns those of `years` that stand over a heading, now that `sheet` has been read with all of
 // them as titles.
@@ -142,7 +140,8 @@ fn marks_over(sheet: Sheet, table: Bounds, tables: Layout) -> [Mark] {
   above = Bounds { top: 0, left: table.left, bottom: table.top, right: table.left + 1 }
   marks = sheet.lines(above, :across).first()?.marks else return []
   last = marks.find_last_where(
-    mark => is_value(mark) or tables.covers(Position { row: mark.at, column: table.left })
+    mark => mark.is_number_or_boolean()
+      or tables.covers(Position { row: mark.at, column: table.left })
   ) else return marks
   var gap = last + 1
   while gap < marks.size and marks[gap].at == marks[gap - 1].at + 1 { gap += 1 }
