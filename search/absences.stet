@@ -5,11 +5,12 @@ import ../core/bounds { Bounds, Position }
 import ../core/layout { Layout }
 import ./blocks { find_blocks, merged }
 import ./captions { is_caption }
+import ./distances { sample_lines, widest_gap }
 import ./fields { Fields }
-import ./gaps { sample_lines, widest_gap }
 import ./headings { extends_heading, first_record, is_clear_heading, is_one_answer }
+import ./line { Line }
 import ./mark { Mark }
-import ./sheet { Line, Sheet }
+import ./sheet { Sheet }
 
 // Returns the cells that stand in for figures.
 pub fn find_stand_ins(sheet: Sheet, pinned: Layout) -> List<Position> {

@@ -5,9 +5,10 @@ import ../core/layout { Layout, Region }
 import ../core/pin { Pin }
 import ../core/reading { Alternative, Difference }
 import ../core/table { Table }
+import ./blocks { merged }
 import ./captions { is_caption }
 import ./changes { type_changes }
-import ./gaps { widest_gap }
+import ./distances { widest_gap }
 import ./headings { has_year_heading, without_names }
 import ./restarts { possible_headings }
 import ./score { Candidate, best_candidate, candidates, mean_score, passing_score }
@@ -186,6 +187,7 @@ fn Choice.merge(self, first: Size, second: Size, way: Orientation) -> Alternativ
   (upper, lower) = (turned(above.bounds, way), turned(below.bounds, way))
   gap = Bounds { ..upper, top: upper.bottom, bottom: lower.top }
   if gap.height() > widest_gap or @layout.obstacle(turned(gap, way)) is not none { return none }
+
   whole = best_candidate(@sheet, turned(upper.hull(lower), way))
   if whole.is_table() { @replacing([first, second], [whole.region], :merged) } else { none }
 }

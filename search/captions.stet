@@ -2,17 +2,16 @@
 // whichever way the table runs. Each `_cuts` function returns the lines before which to cut.
 
 import ../core/bounds { Bounds }
+import ./distances { sample_lines, tallest_title }
 import ./fields { Fields }
-import ./gaps { is_deep_heading, sample_lines }
+import ./gaps { is_deep_heading }
 import ./headings {
   extends_heading, first_record, has_year_over_figures, is_clear_heading, is_distinct_text,
   is_one_answer, leading_names, natural_depth, without_names,
 }
+import ./line { Line }
 import ./mark { Cue, Mark }
-import ./sheet { Line, Sheet }
-
-// More sparse rows than this may be data. They're only a title if a table plainly follows them.
-pub const tallest_title = 8
+import ./sheet { Sheet }
 
 pub fn title_cuts(sheet: Sheet, part: Bounds) -> List<Int> {
   rows =

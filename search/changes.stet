@@ -2,9 +2,9 @@
 // of mixed codes. A record of text there looks like the heading of another table.
 
 import ./captions { is_caption }
-import ./gaps { sample_lines }
+import ./distances { sample_lines }
 import ./headings { extends_heading }
-import ./sheet { Line }
+import ./line { Line }
 
 // Returns the positions of such records among a table's `rows`. Each has two or more on each side.
 pub fn type_changes(rows: [Line]) -> List<Size> {

@@ -1,8 +1,8 @@
 // Counts the kinds of cell that some lines have in each field. Those of an absence are `unknown`.
 
 import ../core/bounds { Orientation }
+import ./line { Line }
 import ./mark { Kind, Mark }
-import ./sheet { Line }
 
 // A count for each Kind, in the order of its cases.
 type Counts = [Int; 6]

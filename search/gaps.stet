@@ -7,22 +7,17 @@ import ../core/bounds { Bounds, Orientation, Position }
 import ../core/layout { Layout }
 import ./captions { footnote_rows, has_cue, is_caption, is_footer, is_note }
 import ./changes { type_changes }
+import ./distances { sample_lines, widest_gap }
 import ./fields { Fields }
 import ./headings {
   first_record, has_year_heading, has_year_over_figures, is_clear_heading, is_one_answer,
   natural_depth, without_names,
 }
+import ./line { Line }
 import ./score { Candidate, best_candidate, candidates }
 import ./sections { leads_wider_row }
-import ./sheet { Line, Sheet, turned }
+import ./sheet { Sheet, turned }
 import ./sums { total_label }
-
-// The names of sections don't count toward this, in a table of figures.
-pub const widest_gap = 3
-
-// How many lines are read on each side of a gap, for the kinds of its fields and the names of its
-// sections.
-pub const sample_lines = 10
 
 // Returns the parts with those that belong together made one.
 pub fn bridge_gaps(
@@ -252,6 +247,7 @@ fn Chain.reaches(self, sheet: Sheet, next: Bounds) -> Bool {
   if gap <= widest_gap { return true }
   if @way is :across or gap > sample_lines { return false }
   ahead = Bounds { ..@frame.hull(next), top: @frame.bottom, bottom: next.top + sample_lines }
+
   rows = sheet.lines(ahead, :down)
   names = rows.count(row => row.at < next.top) - without_names(rows).count(row => row.at < next.top)
   gap - names <= widest_gap

@@ -3,8 +3,8 @@
 
 import ../core/bounds { Orientation }
 import ./fields { Fields }
+import ./line { Line }
 import ./mark { Kind, Mark }
-import ./sheet { Line }
 
 // How convincing each sort of heading is, in percent. Having none beats having a bad one.
 const standing_out = 100

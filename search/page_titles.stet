@@ -5,11 +5,12 @@ import ../core/bounds { Bounds, Position }
 import ../core/layout { Layout }
 import ./blocks { find_blocks }
 import ./captions { is_caption, is_two_labels }
-import ./gaps { sample_lines, widest_gap }
+import ./distances { sample_lines, widest_gap }
 import ./headings {
   first_record, has_year_over_figures, is_clear_heading, is_one_answer, natural_depth,
 }
-import ./sheet { Line, Sheet }
+import ./line { Line }
+import ./sheet { Sheet }
 
 // Returns the parts without such titles, which are then in no part, so that no table takes them.
 pub fn without_page_titles(sheet: Sheet, take parts: List<Bounds>, pinned: Layout) -> List<Bounds> {

@@ -4,13 +4,14 @@
 import ../core/bounds { Bounds, Orientation, Position }
 import ./captions { is_caption }
 import ./changes { is_type_change }
-import ./gaps { sample_lines, widest_gap }
+import ./distances { sample_lines, widest_gap }
 import ./headings {
   first_record, has_year_over_figures, is_clear_heading, is_distinct_text, is_unmistakable_heading,
   natural_depth, without_names,
 }
+import ./line { Line }
 import ./score { best_candidate, mean_score }
-import ./sheet { Line, Sheet, strips }
+import ./sheet { Sheet, strips }
 
 // Finds each repeat of a block's first line, as at the top of each page of a report.
 pub fn repeat_cuts(sheet: Sheet, part: Bounds, runs: Orientation) -> List<Int> {

@@ -7,7 +7,8 @@ import ./fields { Fields }
 import ./headings {
   first_record, heading_quality, is_unmistakable_heading, natural_depth, stands_out, without_names,
 }
-import ./sheet { Line, Sheet }
+import ./line { Line }
+import ./sheet { Sheet }
 
 // A region that scores less is left over.
 pub const passing_score = 50

@@ -2,10 +2,11 @@
 // footnotes.
 
 import ../core/bounds { Bounds }
-import ./captions { footnote_rows, has_cue, is_caption, is_note, tallest_title, title_cuts }
-import ./gaps { widest_gap }
+import ./captions { footnote_rows, has_cue, is_caption, is_note, title_cuts }
+import ./distances { tallest_title, widest_gap }
 import ./headings { is_distinct_text, natural_depth }
-import ./sheet { Line, Sheet }
+import ./line { Line }
+import ./sheet { Sheet }
 
 // Two rectangles with one column between them.
 pub data Seam { left: Bounds, right: Bounds }

@@ -3,10 +3,11 @@
 
 import ../core/bounds { Bounds, Position }
 import ../core/layout { Layout, Region }
+import ./distances { widest_gap }
 import ./fields { Fields }
-import ./gaps { widest_gap }
+import ./line { Line }
 import ./mark { Kind, Mark }
-import ./sheet { Line, Sheet }
+import ./sheet { Sheet }
 
 // A year that's read as `kind`, or as `otherwise` if no table then has it among its records.
 pub data Section { at: Position, kind: Kind, otherwise: Kind }

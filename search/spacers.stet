@@ -4,10 +4,11 @@
 import ../core/bounds { Bounds }
 import ../core/layout { Layout }
 import ./captions { is_caption }
+import ./distances { widest_gap }
 import ./fields { Fields }
-import ./gaps { widest_gap }
+import ./line { Line }
 import ./seam { Seam }
-import ./sheet { Line, Sheet, find_spacer }
+import ./sheet { Sheet, find_spacer }
 
 // Returns the spacers from left to right, and from the top down. `parts` were found without them.
 pub fn find_spacers(sheet: Sheet, parts: [Bounds], pinned: Layout) -> List<Bounds> {

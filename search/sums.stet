@@ -3,8 +3,9 @@
 import ../core/bounds { Bounds }
 import ../core/layout { Layout }
 import ./blocks { merged }
-import ./gaps { sample_lines, widest_gap }
-import ./sheet { Line, Sheet }
+import ./distances { sample_lines, widest_gap }
+import ./line { Line }
+import ./sheet { Sheet }
 
 // Returns the field of a total's label in the first of `rows`, if a figure follows it under one
 // that's `above`.

@@ -7,11 +7,13 @@
 import ../core/bounds { Bounds, Position }
 import ../core/layout { Layout }
 import ./blocks { free_runs }
-import ./captions { is_caption, tallest_title }
+import ./captions { is_caption }
+import ./distances { tallest_title }
 import ./headings { has_year_over_figures, is_clear_heading, record_start }
+import ./line { Line }
 import ./mark { Mark }
 import ./score { Candidate }
-import ./sheet { Line, Sheet }
+import ./sheet { Sheet }
 
 // Returns the years that may be titles, going by the rows next to them. A wrong one costs a second
 // reading of the sheet, and may sway the first.
