@@ -4,10 +4,9 @@
 import ../core/bounds { Bounds }
 import ./distances { sample_lines, tallest_title }
 import ./fields { Fields }
-import ./gaps { is_deep_heading }
 import ./headings {
-  extends_heading, first_record, has_year_over_figures, is_clear_heading, is_distinct_text,
-  is_one_answer, leading_names, natural_depth, without_names,
+  extends_heading, first_record, has_year_over_figures, is_clear_heading, is_deep_heading,
+  is_distinct_text, is_one_answer, leading_names, natural_depth, without_names,
 }
 import ./line { Line }
 import ./mark { Cue, Mark }

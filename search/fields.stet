@@ -101,7 +101,15 @@ pub fn Fields.most_kinds(self) -> Int {
 // Whether each cell of `line` is at home in its field.
 pub fn Fields.fit(self, line: Line) -> Bool { line.marks.all(mark => @admit(mark)) }
 
-pub fn Fields.admit(self, mark: Mark) -> Bool { not mark.kind.clashes_with(@kind_at(mark.at)) }
+pub fn Fields.fit_all(self, lines: [Line]) -> Bool { lines.all(line => @fit(line)) }
+
+// Returns the one cell of `lines` that isn't at home, if all the others are.
+pub fn Fields.only_misfit(self, lines: [Line]) -> Mark? {
+  [misfit] = lines.flat_map(line => line.marks.filter(mark => not @admit(mark))) else return none
+  misfit
+}
+
+fn Fields.admit(self, mark: Mark) -> Bool { not mark.kind.clashes_with(@kind_at(mark.at)) }
 
 // Returns the percentage of cells that have their field's commonest kind. A field's first cell
 // agrees with itself and shows nothing, so this is none if no field has a second.

@@ -1,10 +1,12 @@
 // Judges whether lines look like a heading. "Below" and "over" mean later and earlier lines, so
 // they're to the right and the left in a table that runs across.
 
-import ../core/bounds { Orientation }
+import ../core/bounds { Bounds, Orientation }
+import ./distances { sample_lines }
 import ./fields { Fields }
 import ./line { Line }
 import ./mark { Kind, Mark }
+import ./sheet { Sheet }
 
 // How convincing each sort of heading is, in percent. Having none beats having a bad one.
 const standing_out = 100
@@ -139,6 +141,21 @@ pub fn without_names(take rows: List<Line>, depth: Size = 0) -> List<Line> {
   }
 
   kept
+}
+
+// Whether `part` is just a heading of several lines, as the records past the gap under it show.
+pub fn is_deep_heading(sheet: Sheet, part: Bounds) -> Bool {
+  if part.width() == 1 or not 1 < part.height() <= sample_lines { return false }
+  last_row = sheet.lines(Bounds { ..part, top: part.bottom - 1 }, :down)
+  if last_row.any(row => row.has_more_than_text_and_years() and not row.is_lone_name()) {
+    return false
+  }
+
+  bottom = part.bottom + sample_lines
+  left = sheet.corner_column(part, bottom)
+  rows = without_names(sheet.lines(Bounds { ..part, left, bottom }, :down))
+  depth = rows.count(row => row.at < part.bottom)
+  1 < depth < rows.size and not rows[depth].is_all_text() and natural_depth(rows) == depth
 }
 
 pub fn extends_heading(upper: Line, line: Line, below: Line) -> Bool {

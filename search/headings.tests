@@ -1,5 +1,4 @@
 import ../tests/helpers
-import ./sheet { Sheet }
 
 fn sheet_of(drawing: Str) -> Sheet { Sheet.new(helpers.sheet(drawing)) }
 

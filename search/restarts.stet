@@ -82,8 +82,9 @@ fn EarlierHeadings.over(self, part: Bounds) -> List<Bounds> {
   found
 }
 
-// Whether `part` starts with text that will be joined to the row of text over it (gaps.stet). That
-// row stands alone, or it will once it's cut off as a repeat.
+// Whether `part` starts with text that will be joined to the row of text over it, by
+// `is_double_spaced` in gaps/more_records.stet. That row stands alone, or it will once it's cut off
+// as a repeat.
 fn EarlierHeadings.starts_with_record(self, sheet: Sheet, part: Bounds) -> Bool {
   if part.width() == 1 { return false }
   over = Bounds {

@@ -8,7 +8,8 @@ import ../core/reading { Reading, read_layout }
 import ./absences { find_stand_ins }
 import ./alternatives { Choice }
 import ./carve { find_parts }
-import ./gaps { bridge_gaps }
+import ./gaps/columns { bridge_blank_columns }
+import ./gaps/rows { bridge_blank_rows }
 import ./repeats { Repeats }
 import ./score { Candidate, best_candidate, candidates }
 import ./sections { Section, corrected_sections, possible_sections, with_sections }
@@ -95,7 +96,7 @@ data Carving { sheet: Sheet, parts: List<Candidate> }
 fn carve(take typed: Sheet, years: Years, pinned: Layout) -> Carving {
   sheet = with_sections(typed, years.sections).with_titles(years.titles)
   blocks = find_parts(sheet, pinned).map(part => best_candidate(sheet, part))
-  parts = bridge_gaps(sheet, blocks, pinned, :down)
+  parts = bridge_blank_rows(sheet, blocks, pinned)
   Carving { sheet, parts }
 }
 
@@ -125,7 +126,7 @@ fn lay_out(take carving: Carving, pins: [Pin], pinned: Layout) -> Draft {
   claim starts_with_pins(result.layout, pins)
 
   sheet = take carving.sheet
-  parts = bridge_gaps(sheet, carving.parts, pinned, :across)
+  parts = bridge_blank_columns(sheet, carving.parts, pinned)
 
   // Each region is read by itself first, to learn which headings repeat.
   tables = parts.filter(part => part.is_table()).map(part => part.region)
