@@ -5,7 +5,7 @@
 import ../core/bounds { Bounds, Position }
 import ../core/layout { Layout }
 import ./sheet { Sheet }
-import ./sums { with_totals }
+import ./totals { extend_to_totals }
 
 // Returns the blocks inside `within`. None of them overlaps a region of `pinned`.
 pub fn find_blocks(sheet: Sheet, within: Bounds, pinned: Layout) -> List<Bounds> {
@@ -19,7 +19,7 @@ pub fn find_blocks(sheet: Sheet, within: Bounds, pinned: Layout) -> List<Bounds>
 
     var sides = List<Bounds>()
     for area in areas {
-      found = with_totals(sheet, merged(free_runs(sheet, area, pinned)), area, pinned)
+      found = blocks_around_pins(sheet, area, pinned)
 
       // Clipping changes no block, but shows the prover that each is inside its area.
       for block in found.map(each => each.intersection(area)) {
@@ -41,6 +41,12 @@ pub fn find_blocks(sheet: Sheet, within: Bounds, pinned: Layout) -> List<Bounds>
 }
 
 spec fn girth(bounds: Bounds) -> Int { bounds.bottom - bounds.top + bounds.right - bounds.left }
+
+// Returns the blocks that the unpinned cells of `area` make, which may still have pins inside them.
+fn blocks_around_pins(sheet: Sheet, area: Bounds, pinned: Layout) -> List<Bounds> {
+  var blocks = merged(free_runs(sheet, area, pinned))
+  if extend_to_totals(sheet, edit blocks, area, pinned) { merged(blocks) } else { blocks }
+}
 
 // Returns each unbroken run of cells in a row, leaving out those that are pinned. A spacer doesn't
 // break a run.

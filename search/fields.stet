@@ -1,6 +1,5 @@
 // Counts the kinds of cell that some lines have in each field. Those of an absence are `unknown`.
 
-import ../core/bounds { Orientation }
 import ./line { Line }
 import ./mark { Kind, Mark }
 
@@ -24,55 +23,14 @@ pub fn Fields.new(lines: [Line]) -> Fields {
   Fields { first, counts }
 }
 
-// Counts the lines under a heading of `depth`. In a column of values, a label such as "Total" that
-// starts its row is no evidence, unless it's in the top row, where it suggests a heading.
-pub fn Fields.of_records(lines: [Line], depth: Size, runs: Orientation) -> Fields {
-  require depth <= lines.size, lines.size > 0
-
-  records = lines[depth..]
-  var fields = Fields.new(records)
-  if runs is :across { return fields }
-  fields.add_groups(records)
-
-  var labels = Map<Int, Int>(), totals = Map<Int, Int>()
-  for row in lines[max(depth, 1)..] {
-    label = row.marks[0]
-    if not row.has_label_at(label.at) { continue }
-    labels.increment(label.at)
-    if label.is_total_label { totals.increment(label.at) }
-  }
-
-  for field, count in labels {
-    edit counts = fields.counts[field - fields.first]
-    values = counts.sum() - counts[Int(Kind.text)] - counts[Int(Kind.unknown)]
-
-    // Each label needs a value to match it, though one will do for all the totals. The first
-    // records may have theirs further up, or on the page before.
-    needed = max(count - (totals.get(field) else 0), 1)
-    others = records.first_items(max(needed - values, 0))
-    if others.all(row => row.marks[0].at > field and row.has_more_than_text_and_years()) {
-      counts[Int(Kind.text)] -= count
-    }
-  }
-
-  fields
+// Adds to the count of a kind in one of the fields that were filled, or takes from it.
+pub fn Fields.adjust(edit self, field: Int, kind: Kind, change: Int) {
+  @counts[field - @first][Int(kind)] += change
 }
 
-// A group's date or number may be given once, so it counts again for each of the rows straight
-// under it that start further right.
-fn Fields.add_groups(edit self, rows: [Line]) {
-  // The cells that such rows may be under, from left to right, each with its own row.
-  var open = List<(Mark, Int)>()
-  for at in 0..=rows.size {
-    marks = rows.get(at)?.marks else []
-    start = marks.first()?.at else 0
-    kept = open.partition_point(((name, _)) => name.at < start)
-    for (name, row) in open[kept..] { @counts[name.at - @first][Int(name.kind)] += at - row - 1 }
-    open.truncate(kept)
-    for mark in marks {
-      if mark.kind is :date | :number { open.push((mark, at)) }
-    }
-  }
+pub fn Fields.value_count_at(self, field: Int) -> Int {
+  counts = @counts[field - @first]
+  counts.sum() - counts[Int(Kind.text)] - counts[Int(Kind.unknown)]
 }
 
 // Returns the fields that hold anything, in order.

@@ -55,14 +55,6 @@ pub fn Line.year_among_text(self) -> Mark? {
   @marks.first_where(mark => mark.is_year())
 }
 
-// Whether it has a text in `field` and then a sum, as a row of totals does. With only dates or
-// years it's likelier to be a title or a heading.
-pub fn Line.has_label_at(self, field: Int) -> Bool {
-  @marks[0].at == field
-    and @marks[0].kind is :text
-    and @marks.any(mark => mark.is_summable() and not mark.is_year())
-}
-
 // Whether it holds just a text or a year, as the name of a section does.
 pub fn Line.is_lone_name(self) -> Bool {
   @marks is [mark] and (not mark.is_value() or mark.says_year())

@@ -24,7 +24,8 @@ pub data Mark {
   is_note_mark: Bool = false,
   // It introduces a signature, as "Prepared by" does.
   is_byline: Bool = false,
-  is_total_label: Bool = false,
+  // It has a total's word, as "Grand total" does.
+  says_total: Bool = false,
   cue: Cue? = none,
 }
 
@@ -80,7 +81,7 @@ fn Vocabulary.text_mark(edit self, text: Str, at: Size) -> Mark {
   is_note_mark = wording is :prompt or (wording is :note and is_bare_mark(plain))
   key = @keys.get_or_insert(plain, unused)
   is_byline = plain.ends_with(" by")
-  is_total_label = plain.contains("total") and is_total_text(text)
+  says_total = plain.contains("total") and is_total_text(text)
   Mark {
     at,
     kind,
@@ -89,12 +90,13 @@ fn Vocabulary.text_mark(edit self, text: Str, at: Size) -> Mark {
     is_bracketed,
     is_note_mark,
     is_byline,
-    is_total_label,
+    says_total,
     cue: cue_of(plain),
   }
 }
 
-// Whether it's a total's label, such as "Grand total".
+// Whether it starts or ends with a total's word, as "Grand total" does. README.md and records/ call
+// such a text a total's label. In the search, a label is always a cell of a heading.
 pub fn is_total_text(text: Str) -> Bool {
   words = folded(text.replace(":", " "))
   total_words.has(words.cut(' ').0) or total_words.has(words.cut_last(' ').1 else words)

@@ -8,6 +8,7 @@ import ./headings {
   first_record, heading_quality, is_unmistakable_heading, natural_depth, stands_out, without_names,
 }
 import ./line { Line }
+import ./record_kinds { record_kinds }
 import ./sheet { Sheet }
 
 // A region that scores less is left over.
@@ -132,7 +133,7 @@ fn View.candidate(self, depth: Size, take heading_key: List<u64>) -> Candidate {
   region = Region { bounds: @bounds, orientation: @orientation, heading_depth: depth, score: 0 }
   if @lines.is_empty() { return Candidate { region, form: :not_tabular } }
 
-  records = Fields.of_records(@lines, depth, @orientation)
+  records = record_kinds(@lines, depth, @orientation)
   quality = heading_quality(@lines, depth, records, @fields, @orientation)
   evidence = Evidence {
     // Half of the cells would agree by chance.
@@ -164,7 +165,7 @@ fn View.agreement(self, records: Fields, depth: Size) -> Int? {
   if changes.is_empty() { return whole }
   var start = depth, weighted = 0, counted = 0
   for end in changes + [@lines.size] {
-    if Fields.of_records(@lines[start..end], 0, :down).agreement() is some(share) {
+    if record_kinds(@lines[start..end], 0, :down).agreement() is some(share) {
       weighted += share * (end - start)
       counted += end - start
     }

@@ -123,14 +123,14 @@ pub fn Seam.ends_level(self, sheet: Sheet) -> Bool {
     entries_end(sheet, Bounds { ..@left, bottom: bounds.bottom }),
     entries_end(sheet, Bounds { ..@right, bottom: bounds.bottom }),
   )
-  records = @shared_rows(sheet).filter(row => row.at < end or is_long_label(row))
+  records = @shared_rows(sheet).filter(row => row.at < end or is_long_named_record(row))
   last = records.last() else return false
   tail = Bounds { ..bounds, top: last.at + 1 }
   next = sheet.lines(Bounds { ..tail, bottom: tail.top + 1 }, :down)
   if next.any(row => adds_to_dates(row, last)) { return false }
   if tail.is_empty() { return true }
 
-  // A few long labels don't make it a list of sentences.
+  // A few records with long names don't make it a list of sentences.
   sentences = records.count(row => row.marks.any(mark => mark.wording is :sentence))
   if 2 * sentences < records.size and sheet.lines(tail, :down).all(is_note) { return true }
 
@@ -160,7 +160,7 @@ fn entries_end(sheet: Sheet, side: Bounds) -> Int {
   if is_plain_list { side.bottom } else { last.at + 1 }
 }
 
-fn is_long_label(row: Line) -> Bool {
+fn is_long_named_record(row: Line) -> Bool {
   row.marks[0].wording is :sentence and row.has_more_than_text_and_years()
 }
 

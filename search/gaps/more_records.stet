@@ -8,8 +8,9 @@ import ../distances { sample_lines }
 import ../fields { Fields }
 import ../headings { has_year_heading, without_names }
 import ../line { Line }
+import ../record_kinds { record_kinds }
 import ../sheet { turned }
-import ../sums { total_label }
+import ../totals { fit_but_for_totals }
 import ./gap { Gap }
 
 pub fn has_more_columns(gap: Gap) -> Bool {
@@ -36,33 +37,16 @@ data Sample { lines: List<Line>, records: Fields }
 
 fn Sample.new(gap: Gap, take lines: List<Line>, least_depth: Size) -> Sample {
   depth = min(max(gap.chain.lead.region.heading_depth, least_depth), lines.size - 1)
-  records = Fields.of_records(lines, depth, gap.chain.way)
+  records = record_kinds(lines, depth, gap.chain.way)
   Sample { lines, records }
 }
 
 // Rows may differ from the records above in one of three ways, and still be theirs.
 fn rows_fit(gap: Gap, above: Sample) -> Bool {
   above.records.fit_all(gap.opening)
-    or fit_but_for_totals(gap, above)
+    or fit_but_for_totals(gap.opening, above.lines, above.records, gap.chain.frame.left)
     or fit_but_for_stand_in(gap, above.records)
     or fit_since_type_change(gap.opening, above.lines)
-}
-
-// Whether the rows fit but for totals, a row such as "Tax" under one, or one text before a sum.
-fn fit_but_for_totals(gap: Gap, above: Sample) -> Bool {
-  (rows, records) = (gap.opening, above.records)
-  if records.only_misfit(rows) is some(word) and word.at == gap.chain.frame.left {
-    if rows.all(row => records.fit(row) or row.has_label_at(word.at)) { return true }
-  }
-
-  var label: Int? = none
-  for at, row in rows {
-    is_under_total = label is some(field) and row.has_label_at(field)
-    label = total_label(rows[at..], above.lines)
-    if label is none and not is_under_total and not records.fit(row) { return false }
-  }
-
-  true
 }
 
 // Whether the rows fit but for one word, such as "absent", in place of a figure after the first
