@@ -3,10 +3,12 @@
 import ../core/bounds { Bounds, Orientation }
 import ../core/layout { Layout }
 import ./blocks { find_blocks }
-import ./captions { footnote_cuts, side_note_cuts, title_cuts }
+import ./footnotes { footnote_cuts }
 import ./page_titles { without_page_titles }
 import ./restarts { EarlierHeadings, cycle_cuts, new_heading_cuts, repeat_cuts, step_cuts }
 import ./sheet { Sheet, strips }
+import ./side_notes { side_note_cuts }
+import ./titles { title_cuts }
 
 // A cut that runs `down` falls between rows, and one that runs `across` between columns.
 table Cut          | runs: Orientation {

@@ -2,11 +2,13 @@
 // footnotes.
 
 import ../core/bounds { Bounds }
-import ./captions { footnote_rows, has_cue, is_caption, is_note, title_cuts }
+import ./captions { is_caption, is_note }
 import ./distances { tallest_title, widest_gap }
+import ./footnotes { footnote_rows, has_cue }
 import ./headings { is_distinct_text, natural_depth }
 import ./line { Line }
 import ./sheet { Sheet }
+import ./titles { title_cuts }
 
 // Two rectangles with one column between them.
 pub data Seam { left: Bounds, right: Bounds }

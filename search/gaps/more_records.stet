@@ -2,10 +2,11 @@
 // opening lines fit those records' kinds, and the first of them is itself a record. A line of text
 // fits any fields of text, though it may be a title or a heading.
 
-import ../captions { has_cue, is_caption, is_footer }
+import ../captions { is_caption }
 import ../changes { type_changes }
 import ../distances { sample_lines }
 import ../fields { Fields }
+import ../footnotes { has_cue, is_footer }
 import ../headings { has_year_heading, without_names }
 import ../line { Line }
 import ../record_kinds { record_kinds }

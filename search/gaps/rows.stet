@@ -6,8 +6,9 @@
 
 import ../../core/bounds { Bounds, Position }
 import ../../core/layout { Layout }
-import ../captions { footnote_rows, has_cue, is_caption, is_note }
+import ../captions { is_caption, is_note }
 import ../distances { sample_lines, widest_gap }
+import ../footnotes { footnote_rows, has_cue }
 import ../headings {
   has_year_over_figures, is_deep_heading, is_one_answer, natural_depth, without_names,
 }
