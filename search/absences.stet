@@ -4,10 +4,10 @@
 import ../core/bounds { Bounds, Position }
 import ../core/layout { Layout }
 import ./blocks { find_blocks, merged }
-import ./captions { is_caption }
+import ./captions { is_caption, is_title_line }
 import ./distances { sample_lines, widest_gap }
 import ./fields { Fields }
-import ./headings { extends_heading, first_record, is_clear_heading, is_one_answer }
+import ./headings { extends_heading, first_record, is_clear_heading }
 import ./line { Line }
 import ./mark { Mark }
 import ./sheet { Sheet }
@@ -190,7 +190,7 @@ fn Absences.heads_table(self, place: Place, fields: Fields, ahead: Fields) -> Bo
 
 fn Absences.is_under_heading(self, above: [Line], row: Line, words: [Mark], record: Line) -> Bool {
   upper = above.last() else return false
-  heading = above.filter(line => not is_caption(line) and not is_one_answer(line))
+  heading = above.filter(line => not is_title_line(line))
   if not words.all(word => heading.any(line => line.mark_at(word.at) is not none)) { return false }
   if upper.at + 1 == row.at { return true }
 
@@ -199,8 +199,7 @@ fn Absences.is_under_heading(self, above: [Line], row: Line, words: [Mark], reco
   [.., earlier, _] = above else return true
   earlier.at + 1 < upper.at
     or earlier.marks.size < upper.marks.size
-    or is_caption(earlier)
-    or is_one_answer(earlier)
+    or is_title_line(earlier)
     or earlier.has_value_after_first()
     or @has(earlier)
     or extends_heading(earlier, upper, record)

@@ -68,6 +68,11 @@ pub fn Line.could_name(self, record: Line) -> Bool {
   @is_name_by(record.marks[0].at) and @marks[0].at < record.marks[record.marks.size - 1].at
 }
 
+// Whether `test` holds of any of its marks and the one that `other` has in the same field.
+pub fn Line.any_pair(self, other: Line, test: fn(Mark, Mark) -> Bool) -> Bool {
+  @marks.any(mark => other.mark_at(mark.at) is some(twin) and test(mark, twin))
+}
+
 pub fn Line.mark_at(self, field: Int) -> Mark? { find_mark(@marks, field) }
 
 pub fn find_mark(marks: [Mark], at: Int) -> Mark? {

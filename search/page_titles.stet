@@ -4,11 +4,9 @@
 import ../core/bounds { Bounds, Position }
 import ../core/layout { Layout }
 import ./blocks { find_blocks }
-import ./captions { is_caption, is_two_labels }
+import ./captions { is_caption, is_title_in_two_cells, is_title_line }
 import ./distances { sample_lines, widest_gap }
-import ./headings {
-  first_record, has_year_over_figures, is_clear_heading, is_one_answer, natural_depth,
-}
+import ./headings { first_record, has_year_over_figures, is_clear_heading, natural_depth }
 import ./line { Line }
 import ./sheet { Sheet }
 
@@ -68,13 +66,13 @@ fn title_over(sheet: Sheet, page: Bounds) -> Set<Words> {
   is_text = first.is_all_text()
   if not (is_clear or is_text or has_year_over_figures(rows)) { return Set() }
 
-  // Two labels over two columns are the heading, unless the page has a clear one of its own.
+  // Two cells over two columns are the heading, unless the page has a clear one of its own. A year
+  // may still be a number here, if it wasn't expected to be a title.
   may_have_two = is_clear or sheet.width(page) > 2
   lines = rows_over(sheet, page, row => {
-    is_caption(row)
+    is_title_line(row)
       or row.is_year_throughout()
-      or is_one_answer(row)
-      or ((may_have_two or row.marks[0].at < page.left) and is_title_in_two(sheet, row, page))
+      or ((may_have_two or row.marks[0].at < page.left) and is_lone_title_in_two(sheet, row, page))
   })
 
   Set.of(lines.map(words_of))
@@ -115,9 +113,9 @@ fn row_at(sheet: Sheet, page: Bounds, row: Int) -> Line? {
   sheet.lines(Bounds { ..page, top: row, left, bottom: row + 1 }, :down).first()
 }
 
-// Two labels under two more are a record.
-fn is_title_in_two(sheet: Sheet, row: Line, page: Bounds) -> Bool {
-  is_two_labels(row) and not any at in row.at - widest_gap - 1..row.at {
-    row_at(sheet, page, at) is some(above) and is_two_labels(above)
+// Two such cells under two more are a record.
+fn is_lone_title_in_two(sheet: Sheet, row: Line, page: Bounds) -> Bool {
+  is_title_in_two_cells(row) and not any at in row.at - widest_gap - 1..row.at {
+    row_at(sheet, page, at) is some(above) and is_title_in_two_cells(above)
   }
 }

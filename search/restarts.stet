@@ -253,9 +253,7 @@ fn could_start_table(earlier: [Line], row: Line, below: Line) -> Bool {
   require earlier.size > 0
 
   if not is_row_of_names(row) { return false }
-  if row.marks.any(mark => below.mark_at(mark.at) is some(next) and next.says_same(mark)) {
-    return false
-  }
+  if row.any_pair(below, (mark, next) => next.says_same(mark)) { return false }
 
   // A year among the captions above speaks for a new heading, and the last record is above those.
   last_record = earlier.find_last_where(line => not is_caption(line)) else 0
@@ -263,9 +261,7 @@ fn could_start_table(earlier: [Line], row: Line, below: Line) -> Bool {
   if is_under_year and is_clear_heading(row, below) { return true }
   above = earlier[if is_under_year { last_record } else { earlier.size - 1 }]
   is_unmistakable_heading(row, below)
-    or above.marks.any(
-      mark => below.mark_at(mark.at) is some(next) and next.kind.clashes_with(mark.kind)
-    )
+    or above.any_pair(below, (mark, next) => next.kind.clashes_with(mark.kind))
 }
 
 fn is_row_of_names(line: Line) -> Bool { line.marks.size > 1 and is_distinct_text(line) }

@@ -2,7 +2,7 @@
 // footnotes.
 
 import ../core/bounds { Bounds }
-import ./captions { is_caption, is_note }
+import ./captions { is_caption, is_note, is_title_line }
 import ./distances { tallest_title, widest_gap }
 import ./footnotes { footnote_rows, has_cue }
 import ./headings { is_distinct_text, natural_depth }
@@ -72,7 +72,7 @@ pub fn Seam.starts_level(self, sheet: Sheet, bottom: Int) -> Bool {
 
   // Under a blank corner, the column on the left may start with a section's year.
   titles = rows[..start].find_where(
-    row => not could_be_title(row) and not (upper == left and row.is_lone_name())
+    row => not is_title_on_one_side(row) and not (upper == left and row.is_lone_name())
   ) else start
   table = rows[titles..]
   heading_end = titles
@@ -89,7 +89,8 @@ pub fn Seam.starts_level(self, sheet: Sheet, bottom: Int) -> Bool {
   start < heading_end and not (is_headed and starts_with_record(rows[start..]))
 }
 
-fn could_be_title(row: Line) -> Bool { is_caption(row) or row.marks[0].wording is :prompt }
+// The answer to a prompt may lie on the other side of the seam.
+fn is_title_on_one_side(row: Line) -> Bool { is_title_line(row) or row.marks[0].wording is :prompt }
 
 fn starts_with_record(rows: [Line]) -> Bool {
   [first, second, ..] = rows else return false
@@ -129,7 +130,7 @@ pub fn Seam.ends_level(self, sheet: Sheet) -> Bool {
   last = records.last() else return false
   tail = Bounds { ..bounds, top: last.at + 1 }
   next = sheet.lines(Bounds { ..tail, bottom: tail.top + 1 }, :down)
-  if next.any(row => adds_to_dates(row, last)) { return false }
+  if next.any(row => is_dated_like(row, last)) { return false }
   if tail.is_empty() { return true }
 
   // A few records with long names don't make it a list of sentences.
@@ -141,11 +142,11 @@ pub fn Seam.ends_level(self, sheet: Sheet) -> Bool {
     or @are_footnotes(records, sheet.lines(Bounds { ..tail, left: tail.left - 2 }, :down))
 }
 
-// A date or a year can pass for a caption, but not if it's under another.
-fn adds_to_dates(row: Line, above: Line) -> Bool {
-  row.marks.any(mark => {
-    other = above.mark_at(mark.at) else return false
-    (mark.kind is :date and other.kind is :date) or (mark.wording is :title and other.is_year())
+// Whether a row that could pass for a caption is one more record after `last`. Only a date can
+// pass, or a year that's been taken for a title, and neither does if it's under another.
+fn is_dated_like(row: Line, last: Line) -> Bool {
+  row.any_pair(last, (mark, above) => {
+    (mark.kind is :date and above.kind is :date) or (mark.wording is :title and above.is_year())
   })
 }
 

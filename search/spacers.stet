@@ -79,17 +79,19 @@ fn goes_on_in(sheet: Sheet, stretch: [Seam], next: Seam, is_open: Bool) -> Bool 
   first = next.shared_rows(sheet).first() else return true
   above = last.shared_rows(sheet)
   first.has_more_than_text_and_years()
-    or above.any(row => adds_to_years(first, row))
+    or above.any(row => has_year_under_year(first, row))
     or is_open
     or stretch[0].opening_rows(sheet).any(row => row.says_same(first))
 }
 
-// Years could be labels or titles, but not if they're under others.
-fn adds_to_years(row: Line, above: Line) -> Bool {
-  row.marks.any(mark => {
-    other = above.mark_at(mark.at) else return false
-    [mark, other].all(each => each.is_year() or each.wording is :title)
-  })
+// Whether a row that could pass for a heading has a year under another. Unlike `is_dated_like` in
+// seam.stet, this needs no dates, since those already show a record. Either year may have been
+// taken for a title, since each can stand alone in its column until the spacers are known.
+fn has_year_under_year(row: Line, above: Line) -> Bool {
+  row.any_pair(
+    above,
+    (mark, other) => [mark, other].all(each => each.is_year() or each.wording is :title),
+  )
 }
 
 // Returns as much of a stretch as has sides of the same height.

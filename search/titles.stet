@@ -2,7 +2,7 @@
 // table runs.
 
 import ../core/bounds { Bounds }
-import ./captions { is_caption, is_two_labels }
+import ./captions { is_caption, is_title_in_two_cells, is_title_line }
 import ./distances { sample_lines, tallest_title }
 import ./headings {
   extends_heading, first_record, has_year_over_figures, is_clear_heading, is_distinct_text,
@@ -13,10 +13,15 @@ import ./sheet { Sheet }
 
 // Returns the rows before which to cut.
 pub fn title_cuts(sheet: Sheet, part: Bounds) -> List<Int> {
+  // This is enough for any title but a tall one, with a heading and a record to show where it ends.
   rows =
     sheet.lines(Bounds { ..part, bottom: min(part.bottom, part.top + tallest_title + 2) }, :down)
+
+  // Finding a tall one takes the whole part, so these rows have to allow for it first.
   if rows.size >= tallest_title
-      and rows[..tallest_title].all(row => could_be_title_line(sheet, row, part)) {
+      and rows[..tallest_title].all(
+        row => is_title_line(row) or is_narrow_title(sheet, row, part)
+      ) {
     cuts = tall_title_cuts(sheet, part)
     if not cuts.is_empty() { return cuts }
   }
@@ -35,10 +40,9 @@ pub fn title_cuts(sheet: Sheet, part: Bounds) -> List<Int> {
   }
 }
 
-fn could_be_title_line(sheet: Sheet, row: Line, part: Bounds) -> Bool {
-  is_caption(row)
-    or is_one_answer(row)
-    or (is_two_labels(row) and sheet.width(part) > 2 and row.marks[0].at == part.left)
+// Two cells at the start of a wider table can't be all of its heading, or a full record.
+fn is_narrow_title(sheet: Sheet, row: Line, part: Bounds) -> Bool {
+  is_title_in_two_cells(row) and sheet.width(part) > 2 and row.marks[0].at == part.left
 }
 
 // Cuts off each line of a tall title. A long list with a few remarks beside it has none.
@@ -70,10 +74,9 @@ fn tall_title_count(sheet: Sheet, rows: [Line], part: Bounds) -> Size {
     is_value = [row, next].all(each => each.marks[0].kind is :date)
       or (part.width() == 1 and row.has_title())
 
-    // Two labels may start a grouped heading, unless another line of title follows them.
-    is_title = is_caption(row)
-      or is_one_answer(row)
-      or (could_be_title_line(sheet, row, part) and next.is_name_by(part.left))
+    // Two cells may start a grouped heading, unless another line of title follows them.
+    is_title =
+      is_title_line(row) or (is_narrow_title(sheet, row, part) and next.is_name_by(part.left))
     if is_value or not is_title or is_lone_label(sheet, row, part) { return at }
   }
 
