@@ -4,7 +4,7 @@
 import ../core/bounds { Bounds, Orientation, Position }
 import ./captions { is_caption }
 import ./changes { is_type_change }
-import ./distances { sample_lines, widest_gap }
+import ./distances { records_per_strip, sample_lines, shortest_strip, widest_gap }
 import ./headings {
   first_record, has_year_over_figures, is_clear_heading, is_distinct_text, is_unmistakable_heading,
   natural_depth, without_names,
@@ -87,6 +87,8 @@ fn EarlierHeadings.over(self, part: Bounds) -> List<Bounds> {
 // as a repeat.
 fn EarlierHeadings.starts_with_record(self, sheet: Sheet, part: Bounds) -> Bool {
   if part.width() == 1 { return false }
+
+  // This reaches the row past the widest gap, and one more to see whether that stands alone.
   over = Bounds {
     top: part.top - widest_gap - 2,
     left: part.left - 1,
@@ -216,6 +218,7 @@ pub fn new_heading_cuts(sheet: Sheet, part: Bounds, earlier: EarlierHeadings) ->
   gain = mean_score(sheet, apart) - best_candidate(sheet, part).region.score
   var cuts = List<Int>(), previous = part.top
   for row in headings {
+    // The table above keeps its heading and a record, whatever those look like.
     titles = captions_above(sheet, part, row, previous + 2)
     is_repeat = earlier.keys.has(first_row(sheet, Bounds { ..part, top: row }).keys())
     if titles > 0 or is_repeat or gain >= worthwhile_gain { cuts.push(row - titles) }
@@ -236,13 +239,13 @@ fn headings_where(sheet: Sheet, part: Bounds, is_wanted: fn([Line], Size) -> Boo
 
   // A repeat's titles haven't been cut off yet, and its own heading is under them.
   start = rows.find_where(row => not is_caption(row)) else 0
-  var found = List<Int>(), earliest = start + natural_depth(rows[start..]) + 2
-  for at in 1..rows.size - 2 {
+  var found = List<Int>(), earliest = start + natural_depth(rows[start..]) + records_per_strip
+  for at in 1..rows.size - records_per_strip {
     if at >= earliest
         and could_start_table(rows[..at], rows[at], rows[at + 1])
         and is_wanted(rows[start..], at - start) {
       found.push(rows[at].at)
-      earliest = at + 3
+      earliest = at + shortest_strip
     }
   }
 

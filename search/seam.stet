@@ -3,7 +3,7 @@
 
 import ../core/bounds { Bounds }
 import ./captions { is_caption, is_note, is_title_line }
-import ./distances { tallest_title, widest_gap }
+import ./distances { heading_reach, widest_gap }
 import ./footnotes { footnote_rows, has_cue }
 import ./headings { is_distinct_text, natural_depth }
 import ./line { Line }
@@ -41,7 +41,7 @@ pub fn Seam.opening_rows(self, sheet: Sheet) -> List<Line> {
   from sheet
 
   bounds = @bounds()
-  bottom = min(bounds.bottom, max(@left.top, @right.top) + tallest_title + 1)
+  bottom = min(bounds.bottom, max(@left.top, @right.top) + heading_reach + 1)
   sheet.lines(Bounds { ..bounds, top: max(@left.top, @right.top), bottom }, :down)
 }
 
@@ -53,7 +53,7 @@ pub fn Seam.shows_height(self, sheet: Sheet) -> Bool {
 
   // The names of sections don't count toward the gap under that heading.
   earlier =
-    sheet.lines(Bounds { ..@bounds(), top: only.at - tallest_title, bottom: only.at }, :down)
+    sheet.lines(Bounds { ..@bounds(), top: only.at - heading_reach, bottom: only.at }, :down)
   names = earlier.count(row => row.could_name(only))
   above = Bounds { ..@bounds(), top: only.at - names - widest_gap - 1, bottom: only.at }
   sheet.lines(above, :down)
@@ -67,7 +67,7 @@ pub fn Seam.starts_level(self, sheet: Sheet, bottom: Int) -> Bool {
   (left, right) = (@without_titles(sheet, @left), @without_titles(sheet, @right))
   if left.top == right.top { return true }
   (upper, lower) = if left.top < right.top { (left, right) } else { (right, left) }
-  rows = sheet.lines(Bounds { ..upper, bottom: min(bottom, lower.top + tallest_title) }, :down)
+  rows = sheet.lines(Bounds { ..upper, bottom: min(bottom, lower.top + heading_reach) }, :down)
   start = rows.partition_point(row => row.at < lower.top)
 
   // Under a blank corner, the column on the left may start with a section's year.

@@ -8,7 +8,7 @@ import ../core/bounds { Bounds, Position }
 import ../core/layout { Layout }
 import ./blocks { free_runs }
 import ./captions { is_caption }
-import ./distances { tallest_title }
+import ./distances { heading_reach }
 import ./headings { has_year_over_figures, is_clear_heading, record_start }
 import ./line { Line }
 import ./mark { Mark }
@@ -75,7 +75,7 @@ fn names_a_group(sheet: Sheet, year: Bounds, labels: Bounds) -> Bool {
 // A heading may have gaps between its groups, so it's read over the width of its first record.
 fn is_heading_of_numbers(sheet: Sheet, run: Bounds, runs: [Bounds]) -> Bool {
   left = sheet.previous_column(run.bottom, run.left)
-  next = Bounds { ..run, top: run.bottom, left, bottom: run.bottom + tallest_title }
+  next = Bounds { ..run, top: run.bottom, left, bottom: run.bottom + heading_reach }
   if has_year_over_figures(sheet.lines(next.hull(run), :down)) { return true }
   rows = sheet.lines(next, :down)
   skipped = record_start(rows)
