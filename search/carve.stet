@@ -15,7 +15,6 @@ table Cut          | runs: Orientation {
   titles           | :down
   footnotes        | :down
   side_notes       | :across
-  earlier_headings | :down
   repeated_rows    | :down
   repeated_columns | :across
   cycles           | :across
@@ -23,12 +22,8 @@ table Cut          | runs: Orientation {
   new_headings     | :down
 }
 
-// Captions go first to uncover a block's heading, and again for the tables that were cut from it.
-// The last line of a heading can read like a footnote, so an earlier heading is looked for before
-// those.
+// Titles come again at the end, for the tables that were cut from a block.
 const page_stages: List<Cut> = [
-  :titles,
-  :earlier_headings,
   :footnotes,
   :steps,
   :repeated_rows,
@@ -42,10 +37,30 @@ const last_stages: List<Cut> = [:footnotes, :side_notes, :cycles]
 
 // Returns rectangles that together hold every cell that isn't pinned or in the title of a page.
 pub fn find_parts(sheet: Sheet, pinned: Layout) -> List<Bounds> {
-  var earlier = EarlierHeadings.new()
+  // Titles go first, to uncover each block's heading. The last line of a heading can read like a
+  // footnote, so earlier headings are looked for before those.
   blocks = find_blocks(sheet, sheet.bounds(), pinned)
-  pages = cut_up(sheet, blocks, page_stages, pinned, edit earlier)
-  cut_up(sheet, without_page_titles(sheet, pages, pinned), last_stages, pinned, edit earlier)
+  untitled = cut_up(sheet, blocks, [:titles], pinned, EarlierHeadings.new())
+  (parts, earlier) = follow_headings(sheet, untitled, pinned)
+  pages = cut_up(sheet, parts, page_stages, pinned, earlier)
+  cut_up(sheet, without_page_titles(sheet, pages, pinned), last_stages, pinned, earlier)
+}
+
+// Goes down the sheet and cuts each block where it repeats a heading from further up. Returns the
+// parts, and the headings that were seen.
+fn follow_headings(
+  sheet: Sheet,
+  blocks: [Bounds],
+  pinned: Layout,
+) -> (List<Bounds>, EarlierHeadings) {
+  var parts = List<Bounds>(), earlier = EarlierHeadings.new()
+  for block in blocks.sorted_by(block => block.top) {
+    starts = earlier.repeats_in(sheet, block)
+    earlier.note(sheet, block, has_repeats: not starts.is_empty())
+    parts.append(cut_before(sheet, block, :down, starts, pinned))
+  }
+
+  (parts, earlier)
 }
 
 fn cut_up(
@@ -53,32 +68,39 @@ fn cut_up(
   take blocks: List<Bounds>,
   stages: [Cut],
   pinned: Layout,
-  edit earlier: EarlierHeadings,
+  earlier: EarlierHeadings,
 ) -> List<Bounds> {
   var parts = blocks
   for cut in stages {
-    if cut is :earlier_headings { parts.sort_by(part => part.top) }
-    parts = parts.flat_map(part => {
-      starts = cut.starts(sheet, part, edit earlier)
-      if starts.is_empty() { return List.filled(1, part) }
-
-      // A strip may fall apart, as two tables do that were only held together by their title.
-      strips(part, cut.runs, starts).flat_map(strip => find_blocks(sheet, strip, pinned))
-    })
+    parts = parts.flat_map(
+      part => cut_before(sheet, part, cut.runs, cut.starts(sheet, part, earlier), pinned)
+    )
   }
 
   parts
 }
 
+fn cut_before(
+  sheet: Sheet,
+  part: Bounds,
+  runs: Orientation,
+  starts: [Int],
+  pinned: Layout,
+) -> List<Bounds> {
+  if starts.is_empty() { return [part] }
+
+  // A strip may fall apart, as two tables do that were only held together by their title.
+  strips(part, runs, starts).flat_map(strip => find_blocks(sheet, strip, pinned))
+}
+
 // Returns the lines of `part` before which to cut, in order.
-fn Cut.starts(self, sheet: Sheet, part: Bounds, edit earlier: EarlierHeadings) -> List<Int> {
+fn Cut.starts(self, sheet: Sheet, part: Bounds, earlier: EarlierHeadings) -> List<Int> {
   match self {
     :titles => title_cuts(sheet, part)
     :footnotes => footnote_cuts(sheet, part, is_headed: not earlier.has_heading_of(part))
     :side_notes => side_note_cuts(sheet, part)
     :repeated_rows if earlier.has_heading_of(part) => []
     :repeated_rows | :repeated_columns => repeat_cuts(sheet, part, @runs)
-    :earlier_headings => earlier.cuts(sheet, part)
     :cycles => cycle_cuts(sheet, part)
     :steps => step_cuts(sheet, part)
     :new_headings => new_heading_cuts(sheet, part, earlier)

@@ -23,7 +23,8 @@ pub fn repeat_cuts(sheet: Sheet, part: Bounds, runs: Orientation) -> List<Int> {
   cuts_at_repeats(sheet, part, runs, heading, titles)
 }
 
-// What's been seen on the way down a sheet.
+// What's been seen on the way down a sheet. The two maps are only for finding repeats on the way.
+// The two sets are for the later stages in carve.stet, which only read them.
 pub type EarlierHeadings {
   // The parts whose first rows were the last headings over each column.
   by_column: Map<Int, Bounds> = Map(),
@@ -45,20 +46,26 @@ pub fn EarlierHeadings.has_heading_of(self, part: Bounds) -> Bool {
 
 fn corner(part: Bounds) -> Position { Position { row: part.top, column: part.left } }
 
-// Finds each repeat of a heading that blank rows have parted from `part`, and then notes its own.
-pub fn EarlierHeadings.cuts(edit self, sheet: Sheet, part: Bounds) -> List<Int> {
-  if @starts_with_record(sheet, part) { @first_records.add(corner(part)) }
-  if part.height() > 1 {
-    for earlier in @over(part) {
-      heading = first_row(sheet, earlier)
-      titles = captions_above(sheet, part, earlier.top, max(earlier.top - part.height(), 0))
-      cuts = cuts_at_repeats(sheet, part, :down, heading, titles)
-      if not cuts.is_empty() { return cuts }
-    }
+// Finds each repeat of a heading that blank rows have parted from `part`.
+pub fn EarlierHeadings.repeats_in(self, sheet: Sheet, part: Bounds) -> List<Int> {
+  if part.height() <= 1 { return [] }
+  for earlier in @over(part) {
+    heading = first_row(sheet, earlier)
+    titles = captions_above(sheet, part, earlier.top, max(earlier.top - part.height(), 0))
+    cuts = cuts_at_repeats(sheet, part, :down, heading, titles)
+    if not cuts.is_empty() { return cuts }
   }
 
+  []
+}
+
+// Notes whether `part` starts with a record or a heading. If it `has_repeats` of an earlier
+// heading, it's more of that table, and has none of its own.
+pub fn EarlierHeadings.note(edit self, sheet: Sheet, part: Bounds, has_repeats: Bool) {
+  if @starts_with_record(sheet, part) { @first_records.add(corner(part)) }
+
   // The records may lie past a gap. A cell by itself is likelier to be a title or a section's name.
-  if @has_heading_of(part) or (part.height() == 1 and part.width() == 1) { return [] }
+  if has_repeats or @has_heading_of(part) or (part.height() == 1 and part.width() == 1) { return }
   rows = sheet.lines(Bounds { ..part, bottom: part.top + sample_lines }, :down)
   is_heading = starts_with_heading(rows)
   if is_heading { @keys.add(rows[0].keys()) }
@@ -70,8 +77,6 @@ pub fn EarlierHeadings.cuts(edit self, sheet: Sheet, part: Bounds) -> List<Int> 
   } else if is_heading or has_year_over_figures(rows) {
     for column in part.left..part.right { @doubtful_by_column[column] = part }
   }
-
-  []
 }
 
 // Returns the parts whose first rows may be the heading of `part`.
