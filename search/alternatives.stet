@@ -32,31 +32,73 @@ pub fn Choice.alternatives(self) -> List<Alternative> {
   for table in 0..@tables.size {
     if @is_pinned(@tables[table]) { continue }
     pieces = regions_of(@tables[table])
-    as_record = @year_as_record(table, pieces)
-    if as_record is some(other) { found.push(other) }
-    as_several = @split_at_changes(table, pieces)
-    if as_several is some(other) { found.push(other) }
-    if pieces is [chosen] {
-      found.append(@rereadings(table, chosen).filter(other => other.pins != as_record?.pins))
-      found.append(@other_edges(table, chosen))
-      splits = Orientation.all.filter_map(way => @split(table, chosen.bounds, way))
-      found.append(splits.filter(other => other.pins != as_several?.pins))
-    } else {
-      // No score can tell a new page from next year's table, so this is always offered.
-      pins = pieces.map(pin_for)
-      found.push(Alternative {
-        difference: :split,
-        replaces: [table],
-        pins,
-        shortfall: close_margin,
-      })
-    }
+    always = @always_offered(table, pieces)
+    var scored = @offered_if_close(table, pieces)
+    scored.retain(each => not always.any(other => other.pins == each.pins))
+    found.append(always + scored)
   }
 
   for way in Orientation.all { found.append(@merges(way)) }
   found.extend(@scraps.filter_map(scrap => @near_miss(scrap)))
   found.retain(alternative => alternative.shortfall <= close_margin)
   found.sorted_by(alternative => alternative.shortfall)
+}
+
+// Returns the readings of a table that no score can rule out. Each counts as close, however far it
+// trails.
+fn Choice.always_offered(self, table: Size, pieces: [Region]) -> List<Alternative> {
+  readings = [
+    @year_as_record(table, pieces),
+    @split_at_changes(table, pieces),
+    pieces_apart(table, pieces),
+  ]
+  readings.filter_map(reading => {
+    other = try reading
+    Alternative { ..other, shortfall: min(other.shortfall, close_margin) }
+  })
+}
+
+// A heading with one year may be a record.
+fn Choice.year_as_record(self, table: Size, pieces: [Region]) -> Alternative? {
+  first = try pieces.first()
+  if first.orientation is :across or first.heading_depth != 1 { return none }
+  if not has_year_heading(@sheet.lines(first.bounds, :down)) { return none }
+  regions = pieces.map(piece => candidates(@sheet, piece.bounds, :down, 0)[0].region)
+  @replacing([table], regions, :heading)
+}
+
+// A list whose field changes type may be two tables that touch.
+fn Choice.split_at_changes(self, table: Size, pieces: [Region]) -> Alternative? {
+  if @tables[table].orientation is :across { return none }
+  parts = pieces.flat_map(piece => {
+    rows = without_names(@sheet.lines(piece.bounds, :down))
+    if type_changes(rows).is_empty() { return List.filled(1, piece) }
+    @tables_in(strips(piece.bounds, :down, possible_headings(@sheet, piece.bounds)))
+  })
+
+  if parts.size <= pieces.size { return none }
+  @replacing([table], parts, :split)
+}
+
+// A new page may be next year's table. That scores just the same, so it's put as far off as close
+// can be.
+fn pieces_apart(table: Size, pieces: [Region]) -> Alternative? {
+  if pieces.size == 1 { return none }
+  Alternative {
+    difference: :split,
+    replaces: [table],
+    pins: pieces.map(pin_for),
+    shortfall: close_margin,
+  }
+}
+
+// Returns the readings of a table that stand or fall by their scores. One in several pieces has
+// none.
+fn Choice.offered_if_close(self, table: Size, pieces: [Region]) -> List<Alternative> {
+  [chosen] = pieces else return []
+  @rereadings(table, chosen)
+    + @other_edges(table, chosen)
+    + Orientation.all.filter_map(way => @split(table, chosen.bounds, way))
 }
 
 fn regions_of(table: Table) -> List<Region> {
@@ -94,16 +136,6 @@ fn Choice.rereadings(self, table: Size, chosen: Region) -> List<Alternative> {
   found
 }
 
-// No score can tell a heading with one year from a record, so this is always offered.
-fn Choice.year_as_record(self, table: Size, pieces: [Region]) -> Alternative? {
-  first = try pieces.first()
-  if first.orientation is :across or first.heading_depth != 1 { return none }
-  if not has_year_heading(@sheet.lines(first.bounds, :down)) { return none }
-  regions = pieces.map(piece => candidates(@sheet, piece.bounds, :down, 0)[0].region)
-  other = @replacing([table], regions, :heading)
-  Alternative { ..other, shortfall: min(other.shortfall, close_margin) }
-}
-
 // A title that isn't at the left edge may name a group of fields, and a last row with a lone word
 // may be a footer.
 fn Choice.other_edges(self, table: Size, chosen: Region) -> List<Alternative> {
@@ -139,21 +171,6 @@ fn Choice.split(self, table: Size, bounds: Bounds, way: Orientation) -> Alternat
   parts = @tables_in(strips(bounds, way, starts))
   if parts.is_empty() { return none }
   @replacing([table], parts, if parts.size > 1 { :split } else { :edges })
-}
-
-// No score can tell a field that changes type from two tables that touch, so this is always
-// offered.
-fn Choice.split_at_changes(self, table: Size, pieces: [Region]) -> Alternative? {
-  if @tables[table].orientation is :across { return none }
-  parts = pieces.flat_map(piece => {
-    rows = without_names(@sheet.lines(piece.bounds, :down))
-    if type_changes(rows).is_empty() { return List.filled(1, piece) }
-    @tables_in(strips(piece.bounds, :down, possible_headings(@sheet, piece.bounds)))
-  })
-
-  if parts.size <= pieces.size { return none }
-  other = @replacing([table], parts, :split)
-  Alternative { ..other, shortfall: min(other.shortfall, close_margin) }
 }
 
 fn Choice.tables_in(self, areas: [Bounds]) -> List<Region> {
