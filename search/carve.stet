@@ -50,11 +50,12 @@ pub fn find_parts(sheet: Sheet, pinned: Layout) -> List<Bounds> {
 // parts, and the headings that were seen.
 fn follow_headings(
   sheet: Sheet,
-  blocks: [Bounds],
+  take blocks: List<Bounds>,
   pinned: Layout,
 ) -> (List<Bounds>, EarlierHeadings) {
   var parts = List<Bounds>(), earlier = EarlierHeadings.new()
-  for block in blocks.sorted_by(block => block.top) {
+  blocks.sort_by(block => block.top)
+  for block in blocks {
     starts = earlier.repeats_in(sheet, block)
     earlier.note(sheet, block, has_repeats: not starts.is_empty())
     parts.append(cut_before(sheet, block, :down, starts, pinned))

@@ -63,7 +63,15 @@ pub fn Fields.fit_all(self, lines: [Line]) -> Bool { lines.all(line => @fit(line
 
 // Returns the one cell of `lines` that isn't at home, if all the others are.
 pub fn Fields.only_misfit(self, lines: [Line]) -> Mark? {
-  [misfit] = lines.flat_map(line => line.marks.filter(mark => not @admit(mark))) else return none
+  var misfit: Mark? = none
+  for line in lines {
+    for mark in line.marks {
+      if @admit(mark) { continue }
+      if misfit is not none { return none }
+      misfit = mark
+    }
+  }
+
   misfit
 }
 

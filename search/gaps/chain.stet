@@ -67,10 +67,13 @@ pub fn Sweep.keep_open(edit self, id: Size) {
 }
 
 // Returns the parts, with those of each chain made one if that's a table.
-pub fn Sweep.joined_parts(self, sheet: Sheet, pinned: Layout) -> List<Candidate> {
+pub fn Sweep.joined_parts(take self, sheet: Sheet, pinned: Layout) -> List<Candidate> {
+  var chains = take @chains
+  chains.sort_by(chain => chain.precedence())
+
   // A chain's bounds may swallow scraps, such as a section's name, but not a pin or another table.
   var taken = copy pinned, kept = List<Candidate>()
-  for chain in @chains.sorted_by(chain => chain.precedence()) {
+  for chain in chains {
     if chain.parts.size > 1 {
       whole = best_candidate(sheet, chain.bounds())
       if whole.is_table() and taken.offer(whole.region) {
