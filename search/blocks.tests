@@ -1,6 +1,6 @@
 import ../core/cell { Cell }
 import ../core/layout { Region }
-import ../tests/helpers { range, range_name }
+import ../tests/helpers/sheets { range, range_name }
 
 // Each `x` of the drawing is a cell.
 fn blocks_of(drawing: Str, pins: [Str] = []) -> Text {

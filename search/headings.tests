@@ -1,6 +1,6 @@
-import ../tests/helpers
+import ../tests/helpers/sheets
 
-fn sheet_of(drawing: Str) -> Sheet { Sheet.new(helpers.sheet(drawing)) }
+fn sheet_of(drawing: Str) -> Sheet { Sheet.new(sheets.sheet(drawing)) }
 
 fn depth_of(drawing: Str) -> Int {
   sheet = sheet_of(drawing)

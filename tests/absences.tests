@@ -1,4 +1,4 @@
-import ./helpers { summary }
+import ./helpers/outlines { summary }
 
 test "a record with no figures doesn't turn its table" {
   records = each(

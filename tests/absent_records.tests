@@ -3,23 +3,26 @@
 
 import random { Rng }
 import sheet_tables { Cell }
-import ./helpers { drawn, pick }
-import ./reports { Row, is_read_well, new_table, rows_with, shapes, with_spacer }
+import ./helpers/draws { pick }
+import ./helpers/reports {
+  ReportRow, is_read_well, new_table, report_shapes, rows_with, with_spacer,
+}
+import ./helpers/sheets { drawn }
 
 const words: List<Text> = ["absent", "x", "did not sit the exam", "(sick)", "n/a", "-"]
 
 // Returns a record that has `word` for each figure after its first field.
-fn without_figures(record: Row, word: Str) -> Row {
+fn without_figures(record: ReportRow, word: Str) -> ReportRow {
   var cells = copy record.cells
   for edit cell in cells[1..] {
     if cell is not :text(_) | :empty { cell = Cell.text(word) }
   }
 
-  Row { cells, role: :record }
+  ReportRow { cells, purpose: :record }
 }
 
 // Each goes straight over or under another record, so it may start or end a section or a page.
-fn with_absences(edit rng: Rng, take rows: List<Row>) -> List<Row> {
+fn with_absences(edit rng: Rng, take rows: List<ReportRow>) -> List<ReportRow> {
   model = rows[rows_with(rows, [:record])[0]]
   for _ in 0..1 + rng.below(3) {
     record = rng.choice(rows_with(rows, [:record])) else panic("a report has records")
@@ -31,11 +34,11 @@ fn with_absences(edit rng: Rng, take rows: List<Row>) -> List<Row> {
 
 test "records with no figures don't change how a table is read" (seed: u64) {
   var rng = random.new(seed), tried = 0
-  for (heading, figures) in shapes.filter(
+  for (heading, figures) in report_shapes.filter(
     shape => shape.1.split('|').filter(cell => not cell.has(' ')).size > 1
   ) {
     var rows = new_table(edit rng, heading, figures)
-    if rng.below(2) == 0 { rows.retain(row => row.role is not :name) }
+    if rng.below(2) == 0 { rows.retain(row => row.purpose is not :name) }
     if rng.below(3) == 0 { rows = with_spacer(edit rng, rows, figures.count("|") + 2) }
     is_pinned = rng.below(5) == 0
     if not is_read_well(rows, is_pinned) { continue }

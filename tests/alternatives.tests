@@ -1,5 +1,6 @@
 import sheet_tables { Pin, find, find_with_pins }
-import ./helpers { outline, range, sheet }
+import ./helpers/outlines { outline }
+import ./helpers/sheets { range, sheet }
 
 // Describes each alternative by the tables that taking it leads to.
 fn alternatives(drawing: Str) -> List<Text> {

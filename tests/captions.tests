@@ -1,5 +1,6 @@
 import sheet_tables { Pin, find, find_with_pins }
-import ./helpers { leftovers, outline, range, sheet, summary, tables }
+import ./helpers/outlines { leftovers, outline, summary, tables }
+import ./helpers/sheets { range, sheet }
 
 test "titles and footnotes that touch a table are left over" {
   reading = find(sheet("""

@@ -1,7 +1,8 @@
 // Draws unbroken lists in which one field has two types. Each has to be read whole.
 
 import random
-import ./helpers { expect_one_table, filled_in, pick }
+import ./helpers/draws { filled_in, pick }
+import ./helpers/outlines { expect_one_table }
 
 // Each has a heading, and a record in which `X` is the field that changes.
 const shapes: List<(Text, Text)> = [

@@ -1,7 +1,8 @@
 // Draws tables whose records are entered more than once. Each copy is a record like any other.
 
-import random { Rng }
-import ./helpers { expect_one_table, filled_in, pick }
+import random
+import ./helpers/draws { filled_in, pick }
+import ./helpers/outlines { expect_one_table }
 
 // Each has a heading, and a record in which `N` stands for any number.
 const shapes: List<(Text, Text)> = [

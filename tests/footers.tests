@@ -2,7 +2,8 @@
 // is like it.
 
 import random { Rng }
-import ./helpers { expect_one_table, filled_in, pick }
+import ./helpers/draws { filled_in, pick }
+import ./helpers/outlines { expect_one_table }
 
 // Each has a heading, a record in which `N` stands for any number, and the ways that two cells can
 // be placed under it.

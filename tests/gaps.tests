@@ -1,6 +1,7 @@
 import sheet_tables { Pin, find, find_with_pins }
-import ./helpers { drawn, outline, position, range, sheet, summary, tables }
-import ./statements { statement }
+import ./helpers/outlines { outline, summary, tables }
+import ./helpers/sheets { drawn, position, range, sheet }
+import ./helpers/statements { statement }
 
 test "records go on after a blank row" {
   reading = find(sheet("Item|Count; Nuts|40; Bolts|25;; Pins|9; Tacks|3"))

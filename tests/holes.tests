@@ -2,7 +2,8 @@
 // its table, which has to keep its orientation, its heading and its records.
 
 import random { Rng }
-import ./helpers { expect_one_table, filled_in, pick }
+import ./helpers/draws { filled_in, pick }
+import ./helpers/outlines { expect_one_table }
 
 // Each has a heading, and a record in which `N` stands for any number.
 const shapes: List<(Text, Text)> = [

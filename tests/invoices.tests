@@ -1,8 +1,9 @@
 // Totals that blank rows set apart from their table.
 
 import sheet_tables { Pin, classify, find, find_with_pins }
-import ./helpers { outline, range, sheet, summary }
-import ./statements { Statement, statement }
+import ./helpers/outlines { outline, summary }
+import ./helpers/sheets { range, sheet }
+import ./helpers/statements { Statement, statement }
 
 const order = "Item|Qty|Amount; Nuts|4|8; Pins|3|15"
 const invoice = "Item|Qty|Price|Amount; Nuts|4|2|8; Pins|3|5|15; Tacks|1|7|7"

@@ -1,5 +1,6 @@
 import sheet_tables { Pin, Reading, find, find_with_pins }
-import ./helpers { drawn, leftovers, outline, position, range, sheet, tables }
+import ./helpers/outlines { leftovers, outline, tables }
+import ./helpers/sheets { drawn, position, range, sheet }
 
 const paged = "Name|Age; Ann|31; Bob|25; Page 1;; Staff (continued); NAME|Age; Cy|40"
 

@@ -1,7 +1,7 @@
 // Tables that give a group's date or number once, and not on each of its records.
 
-import ./helpers { summary }
-import ./statements { statement }
+import ./helpers/outlines { summary }
+import ./helpers/statements { statement }
 
 const ledger = "Date|Payee|Out; 2026-01-02|Shop|20; |Cafe|5; Total||25;;"
   + "2026-01-03|Fuel|40; |Bus|2; Total||42;; 2026-01-04|Shop|30; |Cafe|3; Total||33;;"

@@ -1,8 +1,9 @@
 // Records whose figures are missing, straight after a gap.
 
 import sheet_tables { find, find_with_pins }
-import ./helpers { leftovers, outline, sheet, summary }
-import ./statements { statement }
+import ./helpers/outlines { leftovers, outline, summary }
+import ./helpers/sheets { sheet }
+import ./helpers/statements { statement }
 
 const staff = "Name|City|Pay; Ann|Oslo|10; Bob|Rome|20;;"
 

@@ -1,7 +1,8 @@
 // Unbroken lists in which one field changes its type.
 
 import sheet_tables { find, find_with_pins }
-import ./helpers { outline, sheet, summary }
+import ./helpers/outlines { outline, summary }
+import ./helpers/sheets { sheet }
 
 const british = "Ann|Leeds|LS1 4AB; Bob|York|YO1 7HH; Cy|Bath|BA1 1LT"
 const foreign = "Di|Bonn|53111; Ed|Rome|10118; Flo|Lyon|69001"

@@ -2,8 +2,8 @@
 // group's name is on all of its records or just on the first.
 
 import random
-import ./helpers { filled_in, pick }
-import ./reports { Row, is_read_well, rows_of }
+import ./helpers/draws { filled_in, pick }
+import ./helpers/reports { ReportRow, is_read_well, rows_of }
 
 // Each has a heading, and the rest of a record and of a total. `N` stands for any number.
 const shapes: List<(Text, Text, Text)> = [
@@ -22,10 +22,12 @@ fn name_of(kind: Int, group: Int) -> Text {
   }
 }
 
-fn blank_rows(count: Int) -> List<Row> { List.filled(count, Row { cells: [], role: :outside }) }
+fn blank_rows(count: Int) -> List<ReportRow> {
+  List.filled(count, ReportRow { cells: [], purpose: :outside })
+}
 
 // Any group may lie inside an outer one, have a total, or go on over the page.
-fn grouped_table(seed: u64, shape: Size, is_named_once: Bool) -> List<Row> {
+fn grouped_table(seed: u64, shape: Size, is_named_once: Bool) -> List<ReportRow> {
   var rng = random.new(seed)
   (labels, figures, sums) = shapes[shape]
   has_outer = rng.below(4) == 0

@@ -2,12 +2,14 @@
 // has to read the same with them, and have them among its records.
 
 import random
-import ./helpers { drawn, filled_in, pick, summary }
-import ./reports { is_read_well, new_table, rows_of, shapes, with_spacer }
+import ./helpers/draws { filled_in, pick }
+import ./helpers/outlines { summary }
+import ./helpers/reports { is_read_well, new_table, report_shapes, rows_of, with_spacer }
+import ./helpers/sheets { drawn }
 
 test "naming its sections doesn't change how a table of figures is read" (seed: u64) {
   var rng = random.new(seed), tried = 0
-  for (heading, figures) in shapes {
+  for (heading, figures) in report_shapes {
     var rows = new_table(edit rng, heading, figures)
 
     // Names can part a column of years from its table, which README.md gives as a limit.
@@ -16,7 +18,7 @@ test "naming its sections doesn't change how a table of figures is read" (seed: 
     }
 
     is_pinned = rng.below(5) == 0
-    if not is_read_well(rows.filter(row => row.role is not :name), is_pinned) { continue }
+    if not is_read_well(rows.filter(row => row.purpose is not :name), is_pinned) { continue }
     tried += 1
     if not is_read_well(rows, is_pinned) {
       panic("this is only read well without its names: {drawn(rows.map(row => row.cells))}")
@@ -28,7 +30,7 @@ test "naming its sections doesn't change how a table of figures is read" (seed: 
 
 test "a blank row may stand over each section, under a heading of any depth" (seed: u64) {
   var rng = random.new(seed)
-  for (heading, figures) in shapes.filter(shape => shape.0.has(';')) {
+  for (heading, figures) in report_shapes.filter(shape => shape.0.has(';')) {
     record = "{pick(edit rng, ["name N", "2026-01-05", "N"])}|{figures}"
     var rows = rows_of(heading, :heading)
     for section in 0..2 + rng.below(3) {

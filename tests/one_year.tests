@@ -1,5 +1,6 @@
 import sheet_tables { find, find_with_pins }
-import ./helpers { outline, sheet, summary }
+import ./helpers/outlines { outline, summary }
+import ./helpers/sheets { sheet }
 
 const countries = "Country|2020; Norway|54; Italy|595; Peru|330"
 

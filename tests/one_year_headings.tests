@@ -3,8 +3,9 @@
 
 import random { Rng }
 import sheet_tables { Cell, find }
-import ./helpers { drawn, filled_in, pick, sheet }
-import ./reports { Row, is_read_well, new_table }
+import ./helpers/draws { filled_in, pick }
+import ./helpers/reports { ReportRow, is_read_well, new_table }
+import ./helpers/sheets { drawn, sheet }
 
 // Each has a heading, and the rest of a record after its first field. `N` stands for any number.
 const shapes: List<(Text, Text)> = [
@@ -18,7 +19,7 @@ const shapes: List<(Text, Text)> = [
 // A title in two cells, or over the last column, looks like the heading of a record with a year.
 const titles: List<Text> = ["", "", "North;", "Acme Ltd; Stock;;", "2025;"]
 
-fn with_year(take rows: List<Row>, year: Int) -> List<Row> {
+fn with_year(take rows: List<ReportRow>, year: Int) -> List<ReportRow> {
   for edit row in rows {
     for edit cell in row.cells {
       if cell == Cell.text("Sum") { cell = Cell.number(F64(year)) }
@@ -32,7 +33,7 @@ test "a year is as good a label as a word" (seed: u64) {
   var rng = random.new(seed), tried = 0
   for (heading, figures) in shapes {
     var rows = new_table(edit rng, heading, figures, titles)
-    if rng.below(2) == 0 { rows.retain(row => row.role is not :name) }
+    if rng.below(2) == 0 { rows.retain(row => row.purpose is not :name) }
     is_pinned = rng.below(5) == 0
     if not is_read_well(rows, is_pinned) { continue }
     tried += 1

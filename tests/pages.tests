@@ -1,8 +1,9 @@
 // Draws a report, and breaks it into pages that each repeat its heading. Wherever the breaks fall,
 // it has to come back as one table, with each record once and nothing else in its body.
 
-import random { Rng }
-import ./helpers { expect_one_table, filled_in, pick }
+import random
+import ./helpers/draws { filled_in, pick }
+import ./helpers/outlines { expect_one_table }
 
 // Each has a heading, and a record in which `N` stands for any number.
 const shapes: List<(Text, Text)> = [

@@ -1,5 +1,6 @@
 import sheet_tables { Bounds, Pin, find_with_pins }
-import ./helpers { drawn, leftovers, outline, position, range, sheet }
+import ./helpers/outlines { leftovers, outline }
+import ./helpers/sheets { drawn, position, range, sheet }
 
 const stock = """
   |Stock

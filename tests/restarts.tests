@@ -1,5 +1,6 @@
 import sheet_tables { find }
-import ./helpers { range_name, sheet, summary, tables }
+import ./helpers/outlines { summary, tables }
+import ./helpers/sheets { range_name, sheet }
 
 fn pieces(drawing: Str) -> Text {
   find(sheet(drawing)).tables.flat_map(table => table.bounds()).map(range_name).join(" ")

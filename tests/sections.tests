@@ -1,5 +1,6 @@
 import sheet_tables { Cell, Pin, find, find_with_pins }
-import ./helpers { drawn, outline, range, sheet, summary, tables }
+import ./helpers/outlines { outline, summary, tables }
+import ./helpers/sheets { drawn, range, sheet }
 
 test "years name sections that blank rows set apart, and are still numbers" {
   (under_heading, bounds) = each(("", "A1:C8"), (";", "A1:C9"))

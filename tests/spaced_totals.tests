@@ -3,7 +3,8 @@
 
 import random
 import sheet_tables { Cell, Orientation, Records, classify, find }
-import ./helpers { filled_in, pick, sheet }
+import ./helpers/draws { filled_in, pick }
+import ./helpers/sheets { sheet }
 
 // Each has a heading, a record, and a row with the label `L`. `N` stands for any number.
 const shapes: List<(Text, Text, Text)> = [

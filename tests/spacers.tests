@@ -1,5 +1,6 @@
 import sheet_tables { Pin, find_with_pins }
-import ./helpers { outline, range, sheet, summary, tables }
+import ./helpers/outlines { outline, summary, tables }
+import ./helpers/sheets { range, sheet }
 
 const stock = "Item||Count|Price; Nuts||4|1; Pins||9|2; Tacks||3|4"
 

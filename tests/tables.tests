@@ -1,5 +1,6 @@
 import sheet_tables { find }
-import ./helpers { drawn, leftovers, outline, sheet, tables }
+import ./helpers/outlines { leftovers, outline, tables }
+import ./helpers/sheets { drawn, sheet }
 
 test "a title, two tables side by side and footnotes" {
   reading = find(sheet("""

@@ -2,12 +2,13 @@
 // be read well under any number.
 
 import random
-import ./helpers { drawn, pick }
-import ./reports { is_read_well, new_table, shapes, with_spacer }
+import ./helpers/draws { pick }
+import ./helpers/reports { is_read_well, new_table, report_shapes, with_spacer }
+import ./helpers/sheets { drawn }
 
 test "a title is left over, however many lines it has" (seed: u64) {
   var rng = random.new(seed), tried = 0
-  for (heading, figures) in shapes {
+  for (heading, figures) in report_shapes {
     var lines = List.filled_by(2 + rng.below(30), line => "Line {line}")
     lines[1 + rng.below(lines.size - 1)] =
       pick(edit rng, ["Draft", "2026-06-30", "Made for the board"])

@@ -1,9 +1,11 @@
 // Draws tables of figures with labeled rows, such as totals, among their records. Whatever the
 // first field holds, the table has to run down and have each of those rows in its body.
 
-import random { Rng }
+import random
 import sheet_tables { find }
-import ./helpers { drawn, expect_one_table, filled_in, pick, sheet }
+import ./helpers/draws { filled_in, pick }
+import ./helpers/outlines { expect_one_table }
+import ./helpers/sheets { drawn, sheet }
 
 // Each has a heading, and the rest of a record and of a total. `N` stands for any number.
 const shapes: List<(Text, Text, Text)> = [

@@ -3,8 +3,9 @@
 
 import random { Rng }
 import sheet_tables { Cell, find }
-import ./helpers { drawn, outline, range, sheet }
-import ./messy { messy_sheet, noise }
+import ./helpers/messy { messy_sheet, noise }
+import ./helpers/outlines { outline }
+import ./helpers/sheets { drawn, range, sheet }
 
 fn is_filled(row: [Cell], column: Int) -> Bool { row.get(column)?.is_empty() == false }
 

@@ -3,7 +3,9 @@
 
 import random { Rng }
 import sheet_tables { find, find_with_pins }
-import ./helpers { drawn, filled_in, leftovers, pick, sheet }
+import ./helpers/draws { filled_in, pick }
+import ./helpers/outlines { leftovers }
+import ./helpers/sheets { drawn, sheet }
 
 // Each has a heading, and the rest of a record after its first field. `N` stands for any number.
 const shapes: List<(Text, Text)> = [

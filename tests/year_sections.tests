@@ -3,7 +3,8 @@
 
 import random { Rng }
 import sheet_tables { Bounds, Cell, Pin, find_with_pins }
-import ./helpers { drawn, filled_in, pick, sheet }
+import ./helpers/draws { filled_in, pick }
+import ./helpers/sheets { drawn, sheet }
 
 // Each has a heading, and a record in which `N` stands for any number.
 const shapes: List<(Text, Text)> = [

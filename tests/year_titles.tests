@@ -3,7 +3,7 @@
 
 import random { Rng }
 import sheet_tables { Bounds, Cell, Position, Reading, find }
-import ./helpers { sheet }
+import ./helpers/sheets { sheet }
 
 // These are told apart from a repeat of themselves even with no blank row between.
 const plain_blocks: List<Text> = [

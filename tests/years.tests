@@ -1,5 +1,6 @@
 import sheet_tables { Cell, Pin, find, find_with_pins }
-import ./helpers { drawn, outline, position, range, range_name, sheet, summary, tables }
+import ./helpers/outlines { outline, summary, tables }
+import ./helpers/sheets { drawn, position, range, range_name, sheet }
 
 test "blocks under years are joined, and the years are left over as numbers" {
   (drawing, pieces, second_year) = each(

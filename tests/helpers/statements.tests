@@ -3,7 +3,7 @@
 import sheet_tables {
   Cell, Correction, Records, Role, Table, classify, classify_with_corrections, find,
 }
-import ./helpers { sheet }
+import ./sheets { sheet }
 
 pub const regions = "Region|Town|Sales; North|Oslo|4; |Bergen|5; North total||9; South|Rome|3;"
   + "|Bari|7; South total||10; Grand total||19"

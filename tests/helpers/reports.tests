@@ -1,12 +1,13 @@
 // Draws reports: tables of figures with titles, sections, blank rows, footnotes and pages. Each row
-// has the role that a reading should give it.
+// has a purpose, which says where a reading should put it.
 
 import random { Rng }
 import sheet_tables { Bounds, Cell, Pin, Reading, find_with_pins }
-import ./helpers { filled_cells, filled_in, pick, sheet }
+import ./draws { filled_in, pick }
+import ./sheets { filled_cells, sheet }
 
 // Each has a heading, and the rest of a record after its first field. `N` stands for any number.
-pub const shapes: List<(Text, Text)> = [
+pub const report_shapes: List<(Text, Text)> = [
   ("Item|Count", "N"),
   ("|Sales", "N"),
   ("Name|Born; |year", "1990"),
@@ -28,7 +29,7 @@ pub const shapes: List<(Text, Text)> = [
   ("Town|Sales|||; |H1||H2|; |Q1|Q2|Q3|Q4; |t|t|t|t", "N|N|N|N"),
 ]
 
-// The year differs from the one in `shapes`, since one year across a row is a merged title.
+// The year differs from the one in `report_shapes`, since one year across a row is a merged title.
 const first_fields: List<Text> = ["name N", "2026-01-05", "N", "2010"]
 
 const names: List<Text> = [
@@ -49,11 +50,11 @@ const footnotes: List<Text> = [
   "", "", "Source: the count;", "* Rounded; Page 1;", "; Unaudited;", "Note:|Rounded;",
 ]
 
-pub type Role = outside | heading | record | name
-pub data Row { cells: List<Cell>, role: Role }
+pub type Purpose = outside | heading | record | name
+pub data ReportRow { cells: List<Cell>, purpose: Purpose }
 
-pub fn rows_of(drawing: Str, role: Role) -> List<Row> {
-  sheet(drawing).map(cells => Row { cells, role })
+pub fn rows_of(drawing: Str, purpose: Purpose) -> List<ReportRow> {
+  sheet(drawing).map(cells => ReportRow { cells, purpose })
 }
 
 pub fn new_table(
@@ -61,13 +62,13 @@ pub fn new_table(
   heading: Str,
   figures: Str,
   titles: [Text] = usual_titles,
-) -> List<Row> {
+) -> List<ReportRow> {
   (title, footnote) = (pick(edit rng, titles), pick(edit rng, footnotes))
   (record, name) = ("{pick(edit rng, first_fields)}|{figures}", pick(edit rng, names))
   (most_records, first_named) = (1 + rng.below(3) * rng.below(6), rng.below(5) / 4)
   (under_heading, under_name) = (blank_rows(edit rng), blank_rows(edit rng))
   between_sections = blank_rows(edit rng) + blank_rows(edit rng)
-  var rows = List<Row>()
+  var rows = List<ReportRow>()
   for _ in 0..1 + rng.below(4) / 3 {
     rows += rows_of(title, :outside) + rows_of(heading, :heading) + under_heading
     for section in 0..first_named + 1 + rng.below(4) {
@@ -84,14 +85,14 @@ pub fn new_table(
   rows
 }
 
-fn blank_rows(edit rng: Rng) -> List<Row> {
-  List.filled(rng.below(3) / 2, Row { cells: [], role: :outside })
+fn blank_rows(edit rng: Rng) -> List<ReportRow> {
+  List.filled(rng.below(3) / 2, ReportRow { cells: [], purpose: :outside })
 }
 
 fn numbered(name: Str, section: Int) -> Text { name.replace(" N", " {section}") }
 
 // Puts a spacer after the first column, or before the last.
-pub fn with_spacer(edit rng: Rng, take rows: List<Row>, width: Int) -> List<Row> {
+pub fn with_spacer(edit rng: Rng, take rows: List<ReportRow>, width: Int) -> List<ReportRow> {
   column = if rng.below(2) == 0 { 1 } else { width - 1 }
   for edit row in rows {
     if column < row.cells.size { row.cells.insert(column, :empty) }
@@ -100,12 +101,12 @@ pub fn with_spacer(edit rng: Rng, take rows: List<Row>, width: Int) -> List<Row>
   rows
 }
 
-pub fn rows_with(rows: [Row], roles: [Role]) -> List<Int> {
-  List.filled_by(rows.size, at => at).filter(at => roles.has(rows[at].role))
+pub fn rows_with(rows: [ReportRow], purposes: [Purpose]) -> List<Int> {
+  List.filled_by(rows.size, at => at).filter(at => purposes.has(rows[at].purpose))
 }
 
-// Whether `rows` are read as one table that runs down, with each of them in its own role.
-pub fn is_read_well(rows: [Row], is_pinned: Bool) -> Bool {
+// Whether `rows` are read as one table that runs down, with each where its purpose says.
+pub fn is_read_well(rows: [ReportRow], is_pinned: Bool) -> Bool {
   [table] = reading_of(rows, is_pinned).tables else return false
   table.orientation is :down
     and table.pieces.flat_map(piece => piece.heading_lines) == rows_with(rows, [:heading])
@@ -115,7 +116,7 @@ pub fn is_read_well(rows: [Row], is_pinned: Bool) -> Bool {
 }
 
 // A pin only gives the bounds of the first page.
-fn reading_of(rows: [Row], is_pinned: Bool) -> Reading {
+fn reading_of(rows: [ReportRow], is_pinned: Bool) -> Reading {
   grid = rows.map(row => row.cells)
   top = rows_with(rows, [:heading])[0]
   records = rows_with(rows, [:record])

@@ -2,7 +2,7 @@
 
 import random { Rng }
 import sheet_tables { Bounds, Cell, Pin }
-import ./helpers { sheet }
+import ./sheets { sheet }
 
 const side = 14
 

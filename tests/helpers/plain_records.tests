@@ -2,7 +2,7 @@
 // package. It's for sheets of ASCII text, whose numbers are whole thousandths.
 
 import sheet_tables {
-  Bounds, Cell, Correction, Mismatch, Position, Reading, Records, Role, Row, Table, Total,
+  Bounds, Cell, Correction, Mismatch, Reading, Records, Role, Row, Table, Total,
 }
 
 data Entry { cells: List<Cell>, piece: Size, is_under_blank: Bool, role: Role = :data }
