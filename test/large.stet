@@ -2,24 +2,25 @@
 
 import random
 import sheet_tables { Bounds, Cell, Pin, classify, find_with_pins }
+import ./timer { Timer }
 
 fn main() {
-  var timer = Timer {}
+  var timer = Timer(slowest_ratio)
   tall = grid_of(200_000, 5, (row, column) => table_cell(row, column, 0))
-  timer.check("one tall table", tall, tables: 1, records: 199_999)
+  check(edit timer, "one tall table", tall, tables: 1, records: 199_999)
   wide = grid_of(60, 16_384, (row, column) => table_cell(column, row, 0))
-  timer.check("one wide table", wide, tables: 1, records: 16_383)
+  check(edit timer, "one wide table", wide, tables: 1, records: 16_383)
   paged = grid_of(200_000, 5, (row, column) => table_cell(row % 20, column, 0))
-  timer.check("10,000 pages", paged, tables: 1, records: 190_000)
+  check(edit timer, "10,000 pages", paged, tables: 1, records: 190_000)
   spaced = grid_of(200_000, 5, (row, column) => if row % 2 == 1 {
     :empty
   } else {
     table_cell(row, column, 0)
   })
 
-  timer.check("double spacing", spaced, tables: 1, records: 99_999)
+  check(edit timer, "double spacing", spaced, tables: 1, records: 99_999)
   yearly = grid_of(200_000, 5, (row, column) => yearly_cell(row % 20, column))
-  timer.check("10,000 blocks under years", yearly, tables: 1, records: 180_000)
+  check(edit timer, "10,000 blocks under years", yearly, tables: 1, records: 180_000)
 
   titled = grid_of(200_000, 5, (row, column) => match row % 20 {
     0 if column == 0 => :text("Stock")
@@ -27,7 +28,7 @@ fn main() {
     else => table_cell(row % 20 - 2, column, 0)
   })
 
-  timer.check("10,000 titles that touch the page before", titled, tables: 1, records: 170_000)
+  check(edit timer, "10,000 titles that touch the page before", titled, tables: 1, records: 170_000)
 
   prefaced = grid_of(200_000, 5, (row, column) => if row >= 100_000 {
     table_cell(row - 100_000, column, 0)
@@ -37,7 +38,7 @@ fn main() {
     :empty
   })
 
-  timer.check("100,000 lines of title", prefaced, tables: 1, records: 99_999)
+  check(edit timer, "100,000 lines of title", prefaced, tables: 1, records: 99_999)
 
   // These years look like titles until the sheet has been read, so it's read twice.
   sections = grid_of(200_000, 5, (row, column) => if row % 20 == 10 {
@@ -48,9 +49,9 @@ fn main() {
     table_cell(row, column, 0)
   })
 
-  timer.check("10,000 years among records", sections, tables: 1, records: 179_999)
+  check(edit timer, "10,000 years among records", sections, tables: 1, records: 179_999)
   named = grid_of(200_000, 5, (row, column) => named_cell(row, column))
-  timer.check("50,000 named sections", named, tables: 1, records: 149_999)
+  check(edit timer, "50,000 named sections", named, tables: 1, records: 149_999)
   for (name, step) in [("Name", 1), ("(Name)", 1), ("Name", 2), ("2025", 2)] {
     names = grid_of(200_000, 3, (row, column) => if 0 < row < 199_990 {
       if column == row % step { :text(name) } else { :empty }
@@ -60,7 +61,7 @@ fn main() {
       table_cell(0, column, 0)
     })
 
-    timer.check("200,000 rows of just {name}, in steps of {step}", names)
+    check(edit timer, "200,000 rows of just {name}, in steps of {step}", names)
   }
 
   for step in [4, 199_990] {
@@ -70,11 +71,11 @@ fn main() {
       table_cell(row, column, 0)
     })
 
-    timer.check("figures in one record of {step}", absent, tables: 1, records: 199_999)
+    check(edit timer, "figures in one record of {step}", absent, tables: 1, records: 199_999)
   }
 
   ledger = grid_of(200_001, 5, ledger_cell)
-  timer.check("50,000 days, each dated once", ledger, tables: 1, records: 150_000)
+  check(edit timer, "50,000 days, each dated once", ledger, tables: 1, records: 150_000)
   totaled = grid_of(200_000, 5, (row, column) => if row < 3 {
     if row > 0 and column > 0 { :number(1.0) } else { table_cell(row, column, 0) }
   } else if row % 2 == 1 or column < 3 {
@@ -85,32 +86,38 @@ fn main() {
     :number(2.0)
   })
 
-  timer.check("100,000 totals, each after a gap", totaled, tables: 1, records: 100_000)
+  check(edit timer, "100,000 totals, each after a gap", totaled, tables: 1, records: 100_000)
   missing = grid_of(200_000, 5, (row, column) => match row % 4 {
     3 => :empty
     0 if row > 0 and column % 3 > 0 => :empty
     else => table_cell(row, column, 0)
   })
 
-  timer.check("50,000 gaps before missing values", missing, tables: 1, records: 149_999)
+  check(edit timer, "50,000 gaps before missing values", missing, tables: 1, records: 149_999)
   mixed = grid_of(200_000, 5, (row, column) => if column == 4 and row / 3 % 2 == 1 {
     :number(F64(row))
   } else {
     :text("Item {row}.{column}")
   })
 
-  timer.check("a field that changes type 66,666 times", mixed, tables: 1, records: 199_999)
+  check(edit timer, "a field that changes type 66,666 times", mixed, tables: 1, records: 199_999)
 
   months = grid_of(
     200_000,
     9,
     (row, column) => spaced_cell(if row % 20 == 1 { 0 } else { row + 1 }, column),
   )
-  timer.check("10,000 sections with spacers", months, tables: 1, records: 199_999)
+  check(edit timer, "10,000 sections with spacers", months, tables: 1, records: 199_999)
   accounts = grid_of(200_000, 9, (row, column) => spaced_cell(row % 20, column))
-  timer.check("10,000 pages with spacers", accounts, tables: 1, records: 180_000)
-  timer.check("8,191 spacers", grid_of(20, 16_383, spaced_cell), tables: 1, records: 18)
-  timer.check("50,000 tables", grid_of(1000, 1000, tiled_cell), tables: 50_000, records: 150_000)
+  check(edit timer, "10,000 pages with spacers", accounts, tables: 1, records: 180_000)
+  check(edit timer, "8,191 spacers", grid_of(20, 16_383, spaced_cell), tables: 1, records: 18)
+  check(
+    edit timer,
+    "50,000 tables",
+    grid_of(1000, 1000, tiled_cell),
+    tables: 50_000,
+    records: 150_000,
+  )
 
   // A list of mixed values isn't a table.
   for (kinds, tables, records) in [(1, 40_001, 320_009), (3, 40_000, 120_000)] {
@@ -122,10 +129,11 @@ fn main() {
       tiled_cell(row, column - 2)
     })
 
-    timer.check("a list of {kinds} kinds beside 40,000 tables", listed, tables, records)
+    check(edit timer, "a list of {kinds} kinds beside 40,000 tables", listed, tables, records)
   }
 
-  timer.check(
+  check(
+    edit timer,
     "4,096 tables abreast",
     grid_of(20, 16_384, tiled_cell),
     tables: 16_384,
@@ -133,20 +141,20 @@ fn main() {
   )
   checkered =
     grid_of(1000, 1000, (row, column) => if (row + column) % 2 == 0 { :text("x") } else { :empty })
-  timer.check("a checkerboard", checkered, tables: 0, records: 0)
+  check(edit timer, "a checkerboard", checkered, tables: 0, records: 0)
 
   // As a table, this would have 17 billion cells.
   edges = List.filled_by(
     1_048_576,
     row => List.filled(if row == 0 { 16_384 } else { 1 }, Cell.number(1.0)),
   )
-  timer.check("one full row and column", edges, tables: 0, records: 0)
+  check(edit timer, "one full row and column", edges, tables: 0, records: 0)
 
   pins = List.filled_by(5000, page => Pin {
     bounds: Bounds { top: 40 * page + 5, left: 1, bottom: 40 * page + 7, right: 3 },
   })
 
-  timer.check("5,000 pins inside one table", tall, pins: pins)
+  check(edit timer, "5,000 pins inside one table", tall, pins: pins)
 
   var rng = random.new(1)
   for percent in [10, 30, 60] {
@@ -156,7 +164,7 @@ fn main() {
       :empty
     })
 
-    timer.check("noise, {percent}% full", noise)
+    check(edit timer, "noise, {percent}% full", noise)
   }
 }
 
@@ -215,10 +223,8 @@ fn tiled_cell(row: Int, column: Int) -> Cell {
 // Work that grows faster than the sheet takes hundreds of times as long as the first sheet does.
 const slowest_ratio = 40
 
-type Timer { first: Duration? = none }
-
-fn Timer.check(
-  edit self,
+fn check(
+  edit timer: Timer,
   name: Str,
   grid: [List<Cell>],
   tables: Int? = none,
@@ -231,10 +237,7 @@ fn Timer.check(
   found = reading.tables
   time = Clock.monotonic() - start
   total = found.sum(table => table.body.size)
-  Console.print("{name}: {found.size} tables, {total} records and {rows} rows in {time.ms()} ms")
-  first = @first else time
-  @first = first
-  if time > first * slowest_ratio { panic("this sheet is too slow") }
+  timer.report("{name}: {found.size} tables, {total} records and {rows} rows", time)
   if tables is not none and (tables != found.size or records != total) {
     panic("the counts are wrong")
   }

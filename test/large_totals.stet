@@ -1,32 +1,33 @@
 // Classifies tables of a million cells, with the totals and names that are likeliest to be slow.
 
 import sheet_tables { Bounds, Cell, Correction, Pin, classify_with_corrections, find_with_pins }
+import ./timer { Timer }
 
 const records = 200_000
 const fields = 5
 
 fn main() {
-  var timer = Timer {}
+  var timer = Timer(slowest_ratio)
   one = Cell.number(1.0)
-  timer.check("a total in every 20 records", 190_000, 0, at => if at % 20 < 19 {
+  check(edit timer, "a total in every 20 records", 190_000, 0, at => if at % 20 < 19 {
     record(:text("Nuts"), one)
   } else {
     record(:text("Total"), :number(19.0))
   })
 
-  timer.check("running totals from the top", 100_000, 0, at => if at % 2 == 0 {
+  check(edit timer, "running totals from the top", 100_000, 0, at => if at % 2 == 0 {
     record(:text("Nuts"), one)
   } else {
     record(:text("Total"), :number(F64(at / 2 + 1)))
   })
 
-  timer.check("totals that agree with no run", 100_000, 100_000, at => if at % 2 == 0 {
+  check(edit timer, "totals that agree with no run", 100_000, 100_000, at => if at % 2 == 0 {
     record(:text("Nuts"), :number(if at % 4 == 0 { 1e300 } else { 1e-300 }))
   } else {
     record(:text("Total"), :number(-0.5))
   })
 
-  timer.check("bare numbers that don't add up", 199_900, 100, at => {
+  check(edit timer, "bare numbers that don't add up", 199_900, 100, at => {
     if at < 200 and at % 2 == 1 {
       record(:text("Total"), :number(0.5))
     } else {
@@ -34,19 +35,19 @@ fn main() {
     }
   })
 
-  timer.check("totals over all the data", 100_000, 0, at => if at < 100_000 {
+  check(edit timer, "totals over all the data", 100_000, 0, at => if at < 100_000 {
     record(:text("Total"), :number(100_000.0))
   } else {
     record(:text("Nuts"), one)
   })
 
-  timer.check("a section's name of a megabyte", 100_000, 0, at => if at == 0 {
+  check(edit timer, "a section's name of a megabyte", 100_000, 0, at => if at == 0 {
     record(:text("Name".repeat(250_000)), :empty)
   } else {
     record(:text(if at % 2 == 1 { "Nuts" } else { "Total" }), one)
   })
 
-  timer.check("a label that nearly has its section's name", 199_998, 0, at => match at {
+  check(edit timer, "a label that nearly has its section's name", 199_998, 0, at => match at {
     0 => record(:text("a".repeat(500_000)), :empty)
     2 => record(:text("Total " + "a".repeat(1_000_000)), one)
     else => record(:text("Nuts"), one)
@@ -54,18 +55,18 @@ fn main() {
 
   names: List<Cell> = [:text("North"), :number(2025.0), :text("Oslo")]
   blanks = List.filled(names.size, Cell.empty)
-  timer.check("one group, with totals inside it", 100_000, 0, at => {
+  check(edit timer, "one group, with totals inside it", 100_000, 0, at => {
     (if at == 0 { names } else { blanks })
       + [:text(if at % 2 == 0 { "Nuts" } else { "Total" }), one]
   }, filled: 3 * 99_999)
 
-  timer.check("one group of all the records", records, 0, at => {
+  check(edit timer, "one group of all the records", records, 0, at => {
     (if at == 0 { names } else { blanks }) + [:text("Nuts"), one]
   }, filled: 3 * 199_999)
 
   corrections =
     List.filled_by(records / 2, at => Correction { table: 0, record: 2 * at + 1, role: :total })
-  timer.check("100,000 corrections", 100_000, 0, _ => record(:text("Nuts"), one), corrections)
+  check(edit timer, "100,000 corrections", 100_000, 0, _ => record(:text("Nuts"), one), corrections)
 }
 
 fn record(first: Cell, figure: Cell) -> List<Cell> { [first] + List.filled(fields - 1, figure) }
@@ -73,11 +74,9 @@ fn record(first: Cell, figure: Cell) -> List<Cell> { [first] + List.filled(field
 // Work that grows faster than the table takes hundreds of times as long as the first table does.
 const slowest_ratio = 100
 
-type Timer { first: Duration? = none }
-
 // `wrong` is how many totals should disagree, and `filled` how many cells should be filled in.
-fn Timer.check(
-  edit self,
+fn check(
+  edit timer: Timer,
   name: Str,
   rows: Int,
   wrong: Int,
@@ -92,10 +91,7 @@ fn Timer.check(
   start = Clock.monotonic()
   found = classify_with_corrections(reading, corrections)[0]
   time = Clock.monotonic() - start
-  Console.print("{name}: {found.rows.size} rows and {found.totals.size} totals in {time.ms()} ms")
-  first = @first else time
-  @first = first
-  if time > first * slowest_ratio { panic("this table is too slow") }
+  timer.report("{name}: {found.rows.size} rows and {found.totals.size} totals", time)
   if found.rows.size != rows
       or found.rows.sum(row => row.filled_fields.size) != filled
       or found.totals.count(total => not total.mismatches.is_empty()) != wrong {

@@ -1,9 +1,9 @@
 // Draws reports whose headings have one year. Each has to be read as well as it is with a word in
 // the year's place.
 
-import random { Rng }
+import random
 import sheet_tables { Cell, find }
-import ./helpers/draws { filled_in, pick }
+import ./helpers/draws { pick, records_of }
 import ./helpers/reports { ReportRow, is_read_well, new_table }
 import ./helpers/sheets { drawn, sheet }
 
@@ -46,10 +46,6 @@ test "a year is as good a label as a word" (seed: u64) {
   expect tried > 0
 }
 
-fn records_of(edit rng: Rng, figures: Str) -> Text {
-  List.filled_by(2 + rng.below(4), _ => filled_in(edit rng, "name N|{figures}")).join(";")
-}
-
 test "after a gap, such a row is a heading just if a footnote lies over it" (seed: u64) {
   var rng = random.new(seed)
   for (heading, figures) in shapes.filter(shape => shape.0.ends_with("Sum") and shape.0[0] != '|') {
@@ -70,7 +66,9 @@ test "after a gap, such a row is a heading just if a footnote lies over it" (see
     }
 
     row = heading.replace("Item", "Rent").replace("Sum", "2000")
-    (upper, lower) = (records_of(edit rng, figures), records_of(edit rng, figures))
+    (above, below) = (2 + rng.below(4), 2 + rng.below(4))
+    upper = records_of(edit rng, above, ["name N"], figures).join(";")
+    lower = records_of(edit rng, below, ["name N"], figures).join(";")
     drawing = "{heading}; {upper}; {footnote}; {name}{row}; {lower}"
     found = find(sheet(drawing)).tables.map(table => drawn(table.heading))
     if found.join(" ") != if footnote.is_empty() { heading } else { "{heading} {row}" } {

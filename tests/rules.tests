@@ -6,7 +6,7 @@ import sheet_tables {
 }
 import ./helpers/messy { messy_sheet, noise, some_pins }
 
-fn filled_cells(grid: [List<Cell>]) -> Map<Position, Cell> {
+fn cells_by_position(grid: [List<Cell>]) -> Map<Position, Cell> {
   var found = Map<Position, Cell>()
   for row, cells in grid {
     for column, cell in cells {
@@ -79,7 +79,7 @@ fn expect_repeats_joined(reading: Reading, pins: [Pin]) {
 }
 
 fn expect_rules(grid: [List<Cell>], pins: [Pin], reading: Reading) {
-  var unclaimed = filled_cells(grid)
+  var unclaimed = cells_by_position(grid)
   for table in reading.tables { cross_off(table, edit unclaimed) }
   for leftover in reading.leftovers { expect unclaimed.swap_remove(leftover.at) == leftover.cell }
   expect unclaimed.is_empty()

@@ -3,7 +3,7 @@
 
 import random
 import sheet_tables { find }
-import ./helpers/draws { filled_in, pick }
+import ./helpers/draws { filled_in, first_fields, pick }
 import ./helpers/outlines { expect_one_table }
 import ./helpers/sheets { drawn, sheet }
 
@@ -16,8 +16,6 @@ const shapes: List<(Text, Text, Text)> = [
   ("Key|2024|2025", "N|N", "N|N"),
   ("Key|Sales|; |Q1|Q2", "N|N", "N|N"),
 ]
-
-const first_fields: List<Text> = ["name N", "2026-01-05", "N", "2010"]
 
 test "totals and opening balances are records, whatever the first field holds" (seed: u64) {
   var rng = random.new(seed)

@@ -1,9 +1,9 @@
 // Draws tables whose records have the words and signs that notes have. A record is a record however
 // it's worded, and a footnote under it is still left over.
 
-import random { Rng }
+import random
 import sheet_tables { find, find_with_pins }
-import ./helpers/draws { filled_in, pick }
+import ./helpers/draws { filled_in, pick, records_of }
 import ./helpers/outlines { leftovers }
 import ./helpers/sheets { drawn, sheet }
 
@@ -42,23 +42,21 @@ fn expect_records(heading: Str, records: [Text], footnote: Str) {
   }
 }
 
-fn records_of(edit rng: Rng, first_cells: [Text], rest: Str) -> List<Text> {
-  List.filled_by(2 + rng.below(5), _ => filled_in(edit rng, "{pick(edit rng, first_cells)}|{rest}"))
-}
-
 test "a record stays in its table, whatever phrase it starts with" (seed: u64) {
   var rng = random.new(seed)
   for (heading, rest) in shapes {
     footnote =
       pick(edit rng, ["", "Source: the count", "Note:|Rounded", "*|Rounded", "Page 1|Acme"])
-    expect_records(heading, records_of(edit rng, phrases, rest), footnote)
+    count = 2 + rng.below(5)
+    expect_records(heading, records_of(edit rng, count, phrases, rest), footnote)
   }
 }
 
 test "rows that all start with a mark are records" (seed: u64) {
   var rng = random.new(seed)
   for (heading, rest) in shapes {
-    records = records_of(edit rng, [pick(edit rng, marks)], rest)
+    (mark, count) = (pick(edit rng, marks), 2 + rng.below(5))
+    records = records_of(edit rng, count, [mark], rest)
     expect_records(heading, records, pick(edit rng, ["", "Source: the count"]))
   }
 }

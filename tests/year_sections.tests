@@ -4,7 +4,7 @@
 import random { Rng }
 import sheet_tables { Bounds, Cell, Pin, find_with_pins }
 import ./helpers/draws { filled_in, pick }
-import ./helpers/sheets { drawn, sheet }
+import ./helpers/sheets { drawn, filled_cells, sheet }
 
 // Each has a heading, and a record in which `N` stands for any number.
 const shapes: List<(Text, Text)> = [
@@ -42,8 +42,8 @@ fn new_year(edit rng: Rng, percent_in_text: Int) -> Cell {
   if rng.below(100) < percent_in_text { :text("{year}") } else { :number(F64(year)) }
 }
 
-fn filled_cells(rows: [List<Cell>]) -> List<List<Cell>> {
-  rows.map(row => row.filter(cell => cell != :empty)).filter(row => not row.is_empty())
+fn filled_rows(rows: [List<Cell>]) -> List<List<Cell>> {
+  rows.map(filled_cells).filter(row => not row.is_empty())
 }
 
 test "a year that names a section is a record, whether it's a number or text" (seed: u64) {
@@ -70,7 +70,7 @@ test "a year that names a section is a record, whether it's a number or text" (s
     is_whole = found is [table]
       and table.bounds() == [bounds]
       and table.orientation is :down
-      and filled_cells(table.body) == filled_cells(body)
+      and filled_rows(table.body) == filled_rows(body)
     if not is_whole { panic("this isn't read as one table: {drawn(grid)}") }
   }
 }

@@ -3,12 +3,15 @@
 import sheet_tables { Reading, Table, find }
 import ./sheets { drawn, filled_cells, range_name, sheet }
 
-// Describes each table by its ranges, its orientation, its heading and its number of records.
-pub fn outline(reading: Reading) -> List<Text> { reading.tables.map(describe) }
+// Describes each table with its heading as it's drawn.
+pub fn outline(reading: Reading) -> List<Text> {
+  reading.tables.map(table => describe(table, drawn(table.heading)))
+}
 
-fn describe(table: Table) -> Text {
+// Gives a table's ranges, its orientation, its heading and its number of records.
+fn describe(table: Table, heading: Str) -> Text {
   ranges = table.bounds().map(range_name).join("+")
-  "{ranges} {table.orientation.name} [{drawn(table.heading)}] {table.body.size}"
+  "{ranges} {table.orientation.name} [{heading}] {table.body.size}"
 }
 
 pub fn leftovers(reading: Reading) -> List<Text> {
@@ -18,15 +21,11 @@ pub fn leftovers(reading: Reading) -> List<Text> {
 // Outlines the tables of a small sheet that's drawn on one line.
 pub fn tables(drawing: Str) -> List<Text> { outline(find(sheet(drawing))) }
 
-// Gives each table's ranges, orientation, names and number of records, and then each leftover.
+// Describes each table with its fields' names for a heading, and then gives each leftover.
 pub fn summary(drawing: Str) -> Text {
   reading = find(sheet(drawing))
-  found = reading.tables.map(table => {
-    ranges = table.bounds().map(range_name).join("+")
-    "{ranges} {table.orientation.name} [{table.names().join("|")}] {table.body.size}"
-  })
-
-  (found + reading.leftovers.map(leftover => "{leftover.cell}")).join(", ")
+  found = reading.tables.map(table => describe(table, table.names().join("|")))
+  (found + leftovers(reading)).join(", ")
 }
 
 // Expects just one table, which runs down and has this heading and these records.

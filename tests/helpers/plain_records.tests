@@ -4,6 +4,7 @@
 import sheet_tables {
   Bounds, Cell, Correction, Mismatch, Reading, Records, Role, Row, Table, Total,
 }
+import ./sheets { filled_cells }
 
 data Entry { cells: List<Cell>, piece: Size, is_under_blank: Bool, role: Role = :data }
 
@@ -72,7 +73,7 @@ fn names_section(entries: [Entry], at: Size) -> Bool {
   is_name = cells[0] is :text(_) or is_year(cells[0])
   is_apart = at == 0 or entries[at - 1].role is :total or entries[at].is_under_blank
   is_name
-    and filled(cells).size == 1
+    and filled_cells(cells).size == 1
     and cells.size >= 2
     and at != entries.size - 1
     and (is_apart or entries[0].role is :section_name)
@@ -80,11 +81,11 @@ fn names_section(entries: [Entry], at: Size) -> Bool {
 
 fn is_total(entries: [Entry], at: Size) -> Bool {
   cells = entries[at].cells
-  if is_label(filled(cells)[0]) {
+  if is_label(filled_cells(cells)[0]) {
     return cells.any(cell => cell is :number(_) | :duration(_) | :error(_))
   }
 
-  is_bare = cells[0] is :empty and filled(cells).all(cell => cell is :number(_))
+  is_bare = cells[0] is :empty and filled_cells(cells).all(cell => cell is :number(_))
   fields = figure_fields(cells)
   (is_bare or cells.any(is_label))
     and fields.size > 0
@@ -93,8 +94,6 @@ fn is_total(entries: [Entry], at: Size) -> Bool {
 }
 
 fn between(start: Int, end: Int) -> List<Int> { List.filled_by(end - start, at => start + at) }
-
-fn filled(cells: [Cell]) -> List<Cell> { cells.filter(cell => cell is not :empty) }
 
 fn is_label(cell: Cell) -> Bool {
   :text(text) = cell else return false
@@ -170,7 +169,7 @@ fn checked(entries: [Entry], record: Size) -> Total {
 fn group_name(entries: [Entry], above: [Row], record: Size, field: Size) -> Cell? {
   before = try above.last()
   cells = entries[record].cells
-  is_leading = filled(cells[..field + 1]).is_empty()
+  is_leading = filled_cells(cells[..field + 1]).is_empty()
   is_name = before.cells[field] is :text(_) | :date(_) | :moment(_)
     or (before.cells[field] is :number(_) and is_named_by_numbers(entries, before, field))
   is_ended = entries[before.record..record].any(
@@ -178,7 +177,7 @@ fn group_name(entries: [Entry], above: [Row], record: Size, field: Size) -> Cell
       or (entry.role is :total and entry.cells[..field + 1].any(is_label))
   )
   is_aside = between(0, cells.size).any(
-    at => filled(cells[..at]).is_empty()
+    at => filled_cells(cells[..at]).is_empty()
       and cells[at] is :text(_)
       and before.cells[at] is :number(_)
   )
@@ -196,7 +195,7 @@ fn is_year(cell: Cell) -> Bool { between(1900, 2101).any(year => cell == :number
 
 fn section(above: [Entry]) -> Frozen<Cell>? {
   at = try above.find_last_where(entry => entry.role is :section_name)
-  name = filled(above[at].cells)[0]
+  name = filled_cells(above[at].cells)[0]
   is_ended = above[at..].any(
     entry => entry.role is :total
       and entry.cells.first_where(is_label) is some(label)

@@ -3,7 +3,7 @@
 
 import random { Rng }
 import sheet_tables { Bounds, Cell, Pin, Reading, find_with_pins }
-import ./draws { filled_in, pick }
+import ./draws { filled_in, first_fields, pick }
 import ./sheets { filled_cells, sheet }
 
 // Each has a heading, and the rest of a record after its first field. `N` stands for any number.
@@ -28,9 +28,6 @@ pub const report_shapes: List<(Text, Text)> = [
   ("|Sales||Costs|; Town|2025|2026|2025|2026", "N|N|N|N"),
   ("Town|Sales|||; |H1||H2|; |Q1|Q2|Q3|Q4; |t|t|t|t", "N|N|N|N"),
 ]
-
-// The year differs from the one in `report_shapes`, since one year across a row is a merged title.
-const first_fields: List<Text> = ["name N", "2026-01-05", "N", "2010"]
 
 const names: List<Text> = [
   "Group N",
