@@ -1,6 +1,6 @@
 // What each total covers, and whether it adds up.
 
-import ./helpers/statements { films, months, profit, regions, statement }
+import ../helpers/statements { films, months, profit, regions, statement }
 
 fn totals(drawing: Str) -> List<Text> { statement(drawing).totals() }
 

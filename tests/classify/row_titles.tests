@@ -1,8 +1,8 @@
 // Which titles each row has.
 
 import sheet_tables { Cell, Pin, classify, find, find_with_pins }
-import ./helpers/sheets { drawn, range, sheet }
-import ./helpers/statements { profit, regions, statement }
+import ../helpers/sheets { drawn, range, sheet }
+import ../helpers/statements { profit, regions, statement }
 
 fn titles(drawing: Str) -> List<List<Cell>> {
   statement(drawing).records.rows.map(row => row.titles.value)

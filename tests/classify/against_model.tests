@@ -5,10 +5,10 @@ import sheet_tables {
   Bounds, Cell, Correction, Pin, Position, Reading, Role, classify, classify_with_corrections, find,
   find_with_pins,
 }
-import ./helpers/draws { pick }
-import ./helpers/messy { messy_sheet, noise, some_pins }
-import ./helpers/plain_records { plain_records }
-import ./helpers/sheets { sheet }
+import ../helpers/draws { pick }
+import ../helpers/messy { messy_sheet, noise, some_pins }
+import ../helpers/plain_records { plain_records }
+import ../helpers/sheets { sheet }
 
 // `N` stands for a number. There are so few that totals often agree, or tie.
 const numbers: List<Text> = ["0", "1", "1", "2", "3", "-1", "0.004", "1.005", ""]

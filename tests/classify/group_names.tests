@@ -1,9 +1,9 @@
 // The names of groups that are filled into rows.
 
 import sheet_tables { Cell, Pin, Records, classify, find_with_pins }
-import ./helpers/outlines { summary }
-import ./helpers/sheets { range, sheet }
-import ./helpers/statements { corrected, statement }
+import ../helpers/outlines { summary }
+import ../helpers/sheets { range, sheet }
+import ../helpers/statements { corrected, statement }
 
 fn cells(records: Records) -> List<List<Cell>> { records.rows.map(row => row.cells) }
 

@@ -1,8 +1,8 @@
 // Which records are data (d), sections' names (s) and totals (t).
 
 import sheet_tables { Pin, classify, find_with_pins }
-import ./helpers/sheets { drawn, range, sheet }
-import ./helpers/statements { months, profit, regions, statement }
+import ../helpers/sheets { drawn, range, sheet }
+import ../helpers/statements { months, profit, regions, statement }
 
 fn roles(drawing: Str) -> Text { statement(drawing).roles() }
 

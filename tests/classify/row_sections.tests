@@ -1,7 +1,7 @@
 // Which section each row is in.
 
-import ./helpers/sheets { sheet }
-import ./helpers/statements { months, profit, regions, statement }
+import ../helpers/sheets { sheet }
+import ../helpers/statements { months, profit, regions, statement }
 
 test "a total ends the section that its label names" {
   expect statement(profit).sections() == sheet("Income|Income|Costs|Costs|")[0]

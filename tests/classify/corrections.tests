@@ -1,8 +1,8 @@
 // Roles that the caller sets.
 
 import sheet_tables { Correction, CorrectionError, classify_with_corrections, find }
-import ./helpers/sheets { sheet }
-import ./helpers/statements { corrected, films, profit }
+import ../helpers/sheets { sheet }
+import ../helpers/statements { corrected, films, profit }
 
 test "a record that's made a total is no row" {
   expect corrected(profit, [(8, :total)]).rows() == [5, 6, 10, 11]
