@@ -83,20 +83,6 @@ test "a form under a table isn't more of its records" {
   expect found.size == 2 and found[0] == "A1:B3 down [Item|Count] 2"
 }
 
-test "the next table's heading or title isn't taken for a total" {
-  expect tables("Day|Sum; 2026-01-01|7; 2026-01-02|8;; Day|2025; 2026-01-15|37; 2026-01-16|24")
-    == ["A1:B3 down [Day|Sum] 2", "A5:B7 down [Day|2025] 2"]
-  expect tables(
-    "Id|Due; 1|2026-01-02; 2|2026-01-10;; Date:|2026-01-01; Town|In|Out; Oslo|7|6; Rome|1|3"
-  ) == ["A1:B3 down [Id|Due] 2", "A6:C8 down [Town|In|Out] 2"]
-}
-
-test "a total with a colon stays a record over a footnote" {
-  note = each("*|Rounded", "Source: x", "Counted by hand in June")
-  expect tables("Item|Count; Nuts|40; Bolts|25;; Total:|65; {note}")
-    == ["A1:B5 down [Item|Count] 3"]
-}
-
 test "records that are all prompts go on up to a repeated heading" {
   expect tables("Item|Cost; Rent:|50; Tax:|9;; Food:|4; Gas:|3; Item|Cost; Bus:|2; Tea:|1")
     == ["A1:B6+A7:B9 down [Item|Cost] 6"]

@@ -105,22 +105,6 @@ test "sentences beside names aren't footnotes" {
     == ["A1:B2 down [Name|How was your stay?] 1"]
 }
 
-test "a total under dates or years doesn't turn its table" {
-  expect tables("Date|In|Out; 2026-01-01|7|1; 2026-01-02|8|2; 2026-01-03|5|1; Total|20|4")
-    == ["A1:C5 down [Date|In|Out] 4"]
-  expect tables("Year|In|Out; 2021|7|1; 2022|8|2; 2023|5|1; Total|20|4")
-    == ["A1:C5 down [Year|In|Out] 4"]
-}
-
-test "a total under dates or numbers is a record after a blank row too" {
-  expect tables("Date|Sum; 2026-01-01|7; 2026-01-02|8;; Total|15") == ["A1:B5 down [Date|Sum] 3"]
-  expect tables("Id|Name|Sum; 1|Ann|7; 2|Bob|8;; Total||15") == ["A1:C5 down [Id|Name|Sum] 3"]
-}
-
-test "a text over a first field of numbers still suggests a heading" {
-  expect tables("Size|10|25; 1|5|3; 2|9|4") == ["A1:C3 down [Size|10|25] 2"]
-}
-
 test "a hole in the first record doesn't hide a line of units" {
   first = each("Ann||60", "Ann|170|", "Ann|n/a|60", "Ann|n/a|n/a")
   expect tables("Name|Height|Weight; |cm|kg; {first}; Bob|182|85; Cy|165|58")

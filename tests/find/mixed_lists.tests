@@ -1,8 +1,10 @@
 // Unbroken lists in which one field changes its type.
 
+import random
 import sheet_tables { find, find_with_pins }
-import ./helpers/outlines { outline, summary }
-import ./helpers/sheets { sheet }
+import ../helpers/draws { filled_in, pick }
+import ../helpers/outlines { expect_one_table, outline, summary }
+import ../helpers/sheets { sheet }
 
 const british = "Ann|Leeds|LS1 4AB; Bob|York|YO1 7HH; Cy|Bath|BA1 1LT"
 const foreign = "Di|Bonn|53111; Ed|Rome|10118; Flo|Lyon|69001"
@@ -58,4 +60,43 @@ test "prompts stay out of a table that they touch" {
     == "A1:B3 across [To:|Ref:|No:] 1, A4:B8 down [Name|Town] 4"
   expect summary("Item|Count; Nuts|40; Bolts|25; Signed:|Ann; Checked:|Bob; Date:|2026-01-01")
     .starts_with("A1:B3 down [Item|Count] 2,")
+}
+
+// Draws unbroken lists in which one field has two types. Each has to be read whole.
+
+// Each has a heading, and a record in which `X` is the field that changes.
+const shapes: List<(Text, Text)> = [
+  ("Code|Name", "X|name N"),
+  ("Name|Code", "name N|X"),
+  ("Name|City|Postcode", "name N|town N|X"),
+  ("Name|Closed|Owner", "name N|X|owner N"),
+  ("Name|Town|Role|Team|Code", "name N|town N|role N|team N|X"),
+]
+
+const values: List<Text> = ["N", "2026-01-05", "true"]
+
+test "a list stays whole if it's sorted by the type of one field" (seed: u64) {
+  var rng = random.new(seed)
+  for (heading, record) in shapes {
+    var types: List<Text> = ["code N", pick(edit rng, values)], records = List<Text>()
+    rng.shuffle(edit types)
+    for cell in types {
+      for _ in 0..3 + rng.below(3) * rng.below(8) {
+        records.push(filled_in(edit rng, record.replace("X", cell)))
+      }
+    }
+
+    expect_one_table("{heading};{records.join(";")}", heading, records)
+  }
+}
+
+test "so does a long one whose codes are mixed at random" (seed: u64) {
+  var rng = random.new(seed)
+  for (heading, record) in shapes {
+    records = List.filled_by(
+      30 + rng.below(30),
+      _ => filled_in(edit rng, record.replace("X", pick(edit rng, ["code N", "N"]))),
+    )
+    expect_one_table("{heading};{records.join(";")}", heading, records)
+  }
 }
