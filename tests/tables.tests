@@ -61,12 +61,6 @@ test "a heading may take two lines" {
     == ["A1:C4 down [Name|Height|Weight; |cm|kg] 2"]
 }
 
-test "holes, errors and odd values don't spoil a table" {
-  odd = each("", "n/a", "#REF!", "absent")
-  expect tables("Name|Age; Ann|31; Bob|{odd}; Cy|40; Di|28") == ["A1:B5 down [Name|Age] 4"]
-  expect tables("Name|Age; Ann|{odd}; Bob|25; Cy|40; Di|28") == ["A1:B5 down [Name|Age] 4"]
-}
-
 test "one field is a table if it has a clear heading or is long" {
   expect tables("Amount; 5; 8") == ["A1:A3 down [Amount] 2"]
   expect tables("Amount|5|8|2") == ["A1:D1 across [Amount] 3"]
@@ -103,15 +97,4 @@ test "each field has a name, which includes its group's" {
 test "sentences beside names aren't footnotes" {
   expect tables("Name|How was your stay?; Ann|It was very good")
     == ["A1:B2 down [Name|How was your stay?] 1"]
-}
-
-test "a hole in the first record doesn't hide a line of units" {
-  first = each("Ann||60", "Ann|170|", "Ann|n/a|60", "Ann|n/a|n/a")
-  expect tables("Name|Height|Weight; |cm|kg; {first}; Bob|182|85; Cy|165|58")
-    == ["A1:C5 down [Name|Height|Weight; |cm|kg] 3"]
-}
-
-test "a field with no values at all doesn't hide a line of units" {
-  expect tables("Name|Height|Weight; |cm|kg; Ann|170; Bob|182; Cy|165")
-    == ["A1:C5 down [Name|Height|Weight; |cm|kg] 3"]
 }

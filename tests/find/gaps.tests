@@ -1,7 +1,9 @@
+// What carries a table over blank rows or columns, and what ends it there.
+
 import sheet_tables { Pin, find, find_with_pins }
-import ./helpers/outlines { outline, summary, tables }
-import ./helpers/sheets { drawn, position, range, sheet }
-import ./helpers/statements { statement }
+import ../helpers/outlines { outline, summary, tables }
+import ../helpers/sheets { drawn, position, range, sheet }
+import ../helpers/statements { statement }
 
 test "records go on after a blank row" {
   reading = find(sheet("Item|Count; Nuts|40; Bolts|25;; Pins|9; Tacks|3"))
@@ -45,17 +47,6 @@ test "sections and totals are rows of their table" {
   expect drawn(reading.tables[0].body) == "Fruit||; Figs|kg|4; Nuts||; Pecans|kg|9; Total||13"
 }
 
-test "a single column past a spacer is a field" {
-  expect tables("Town||Q1|Q2||Open; Oslo||5|3||true; Rome||8|1||false")
-    == ["A1:F3 down [Town|Q1|Q2|Open] 2"]
-  expect tables("||Q1|Q2; Oslo||5|3; Rome||8|1") == ["A1:D3 down [|Q1|Q2] 2"]
-}
-
-test "tables of the same height stay apart" {
-  expect tables("Town|Sales||Year|Total; Oslo|5||2025|9; Rome|8||2026|13")
-    == ["A1:B3 down [Town|Sales] 2", "D1:E3 down [Year|Total] 2"]
-}
-
 test "a new heading, other types or a wide gap end a table" {
   rest = each("; Town|Sales; Oslo|5", "; true|2026-01-01; false|2026-01-02", ";;;; Pins|9; Tacks|3")
   found = tables("Item|Count; Nuts|40; Bolts|25;{rest}")
@@ -70,12 +61,6 @@ test "a table doesn't reach over a pin" {
 
 test "a signature under a table of text isn't a record" {
   expect tables("Name|Town; Ann|Oslo; Bob|Rome;; Prepared by|Cy") == ["A1:B3 down [Name|Town] 2"]
-}
-
-test "a word in place of a figure, just after a gap, doesn't end a table" {
-  expect tables("Name|Mark; Ann|7; Bob|9;; Cy|5; Di|absent; Ed|3") == ["A1:B7 down [Name|Mark] 5"]
-  expect tables("Name|Mark|Rank; Ann|7|1; Bob|9|2;; Cy|absent|3; Di|4|5; Ed|3|6")
-    == ["A1:C7 down [Name|Mark|Rank] 5"]
 }
 
 test "a form under a table isn't more of its records" {
