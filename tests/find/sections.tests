@@ -1,59 +1,11 @@
-import sheet_tables { Cell, Pin, find, find_with_pins }
-import ./helpers/outlines { outline, summary, tables }
-import ./helpers/sheets { drawn, range, sheet }
+// Rows that name the sections of a table. years_as_sections.tests has those that are years.
 
-test "years name sections that blank rows set apart, and are still numbers" {
-  (under_heading, bounds) = each(("", "A1:C8"), (";", "A1:C9"))
-  drawing = "Month|In|Out;{under_heading} 2025; Jan|4|3; Feb|9|4;; 2026; Jan|5|3; Feb|7|2"
-  expect summary(drawing) == "{bounds} down [Month|In|Out] 6"
-
-  body = find(sheet(drawing)).tables[0].body
-  expect body[0] == [Cell.number(2025.0), :empty, :empty]
-  expect body[3] == [Cell.number(2026.0), :empty, :empty]
-}
-
-test "years name the sections of a table of text" {
-  expect summary("Name|Town; 2025; Ann|Oslo; Bob|Rome; 2026; Cy|Oslo; Di|Bern")
-    == "A1:B7 down [Name|Town] 6"
-}
-
-test "a year that touches the table above, with a blank row under it, is its last record" {
-  expect summary("Item|In|Out; Nuts|4|3; Pins|9|2; 2026;; Task|Hours; Oil|4")
-    == "A1:C4 down [Item|In|Out] 3, A6:B7 down [Task|Hours] 1"
-}
-
-test "a section's year doesn't hide the heading over it" {
-  (drawing, table) = each(
-    ("Date:|2026-06-30; Item|In|Out; 2025; Nuts|4|1; Pins|9|2", "A2:C5 down [Item|In|Out] 3"),
-    (
-      "1999;; Name|Height|Weight; |cm|kg;; 2025; Ann|170|60; Bob|182|85; 2026; Cy|165|58; Di|158|51; Ed|190|88",
-      "A3:C12 down [Name|Height|Weight; |cm|kg] 7",
-    ),
-    ("|2023|2024; 1999; Nuts|4|1; |2023|2024; 2000; Pins|9|2", "A1:C3+A4:C6 down [|2023|2024] 4"),
-  )
-  expect tables(drawing) == [table]
-}
-
-test "a section may be empty, or be part of a single column" {
-  expect tables("Name|Town; 2024; 2025; Ann|Oslo; Bob|Rome; 2026") == ["A1:B6 down [Name|Town] 5"]
-  expect tables("Guest; 2025; Ann; Bob; 2026; Cy") == ["A1:A6 down [Guest] 5"]
-}
-
-test "a year over a new heading is a title, even after sections" {
-  expect summary("Month|In; 2025; Jan|4; Feb|9;; 2026; Task|Hours; Oil|5; Saw|7")
-    == "A1:B4 down [Month|In] 3, A7:B9 down [Task|Hours] 2, 2026"
-}
-
-test "years name the sections of a pinned table too" {
-  grid = sheet("Month|In|Out; 2025; Jan|4|3; Feb|9|4; 2026; Jan|5|3; Feb|7|2")
-  expect outline(find_with_pins(grid, [Pin { bounds: range("A1:C7") }]))
-    == ["A1:C7 down [Month|In|Out] 6"]
-}
-
-test "a year in a field of numbers is a plain value" {
-  expect summary("Founded; 1990; 1995; 2001; Unaudited") == "A1:A4 down [Founded] 3, Unaudited"
-  expect summary("Sum; 5; 8; 2000; Unaudited") == "A1:A4 down [Sum] 3, Unaudited"
-}
+import random
+import sheet_tables { find }
+import ../helpers/draws { filled_in, pick }
+import ../helpers/outlines { summary, tables }
+import ../helpers/reports { is_read_well, new_table, report_shapes, rows_of, with_spacer }
+import ../helpers/sheets { drawn, sheet }
 
 test "the names of sections leave a line of units in the heading" {
   heading = "Name|Height|Weight; |cm|kg"
@@ -66,10 +18,6 @@ test "the names of sections leave a line of units in the heading" {
   boys = "Boys; Al|120|30; Bo|130|33; Ed|125|31; Jo|118|27"
   girls = "Girls; Cy|121|29; Di|119|28; Flo|124|30; Ida|126|32"
   expect summary("{heading}; {boys}; {girls}") == "A1:C12 down {names} 10"
-}
-
-test "a year names a section under a heading of one cell" {
-  expect summary("|Sales; 2025; Oslo|5; Rome|8") == "A1:B4 down [|Sales] 3"
 }
 
 test "a line of units stays in the heading over blank rows and a spacer" {
@@ -133,11 +81,6 @@ test "the names of sections don't widen a gap" {
   expect tables("Town|In|Out; Oslo|4|1; Bern|9|2;;;{gap}; Rome|8|1; Pisa|3|3").size == 2
 }
 
-test "a section's year goes with its records, and not with a date in a title" {
-  expect summary("Stock; 2026-06-30; |Q1|Q2; 2025;; 2026-10-07|593|626; 2026-04-05|417|262")
-    == "A3:C7 down [|Q1|Q2] 3, Stock, 2026-06-30"
-}
-
 test "the names of sections don't part a column of years from its table" {
   expect summary("Year||In|Out; North; 2024||7|3; South; 2024||6|1; 2025||8|4")
     == "A1:D6 down [Year|In|Out] 5"
@@ -151,10 +94,6 @@ test "the names of sections don't part a column of years from its table" {
   page = "North; Name||Born; ||year; Boys:; Al||1990"
   expect tables("{page}; Source: x; {page}; Girls:; Cy||1990; Source: x")
     == ["A2:C5+A8:C13 down [Name|Born; |year] 6"]
-}
-
-test "a section's year doesn't part a column of numbers from a heading with a blank corner" {
-  expect summary("||Q1||Q2; 2025; 1||567||978; 2||12||40") == "A1:E4 down [|Q1|Q2] 3"
 }
 
 test "names don't part a single record's label from a heading with a blank corner" {
@@ -208,4 +147,68 @@ test "a blank row may set the first section apart from a heading of several line
     ("Name|Size|; |Up|Round; |cm|cm", "A1:C10 down [Name|Size / Up / cm|Size / Round / cm] 5"),
   )
   expect summary("{heading};; Boys; Al|120|30;; Girls; Cy|121|29; Di|119|28") == table
+}
+
+// Draws tables of figures, and then names their sections. One that was read well without the names
+// has to read the same with them, and have them among its records.
+
+test "naming its sections doesn't change how a table of figures is read" (seed: u64) {
+  var rng = random.new(seed), tried = 0
+  for (heading, figures) in report_shapes {
+    var rows = new_table(edit rng, heading, figures)
+
+    // Names can part a column of years from its table, which README.md gives as a limit.
+    if rng.below(3) == 0 and figures != "1990" {
+      rows = with_spacer(edit rng, rows, figures.count("|") + 2)
+    }
+
+    is_pinned = rng.below(5) == 0
+    if not is_read_well(rows.filter(row => row.purpose is not :name), is_pinned) { continue }
+    tried += 1
+    if not is_read_well(rows, is_pinned) {
+      panic("this is only read well without its names: {drawn(rows.map(row => row.cells))}")
+    }
+  }
+
+  expect tried > 0
+}
+
+test "a blank row may stand over each section, under a heading of any depth" (seed: u64) {
+  var rng = random.new(seed)
+  for (heading, figures) in report_shapes.filter(shape => shape.0.has(';')) {
+    record = "{pick(edit rng, ["name N", "2026-01-05", "N"])}|{figures}"
+    var rows = rows_of(heading, :heading)
+    for section in 0..2 + rng.below(3) {
+      rows += rows_of(";", :outside) + rows_of("Group {section}", :name)
+      for _ in 0..1 + rng.below(4) { rows += rows_of(filled_in(edit rng, record), :record) }
+    }
+
+    // Units over a field of text don't stand out from it, even with no names or blank rows.
+    if record.starts_with("name") and heading.contains("; (") { continue }
+    if not is_read_well(rows, false) {
+      panic("this isn't read as one table: {drawn(rows.map(row => row.cells))}")
+    }
+  }
+}
+
+const fields_across: List<Text> = [
+  "Age|N|N|N",
+  "Town|town N|town N|town N",
+  "Member|true|false|true",
+  "Joined|2026-01-02|2026-01-05|2026-01-08",
+]
+
+test "a table still runs across with a field that has a label and no values" (seed: u64) {
+  var rng = random.new(seed), rows = copy fields_across
+  rng.shuffle(edit rows)
+  rows.truncate(3 + rng.below(2))
+  rows = rows.map(row => filled_in(edit rng, row))
+  rows.insert(0, "Name|Ann|Bob|Cy")
+
+  // Over a row of text, the label is like a title over a new heading.
+  var at = 1 + rng.below(rows.size)
+  if rows.get(at)?.starts_with("Town") == true { at += 1 }
+  rows.insert(at, "Notes")
+  labels = rows.map(row => row.cut('|').0).join("|")
+  expect summary(rows.join(";")) == "A1:D{rows.size} across [{labels}] 3"
 }
