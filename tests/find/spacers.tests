@@ -139,7 +139,7 @@ test "a pin on the figures or on the spacer keeps the labels out" {
     == ["A1:A5 down [Item] 4", "C1:D5 down [Count|Price] 4", "B3:B3 down [] 0"]
 }
 
-// A long run of the drawn tables in named_sections.tests found this.
+// A long run of the drawn tables in sections.tests found this.
 test "a heading's year over a section's year isn't a field of years" {
   (above, bounds) = each(("Note:|Rounded;", "A2:D5"), ("Staff|Draft;;", "A3:D6"))
   expect tables("{above} |2023||2024; 2025; 157|566||535; 400|196||397")

@@ -1,6 +1,10 @@
+// A block is cut where a heading starts again, or another table's does.
+
+import random
 import sheet_tables { find }
-import ./helpers/outlines { summary, tables }
-import ./helpers/sheets { range_name, sheet }
+import ../helpers/draws { filled_in, pick }
+import ../helpers/outlines { expect_one_table, summary, tables }
+import ../helpers/sheets { range_name, sheet }
 
 fn pieces(drawing: Str) -> Text {
   find(sheet(drawing)).tables.flat_map(table => table.bounds()).map(range_name).join(" ")
@@ -52,7 +56,7 @@ test "a heading repeats in a block that blank rows have set apart from it" {
     == ["A1:B4+A5:B8 down [Name|Town] 4"]
 }
 
-// A long run of the drawn tables in named_sections.tests found this, with more records.
+// A long run of the drawn tables in sections.tests found this, with more records.
 test "a title and a heading repeat straight under a section that's set apart" {
   page = """
     2025
@@ -79,4 +83,36 @@ test "a repeated heading with a blank row under it keeps its last line and its s
 test "a copy of the first record isn't a heading, even with a blank row over the first" {
   expect summary("Name|Town;; Ann|Oslo; Bob|Rome; Ann|Oslo; Cy|Lima; Di|Bari")
     == "A1:B7 down [Name|Town] 5"
+}
+
+// Draws tables whose records are entered more than once. Each copy is a record like any other.
+
+// Each has a heading, and a record in which `N` stands for any number.
+const shapes: List<(Text, Text)> = [
+  ("Name|Town", "name N|town N"),
+  ("Name|Town|Role", "name N|town N|role N"),
+  ("Name||Town|Role", "name N||town N|role N"),
+  ("Name|Age|Town", "name N|N|town N"),
+  ("Item|Count", "nut N|N"),
+]
+
+test "a record that's entered again stays a record, on any page" (seed: u64) {
+  var rng = random.new(seed)
+  for (heading, record) in shapes {
+    choices = List.filled_by(3, _ => filled_in(edit rng, record))
+    title = pick(edit rng, ["", "", "Staff;"])
+    under_heading = pick(edit rng, ["", ";", ";;"])
+    var drawing = "", records = List<Text>()
+    for _ in 0..1 + rng.below(3) {
+      page = List.filled_by(2 + rng.below(6), _ => pick(edit rng, choices))
+
+      // In a table of text, blank rows may only follow rows that stand alone.
+      under_first = pick(edit rng, ["", under_heading])
+      drawing += "{title}{heading};{under_heading}{page[0]};{under_first}{page[1..].join(";")};"
+      drawing += pick(edit rng, ["", ";"])
+      records += page
+    }
+
+    expect_one_table(drawing, heading, records)
+  }
 }

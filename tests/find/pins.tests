@@ -1,6 +1,8 @@
+// Bounds that the caller pins.
+
 import sheet_tables { Bounds, Pin, find_with_pins }
-import ./helpers/outlines { leftovers, outline }
-import ./helpers/sheets { drawn, position, range, sheet }
+import ../helpers/outlines { leftovers, outline }
+import ../helpers/sheets { drawn, position, range, sheet }
 
 const stock = """
   |Stock

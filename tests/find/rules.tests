@@ -4,7 +4,7 @@ import random { Rng }
 import sheet_tables {
   Alternative, Bounds, Cell, Pin, Position, Reading, Table, classify, find, find_with_pins,
 }
-import ./helpers/messy { messy_sheet, noise, some_pins }
+import ../helpers/messy { messy_sheet, noise, some_pins }
 
 fn cells_by_position(grid: [List<Cell>]) -> Map<Position, Cell> {
   var found = Map<Position, Cell>()

@@ -1,6 +1,8 @@
+// The other readings that are offered, and what taking one gives.
+
 import sheet_tables { Pin, find, find_with_pins }
-import ./helpers/outlines { outline }
-import ./helpers/sheets { range, sheet }
+import ../helpers/outlines { outline }
+import ../helpers/sheets { range, sheet }
 
 // Describes each alternative by the tables that taking it leads to.
 fn alternatives(drawing: Str) -> List<Text> {

@@ -1,6 +1,11 @@
-import sheet_tables { Pin, find, find_with_pins }
-import ./helpers/outlines { leftovers, outline, summary, tables }
-import ./helpers/sheets { range, sheet }
+// Titles that touch a table are left over. pages.tests has those that are on every page.
+
+import random
+import sheet_tables { find }
+import ../helpers/draws { pick }
+import ../helpers/outlines { leftovers, outline, summary, tables }
+import ../helpers/reports { is_read_well, new_table, report_shapes, with_spacer }
+import ../helpers/sheets { drawn, sheet }
 
 test "titles and footnotes that touch a table are left over" {
   reading = find(sheet("""
@@ -42,71 +47,9 @@ test "a heading with a blank corner isn't a title" {
   expect tables("|Sales; North|5; South|8") == ["A1:B3 down [|Sales] 2"]
 }
 
-test "a footnote gives itself away by its wording or its place" {
-  note = each(
-    "Source: ledger",
-    "Counted by hand in June",
-    "Page 1",
-    "Note:|Rounded",
-    "|Rounded",
-    "Draft|Draft",
-  )
-  expect tables("Item|Count; Nuts|40; Bolts|25; {note}") == ["A1:B3 down [Item|Count] 2"]
-}
-
-test "a last record with only a name stays in its table" {
-  expect tables("Item|Count; Nuts|40; Bolts; * Rounded") == ["A1:B3 down [Item|Count] 2"]
-  expect tables("Task|Hours; Paint the front door|4; Mend the back gate")
-    == ["A1:B3 down [Task|Hours] 2"]
-}
-
-test "a sparse column with a heading isn't a side note" {
-  expect tables("Item|Count|Remark; Nuts|40; Bolts|25; Pins|9; Tacks|3|low")
-    == ["A1:C5 down [Item|Count|Remark] 4"]
-}
-
-test "records whose first cell opens as a note does stay in their table" {
-  expect tables("Phone|Name; (555) 123|Ann; (555) 456|Bob; (555) 789|Cy")
-    == ["A1:B4 down [Phone|Name] 3"]
-  expect tables("Code|Meaning; (a)|apple; (b)|banana; (c)|cherry")
-    == ["A1:B4 down [Code|Meaning] 3"]
-  last = each("Mission: Impossible|De Palma", "(unknown)|Lee", "Page Eight|Hare")
-  expect tables("Film|Director; Alien|Scott; Heat|Mann; {last}") == ["A1:B4 down [Film|Director] 3"]
-}
-
 test "a prompt and its answer are a title over two columns too" {
   expect summary("Date:|2026-06-30; Item|Count; Nuts|40; Bolts|25")
     == "A2:B4 down [Item|Count] 2, Date:, 2026-06-30"
-}
-
-test "a footer in two cells is left over under a table of text" {
-  staff = "Name|Town|Role; Ann|Oslo|Cook; Bob|Rome|Clerk; Cy|Lima|Nurse"
-  expect summary("{staff}; Printed: 2 May||Page 1 of 2")
-    == "A1:C4 down [Name|Town|Role] 3, Printed: 2 May, Page 1 of 2"
-  expect summary("Name|Town; Ann|Oslo; Bob|Rome; Cy|Lima; Source: the staff list|Draft")
-    == "A1:B4 down [Name|Town] 3, Source: the staff list, Draft"
-  expect summary("Film|Director; Alien|Scott; Heat|Mann; Mission: Impossible|De Palma")
-    == "A1:B4 down [Film|Director] 3"
-}
-
-test "a footer doesn't take a list of pages with it, or head what follows it" {
-  expect summary("Part|Where; Cover|Front; Intro|Page 1; Plan|Page 4; Acme|Page 1 of 2")
-    == "A1:B4 down [Part|Where] 3, Acme, Page 1 of 2"
-  expect summary("Name|Town; Ann|Oslo; Bob|Rome;; Acme|Page 1;; Name|Town; Cy|Lima")
-    == "A1:B3+A7:B8 down [Name|Town] 3, Acme, Page 1"
-}
-
-test "a footer is left over under a single record, but isn't one itself" {
-  expect summary("Name|Town;; Ann|Oslo; Acme|Page 1") == "A1:B3 down [Name|Town] 1, Acme, Page 1"
-  expect summary("Part|Where; Intro|Page 1") == "A1:B2 down [Part|Where] 1"
-}
-
-// The cell past the spacer looks like one more entry of a list beside the table.
-test "a pin mends a table of text that a footer parts at its spacer" {
-  grid = sheet("Name|Town||Role; Ann|Oslo||Cook; Bob|Rome||Clerk; Source: the list|||Draft")
-  expect outline(find(grid)) == ["A1:B3 down [Name|Town] 2"]
-  expect outline(find_with_pins(grid, [Pin { bounds: range("A1:D3") }]))
-    == ["A1:D3 down [Name|Town|Role] 2"]
 }
 
 test "twelve lines of title that touch a table are left over" {
@@ -144,4 +87,33 @@ test "a long list isn't a title for the sake of a remark or a number" {
 test "lines over a column of figures are left over, but a list over one number is still a table" {
   expect tables("{"Title;".repeat(6)} Amount; 5; 8") == ["A7:A9 down [Amount] 2"]
   expect tables("Guest; Ann; Bob; Cy; Di; Count; 4") == ["A1:A5 down [Guest] 4"]
+}
+
+// Draws reports under titles of many lines. One that's read well under a title of one line has to
+// be read well under any number.
+
+test "a title is left over, however many lines it has" (seed: u64) {
+  var rng = random.new(seed), tried = 0
+  for (heading, figures) in report_shapes {
+    var lines = List.filled_by(2 + rng.below(30), line => "Line {line}")
+    lines[1 + rng.below(lines.size - 1)] =
+      pick(edit rng, ["Draft", "2026-06-30", "Made for the board"])
+    (report, is_spaced) = (rng.below(1_000_000), rng.below(3) == 0)
+    are_read_well = [lines[..1], lines[..]].map(title => {
+      var same = random.new(u64(report))
+      var rows = new_table(edit same, heading, figures, ["{title.join(";")};"])
+      if is_spaced { rows = with_spacer(edit same, rows, figures.count("|") + 2) }
+      (is_read_well(rows, false), drawn(rows.map(row => row.cells)))
+    })
+
+    // Under a blank corner, a title may be a list by itself, which touches no other cell.
+    if not are_read_well[0].0 or heading.starts_with("|") { continue }
+    tried += 1
+    (is_well, drawing) = are_read_well[1]
+    if not is_well {
+      panic("this is only read well under a short title: {drawing}")
+    }
+  }
+
+  expect tried > 0
 }
