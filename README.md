@@ -245,6 +245,12 @@ These are the layouts that it's known to get wrong, grouped by what you'd see. M
 - A short list may turn across if its types change within two records of either end, or keep changing.
 - A form of six or more rows can be read as a list that runs down, if it has no colons, and just text and one other type.
 - A first record whose figures all look like years can turn a short table across, under a heading of years.
+- A field of figures in which half of the cells say "absent" can turn a table across.
+- A title in two cells, straight over a table of text, stays in that table and can turn it across.
+- An invoice can turn across if it touches rows that each have two prompts and their answers, such as "Bill to:", "Acme", "Date:" and a date. No alternative is offered.
+- A footer that it doesn't know can turn a short table across, and then its pages aren't joined. That happens with "Acme", "Confidential", "Page 1", and with notes that are numbered 1 and 2, though not with "(1)" and "(2)".
+- A total in a later field can turn a short table across if its only figure is an error.
+- Cards of mostly figures, such as a name, an age and a height, are each read as a table that runs down, so they aren't joined and no alternative is offered. Pinning the first to run across, with `may_join`, mends them all.
 
 ### A table is cut in two
 - A record that's all text looks like a new heading after a blank row, so another table starts there, and a year over it is a title. That includes one with different words in place of its figures, such as "absent" and "none".
@@ -254,6 +260,9 @@ These are the layouts that it's known to get wrong, grouped by what you'd see. M
 - In a table with no figures, a record that leaves its group's date or number blank is all text. After a gap it has the limits of a record whose figures are blank, and a last one that reads like a note is a footnote.
 - A record with just one text is read as a title, a note or a section's name is, so the blank rows on both sides of it are one gap.
 - Where a field of a list changes type, a record with just one text straight over the change is taken for a title, and the list is cut there. It may also be cut if the change comes straight after a gap, or if another field stops being filled there.
+- A table of text is cut at a blank row between its groups, and the next group's first record becomes a heading. Merging the two is offered.
+- After a gap, a record is taken for a new heading if its numbers all look like years, as in "Ka", 2008, 1950, or if four or more go up in even steps. Merging the two is offered.
+- A field of figures in which half of the cells say "absent" can part a table at a blank row.
 
 ### A table is parted from its totals
 - A gap parts a table from rows that start with any word but a total's label in a field of figures, such as "VAT", "Discount" or "Sum", even if a total follows them. It also parts a total there whose only figure is an error or "n/a".
@@ -269,6 +278,7 @@ These are the layouts that it's known to get wrong, grouped by what you'd see. M
 - A spacer is known to matter in a few other layouts that have several blank or "n/a" cells.
 - A list of plain text that starts above a table, however far, and ends level with it is taken for a field under titles. One that starts a row below the top of a table of text is a field too, since that top row may be a title in two cells.
 - A column between two tables of its height goes with the left one. It goes with the right one if it's text and that one is bare figures. Single columns that lead up to bare figures are all fields of one table, but two that lead up to a table with text are a table of their own.
+- Two spacer columns side by side can part a table that has a title and a footnote.
 
 ### Two tables are read as one
 - Tables that touch side by side, with different headings on the same row, are read as one.
@@ -277,6 +287,8 @@ These are the layouts that it's known to get wrong, grouped by what you'd see. M
 - A heading such as "Item", "Qty", "Qty" is taken for a record with no figures if it's after a gap under a table that it fits.
 - A heading with one year is taken for a record if it touches the table above, or that table's footnote.
 - After a gap, a heading or a form is taken for a total if it has a total's label and then a figure, unless that's a year and there's a number under the label.
+- Two tables that touch, one under the other, can be read as one that runs across.
+- Pieces that run across aren't joined if one is straight under another. They're read as one piece with each field repeated, so a row holds several records. A split is offered, and a blank row between them mends it.
 
 ### The heading is wrong
 - With no heading over it, a first record such as "Rent" and 2000 is taken for one. So is a first record of words, such as "Bo", "absent", "absent".
@@ -285,6 +297,8 @@ These are the layouts that it's known to get wrong, grouped by what you'd see. M
 - A text in brackets, straight under a heading that has no line of units, is the first field's unit if that field isn't text. So "(s)" is a line of the heading there, and so is "(Savings)".
 - In a single column, the text just over the first figure is the heading, and any above it are titles.
 - Nothing shows where the heading of a single column of plain text is, so no title is cut off one that stands by itself.
+- One row of two prompts and their answers, straight over a heading, becomes part of it. The fields get names such as "Acme / Qty".
+- A field with no group gets the name of the group before it, so "Profit" after the fields of "Costs" is "Costs / Profit".
 
 ### A title, a footer or a heading becomes a row
 - After a gap, a last row of two or more texts, such as "Acme" and "Confidential", looks like a record whose figures are missing. It's a record if it fits, unless it reads like a footer or a signature, as "Page 1" and "Prepared by" do.
@@ -292,20 +306,28 @@ These are the layouts that it's known to get wrong, grouped by what you'd see. M
 - A page's title that touches the page before, with a blank row under it, is taken for a record if it isn't the first page's title too, or if the table is a single column of text.
 - Five or more lines of title that touch no table are a list of their own. Eight or more that do touch one may stay in it, if it has a single record whose figures are all years.
 - A repeated heading is taken for a record if it's inside one column of text, or if it touches records past a blank column in a table that runs across.
+- A line of dashes is a row.
+- A page's bare number becomes a row if it's under a field of numbers, and is given the last record's names.
+- A line of units becomes a row if the next page repeats the heading without it.
 
 ### Records are left over
 - After a gap, a last record with just one text is left over, as a note is.
 - A last record with the same word in every field is left over, as a merged footer is.
 - A list of eight or more is taken for titles if two or more rows follow it that mostly have other cells.
 - A column of up to 20 texts that mostly read like notes or sentences is left over, even if they're phone numbers in brackets. It's offered as an alternative if it has five cells or more.
+- Among last records that have just a name, one of four or more words, such as "Bank of New York", is taken for a footnote. It's left over with all those after it, and no alternative is offered.
 
 ### A total is taken for data, or data for a total
 - "Net profit", "Sum", "Sub-total" and totals in other languages are data, and so are counted twice. So is a total that doesn't start with a label, if it's wrong or covers a single record.
 - "Total Recall" is a total, though it will likely disagree. So is a record that happens to equal the sum of two or more above it, if it has a later label, or just numbers after a blank first field.
+- That can take a record out of a group that's named once, with no mismatch to warn of it. Under a customer's amounts of 50 and 50, one of 100 has no row.
+- If a total with no label covers a single record, it's data, and so the unlabeled totals after it don't add up either. They all become rows, and are given names, until the first is corrected.
+- A total is data if its numbers are all to the left of its label, as in 7 and "Total".
 
 ### A total is checked wrongly
 - Totals are only checked as sums of numbers. An average, a percentage or a sum of rounded figures may disagree, and durations aren't checked. Above about ten trillion, so may a sum that the sheet itself rounded.
 - A total that heads its group is checked against the data above it, or the whole table if there's none. One whose run starts more than 50 starts back, and not at the table's top, is checked against another run.
+- A number to the left of a total's label isn't checked.
 
 ### A row has the wrong section or titles
 - A record with just its first field names a section if it's first, or under a total or a blank row, though its values may only be missing. Elsewhere a section's name is data, unless the first record is one too.
@@ -321,6 +343,8 @@ The sheet can't show whether a leading blank stands for a group's name, so it's 
 - A number that is a name can be left blank. That happens to an order's number in a later field if a number or a blank follows it, as a line's number does. It also happens in any field where a total has a figure, even if that's a count of the orders, or the total is a wrong guess.
 - A record that's wrongly taken for a total, as "Total Recall" is, ends its groups until you correct it. One that you make a total ends none unless it has a label.
 - A name that's a text, such as "A17" or "n/a", gets no outer names if it starts a row under a name that's a number.
+- "Page total" ends a group as any total does, so a record that goes on with it over the page gets no name. Under "Brought forward", the record gets that for its name.
+- "Tax" in a later field gets the item of the record above, if that record has no number in the same field.
 
 ### A change that shouldn't matter does
 - Where no heading is found under a year, the sheet may read differently with that year as a number and as text.
@@ -333,3 +357,10 @@ The sheet can't show whether a leading blank stands for a group's name, so it's 
 - A million cells take one to four seconds, or ten to thirty if thousands of tables or spacers share each row. A sheet is read again if it has a spacer, or if a year in it looks like a title or a section's name and turns out not to be one.
 - `classify` takes a quarter of a second for a million cells, or up to two seconds if half of the records are totals.
 - Each row has its own copy of a name that's filled in, so one of a thousand letters over 200,000 rows takes about 200 MB.
+- A long run of lone texts straight over a table of many pages takes quadratic time. 8,000 such lines over 8,000 pages take about 5 seconds, and 16,000 of each take about 20.
+
+### The demo gives a cell the wrong type
+The demo's way of typing cells is too simple to copy for real files.
+- It reads any code that looks like a number as one. So it prints 01234 as 1234, 12E3 as 12000, and 12345678901234567891 as 12345678901234567000.
+- It reads "#DIV/0!" and "#N/A" as text, so a row with both can turn a short table across.
+- It reads a number with a space before it as text, so no total is found in a file that has a space after each comma.
